@@ -1,0 +1,62 @@
+// What the operator asks for: the services, the measurements and the share of a processor.
+import json { Json }
+import time
+import ./budget { Share }
+import ./metrics { Metric }
+
+pub data Config is Json {
+  cpu_percent: Percent,
+  interval_seconds: Interval = 1s,  // from one round of readings to the next
+  services: List<ServiceConfig>,
+}
+
+pub data ServiceConfig {
+  name: Name,
+  process: Name,  // as in /proc/PID/comm
+  pid_file: Path? = none,
+  measurements: List<Wanted>,
+}
+
+// A measurement with a deadline is required, and any other is optional.
+pub data Wanted { metric: Metric, deadline_seconds: time.Seconds? = none, trigger: Trigger? = none }
+
+// Asks for a reading once `metric` has moved by `change` since the last one.
+pub data Trigger { metric: Metric, change: Change }
+
+pub type Percent = Decimal(4) where 0 < it <= 100
+pub type Interval = time.Seconds where 1ms <= it <= 8760h, "must be from a millisecond to a year"
+pub type Name = Text where not it.is_empty(), "can't be blank"
+pub type Change = Int where it >= 1
+
+pub fn Config.share(self) -> Share { @cpu_percent.units }
+
+// Returns the first mistake that the types above don't rule out.
+pub fn Config.mistake(self) -> Text? {
+  if @services.is_empty() { return "there are no services" }
+  var names = Set<Text>()
+  for service in @services {
+    if not names.add(service.name) { return "{service.name}: two services have this name" }
+    if service.measurements.is_empty() { return "{service.name}: there are no measurements" }
+    for wanted in service.measurements {
+      if wanted.mistake(service.measurements, @interval_seconds) is some(mistake) {
+        return "{service.name}: {wanted.metric.name}: {mistake}"
+      }
+    }
+  }
+
+  none
+}
+
+fn Wanted.mistake(self, all: [Wanted], interval: Duration) -> Text? {
+  if all.count(other => other.metric == @metric) > 1 { return "it's listed twice" }
+  if @deadline_seconds is some(deadline) and deadline < interval {
+    return "its deadline is shorter than the interval"
+  }
+
+  trigger = try @trigger
+  cheap = all.first_where(other => other.metric == trigger.metric)
+    else return "its trigger isn't one of the service's measurements"
+  if cheap.metric.file == @metric.file { return "its trigger comes from the same file" }
+  if cheap.trigger is not none { return "its trigger has a trigger of its own" }
+  none
+}
