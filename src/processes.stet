@@ -1,0 +1,130 @@
+// Finds each service's process, and reads its files.
+import io
+import ./config { ServiceConfig }
+import ./metrics { Contents, ProcFile }
+
+// Why there's no current value.
+pub type Problem = not_read_yet | not_running | denied | unreadable | not_reported
+
+pub type Search = found(pid: Int) | failed(Problem)
+pub type Outcome = ok(Contents) | failed(Problem)
+
+pub port Processes {
+  // Returns one result for each service, in order.
+  find(services: [ServiceConfig]) within forever -> List<Search>
+
+  // Reads a file of the process that was found for a service. After `not_running`, the service has
+  // to be found again.
+  read_file(service: Str, file: ProcFile) within forever -> done(Outcome)
+}
+
+pub fn find(services: [ServiceConfig]) -> List<Search> {
+  :ok(searches) = Processes.find(services) else panic("nothing cancels a search")
+  searches
+}
+
+pub fn read_file(service: Str, file: ProcFile) -> Outcome {
+  :done(outcome) = Processes.read_file(service, file) else panic("nothing cancels a read")
+  outcome
+}
+
+pub type ProcFs { handles: Map<Text, Handle> }
+
+pub fn ProcFs.new() -> ProcFs { ProcFs { handles: Map() } }
+
+pub ProcFs is Processes {
+  fn find(edit self, services: [ServiceConfig]) -> Processes.find {
+    oldest = oldest_processes(services) catch e { return :ok(services.map(_ => failed_search(e))) }
+    :ok(services.map(service => @attach(service, oldest) catch e { failed_search(e) }))
+  }
+
+  fn read_file(edit self, service: Str, file: ProcFile) -> Processes.read_file {
+    handle = @handles.get(service) else panic("a service is found before it's read")
+    outcome = Outcome.ok(read_contents(handle.pid, file)) catch e { :failed(read_problem(e)) }
+
+    // This comes second. If the process is alive now, the pid was still its own during the read.
+    if handle.is_alive() { return :done(outcome) }
+    _ = @handles.swap_remove(service)
+    :done(:failed(:not_running))
+  }
+}
+
+fn ProcFs.attach(edit self, service: ServiceConfig, oldest: Map<List<u8>, Candidate>) -> Search {
+  listed = match service.pid_file {
+    some(path) => pid_in(io.read(path))
+    none => oldest.get(kernel_name(service.process))?.pid
+  }
+
+  pid = listed else return :failed(:not_running)
+  @handles[service.name] = Handle.open(pid, service.process) else return :failed(:not_running)
+  :found(pid)
+}
+
+// A pid is reused after its process exits, but an open file in /proc stays tied to the process that
+// it was opened for. statm is the one to hold, because reading it costs almost nothing.
+type Handle { pid: Int, statm: io.File, is_kernel_thread: Bool }
+
+// Returns none unless the pid belongs to a live process with this name.
+fn Handle.open(pid: Int, name: Str) -> Handle? {
+  // This is opened first, so that it can't belong to a later process than the one that's checked.
+  statm = io.open("/proc/{pid}/statm")
+  stat = io.read("/proc/{pid}/stat")
+  identity = try metrics.identity(stat)
+  if identity.has_exited or kernel_name(identity.name) != kernel_name(name) { return none }
+  Handle { pid, statm, is_kernel_thread: identity.is_kernel_thread }
+}
+
+// The read fails once the process has been reaped. Until then it's a zombie, whose size is 0.
+fn Handle.is_alive(self) -> Bool {
+  var first_digit = [u8(0); 1]
+  size = @statm.read_at(0, edit first_digit) catch _ { return false }
+  size == 1 and (first_digit[0] != '0' or @is_kernel_thread)
+}
+
+fn read_contents(pid: Int, file: ProcFile) -> Contents {
+  path: Path = "/proc/{pid}/{file.name}"
+  if file is :fd { :entries(io.list_names(path).size) } else { :bytes(io.read(path)) }
+}
+
+data Candidate { started_at_tick: Int, pid: Int }
+
+// Looks for all the services that have no pid file, in one pass over /proc. Of several processes
+// with one name, the oldest is usually the parent of the rest.
+fn oldest_processes(services: [ServiceConfig]) -> Map<List<u8>, Candidate> {
+  var names = Set<List<u8>>(), oldest = Map<List<u8>, Candidate>()
+  for service in services {
+    if service.pid_file is none { names.add(kernel_name(service.process)) }
+  }
+
+  if names.is_empty() { return oldest }
+  for entry in io.list_names("/proc") {
+    pid = entry.to_int() else continue
+
+    // Other processes may exit during the pass, or be hidden from this user.
+    stat = io.read("/proc/{pid}/stat") catch _ { continue }
+    identity = metrics.identity(stat) else continue
+    name = kernel_name(identity.name)
+    if identity.has_exited or not names.has(name) { continue }
+    if oldest.get(name) is some(best)
+        and (best.started_at_tick, best.pid) < (identity.started_at_tick, pid) {
+      continue
+    }
+
+    oldest[name] = Candidate { started_at_tick: identity.started_at_tick, pid }
+  }
+
+  oldest
+}
+
+// Linux keeps only the first 15 bytes of a process's name.
+fn kernel_name(name: [u8]) -> [u8] { name.first_items(15) }
+
+fn pid_in(pid_file: [u8]) -> Int? { (try pid_file.words().first()).to_int() }
+
+fn failed_search(error: io.Error) -> Search {
+  :failed(if error.reason is :missing { :not_running } else { read_problem(error) })
+}
+
+fn read_problem(error: io.Error) -> Problem {
+  if error.reason is :denied { :denied } else { :unreadable }
+}
