@@ -1,0 +1,88 @@
+// All that's known about one service. Measurements are what the operator sees, and sources are what
+// gets scheduled: there's one for each file, however many measurements come from it.
+import ./budget { Span }
+import ./config { Interval, ServiceConfig }
+import ./estimates { Cost }
+import ./measurement { Measurement }
+import ./metrics { ProcFile }
+import ./processes { Outcome, Search }
+
+// Time is divided into intervals, which are numbered from 0. Each has at most one round of
+// readings.
+pub type Round = Int where it >= 0
+
+pub data Source {
+  file: ProcFile,
+  // the most rounds from one read to the next, if any of its measurements is required
+  period: Int?,
+  due: Round? = none,  // the last round in which the next read is on time
+  cost: Cost = Cost(),
+  reads: Int = 0,  // since the process was found
+  read_at: Span = 0s,
+}
+
+// Whether this has to be read now. A first read is taken as soon as possible, and later ones as
+// late as possible.
+pub fn Source.is_required_in(self, round: Round) -> Bool {
+  @due is some(due) and (due <= round or @reads == 0)
+}
+
+// One read of one file.
+pub data Reading { outcome: Outcome, at: Span, round: Round, cost: Span }
+
+pub type Service {
+  pub readonly config: ServiceConfig,
+  pub readonly pid: Int? = none,
+  pub readonly measurements: List<Measurement>,
+  pub readonly sources: List<Source>,
+}
+
+pub fn Service.new(config: ServiceConfig, interval: Interval) -> Service {
+  var sources = List<Source>()
+  for file in ProcFile.all {
+    sharing = config.measurements.filter(wanted => wanted.metric.file == file)
+    if sharing.is_empty() { continue }
+    deadline = sharing.filter_map(wanted => wanted.deadline_seconds).min()
+    sources.push(Source { file, period: deadline.map(shortest => shortest / interval) })
+  }
+
+  Service { config, measurements: config.measurements.map(wanted => Measurement(wanted)), sources }
+}
+
+// A process that's found starts with no values, since the earlier ones may be another's.
+pub fn Service.record_search(edit self, search: Search, at: Span, round: Round) {
+  match search {
+    :failed(problem) => for edit measurement in @measurements {
+      measurement.record(:failed(problem), at)
+    }
+    :found(pid) => {
+      @pid = pid
+      @measurements = @config.measurements.map(wanted => Measurement(wanted))
+      for edit source in @sources {
+        source.reads = 0
+        source.due = source.period.map(period => round + period - 1)
+      }
+    }
+  }
+}
+
+pub fn Service.record(edit self, source_index: Size, reading: Reading) {
+  edit source = @sources[source_index]
+  source.reads += 1
+  source.read_at = reading.at
+  source.due = source.period.map(period => reading.round + period)
+  source.cost.observe(reading.cost)
+
+  file = source.file
+  has_exited = reading.outcome is :failed(:not_running)
+  for edit measurement in @measurements {
+    if has_exited or measurement.wanted.metric.file == file {
+      measurement.record(reading.outcome, reading.at)
+    }
+  }
+
+  if has_exited {
+    @pid = none
+    for edit other in @sources { other.due = none }
+  }
+}

@@ -1,0 +1,38 @@
+import ./config { Wanted }
+
+fn running(take measurements: List<Wanted>) -> Service {
+  var service = Service(ServiceConfig { name: "radio", process: "radio", measurements }, 1s)
+  service.record_search(:found(7), 0s, 0)
+  service
+}
+
+fn reading_of(text: Str, round: Round) -> Reading {
+  Reading { outcome: :ok(:bytes(copy text.bytes)), at: round * 1s, round, cost: 10us }
+}
+
+test "measurements from one file share a source, which has their shortest deadline" {
+  var service = running([
+    Wanted { metric: :rss_kb, deadline_seconds: 10s },
+    Wanted { metric: :swap_kb, deadline_seconds: 3.9s },
+    Wanted { metric: :virtual_kb },
+  ])
+  expect service.sources.size == 1 and service.sources[0].is_required_in(0)
+
+  service.record(0, reading_of("VmSize: 3\nVmRSS: 1\nVmSwap: 2\n", 1))
+  expect service.measurements.filter_map(each => each.last?.value) == [1, 2, 3]
+  expect not service.sources[0].is_required_in(3) and service.sources[0].is_required_in(4)
+}
+
+test "an exit marks every value, and the next process inherits none" {
+  var service =
+    running([Wanted { metric: :rss_kb, deadline_seconds: 1h }, Wanted { metric: :pss_kb }])
+  service.record(0, reading_of("VmRSS: 1\n", 0))
+  service.record(1, Reading { ..reading_of("", 1), outcome: :failed(:not_running) })
+  expect service.pid is none and service.sources.all(source => source.due is none)
+  expect service.measurements.all(each => each.problem == :not_running)
+  expect service.measurements[0].last?.value == 1
+
+  service.record_search(:found(8), 2s, 2)
+  expect service.measurements.all(each => each.last is none)
+  expect service.sources[0].is_required_in(2)
+}
