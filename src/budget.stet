@@ -73,7 +73,9 @@ pub fn Budget.can_afford(self, cost: Duration, reserve: Duration) -> Bool {
 
 // Returns how long it takes, with nothing spent, until `cost` fits within the overdraft.
 pub fn Budget.time_until_room_for(self, cost: Duration) -> Duration {
-  shortfall = cost - (@balance + @overdraft)
-  if shortfall <= 0s { return 0s }
-  (shortfall * million).micros().ceil_div(@share) * 1us
+  @time_to_earn(max(cost - (@balance + @overdraft), 0s))
+}
+
+pub fn Budget.time_to_earn(self, amount: Duration) -> Duration {
+  (amount * million).micros().ceil_div(@share) * 1us
 }

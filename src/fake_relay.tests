@@ -1,0 +1,65 @@
+// A simulated relay, on which each read costs what a test says, and every read is logged.
+import ./budget { Span }
+import ./config { ServiceConfig }
+import ./meter { Meter }
+import ./metrics { Contents, ProcFile }
+import ./processes { Processes, Search }
+
+// All of a process's values are `level`, plus `growth` for each second.
+pub data FakeProcess { pid: Int = 7, is_running: Bool = true, level: Int = 0, growth: Int = 0 }
+
+// `cpu_used` is from just before the read.
+pub data LoggedRead { service: Text, file: ProcFile, at: Duration, cpu_used: Duration, value: Int }
+
+pub shared type FakeRelay {
+  pub time: Duration = 0s,
+  pub used: Duration = 0s,
+  pub costs: Map<ProcFile, Duration> = Map(),  // 100us for a file that's left out
+  pub search_cost: Duration = 100us,
+  pub denied: List<ProcFile> = [],
+  pub running: Map<Text, FakeProcess> = Map(),
+  pub searches: Int = 0,
+  pub log: List<LoggedRead> = [],
+}
+
+pub fn FakeRelay.work(edit self, cost: Duration) {
+  @time += cost
+  @used += cost
+}
+
+pub FakeRelay is Meter {
+  fn now(self) -> Span { @time }
+  fn cpu_used(self) -> Span { @used }
+}
+
+pub FakeRelay is Processes {
+  fn find(edit self, services: [ServiceConfig]) -> Processes.find {
+    @work(@search_cost)
+    @searches += 1
+    :ok(services.map(service => {
+      process = @running.get(service.name) else FakeProcess {}
+      if process.is_running { Search.found(process.pid) } else { Search.failed(:not_running) }
+    }))
+  }
+
+  fn read_file(edit self, service: Str, file: ProcFile) -> Processes.read_file {
+    process = @running.get(service) else FakeProcess {}
+    value = process.level + process.growth * @time.seconds()
+    @log.push(LoggedRead { service, file, at: @time, cpu_used: @used, value })
+    @work(@costs.get(file) else 100us)
+    if not process.is_running { return :done(:failed(:not_running)) }
+    :done(if @denied.has(file) { :failed(:denied) } else { :ok(contents(file, value)) })
+  }
+}
+
+fn contents(file: ProcFile, value: Int) -> Contents {
+  text = match file {
+    :fd => return :entries(value)
+    :stat => "7 (a) S 1 7 7 0 -1 0 {value} 0 {value} 0 0 0 0 0 20 0 {value} 0 1"
+    :status => "VmSize: {value}\nVmRSS: {value}\nVmSwap: {value}\n"
+    :io => "rchar: {value}\nwchar: {value}\n"
+    :smaps_rollup => "Pss: {value}\nPrivate_Dirty: {value}\n"
+  }
+
+  :bytes(text.into_bytes())
+}

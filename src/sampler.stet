@@ -1,0 +1,161 @@
+// Decides which readings to take, and takes them. Waking up costs more than most reads, so all the
+// work is done in rounds, with at most one in each interval.
+import ./budget { Budget, Span, allowance }
+import ./config { Config, Interval }
+import ./estimates { Cost }
+import ./history { Row }
+import ./meter { Meter }
+import ./processes
+import ./service { Reading, Round, Service, Source }
+
+// How many rounds of allowance required work may borrow.
+const overdraft_rounds = 10
+
+// How many rounds of allowance may be saved, beyond what's being saved up for a purpose.
+const savings_rounds = 2
+
+// Looking for services that are down may use one part in this many of the allowance.
+const search_divisor = 10
+
+pub type Sampler {
+  interval: Interval,
+  budget: Budget,
+  services: List<Service>,
+  round: Round = 0,
+  search_cost: Cost = Cost(),
+  next_search: Duration = 0s,
+  overhead: Cost = Cost(),          // what a round costs apart from its reads and searches
+  accounted_for: Duration? = none,  // the processor time that has been put down to some Cost
+}
+
+data SourceId { service: Size, source: Size }
+
+pub fn Sampler.new(config: Config) -> Sampler {
+  interval = config.interval_seconds
+  Sampler {
+    interval,
+    budget: Budget(config.share(), allowance(config.share(), interval * overdraft_rounds)),
+    services: config.services.map(service => Service(service, interval)),
+  }
+}
+
+pub fn Sampler.run_round(edit self) -> Row {
+  max_savings = @max_savings()
+  @settle(max_savings)
+  @round = @budget.now / @interval
+  @find_missing(max_savings)
+  @read_required(max_savings)
+  @measure_overhead()
+
+  // The date is read first, so that no value is older at that date than its age says.
+  time = Clock.now()
+  @settle(max_savings)
+  @row(time)
+}
+
+// When the next round should start. Rounds that the overdraft can't pay for are skipped.
+pub fn Sampler.next_start(self) -> Duration { @interval * @next_round() }
+
+fn Sampler.next_round(self) -> Int {
+  ready = @budget.now + @budget.time_until_room_for(@smallest_round())
+  ready / @interval + 1
+}
+
+// A round waits until it can spend as much on reading as on overhead. Otherwise a small allowance
+// would all go on waking up to say that nothing was read.
+fn Sampler.smallest_round(self) -> Duration { @overhead.estimate() * 2 }
+
+fn Sampler.find_missing(edit self, max_savings: Duration) {
+  if @budget.now < @next_search or not @budget.can_borrow() { return }
+  var missing = List<Size>()
+  for index, service in @services {
+    if service.pid is none { missing.push(index) }
+  }
+
+  if missing.is_empty() { return }
+  before = Meter.cpu_used()
+  searches = processes.find(missing.map(index => @services[index].config))
+  cost = @charge_since(before, max_savings)
+  @search_cost.observe(cost)
+  @next_search = @budget.now + @budget.time_to_earn(cost * search_divisor)
+  for position, index in missing {
+    @services[index].record_search(searches[position], @budget.now, @round)
+  }
+}
+
+// The earliest deadline goes first, so when they don't all fit, each still gets its turn.
+fn Sampler.read_required(edit self, max_savings: Duration) {
+  var queue = @sources_where((_, source) => source.is_required_in(@round))
+  queue.sort_by(id => @source(id).due else panic("a required source has a deadline"))
+  for id in queue {
+    if not @budget.can_borrow() { return }
+    @take_reading(id, max_savings)
+  }
+}
+
+fn Sampler.take_reading(edit self, id: SourceId, max_savings: Duration) {
+  at = @budget.now
+  before = Meter.cpu_used()
+  outcome = processes.read_file(@services[id.service].config.name, @source(id).file)
+  cost = @charge_since(before, max_savings)
+  @services[id.service].record(id.source, Reading { outcome, at, round: @round, cost })
+}
+
+fn Sampler.settle(edit self, max_savings: Duration) {
+  @budget.settle(Meter.now(), Meter.cpu_used(), max_savings)
+}
+
+// Returns the cost of work that began when `before` had been used.
+fn Sampler.charge_since(edit self, before: Span, max_savings: Duration) -> Span {
+  @settle(max_savings)
+  cost = @budget.spent - before
+  @accounted_for = @accounted_for.map(total => total + cost)
+  cost
+}
+
+// The first round isn't measured, since it includes starting the program.
+fn Sampler.measure_overhead(edit self) {
+  used = Meter.cpu_used()
+  if @accounted_for is some(total) { @overhead.observe(used - total) }
+  @accounted_for = used
+}
+
+// What a round would cost if all the required work came due at once.
+fn Sampler.reserve(self) -> Duration {
+  var total = @smallest_round() + @search_cost.estimate()
+  for id in @sources_where((_, source) => source.period is not none) { total += @cost(id) }
+  total
+}
+
+fn Sampler.max_savings(self) -> Duration {
+  @reserve() + allowance(@budget.share, @interval * savings_rounds)
+}
+
+// Only the sources of services that are running.
+fn Sampler.sources_where(self, is_chosen: fn(Service, Source) -> Bool) -> List<SourceId> {
+  var chosen = List<SourceId>()
+  for service_index, service in @services {
+    if service.pid is none { continue }
+    for index, source in service.sources {
+      if is_chosen(service, source) {
+        chosen.push(SourceId { service: service_index, source: index })
+      }
+    }
+  }
+
+  chosen
+}
+
+fn Sampler.source(self, id: SourceId) -> Source { @services[id.service].sources[id.source] }
+
+fn Sampler.cost(self, id: SourceId) -> Duration { @source(id).cost.estimate() }
+
+fn Sampler.row(self, time: Moment) -> Row {
+  Row {
+    time,
+    elapsed_ms: @budget.now.ms(),
+    cpu_used_us: @budget.spent.micros(),
+    balance_us: @budget.balance.micros(),
+    services: @services.map(service => history.service_row(service, @budget.now, @interval)),
+  }
+}
