@@ -20,3 +20,27 @@ pub fn Cost.observe(edit self, used: Span) {
 
 // Work that has never been timed counts as free, so that it gets tried.
 pub fn Cost.estimate(self) -> NonNegative { (@scaled else 0s) / cost_window }
+
+// How fast a value moves, in its metric's steps per second.
+pub type Speed { learned: F64? = none }
+
+pub fn Speed.new() -> Speed { Speed {} }
+
+// The speed rises at once and falls slowly, since missing a burst is worse than a wasted read.
+pub fn Speed.observe(edit self, steps: F64, elapsed: Duration) {
+  if elapsed <= 0s { return }
+  seen = steps / elapsed.float_seconds()
+  @learned = max(seen, 0.75 * (@learned else seen) + 0.25 * seen)
+}
+
+// A value that has been read only once is assumed to be lively, so that it's soon read again.
+pub fn Speed.estimate(self) -> F64 { @learned else 1.0 }
+
+// Ranks optional reads. A value's error grows with speed × age, so the error that it has built up
+// over time grows with speed × age². The least average error for a fixed total cost comes from
+// rates that go with √(speed / cost), and reading the most urgent file first comes close to that.
+// It favors cheap files a little, since they have no competition just after an expensive one is
+// read.
+pub fn urgency(speed: F64, age: Duration, cost: Duration) -> F64 {
+  speed * age.float_seconds().powi(2) / max(cost, 1us).float_seconds()
+}

@@ -14,3 +14,15 @@ test "one slow read moves the cost only part of the way" {
   cost.observe(900us)
   expect cost.estimate() == 200us
 }
+
+test "a speed rises at once and falls slowly" {
+  var speed = Speed()
+  speed.observe(0.0, 1s)
+  expect speed.estimate() == 0.0
+
+  speed.observe(16.0, 2s)
+  expect speed.estimate() == 8.0
+
+  speed.observe(0.0, 1s)
+  expect speed.estimate() == 6.0
+}

@@ -2,6 +2,7 @@
 import json { Json }
 import ./budget { Span }
 import ./config { Wanted }
+import ./estimates { Speed }
 import ./metrics { Metric, Value }
 import ./processes { Outcome, Problem }
 
@@ -12,6 +13,7 @@ pub type Measurement {
   pub readonly wanted: Wanted,
   pub readonly last: Sample? = none,
   pub readonly problem: Problem? = :not_read_yet,  // what went wrong with the latest attempt
+  learned_speed: Speed = Speed(),
 }
 
 pub fn Measurement.new(wanted: Wanted) -> Measurement { Measurement { wanted } }
@@ -35,8 +37,18 @@ pub fn Measurement.record(edit self, outcome: Outcome, at: Span) {
 }
 
 fn Measurement.keep(edit self, sample: Sample) {
+  if @last is some(previous) {
+    steps = F64((sample.value - previous.value).abs()) / F64(@wanted.metric.step)
+    @learned_speed.observe(steps, sample.at - previous.at)
+  }
+
   @last = sample
   @problem = none
+}
+
+// A value that can't be read is worth no more than one that never changes.
+pub fn Measurement.speed(self) -> F64 {
+  if @problem is none { @learned_speed.estimate() } else { 0.0 }
 }
 
 pub data Entry is Json {

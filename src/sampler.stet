@@ -17,6 +17,13 @@ const savings_rounds = 2
 // Looking for services that are down may use one part in this many of the allowance.
 const search_divisor = 10
 
+// Every file is ranked as if it moved at least this fraction of the average speed. A quiet value is
+// then still read now and then, which is the only way to learn that it has started to move.
+const quiet_fraction = 0.01
+
+// If nothing at all is moving, files still take turns by their age and cost.
+const min_speed = 1e-6
+
 pub type Sampler {
   interval: Interval,
   budget: Budget,
@@ -45,6 +52,7 @@ pub fn Sampler.run_round(edit self) -> Row {
   @round = @budget.now / @interval
   @find_missing(max_savings)
   @read_required(max_savings)
+  @read_optional(max_savings)
   @measure_overhead()
 
   // The date is read first, so that no value is older at that date than its age says.
@@ -93,6 +101,36 @@ fn Sampler.read_required(edit self, max_savings: Duration) {
   }
 }
 
+// This stops at the first read that it can't afford. If cheaper ones went ahead, nothing would ever
+// be saved up for an expensive one.
+fn Sampler.read_optional(edit self, max_savings: Duration) {
+  reserve = @reserve()
+  for id in @optional_queue() {
+    if not @has_time_to_spare() or not @budget.can_afford(@cost(id), reserve) { return }
+    @take_reading(id, max_savings)
+  }
+}
+
+// Optional reads keep to the first half of the interval, so that they don't delay the next round.
+fn Sampler.has_time_to_spare(self) -> Bool { @budget.now < @interval * @round + @interval / 2 }
+
+// Files that have never been read come first, and then the rest by urgency.
+fn Sampler.optional_queue(self) -> List<SourceId> {
+  candidates = @sources_where((_, source) => not source.was_read_since(@interval * @round))
+  if candidates.is_empty() { return [] }
+  average_speed = candidates.sum(id => @speed(id)) / F64(candidates.size)
+  quiet_speed = max(average_speed * quiet_fraction, min_speed)
+  var ranked = candidates.map(id => {
+    source = @source(id)
+    urgency =
+      estimates.urgency(max(@speed(id), quiet_speed), @budget.now - source.read_at, @cost(id))
+    (id, (source.reads > 0, -urgency))
+  })
+
+  ranked.sort_by(((_, rank)) => rank)
+  ranked.map(((id, _)) => id)
+}
+
 fn Sampler.take_reading(edit self, id: SourceId, max_savings: Duration) {
   at = @budget.now
   before = Meter.cpu_used()
@@ -127,8 +165,10 @@ fn Sampler.reserve(self) -> Duration {
   total
 }
 
+// There has to be room to save up for the most expensive file.
 fn Sampler.max_savings(self) -> Duration {
-  @reserve() + allowance(@budget.share, @interval * savings_rounds)
+  highest_cost = @sources_where((_, _) => true).map(id => @cost(id)).max() else 0s
+  @reserve() + highest_cost + allowance(@budget.share, @interval * savings_rounds)
 }
 
 // Only the sources of services that are running.
@@ -149,6 +189,8 @@ fn Sampler.sources_where(self, is_chosen: fn(Service, Source) -> Bool) -> List<S
 fn Sampler.source(self, id: SourceId) -> Source { @services[id.service].sources[id.source] }
 
 fn Sampler.cost(self, id: SourceId) -> Duration { @source(id).cost.estimate() }
+
+fn Sampler.speed(self, id: SourceId) -> F64 { @services[id.service].speed_of(@source(id).file) }
 
 fn Sampler.row(self, time: Moment) -> Row {
   Row {

@@ -11,6 +11,8 @@ fn required(metric: Metric, deadline: Duration) -> Wanted {
   Wanted { metric, deadline_seconds: deadline }
 }
 
+fn optional(metric: Metric) -> Wanted { Wanted { metric } }
+
 fn watch(name: Str, take measurements: List<Wanted>) -> ServiceConfig {
   ServiceConfig { name, process: name, measurements }
 }
@@ -94,4 +96,68 @@ test "looking for a service that's down takes a tenth of the allowance" {
   var sampler = sampler_for(["down", "up"].map(name => watch(name, [required(:rss_kb, 1s)])))
   _ = sampler.run_until(300s)
   expect Processes.searches == 10 and read_times("up", :status).size == 300
+}
+
+test "with allowance to spare, every file is read once each round" {
+  var sampler = sampler_for([watch("radio", [required(:rss_kb, 10s), optional(:pss_kb)])])
+  _ = sampler.run_until(5s)
+  expect read_times("radio", :status) == [0, 1, 2, 3, 4]
+  expect read_times("radio", :smaps_rollup) == [1, 2, 3, 4]  // Nothing has been earned at 0.
+}
+
+test "an overspend is repaid before optional reads resume, while required ones go on" {
+  var sampler = sampler_for([watch("radio", [required(:rss_kb, 1s), optional(:pss_kb)])])
+  Processes.costs[:smaps_rollup] = 60ms
+  rows = sampler.run_until(20s)
+  expect rows[6].balance_us < 0 and rows[7].balance_us > 0
+  expect read_times("radio", :smaps_rollup) == [1, 13, 19]  // The second is saved up for first.
+  expect read_times("radio", :status).size == 20
+}
+
+test "a value that moves 16 times as fast is read about 4 times as often" {
+  Processes.costs[:status] = 40ms
+  Processes.running["fast"] = FakeProcess { growth: 1600 }
+  Processes.running["slow"] = FakeProcess { growth: 100 }
+  var sampler = sampler_for(["slow", "fast"].map(name => watch(name, [optional(:rss_kb)])))
+  _ = sampler.run_until(1000s)
+  slow_reads = read_times("slow", :status).size
+  expect slow_reads * 3 <= read_times("fast", :status).size <= slow_reads * 5
+  expect 9.9s <= Meter.used <= 10s
+}
+
+// Taking turns would read each file every 17s, so their average ages would add up to 17s. The best
+// possible is every 5s and every 20s, which makes 12.5s.
+test "a cheap file is read more often than an expensive one, which keeps ages low" {
+  Processes.costs = Map.of_pairs([(ProcFile.status, 10ms), (ProcFile.smaps_rollup, 160ms)])
+  Processes.running["radio"] = FakeProcess { growth: 1000 }
+  var sampler = sampler_for([watch("radio", [optional(:rss_kb), optional(:pss_kb)])])
+  rows = sampler.run_until(1000s)
+  expect read_times("radio", :smaps_rollup).size * 3 <= read_times("radio", :status).size
+  ages =
+    rows.last_items(900).flat_map(row => row.services[0].values.filter_map(entry => entry.age_ms))
+  expect ages.size == 1800 and ages.sum() / 900 <= 14_500
+}
+
+test "a quiet value that starts to move is noticed, and takes over the allowance" {
+  Processes.costs[:status] = 10ms
+  Processes.running["first"] = FakeProcess { growth: 1_000_000 }
+  var sampler = sampler_for(["first", "second"].map(name => watch(name, [optional(:rss_kb)])))
+  _ = sampler.run_until(300s)
+  expect read_times("second", :status).size <= 30
+
+  Processes.running["first"] = FakeProcess { level: 300_000_000 }
+  Processes.running["second"] = FakeProcess { growth: 1_000_000 }
+  _ = sampler.run_until(330s)
+  Processes.log.clear()
+  _ = sampler.run_until(430s)
+  expect read_times("second", :status).size >= 70
+}
+
+test "optional reads leave time for the next round, even with a whole processor" {
+  Processes.costs[:smaps_rollup] = 100ms
+  services = List.filled_by(30, i => watch("s{i}", [required(:rss_kb, 1s), optional(:pss_kb)]))
+  var sampler = Sampler(Config { cpu_percent: 100, services })
+  rows = sampler.run_until(20s)
+  expect rows.size == 20
+  expect rows.all(row => row.services.all(shown => shown.values[0].fresh))
 }

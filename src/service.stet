@@ -27,6 +27,8 @@ pub fn Source.is_required_in(self, round: Round) -> Bool {
   @due is some(due) and (due <= round or @reads == 0)
 }
 
+pub fn Source.was_read_since(self, time: Duration) -> Bool { @reads > 0 and @read_at >= time }
+
 // One read of one file.
 pub data Reading { outcome: Outcome, at: Span, round: Round, cost: Span }
 
@@ -85,4 +87,9 @@ pub fn Service.record(edit self, source_index: Size, reading: Reading) {
     @pid = none
     for edit other in @sources { other.due = none }
   }
+}
+
+// One read refreshes all of a file's measurements, so their speeds add up.
+pub fn Service.speed_of(self, file: ProcFile) -> F64 {
+  @measurements.sum(each => if each.wanted.metric.file == file { each.speed() } else { 0.0 })
 }
