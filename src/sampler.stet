@@ -33,6 +33,10 @@ pub type Sampler {
   next_search: Duration = 0s,
   overhead: Cost = Cost(),          // what a round costs apart from its reads and searches
   accounted_for: Duration? = none,  // the processor time that has been put down to some Cost
+
+  // What triggered reads have spent by jumping the queue. They can't jump again until other reads
+  // have spent as much, so a trigger that always fires doesn't starve them.
+  trigger_lead: Duration = 0s,
 }
 
 data SourceId { service: Size, source: Size }
@@ -105,30 +109,53 @@ fn Sampler.read_required(edit self, max_savings: Duration) {
 // be saved up for an expensive one.
 fn Sampler.read_optional(edit self, max_savings: Duration) {
   reserve = @reserve()
-  for id in @optional_queue() {
-    if not @has_time_to_spare() or not @budget.can_afford(@cost(id), reserve) { return }
-    @take_reading(id, max_savings)
+
+  // The reads in one queue may fire triggers, which make up the next.
+  loop {
+    queue = @optional_queue()
+    if queue.is_empty() { break }
+    for choice in queue {
+      cost = @cost(choice.id)
+      if not @has_time_to_spare() or not @budget.can_afford(cost, reserve) { return }
+      @take_reading(choice.id, max_savings)
+      @trigger_lead = if choice.jumps_queue {
+        @trigger_lead + cost
+      } else {
+        max(@trigger_lead - cost, 0s)
+      }
+    }
   }
+
+  @trigger_lead = 0s
 }
 
 // Optional reads keep to the first half of the interval, so that they don't delay the next round.
 fn Sampler.has_time_to_spare(self) -> Bool { @budget.now < @interval * @round + @interval / 2 }
 
-// Files that have never been read come first, and then the rest by urgency.
-fn Sampler.optional_queue(self) -> List<SourceId> {
-  candidates = @sources_where((_, source) => not source.was_read_since(@interval * @round))
+data Choice { id: SourceId, is_first_read: Bool, jumps_queue: Bool, urgency: F64 }
+
+// Files that have never been read come first, then triggered ones, and then the rest by urgency.
+fn Sampler.optional_queue(self) -> List<Choice> {
+  candidates = @sources_where((service, source) => {
+    not source.was_read_since(@interval * @round) and service.is_worth_reading(source)
+  })
+
   if candidates.is_empty() { return [] }
   average_speed = candidates.sum(id => @speed(id)) / F64(candidates.size)
   quiet_speed = max(average_speed * quiet_fraction, min_speed)
-  var ranked = candidates.map(id => {
+  var queue = candidates.map(id => {
     source = @source(id)
-    urgency =
-      estimates.urgency(max(@speed(id), quiet_speed), @budget.now - source.read_at, @cost(id))
-    (id, (source.reads > 0, -urgency))
+    speed = max(@speed(id), quiet_speed)
+    Choice {
+      id,
+      is_first_read: source.reads == 0,
+      jumps_queue: @trigger_lead == 0s and @services[id.service].is_triggered(source.file),
+      urgency: estimates.urgency(speed, @budget.now - source.read_at, @cost(id)),
+    }
   })
 
-  ranked.sort_by(((_, rank)) => rank)
-  ranked.map(((id, _)) => id)
+  queue.sort_by(choice => (not choice.is_first_read, not choice.jumps_queue, -choice.urgency))
+  queue
 }
 
 fn Sampler.take_reading(edit self, id: SourceId, max_savings: Duration) {

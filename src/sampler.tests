@@ -1,6 +1,6 @@
 // These run the sampler on a simulated relay. The share is 1% and the interval is a second, so each
 // round earns 10ms, and the overdraft is 100ms.
-import ./config { ServiceConfig, Wanted }
+import ./config { ServiceConfig, Trigger, Wanted }
 import ./fake_relay { FakeProcess, FakeRelay }
 import ./metrics { Metric, ProcFile }
 import ./processes { Processes }
@@ -12,6 +12,8 @@ fn required(metric: Metric, deadline: Duration) -> Wanted {
 }
 
 fn optional(metric: Metric) -> Wanted { Wanted { metric } }
+
+const triggered_pss = Wanted { metric: :pss_kb, trigger: Trigger { metric: :rss_kb, change: 100 } }
 
 fn watch(name: Str, take measurements: List<Wanted>) -> ServiceConfig {
   ServiceConfig { name, process: name, measurements }
@@ -160,4 +162,59 @@ test "optional reads leave time for the next round, even with a whole processor"
   rows = sampler.run_until(20s)
   expect rows.size == 20
   expect rows.all(row => row.services.all(shown => shown.values[0].fresh))
+}
+
+test "an expensive file is read in the round when its trigger has moved enough, up or down" {
+  cheap = each(required(:rss_kb, 1s), optional(:rss_kb))
+  var sampler = sampler_for([watch("radio", [cheap, triggered_pss])])
+  for step, level in [1000, 1060, 1099, 1100, 1100, 1000] {
+    Processes.running["radio"] = FakeProcess { level }
+    _ = sampler.run_until((step + 1) * 10s)
+  }
+
+  expect read_times("radio", :smaps_rollup) == [1, 30, 50]
+}
+
+test "a deadline still holds when the trigger never fires" {
+  pss = Wanted { ..triggered_pss, deadline_seconds: 10s }
+  var sampler = sampler_for([watch("radio", [required(:rss_kb, 1s), pss])])
+  _ = sampler.run_until(30s)
+  expect read_times("radio", :smaps_rollup) == [0, 10, 20]
+}
+
+test "a triggered read that fails is tried again" {
+  var sampler = sampler_for([watch("radio", [required(:rss_kb, 1s), triggered_pss])])
+  Processes.denied = [:smaps_rollup]
+  expect sampler.run_until(3s)[2].services[0].values[1].problem == :denied
+  Processes.denied = []
+  _ = sampler.run_until(10s)
+  expect read_times("radio", :smaps_rollup) == [1, 2, 3]
+}
+
+// The optional reads of "busy" could use the whole allowance by themselves.
+fn sampler_with_busy_neighbor() -> Sampler {
+  Processes.costs = Map.of_pairs([(ProcFile.fd, 10ms), (ProcFile.smaps_rollup, 30ms)])
+  Processes.running["busy"] = FakeProcess { growth: 1000 }
+  sampler_for([
+    watch("radio", [required(:rss_kb, 1s), triggered_pss]),
+    watch("busy", [optional(:open_files)]),
+  ])
+}
+
+test "a triggered read goes ahead of other optional ones, once it's paid for" {
+  var sampler = sampler_with_busy_neighbor()
+  _ = sampler.run_until(10s)
+  Processes.log.clear()
+  Processes.running["radio"] = FakeProcess { level: 100 }
+  _ = sampler.run_until(14s)
+  expect read_times("radio", :smaps_rollup).size == 1
+  expect Processes.log.first_where(entry => entry.file != :status)?.file == :smaps_rollup
+}
+
+test "a trigger that always fires leaves half of what's spare to the others" {
+  var sampler = sampler_with_busy_neighbor()
+  Processes.running["radio"] = FakeProcess { growth: 100 }
+  _ = sampler.run_until(600s)
+  expect 90 <= read_times("radio", :smaps_rollup).size <= 100
+  expect 280 <= read_times("busy", :fd).size <= 300
 }

@@ -4,7 +4,7 @@ import ./budget { Span }
 import ./config { Interval, ServiceConfig }
 import ./estimates { Cost }
 import ./measurement { Measurement }
-import ./metrics { ProcFile }
+import ./metrics { Metric, ProcFile, Value }
 import ./processes { Outcome, Search }
 
 // Time is divided into intervals, which are numbered from 0. Each has at most one round of
@@ -37,6 +37,9 @@ pub type Service {
   pub readonly pid: Int? = none,
   pub readonly measurements: List<Measurement>,
   pub readonly sources: List<Source>,
+
+  // For each metric that has a trigger, the trigger's value when that metric's file was last read.
+  baselines: Map<Metric, Value> = Map(),
 }
 
 pub fn Service.new(config: ServiceConfig, interval: Interval) -> Service {
@@ -59,6 +62,7 @@ pub fn Service.record_search(edit self, search: Search, at: Span, round: Round) 
     }
     :found(pid) => {
       @pid = pid
+      @baselines.clear()
       @measurements = @config.measurements.map(wanted => Measurement(wanted))
       for edit source in @sources {
         source.reads = 0
@@ -83,10 +87,45 @@ pub fn Service.record(edit self, source_index: Size, reading: Reading) {
     }
   }
 
+  @reset_triggers(file)
   if has_exited {
     @pid = none
     for edit other in @sources { other.due = none }
   }
+}
+
+fn Service.reset_triggers(edit self, file: ProcFile) {
+  for wanted in @config.measurements {
+    trigger = wanted.trigger else continue
+    if wanted.metric.file == file and @value_of(trigger.metric) is some(value) {
+      @baselines[wanted.metric] = value
+    }
+  }
+}
+
+fn Service.value_of(self, metric: Metric) -> Value? {
+  (try @measurements.first_where(each => each.wanted.metric == metric)).last?.value
+}
+
+// Whether a cheap value has moved enough to call for a read of this file. If that value wasn't
+// known at the last read, it may have moved by any amount.
+pub fn Service.is_triggered(self, file: ProcFile) -> Bool {
+  @config.measurements.any(wanted => {
+    if wanted.metric.file != file { return false }
+    trigger = wanted.trigger else return false
+    value = @value_of(trigger.metric) else return false
+    baseline = @baselines.get(wanted.metric) else return true
+    (value - baseline).abs() >= trigger.change
+  })
+}
+
+// After its first read, a file whose measurements all have triggers waits for one of them, unless
+// that read failed.
+pub fn Service.is_worth_reading(self, source: Source) -> Bool {
+  @is_triggered(source.file) or @measurements.any(each => {
+    each.wanted.metric.file == source.file
+      and (each.wanted.trigger is none or each.problem is not none)
+  })
 }
 
 // One read refreshes all of a file's measurements, so their speeds add up.
