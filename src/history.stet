@@ -10,8 +10,19 @@ pub data Row is Json {
   elapsed_ms: Int,
   cpu_used_us: Int,
   balance_us: Int,
+  required_percent: Demand,
+  schedule: Schedule,
   services: List<ServiceRow>,
 }
+
+// The percentage of a processor that it takes to run each round and meet every deadline.
+pub type Demand = Decimal(4)
+
+// Whether required readings are being taken when they're due, from best to worst.
+pub type Schedule =
+  | on_time
+  | late         // one was missed, though there's allowance for them now
+  | over_budget  // they need more than the allowance, or a debt is holding them up
 
 pub data ServiceRow { name: Text, pid: Int?, values: List<Entry>, files: List<FileRow> }
 pub data FileRow { file: ProcFile, reads: Int, cost_us: Int }

@@ -11,6 +11,7 @@ import ./config { Config }
 import ./meter { Meter, SystemMeter }
 import ./processes { ProcFs, Processes }
 import ./sampler { Sampler }
+import ./warnings { Warnings }
 
 // Monitors services within a fixed share of a processor, and prints a line of JSON each round.
 data Options {
@@ -25,9 +26,12 @@ type RunTime = Duration where it > 0s, "must be more than 0s"
 // Signals are left to end the program. There's nothing to clean up, and catching them would need
 // the runtime's extra threads, which make each wakeup cost about four times as much.
 fn monitor(config: Config, duration: Duration) {
-  var sampler = Sampler(config)
+  var sampler = Sampler(config), warnings = Warnings(config.cpu_percent)
   loop {
-    io.write_stdout(json.encode(sampler.run_round()) + "\n")
+    row = sampler.run_round()
+    if warnings.after(row) is some(warning) { Log.line("frugal: {warning}") }
+    io.write_stdout(json.encode(row) + "\n")
+
     start = sampler.next_start()
     if start >= duration { return }
     while Meter.now() < start { _ = Timer.sleep(start - Meter.now()) }

@@ -3,7 +3,7 @@
 import ./budget { Budget, Span, allowance }
 import ./config { Config, Interval }
 import ./estimates { Cost }
-import ./history { Row }
+import ./history { Demand, Row, Schedule }
 import ./meter { Meter }
 import ./processes
 import ./service { Reading, Round, Service, Source }
@@ -54,6 +54,7 @@ pub fn Sampler.run_round(edit self) -> Row {
   max_savings = @max_savings()
   @settle(max_savings)
   @round = @budget.now / @interval
+  started_late = @has_deadline_before(@round)
   @find_missing(max_savings)
   @read_required(max_savings)
   @read_optional(max_savings)
@@ -62,7 +63,7 @@ pub fn Sampler.run_round(edit self) -> Row {
   // The date is read first, so that no value is older at that date than its age says.
   time = Clock.now()
   @settle(max_savings)
-  @row(time)
+  @row(time, started_late)
 }
 
 // When the next round should start. Rounds that the overdraft can't pay for are skipped.
@@ -219,12 +220,45 @@ fn Sampler.cost(self, id: SourceId) -> Duration { @source(id).cost.estimate() }
 
 fn Sampler.speed(self, id: SourceId) -> F64 { @services[id.service].speed_of(@source(id).file) }
 
-fn Sampler.row(self, time: Moment) -> Row {
+fn Sampler.demand(self) -> Demand {
+  var each_round = F64(@overhead.estimate().micros())
+  for id in @sources_where((_, _) => true) {
+    if @source(id).period is some(period) { each_round += F64(@cost(id).micros()) / F64(period) }
+  }
+
+  millionths = each_round * 1e6 / F64(@interval.micros())
+  Demand.units(millionths.ceil().to_int() else panic("a round doesn't take centuries"))
+}
+
+fn Sampler.has_deadline_before(self, round: Int) -> Bool {
+  @services.any(service => service.sources.any(source => source.due is some(due) and due < round))
+}
+
+// A service that hasn't been found counts as if it were found now, since the debt may be what
+// stopped the search.
+fn Sampler.debt_breaks_a_deadline(self) -> Bool {
+  if @budget.can_borrow() and @budget.time_until_room_for(@smallest_round()) == 0s { return false }
+  next_round = @next_round()
+  @services.any(service => service.sources.any(source => {
+    (source.due else source.first_due(@round)) is some(due) and due < next_round
+  }))
+}
+
+fn Sampler.schedule(self, demand: Demand, started_late: Bool) -> Schedule {
+  if demand.units > @budget.share or @debt_breaks_a_deadline() { return :over_budget }
+  ended_late = @has_deadline_before(@budget.now / @interval + 1)
+  if started_late or ended_late { :late } else { :on_time }
+}
+
+fn Sampler.row(self, time: Moment, started_late: Bool) -> Row {
+  demand = @demand()
   Row {
     time,
     elapsed_ms: @budget.now.ms(),
     cpu_used_us: @budget.spent.micros(),
     balance_us: @budget.balance.micros(),
+    required_percent: demand,
+    schedule: @schedule(demand, started_late),
     services: @services.map(service => history.service_row(service, @budget.now, @interval)),
   }
 }

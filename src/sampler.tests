@@ -218,3 +218,38 @@ test "a trigger that always fires leaves half of what's spare to the others" {
   expect 90 <= read_times("radio", :smaps_rollup).size <= 100
   expect 280 <= read_times("busy", :fd).size <= 300
 }
+
+test "deadlines that don't fit are reported before the first is missed, until they fit again" {
+  Processes.costs[:status] = 30ms
+  var sampler = sampler_for([watch("radio", [required(:rss_kb, 2s)])])
+  rows = sampler.run_until(60s)
+  expect rows.all(row => row.schedule == :over_budget)
+  expect rows[1].required_percent == 1.52 and rows[1].services[0].values[0].fresh
+
+  Processes.costs[:status] = 1ms
+  expect sampler.run_until(120s).last()?.schedule == :on_time
+}
+
+test "a debt that will break a deadline is reported before the pause" {
+  Processes.costs[:smaps_rollup] = 300ms
+  var sampler = sampler_for([watch("radio", [required(:rss_kb, 5s), optional(:pss_kb)])])
+  rows = sampler.run_until(23s)
+  expect rows.map(row => row.elapsed_ms / 1000) == [0, 1, 21, 22]
+  expect rows.map(row => row.schedule) == [:on_time, :over_budget, :late, :on_time]
+}
+
+test "a start that uses up the overdraft is reported" {
+  Meter.work(200ms)
+  var sampler = sampler_for([watch("radio", [required(:rss_kb, 5s)])])
+  row = sampler.run_round()
+  expect row.schedule == :over_budget and row.services[0].values[0].problem == :not_read_yet
+}
+
+test "after the machine is suspended, the missed deadlines are reported" {
+  var sampler = sampler_for([watch("radio", [required(:rss_kb, 1s), triggered_pss])])
+  _ = sampler.run_until(3s)
+  Meter.time += 1h
+  row = sampler.run_round()
+  expect row.schedule == :late and row.balance_us < 30_000
+  expect row.services[0].values[1].age_ms == 3_602_000 and not row.services[0].values[1].fresh
+}

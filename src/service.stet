@@ -27,6 +27,8 @@ pub fn Source.is_required_in(self, round: Round) -> Bool {
   @due is some(due) and (due <= round or @reads == 0)
 }
 
+pub fn Source.first_due(self, found_in: Round) -> Round? { found_in + (try @period) - 1 }
+
 pub fn Source.was_read_since(self, time: Duration) -> Bool { @reads > 0 and @read_at >= time }
 
 // One read of one file.
@@ -66,7 +68,7 @@ pub fn Service.record_search(edit self, search: Search, at: Span, round: Round) 
       @measurements = @config.measurements.map(wanted => Measurement(wanted))
       for edit source in @sources {
         source.reads = 0
-        source.due = source.period.map(period => round + period - 1)
+        source.due = source.first_due(round)
       }
     }
   }

@@ -1,0 +1,27 @@
+fn Warnings.lines_for(edit self, schedules: [Schedule]) -> List<Text> {
+  schedules.filter_map(schedule => {
+    row = Row {
+      time: Moment.epoch(),
+      elapsed_ms: 0,
+      cpu_used_us: 0,
+      balance_us: 0,
+      required_percent: 2.5,
+      schedule,
+      services: [],
+    }
+
+    "{try @after(row)}"
+  })
+}
+
+test "trouble is announced at once and only once, and recovery when it has lasted" {
+  var warnings = Warnings(1)
+  expect warnings.lines_for([:on_time]).is_empty()
+  expect warnings.lines_for([:late]) == ["required readings missed their deadlines"]
+  expect warnings.lines_for([:over_budget])
+    == ["deadlines don't fit the allowance: they need 2.5000% of a processor, and have 1.0000%"]
+  expect warnings.lines_for([:on_time, :over_budget, :late]).is_empty()
+  expect warnings.lines_for([Schedule.on_time; 9]).is_empty()
+  expect warnings.lines_for([Schedule.on_time; 9]) == ["required readings are on time again"]
+  expect warnings.lines_for([:over_budget]).size == 1
+}
