@@ -9,7 +9,14 @@ import ./processes { Processes, Search }
 pub data FakeProcess { pid: Int = 7, is_running: Bool = true, level: Int = 0, growth: Int = 0 }
 
 // `cpu_used` is from just before the read.
-pub data LoggedRead { service: Text, file: ProcFile, at: Duration, cpu_used: Duration, value: Int }
+pub data LoggedRead {
+  service: Text,
+  file: ProcFile,
+  at: Duration,
+  cpu_used: Duration,
+  value: Int,
+  succeeded: Bool,
+}
 
 pub shared type FakeRelay {
   pub time: Duration = 0s,
@@ -45,7 +52,8 @@ pub FakeRelay is Processes {
   fn read_file(edit self, service: Str, file: ProcFile) -> Processes.read_file {
     process = @running.get(service) else FakeProcess {}
     value = process.level + process.growth * @time.seconds()
-    @log.push(LoggedRead { service, file, at: @time, cpu_used: @used, value })
+    succeeded = process.is_running and not @denied.has(file)
+    @log.push(LoggedRead { service, file, at: @time, cpu_used: @used, value, succeeded })
     @work(@costs.get(file) else 100us)
     if not process.is_running { return :done(:failed(:not_running)) }
     :done(if @denied.has(file) { :failed(:denied) } else { :ok(contents(file, value)) })
@@ -55,7 +63,7 @@ pub FakeRelay is Processes {
 fn contents(file: ProcFile, value: Int) -> Contents {
   text = match file {
     :fd => return :entries(value)
-    :stat => "7 (a) S 1 7 7 0 -1 0 {value} 0 {value} 0 0 0 0 0 20 0 {value} 0 1"
+    :stat => "7 (a) S 1 7 7 0 -1 0 {value} 0 {value} 0 {value} 0 0 0 20 0 {value} 0 1"
     :status => "VmSize: {value}\nVmRSS: {value}\nVmSwap: {value}\n"
     :io => "rchar: {value}\nwchar: {value}\n"
     :smaps_rollup => "Pss: {value}\nPrivate_Dirty: {value}\n"

@@ -1,7 +1,7 @@
 // These run the sampler on a simulated relay. The share is 1% and the interval is a second, so each
 // round earns 10ms, and the overdraft is 100ms.
 import ./config { ServiceConfig, Trigger, Wanted }
-import ./fake_relay { FakeProcess, FakeRelay }
+import ./fake_relay { FakeProcess, FakeRelay, LoggedRead }
 import ./metrics { Metric, ProcFile }
 import ./processes { Processes }
 
@@ -252,4 +252,130 @@ test "after the machine is suspended, the missed deadlines are reported" {
   row = sampler.run_round()
   expect row.schedule == :late and row.balance_us < 30_000
   expect row.services[0].values[1].age_ms == 3_602_000 and not row.services[0].values[1].fresh
+}
+
+// The tests below generate the load, and judge the sampler by the relay's own log of reads.
+
+type Tenths = Int where 10 <= it <= 80
+type ReadCost = Int where 1 <= it <= 80  // in units of 100us
+
+// The two services of a generated run both have all of these.
+data Load { metric: Metric, deadline: Tenths?, cost: ReadCost }
+
+type Event = pass | reprice(ProcFile, u8) | set_level(u8) | deny(ProcFile) | suspend(Tenths)
+
+const both = ["a", "b"]
+
+fn sampler_under(loads: [Load]) -> Sampler {
+  var measurements: List<Wanted> = [optional(:rss_kb), triggered_pss]
+  for load in loads {
+    if measurements.any(wanted => wanted.metric == load.metric) { continue }
+    measurements.push(Wanted {
+      metric: load.metric,
+      deadline_seconds: load.deadline.map(tenths => tenths * 100ms),
+    })
+
+    Processes.costs[load.metric.file] = load.cost * 100us
+  }
+
+  Processes.running["b"] = FakeProcess { growth: 40 }
+  sampler_for(both.map(name => watch(name, measurements)))
+}
+
+// Whether some value from this file would pass its deadline if the read waited another second.
+fn was_required(entry: LoggedRead, earlier: [LoggedRead], measurements: [Wanted]) -> Bool {
+  previous =
+    earlier.last_where(other => other.service == entry.service and other.file == entry.file)
+  measurements.any(wanted => {
+    deadline = wanted.deadline_seconds else return false
+    if wanted.metric.file != entry.file { return false }
+    last = previous else return true
+    (entry.at.seconds() + 1 - last.at.seconds()) * 1s > deadline
+  })
+}
+
+fn check_reads(log: [LoggedRead], round_start: Size, measurements: [Wanted]) {
+  var has_read_optional = false
+  for position in round_start..log.size {
+    entry = log[position]
+    expect not log[round_start..position].any(
+      other => other.service == entry.service and other.file == entry.file
+    )
+    if was_required(entry, log[..position], measurements) {
+      expect not has_read_optional and entry.cpu_used < entry.at / 100 + 100ms
+    } else {
+      expect entry.cpu_used <= entry.at / 100
+      has_read_optional = true
+    }
+  }
+}
+
+fn check_row(row: Row, log: [LoggedRead], measurements: [Wanted]) {
+  for shown in row.services {
+    for index, entry in shown.values {
+      last = log.last_where(
+        other => other.service == shown.name and other.file == entry.metric.file and other.succeeded
+      ) else {
+        expect entry.value is none and not entry.fresh
+        continue
+      }
+
+      age = Meter.time - last.at
+      expect entry.age_ms == age.round_up(1ms).ms()
+      expect entry.value == if entry.metric is :cpu_ms { last.value * 10 } else { last.value }
+      deadline = measurements[index].deadline_seconds
+      if age > (deadline else 1s) {
+        expect not entry.fresh
+        expect deadline is none or entry.problem is not none or row.schedule != :on_time
+      }
+    }
+  }
+}
+
+test "the rules hold under any load, whatever happens" (loads: [Load; 6], events: [Event; 12]) {
+  var sampler = sampler_under(loads)
+  measurements = sampler.services[0].config.measurements
+  for event in events {
+    match event {
+      :pass => {}
+      :reprice(file, cost) => Processes.costs[file] = Int(cost) * 300us
+      :set_level(level) => Processes.running["a"] = FakeProcess { level }
+      :deny(file) => Processes.denied = [file]
+      :suspend(tenths) => Meter.time += tenths / 10 * 1s
+    }
+
+    for _ in 0..3 {
+      round_start = Processes.log.size
+      row = sampler.run_round()
+      log = Processes.log
+      check_reads(log, round_start, measurements)
+      check_row(row, log, measurements)
+      Meter.work(200us)
+      Meter.time = sampler.next_start()
+    }
+  }
+}
+
+test "required readings that fit meet every deadline, whatever else is wanted" (loads: [Load; 4]) {
+  var sampler = sampler_under(loads)
+  measurements = sampler.services[0].config.measurements
+  var each_second = 200us
+  for file in ProcFile.all {
+    sharing = measurements.filter(wanted => wanted.metric.file == file)
+    deadline = sharing.filter_map(wanted => wanted.deadline_seconds).min() else continue
+    each_second += (Processes.costs.get(file) else 100us) * both.size / deadline.seconds() + 1us
+  }
+
+  rows = sampler.run_until(60s)
+  if each_second <= 10ms {
+    for row in rows {
+      expect row.schedule == :on_time
+      for index, wanted in measurements {
+        expect wanted.deadline_seconds is none
+          or row.services.all(shown => shown.values[index].fresh)
+      }
+    }
+  } else if each_second > 10ms + 5us {  // Each of the five files was rounded up.
+    expect rows[1..].all(row => row.schedule == :over_budget)
+  }
 }
