@@ -1,0 +1,151 @@
+#!/usr/bin/env python3
+"""Runs the built program on real processes, and checks its processor time with the kernel."""
+import contextlib
+import json
+import os
+import signal
+import subprocess
+import sys
+import time
+
+NAME = f"fr) {os.getpid()}"
+
+# A service that takes 32 MB more memory for each line of input, and exits when its input ends.
+SERVICE = """
+import sys
+with open("/proc/self/comm", "w") as comm:
+    comm.write(sys.argv[1])
+held = []
+print(flush=True)
+for _ in sys.stdin:
+    held.append(b"x" * (32 << 20))
+    print(flush=True)
+"""
+
+
+@contextlib.contextmanager
+def running(*command):
+    pipe = subprocess.PIPE
+    with subprocess.Popen(command, stdin=pipe, stdout=pipe, stderr=pipe, text=True) as process:
+        try:
+            yield process
+        finally:
+            process.kill()
+
+
+@contextlib.contextmanager
+def service():
+    with running(sys.executable, "-c", SERVICE, NAME) as process:
+        process.stdout.readline()
+        with open("service.pid", "w") as file:
+            print(process.pid, file=file)
+        yield process
+
+
+def grow(process):
+    print(file=process.stdin, flush=True)
+    process.stdout.readline()
+
+
+def sampler(measurements, percent=5, interval=0.05, seconds=60, copies=1, **where):
+    services = [
+        {"name": f"s{i}", "process": NAME, "measurements": measurements, **where}
+        for i in range(copies)
+    ]
+    with open("config.json", "w") as file:
+        json.dump({"cpu_percent": percent, "interval_seconds": interval, "services": services}, file)
+    return running(os.environ["PROGRAM"], "config.json", "--for", f"{seconds}s")
+
+
+def wait_for(process, condition):
+    """Returns the values in the next row whose pid and values meet the condition."""
+    for line in process.stdout:
+        shown = json.loads(line)["services"][0]
+        if condition(shown.get("pid"), shown["values"]):
+            return shown["values"]
+    raise AssertionError(f"no such row came: {process.stderr.read()}")
+
+
+def finish(process):
+    """Returns the rows, the log, and the processor time in seconds that the kernel counted."""
+    rows = [json.loads(line) for line in process.stdout.readlines()]
+    _, status, usage = os.wait4(process.pid, 0)
+    process.returncode = os.waitstatus_to_exitcode(status)
+    log = process.stderr.read()
+    assert process.returncode == 0, log
+    return rows, log, usage.ru_utime + usage.ru_stime
+
+
+RSS = {"metric": "rss_kb", "deadline_seconds": 0.05}
+EVERYTHING = [
+    {"metric": metric}
+    for metric in """open_files threads cpu_ms minor_faults major_faults rss_kb virtual_kb swap_kb
+    read_bytes written_bytes pss_kb private_dirty_kb""".split()
+]
+
+
+def test_every_metric_can_be_read():
+    with service(), sampler(EVERYTHING) as frugal:
+        values = wait_for(frugal, lambda _, values: all("value" in entry for entry in values))
+        assert [entry["value"] for entry in values[:2]] == [3, 1], values
+
+
+def test_growth_triggers_an_expensive_read():
+    pss = {"metric": "pss_kb", "trigger": {"metric": "rss_kb", "change": 4096}}
+    with service() as radio, sampler([RSS, pss]) as frugal:
+        before = wait_for(frugal, lambda _, values: values[1].get("age_ms", 0) > 300)[1]
+        assert not before["fresh"]
+        grow(radio)
+        wait_for(frugal, lambda _, values: values[1]["value"] > before["value"] + 16_000)
+
+
+def test_a_zombie_is_not_running_and_a_restart_is_followed():
+    for where in [{}, {"pid_file": "service.pid"}]:
+        with sampler([{"metric": "threads"}], **where) as frugal:
+            wait_for(frugal, lambda _, values: values[0].get("problem") == "not_running")
+            with service() as first:
+                wait_for(frugal, lambda pid, values: pid == first.pid and values[0]["fresh"])
+                first.kill()  # It isn't reaped until this block ends.
+                [entry] = wait_for(frugal, lambda pid, _: pid is None)
+                assert (entry["value"], entry["fresh"], entry["problem"]) == (1, False, "not_running")
+                with service() as second:
+                    wait_for(frugal, lambda pid, values: pid == second.pid and values[0]["fresh"])
+            wait_for(frugal, lambda pid, _: pid is None)
+        os.remove("service.pid")
+
+
+def test_a_pause_is_reported():
+    with service(), sampler([RSS]) as frugal:
+        wait_for(frugal, lambda _, values: values[0]["fresh"])
+        frugal.send_signal(signal.SIGSTOP)
+        time.sleep(0.3)
+        frugal.send_signal(signal.SIGCONT)
+        assert any(json.loads(line)["schedule"] == "late" for line in frugal.stdout)
+
+
+def test_the_allowance_holds_however_much_is_wanted():
+    # 2% of 4s is 80ms, and the overdraft is 10ms. The 10ms beyond that is for the last read, the
+    # last row and exiting. Reading all that's asked for would take several times as much.
+    for deadline in [{}, {"deadline_seconds": 0.05}]:
+        wanted = [{"metric": "pss_kb", **deadline}]
+        with service() as radio:
+            grow(radio)
+            with sampler(wanted, percent=2, seconds=4, copies=50, pid_file="service.pid") as frugal:
+                rows, log, used = finish(frugal)
+        assert 0.06 <= used <= 0.1, used
+        assert any(not shown["values"][0]["fresh"] for shown in rows[-1]["services"])
+        if deadline:
+            assert rows[-1]["schedule"] == "over_budget" and "don't fit the allowance" in log, log
+
+
+def test_five_hundred_services():
+    with service(), sampler(EVERYTHING, percent=20, interval=0.5, seconds=4, copies=500) as frugal:
+        rows, _, used = finish(frugal)
+    assert used <= 0.8, used
+    assert all("value" in entry for shown in rows[-1]["services"] for entry in shown["values"])
+
+
+for name, test in list(globals().items()):
+    if name.startswith("test_"):
+        print(name, flush=True)
+        test()
