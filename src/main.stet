@@ -43,13 +43,14 @@ fn load_config() -> Config {
 }
 
 fn main() -> u8 {
+  meter = SystemMeter()  // This comes first, so that reading the config is paid for too.
   options = cli.read<Options>("frugal") catch e { return cli.report(e) }
   config = load_config() catch e { return io.report(2, "frugal: {e}") }
   if config.mistake() is some(mistake) {
     return io.report(2, "frugal: {system.unquoted_line(mistake)}")
   }
 
-  with Meter = SystemMeter(), Processes = ProcFs() {
+  with Meter = meter, Processes = ProcFs() {
     monitor(config, options.duration else forever) catch e {
       return if e.reason is :closed {
         141

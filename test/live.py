@@ -47,14 +47,14 @@ def grow(process):
     process.stdout.readline()
 
 
-def sampler(measurements, percent=5, interval=0.05, seconds=60, copies=1, **where):
+def sampler(measurements, percent=5, interval=0.05, seconds=60, copies=1, launcher=(), **where):
     services = [
         {"name": f"s{i}", "process": NAME, "measurements": measurements, **where}
         for i in range(copies)
     ]
     with open("config.json", "w") as file:
         json.dump({"cpu_percent": percent, "interval_seconds": interval, "services": services}, file)
-    return running(os.environ["PROGRAM"], "config.json", "--for", f"{seconds}s")
+    return running(*launcher, os.environ["PROGRAM"], "config.json", "--for", f"{seconds}s")
 
 
 def wait_for(process, condition):
@@ -136,6 +136,17 @@ def test_the_allowance_holds_however_much_is_wanted():
         assert any(not shown["values"][0]["fresh"] for shown in rows[-1]["services"])
         if deadline:
             assert rows[-1]["schedule"] == "over_budget" and "don't fit the allowance" in log, log
+
+
+def test_a_launchers_processor_time_is_not_a_debt():
+    launcher = """
+import os, sys, time
+while time.process_time() < 0.3:
+    pass
+os.execv(sys.argv[1], sys.argv[1:])
+"""
+    with sampler([RSS], launcher=[sys.executable, "-c", launcher]) as frugal:
+        assert json.loads(frugal.stdout.readline())["cpu_used_us"] < 300_000
 
 
 def test_five_hundred_services():
