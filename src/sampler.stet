@@ -29,6 +29,7 @@ pub type Sampler {
   budget: Budget,
   services: List<Service>,
   round: Round = 0,
+  max_savings: Duration = 0s,  // worked out at the start of each round
   search_cost: Cost = Cost(),
   next_search: Duration = 0s,
   overhead: Cost = Cost(),          // what a round costs apart from its reads and searches
@@ -51,18 +52,18 @@ pub fn Sampler.new(config: Config) -> Sampler {
 }
 
 pub fn Sampler.run_round(edit self) -> Row {
-  max_savings = @max_savings()
-  @settle(max_savings)
+  @max_savings = @savings_needed()
+  @settle()
   @round = @budget.now / @interval
   started_late = @has_deadline_before(@round)
-  @find_missing(max_savings)
-  @read_required(max_savings)
-  @read_optional(max_savings)
+  @find_missing()
+  @read_required()
+  @read_optional()
   @measure_overhead()
 
   // The date is read first, so that no value is older at that date than its age says.
   time = Clock.now()
-  @settle(max_savings)
+  @settle()
   @row(time, started_late)
 }
 
@@ -78,7 +79,7 @@ fn Sampler.next_round(self) -> Int {
 // would all go on waking up to say that nothing was read.
 fn Sampler.smallest_round(self) -> Duration { @overhead.estimate() * 2 }
 
-fn Sampler.find_missing(edit self, max_savings: Duration) {
+fn Sampler.find_missing(edit self) {
   if @budget.now < @next_search or not @budget.can_borrow() { return }
   var missing = List<Size>()
   for index, service in @services {
@@ -88,7 +89,7 @@ fn Sampler.find_missing(edit self, max_savings: Duration) {
   if missing.is_empty() { return }
   before = Meter.cpu_used()
   searches = processes.find(missing.map(index => @services[index].config))
-  cost = @charge_since(before, max_savings)
+  cost = @charge_since(before)
   @search_cost.observe(cost)
   @next_search = @budget.now + @budget.time_to_earn(cost * search_divisor)
   for position, index in missing {
@@ -97,18 +98,18 @@ fn Sampler.find_missing(edit self, max_savings: Duration) {
 }
 
 // The earliest deadline goes first, so when they don't all fit, each still gets its turn.
-fn Sampler.read_required(edit self, max_savings: Duration) {
+fn Sampler.read_required(edit self) {
   var queue = @sources_where((_, source) => source.is_required_in(@round))
   queue.sort_by(id => @source(id).due else panic("a required source has a deadline"))
   for id in queue {
     if not @budget.can_borrow() { return }
-    @take_reading(id, max_savings)
+    @take_reading(id)
   }
 }
 
 // This stops at the first read that it can't afford. If cheaper ones went ahead, nothing would ever
 // be saved up for an expensive one.
-fn Sampler.read_optional(edit self, max_savings: Duration) {
+fn Sampler.read_optional(edit self) {
   reserve = @reserve()
 
   // The reads in one queue may fire triggers, which make up the next.
@@ -118,7 +119,7 @@ fn Sampler.read_optional(edit self, max_savings: Duration) {
     for choice in queue {
       cost = @cost(choice.id)
       if not @has_time_to_spare() or not @budget.can_afford(cost, reserve) { return }
-      @take_reading(choice.id, max_savings)
+      @take_reading(choice.id)
       @trigger_lead = if choice.jumps_queue {
         @trigger_lead + cost
       } else {
@@ -159,21 +160,19 @@ fn Sampler.optional_queue(self) -> List<Choice> {
   queue
 }
 
-fn Sampler.take_reading(edit self, id: SourceId, max_savings: Duration) {
+fn Sampler.take_reading(edit self, id: SourceId) {
   at = @budget.now
   before = Meter.cpu_used()
   outcome = processes.read_file(@services[id.service].config.name, @source(id).file)
-  cost = @charge_since(before, max_savings)
+  cost = @charge_since(before)
   @services[id.service].record(id.source, Reading { outcome, at, round: @round, cost })
 }
 
-fn Sampler.settle(edit self, max_savings: Duration) {
-  @budget.settle(Meter.now(), Meter.cpu_used(), max_savings)
-}
+fn Sampler.settle(edit self) { @budget.settle(Meter.now(), Meter.cpu_used(), @max_savings) }
 
 // Returns the cost of work that began when `before` had been used.
-fn Sampler.charge_since(edit self, before: Span, max_savings: Duration) -> Span {
-  @settle(max_savings)
+fn Sampler.charge_since(edit self, before: Span) -> Span {
+  @settle()
   cost = @budget.spent - before
   @accounted_for = @accounted_for.map(total => total + cost)
   cost
@@ -194,7 +193,7 @@ fn Sampler.reserve(self) -> Duration {
 }
 
 // There has to be room to save up for the most expensive file.
-fn Sampler.max_savings(self) -> Duration {
+fn Sampler.savings_needed(self) -> Duration {
   highest_cost = @sources_where((_, _) => true).map(id => @cost(id)).max() else 0s
   @reserve() + highest_cost + allowance(@budget.share, @interval * savings_rounds)
 }
