@@ -55,6 +55,8 @@ pub spec fn Budget.overspending(self) -> Int {
   @spent.micros() - @now.micros() * @share / 1_000_000
 }
 
+pub spec fn Budget.is_out_of_debt(self) -> Bool { @balance >= 0s and @overspending() <= 0 }
+
 // Whether required work may start.
 pub fn Budget.can_borrow(self) -> Bool {
   claim if result { @overspending() < @overdraft.micros() }

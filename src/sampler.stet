@@ -39,10 +39,14 @@ pub type Sampler {
   // have spent as much, so a trigger that always fires doesn't starve them.
   trigger_lead: Duration = 0s,
 }
+  claim @budget.overdraft.micros() == 10 * @interval.micros() * @budget.share / 1_000_000
 
 data SourceId { service: Size, source: Size }
 
 pub fn Sampler.new(config: Config) -> Sampler {
+  claim result.budget.share == config.cpu_percent.units
+    and result.interval == config.interval_seconds
+
   interval = config.interval_seconds
   Sampler {
     interval,
@@ -52,6 +56,15 @@ pub fn Sampler.new(config: Config) -> Sampler {
 }
 
 pub fn Sampler.run_round(edit self) -> Row {
+  claim never uses processes.Processes.read_file except [Sampler.take_reading]
+
+  // Ages are as of the last look at the clock.
+  claim last Meter.now returned now and now == @budget.now
+  claim result.services.size == @services.size
+  claim every i, service in @services {
+    history.is_honest(result.services[i], service, @budget.now, @interval)
+  }
+
   @max_savings = @savings_needed()
   @settle()
   @round = @budget.now / @interval
@@ -102,6 +115,8 @@ fn Sampler.read_required(edit self) {
   var queue = @sources_where((_, source) => source.is_required_in(@round))
   queue.sort_by(id => @source(id).due else panic("a required source has a deadline"))
   for id in queue {
+    invariant every queued in queue { @has_deadline(queued) }
+
     if not @budget.can_borrow() { return }
     @take_reading(id)
   }
@@ -110,6 +125,8 @@ fn Sampler.read_required(edit self) {
 // This stops at the first read that it can't afford. If cheaper ones went ahead, nothing would ever
 // be saved up for an expensive one.
 fn Sampler.read_optional(edit self) {
+  claim before Sampler.take_reading(sampler, _) { sampler.budget.is_out_of_debt() }
+
   reserve = @reserve()
 
   // The reads in one queue may fire triggers, which make up the next.
@@ -161,11 +178,23 @@ fn Sampler.optional_queue(self) -> List<Choice> {
 }
 
 fn Sampler.take_reading(edit self, id: SourceId) {
+  // Every read goes through here. Only a file with a deadline is read in debt, and only while the
+  // overspending is within the overdraft.
+  proved require @budget.is_out_of_debt()
+    or @has_deadline(id) and @budget.overspending() < @budget.overdraft.micros()
+  claim every other: SourceId { @has_deadline(other) == (old self).has_deadline(other) }
+
   at = @budget.now
   before = Meter.cpu_used()
   outcome = processes.read_file(@services[id.service].config.name, @source(id).file)
   cost = @charge_since(before)
   @services[id.service].record(id.source, Reading { outcome, at, round: @round, cost })
+}
+
+spec fn Sampler.has_deadline(self, id: SourceId) -> Bool {
+  id.service < @services.size
+    and id.source < @services[id.service].sources.size
+    and @services[id.service].sources[id.source].period is not none
 }
 
 fn Sampler.settle(edit self) { @budget.settle(Meter.now(), Meter.cpu_used(), @max_savings) }

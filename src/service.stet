@@ -19,7 +19,7 @@ pub data Source {
   cost: Cost = Cost(),
   reads: Int = 0,  // since the process was found
   read_at: Span = 0s,
-}
+} where period is not none or due is none
 
 // Whether this has to be read now. A first read is taken as soon as possible, and later ones as
 // late as possible.
@@ -75,6 +75,8 @@ pub fn Service.record_search(edit self, search: Search, at: Span, round: Round) 
 }
 
 pub fn Service.record(edit self, source_index: Size, reading: Reading) {
+  claim @has_same_periods(old self)
+
   edit source = @sources[source_index]
   source.reads += 1
   source.read_at = reading.at
@@ -94,6 +96,11 @@ pub fn Service.record(edit self, source_index: Size, reading: Reading) {
     @pid = none
     for edit other in @sources { other.due = none }
   }
+}
+
+pub spec fn Service.has_same_periods(self, other: Service) -> Bool {
+  @sources.size == other.sources.size
+    and every i, source in @sources { source.period == other.sources[i].period }
 }
 
 fn Service.reset_triggers(edit self, file: ProcFile) {
