@@ -117,6 +117,7 @@ fn Sampler.read_required(edit self) {
   for id in queue {
     invariant every queued in queue { @has_deadline(queued) }
 
+    if @has_exited(id) { continue }
     if not @budget.can_borrow() { return }
     @take_reading(id)
   }
@@ -134,6 +135,7 @@ fn Sampler.read_optional(edit self) {
     queue = @optional_queue()
     if queue.is_empty() { break }
     for choice in queue {
+      if @has_exited(choice.id) { continue }
       cost = @cost(choice.id)
       if not @has_time_to_spare() or not @budget.can_afford(cost, reserve) { return }
       @take_reading(choice.id)
@@ -243,6 +245,9 @@ fn Sampler.sources_where(self, is_chosen: fn(Service, Source) -> Bool) -> List<S
 }
 
 fn Sampler.source(self, id: SourceId) -> Source { @services[id.service].sources[id.source] }
+
+// An earlier read in the same queue may have found that out.
+fn Sampler.has_exited(self, id: SourceId) -> Bool { @services[id.service].pid is none }
 
 fn Sampler.cost(self, id: SourceId) -> Duration { @source(id).cost.estimate() }
 

@@ -92,6 +92,21 @@ test "a service that restarts is found again" {
   expect radio.pid == 8 and radio.values[0].value == 5 and radio.values[0].fresh
 }
 
+test "once a service is seen to have exited, its other queued reads are dropped" {
+  deadline: Duration? = each(none, some(1s))
+  var sampler = sampler_for([
+    watch("radio", [
+      Wanted { metric: :rss_kb, deadline_seconds: deadline },
+      Wanted { metric: :threads, deadline_seconds: deadline },
+    ]),
+  ])
+  _ = sampler.run_until(2s)
+  Processes.log.clear()
+  Processes.running["radio"] = FakeProcess { is_running: false }
+  _ = sampler.run_until(4s)
+  expect Processes.log.size == 1
+}
+
 test "looking for a service that's down takes a tenth of the allowance" {
   Processes.search_cost = 30ms
   Processes.running["down"] = FakeProcess { is_running: false }

@@ -101,12 +101,12 @@ def test_growth_triggers_an_expensive_read():
 
 def test_a_zombie_is_not_running_and_a_restart_is_followed():
     for where in [{}, {"pid_file": "service.pid"}]:
-        with sampler([{"metric": "threads"}], **where) as frugal:
+        with sampler([{"metric": "threads"}, {"metric": "rss_kb"}], **where) as frugal:
             wait_for(frugal, lambda _, values: values[0].get("problem") == "not_running")
             with service() as first:
                 wait_for(frugal, lambda pid, values: pid == first.pid and values[0]["fresh"])
                 first.kill()  # It isn't reaped until this block ends.
-                [entry] = wait_for(frugal, lambda pid, _: pid is None)
+                [entry, _] = wait_for(frugal, lambda pid, _: pid is None)
                 assert (entry["value"], entry["fresh"], entry["problem"]) == (1, False, "not_running")
                 with service() as second:
                     wait_for(frugal, lambda pid, values: pid == second.pid and values[0]["fresh"])
