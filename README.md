@@ -96,8 +96,8 @@ the sampler then pauses to repay it. One that blocks in the kernel holds up the 
 - Each round's row has every measurement's last value with its age, rounded up, and calls it fresh
   exactly as described above. A failed read never makes a value younger.
 
-The rest is only tested: that required reads go first and meet deadlines that fit, that it says so
-when they don't, shared reads, triggers, the ranking, the cost of searches, giving each read the
-right time, parsing /proc, following exits and restarts, and writing rows as JSON. The tests use a
-simulated relay with generated loads, and test/live.py uses real processes and the kernel's own
-count of processor time. No test makes the kernel reuse a pid.
+The rest is only tested: working out which reads are due, that those go first and meet deadlines
+that fit, that it says so when they don't, shared reads, triggers, the ranking, the cost of
+searches, giving each read the right time, parsing /proc, following exits and restarts, and writing
+rows as JSON. The tests use a simulated relay with generated loads, and test/live.py uses real
+processes and the kernel's own count of processor time. No test makes the kernel reuse a pid.
