@@ -1,4 +1,4 @@
-// A simulated relay, on which each read costs what a test says, and every read is logged.
+// A simulated relay, on which each read and look costs what a test says, and is logged.
 import ./budget { Span }
 import ./config { ServiceConfig }
 import ./meter { Meter }
@@ -18,15 +18,18 @@ pub data LoggedRead {
   succeeded: Bool,
 }
 
+pub data LoggedLook { services: List<Text>, at: Duration, cost: Duration }
+
 pub shared type FakeRelay {
   pub time: Duration = 0s,
   pub used: Duration = 0s,
   pub costs: Map<ProcFile, Duration> = Map(),  // 100us for a file that's left out
-  pub search_cost: Duration = 100us,
+  pub scan_cost: Duration = 100us,             // a look by pid file is always 100us
   pub denied: List<ProcFile> = [],
   pub running: Map<Text, FakeProcess> = Map(),
-  pub searches: Int = 0,
+  pub looks: List<LoggedLook> = [],
   pub log: List<LoggedRead> = [],
+  pub found: Map<Text, Int> = Map(),  // the pid that each service had when it was last found
 }
 
 pub fn FakeRelay.work(edit self, cost: Duration) {
@@ -41,21 +44,26 @@ pub FakeRelay is Meter {
 
 pub FakeRelay is Processes {
   fn find(edit self, services: [ServiceConfig]) -> Processes.find {
-    @work(@search_cost)
-    @searches += 1
+    pid_files = services.count(service => service.pid_file is not none)
+    cost = pid_files * 100us + if pid_files < services.size { @scan_cost } else { 0s }
+    @looks.push(LoggedLook { services: services.map(service => service.name), at: @time, cost })
+    @work(cost)
     :ok(services.map(service => {
       process = @running.get(service.name) else FakeProcess {}
-      if process.is_running { Search.found(process.pid) } else { Search.failed(:not_running) }
+      if not process.is_running { return Search.failed(:not_running) }
+      @found[service.name] = process.pid
+      Search.found(process.pid)
     }))
   }
 
   fn read_file(edit self, service: Str, file: ProcFile) -> Processes.read_file {
     process = @running.get(service) else FakeProcess {}
     value = process.level + process.growth * @time.seconds()
-    succeeded = process.is_running and not @denied.has(file)
+    is_alive = process.is_running and @found.get(service) == process.pid
+    succeeded = is_alive and not @denied.has(file)
     @log.push(LoggedRead { service, file, at: @time, cpu_used: @used, value, succeeded })
     @work(@costs.get(file) else 100us)
-    if not process.is_running { return :done(:failed(:not_running)) }
+    if not is_alive { return :done(:failed(:not_running)) }
     :done(if @denied.has(file) { :failed(:denied) } else { :ok(contents(file, value)) })
   }
 }

@@ -108,11 +108,11 @@ test "once a service is seen to have exited, its other queued reads are dropped"
 }
 
 test "looking for a service that's down takes a tenth of the allowance" {
-  Processes.search_cost = 30ms
+  Processes.scan_cost = 30ms
   Processes.running["down"] = FakeProcess { is_running: false }
   var sampler = sampler_for(["down", "up"].map(name => watch(name, [required(:rss_kb, 1s)])))
   _ = sampler.run_until(300s)
-  expect Processes.searches == 10 and read_times("up", :status).size == 300
+  expect Processes.looks.size == 10 and read_times("up", :status).size == 300
 }
 
 test "with allowance to spare, every file is read once each round" {
