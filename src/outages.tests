@@ -136,3 +136,156 @@ test "a service that's replaced between two reads is still read within its deadl
   expect run.rows_from(11s).all(row => is_back(row.services[0]))
   expect run.rows.all(row => row.schedule == :on_time)
 }
+
+// The tests below generate the services and their outages, and judge the sampler by what the relay
+// knows.
+
+type Hundredths = Int where 3 <= it <= 60  // of a percent
+type Tenths = Int where 10 <= it <= 150    // of a second
+type ScanCost = Int where 1 <= it <= 150   // in units of 100us
+type Which = Int where 0 <= it <= 2
+
+// The two deadlines are for different files.
+data Watched { has_pid_file: Bool, deadline: Tenths?, other_deadline: Tenths?, is_up: Bool }
+
+data Relay { share: Hundredths, scan_cost: ScanCost, watched: [Watched; 3] }
+
+// A service that's up afterwards has a new pid, even if it was up before.
+data Change { after: Tenths, service: Which, is_up: Bool }
+
+fn Watched.period(self) -> Int? {
+  [@deadline, @other_deadline].filter_map(tenths => tenths.map(each => each / 10)).min()
+}
+
+fn Relay.earned(self, time: Duration) -> Duration { time * @share / 10_000 }
+
+fn Relay.start(self) -> Run {
+  Processes.scan_cost = @scan_cost * 100us
+  var services = List<ServiceConfig>()
+  for index, watched in @watched {
+    name = "s{index}"
+    if not watched.is_up { stop(name) }
+    var service = if watched.has_pid_file { by_pid_file(name, none) } else { by_name(name, none) }
+    service.measurements = [
+      Wanted { metric: :rss_kb, deadline_seconds: watched.deadline.map(tenths => tenths * 100ms) },
+      Wanted {
+        metric: :threads,
+        deadline_seconds: watched.other_deadline.map(tenths => tenths * 100ms),
+      },
+    ]
+    services.push(service)
+  }
+
+  Run(Percent.units(@share * 100), services)
+}
+
+fn check_readings(shown: ServiceRow, watched: Watched, pid: Int, running_for: Duration) {
+  for index, deadline in [watched.deadline, watched.other_deadline] {
+    if deadline is some(tenths) and running_for > tenths * 100ms {
+      expect shown.pid == pid and shown.values[index].fresh
+    }
+  }
+}
+
+test "a service that has run for a deadline is read, or the schedule says otherwise" (
+  relay: Relay,
+  changes: [Change; 8],
+) {
+  var run = relay.start(), time = 0s, started_at = [0s; 3]
+  for change in changes {
+    checked = run.rows.size
+    time += change.after * 100ms
+    run.until(time)
+    for row in run.rows[checked..].filter(row => row.schedule == :on_time) {
+      for index, shown in row.services {
+        process = Processes.running.get(shown.name) else FakeProcess {}
+        if not process.is_running { continue }
+        running_for = row.elapsed_ms * 1ms - started_at[index]
+        check_readings(shown, relay.watched[index], process.pid, running_for)
+      }
+    }
+
+    if change.is_up { start("s{change.service}", time.ms()) } else { stop("s{change.service}") }
+    started_at[change.service] = time
+  }
+}
+
+// What the rounds and the running services' deadlines need each second, in microseconds.
+fn Relay.read_need(self) -> F64 {
+  200.0 + @watched.filter(watched => watched.is_up).sum(watched => {
+    [watched.deadline, watched.other_deadline].sum(
+      deadline => deadline.map(tenths => 100.0 / F64(tenths / 10)) else 0.0
+    )
+  })
+}
+
+fn Relay.periods_of_missing(self, has_pid_file: Bool) -> List<Int> {
+  @watched
+    .filter(watched => not watched.is_up and watched.has_pid_file == has_pid_file)
+    .filter_map(watched => watched.period())
+}
+
+fn Relay.pid_file_need(self) -> F64 {
+  @periods_of_missing(has_pid_file: true).sum(period => 100.0 / F64(period))
+}
+
+// One scan serves every service that has no pid file.
+fn Relay.scan_need(self) -> F64 {
+  period = @periods_of_missing(has_pid_file: false).min() else return 0.0
+  F64(@scan_cost * 100) / F64(period)
+}
+
+fn check_looked_for_on_time(name: Str, watched: Watched) {
+  period = watched.period() else return
+  if watched.is_up { return }
+  var previous = 60
+  for second in look_times(name).map(at => at.seconds()).filter(at => at > 60) + [360] {
+    expect second - previous <= period
+    previous = second
+  }
+}
+
+// Running services come first, then pid files, and then the scan. Each is on time if it fits along
+// with those before it. Starting up runs up a debt, so this judges from the second minute on, and
+// only where the first could pay for the first scan.
+test "looks that fit are on time, and those that don't give way and are reported" (relay: Relay) {
+  var run = relay.start()
+  run.until(360s)
+  rows = run.rows_from(60s)
+  after_reads = F64(relay.share * 100) - relay.read_need()
+  after_pid_files = after_reads - relay.pid_file_need()
+  after_scans = after_pid_files - relay.scan_need()
+  has_started = after_pid_files * 30.0 >= F64(relay.scan_cost * 100)
+  if has_started and after_scans < -1.0 { expect rows.all(row => row.schedule == :over_budget) }
+  if has_started and after_scans > 1.0 { expect rows.all(row => row.schedule == :on_time) }
+  for index, watched in relay.watched {
+    name = "s{index}"
+    if watched.is_up and after_reads > 1.0 and (has_started or watched.has_pid_file) {
+      for row in rows { check_readings(row.services[index], watched, 7, forever) }
+    }
+
+    if not has_started or watched.is_up or watched.period() is none { continue }
+    expect look_times(name).any(at => at >= 300s)
+    if watched.has_pid_file or after_scans > 1.0 { check_looked_for_on_time(name, watched) }
+  }
+}
+
+test "optional services are all looked for, within a tenth of the allowance" (relay: Relay) {
+  var optional = relay
+  for edit watched in optional.watched {
+    watched = Watched { ..watched, deadline: none, other_deadline: none, is_up: false }
+  }
+
+  var run = optional.start()
+  run.until(1200s)
+
+  // Each look is paid for afterwards, so the last of each may still be owed.
+  owed = Processes.scan_cost + 300us
+  expect Processes.looks.sum(look => look.cost) <= relay.earned(1200s) / 10 + owed
+  for index, watched in relay.watched {
+    // Each gets at least a third of the tenth, and then waits for the next round.
+    cost = if watched.has_pid_file { 100us } else { Processes.scan_cost }
+    longest_wait = cost * 30 * 10_000 / relay.share + 1s
+    expect look_times("s{index}").count(at => at >= 200s) >= 1000s / longest_wait
+  }
+}
