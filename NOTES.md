@@ -1,37 +1,43 @@
 # Notes
 
 ## Open questions
-- **When required readings don't fit, does the allowance give way, or the deadlines?** The spec
-  calls the allowance fixed, so the deadlines do. Required readings may borrow ten rounds of
-  allowance. Past that they wait, and their values are shown as not fresh.
-- **Does the allowance cover only the reads?** It's taken to cover all the processor time that the
-  sampler uses, including reading its config, waking, finding processes and writing the
-  history.
+- **May a missing service go unlooked for, for good?** Looks give way to running services'
+  deadlines, and a pid file doesn't wait for a scan. So while those two take the whole allowance, a
+  service that's found by name isn't looked for. The schedule says `over_budget` all that time.
 
 ## Rules that must always hold
 1. Monitoring doesn't take more of the processor than I spared, apart from a bounded overdraft.
+   That covers all that the sampler does, and deadlines give way to it.
 2. After overspending, nothing optional is read until the whole debt is repaid.
 3. Required readings go first, and while they fit the allowance they meet their deadlines.
 4. If the deadlines don't fit, I'm told.
 5. Every value carries its age, and an old value is never called fresh.
 6. Measurements from the same file cost one read.
 7. Another process's numbers are never shown as my service's.
+8. Once my service has been running for longer than a deadline, I have that reading or its read's
+   problem, or I'm told that the schedule isn't being kept.
+9. Looking for a service never takes monitoring past its allowance and overdraft.
 
 ## Other rules
 - Unused allowance is saved only up to what a round of all the required work, the most expensive
-  file and two more rounds would take.
-- Optional reads leave enough in hand for one round of all the required work, so under a tight
-  allowance they start some rounds after the debt is gone.
+  look and file, and two more rounds would take.
+- Optional reads leave enough in hand for one round of all the required work and one look, so under
+  a tight allowance they start some rounds after the debt is gone.
 - Optional reads start only in the first half of an interval.
 - A required measurement with no trigger is also read early, as an optional one, if there's
   allowance to spare.
 - After triggered reads have gone ahead of other optional ones, they can't again until the others
   have spent as much or have all been read.
-- A round that the overdraft can't pay for is skipped, and writes no line.
-- Looking for services that are down comes before a round's reads, and takes at most a tenth of the
-  allowance over time. It isn't counted in `required_percent`.
-- A service's exit is noticed at its next read. When it's found again, its old values are dropped.
-- `schedule` is about when reads are tried. A service that's down or a file that's denied shows in
+- A round that the overdraft can't pay for is skipped, and writes no line. If rounds and reads
+  leave under a tenth of the allowance, rounds with nothing due are also skipped to pay for a
+  required look.
+- The tenth for looks is shared equally between the scan and each pid file. It also pays to look
+  for a required service ahead of its deadline. These looks may borrow, but not what required work
+  will need.
+- A service's exit is noticed at its next read. The first look is then due a deadline after it was
+  last seen alive, which may be at once. When it's found again, its old values are dropped.
+- For a service that was running already, the first deadline counts from the sampler's start.
+- `schedule` is about when reads and looks are tried. A file or a pid file that's denied shows in
   the value's `problem`, and leaves the schedule on time.
 - Only the one process is measured, without its children. Only the first 15 bytes of its name are
   compared, and a pid file is believed only if that name matches.

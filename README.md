@@ -73,16 +73,23 @@ Each line is one JSON object. This one is spread out for reading:
 - `problem` appears if there's no current value: `not_read_yet`, `not_running`, `denied`,
   `unreadable` or `not_reported`. The last good value stays, with its age.
 - `balance_us` is the processor time in hand, and is negative while there's a debt.
-- `required_percent` is the share that the rounds and deadlines need. If that's above `cpu_percent`,
-  spare more, or lengthen the deadlines or the interval.
-- `schedule` is `on_time`, `late` (a required read was missed) or `over_budget` (the deadlines don't
-  fit the allowance).
+- `required_percent` is the share that the rounds and deadlines need, including the looks for
+  required services that are missing. If that's above `cpu_percent`, spare more, lengthen the
+  deadlines or the interval, or give a pid file.
+- `schedule` is `on_time`, `late` (a required read or look was missed) or `over_budget` (the
+  deadlines don't fit the allowance). A service that's down, and is looked for on time, leaves it
+  `on_time`.
 
 ## How it chooses
 
 Required reads go first, earliest deadline first, and may borrow up to ten rounds of allowance.
 Optional reads wait until that's repaid and their own expected cost is saved up. First reads and
 triggered ones go ahead, and the rest are ranked by speed × age² / cost.
+
+A missing service that has a required measurement is looked for at least once in its shortest
+deadline, and read when it's found. Those looks give way to the deadlines of running services, and
+go before optional reads. Any other looks keep to a tenth of the allowance. Each pid file is looked
+at by itself, and one scan of /proc serves all the services that have none.
 
 A read can't be interrupted. So one that's unexpectedly expensive can overshoot the overdraft, and
 the sampler then pauses to repay it. One that blocks in the kernel holds up the whole round.

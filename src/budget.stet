@@ -73,9 +73,12 @@ pub fn Budget.can_afford(self, cost: Duration, reserve: Duration) -> Bool {
   @balance >= cost + reserve
 }
 
+// How much more may be spent before the overdraft is used up.
+pub fn Budget.room(self) -> Duration { @balance + @overdraft }
+
 // Returns how long it takes, with nothing spent, until `cost` fits within the overdraft.
 pub fn Budget.time_until_room_for(self, cost: Duration) -> Duration {
-  @time_to_earn(max(cost - (@balance + @overdraft), 0s))
+  @time_to_earn(max(cost - @room(), 0s))
 }
 
 pub fn Budget.time_to_earn(self, amount: Duration) -> Duration {

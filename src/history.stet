@@ -15,10 +15,11 @@ pub data Row is Json {
   services: List<ServiceRow>,
 }
 
-// The percentage of a processor that it takes to run each round and meet every deadline.
+// The percentage of a processor that it takes to run each round and meet every deadline, which for
+// a missing service means looking for it.
 pub type Demand = Decimal(4)
 
-// Whether required readings are being taken when they're due, from best to worst.
+// Whether required readings and looks are being taken when they're due, from best to worst.
 pub type Schedule =
   | on_time
   | late         // one was missed, though there's allowance for them now

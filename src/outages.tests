@@ -137,6 +137,54 @@ test "a service that's replaced between two reads is still read within its deadl
   expect run.rows.all(row => row.schedule == :on_time)
 }
 
+test "a look that's missed though it fits is late" {
+  stop("vpn")
+  var run = Run(0.5, [by_name("vpn", 5s)])
+  run.until(3s)
+  Meter.time = 7s
+  run.until(9s)
+  expect run.rows_from(7s).map(row => row.schedule) == [:late, :on_time]
+  expect run.log == ["required readings missed their deadlines"]
+}
+
+test "a long deadline doesn't hold up a look that the tenth can pay for" {
+  var run = Run(0.5, [by_pid_file("radio", 1h)])
+  run.restart_radio()
+  expect run.rows_from(17s).all(row => is_back(row.services[0]))
+}
+
+test "an optional pid file doesn't wait for scans that don't fit" {
+  stop("vpn")
+  stop("radio")
+  var run = Run(0.05, [by_name("vpn", 5s), by_pid_file("radio", none)])
+  run.until(100s)
+  expect look_times("radio").size >= 20 and look_times("vpn").any(at => at >= 80s)
+}
+
+test "an expensive read that isn't due yet doesn't hold up a look" {
+  Processes.costs[:smaps_rollup] = 4.5ms
+  stop("radio")
+  pss = Wanted { metric: :pss_kb, deadline_seconds: 20s }
+  dns = ServiceConfig { ..by_pid_file("dns", none), measurements: [pss] }
+  var run = Run(0.05, [dns, by_pid_file("radio", 2s)])
+  run.until(200s)
+  expect run.rows_from(10s).all(row => row.schedule == :on_time and row.services[0].values[0].fresh)
+}
+
+test "if the rounds alone take the whole allowance, some are skipped to pay for a look" {
+  var run = Run(0.05, [by_pid_file("dns", 10s), by_name("radio", 5s)])
+  run.overhead = each(490us, 500us, 1ms)
+  run.restart_radio()
+  expect run.rows_from(60s).all(row => is_back(row.services[1]))
+  times = Processes.log.filter(entry => entry.service == "dns").map(entry => entry.at.seconds())
+  expect times.size >= 10
+
+  // At 1ms, the debt skips rounds whether or not anything is due in them.
+  if run.overhead < 1ms {
+    for i in 1..times.size { expect times[i] - times[i - 1] <= 10 }
+  }
+}
+
 // The tests below generate the services and their outages, and judge the sampler by what the relay
 // knows.
 

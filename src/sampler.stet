@@ -4,6 +4,7 @@ import ./budget { Budget, Span, allowance }
 import ./config { Config, Interval }
 import ./estimates { Cost }
 import ./history { Demand, Row, Schedule }
+import ./looks { Look, Method, search_divisor }
 import ./meter { Meter }
 import ./processes
 import ./service { Reading, Round, Service, Source }
@@ -13,9 +14,6 @@ const overdraft_rounds = 10
 
 // How many rounds of allowance may be saved, beyond what's being saved up for a purpose.
 const savings_rounds = 2
-
-// Looking for services that are down may use one part in this many of the allowance.
-const search_divisor = 10
 
 // Every file is ranked as if it moved at least this fraction of the average speed. A quiet value is
 // then still read now and then, which is the only way to learn that it has started to move.
@@ -28,11 +26,11 @@ pub type Sampler {
   interval: Interval,
   budget: Budget,
   services: List<Service>,
+  looks: List<Look>,
   round: Round = 0,
   max_savings: Duration = 0s,  // worked out at the start of each round
-  search_cost: Cost = Cost(),
-  next_search: Duration = 0s,
-  overhead: Cost = Cost(),          // what a round costs apart from its reads and searches
+  looks_repaid_at: Span = 0s,
+  overhead: Cost = Cost(),          // what a round costs apart from its reads and looks
   accounted_for: Duration? = none,  // the processor time that has been put down to some Cost
 
   // What triggered reads have spent by jumping the queue. They can't jump again until other reads
@@ -48,10 +46,12 @@ pub fn Sampler.new(config: Config) -> Sampler {
     and result.interval == config.interval_seconds
 
   interval = config.interval_seconds
+  services = config.services.map(service => Service(service, interval))
   Sampler {
     interval,
     budget: Budget(config.share(), allowance(config.share(), interval * overdraft_rounds)),
-    services: config.services.map(service => Service(service, interval)),
+    looks: looks.looks_for(services),
+    services,
   }
 }
 
@@ -69,8 +69,8 @@ pub fn Sampler.run_round(edit self) -> Row {
   @settle()
   @round = @budget.now / @interval
   started_late = @has_deadline_before(@round)
-  @find_missing()
   @read_required()
+  @find_missing()
   @read_optional()
   @measure_overhead()
 
@@ -84,29 +84,112 @@ pub fn Sampler.run_round(edit self) -> Row {
 pub fn Sampler.next_start(self) -> Duration { @interval * @next_round() }
 
 fn Sampler.next_round(self) -> Int {
-  ready = @budget.now + @budget.time_until_room_for(@smallest_round())
-  ready / @interval + 1
+  ready = @round_with_room_for(@smallest_round())
+  look = @starved_look() else return ready
+
+  // Rounds are skipped to save up for the look, as far as the other deadlines allow.
+  needed = @smallest_round() + look.cost.estimate() + @room_to_keep(look.method, is_required: true)
+  deadlines = @services.filter_map(service => {
+    due = try service.due()
+    if service.pid is none and due <= @round { none } else { due }
+  })
+
+  max(ready, (deadlines + [@round_with_room_for(needed)]).min() else ready)
+}
+
+fn Sampler.round_with_room_for(self, cost: Duration) -> Int {
+  (@budget.now + @budget.time_until_room_for(cost)) / @interval + 1
+}
+
+// A required look that's waiting, when the rounds and reads leave it under a tenth of the
+// allowance.
+fn Sampler.starved_look(self) -> Look? {
+  look = try @looks.first_where(each => each.is_required_in(@round, @services))
+  spare = @budget.share - @as_demand(@read_need()).units
+  if spare * search_divisor < @budget.share { look } else { none }
 }
 
 // A round waits until it can spend as much on reading as on overhead. Otherwise a small allowance
 // would all go on waking up to say that nothing was read.
 fn Sampler.smallest_round(self) -> Duration { @overhead.estimate() * 2 }
 
+// A service that's found is read at once, before a scan can use up what that takes.
 fn Sampler.find_missing(edit self) {
-  if @budget.now < @next_search or not @budget.can_borrow() { return }
-  var missing = List<Size>()
-  for index, service in @services {
-    if service.pid is none { missing.push(index) }
+  looks.repay(edit @looks, @budget.now - @looks_repaid_at)
+  @looks_repaid_at = @budget.now
+  for method in Method.all {
+    for is_required in [true, false] {
+      queue = @look_queue(method, is_required)
+      if queue.is_empty() { continue }
+      kept = @room_to_keep(method, is_required)
+      for index in queue {
+        limit = @budget.room() - kept
+        if limit > 0s and @looks[index].cost.estimate() <= limit { @take_look(index) }
+      }
+
+      @read_required()
+    }
+  }
+}
+
+// Required looks go by their deadlines, and the rest by how long they've waited.
+fn Sampler.look_queue(self, method: Method, is_required: Bool) -> List<Size> {
+  var queue = List<Size>()
+  for index, look in @looks {
+    if look.method != method or look.is_required_in(@round, @services) != is_required { continue }
+    if is_required or look.has_turn(@services) { queue.push(index) }
   }
 
-  if missing.is_empty() { return }
+  queue.sort_by(index => {
+    look = @looks[index]
+    due = if is_required { look.due(@services) else panic("it has a deadline") } else { 0 }
+    (due, look.taken_at)
+  })
+
+  queue
+}
+
+// What a look has to leave of the overdraft, so that the work which outranks it is still on time.
+fn Sampler.room_to_keep(self, method: Method, is_required: Bool) -> Duration {
+  // A round's allowance stands in for costs that haven't been timed yet.
+  var kept = max(@smallest_round(), allowance(@budget.share, @interval))
+  for service in @services {
+    for source in service.sources { kept += source.accrued_cost(@round) }
+  }
+
+  if method is :scan or not is_required { kept += @required_look_cost(:pid_file) }
+
+  // A pid file doesn't wait for a scan that can't be on time anyway.
+  if not is_required and (method is :scan or @demand().units <= @budget.share) {
+    kept += @required_look_cost(:scan)
+  }
+
+  kept
+}
+
+// This includes services that are running, since one that exits may have to be looked for at once.
+fn Sampler.required_look_cost(self, method: Method) -> Duration {
+  var total = 0s
+  for look in @looks {
+    if look.method == method and look.is_required { total += look.cost.estimate() }
+  }
+
+  total
+}
+
+fn Sampler.take_look(edit self, index: Size) {
+  missing = @looks[index].missing(@services)
+  at = @budget.now
   before = Meter.cpu_used()
-  searches = processes.find(missing.map(index => @services[index].config))
+  searches = processes.find(missing.map(service => @services[service].config))
   cost = @charge_since(before)
-  @search_cost.observe(cost)
-  @next_search = @budget.now + @budget.time_to_earn(cost * search_divisor)
-  for position, index in missing {
-    @services[index].record_search(searches[position], @budget.now, @round)
+
+  edit look = @looks[index]
+  look.cost.observe(cost)
+  look.taken_at = at
+  look.unpaid = @budget.time_to_earn(cost * search_divisor)
+  for position, service in missing {
+    @services[service].record_search(searches[position], at, @round)
   }
 }
 
@@ -216,11 +299,22 @@ fn Sampler.measure_overhead(edit self) {
   @accounted_for = used
 }
 
-// What a round would cost if all the required work came due at once.
+// What a round would cost if all the required work came due at once, along with the most expensive
+// look for a service that's missing.
 fn Sampler.reserve(self) -> Duration {
-  var total = @smallest_round() + @search_cost.estimate()
-  for id in @sources_where((_, source) => source.period is not none) { total += @cost(id) }
-  total
+  var total = @smallest_round() + @required_look_cost(:pid_file) + @required_look_cost(:scan)
+  for service in @services {
+    for source in service.sources {
+      if source.period is not none { total += source.cost.estimate() }
+    }
+  }
+
+  var highest_look = 0s
+  for look in @looks {
+    if look.is_needed(@services) { highest_look = max(highest_look, look.cost.estimate()) }
+  }
+
+  total + highest_look
 }
 
 // There has to be room to save up for the most expensive file.
@@ -253,12 +347,26 @@ fn Sampler.cost(self, id: SourceId) -> Duration { @source(id).cost.estimate() }
 
 fn Sampler.speed(self, id: SourceId) -> F64 { @services[id.service].speed_of(@source(id).file) }
 
-fn Sampler.demand(self) -> Demand {
+fn Sampler.demand(self) -> Demand { @as_demand(@read_need() + @look_need()) }
+
+// The microseconds of each round that go on its overhead and on the running services' deadlines.
+fn Sampler.read_need(self) -> F64 {
   var each_round = F64(@overhead.estimate().micros())
   for id in @sources_where((_, _) => true) {
     if @source(id).period is some(period) { each_round += F64(@cost(id).micros()) / F64(period) }
   }
 
+  each_round
+}
+
+fn Sampler.look_need(self) -> F64 {
+  @looks.sum(look => {
+    period = look.period(@services) else return 0.0
+    F64(look.cost.estimate().micros()) / F64(period)
+  })
+}
+
+fn Sampler.as_demand(self, each_round: F64) -> Demand {
   millionths = each_round * 1e6 / F64(@interval.micros())
   Demand.units(millionths.ceil().to_int() else panic("a round doesn't take centuries"))
 }
@@ -267,14 +375,9 @@ fn Sampler.has_deadline_before(self, round: Int) -> Bool {
   @services.any(service => service.sources.any(source => source.due is some(due) and due < round))
 }
 
-// A service that hasn't been found counts as if it were found now, since the debt may be what
-// stopped the search.
 fn Sampler.debt_breaks_a_deadline(self) -> Bool {
   if @budget.can_borrow() and @budget.time_until_room_for(@smallest_round()) == 0s { return false }
-  next_round = @next_round()
-  @services.any(service => service.sources.any(source => {
-    (source.due else source.first_due(@round)) is some(due) and due < next_round
-  }))
+  @has_deadline_before(@next_round())
 }
 
 fn Sampler.schedule(self, demand: Demand, started_late: Bool) -> Schedule {

@@ -107,10 +107,11 @@ test "once a service is seen to have exited, its other queued reads are dropped"
   expect Processes.log.size == 1
 }
 
-test "looking for a service that's down takes a tenth of the allowance" {
+test "looking for an optional service that's down takes a tenth of the allowance" {
   Processes.scan_cost = 30ms
   Processes.running["down"] = FakeProcess { is_running: false }
-  var sampler = sampler_for(["down", "up"].map(name => watch(name, [required(:rss_kb, 1s)])))
+  var sampler =
+    sampler_for([watch("down", [optional(:rss_kb)]), watch("up", [required(:rss_kb, 1s)])])
   _ = sampler.run_until(300s)
   expect Processes.looks.size == 10 and read_times("up", :status).size == 300
 }

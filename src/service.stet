@@ -15,7 +15,9 @@ pub data Source {
   file: ProcFile,
   // the most rounds from one read to the next, if any of its measurements is required
   period: Int?,
-  due: Round? = none,  // the last round in which the next read is on time
+  // The last round in which the next read is on time. While the service is missing, a look that
+  // doesn't find it counts as the read.
+  due: Round?,
   cost: Cost = Cost(),
   reads: Int = 0,  // since the process was found
   read_at: Span = 0s,
@@ -27,7 +29,12 @@ pub fn Source.is_required_in(self, round: Round) -> Bool {
   @due is some(due) and (due <= round or @reads == 0)
 }
 
-pub fn Source.first_due(self, found_in: Round) -> Round? { found_in + (try @period) - 1 }
+// How much of the next read's cost should have been saved up by this round.
+pub fn Source.accrued_cost(self, round: Round) -> Duration {
+  (some(period), some(due)) = (@period, @due) else return 0s
+  rounds_left = if @is_required_in(round) { 0 } else { due - round }
+  @cost.estimate() - @cost.estimate() / period * rounds_left
+}
 
 pub fn Source.was_read_since(self, time: Duration) -> Bool { @reads > 0 and @read_at >= time }
 
@@ -37,8 +44,10 @@ pub data Reading { outcome: Outcome, at: Span, round: Round, cost: Span }
 pub type Service {
   pub readonly config: ServiceConfig,
   pub readonly pid: Int? = none,
+  pub readonly missing_at: Span? = none,  // when it was last seen to be missing
   pub readonly measurements: List<Measurement>,
   pub readonly sources: List<Source>,
+  alive_in: Round = 0,  // when its process was last seen to be alive
 
   // For each metric that has a trigger, the trigger's value when that metric's file was last read.
   baselines: Map<Metric, Value> = Map(),
@@ -50,28 +59,48 @@ pub fn Service.new(config: ServiceConfig, interval: Interval) -> Service {
     sharing = config.measurements.filter(wanted => wanted.metric.file == file)
     if sharing.is_empty() { continue }
     deadline = sharing.filter_map(wanted => wanted.deadline_seconds).min()
-    sources.push(Source { file, period: deadline.map(shortest => shortest / interval) })
+    period = deadline.map(shortest => shortest / interval)
+    sources.push(Source { file, period, due: period.map(rounds => rounds - 1) })
   }
 
   Service { config, measurements: config.measurements.map(wanted => Measurement(wanted)), sources }
 }
 
-// A process that's found starts with no values, since the earlier ones may be another's.
+// The shortest of its deadlines, in rounds.
+pub fn Service.period(self) -> Int? { @sources.filter_map(source => source.period).min() }
+
+pub fn Service.due(self) -> Round? { @sources.filter_map(source => source.due).min() }
+
+// As with reads, the first look is taken as soon as possible, and later ones as late as possible.
+pub fn Service.needs_look_in(self, round: Round) -> Bool {
+  @pid is none and @due() is some(due) and (due <= round or @missing_at is none)
+}
+
+// A process that's found starts with no values, since the earlier ones may be another's. It may
+// have been running since the last look, so being found doesn't put off its deadlines.
 pub fn Service.record_search(edit self, search: Search, at: Span, round: Round) {
   match search {
-    :failed(problem) => for edit measurement in @measurements {
-      measurement.record(:failed(problem), at)
+    :failed(problem) => {
+      for edit measurement in @measurements { measurement.record(:failed(problem), at) }
+      @mark_missing(at, round)
     }
     :found(pid) => {
       @pid = pid
+      @alive_in = round
       @baselines.clear()
       @measurements = @config.measurements.map(wanted => Measurement(wanted))
-      for edit source in @sources {
-        source.reads = 0
-        source.due = source.first_due(round)
-      }
+      for edit source in @sources { source.reads = 0 }
     }
   }
+}
+
+// The next process may start at any time from round `since` on, so the deadlines run from then.
+fn Service.mark_missing(edit self, at: Span, since: Round) {
+  claim @has_same_periods(old self)
+
+  @pid = none
+  @missing_at = at
+  for edit source in @sources { source.due = source.period.map(period => since + period) }
 }
 
 pub fn Service.record(edit self, source_index: Size, reading: Reading) {
@@ -92,10 +121,9 @@ pub fn Service.record(edit self, source_index: Size, reading: Reading) {
   }
 
   @reset_triggers(file)
-  if has_exited {
-    @pid = none
-    for edit other in @sources { other.due = none }
-  }
+
+  // An exit doesn't show that the service is still down, since it may have been replaced already.
+  if has_exited { @mark_missing(reading.at, since: @alive_in) } else { @alive_in = reading.round }
 }
 
 pub spec fn Service.has_same_periods(self, other: Service) -> Bool {

@@ -28,7 +28,7 @@ test "an exit marks every value, and the next process inherits none" {
     running([Wanted { metric: :rss_kb, deadline_seconds: 1h }, Wanted { metric: :pss_kb }])
   service.record(0, reading_of("VmRSS: 1\n", 0))
   service.record(1, Reading { ..reading_of("", 1), outcome: :failed(:not_running) })
-  expect service.pid is none and service.sources.all(source => source.due is none)
+  expect service.pid is none and service.due() == 3600
   expect service.measurements.all(each => each.problem == :not_running)
   expect service.measurements[0].last?.value == 1
 

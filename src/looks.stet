@@ -1,0 +1,79 @@
+// The ways to look for services that are missing. Each pid file is a look of its own, and one scan
+// of all the processes serves the other services.
+import ./budget { Span }
+import ./estimates { Cost }
+import ./service { Round, Service }
+
+// Looks that no deadline calls for may use one part in this many of the allowance.
+pub const search_divisor = 10
+
+// In the order that they're tried.
+pub type Method = pid_file | scan
+
+pub data Look {
+  method: Method,
+  services: List<Size>,  // positions in the config
+  is_required: Bool,     // whether any of them has a deadline
+  cost: Cost = Cost(),
+  taken_at: Span = 0s,
+
+  // How long the last look would still take to pay for, if it had the whole tenth to itself.
+  unpaid: Duration = 0s,
+}
+
+pub fn looks_for(services: [Service]) -> List<Look> {
+  var looks = List<Look>(), scan = Look { method: :scan, services: [], is_required: false }
+  for index, service in services {
+    is_required = service.period() is not none
+    if service.config.pid_file is not none {
+      looks.push(Look { method: :pid_file, services: [index], is_required })
+    } else {
+      scan.services.push(index)
+      scan.is_required = scan.is_required or is_required
+    }
+  }
+
+  looks.push(scan)
+  looks
+}
+
+pub fn Look.is_needed(self, services: [Service]) -> Bool {
+  @services.any(index => services[index].pid is none)
+}
+
+pub fn Look.missing(self, services: [Service]) -> List<Size> {
+  @services.filter(index => services[index].pid is none)
+}
+
+// The last round in which this look is on time.
+pub fn Look.due(self, services: [Service]) -> Round? {
+  @missing(services).filter_map(index => services[index].due()).min()
+}
+
+// The most rounds from one look to the next, for the services that are missing now.
+pub fn Look.period(self, services: [Service]) -> Int? {
+  @missing(services).filter_map(index => services[index].period()).min()
+}
+
+pub fn Look.is_required_in(self, round: Round, services: [Service]) -> Bool {
+  @services.any(index => services[index].needs_look_in(round))
+}
+
+// Whether this may be taken from the tenth, without waiting for a deadline.
+pub fn Look.has_turn(self, services: [Service]) -> Bool { @unpaid == 0s and @is_needed(services) }
+
+// Shares out the tenth equally, so a cheap look doesn't wait while an expensive one is paid for.
+// What a look doesn't need goes to the rest.
+pub fn repay(edit looks: [Look], elapsed: Duration) {
+  var owing = List<Size>(), left = elapsed
+  for index, look in looks {
+    if look.unpaid > 0s { owing.push(index) }
+  }
+
+  owing.sort_by(index => looks[index].unpaid)
+  for position, index in owing {
+    paid = min(looks[index].unpaid, left / (owing.size - position))
+    looks[index].unpaid -= paid
+    left -= paid
+  }
+}
