@@ -36,6 +36,7 @@
   will need.
 - A service's exit is noticed at its next read. The first look is then due a deadline after it was
   last seen alive, which may be at once. When it's found again, its old values are dropped.
+- `checked_age_ms` also starts again at the read that notices an exit, and at a look that's denied.
 - For a service that was running already, the first deadline counts from the sampler's start.
 - `schedule` is about when reads and looks are tried. A file or a pid file that's denied shows in
   the value's `problem`, and leaves the schedule on time.

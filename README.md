@@ -72,6 +72,8 @@ Each line is one JSON object. This one is spread out for reading:
   interval if it's optional.
 - `problem` appears if there's no current value: `not_read_yet`, `not_running`, `denied`,
   `unreadable` or `not_reported`. The last good value stays, with its age.
+- A service that's missing has no `pid`. It has `checked_age_ms` instead: the time since it was last
+  seen to be missing, rounded up. That's left out before the first look.
 - `balance_us` is the processor time in hand, and is negative while there's a debt.
 - `required_percent` is the share that the rounds and deadlines need, including the looks for
   required services that are missing. If that's above `cpu_percent`, spare more, lengthen the

@@ -25,15 +25,24 @@ pub type Schedule =
   | late         // one was missed, though there's allowance for them now
   | over_budget  // they need more than the allowance, or a debt is holding them up
 
-pub data ServiceRow { name: Text, pid: Int?, values: List<Entry>, files: List<FileRow> }
+pub data ServiceRow {
+  name: Text,
+  pid: Int?,
+  checked_age_ms: Int?,  // if it has no pid, the time since it was last seen to be missing
+  values: List<Entry>,
+  files: List<FileRow>,
+}
+
 pub data FileRow { file: ProcFile, reads: Int, cost_us: Int }
 
 pub fn service_row(service: Service, now: Span, interval: Duration) -> ServiceRow {
   claim is_honest(result, service, now, interval)
 
+  missing_at = if service.pid is none { service.missing_at } else { none }
   ServiceRow {
     name: service.config.name,
     pid: service.pid,
+    checked_age_ms: missing_at.map(at => (now - at).micros().ceil_div(1000)),
     values: service.measurements.map(measurement => measurement.entry(now, interval)),
     files: service.sources.map(source => {
       FileRow { file: source.file, reads: source.reads, cost_us: source.cost.estimate().micros() }
@@ -43,8 +52,16 @@ pub fn service_row(service: Service, now: Span, interval: Duration) -> ServiceRo
 
 pub spec fn is_honest(row: ServiceRow, service: Service, now: Span, interval: Duration) -> Bool {
   row.name == service.config.name
+    and row.pid == service.pid
+    and shows_check_honestly(row, service, now)
     and row.values.size == service.measurements.size
     and every i, measurement in service.measurements {
       measurement.is_shown_honestly(row.values[i], now, interval)
     }
+}
+
+spec fn shows_check_honestly(row: ServiceRow, service: Service, now: Span) -> Bool {
+  (none, some(at)) = (service.pid, service.missing_at) else return row.checked_age_ms is none
+  age = now.micros() - at.micros()
+  row.checked_age_ms is some(age_ms) and age <= age_ms * 1000 < age + 1000
 }

@@ -31,6 +31,15 @@ test "each round adds a line to the history" with scenarios {
   })
 }
 
+test "only a service that's missing has checked_age_ms" with scenarios {
+  sim.set_max_delay(0ms)
+  with_tool(() => {
+    expect not run_command("config.json --for 1s").stdout.contains("checked_age_ms")
+    write_file("/run/radio.pid", "8\n")
+    expect run_command("config.json --for 1s").stdout.contains(`"radio","checked_age_ms":0,`)
+  })
+}
+
 table Mistake         | right: Str              | wrong: Str              | message: Str {
   no_share            | "0.5"                   | "0"                     | "cpu_percent"
   huge_share          | "0.5"                   | "101"                   | "cpu_percent"

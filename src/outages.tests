@@ -64,7 +64,9 @@ fn Run.restart_radio(edit self) {
   @until(100s)
 }
 
-fn is_back(shown: ServiceRow) -> Bool { shown.pid == 8 and shown.values[0].fresh }
+fn is_back(shown: ServiceRow) -> Bool {
+  shown.pid == 8 and shown.values[0].fresh and shown.checked_age_ms is none
+}
 
 fn look_times(name: Str) -> List<Duration> {
   Processes.looks.filter(look => look.services.has(name)).map(look => look.at)
@@ -106,6 +108,7 @@ test "a service that's down, and is looked for on time, leaves the schedule on t
   expect run.rows.size == 60 and run.log.is_empty()
   for row in run.rows {
     expect row.schedule == :on_time and row.services[0].values[0].problem == :not_running
+    expect row.services[0].checked_age_ms is some(age) and age <= 5000
   }
 }
 
@@ -125,6 +128,7 @@ test "looks for a service with only optional measurements keep to a tenth of the
   times = look_times("vpn")
   expect times.size == 4
   for i in 1..times.size { expect times[i] - times[i - 1] >= 80s }
+  expect run.rows[30].services[0].checked_age_ms == 30_000
   expect run.rows.all(row => row.schedule == :on_time)
 }
 
@@ -135,6 +139,22 @@ test "a service that's replaced between two reads is still read within its deadl
   run.until(20s)
   expect run.rows_from(11s).all(row => is_back(row.services[0]))
   expect run.rows.all(row => row.schedule == :on_time)
+}
+
+test "the check's age runs from the exit or the latest look, rounded up" {
+  var run = Run(0.05, [by_name("radio", 5s)])
+  run.restart_radio()
+  [_, look, ..] = look_times("radio") else panic("radio was looked for twice")
+  expect run.rows[10].services[0].checked_age_ms == 1  // The read that found the exit took 100us.
+  expect run.rows[11].services[0].checked_age_ms == 1000
+  expect run.rows[look.seconds() + 1].services[0].checked_age_ms == 1000
+}
+
+test "there's no check's age before the first look" {
+  Meter.work(200ms)
+  var run = Run(0.5, [by_name("radio", 5s)])
+  shown = run.sampler.run_round().services[0]
+  expect shown.pid is none and shown.checked_age_ms is none
 }
 
 test "a look that's missed though it fits is late" {
