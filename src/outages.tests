@@ -205,6 +205,19 @@ test "if the rounds alone take the whole allowance, some are skipped to pay for 
   }
 }
 
+test "a scan that costs more than expected stays within the overdraft, and still finishes" {
+  stop("radio")
+  var run = Run(0.05, [by_pid_file("dns", 5s), by_name("radio", 5s)])
+  run.until(each(0s, 10s))  // The first scan hasn't been timed, and a later one has.
+  Processes.scan_cost = 12ms
+  start("radio", 8)
+  run.until(100s)
+  expect run.rows.all(row => row.cpu_used_us <= row.elapsed_ms / 2 + 5000)
+  expect run.rows.size == 100 and run.rows.all(row => row.services[0].values[0].fresh)
+  expect run.rows_from(5s).all(row => row.services[1].pid == 8 or row.schedule == :over_budget)
+  expect run.rows_from(50s).all(row => is_back(row.services[1]))
+}
+
 // The tests below generate the services and their outages, and judge the sampler by what the relay
 // knows.
 
