@@ -18,7 +18,8 @@ pub data LoggedRead {
   succeeded: Bool,
 }
 
-pub data LoggedLook { services: List<Text>, at: Duration, cost: Duration }
+// `cpu_used` is from just before the look.
+pub data LoggedLook { services: List<Text>, at: Duration, cpu_used: Duration, cost: Duration }
 
 pub shared type FakeRelay {
   pub time: Duration = 0s,
@@ -46,7 +47,8 @@ pub FakeRelay is Processes {
   fn find(edit self, services: [ServiceConfig]) -> Processes.find {
     pid_files = services.count(service => service.pid_file is not none)
     cost = pid_files * 100us + if pid_files < services.size { @scan_cost } else { 0s }
-    @looks.push(LoggedLook { services: services.map(service => service.name), at: @time, cost })
+    names = services.map(service => service.name)
+    @looks.push(LoggedLook { services: names, at: @time, cpu_used: @used, cost })
     @work(cost)
     :ok(services.map(service => {
       process = @running.get(service.name) else FakeProcess {}

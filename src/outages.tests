@@ -232,7 +232,7 @@ data Watched { has_pid_file: Bool, deadline: Tenths?, other_deadline: Tenths?, i
 data Relay { share: Hundredths, scan_cost: ScanCost, watched: [Watched; 3] }
 
 // A service that's up afterwards has a new pid, even if it was up before.
-data Change { after: Tenths, service: Which, is_up: Bool }
+data Change { after: Tenths, service: Which, is_up: Bool, scan_cost: ScanCost? }
 
 fn Watched.period(self) -> Int? {
   [@deadline, @other_deadline].filter_map(tenths => tenths.map(each => each / 10)).min()
@@ -258,6 +258,11 @@ fn Relay.start(self) -> Run {
   }
 
   Run(Percent.units(@share * 100), services)
+}
+
+fn Change.apply(self, time: Duration) {
+  if @is_up { start("s{@service}", time.ms()) } else { stop("s{@service}") }
+  if @scan_cost is some(cost) { Processes.scan_cost = cost * 100us }
 }
 
 fn check_readings(shown: ServiceRow, watched: Watched, pid: Int, running_for: Duration) {
@@ -286,8 +291,21 @@ test "a service that has run for a deadline is read, or the schedule says otherw
       }
     }
 
-    if change.is_up { start("s{change.service}", time.ms()) } else { stop("s{change.service}") }
+    change.apply(time)
     started_at[change.service] = time
+  }
+}
+
+test "no look goes past the allowance and overdraft" (relay: Relay, changes: [Change; 8]) {
+  var run = relay.start(), time = 0s
+  for change in changes {
+    time += change.after * 100ms
+    run.until(time)
+    change.apply(time)
+  }
+
+  for look in Processes.looks {
+    expect look.cpu_used + look.cost <= relay.earned(look.at + look.cost) + relay.earned(10s)
   }
 }
 
