@@ -37,6 +37,8 @@
 - A service's exit is noticed at its next read. The first look is then due a deadline after it was
   last seen alive, which may be at once. When it's found again, its old values are dropped.
 - `checked_age_ms` also starts again at the read that notices an exit, and at a look that's denied.
+- A scan also pauses before a round in which a running service is due. One that has paused counts
+  from when it began, both for its deadline and for `checked_age_ms`.
 - For a service that was running already, the first deadline counts from the sampler's start.
 - `schedule` is about when reads and looks are tried. A file or a pid file that's denied shows in
   the value's `problem`, and leaves the schedule on time.

@@ -94,7 +94,9 @@ go before optional reads. Any other looks keep to a tenth of the allowance. Each
 at by itself, and one scan of /proc serves all the services that have none.
 
 A read can't be interrupted. So one that's unexpectedly expensive can overshoot the overdraft, and
-the sampler then pauses to repay it. One that blocks in the kernel holds up the whole round.
+the sampler then pauses to repay it. One that blocks in the kernel holds up the whole round. A scan
+can be: it starts once its learned cost fits the overdraft, and if it turns out to cost more, it
+pauses between two processes and carries on in a later round.
 
 ## What's proved
 

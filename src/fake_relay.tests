@@ -21,11 +21,15 @@ pub data LoggedRead {
 // `cpu_used` is from just before the look.
 pub data LoggedLook { services: List<Text>, at: Duration, cpu_used: Duration, cost: Duration }
 
+// It misses a process that started after it began.
+pub data PausedScan { left: Duration, listed: Map<Text, FakeProcess> }
+
 pub shared type FakeRelay {
   pub time: Duration = 0s,
   pub used: Duration = 0s,
   pub costs: Map<ProcFile, Duration> = Map(),  // 100us for a file that's left out
   pub scan_cost: Duration = 100us,             // a look by pid file is always 100us
+  pub paused: PausedScan? = none,
   pub denied: List<ProcFile> = [],
   pub running: Map<Text, FakeProcess> = Map(),
   pub looks: List<LoggedLook> = [],
@@ -44,16 +48,28 @@ pub FakeRelay is Meter {
 }
 
 pub FakeRelay is Processes {
-  fn find(edit self, services: [ServiceConfig]) -> Processes.find {
-    pid_files = services.count(service => service.pid_file is not none)
-    cost = pid_files * 100us + if pid_files < services.size { @scan_cost } else { 0s }
+  fn find(edit self, services: [ServiceConfig], until: Duration) -> Processes.find {
+    is_scan = services[0].pid_file is none
+    paused = if is_scan { @paused.take() } else { none }
+    whole_cost = paused?.left else if is_scan { @scan_cost } else { 100us }
+    listed = paused?.listed else @running
+    cost = if is_scan { (until - @used).clamp(0s, whole_cost) } else { whole_cost }
     names = services.map(service => service.name)
     @looks.push(LoggedLook { services: names, at: @time, cpu_used: @used, cost })
     @work(cost)
-    :ok(services.map(service => {
-      process = @running.get(service.name) else FakeProcess {}
-      if not process.is_running { return Search.failed(:not_running) }
-      @found[service.name] = process.pid
+    if cost < whole_cost {
+      @paused = PausedScan { left: whole_cost - cost, listed }
+      return :ok(none)
+    }
+
+    :ok(names.map(name => {
+      process = @running.get(name) else FakeProcess {}
+      was = listed.get(name) else FakeProcess {}
+      if not process.is_running or not was.is_running or was.pid != process.pid {
+        return Search.failed(:not_running)
+      }
+
+      @found[name] = process.pid
       Search.found(process.pid)
     }))
   }

@@ -16,10 +16,14 @@ pub data Look {
   is_required: Bool,     // whether any of them has a deadline
   cost: Cost = Cost(),
   taken_at: Span = 0s,
+  paused: Progress? = none,
 
   // How long the last look would still take to pay for, if it had the whole tenth to itself.
   unpaid: Duration = 0s,
 }
+
+// A look that has begun. It can only show that a service was missing when it began.
+pub data Progress { missing: List<Size>, at: Span, round: Round, cost: Span = 0s }
 
 pub fn looks_for(services: [Service]) -> List<Look> {
   var looks = List<Look>(), scan = Look { method: :scan, services: [], is_required: false }
@@ -35,6 +39,14 @@ pub fn looks_for(services: [Service]) -> List<Look> {
 
   looks.push(scan)
   looks
+}
+
+pub fn Look.expected_cost(self) -> Duration { max(@cost.estimate(), @paused?.cost else 0s) }
+
+// A look waits until it can expect to finish, so that what it finds is current. If it has paused
+// all the same, it goes on with whatever there is.
+pub fn Look.room_to_start(self) -> Duration {
+  if @paused is none { @cost.estimate() } else { 0s }
 }
 
 pub fn Look.is_needed(self, services: [Service]) -> Bool {

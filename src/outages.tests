@@ -218,6 +218,15 @@ test "a scan that costs more than expected stays within the overdraft, and still
   expect run.rows_from(50s).all(row => is_back(row.services[1]))
 }
 
+test "a scan that's longer than an interval pauses for the reads that are due" {
+  Processes.scan_cost = 2.5s
+  stop("vpn")
+  var run = Run(100, [by_pid_file("dns", 1s), by_name("vpn", none)])
+  run.until(60s)
+  expect run.rows.size == 60 and run.rows.all(row => row.schedule == :on_time)
+  expect run.rows[2].services[1].checked_age_ms is some(age) and age >= 2500
+}
+
 // The tests below generate the services and their outages, and judge the sampler by what the relay
 // knows.
 

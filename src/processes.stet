@@ -1,6 +1,7 @@
 // Finds each service's process, and reads its files.
 import io
 import ./config { ServiceConfig }
+import ./meter { Meter }
 import ./metrics { Contents, ProcFile }
 
 // Why there's no current value.
@@ -10,16 +11,18 @@ pub type Search = found(pid: Int) | failed(Problem)
 pub type Outcome = ok(Contents) | failed(Problem)
 
 pub port Processes {
-  // Returns one result for each service, in order.
-  find(services: [ServiceConfig]) within forever -> List<Search>
+  // Returns one result for each service, in order. A scan pauses, and returns none, once
+  // `Meter.cpu_used` reaches `until`. The next scan carries it on, and has to be for the same
+  // services.
+  find(services: [ServiceConfig], until: Duration) within forever -> List<Search>?
 
   // Reads a file of the process that was found for a service. After `not_running`, the service has
   // to be found again.
   read_file(service: Str, file: ProcFile) within forever -> done(Outcome)
 }
 
-pub fn find(services: [ServiceConfig]) -> List<Search> {
-  :ok(searches) = Processes.find(services) else panic("nothing cancels a search")
+pub fn find(services: [ServiceConfig], until: Duration) -> List<Search>? {
+  :ok(searches) = Processes.find(services, until) else panic("nothing cancels a search")
   searches
 }
 
@@ -28,13 +31,17 @@ pub fn read_file(service: Str, file: ProcFile) -> Outcome {
   outcome
 }
 
-pub type ProcFs { handles: Map<Text, Handle> }
+pub type ProcFs { handles: Map<Text, Handle>, paused: Scan? = none }
 
 pub fn ProcFs.new() -> ProcFs { ProcFs { handles: Map() } }
 
 pub ProcFs is Processes {
-  fn find(edit self, services: [ServiceConfig]) -> Processes.find {
-    oldest = oldest_processes(services) catch e { return :ok(services.map(_ => failed_search(e))) }
+  fn find(edit self, services: [ServiceConfig], until: Duration) -> Processes.find {
+    scanned = @oldest_processes(services, until) catch e {
+      return :ok(services.map(_ => failed_search(e)))
+    }
+
+    oldest = scanned else return :ok(none)
     :ok(services.map(service => @attach(service, oldest) catch e { failed_search(e) }))
   }
 
@@ -88,32 +95,44 @@ fn read_contents(pid: Int, file: ProcFile) -> Contents {
 
 data Candidate { started_at_tick: Int, pid: Int }
 
+data Scan { unread: List<Int>, oldest: Map<List<u8>, Candidate> = Map() }
+
 // Looks for all the services that have no pid file, in one pass over /proc. Of several processes
 // with one name, the oldest is usually the parent of the rest.
-fn oldest_processes(services: [ServiceConfig]) -> Map<List<u8>, Candidate> {
-  var names = Set<List<u8>>(), oldest = Map<List<u8>, Candidate>()
+fn ProcFs.oldest_processes(
+  edit self,
+  services: [ServiceConfig],
+  until: Duration,
+) -> Map<List<u8>, Candidate>? {
+  var names = Set<List<u8>>()
   for service in services {
     if service.pid_file is none { names.add(kernel_name(service.process)) }
   }
 
-  if names.is_empty() { return oldest }
-  for entry in io.list_names("/proc") {
-    pid = entry.to_int() else continue
-
-    // Other processes may exit during the pass, or be hidden from this user.
-    stat = io.read("/proc/{pid}/stat") catch _ { continue }
-    identity = metrics.identity(stat) else continue
-    name = kernel_name(identity.name)
-    if identity.has_exited or not names.has(name) { continue }
-    if oldest.get(name) is some(best)
-        and (best.started_at_tick, best.pid) < (identity.started_at_tick, pid) {
-      continue
-    }
-
-    oldest[name] = Candidate { started_at_tick: identity.started_at_tick, pid }
+  if names.is_empty() { return Map<List<u8>, Candidate>() }
+  var scan = @paused.take()
+    else Scan { unread: io.list_names("/proc").filter_map(entry => entry.to_int()) }
+  while Meter.cpu_used() < until {
+    pid = scan.unread.pop() else return scan.oldest
+    scan.consider(pid, names)
   }
 
-  oldest
+  @paused = scan
+  none
+}
+
+fn Scan.consider(edit self, pid: Int, names: Set<List<u8>>) {
+  // Other processes may exit during the pass, or be hidden from this user.
+  stat = io.read("/proc/{pid}/stat") catch _ { return }
+  identity = metrics.identity(stat) else return
+  name = kernel_name(identity.name)
+  if identity.has_exited or not names.has(name) { return }
+  if @oldest.get(name) is some(best)
+      and (best.started_at_tick, best.pid) < (identity.started_at_tick, pid) {
+    return
+  }
+
+  @oldest[name] = Candidate { started_at_tick: identity.started_at_tick, pid }
 }
 
 // Linux keeps only the first 15 bytes of a process's name.

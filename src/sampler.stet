@@ -4,7 +4,7 @@ import ./budget { Budget, Span, allowance }
 import ./config { Config, Interval }
 import ./estimates { Cost }
 import ./history { Demand, Row, Schedule }
-import ./looks { Look, Method, search_divisor }
+import ./looks { Look, Method, Progress, search_divisor }
 import ./meter { Meter }
 import ./processes
 import ./service { Reading, Round, Service, Source }
@@ -57,6 +57,7 @@ pub fn Sampler.new(config: Config) -> Sampler {
 
 pub fn Sampler.run_round(edit self) -> Row {
   claim never uses processes.Processes.read_file except [Sampler.take_reading]
+  claim never uses processes.Processes.find except [Sampler.take_look]
 
   // Ages are as of the last look at the clock.
   claim last Meter.now returned now and now == @budget.now
@@ -88,7 +89,7 @@ fn Sampler.next_round(self) -> Int {
   look = @starved_look() else return ready
 
   // Rounds are skipped to save up for the look, as far as the other deadlines allow.
-  needed = @smallest_round() + look.cost.estimate() + @room_to_keep(look.method, is_required: true)
+  needed = @smallest_round() + look.room_to_start() + @room_to_keep(look.method, is_required: true)
   deadlines = @services.filter_map(service => {
     due = try service.due()
     if service.pid is none and due <= @round { none } else { due }
@@ -124,7 +125,7 @@ fn Sampler.find_missing(edit self) {
       kept = @room_to_keep(method, is_required)
       for index in queue {
         limit = @budget.room() - kept
-        if limit > 0s and @looks[index].cost.estimate() <= limit { @take_look(index) }
+        if limit > 0s and @looks[index].room_to_start() <= limit { @take_look(index, limit) }
       }
 
       @read_required()
@@ -150,7 +151,7 @@ fn Sampler.look_queue(self, method: Method, is_required: Bool) -> List<Size> {
 }
 
 // What a look has to leave of the overdraft, so that the work which outranks it is still on time.
-fn Sampler.room_to_keep(self, method: Method, is_required: Bool) -> Duration {
+fn Sampler.room_to_keep(self, method: Method, is_required: Bool) -> Span {
   // A round's allowance stands in for costs that haven't been timed yet.
   var kept = max(@smallest_round(), allowance(@budget.share, @interval))
   for service in @services {
@@ -177,20 +178,39 @@ fn Sampler.required_look_cost(self, method: Method) -> Duration {
   total
 }
 
-fn Sampler.take_look(edit self, index: Size) {
-  missing = @looks[index].missing(@services)
-  at = @budget.now
+fn Sampler.take_look(edit self, index: Size, limit: Duration) {
+  // Every look goes through here. It starts only if it's expected to fit within the overdraft, and
+  // is told to pause by the time that's used up.
+  proved require limit > 0s and @looks[index].room_to_start() <= limit
+  proved require @budget.overspending() + limit.micros() <= @budget.overdraft.micros()
+  claim before processes.find(_, until) { until <= (old self).budget.spent + limit }
+
+  var progress = @looks[index].paused.take()
+    else Progress { missing: @looks[index].missing(@services), at: @budget.now, round: @round }
+  is_scan = @looks[index].method is :scan
+  until = @budget.spent + if is_scan { min(limit, @time_to_scan()) } else { limit }
   before = Meter.cpu_used()
-  searches = processes.find(missing.map(service => @services[service].config))
-  cost = @charge_since(before)
+  outcome = processes.find(progress.missing.map(service => @services[service].config), until)
+  progress.cost += @charge_since(before)
 
   edit look = @looks[index]
-  look.cost.observe(cost)
-  look.taken_at = at
-  look.unpaid = @budget.time_to_earn(cost * search_divisor)
-  for position, service in missing {
-    @services[service].record_search(searches[position], at, @round)
+  searches = outcome else {
+    look.paused = progress
+    return
   }
+
+  look.cost.observe(progress.cost)
+  look.taken_at = progress.at
+  look.unpaid = @budget.time_to_earn(progress.cost * search_divisor)
+  for position, service in progress.missing {
+    @services[service].record_search(searches[position], progress.at, progress.round)
+  }
+}
+
+// A scan pauses a little before the next round in which a running service has to be read.
+fn Sampler.time_to_scan(self) -> Duration {
+  dues = @services.filter_map(service => if service.pid is none { none } else { service.due() })
+  (@interval * (dues.min() else return forever) - @budget.now) / 10 * 9
 }
 
 // The earliest deadline goes first, so when they don't all fit, each still gets its turn.
@@ -362,7 +382,7 @@ fn Sampler.read_need(self) -> F64 {
 fn Sampler.look_need(self) -> F64 {
   @looks.sum(look => {
     period = look.period(@services) else return 0.0
-    F64(look.cost.estimate().micros()) / F64(period)
+    F64(look.expected_cost().micros()) / F64(period)
   })
 }
 
