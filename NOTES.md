@@ -1,9 +1,12 @@
 # Notes
 
 ## Open questions
-- **May a missing service go unlooked for, for good?** Looks give way to running services'
-  deadlines, and a pid file doesn't wait for a scan. So while those two take the whole allowance, a
-  service that's found by name isn't looked for. The schedule says `over_budget` all that time.
+- **Do looks still give way when the running services' deadlines don't fit by themselves?** Then a
+  service would never be found, and those deadlines would be missed anyway. So a required look keeps
+  its tenth of the allowance, and rounds are skipped to save up for it.
+- **May pid files keep a scan waiting for good?** A pid file never waits for another service's turn.
+  So while the required looks by pid file take all that's left, there's no scan. The schedule says
+  `over_budget` if one is required.
 
 ## Rules that must always hold
 1. Monitoring doesn't take more of the processor than I spared, apart from a bounded overdraft.

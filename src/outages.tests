@@ -227,6 +227,23 @@ test "a scan that's longer than an interval pauses for the reads that are due" {
   expect run.rows[2].services[1].checked_age_ms is some(age) and age >= 2500
 }
 
+test "reads that don't fit can't keep a required service from being found" {
+  Processes.costs[:status] = each(1ms, 8ms)
+  Processes.scan_cost = each(4ms, 12ms)
+  radio = each(by_name("radio", 5s), by_pid_file("radio", 5s))
+  var run = Run(0.05, [by_pid_file("a", 1s), by_pid_file("b", 1s), radio])
+  run.until(400s)
+  expect run.rows.last()?.services[2].pid == 7
+
+  stop("radio")
+  run.until(1000s)
+  expect Processes.looks.filter(look => look.at >= 400s).sum(look => look.cost) <= 30ms + 12ms
+  start("radio", 8)
+  run.until(1400s)
+  expect run.rows.last()?.services[2].pid == 8
+  expect run.rows.all(row => row.schedule == :over_budget)
+}
+
 // The tests below generate the services and their outages, and judge the sampler by what the relay
 // knows.
 

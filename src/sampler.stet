@@ -84,30 +84,43 @@ pub fn Sampler.run_round(edit self) -> Row {
 // When the next round should start. Rounds that the overdraft can't pay for are skipped.
 pub fn Sampler.next_start(self) -> Duration { @interval * @next_round() }
 
+// If rounds and reads leave under a tenth of the allowance, a required look might never find room.
+// More rounds are then skipped, to save up for it.
 fn Sampler.next_round(self) -> Int {
   ready = @round_with_room_for(@smallest_round())
-  look = @starved_look() else return ready
+  waiting = @looks.filter(look => look.is_required_in(@round, @services))
+  if waiting.is_empty() { return ready }
+  spare = @budget.share - @as_demand(@read_need()).units
+  if spare * search_divisor >= @budget.share { return ready }
 
-  // Rounds are skipped to save up for the look, as far as the other deadlines allow.
-  needed = @smallest_round() + look.room_to_start() + @room_to_keep(look.method, is_required: true)
-  deadlines = @services.filter_map(service => {
-    due = try service.due()
-    if service.pid is none and due <= @round { none } else { due }
-  })
+  // There's no giving way to deadlines that will be missed anyway, so the look keeps its tenth.
+  is_overloaded = spare < 0 and @next_read_due() is some(due) and due < ready
+  if is_overloaded and waiting.first_where(look => look.has_turn(@services)) is some(look) {
+    return @round_to_take(look)
+  }
 
-  max(ready, (deadlines + [@round_with_room_for(needed)]).min() else ready)
+  var next = @round_to_take(waiting[0])
+  for service in @services {
+    due = service.due() else continue
+    if service.pid is not none or due > @round { next = min(next, due) }
+  }
+
+  max(ready, next)
+}
+
+// Any of the required reads may have come due by then, and they go first.
+fn Sampler.round_to_take(self, look: Look) -> Int {
+  kept = @room_to_keep(look.method, is_required: true, reads: @required_read_cost())
+  @round_with_room_for(@smallest_round() + look.expected_cost() + kept)
 }
 
 fn Sampler.round_with_room_for(self, cost: Duration) -> Int {
   (@budget.now + @budget.time_until_room_for(cost)) / @interval + 1
 }
 
-// A required look that's waiting, when the rounds and reads leave it under a tenth of the
-// allowance.
-fn Sampler.starved_look(self) -> Look? {
-  look = try @looks.first_where(each => each.is_required_in(@round, @services))
-  spare = @budget.share - @as_demand(@read_need()).units
-  if spare * search_divisor < @budget.share { look } else { none }
+// The earliest deadline of the services that are running.
+fn Sampler.next_read_due(self) -> Round? {
+  @services.filter_map(service => if service.pid is none { none } else { service.due() }).min()
 }
 
 // A round waits until it can spend as much on reading as on overhead. Otherwise a small allowance
@@ -122,7 +135,7 @@ fn Sampler.find_missing(edit self) {
     for is_required in [true, false] {
       queue = @look_queue(method, is_required)
       if queue.is_empty() { continue }
-      kept = @room_to_keep(method, is_required)
+      kept = @room_to_keep(method, is_required, reads: @accrued_read_cost())
       for index in queue {
         limit = @budget.room() - kept
         if limit > 0s and @looks[index].room_to_start() <= limit { @take_look(index, limit) }
@@ -151,13 +164,9 @@ fn Sampler.look_queue(self, method: Method, is_required: Bool) -> List<Size> {
 }
 
 // What a look has to leave of the overdraft, so that the work which outranks it is still on time.
-fn Sampler.room_to_keep(self, method: Method, is_required: Bool) -> Span {
+fn Sampler.room_to_keep(self, method: Method, is_required: Bool, reads: Duration) -> Span {
   // A round's allowance stands in for costs that haven't been timed yet.
-  var kept = max(@smallest_round(), allowance(@budget.share, @interval))
-  for service in @services {
-    for source in service.sources { kept += source.accrued_cost(@round) }
-  }
-
+  var kept = max(@smallest_round(), allowance(@budget.share, @interval)) + reads
   if method is :scan or not is_required { kept += @required_look_cost(:pid_file) }
 
   // A pid file doesn't wait for a scan that can't be on time anyway.
@@ -166,6 +175,27 @@ fn Sampler.room_to_keep(self, method: Method, is_required: Bool) -> Span {
   }
 
   kept
+}
+
+// With this much in hand, the allowance pays for the rest of each read by the time that it's due.
+fn Sampler.accrued_read_cost(self) -> Duration {
+  var total = 0s
+  for service in @services {
+    for source in service.sources { total += source.accrued_cost(@round) }
+  }
+
+  total
+}
+
+fn Sampler.required_read_cost(self) -> Duration {
+  var total = 0s
+  for service in @services {
+    for source in service.sources {
+      if source.period is not none { total += source.cost.estimate() }
+    }
+  }
+
+  total
 }
 
 // This includes services that are running, since one that exits may have to be looked for at once.
@@ -209,8 +239,8 @@ fn Sampler.take_look(edit self, index: Size, limit: Duration) {
 
 // A scan pauses a little before the next round in which a running service has to be read.
 fn Sampler.time_to_scan(self) -> Duration {
-  dues = @services.filter_map(service => if service.pid is none { none } else { service.due() })
-  (@interval * (dues.min() else return forever) - @budget.now) / 10 * 9
+  due = @next_read_due() else return forever
+  (@interval * due - @budget.now) / 10 * 9
 }
 
 // The earliest deadline goes first, so when they don't all fit, each still gets its turn.
@@ -322,19 +352,13 @@ fn Sampler.measure_overhead(edit self) {
 // What a round would cost if all the required work came due at once, along with the most expensive
 // look for a service that's missing.
 fn Sampler.reserve(self) -> Duration {
-  var total = @smallest_round() + @required_look_cost(:pid_file) + @required_look_cost(:scan)
-  for service in @services {
-    for source in service.sources {
-      if source.period is not none { total += source.cost.estimate() }
-    }
-  }
-
   var highest_look = 0s
   for look in @looks {
-    if look.is_needed(@services) { highest_look = max(highest_look, look.cost.estimate()) }
+    if look.is_needed(@services) { highest_look = max(highest_look, look.expected_cost()) }
   }
 
-  total + highest_look
+  required_looks = @required_look_cost(:pid_file) + @required_look_cost(:scan)
+  @smallest_round() + @required_read_cost() + required_looks + highest_look
 }
 
 // There has to be room to save up for the most expensive file.
