@@ -1,6 +1,7 @@
 #!/usr/bin/env python3
 """Runs the built program on real processes, and checks its processor time with the kernel."""
 import contextlib
+import datetime
 import json
 import os
 import signal
@@ -112,6 +113,28 @@ def test_a_zombie_is_not_running_and_a_restart_is_followed():
                     wait_for(frugal, lambda pid, values: pid == second.pid and values[0]["fresh"])
             wait_for(frugal, lambda pid, _: pid is None)
         os.remove("service.pid")
+
+
+def test_a_restart_among_many_processes_is_read_in_time_or_reported():
+    wanted = [{"metric": "rss_kb", "deadline_seconds": 0.5}]
+    with contextlib.ExitStack() as others:
+        for _ in range(200):
+            others.enter_context(running("sleep", "60"))
+        for percent in [5, 1]:  # The scans need about 1%.
+            with sampler(wanted, percent=percent, interval=0.1) as frugal:
+                wait_for(frugal, lambda _, values: values[0].get("problem") == "not_running")
+                with service() as radio:
+                    due = time.time() + 0.5
+                    for line in frugal.stdout:
+                        row = json.loads(line)
+                        [shown] = row["services"]
+                        if shown.get("pid") == radio.pid and shown["values"][0]["fresh"]:
+                            break
+                        assert ("checked_age_ms" in shown) == ("pid" not in shown), row
+                        if datetime.datetime.fromisoformat(row["time"]).timestamp() > due:
+                            assert row["schedule"] != "on_time", row
+                    else:
+                        raise AssertionError("it was never read")
 
 
 def test_a_pause_is_reported():
