@@ -94,9 +94,11 @@ go before optional reads. Any other looks keep to a tenth of the allowance. Each
 at by itself, and one scan of /proc serves all the services that have none.
 
 A read can't be interrupted. So one that's unexpectedly expensive can overshoot the overdraft, and
-the sampler then pauses to repay it. One that blocks in the kernel holds up the whole round. A scan
-can be: it starts once its learned cost fits the overdraft, and if it turns out to cost more, it
-pauses between two processes and carries on in a later round.
+the sampler then pauses to repay it. One that blocks in the kernel holds up the whole round.
+
+A look starts once its learned cost fits the overdraft. A scan that turns out to cost more pauses
+between two processes, and carries on in a later round. Listing /proc, or looking at one process or
+pid file, can't be interrupted, so looks leave at least a round's allowance to spare for that.
 
 ## What's proved
 
@@ -104,11 +106,15 @@ pauses between two processes and carries on in a later round.
   debt.
 - By the sampler's latest look at its clocks, no optional read starts in debt, and no required read
   starts once the overspending has reached ten rounds of allowance.
+- By those same clocks, no look for a service starts unless its learned cost fits within the
+  overdraft, and the limit that it's given is within the overdraft too.
+- A missing service's `checked_age_ms` is the time since its recorded check, rounded up.
 - Each round's row has every measurement's last value with its age, rounded up, and calls it fresh
   exactly as described above. A failed read never makes a value younger.
 
-The rest is only tested: working out which reads are due, that those go first and meet deadlines
-that fit, that it says so when they don't, shared reads, triggers, the ranking, the cost of
-searches, giving each read the right time, parsing /proc, following exits and restarts, and writing
-rows as JSON. The tests use a simulated relay with generated loads, and test/live.py uses real
-processes and the kernel's own count of processor time. No test makes the kernel reuse a pid.
+The rest is only tested: working out which reads and looks are due, that those go first and meet
+deadlines that fit, that it says so when they don't, shared reads, triggers, the ranking, the tenth
+for looks, that a scan pauses at its limit, giving each read and check the right time, parsing
+/proc, following exits and restarts, and writing rows as JSON. The tests use a simulated relay with
+generated loads and outages, and test/live.py uses real processes and the kernel's own count of
+processor time. No test makes the kernel reuse a pid.

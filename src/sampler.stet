@@ -211,7 +211,8 @@ fn Sampler.required_look_cost(self, method: Method) -> Duration {
 fn Sampler.take_look(edit self, index: Size, limit: Duration) {
   // Every look goes through here. It starts only if it's expected to fit within the overdraft, and
   // is told to pause by the time that's used up.
-  proved require limit > 0s and @looks[index].room_to_start() <= limit
+  proved require limit > 0s
+  proved require @looks[index].paused is not none or @looks[index].cost.estimate() <= limit
   proved require @budget.overspending() + limit.micros() <= @budget.overdraft.micros()
   claim before processes.find(_, until) { until <= (old self).budget.spent + limit }
 
