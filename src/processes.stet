@@ -46,10 +46,23 @@ pub ProcFs is Processes {
   }
 
   fn read_file(edit self, service: Str, file: ProcFile) -> Processes.read_file {
+    // Only the service's own pid is read. If its process is alive afterwards, the pid was still its
+    // own during the read.
+    claim never uses files except [read_contents, Handle.is_alive]
+    claim before read_contents(pid, asked) {
+      (old @handles).get(service)?.pid == pid and asked == file and not Handle.is_alive called
+    }
+
+    claim before Handle.is_alive(handle) {
+      (old @handles).get(service) is some(held) and identical(handle, held)
+    }
+
+    claim if result is :done(:ok(contents)) {
+      read_contents returned contents and last Handle.is_alive returned true
+    }
+
     handle = @handles.get(service) else panic("a service is found before it's read")
     outcome = Outcome.ok(read_contents(handle.pid, file)) catch e { :failed(read_problem(e)) }
-
-    // This comes second. If the process is alive now, the pid was still its own during the read.
     if handle.is_alive() { return :done(outcome) }
     _ = @handles.swap_remove(service)
     :done(:failed(:not_running))
@@ -73,7 +86,12 @@ type Handle { pid: Int, statm: io.File, is_kernel_thread: Bool }
 
 // Returns none unless the pid belongs to a live process with this name.
 fn Handle.open(pid: Int, name: Str) -> Handle? {
-  // This is opened first, so that it can't belong to a later process than the one that's checked.
+  // statm is opened first, so that it can't belong to a later process than the one that's checked.
+  claim before io.open(_) { not io.read called }
+  claim if succeeds and result is some(handle) {
+    handle.pid == pid and any io.open(_) returned opened { identical(handle.statm, opened) }
+  }
+
   statm = io.open("/proc/{pid}/statm")
   stat = io.read("/proc/{pid}/stat")
   identity = try metrics.identity(stat)
@@ -83,6 +101,10 @@ fn Handle.open(pid: Int, name: Str) -> Handle? {
 
 // The read fails once the process has been reaped. Until then it's a zombie, whose size is 0.
 fn Handle.is_alive(self) -> Bool {
+  // It asks the file that it holds, and never goes by the pid.
+  claim never uses files except [io.File.read_at]
+  claim if result { io.File.read_at returned 1 }
+
   var first_digit = [u8(0); 1]
   size = @statm.read_at(0, edit first_digit) catch _ { return false }
   size == 1 and (first_digit[0] != '0' or @is_kernel_thread)

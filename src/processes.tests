@@ -89,6 +89,69 @@ test "what's read after the process has died is thrown away" {
   }
 }
 
+// As on Linux, a file that's still open stays with the process that has gone.
+fn end_process(pid: Int) {
+  io.open_to_write("/proc/{pid}/statm").write_at(0, "0 0")
+  io.remove_tree("/proc/{pid}")
+}
+
+test "a process that takes over the pid isn't read in the service's place" {
+  add_process(10, "radio")
+  Fs.files["/run/radio.pid"] = "10\n".bytes
+  radio = each(service("radio"), service("radio", "/run/radio.pid"))
+  with Processes = ProcFs() {
+    expect find_all([radio]) == [:found(10)]
+    end_process(10)
+    name = each("stranger", "radio")
+    add_process(10, name, started_at: 2)
+    expect read_file("radio", :stat) == :failed(:not_running)
+
+    // A new radio is read only once it has been found, which drops the old one's values.
+    if name == "radio" {
+      expect find_all([radio]) == [:found(10)] and read_file("radio", :stat) is :ok(_)
+    } else {
+      expect find_all([radio]) == [:failed(:not_running)]
+    }
+  }
+}
+
+test "a pid that's reused while a scan is paused isn't taken for the service" {
+  for pid in 10..20 {
+    add_process(pid, if pid == 19 { "radio" } else { "stranger" })
+  }
+
+  with Processes = ProcFs() {
+    expect find([service("radio")], Meter.cpu_used() + 4us) is none
+    is_reused = each(false, true)
+    if is_reused {
+      end_process(19)
+      add_process(19, "stranger", started_at: 2)
+    }
+
+    expect find_all([service("radio")])
+      == [if is_reused { Search.failed(:not_running) } else { :found(19) }]
+  }
+}
+
+test "a scan passes over processes that go away or can't be read" {
+  add_process(10, "radio")
+  Fs.files["/proc/11/statm"] = []
+  Fs.files["/proc/12/stat"] = []
+  with Processes = ProcFs() { expect find_all([service("radio")]) == [:found(10)] }
+}
+
+test "a file or a pid file that's denied isn't taken for an exit" {
+  add_process(10, "radio")
+  Fs.files["/proc/10/io"] = []
+  Fs.files["/run/radio.pid"] = "10\n".bytes
+  Fs.denied = ["/proc/10/io", "/run/radio.pid"]
+  with Processes = ProcFs() {
+    expect find_all([service("radio", "/run/radio.pid")]) == [:failed(:denied)]
+    expect find_all([service("radio")]) == [:found(10)]
+    expect read_file("radio", :io) == :failed(:denied) and read_file("radio", :stat) is :ok(_)
+  }
+}
+
 test "a kernel thread is alive though it has no memory" {
   add_process(10, "ksoftirqd/0", flags: 0x20_0000, size: 0)
   with Processes = ProcFs() {

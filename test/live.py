@@ -1,9 +1,11 @@
 #!/usr/bin/env python3
 """Runs the built program on real processes, and checks its processor time with the kernel."""
+import _thread
 import contextlib
 import datetime
 import json
 import os
+import queue
 import signal
 import subprocess
 import sys
@@ -67,6 +69,10 @@ def wait_for(process, condition):
     raise AssertionError(f"no such row came: {process.stderr.read()}")
 
 
+def time_of(row):
+    return datetime.datetime.fromisoformat(row["time"]).timestamp()
+
+
 def finish(process):
     """Returns the rows, the log, and the processor time in seconds that the kernel counted."""
     rows = [json.loads(line) for line in process.stdout.readlines()]
@@ -115,6 +121,51 @@ def test_a_zombie_is_not_running_and_a_restart_is_followed():
         os.remove("service.pid")
 
 
+def use_up_pids_before(pid, pid_max):
+    """Starts and ends threads, which share their numbers with processes, until pid is near."""
+    ids = queue.SimpleQueue()
+    for _ in range(pid_max + 1000):
+        _thread.start_new_thread(lambda: ids.put(_thread.get_native_id()), ())
+        if 0 < pid - ids.get() <= 20:
+            return
+
+
+def is_reused_pid_refused(pid_max):
+    """Returns None if some other program got the pid first."""
+    with service() as radio, sampler([RSS], pid_file="service.pid") as frugal:
+        wait_for(frugal, lambda pid, values: pid == radio.pid and values[0]["fresh"])
+        frugal.send_signal(signal.SIGSTOP)
+        os.waitpid(frugal.pid, os.WUNTRACED)
+        radio.kill()
+        radio.wait()
+        use_up_pids_before(radio.pid, pid_max)
+        for _ in range(20):
+            with running("sleep", "60") as stranger:
+                if stranger.pid != radio.pid:
+                    continue
+                frugal.send_signal(signal.SIGCONT)
+                resumed = time.time()
+                rows = (json.loads(line) for line in frugal.stdout)
+                rows = (row for row in rows if time_of(row) > resumed)
+
+                # The first may be from a round that the stop interrupted.
+                _, *later = [next(rows)["services"][0] for _ in range(5)]
+                return all(
+                    "pid" not in shown and shown["values"][0]["problem"] == "not_running"
+                    for shown in later
+                )
+
+
+def test_a_stranger_that_gets_the_pid_is_not_read():
+    with open("/proc/sys/kernel/pid_max") as file:
+        pid_max = int(file.read())
+    if pid_max > 65_536:
+        print(f"  skipped, since going through {pid_max} pids takes too long")
+        return
+    tries = (is_reused_pid_refused(pid_max) for _ in range(5))
+    assert next(result for result in tries if result is not None)
+
+
 def test_a_restart_among_many_processes_is_read_in_time_or_reported():
     wanted = [{"metric": "rss_kb", "deadline_seconds": 0.5}]
     with contextlib.ExitStack() as others:
@@ -131,7 +182,7 @@ def test_a_restart_among_many_processes_is_read_in_time_or_reported():
                         if shown.get("pid") == radio.pid and shown["values"][0]["fresh"]:
                             break
                         assert ("checked_age_ms" in shown) == ("pid" not in shown), row
-                        if datetime.datetime.fromisoformat(row["time"]).timestamp() > due:
+                        if time_of(row) > due:
                             assert row["schedule"] != "on_time", row
                     else:
                         raise AssertionError("it was never read")
