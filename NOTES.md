@@ -43,6 +43,8 @@
 - A scan also pauses before a round in which a running service is due. One that has paused counts
   from when it began, both for its deadline and for `checked_age_ms`.
 - For a service that was running already, the first deadline counts from the sampler's start.
+- Deadlines are kept in whole intervals: a read or a look is on time if it begins anywhere in the last
+  interval that its deadline allows. One that begins later is `late`, even if its round began in time.
 - `schedule` is about when reads and looks are tried. A file or a pid file that's denied shows in
   the value's `problem`, and leaves the schedule on time.
 - Only the one process is measured, without its children. Only the first 15 bytes of its name are

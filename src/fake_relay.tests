@@ -27,8 +27,9 @@ pub data PausedScan { left: Duration, listed: Map<Text, FakeProcess> }
 pub shared type FakeRelay {
   pub time: Duration = 0s,
   pub used: Duration = 0s,
-  pub costs: Map<ProcFile, Duration> = Map(),  // 100us for a file that's left out
-  pub scan_cost: Duration = 100us,             // a look by pid file is always 100us
+  pub costs: Map<ProcFile, Duration> = Map(),   // 100us for a file that's left out
+  pub scan_cost: Duration = 100us,              // a look by pid file is always 100us
+  pub stalls: Map<ProcFile, Duration> = Map(),  // how long a file's next read blocks in the kernel
   pub paused: PausedScan? = none,
   pub denied: List<ProcFile> = [],
   pub running: Map<Text, FakeProcess> = Map(),
@@ -81,6 +82,7 @@ pub FakeRelay is Processes {
     succeeded = is_alive and not @denied.has(file)
     @log.push(LoggedRead { service, file, at: @time, cpu_used: @used, value, succeeded })
     @work(@costs.get(file) else 100us)
+    @time += @stalls.swap_remove(file) else 0s
     if not is_alive { return :done(:failed(:not_running)) }
     :done(if @denied.has(file) { :failed(:denied) } else { :ok(contents(file, value)) })
   }

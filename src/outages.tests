@@ -167,6 +167,17 @@ test "a look that's missed though it fits is late" {
   expect run.log == ["required readings missed their deadlines"]
 }
 
+test "a look that's held up past its deadline, within a round, is late" {
+  stop("vpn")
+  var run = Run(0.5, [by_name("dns", 5s), by_name("vpn", 5s)])
+  run.until(1s)
+  Meter.time = 5s
+  Processes.stalls[:status] = 2s
+  run.until(9s)
+  expect look_times("vpn").map(at => at.seconds()) == [0, 7]
+  expect run.rows_from(5s).map(row => row.schedule) == [:late, :on_time]
+}
+
 test "a long deadline doesn't hold up a look that the tenth can pay for" {
   var run = Run(0.5, [by_pid_file("radio", 1h)])
   run.restart_radio()

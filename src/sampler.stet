@@ -28,6 +28,7 @@ pub type Sampler {
   services: List<Service>,
   looks: List<Look>,
   round: Round = 0,
+  was_late: Bool = false,      // whether this round, or any of its work, began after a deadline
   max_savings: Duration = 0s,  // worked out at the start of each round
   looks_repaid_at: Span = 0s,
   overhead: Cost = Cost(),          // what a round costs apart from its reads and looks
@@ -69,7 +70,7 @@ pub fn Sampler.run_round(edit self) -> Row {
   @max_savings = @savings_needed()
   @settle()
   @round = @budget.now / @interval
-  started_late = @has_deadline_before(@round)
+  @was_late = @has_deadline_before(@round)
   @read_required()
   @find_missing()
   @read_optional()
@@ -78,7 +79,7 @@ pub fn Sampler.run_round(edit self) -> Row {
   // The date is read first, so that no value is older at that date than its age says.
   time = Clock.now()
   @settle()
-  @row(time, started_late)
+  @row(time)
 }
 
 // When the next round should start. Rounds that the overdraft can't pay for are skipped.
@@ -218,6 +219,7 @@ fn Sampler.take_look(edit self, index: Size, limit: Duration) {
 
   var progress = @looks[index].paused.take()
     else Progress { missing: @looks[index].missing(@services), at: @budget.now, round: @round }
+  for service in progress.missing { @note_if_late(service) }
   is_scan = @looks[index].method is :scan
   until = @budget.spent + if is_scan { min(limit, @time_to_scan()) } else { limit }
   before = Meter.cpu_used()
@@ -320,11 +322,17 @@ fn Sampler.take_reading(edit self, id: SourceId) {
     or @has_deadline(id) and @budget.overspending() < @budget.overdraft.micros()
   claim every other: SourceId { @has_deadline(other) == (old self).has_deadline(other) }
 
+  @note_if_late(id.service)
   at = @budget.now
   before = Meter.cpu_used()
   outcome = processes.read_file(@services[id.service].config.name, @source(id).file)
   cost = @charge_since(before)
   @services[id.service].record(id.source, Reading { outcome, at, round: @round, cost })
+}
+
+// A round can be held up past a deadline. That has to be noted before a read or a look puts it off.
+fn Sampler.note_if_late(edit self, service: Size) {
+  if @services[service].has_deadline_before(@budget.now / @interval) { @was_late = true }
 }
 
 spec fn Sampler.has_deadline(self, id: SourceId) -> Bool {
@@ -417,7 +425,7 @@ fn Sampler.as_demand(self, each_round: F64) -> Demand {
 }
 
 fn Sampler.has_deadline_before(self, round: Int) -> Bool {
-  @services.any(service => service.sources.any(source => source.due is some(due) and due < round))
+  @services.any(service => service.has_deadline_before(round))
 }
 
 fn Sampler.debt_breaks_a_deadline(self) -> Bool {
@@ -425,13 +433,13 @@ fn Sampler.debt_breaks_a_deadline(self) -> Bool {
   @has_deadline_before(@next_round())
 }
 
-fn Sampler.schedule(self, demand: Demand, started_late: Bool) -> Schedule {
+fn Sampler.schedule(self, demand: Demand) -> Schedule {
   if demand.units > @budget.share or @debt_breaks_a_deadline() { return :over_budget }
   ended_late = @has_deadline_before(@budget.now / @interval + 1)
-  if started_late or ended_late { :late } else { :on_time }
+  if @was_late or ended_late { :late } else { :on_time }
 }
 
-fn Sampler.row(self, time: Moment, started_late: Bool) -> Row {
+fn Sampler.row(self, time: Moment) -> Row {
   demand = @demand()
   Row {
     time,
@@ -439,7 +447,7 @@ fn Sampler.row(self, time: Moment, started_late: Bool) -> Row {
     cpu_used_us: @budget.spent.micros(),
     balance_us: @budget.balance.micros(),
     required_percent: demand,
-    schedule: @schedule(demand, started_late),
+    schedule: @schedule(demand),
     services: @services.map(service => history.service_row(service, @budget.now, @interval)),
   }
 }

@@ -270,6 +270,24 @@ test "after the machine is suspended, the missed deadlines are reported" {
   expect row.services[0].values[1].age_ms == 3_602_000 and not row.services[0].values[1].fresh
 }
 
+test "a read that's held up past its deadline, within a round, is reported" {
+  var sampler = sampler_for([watch("radio", [required(:threads, 10s), required(:pss_kb, 10s)])])
+  _ = sampler.run_until(1s)
+  Meter.time = 10s
+  Processes.stalls[:stat] = 3s
+  rows = sampler.run_until(15s)
+  expect read_times("radio", :smaps_rollup)[..2] == [0, 13]
+  expect rows.map(row => row.schedule) == [:late, :on_time]
+}
+
+test "a round that ends after the next one's deadline is late itself" {
+  var sampler = sampler_for([watch("radio", [required(:rss_kb, 1s)])])
+  _ = sampler.run_until(3s)
+  Processes.stalls[:status] = 1s
+  row = sampler.run_round()
+  expect row.schedule == :late and not row.services[0].values[0].fresh
+}
+
 // The tests below generate the load, and judge the sampler by the relay's own log of reads.
 
 type Tenths = Int where 10 <= it <= 80
@@ -393,5 +411,39 @@ test "required readings that fit meet every deadline, whatever else is wanted" (
     }
   } else if each_second > 10ms + 5us {  // Each of the five files was rounded up.
     expect rows[1..].all(row => row.schedule == :over_budget)
+  }
+}
+
+// The read of `file` blocks for a while, in a round that starts late by `skipped`.
+data Stall { skipped: Tenths, file: ProcFile, length: Tenths }
+
+// Whether a file with a deadline has gone unread for longer than that, counting in whole seconds.
+fn has_gap(service: ServiceConfig, file: ProcFile, since: Duration) -> Bool {
+  sharing = service.measurements.filter(wanted => wanted.metric.file == file)
+  deadline = sharing.filter_map(wanted => wanted.deadline_seconds).min() else return false
+  seconds = read_times(service.name, file) + [Meter.time.seconds() + 1]
+  any i in 1..seconds.size {
+    seconds[i] >= since.seconds() and (seconds[i] - seconds[i - 1]) * 1s > deadline
+  }
+}
+
+test "a row is on time only if no read has been missed since the last one" (
+  loads: [Load; 4],
+  stalls: [Stall; 8],
+) {
+  var sampler = sampler_under(loads)
+  services = sampler.services.map(service => service.config)
+  _ = sampler.run_until(3s)
+  for stall in stalls {
+    Meter.time += (stall.skipped - 10) * 100ms
+    Processes.stalls[stall.file] = (stall.length - 10) * 100ms
+    start = Meter.time
+    if sampler.run_round().schedule == :on_time {
+      for service in services {
+        for file in ProcFile.all { expect not has_gap(service, file, start) }
+      }
+    }
+
+    Meter.time = sampler.next_start()
   }
 }

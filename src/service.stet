@@ -71,6 +71,10 @@ pub fn Service.period(self) -> Int? { @sources.filter_map(source => source.perio
 
 pub fn Service.due(self) -> Round? { @sources.filter_map(source => source.due).min() }
 
+pub fn Service.has_deadline_before(self, round: Int) -> Bool {
+  @sources.any(source => source.due is some(due) and due < round)
+}
+
 // As with reads, the first look is taken as soon as possible, and later ones as late as possible.
 pub fn Service.needs_look_in(self, round: Round) -> Bool {
   @pid is none and @due() is some(due) and (due <= round or @missing_at is none)
