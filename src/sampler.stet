@@ -67,6 +67,14 @@ pub fn Sampler.run_round(edit self) -> Row {
     history.is_honest(result.services[i], service, @budget.now, @interval)
   }
 
+  // It's on time only if no deadline had passed when the round began, or when any of its reads and
+  // looks did, and none will have passed by the next interval.
+  claim if result.schedule is :on_time {
+    (old self).is_on_time_in(@round)
+      and not has_begun_work_late()
+      and @is_on_time_in(@current_round() + 1)
+  }
+
   @max_savings = @savings_needed()
   @settle()
   @round = @budget.now / @interval
@@ -80,6 +88,21 @@ pub fn Sampler.run_round(edit self) -> Row {
   time = Clock.now()
   @settle()
   @row(time)
+}
+
+spec fn Sampler.is_on_time_in(self, round: Int) -> Bool {
+  every service in @services { service.is_on_time_in(round) }
+}
+
+spec fn Sampler.current_round(self) -> Int { @budget.now.micros() / @interval.micros() }
+
+spec fn has_begun_work_late() -> Bool {
+  (any Sampler.take_reading(sampler, _) returned _ { sampler.was_late })
+    or any Sampler.take_look(sampler, _, _) returned _ { sampler.was_late }
+}
+
+spec fn Sampler.remembers_lateness(self, earlier: Sampler) -> Bool {
+  @round == earlier.round and if earlier.was_late or has_begun_work_late() { @was_late }
 }
 
 // When the next round should start. Rounds that the overdraft can't pay for are skipped.
@@ -130,6 +153,8 @@ fn Sampler.smallest_round(self) -> Duration { @overhead.estimate() * 2 }
 
 // A service that's found is read at once, before a scan can use up what that takes.
 fn Sampler.find_missing(edit self) {
+  claim @remembers_lateness(old self)
+
   looks.repay(edit @looks, @budget.now - @looks_repaid_at)
   @looks_repaid_at = @budget.now
   for method in Method.all {
@@ -216,9 +241,13 @@ fn Sampler.take_look(edit self, index: Size, limit: Duration) {
   proved require @looks[index].paused is not none or @looks[index].cost.estimate() <= limit
   proved require @budget.overspending() + limit.micros() <= @budget.overdraft.micros()
   claim before processes.find(_, until) { until <= (old self).budget.spent + limit }
+  claim @was_late
+    == (old @was_late or any service in (old self).progress_of(index).missing {
+      not (old @services)[service].is_on_time_in((old self).current_round())
+    })
 
-  var progress = @looks[index].paused.take()
-    else Progress { missing: @looks[index].missing(@services), at: @budget.now, round: @round }
+  var progress = @progress_of(index)
+  @looks[index].paused = none
   for service in progress.missing { @note_if_late(service) }
   is_scan = @looks[index].method is :scan
   until = @budget.spent + if is_scan { min(limit, @time_to_scan()) } else { limit }
@@ -240,6 +269,12 @@ fn Sampler.take_look(edit self, index: Size, limit: Duration) {
   }
 }
 
+// A look carries on from where it paused, or else begins now.
+fn Sampler.progress_of(self, index: Size) -> Progress {
+  look = @looks[index]
+  look.paused else Progress { missing: look.missing(@services), at: @budget.now, round: @round }
+}
+
 // A scan pauses a little before the next round in which a running service has to be read.
 fn Sampler.time_to_scan(self) -> Duration {
   due = @next_read_due() else return forever
@@ -248,6 +283,8 @@ fn Sampler.time_to_scan(self) -> Duration {
 
 // The earliest deadline goes first, so when they don't all fit, each still gets its turn.
 fn Sampler.read_required(edit self) {
+  claim @remembers_lateness(old self)
+
   var queue = @sources_where((_, source) => source.is_required_in(@round))
   queue.sort_by(id => @source(id).due else panic("a required source has a deadline"))
   for id in queue {
@@ -262,6 +299,7 @@ fn Sampler.read_required(edit self) {
 // This stops at the first read that it can't afford. If cheaper ones went ahead, nothing would ever
 // be saved up for an expensive one.
 fn Sampler.read_optional(edit self) {
+  claim @remembers_lateness(old self)
   claim before Sampler.take_reading(sampler, _) { sampler.budget.is_out_of_debt() }
 
   reserve = @reserve()
@@ -321,6 +359,8 @@ fn Sampler.take_reading(edit self, id: SourceId) {
   proved require @budget.is_out_of_debt()
     or @has_deadline(id) and @budget.overspending() < @budget.overdraft.micros()
   claim every other: SourceId { @has_deadline(other) == (old self).has_deadline(other) }
+  claim @was_late
+    == (old @was_late or not (old @services)[id.service].is_on_time_in((old self).current_round()))
 
   @note_if_late(id.service)
   at = @budget.now
@@ -434,6 +474,10 @@ fn Sampler.debt_breaks_a_deadline(self) -> Bool {
 }
 
 fn Sampler.schedule(self, demand: Demand) -> Schedule {
+  claim if demand.units > @budget.share { result is :over_budget }
+  claim result is :over_budget
+    or (result is :on_time) == (not @was_late and @is_on_time_in(@current_round() + 1))
+
   if demand.units > @budget.share or @debt_breaks_a_deadline() { return :over_budget }
   ended_late = @has_deadline_before(@budget.now / @interval + 1)
   if @was_late or ended_late { :late } else { :on_time }

@@ -71,7 +71,16 @@ pub fn Service.period(self) -> Int? { @sources.filter_map(source => source.perio
 
 pub fn Service.due(self) -> Round? { @sources.filter_map(source => source.due).min() }
 
+// Whether a read that began in this round would be in time for each of its deadlines.
+pub spec fn Service.is_on_time_in(self, round: Int) -> Bool {
+  every source in @sources {
+    if source.due is some(due) { round <= due }
+  }
+}
+
 pub fn Service.has_deadline_before(self, round: Int) -> Bool {
+  claim result == not @is_on_time_in(round)
+
   @sources.any(source => source.due is some(due) and due < round)
 }
 

@@ -11,6 +11,10 @@ pub type Warnings { allowed: Percent, announced: Schedule = :on_time, good_round
 pub fn Warnings.new(allowed: Percent) -> Warnings { Warnings { allowed } }
 
 pub fn Warnings.after(edit self, row: Row) -> LogLine? {
+  // Trouble is logged unless trouble at least as bad is the last thing that was.
+  claim if Int(row.schedule) > Int(old @announced) { result is not none }
+  claim @announced == if result is none { old @announced } else { row.schedule }
+
   @good_rounds = if row.schedule is :on_time { @good_rounds + 1 } else { 0 }
   is_worse = Int(row.schedule) > Int(@announced)
   has_recovered = @announced is not :on_time and @good_rounds >= rounds_to_recover
