@@ -20,18 +20,25 @@ pub fn Measurement.new(wanted: Wanted) -> Measurement { Measurement { wanted } }
 
 // Takes this measurement's value from a read of its file.
 pub fn Measurement.record(edit self, outcome: Outcome, at: Span) {
-  // A value gets a new time only by being read again.
-  claim if outcome is :ok(contents) and @wanted.metric.extract(contents) is some(value) {
-    @last == Sample { value, at } and @problem is none
-  } else {
-    @last == old @last and @problem is not none
-  }
+  claim @has_taken(outcome, at, old self)
 
   match outcome {
     :failed(problem) => @problem = problem
     :ok(contents) => match @wanted.metric.extract(contents) {
       none => @problem = :not_reported
       some(value) => @keep(Sample { value, at })
+    }
+  }
+}
+
+// A value gets a new time only by being read again.
+pub spec fn Measurement.has_taken(self, outcome: Outcome, at: Span, earlier: Measurement) -> Bool {
+  if @wanted != earlier.wanted { return false }
+  match outcome {
+    :failed(problem) => @last == earlier.last and @problem == problem
+    :ok(contents) => match @wanted.metric.extract(contents) {
+      none => @last == earlier.last and @problem == :not_reported
+      some(value) => @last == Sample { value, at } and @problem is none
     }
   }
 }

@@ -27,6 +27,8 @@ pub fn find(services: [ServiceConfig], until: Duration) -> List<Search>? {
 }
 
 pub fn read_file(service: Str, file: ProcFile) -> Outcome {
+  claim Processes.read_file(service, file) returned :done(result)
+
   :done(outcome) = Processes.read_file(service, file) else panic("nothing cancels a read")
   outcome
 }

@@ -5,8 +5,9 @@ import ./config { Config, Interval }
 import ./estimates { Cost }
 import ./history { Demand, Row, Schedule }
 import ./looks { Look, Method, Progress, search_divisor }
+import ./measurement
 import ./meter { Meter }
-import ./processes
+import ./processes { Processes }
 import ./service { Reading, Round, Service, Source }
 
 // How many rounds of allowance required work may borrow.
@@ -57,8 +58,16 @@ pub fn Sampler.new(config: Config) -> Sampler {
 }
 
 pub fn Sampler.run_round(edit self) -> Row {
-  claim never uses processes.Processes.read_file except [Sampler.take_reading]
-  claim never uses processes.Processes.find except [Sampler.take_look]
+  claim never uses Processes.read_file except [Sampler.take_reading]
+  claim never uses Processes.find except [Sampler.take_look]
+
+  // Values, and the times that they were checked, change only by those reads and looks.
+  claim never uses Service.record except [Sampler.take_reading]
+  claim never uses Service.record_search except [Sampler.take_look]
+  claim never uses measurement.Measurement.record except [Service.record, Service.record_search]
+
+  // The budget's times are what the clocks said.
+  claim never uses Budget.settle except [Sampler.settle]
 
   // Ages are as of the last look at the clock.
   claim last Meter.now returned now and now == @budget.now
@@ -362,6 +371,19 @@ fn Sampler.take_reading(edit self, id: SourceId) {
   claim @was_late
     == (old @was_late or not (old @services)[id.service].is_on_time_in((old self).current_round()))
 
+  // It reads one file, once. That service alone gets the outcome, with a time from before the read.
+  claim Processes.read_file.calls.size <= 1
+  claim any processes.read_file(name, file) returned outcome {
+    earlier = (old @services)[id.service]
+    name == earlier.config.name
+      and file == earlier.sources[id.source].file
+      and @services[id.service].has_read(file, outcome, at: old @budget.now, earlier)
+  }
+
+  claim @services.size == (old @services).size and every other, service in @services {
+    other == id.service or identical(service, (old @services)[other])
+  }
+
   @note_if_late(id.service)
   at = @budget.now
   before = Meter.cpu_used()
@@ -381,7 +403,12 @@ spec fn Sampler.has_deadline(self, id: SourceId) -> Bool {
     and @services[id.service].sources[id.source].period is not none
 }
 
-fn Sampler.settle(edit self) { @budget.settle(Meter.now(), Meter.cpu_used(), @max_savings) }
+fn Sampler.settle(edit self) {
+  claim last Meter.now returned now and now == @budget.now
+  claim last Meter.cpu_used returned used and used == @budget.spent
+
+  @budget.settle(Meter.now(), Meter.cpu_used(), @max_savings)
+}
 
 // Returns the cost of work that began when `before` had been used.
 fn Sampler.charge_since(edit self, before: Span) -> Span {

@@ -3,7 +3,6 @@
 import ./config { ServiceConfig, Trigger, Wanted }
 import ./fake_relay { FakeProcess, FakeRelay, LoggedRead }
 import ./metrics { Metric, ProcFile }
-import ./processes { Processes }
 
 with Meter, Processes = FakeRelay {}
 

@@ -118,6 +118,7 @@ fn Service.mark_missing(edit self, at: Span, since: Round) {
 
 pub fn Service.record(edit self, source_index: Size, reading: Reading) {
   claim @has_same_periods(old self)
+  claim @has_read(@sources[source_index].file, reading.outcome, reading.at, old self)
 
   edit source = @sources[source_index]
   source.reads += 1
@@ -137,6 +138,28 @@ pub fn Service.record(edit self, source_index: Size, reading: Reading) {
 
   // An exit doesn't show that the service is still down, since it may have been replaced already.
   if has_exited { @mark_missing(reading.at, since: @alive_in) } else { @alive_in = reading.round }
+}
+
+// One read gives its outcome and its time to all of that file's measurements, and leaves the others
+// alone. An exit goes to them all, and counts as a check.
+pub spec fn Service.has_read(
+  self,
+  file: ProcFile,
+  outcome: Outcome,
+  at: Span,
+  earlier: Service,
+) -> Bool {
+  has_exited = outcome is :failed(:not_running)
+  @pid == (if has_exited { none } else { earlier.pid })
+    and @missing_at == (if has_exited { some(at) } else { earlier.missing_at })
+    and @measurements.size == earlier.measurements.size
+    and every i, measurement in @measurements {
+      if has_exited or measurement.wanted.metric.file == file {
+        measurement.has_taken(outcome, at, earlier.measurements[i])
+      } else {
+        identical(measurement, earlier.measurements[i])
+      }
+    }
 }
 
 pub spec fn Service.has_same_periods(self, other: Service) -> Bool {
