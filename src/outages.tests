@@ -238,6 +238,19 @@ test "a scan that's longer than an interval pauses for the reads that are due" {
   expect run.rows[2].services[1].checked_age_ms is some(age) and age >= 2500
 }
 
+test "a paused scan's deadline counts from when it began, since it misses what starts later" {
+  Processes.scan_cost = 2.5s
+  stop("radio")
+  var run = Run(100, [by_pid_file("dns", 1s), by_name("radio", 5s)])
+  run.until(1s)
+  start("radio", 8)
+  run.until(20s)
+  expect look_times("radio").map(at => at.seconds()) == [0, 1, 2, 5, 6, 7]
+  expect run.rows[4].services[1].checked_age_ms == 4000
+  expect run.rows[4..9].map(row => row.schedule) == [:on_time, :late, :late, :late, :on_time]
+  expect run.rows_from(7s).all(row => is_back(row.services[1]))
+}
+
 test "reads that don't fit can't keep a required service from being found" {
   Processes.costs[:status] = each(1ms, 8ms)
   Processes.scan_cost = each(4ms, 12ms)
@@ -277,8 +290,9 @@ fn Watched.period(self) -> Int? {
 
 fn Relay.earned(self, time: Duration) -> Duration { time * @share / 10_000 }
 
-fn Relay.start(self) -> Run {
-  Processes.scan_cost = @scan_cost * 100us
+// `scale` multiplies both the share and the scan's cost.
+fn Relay.start(self, scale: Int = 1) -> Run {
+  Processes.scan_cost = @scan_cost * 100us * scale
   var services = List<ServiceConfig>()
   for index, watched in @watched {
     name = "s{index}"
@@ -294,12 +308,12 @@ fn Relay.start(self) -> Run {
     services.push(service)
   }
 
-  Run(Percent.units(@share * 100), services)
+  Run(Percent.units(@share * 100 * scale), services)
 }
 
-fn Change.apply(self, time: Duration) {
+fn Change.apply(self, time: Duration, scale: Int = 1) {
   if @is_up { start("s{@service}", time.ms()) } else { stop("s{@service}") }
-  if @scan_cost is some(cost) { Processes.scan_cost = cost * 100us }
+  if @scan_cost is some(cost) { Processes.scan_cost = cost * 100us * scale }
 }
 
 fn check_readings(shown: ServiceRow, watched: Watched, pid: Int, running_for: Duration) {
@@ -314,7 +328,8 @@ test "a service that has run for a deadline is read, or the schedule says otherw
   relay: Relay,
   changes: [Change; 8],
 ) {
-  var run = relay.start(), time = 0s, started_at = [0s; 3]
+  scale = each(1, 160)  // The longer scans last for several rounds, and still fit.
+  var run = relay.start(scale), time = 0s, started_at = [0s; 3]
   for change in changes {
     checked = run.rows.size
     time += change.after * 100ms
@@ -328,7 +343,7 @@ test "a service that has run for a deadline is read, or the schedule says otherw
       }
     }
 
-    change.apply(time)
+    change.apply(time, scale)
     started_at[change.service] = time
   }
 }

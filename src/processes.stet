@@ -22,6 +22,8 @@ pub port Processes {
 }
 
 pub fn find(services: [ServiceConfig], until: Duration) -> List<Search>? {
+  claim Processes.find(services, until) returned :ok(result)
+
   :ok(searches) = Processes.find(services, until) else panic("nothing cancels a search")
   searches
 }

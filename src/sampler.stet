@@ -255,6 +255,24 @@ fn Sampler.take_look(edit self, index: Size, limit: Duration) {
       not (old @services)[service].is_on_time_in((old self).current_round())
     })
 
+  // What it finds counts from when it began, however often it has paused, and goes to the service
+  // that it was for.
+  spec begun = (old self).progress_of(index)
+  claim if processes.find returned none {
+    @looks[index].paused is some(paused)
+      and (paused.missing, paused.at, paused.round) == (begun.missing, begun.at, begun.round)
+  } else {
+    @looks[index].paused is none
+  }
+
+  claim before Service.record_search(service, search, at, round) {
+    at == begun.at and round == begun.round and any processes.find(asked, _) returned found {
+      found is some(searches) and any position, config in asked {
+        identical(config, service.config) and searches.get(position) == search
+      }
+    }
+  }
+
   var progress = @progress_of(index)
   @looks[index].paused = none
   for service in progress.missing { @note_if_late(service) }
@@ -280,6 +298,11 @@ fn Sampler.take_look(edit self, index: Size, limit: Duration) {
 
 // A look carries on from where it paused, or else begins now.
 fn Sampler.progress_of(self, index: Size) -> Progress {
+  claim match @looks[index].paused {
+    some(paused) => result == paused
+    none => result.at == @budget.now and result.round == @round
+  }
+
   look = @looks[index]
   look.paused else Progress { missing: look.missing(@services), at: @budget.now, round: @round }
 }

@@ -47,7 +47,7 @@ pub type Service {
   pub readonly missing_at: Span? = none,  // when it was last seen to be missing
   pub readonly measurements: List<Measurement>,
   pub readonly sources: List<Source>,
-  alive_in: Round = 0,  // when its process was last seen to be alive
+  pub readonly alive_in: Round = 0,  // when its process was last seen to be alive
 
   // For each metric that has a trigger, the trigger's value when that metric's file was last read.
   baselines: Map<Metric, Value> = Map(),
@@ -92,6 +92,9 @@ pub fn Service.needs_look_in(self, round: Round) -> Bool {
 // A process that's found starts with no values, since the earlier ones may be another's. It may
 // have been running since the last look, so being found doesn't put off its deadlines.
 pub fn Service.record_search(edit self, search: Search, at: Span, round: Round) {
+  claim @has_same_periods(old self)
+  claim @has_searched(search, at, round, old self)
+
   match search {
     :failed(problem) => {
       for edit measurement in @measurements { measurement.record(:failed(problem), at) }
@@ -107,6 +110,34 @@ pub fn Service.record_search(edit self, search: Search, at: Span, round: Round) 
   }
 }
 
+pub spec fn Service.has_searched(
+  self,
+  search: Search,
+  at: Span,
+  round: Round,
+  earlier: Service,
+) -> Bool {
+  match search {
+    :failed(problem) => @pid is none
+      and @missing_at == at
+      and @has_deadlines_from(round)
+      and @measurements.size == earlier.measurements.size
+      and every i, measurement in @measurements {
+        measurement.has_taken(:failed(problem), at, earlier.measurements[i])
+      }
+    :found(pid) => @pid == pid
+      and @alive_in == round
+      and (every measurement in @measurements { measurement.last is none })
+      and every i, source in @sources { source.reads == 0 and source.due == earlier.sources[i].due }
+  }
+}
+
+spec fn Service.has_deadlines_from(self, round: Round) -> Bool {
+  every source in @sources {
+    if source.period is some(period) { source.due == round + period }
+  }
+}
+
 // The next process may start at any time from round `since` on, so the deadlines run from then.
 fn Service.mark_missing(edit self, at: Span, since: Round) {
   claim @has_same_periods(old self)
@@ -119,6 +150,11 @@ fn Service.mark_missing(edit self, at: Span, since: Round) {
 pub fn Service.record(edit self, source_index: Size, reading: Reading) {
   claim @has_same_periods(old self)
   claim @has_read(@sources[source_index].file, reading.outcome, reading.at, old self)
+  claim if reading.outcome is :failed(:not_running) {
+    @has_deadlines_from(old @alive_in)
+  } else {
+    @alive_in == reading.round
+  }
 
   edit source = @sources[source_index]
   source.reads += 1
