@@ -1,6 +1,7 @@
 // One line of the history.
 import json { Json }
 import ./budget { Span }
+import ./config { ServiceConfig }
 import ./measurement { Entry }
 import ./metrics { ProcFile }
 import ./service { Service }
@@ -37,6 +38,7 @@ pub data FileRow { file: ProcFile, reads: Int, cost_us: Int }
 
 pub fn service_row(service: Service, now: Span, interval: Duration) -> ServiceRow {
   claim is_honest(result, service, now, interval)
+  claim if service.is_within_deadlines(now) { keeps_deadlines(result, service.config, now) }
 
   missing_at = if service.pid is none { service.missing_at } else { none }
   ServiceRow {
@@ -58,6 +60,20 @@ pub spec fn is_honest(row: ServiceRow, service: Service, now: Span, interval: Du
     and every i, measurement in service.measurements {
       measurement.is_shown_honestly(row.values[i], now, interval)
     }
+}
+
+// What `on_time` promises of a service's row, by the deadlines in the config. `checked_age_ms` is
+// rounded up, and before the first look the time counts from the start.
+pub spec fn keeps_deadlines(row: ServiceRow, config: ServiceConfig, now: Span) -> Bool {
+  row.values.size == config.measurements.size and every i, wanted in config.measurements {
+    if wanted.deadline_seconds is some(deadline) {
+      match (row.pid, row.checked_age_ms) {
+        (some(_), _) => row.values[i].fresh or row.values[i].problem is not none
+        (none, some(age_ms)) => (age_ms - 1) * 1000 < deadline.micros()
+        (none, none) => now < deadline
+      }
+    }
+  }
 }
 
 spec fn shows_check_honestly(row: ServiceRow, service: Service, now: Span) -> Bool {

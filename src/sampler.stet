@@ -8,7 +8,7 @@ import ./looks { Look, Method, Progress, search_divisor }
 import ./measurement
 import ./meter { Meter }
 import ./processes { Processes }
-import ./service { Reading, Round, Service, Source }
+import ./service { Reading, Round, Service, Source, on_time_is_within_deadlines }
 
 // How many rounds of allowance required work may borrow.
 const overdraft_rounds = 10
@@ -41,11 +41,22 @@ pub type Sampler {
 }
   claim @budget.overdraft.micros() == 10 * @interval.micros() * @budget.share / 1_000_000
 
+  // Nothing is put down to a round that hasn't begun.
+  claim @round * @interval.micros() <= @budget.now.micros()
+  claim every service in @services { service.interval == @interval and service.alive_in <= @round }
+  claim every look in @looks {
+    if look.paused is some(paused) {
+      paused.round <= @round and paused.round * @interval.micros() <= paused.at.micros()
+    }
+  }
+
 data SourceId { service: Size, source: Size }
 
 pub fn Sampler.new(config: Config) -> Sampler {
   claim result.budget.share == config.cpu_percent.units
     and result.interval == config.interval_seconds
+  claim result.services.size == config.services.size
+    and every i, service in result.services { identical(service.config, config.services[i]) }
 
   interval = config.interval_seconds
   services = config.services.map(service => Service(service, interval))
@@ -82,6 +93,15 @@ pub fn Sampler.run_round(edit self) -> Row {
     (old self).is_on_time_in(@round)
       and not has_begun_work_late()
       and @is_on_time_in(@current_round() + 1)
+  }
+
+  // So in an on_time row, no required value is stale without a problem to say why, and no required
+  // service has gone unchecked for a deadline.
+  claim if result.schedule is :on_time {
+    every i, service in @services {
+      service.is_within_deadlines(@budget.now)
+        and history.keeps_deadlines(result.services[i], service.config, @budget.now)
+    }
   }
 
   @max_savings = @savings_needed()
@@ -386,6 +406,8 @@ fn Sampler.optional_queue(self) -> List<Choice> {
 }
 
 fn Sampler.take_reading(edit self, id: SourceId) {
+  proved require not @has_exited(id)
+
   // Every read goes through here. Only a file with a deadline is read in debt, and only while the
   // overspending is within the overdraft.
   proved require @budget.is_out_of_debt()
@@ -534,6 +556,19 @@ fn Sampler.schedule(self, demand: Demand) -> Schedule {
 }
 
 fn Sampler.row(self, time: Moment) -> Row {
+  claim if result.schedule is :on_time {
+    every i, service in @services {
+      service.is_within_deadlines(@budget.now)
+        and history.keeps_deadlines(result.services[i], service.config, @budget.now)
+    }
+  } by {
+    prove every i, service in @services {
+      if result.schedule is :on_time { service.is_within_deadlines(@budget.now) }
+    } by {
+      if result.schedule is :on_time { on_time_is_within_deadlines(service, @budget.now) }
+    }
+  }
+
   demand = @demand()
   Row {
     time,

@@ -1,7 +1,7 @@
 // All that's known about one service. Measurements are what the operator sees, and sources are what
 // gets scheduled: there's one for each file, however many measurements come from it.
 import ./budget { Span }
-import ./config { Interval, ServiceConfig }
+import ./config { Interval, ServiceConfig, Wanted }
 import ./estimates { Cost }
 import ./measurement { Measurement }
 import ./metrics { Metric, ProcFile, Value }
@@ -43,6 +43,7 @@ pub data Reading { outcome: Outcome, at: Span, round: Round, cost: Span }
 
 pub type Service {
   pub readonly config: ServiceConfig,
+  pub readonly interval: ProofOnly<Interval>,
   pub readonly pid: Int? = none,
   pub readonly missing_at: Span? = none,  // when it was last seen to be missing
   pub readonly measurements: List<Measurement>,
@@ -52,8 +53,52 @@ pub type Service {
   // For each metric that has a trigger, the trigger's value when that metric's file was last read.
   baselines: Map<Metric, Value> = Map(),
 }
+  claim @measurements.size == @config.measurements.size
+    and every i, measurement in @measurements { measurement.wanted == @config.measurements[i] }
+
+  // Every measurement has a source, whose period is within its deadline.
+  claim every wanted in @config.measurements {
+    any source in @sources { source.serves(wanted, @interval) }
+  }
+
+  // No file has two sources.
+  claim every i in 0..@sources.size {
+    every j in 0..i { @sources[i].file != @sources[j].file }
+  }
+
+  // A source is never due more than a period after it was last tried.
+  claim every source in @sources {
+    source.reads >= 0
+      and if source.period is some(period) {
+        source.due is some(due)
+          and (due - period) * @interval.micros() <= @tried_at(source).micros()
+      }
+  }
+
+  // A value that has no problem is from the latest read of its file, in the current process.
+  claim every measurement in @measurements {
+    every source in @sources {
+      if measurement.problem is none and measurement.wanted.metric.file == source.file {
+        @pid is not none and source.reads > 0 and measurement.last?.at == source.read_at
+      }
+    }
+  }
+
+spec fn Source.serves(self, wanted: Wanted, interval: Interval) -> Bool {
+  @file == wanted.metric.file
+    and if wanted.deadline_seconds is some(deadline) {
+      @period is some(period) and period * interval.micros() <= deadline.micros()
+    }
+}
+
+// When this file was last read, or else when the service was last seen to be missing.
+spec fn Service.tried_at(self, source: Source) -> Span {
+  if @pid is not none and source.reads > 0 { source.read_at } else { @missing_at else 0s }
+}
 
 pub fn Service.new(config: ServiceConfig, interval: Interval) -> Service {
+  claim identical(result.config, config) and result.interval == interval and result.alive_in == 0
+
   var sources = List<Source>()
   for file in ProcFile.all {
     sharing = config.measurements.filter(wanted => wanted.metric.file == file)
@@ -63,7 +108,12 @@ pub fn Service.new(config: ServiceConfig, interval: Interval) -> Service {
     sources.push(Source { file, period, due: period.map(rounds => rounds - 1) })
   }
 
-  Service { config, measurements: config.measurements.map(wanted => Measurement(wanted)), sources }
+  Service {
+    config,
+    interval: proof_only(interval),
+    measurements: config.measurements.map(wanted => Measurement(wanted)),
+    sources,
+  }
 }
 
 // The shortest of its deadlines, in rounds.
@@ -84,6 +134,27 @@ pub fn Service.has_deadline_before(self, round: Int) -> Bool {
   @sources.any(source => source.due is some(due) and due < round)
 }
 
+// Each required file was tried within its deadline: it was read, or the service was seen to be
+// missing. So a required value that has no problem is within its deadline.
+pub spec fn Service.is_within_deadlines(self, now: Span) -> Bool {
+  every measurement in @measurements {
+    if measurement.wanted.deadline_seconds is some(deadline) {
+      (any source in @sources {
+        source.file == measurement.wanted.metric.file
+          and now.micros() - @tried_at(source).micros() < deadline.micros()
+      })
+        and if measurement.problem is none {
+          measurement.last is some(sample) and now.micros() - sample.at.micros() < deadline.micros()
+        }
+    }
+  }
+}
+
+pub proof fn on_time_is_within_deadlines(service: Service, now: Span) {
+  require service.is_on_time_in(now.micros() / service.interval.micros() + 1)
+  claim service.is_within_deadlines(now)
+}
+
 // As with reads, the first look is taken as soon as possible, and later ones as late as possible.
 pub fn Service.needs_look_in(self, round: Round) -> Bool {
   @pid is none and @due() is some(due) and (due <= round or @missing_at is none)
@@ -92,7 +163,10 @@ pub fn Service.needs_look_in(self, round: Round) -> Bool {
 // A process that's found starts with no values, since the earlier ones may be another's. It may
 // have been running since the last look, so being found doesn't put off its deadlines.
 pub fn Service.record_search(edit self, search: Search, at: Span, round: Round) {
+  require @pid is none
+  proved require round * @interval.micros() <= at.micros()
   claim @has_same_periods(old self)
+  claim @alive_in == round or @alive_in == old @alive_in
   claim @has_searched(search, at, round, old self)
 
   match search {
@@ -140,6 +214,8 @@ spec fn Service.has_deadlines_from(self, round: Round) -> Bool {
 
 // The next process may start at any time from round `since` on, so the deadlines run from then.
 fn Service.mark_missing(edit self, at: Span, since: Round) {
+  proved require since * @interval.micros() <= at.micros()
+  proved require every measurement in @measurements { measurement.problem is not none }
   claim @has_same_periods(old self)
 
   @pid = none
@@ -148,10 +224,12 @@ fn Service.mark_missing(edit self, at: Span, since: Round) {
 }
 
 pub fn Service.record(edit self, source_index: Size, reading: Reading) {
+  proved require @pid is not none and @alive_in <= reading.round
+  proved require reading.round * @interval.micros() <= reading.at.micros()
   claim @has_same_periods(old self)
   claim @has_read(@sources[source_index].file, reading.outcome, reading.at, old self)
   claim if reading.outcome is :failed(:not_running) {
-    @has_deadlines_from(old @alive_in)
+    @alive_in == old @alive_in and @has_deadlines_from(@alive_in)
   } else {
     @alive_in == reading.round
   }
@@ -199,7 +277,8 @@ pub spec fn Service.has_read(
 }
 
 pub spec fn Service.has_same_periods(self, other: Service) -> Bool {
-  @sources.size == other.sources.size
+  @interval == other.interval
+    and @sources.size == other.sources.size
     and every i, source in @sources { source.period == other.sources[i].period }
 }
 

@@ -1,5 +1,3 @@
-import ./config { Wanted }
-
 fn running(take measurements: List<Wanted>) -> Service {
   var service = Service(ServiceConfig { name: "radio", process: "radio", measurements }, 1s)
   service.record_search(:found(7), 0s, 0)
