@@ -69,8 +69,9 @@ pub fn Budget.can_borrow(self) -> Bool {
 pub fn Budget.can_afford(self, cost: Duration, reserve: Duration) -> Bool {
   require cost >= 0s, reserve >= 0s
   claim if result { @balance >= 0s and @overspending() + cost.micros() <= 0 }
+  claim if result { @can_borrow() }  // It never starts where required work couldn't.
 
-  @balance >= cost + reserve
+  @can_borrow() and @balance >= cost + reserve
 }
 
 // How much more may be spent before the overdraft is used up.

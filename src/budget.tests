@@ -22,6 +22,11 @@ test "required work stops at the overdraft" {
   expect not budget.can_borrow()
 }
 
+test "with no overdraft and nothing in hand, even free optional work waits for required work" {
+  budget = Budget(1, overdraft: 0s)
+  expect not budget.can_borrow() and not budget.can_afford(0s, reserve: 0s)
+}
+
 test "a quiet day doesn't pay for a burst" {
   var budget = Budget(one_percent, overdraft: 100ms)
   budget.settle(24h, 0s, max_savings: 20ms)

@@ -121,6 +121,39 @@ test "looks give way to the deadlines of a service that's running" {
   expect look_times("vpn").any(at => at >= 200s)
 }
 
+// The services that were read or looked for in one second, in order.
+fn work_in(second: Int) -> List<Text> {
+  reads = Processes.log.map(entry => (entry.at, "read {entry.service}"))
+  looks = Processes.looks.map(look => (look.at, "find {look.services[0]}"))
+  (reads + looks).filter(work => work.0.seconds() == second).sorted().map(work => work.1)
+}
+
+test "a round takes due reads, then looks, reading what they find, and then optional reads" {
+  for name in ["ntp", "radio", "vpn"] { stop(name) }
+  var run = Run(50, [
+    by_pid_file("web", none),
+    by_name("vpn", 1s),
+    by_pid_file("ntp", none),
+    by_pid_file("radio", 1s),
+    by_pid_file("dns", 1s),
+  ])
+  run.until(3s)
+  start("radio", 8)
+  start("vpn", 9)
+  run.until(4s)
+  expect work_in(3)
+    == ["read dns", "find radio", "read radio", "find ntp", "find vpn", "read vpn", "read web"]
+}
+
+test "a slow optional read doesn't make a required look late" {
+  stop("vpn")
+  var run = Run(0.5, [by_pid_file("web", none), by_name("vpn", 5s)])
+  run.until(5s)
+  Processes.stalls[:status] = 2s
+  run.until(9s)
+  expect look_times("vpn") == [100us, 5s] and run.rows.all(row => row.schedule == :on_time)
+}
+
 test "looks for a service with only optional measurements keep to a tenth of the allowance" {
   stop("vpn")
   var run = Run(0.05, [by_name("vpn", none)])

@@ -80,6 +80,16 @@ pub fn Sampler.run_round(edit self) -> Row {
   // The budget's times are what the clocks said.
   claim never uses Budget.settle except [Sampler.settle]
 
+  // Required work goes first. A read that isn't due starts only when none that's due is waiting,
+  // and after the looks. The looks come after the reads that were due when the round began.
+  claim before Sampler.take_reading(sampler, id) {
+    sampler.awaits_read(id) or not sampler.awaits_any_read() and Sampler.find_missing returned _
+  }
+
+  claim before Sampler.take_look(_, _, _) {
+    Sampler.read_required returned _ and not Sampler.find_missing returned _
+  }
+
   // Ages are as of the last look at the clock.
   claim last Meter.now returned now and now == @budget.now
   claim result.services.size == @services.size
@@ -182,16 +192,25 @@ fn Sampler.smallest_round(self) -> Duration { @overhead.estimate() * 2 }
 
 // A service that's found is read at once, before a scan can use up what that takes.
 fn Sampler.find_missing(edit self) {
+  proved require @has_done_required_reads()
+  claim @has_done_required_reads()
+  claim before Sampler.take_reading(sampler, id) { sampler.awaits_read(id) }
   claim @remembers_lateness(old self)
 
   looks.repay(edit @looks, @budget.now - @looks_repaid_at)
   @looks_repaid_at = @budget.now
   for method in Method.all {
+    invariant @remembers_lateness(old self) and @has_done_required_reads()
+
     for is_required in [true, false] {
+      invariant @remembers_lateness(old self) and @has_done_required_reads()
+
       queue = @look_queue(method, is_required)
       if queue.is_empty() { continue }
       kept = @room_to_keep(method, is_required, reads: @accrued_read_cost())
       for index in queue {
+        invariant @remembers_lateness(old self)
+
         limit = @budget.room() - kept
         if limit > 0s and @looks[index].room_to_start() <= limit { @take_look(index, limit) }
       }
@@ -333,14 +352,23 @@ fn Sampler.time_to_scan(self) -> Duration {
   (@interval * due - @budget.now) / 10 * 9
 }
 
-// The earliest deadline goes first, so when they don't all fit, each still gets its turn.
 fn Sampler.read_required(edit self) {
+  claim @has_done_required_reads()
+  claim before Sampler.take_reading(sampler, id) { sampler.awaits_read(id) }
   claim @remembers_lateness(old self)
 
-  var queue = @sources_where((_, source) => source.is_required_in(@round))
-  queue.sort_by(id => @source(id).due else panic("a required source has a deadline"))
-  for id in queue {
-    invariant every queued in queue { @has_deadline(queued) }
+  queue = @required_queue()
+  for position, id in queue {
+    invariant @remembers_lateness(old self)
+    invariant every i in position..queue.size {
+      queue[i].service < @services.size and (@has_exited(queue[i]) or @awaits_read(queue[i]))
+    }
+
+    invariant every other: SourceId {
+      if @awaits_read(other) {
+        any i in position..queue.size { queue[i] == other }
+      }
+    }
 
     if @has_exited(id) { continue }
     if not @budget.can_borrow() { return }
@@ -348,19 +376,56 @@ fn Sampler.read_required(edit self) {
   }
 }
 
+// The earliest deadline goes first, so when they don't all fit, each still gets its turn.
+fn Sampler.required_queue(self) -> List<SourceId> {
+  claim has_no_repeats(result)
+  claim every id in result { @awaits_read(id) }
+  claim every id: SourceId {
+    if @awaits_read(id) { result.has(id) }
+  }
+
+  claim every i in 1..result.size {
+    (@source(result[i - 1]).due else 0) <= (@source(result[i]).due else 0)
+  }
+
+  var queue = @sources_where((_, source) => source.is_required_in(@round))
+  queue.sort_by(id => @source(id).due else panic("a required source has a deadline"))
+  queue
+}
+
+spec fn Sampler.awaits_read(self, id: SourceId) -> Bool {
+  id.service < @services.size and @services[id.service].awaits_read_in(id.source, @round)
+}
+
+spec fn Sampler.awaits_any_read(self) -> Bool {
+  any id: SourceId { @awaits_read(id) }
+}
+
+// Only the overdraft may keep a required read waiting.
+spec fn Sampler.has_done_required_reads(self) -> Bool {
+  not @awaits_any_read() or @budget.balance <= -@budget.overdraft
+}
+
 // This stops at the first read that it can't afford. If cheaper ones went ahead, nothing would ever
 // be saved up for an expensive one.
 fn Sampler.read_optional(edit self) {
   claim @remembers_lateness(old self)
-  claim before Sampler.take_reading(sampler, _) { sampler.budget.is_out_of_debt() }
+  proved require @has_done_required_reads()
+  claim before Sampler.take_reading(sampler, _) {
+    sampler.budget.is_out_of_debt() and not sampler.awaits_any_read()
+  }
 
   reserve = @reserve()
 
   // The reads in one queue may fire triggers, which make up the next.
   loop {
+    invariant @remembers_lateness(old self) and @has_done_required_reads()
+
     queue = @optional_queue()
     if queue.is_empty() { break }
     for choice in queue {
+      invariant @remembers_lateness(old self) and @has_done_required_reads()
+
       if @has_exited(choice.id) { continue }
       cost = @cost(choice.id)
       if not @has_time_to_spare() or not @budget.can_afford(cost, reserve) { return }
@@ -408,11 +473,15 @@ fn Sampler.optional_queue(self) -> List<Choice> {
 fn Sampler.take_reading(edit self, id: SourceId) {
   proved require not @has_exited(id)
 
-  // Every read goes through here. Only a file with a deadline is read in debt, and only while the
+  // Every read goes through here. Only one that's due is taken in debt, and only while the
   // overspending is within the overdraft.
   proved require @budget.is_out_of_debt()
-    or @has_deadline(id) and @budget.overspending() < @budget.overdraft.micros()
-  claim every other: SourceId { @has_deadline(other) == (old self).has_deadline(other) }
+    or @awaits_read(id) and @budget.overspending() < @budget.overdraft.micros()
+  claim every other: SourceId {
+    @awaits_read(other)
+      == (other != id and (old self).awaits_read(other) and not @has_exited(other))
+  }
+
   claim @was_late
     == (old @was_late or not (old @services)[id.service].is_on_time_in((old self).current_round()))
 
@@ -440,12 +509,6 @@ fn Sampler.take_reading(edit self, id: SourceId) {
 // A round can be held up past a deadline. That has to be noted before a read or a look puts it off.
 fn Sampler.note_if_late(edit self, service: Size) {
   if @services[service].has_deadline_before(@budget.now / @interval) { @was_late = true }
-}
-
-spec fn Sampler.has_deadline(self, id: SourceId) -> Bool {
-  id.service < @services.size
-    and id.source < @services[id.service].sources.size
-    and @services[id.service].sources[id.source].period is not none
 }
 
 fn Sampler.settle(edit self) {
@@ -490,10 +553,49 @@ fn Sampler.savings_needed(self) -> Duration {
 
 // Only the sources of services that are running.
 fn Sampler.sources_where(self, is_chosen: fn(Service, Source) -> Bool) -> List<SourceId> {
+  claim has_no_repeats(result)
+  claim every id in result {
+    @is_running_source(id) and is_chosen(@services[id.service], @source(id))
+  }
+
+  claim every id: SourceId {
+    if @is_running_source(id) and is_chosen(@services[id.service], @source(id)) { result.has(id) }
+  }
+
   var chosen = List<SourceId>()
   for service_index, service in @services {
+    invariant has_no_repeats(chosen)
+    invariant every id in chosen {
+      id.service < service_index
+        and @is_running_source(id)
+        and is_chosen(@services[id.service], @source(id))
+    }
+
+    invariant every id: SourceId {
+      if id.service < service_index
+          and @is_running_source(id)
+          and is_chosen(@services[id.service], @source(id)) {
+        chosen.has(id)
+      }
+    }
+
     if service.pid is none { continue }
     for index, source in service.sources {
+      invariant has_no_repeats(chosen)
+      invariant every id in chosen {
+        id.is_before(service_index, index)
+          and @is_running_source(id)
+          and is_chosen(@services[id.service], @source(id))
+      }
+
+      invariant every id: SourceId {
+        if id.is_before(service_index, index)
+            and @is_running_source(id)
+            and is_chosen(@services[id.service], @source(id)) {
+          chosen.has(id)
+        }
+      }
+
       if is_chosen(service, source) {
         chosen.push(SourceId { service: service_index, source: index })
       }
@@ -501,6 +603,22 @@ fn Sampler.sources_where(self, is_chosen: fn(Service, Source) -> Bool) -> List<S
   }
 
   chosen
+}
+
+spec fn SourceId.is_before(self, service: Int, source: Int) -> Bool {
+  @service < service or @service == service and @source < source
+}
+
+spec fn Sampler.is_running_source(self, id: SourceId) -> Bool {
+  id.service < @services.size
+    and @services[id.service].pid is not none
+    and id.source < @services[id.service].sources.size
+}
+
+spec fn has_no_repeats(ids: [SourceId]) -> Bool {
+  every i in 0..ids.size {
+    every j in 0..i { ids[i] != ids[j] }
+  }
 }
 
 fn Sampler.source(self, id: SourceId) -> Source { @services[id.service].sources[id.source] }

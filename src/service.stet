@@ -11,10 +11,13 @@ import ./processes { Outcome, Search }
 // readings.
 pub type Round = Int where it >= 0
 
+// The config's check sees to it that a deadline is at least one interval.
+type Period = Int where it >= 1
+
 pub data Source {
   file: ProcFile,
   // the most rounds from one read to the next, if any of its measurements is required
-  period: Int?,
+  period: Period?,
   // The last round in which the next read is on time. While the service is missing, a look that
   // doesn't find it counts as the read.
   due: Round?,
@@ -104,7 +107,7 @@ pub fn Service.new(config: ServiceConfig, interval: Interval) -> Service {
     sharing = config.measurements.filter(wanted => wanted.metric.file == file)
     if sharing.is_empty() { continue }
     deadline = sharing.filter_map(wanted => wanted.deadline_seconds).min()
-    period = deadline.map(shortest => shortest / interval)
+    period = deadline.map(shortest => Period(shortest / interval))
     sources.push(Source { file, period, due: period.map(rounds => rounds - 1) })
   }
 
@@ -234,6 +237,14 @@ pub fn Service.record(edit self, source_index: Size, reading: Reading) {
     @alive_in == reading.round
   }
 
+  // That file is done with for this round, and the others wait as they did.
+  claim every index in 0..@sources.size {
+    @awaits_read_in(index, reading.round)
+      == (@pid is not none
+        and index != source_index
+        and (old self).awaits_read_in(index, reading.round))
+  }
+
   edit source = @sources[source_index]
   source.reads += 1
   source.read_at = reading.at
@@ -274,6 +285,14 @@ pub spec fn Service.has_read(
         identical(measurement, earlier.measurements[i])
       }
     }
+}
+
+// Whether it's running, and has a file with a deadline that's due by this round or was never read.
+pub spec fn Service.awaits_read_in(self, index: Size, round: Round) -> Bool {
+  @pid is not none
+    and index < @sources.size
+    and @sources[index].due is some(due)
+    and (due <= round or @sources[index].reads == 0)
 }
 
 pub spec fn Service.has_same_periods(self, other: Service) -> Bool {
