@@ -174,6 +174,15 @@ test "a service that's replaced between two reads is still read within its deadl
   expect run.rows.all(row => row.schedule == :on_time)
 }
 
+test "a file is read again in a round only if it's another process's" {
+  var run = Run(50, [by_pid_file("radio", 1s)])
+  run.until(3s)
+  start("radio", 8)
+  run.until(5s)
+  expect work_in(3) == ["read radio", "find radio", "read radio"] and work_in(4) == ["read radio"]
+  expect run.rows_from(3s).all(row => is_back(row.services[0]) and row.schedule == :on_time)
+}
+
 test "the check's age runs from the exit or the latest look, rounded up" {
   var run = Run(0.05, [by_name("radio", 5s)])
   run.restart_radio()

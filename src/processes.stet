@@ -53,6 +53,7 @@ pub ProcFs is Processes {
     // Only the service's own pid is read. If its process is alive afterwards, the pid was still its
     // own during the read.
     claim never uses files except [read_contents, Handle.is_alive]
+    claim read_contents.calls.size <= 1
     claim before read_contents(pid, asked) {
       (old @handles).get(service)?.pid == pid and asked == file and not Handle.is_alive called
     }

@@ -397,6 +397,13 @@ spec fn Sampler.awaits_read(self, id: SourceId) -> Bool {
   id.service < @services.size and @services[id.service].awaits_read_in(id.source, @round)
 }
 
+spec fn Sampler.has_read_this_round(self, id: SourceId) -> Bool {
+  id.service < @services.size
+    and @services[id.service].sources.get(id.source) is some(source)
+    and source.reads > 0
+    and source.read_in == @round
+}
+
 spec fn Sampler.awaits_any_read(self) -> Bool {
   any id: SourceId { @awaits_read(id) }
 }
@@ -423,7 +430,8 @@ fn Sampler.read_optional(edit self) {
 
     queue = @optional_queue()
     if queue.is_empty() { break }
-    for choice in queue {
+    for position, choice in queue {
+      invariant every i in position..queue.size { not @has_read_this_round(queue[i].id) }
       invariant @remembers_lateness(old self) and @has_done_required_reads()
 
       if @has_exited(choice.id) { continue }
@@ -448,8 +456,14 @@ data Choice { id: SourceId, is_first_read: Bool, jumps_queue: Bool, urgency: F64
 
 // Files that have never been read come first, then triggered ones, and then the rest by urgency.
 fn Sampler.optional_queue(self) -> List<Choice> {
+  claim every i in 0..result.size {
+    every j in 0..i { result[i].id != result[j].id }
+  }
+
+  claim every choice in result { not @has_read_this_round(choice.id) }
+
   candidates = @sources_where((service, source) => {
-    not source.was_read_since(@interval * @round) and service.is_worth_reading(source)
+    not source.was_read_in(@round) and service.is_worth_reading(source)
   })
 
   if candidates.is_empty() { return [] }
@@ -471,7 +485,11 @@ fn Sampler.optional_queue(self) -> List<Choice> {
 }
 
 fn Sampler.take_reading(edit self, id: SourceId) {
-  proved require not @has_exited(id)
+  // A process's file is read at most once in a round.
+  proved require not @has_exited(id) and not @has_read_this_round(id)
+  claim every other: SourceId {
+    @has_read_this_round(other) == (other == id or (old self).has_read_this_round(other))
+  }
 
   // Every read goes through here. Only one that's due is taken in debt, and only while the
   // overspending is within the overdraft.

@@ -24,6 +24,7 @@ pub data Source {
   cost: Cost = Cost(),
   reads: Int = 0,  // since the process was found
   read_at: Span = 0s,
+  read_in: Round = 0,
 } where period is not none or due is none
 
 // Whether this has to be read now. A first read is taken as soon as possible, and later ones as
@@ -39,7 +40,7 @@ pub fn Source.accrued_cost(self, round: Round) -> Duration {
   @cost.estimate() - @cost.estimate() / period * rounds_left
 }
 
-pub fn Source.was_read_since(self, time: Duration) -> Bool { @reads > 0 and @read_at >= time }
+pub fn Source.was_read_in(self, round: Round) -> Bool { @reads > 0 and @read_in == round }
 
 // One read of one file.
 pub data Reading { outcome: Outcome, at: Span, round: Round, cost: Span }
@@ -76,6 +77,11 @@ pub type Service {
         source.due is some(due)
           and (due - period) * @interval.micros() <= @tried_at(source).micros()
       }
+  }
+
+  // So that a file which has been read isn't due again in the same round.
+  claim every source in @sources {
+    if @pid is not none and source.reads > 0 and source.due is some(due) { due > source.read_in }
   }
 
   // A value that has no problem is from the latest read of its file, in the current process.
@@ -237,6 +243,15 @@ pub fn Service.record(edit self, source_index: Size, reading: Reading) {
     @alive_in == reading.round
   }
 
+  claim every index, source in @sources {
+    if index == source_index {
+      source.reads > 0 and source.read_in == reading.round
+    } else {
+      source.reads == (old @sources)[index].reads
+        and source.read_in == (old @sources)[index].read_in
+    }
+  }
+
   // That file is done with for this round, and the others wait as they did.
   claim every index in 0..@sources.size {
     @awaits_read_in(index, reading.round)
@@ -248,6 +263,7 @@ pub fn Service.record(edit self, source_index: Size, reading: Reading) {
   edit source = @sources[source_index]
   source.reads += 1
   source.read_at = reading.at
+  source.read_in = reading.round
   source.due = source.period.map(period => reading.round + period)
   source.cost.observe(reading.cost)
 
