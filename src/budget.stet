@@ -4,6 +4,9 @@
 const million = 1_000_000
 const century = 876_600h
 
+// Claims about waits stop here, since `time_to_earn` is exact only up to about 13 days of debt.
+pub const longest_debt = 24h
+
 // A share of one processor, in millionths.
 pub type Share = Int where 1 <= it <= million
 
@@ -79,6 +82,11 @@ pub fn Budget.room(self) -> Duration { @balance + @overdraft }
 
 // Returns how long it takes, with nothing spent, until `cost` fits within the overdraft.
 pub fn Budget.time_until_room_for(self, cost: Duration) -> Duration {
+  claim result >= 0s
+  claim if cost >= 0s and @balance >= -longest_debt {
+    @balance.micros() + result.micros() * @share / 1_000_000 >= -@overdraft.micros()
+  }
+
   @time_to_earn(max(cost - @room(), 0s))
 }
 

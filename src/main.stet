@@ -26,6 +26,16 @@ type RunTime = Duration where it > 0s, "must be more than 0s"
 // Signals are left to end the program. There's nothing to clean up, and catching them would need
 // the runtime's extra threads, which make each wakeup cost about four times as much.
 fn monitor(config: Config, duration: Duration) {
+  // A round waits for the time that the sampler asked for.
+  claim before Sampler.run_round(_) {
+    after Sampler.run_round(_) returned _ { Sampler.next_start returned _ }
+  }
+
+  claim before Sampler.run_round(_) {
+    not Sampler.run_round called
+      or last Sampler.next_start returned start and last Meter.now returned now and now >= start
+  }
+
   var sampler = Sampler(config), warnings = Warnings(config.cpu_percent)
   loop {
     row = sampler.run_round()

@@ -41,6 +41,8 @@ pub fn ProcFs.new() -> ProcFs { ProcFs { handles: Map() } }
 
 pub ProcFs is Processes {
   fn find(edit self, services: [ServiceConfig], until: Duration) -> Processes.find {
+    claim before ProcFs.oldest_processes(_, _, limit) { limit == until }
+
     scanned = @oldest_processes(services, until) catch e {
       return :ok(services.map(_ => failed_search(e)))
     }
@@ -131,6 +133,13 @@ fn ProcFs.oldest_processes(
   services: [ServiceConfig],
   until: Duration,
 ) -> Map<List<u8>, Candidate>? {
+  // It checks its limit before each process.
+  claim before Scan.consider(_, _, _) {
+    last Meter.cpu_used returned used
+      and used < until
+      and Scan.consider.calls.size < Meter.cpu_used.calls.size
+  }
+
   var names = Set<List<u8>>()
   for service in services {
     if service.pid_file is none { names.add(kernel_name(service.process)) }

@@ -145,11 +145,23 @@ spec fn Sampler.remembers_lateness(self, earlier: Sampler) -> Bool {
 }
 
 // When the next round should start. Rounds that the overdraft can't pay for are skipped.
-pub fn Sampler.next_start(self) -> Duration { @interval * @next_round() }
+pub fn Sampler.next_start(self) -> Duration {
+  claim result.micros() >= (@current_round() + 1) * @interval.micros()
+
+  // By then, the overspending is within the overdraft again.
+  claim if @budget.balance >= -budget.longest_debt {
+    @budget.spent.micros() - result.micros() * @budget.share / 1_000_000
+      <= @budget.overdraft.micros()
+  }
+
+  @interval * @next_round()
+}
 
 // If rounds and reads leave under a tenth of the allowance, a required look might never find room.
 // More rounds are then skipped, to save up for it.
 fn Sampler.next_round(self) -> Int {
+  claim @is_paid_for(result)
+
   ready = @round_with_room_for(@smallest_round())
   waiting = @looks.filter(look => look.is_required_in(@round, @services))
   if waiting.is_empty() { return ready }
@@ -177,7 +189,17 @@ fn Sampler.round_to_take(self, look: Look) -> Int {
   @round_with_room_for(@smallest_round() + look.expected_cost() + kept)
 }
 
+spec fn Sampler.is_paid_for(self, round: Int) -> Bool {
+  round > @current_round()
+    and if @budget.balance >= -budget.longest_debt {
+      @budget.spent.micros() - round * @interval.micros() * @budget.share / 1_000_000
+        <= @budget.overdraft.micros()
+    }
+}
+
 fn Sampler.round_with_room_for(self, cost: Duration) -> Int {
+  claim if cost >= 0s { @is_paid_for(result) }
+
   (@budget.now + @budget.time_until_room_for(cost)) / @interval + 1
 }
 
