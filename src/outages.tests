@@ -234,6 +234,44 @@ test "an optional pid file doesn't wait for scans that don't fit" {
   expect look_times("radio").size >= 20 and look_times("vpn").any(at => at >= 80s)
 }
 
+// Each is named by its number, and is down.
+fn stopped_with_pid_files(count: Size, deadline: Duration?) -> List<ServiceConfig> {
+  for i in 0..count { stop("{i}") }
+  List.filled_by(count, i => by_pid_file("{i}", deadline))
+}
+
+// The most rounds that a service waited for a look, from second `from` to the third minute's end.
+fn longest_wait(name: Str, from: Int = 0) -> Int {
+  seconds = [from] + look_times(name).map(at => at.seconds()).filter(at => at > from) + [180]
+  var longest = 0
+  for i in 1..seconds.size { longest = max(longest, seconds[i] - seconds[i - 1]) }
+  longest
+}
+
+test "a scan leaves room for pid files that all come due at once" {
+  stop("vpn")
+  Processes.scan_cost = 1ms
+  var run = Run(0.05, stopped_with_pid_files(20, 10s) + [by_name("vpn", 1s)])
+  run.until(180s)
+  for i in 0..20 { expect longest_wait("{i}") <= 10 }
+  expect longest_wait("vpn") <= 60
+}
+
+test "optional looks leave room for a required scan that only just fits" {
+  stop("vpn")
+  var run = Run(0.05, stopped_with_pid_files(5, none) + [by_name("vpn", 14s)])
+  run.until(180s)
+  expect longest_wait("vpn", from: 60) <= 14
+    and run.rows_from(60s).all(row => row.schedule == :on_time)
+}
+
+test "required pid files that don't fit take turns" {
+  var run = Run(0.05, stopped_with_pid_files(12, 1s))
+  run.until(180s)
+  for i in 0..12 { expect longest_wait("{i}", from: 60) <= 5 }
+  expect run.rows[1..].all(row => row.schedule == :over_budget)
+}
+
 test "an expensive read that isn't due yet doesn't hold up a look" {
   Processes.costs[:smaps_rollup] = 4.5ms
   stop("radio")

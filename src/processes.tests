@@ -66,13 +66,29 @@ test "a pid file is believed only if the process has the right name" {
   add_process(10, "radio")
   add_process(20, "radio", started_at: 2)
   add_process(30, "stranger")
+  add_process(40, "radio2")
+  add_process(50, "rad")
+  add_process(60, "radio", flags: 4)  // a zombie
   radio = service("radio", "/run/radio.pid")
   with Processes = ProcFs() {
     expect find_all([radio]) == [:failed(:not_running)]
-    Fs.files["/run/radio.pid"] = each("30\n", "99\n", "-1", "", "self").bytes
+    Fs.files["/run/radio.pid"] = each("30\n", "40", "50", "60", "99\n", "-1", "", "self").bytes
     expect find_all([radio]) == [:failed(:not_running)]
     Fs.files["/run/radio.pid"] = "20\n".bytes
     expect find_all([radio]) == [:found(20)]
+  }
+}
+
+test "each service is read from its own process" {
+  add_process(10, "radio")
+  add_process(20, "dns")
+  Fs.files["/proc/10/io"] = "radio's".bytes
+  Fs.files["/proc/20/io"] = "dns's".bytes
+  with Processes = ProcFs() {
+    _ = find_all([service("radio"), service("dns")])
+    for name in ["radio", "dns"] {
+      expect read_file(name, :io) == :ok(:bytes("{name}'s".into_bytes()))
+    }
   }
 }
 
@@ -150,6 +166,12 @@ test "a file or a pid file that's denied isn't taken for an exit" {
     expect find_all([service("radio")]) == [:found(10)]
     expect read_file("radio", :io) == :failed(:denied) and read_file("radio", :stat) is :ok(_)
   }
+}
+
+test "a scan that's denied doesn't say that the service is down" {
+  add_process(10, "radio")
+  Fs.denied = ["/proc"]
+  with Processes = ProcFs() { expect find_all([service("radio")]) == [:failed(:denied)] }
 }
 
 test "a kernel thread is alive though it has no memory" {

@@ -97,6 +97,15 @@ pub fn Sampler.run_round(edit self) -> Row {
     history.is_honest(result.services[i], service, @budget.now, @interval)
   }
 
+  // The date is read first, so that no value is older at that date than its age says.
+  claim last Clock.now returned date and date == result.time
+  claim after Clock.now returned _ { Meter.now returned _ }
+
+  // The row shows the budget as it is.
+  claim result.elapsed_ms == @budget.now.micros() / 1000
+    and result.cpu_used_us == @budget.spent.micros()
+    and result.balance_us == @budget.balance.micros()
+
   // It's on time only if no deadline had passed when the round began, or when any of its reads and
   // looks did, and none will have passed by the next interval.
   claim if result.schedule is :on_time {
@@ -123,7 +132,6 @@ pub fn Sampler.run_round(edit self) -> Row {
   @read_optional()
   @measure_overhead()
 
-  // The date is read first, so that no value is older at that date than its age says.
   time = Clock.now()
   @settle()
   @row(time)
@@ -261,6 +269,8 @@ fn Sampler.look_queue(self, method: Method, is_required: Bool) -> List<Size> {
 
 // What a look has to leave of the overdraft, so that the work which outranks it is still on time.
 fn Sampler.room_to_keep(self, method: Method, is_required: Bool, reads: Duration) -> Span {
+  claim if reads >= 0s { result.micros() >= @round_allowance() + reads.micros() }
+
   // A round's allowance stands in for costs that haven't been timed yet.
   var kept = max(@smallest_round(), allowance(@budget.share, @interval)) + reads
   if method is :scan or not is_required { kept += @required_look_cost(:pid_file) }
@@ -275,6 +285,8 @@ fn Sampler.room_to_keep(self, method: Method, is_required: Bool, reads: Duration
 
 // With this much in hand, the allowance pays for the rest of each read by the time that it's due.
 fn Sampler.accrued_read_cost(self) -> Duration {
+  claim result >= 0s
+
   var total = 0s
   for service in @services {
     for source in service.sources { total += source.accrued_cost(@round) }
@@ -306,10 +318,11 @@ fn Sampler.required_look_cost(self, method: Method) -> Duration {
 
 fn Sampler.take_look(edit self, index: Size, limit: Duration) {
   // Every look goes through here. It starts only if it's expected to fit within the overdraft, and
-  // is told to pause by the time that's used up.
+  // is told to pause while there's still a round's allowance of that to spare.
   proved require limit > 0s
   proved require @looks[index].paused is not none or @looks[index].cost.estimate() <= limit
-  proved require @budget.overspending() + limit.micros() <= @budget.overdraft.micros()
+  proved require @budget.overspending() + limit.micros() + @round_allowance()
+    <= @budget.overdraft.micros()
   claim before processes.find(_, until) { until <= (old self).budget.spent + limit }
   claim @was_late
     == (old @was_late or any service in (old self).progress_of(index).missing {
@@ -356,6 +369,8 @@ fn Sampler.take_look(edit self, index: Size, limit: Duration) {
     @services[service].record_search(searches[position], progress.at, progress.round)
   }
 }
+
+spec fn Sampler.round_allowance(self) -> Int { @interval.micros() * @budget.share / 1_000_000 }
 
 // A look carries on from where it paused, or else begins now.
 fn Sampler.progress_of(self, index: Size) -> Progress {

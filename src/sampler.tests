@@ -131,6 +131,16 @@ test "an overspend is repaid before optional reads resume, while required ones g
   expect read_times("radio", :status).size == 20
 }
 
+test "optional reads leave enough in hand for a round of the required ones" {
+  Processes.costs = Map.of_pairs([(ProcFile.status, 30ms), (ProcFile.fd, 10ms)])
+  Processes.running["busy"] = FakeProcess { growth: 1000 }
+  var sampler =
+    sampler_for([watch("radio", [required(:rss_kb, 10s)]), watch("busy", [optional(:open_files)])])
+  rows = sampler.run_until(100s)
+  expect read_times("busy", :fd).size >= 50
+  expect rows[10..].all(row => row.balance_us >= 0)
+}
+
 test "a value that moves 16 times as fast is read about 4 times as often" {
   Processes.costs[:status] = 40ms
   Processes.running["fast"] = FakeProcess { growth: 1600 }

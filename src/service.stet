@@ -34,7 +34,7 @@ pub fn Source.is_required_in(self, round: Round) -> Bool {
 }
 
 // How much of the next read's cost should have been saved up by this round.
-pub fn Source.accrued_cost(self, round: Round) -> Duration {
+pub fn Source.accrued_cost(self, round: Round) -> Span {
   (some(period), some(due)) = (@period, @due) else return 0s
   rounds_left = if @is_required_in(round) { 0 } else { due - round }
   @cost.estimate() - @cost.estimate() / period * rounds_left

@@ -4,7 +4,7 @@ fn Warnings.lines_for(edit self, schedules: [Schedule]) -> List<Text> {
       time: Moment.epoch(),
       elapsed_ms: 0,
       cpu_used_us: 0,
-      balance_us: 0,
+      balance_us: -700,
       required_percent: 2.5,
       schedule,
       services: [],
@@ -24,4 +24,10 @@ test "trouble is announced at once and only once, and recovery when it has laste
   expect warnings.lines_for([Schedule.on_time; 9]).is_empty()
   expect warnings.lines_for([Schedule.on_time; 9]) == ["required readings are on time again"]
   expect warnings.lines_for([:over_budget]).size == 1
+}
+
+test "if the deadlines would fit, the warning names the debt that holds them up" {
+  var warnings = Warnings(2.5)
+  expect warnings.lines_for([:over_budget])
+    == ["deadlines don't fit the allowance: readings are held up by a debt of 700us"]
 }

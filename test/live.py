@@ -223,6 +223,11 @@ os.execv(sys.argv[1], sys.argv[1:])
         assert json.loads(frugal.stdout.readline())["cpu_used_us"] < 300_000
 
 
+def test_a_history_that_cant_be_written_ends_the_program():
+    with sampler([RSS], launcher=["sh", "-c", 'exec "$@" > /dev/full', "sh"]) as frugal:
+        assert frugal.wait(30) == 3 and "can't be written" in frugal.stderr.read()
+
+
 def test_five_hundred_services():
     with service(), sampler(EVERYTHING, percent=20, interval=0.5, seconds=4, copies=500) as frugal:
         rows, _, used = finish(frugal)
