@@ -233,8 +233,6 @@ fn Sampler.find_missing(edit self) {
     invariant @remembers_lateness(old self) and @has_done_required_reads()
 
     for is_required in [true, false] {
-      invariant @remembers_lateness(old self) and @has_done_required_reads()
-
       queue = @look_queue(method, is_required)
       if queue.is_empty() { continue }
       kept = @room_to_keep(method, is_required, reads: @accrued_read_cost())
@@ -619,21 +617,6 @@ fn Sampler.sources_where(self, is_chosen: fn(Service, Source) -> Bool) -> List<S
 
   var chosen = List<SourceId>()
   for service_index, service in @services {
-    invariant has_no_repeats(chosen)
-    invariant every id in chosen {
-      id.service < service_index
-        and @is_running_source(id)
-        and is_chosen(@services[id.service], @source(id))
-    }
-
-    invariant every id: SourceId {
-      if id.service < service_index
-          and @is_running_source(id)
-          and is_chosen(@services[id.service], @source(id)) {
-        chosen.has(id)
-      }
-    }
-
     if service.pid is none { continue }
     for index, source in service.sources {
       invariant has_no_repeats(chosen)
