@@ -108,6 +108,7 @@ pub fn Sampler.run_round(edit self) -> Row {
 
   // It's on time only if no deadline had passed when the round began, or when any of its reads and
   // looks did, and none will have passed by the next interval.
+  claim any Meter.now returned began { @round == began.micros() / @interval.micros() }
   claim if result.schedule is :on_time {
     (old self).is_on_time_in(@round)
       and not has_begun_work_late()
@@ -141,6 +142,7 @@ spec fn Sampler.is_on_time_in(self, round: Int) -> Bool {
   every service in @services { service.is_on_time_in(round) }
 }
 
+// This is after `round` if the round has been held up.
 spec fn Sampler.current_round(self) -> Int { @budget.now.micros() / @interval.micros() }
 
 spec fn has_begun_work_late() -> Bool {
@@ -148,6 +150,7 @@ spec fn has_begun_work_late() -> Bool {
     or any Sampler.take_look(sampler, _, _) returned _ { sampler.was_late }
 }
 
+// What each part of a round keeps to, so that a missed deadline reaches the row.
 spec fn Sampler.remembers_lateness(self, earlier: Sampler) -> Bool {
   @round == earlier.round and if earlier.was_late or has_begun_work_late() { @was_late }
 }
@@ -197,6 +200,7 @@ fn Sampler.round_to_take(self, look: Look) -> Int {
   @round_with_room_for(@smallest_round() + look.expected_cost() + kept)
 }
 
+// Whether this is a later round, by whose start the overspending is within the overdraft.
 spec fn Sampler.is_paid_for(self, round: Int) -> Bool {
   round > @current_round()
     and if @budget.balance >= -budget.longest_debt {
@@ -451,8 +455,8 @@ spec fn Sampler.has_done_required_reads(self) -> Bool {
 // This stops at the first read that it can't afford. If cheaper ones went ahead, nothing would ever
 // be saved up for an expensive one.
 fn Sampler.read_optional(edit self) {
-  claim @remembers_lateness(old self)
   proved require @has_done_required_reads()
+  claim @remembers_lateness(old self)
   claim before Sampler.take_reading(sampler, _) {
     sampler.budget.is_out_of_debt() and not sampler.awaits_any_read()
   }

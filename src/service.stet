@@ -79,7 +79,7 @@ pub type Service {
       }
   }
 
-  // So that a file which has been read isn't due again in the same round.
+  // A file that has been read isn't due again in the same round.
   claim every source in @sources {
     if @pid is not none and source.reads > 0 and source.due is some(due) { due > source.read_in }
   }
@@ -193,6 +193,8 @@ pub fn Service.record_search(edit self, search: Search, at: Span, round: Round) 
   }
 }
 
+// A look that fails counts as a check, and the deadlines run from its round. One that finds a
+// process drops the old values, and puts off no deadline.
 pub spec fn Service.has_searched(
   self,
   search: Search,
