@@ -7,6 +7,9 @@
 - **May pid files keep a scan waiting for good?** A pid file never waits for another service's turn.
   So while the required looks by pid file take all that's left, there's no scan. The schedule says
   `over_budget` if one is required.
+- **Does a deadline have to hold between rows too?** Deadlines are kept in whole intervals, so a
+  read is on time anywhere in the last interval that its deadline allows. Two reads can then be
+  further apart than the deadline, by less than an interval, with every row fresh and `on_time`.
 
 ## Rules that must always hold
 1. Monitoring doesn't take more of the processor than I spared, apart from a bounded overdraft.
@@ -43,12 +46,13 @@
 - A scan also pauses before a round in which a running service is due. One that has paused counts
   from when it began, both for its deadline and for `checked_age_ms`.
 - For a service that was running already, the first deadline counts from the sampler's start.
-- Deadlines are kept in whole intervals: a read or a look is on time if it begins anywhere in the last
-  interval that its deadline allows. One that begins later is `late`, even if its round began in time.
+- A read or a look that begins after its deadline's interval is `late`, even if its round began in
+  time.
 - `schedule` is about when reads and looks are tried. A file or a pid file that's denied shows in
   the value's `problem`, and leaves the schedule on time.
 - Only the one process is measured, without its children. Only the first 15 bytes of its name are
   compared, and a pid file is believed only if that name matches.
+- A process that has been found is followed until it exits, even if it changes its name.
 - Two services that name the same process are read separately.
 - Trouble with deadlines is logged when it starts or gets worse, and recovery after ten rounds on
   time. It doesn't change the exit code.

@@ -33,11 +33,11 @@ This is [relay.json](relay.json):
 ```
 
 - `cpu_percent` is the share of one processor to spend, on everything that the sampler does.
-- `interval_seconds` (1 if left out) is the time between rounds. Each round reads a file at most
-  once, and writes one line.
+- `interval_seconds` (1 if left out) is the time between rounds. Each round reads a process's
+  file at most once, and writes one line.
 - `process` is the name in /proc/PID/comm, and the oldest process with that name is used. Add
   `"pid_file": "/run/hostapd.pid"` to choose one, which also saves scanning /proc.
-- A measurement with `deadline_seconds` is **required**: it should never be older than that. The
+- A measurement with `deadline_seconds` is **required**: no row should show it older than that. The
   deadline has to be at least one interval. Any other measurement is **optional**.
 - A measurement with a `trigger` is read once, and again whenever that cheaper metric has moved by
   `change` since then. It may have a deadline too.
@@ -102,19 +102,69 @@ pid file, can't be interrupted, so looks leave at least a round's allowance to s
 
 ## What's proved
 
+The numbers are those of the rules in [NOTES.md](NOTES.md). Times are by the sampler's latest look
+at its two clocks.
+
+**Spending (1, 2, 9)**
 - The balance is never more than what the share has earned, less what was spent. Only time repays a
   debt.
-- By the sampler's latest look at its clocks, no optional read starts in debt, and no required read
-  starts once the overspending has reached ten rounds of allowance.
-- By those same clocks, no look for a service starts unless its learned cost fits within the
-  overdraft, and the limit that it's given is within the overdraft too.
-- A missing service's `checked_age_ms` is the time since its recorded check, rounded up.
-- Each round's row has every measurement's last value with its age, rounded up, and calls it fresh
-  exactly as described above. A failed read never makes a value younger.
+- Only a read that's due starts in debt, and none starts once the overspending has reached ten
+  rounds of allowance.
+- No look begins unless its learned cost fits within the overdraft. Its limit leaves a round's
+  allowance of that to spare, and a scan checks the limit before each process.
+- The next round waits for a later interval, and until the overspending is within the overdraft
+  again. That covers debts of up to a day of processor time.
 
-The rest is only tested: working out which reads and looks are due, that those go first and meet
-deadlines that fit, that it says so when they don't, shared reads, triggers, the ranking, the tenth
-for looks, that a scan pauses at its limit, giving each read and check the right time, parsing
-/proc, following exits and restarts, and writing rows as JSON. The tests use a simulated relay with
-generated loads and outages, and test/live.py uses real processes and the kernel's own count of
-processor time. No test makes the kernel reuse a pid.
+Reading the clocks from the kernel, the learned costs, the limit on savings and the tenth for looks
+are only tested.
+
+**Required work goes first (3)**
+- Reads that are due are queued earliest deadline first, and only the overdraft keeps one waiting.
+- An optional read never starts while a due read is waiting, or before the round's looks are over.
+  The looks come after the reads that were due when the round began.
+
+Which looks are taken and in what order is only tested. So is that deadlines which fit are met: the
+proofs say that a miss is reported, and not that there's none.
+
+**`on_time` can be believed (4, 8)**
+- A row is `on_time` only if no deadline had passed when its round began, or when any of its reads
+  and looks did, and none will have passed by the next interval. It's `late` only if that isn't so.
+- In an `on_time` row, each required file was read, or its service was seen to be missing, within
+  the deadline in the config. (Until the first of those, the time counts from the start.) So each
+  required value is fresh, or has a `problem`.
+- A look counts from when it began, however often it pauses. Finding a process puts off no deadline,
+  and after an exit the deadlines run from the round in which it was last seen alive.
+- A row is `over_budget` if the share that's needed is above `cpu_percent`. A warning is made for
+  any row that's worse than the last one warned of.
+
+Working out the share that's needed, `over_budget` for a debt, that a look finds a process that's
+there, and printing the warnings are only tested.
+
+**Ages (5)**
+- A value changes only by a read of its own file, and its time is from just before that read. A
+  failed read never makes it younger.
+- Each row has every measurement's last value with its age, rounded up, and calls it fresh exactly
+  as described above. The row's date is read before the ages are.
+- `checked_age_ms` is rounded up, and runs from the start of the last look that didn't find the
+  service, or of the read that noticed its exit.
+
+**Shared reads (6)**
+- One read serves all of a service's measurements from that file, and a round reads each file at
+  most once for each process that it finds. That leaves out a look's own reads of `stat`.
+
+**Only your service's numbers (7)**
+- A read is of the pid that was found for the service, and goes to that service alone. It's kept
+  only if a file that has been held open for the process can still be read afterwards.
+- When a process is found, the earlier one's values are dropped.
+
+That Linux ties that open file to the one process is assumed, and tested. Opening the right paths,
+matching names, choosing the oldest process and noticing a zombie are only tested.
+
+**Checked at run time.** The proofs rely on two checks that would end the program if they failed:
+that a look's result goes only to a service that's missing, and that a deadline is at least one
+interval, which the config is refused for first. It isn't proved that the program never panics.
+
+**Also only tested** are parsing /proc and the config, triggers, the ranking, and writing rows as
+JSON. The tests use a simulated relay with generated loads, outages and blocked reads. test/live.py
+uses real processes and the kernel's own count of processor time. It also makes the kernel reuse a
+pid, if `pid_max` is at most 65,536.
