@@ -160,9 +160,10 @@ there, and printing the warnings are only tested.
 That Linux ties that open file to the one process is assumed, and tested. Opening the right paths,
 matching names, choosing the oldest process and noticing a zombie are only tested.
 
-**Checked at run time.** The proofs rely on two checks that would end the program if they failed:
-that a look's result goes only to a service that's missing, and that a deadline is at least one
-interval, which the config is refused for first. It isn't proved that the program never panics.
+**Checked at run time.** Some facts that the proofs use are checked on every call, and would end the
+program if they were false: the clocks never go back, costs aren't negative, a look's result goes
+only to a service that's missing, and a deadline is at least one interval (a config with a shorter
+one is refused first). It isn't proved that the program never panics.
 
 **Also only tested** are parsing /proc and the config, triggers, the ranking, and writing rows as
 JSON. The tests use a simulated relay with generated loads, outages and blocked reads. test/live.py
