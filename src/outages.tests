@@ -282,6 +282,15 @@ test "an expensive read that isn't due yet doesn't hold up a look" {
   expect run.rows_from(10s).all(row => row.schedule == :on_time and row.services[0].values[0].fresh)
 }
 
+test "first reads that could wait don't hold up a look" {
+  Processes.costs[:status] = 2ms
+  distant = List.filled_by(50, i => by_pid_file("{i}", 1h))
+  var run = Run(0.5, distant + [by_name("radio", 2s)])
+  run.until(60s)
+  expect run.rows.size == 60 and run.rows.all(row => row.schedule == :on_time)
+  expect run.rows.last()?.services.all(shown => shown.values[0].fresh) == true
+}
+
 test "if the rounds alone take the whole allowance, some are skipped to pay for a look" {
   var run = Run(0.05, [by_pid_file("dns", 10s), by_name("radio", 5s)])
   run.overhead = each(490us, 500us, 1ms)

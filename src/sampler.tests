@@ -60,6 +60,15 @@ test "required readings that nearly fill the allowance borrow, and meet every de
   expect read_times("radio", :smaps_rollup).size == 20
 }
 
+test "first reads that could wait don't cost another service its deadline" {
+  Processes.costs[:smaps_rollup] = each(30ms, 80ms)
+  distant = List.filled_by(10, i => watch("s{i}", [required(:pss_kb, 2m)]))
+  var sampler = sampler_for([watch("radio", [required(:rss_kb, 1s)])] + distant)
+  rows = sampler.run_until(300s)
+  expect rows.size == 300 and rows.all(row => row.schedule == :on_time)
+  for service in distant { expect read_times(service.name, :smaps_rollup)[0] < 120 }
+}
+
 test "required readings that don't fit take turns, and stay within the allowance" {
   Processes.costs[:status] = 20ms
   names = ["a", "b", "c"]
