@@ -1,6 +1,6 @@
 // These run the sampler on a simulated relay. The share is 1% and the interval is a second, so each
 // round earns 10ms, and the overdraft is 100ms.
-import ./config { ServiceConfig, Trigger, Wanted }
+import ./config { Percent, ServiceConfig, Trigger, Wanted }
 import ./fake_relay { FakeProcess, FakeRelay, LoggedRead }
 import ./metrics { Metric, ProcFile }
 
@@ -430,6 +430,61 @@ test "required readings that fit meet every deadline, whatever else is wanted" (
   } else if each_second > 10ms + 5us {  // Each of the five files was rounded up.
     expect rows[1..].all(row => row.schedule == :over_budget)
   }
+}
+
+type GroupSize = Int where 1 <= it <= 8
+type Seconds = Int where 1 <= it <= 60
+type Millis = Int where 1 <= it <= 40  // A first read can't be foreseen, so it's within 4 rounds.
+
+// Services that are alike. Their pss is never triggered, so it's read just for its deadline.
+data Group { size: GroupSize, has_pss: Bool, deadline: Seconds, has_pid_file: Bool }
+
+// Takes as many of the services as need at most `spare` in each second.
+fn services_that_fit(groups: [Group], spare: Duration) -> List<ServiceConfig> {
+  var services = List<ServiceConfig>(), left = spare
+  for group in groups {
+    deadline = group.deadline * 1s
+    file: ProcFile = if group.has_pss { :smaps_rollup } else { :fd }
+    need = (Processes.costs.get(file) else panic("the test sets it")) / group.deadline + 1us
+    for _ in 0..min(group.size, left / need) {
+      var service = watch("s{services.size}", [required(:open_files, deadline)])
+      if group.has_pss {
+        service.measurements = [
+          Wanted { ..triggered_pss, deadline_seconds: deadline },
+          optional(:rss_kb),
+        ]
+      }
+
+      if group.has_pid_file { service.pid_file = "/run/{service.name}.pid" }
+      services.push(service)
+      left -= need
+    }
+  }
+
+  services
+}
+
+// Runs beside a service that has to be read each second. Every round has to take place, and show
+// each required value fresh once it has had a deadline's time.
+fn check_deadlines_are_met(cpu_percent: Percent, services: [ServiceConfig]) {
+  all = services + [watch("radio", [required(:threads, 1s)])]
+  var sampler = Sampler(Config { cpu_percent, services: all })
+  rows = sampler.run_until(130s)
+  expect rows.size == 130 and rows.all(row => row.schedule == :on_time)
+  for index, service in all {
+    deadline = service.measurements[0].deadline_seconds else panic("it's required")
+    expect rows[deadline.seconds() - 1..].all(row => row.services[index].values[0].fresh)
+  }
+}
+
+test "deadlines that fit are met from the start, however many first reads there are" (
+  groups: [Group; 4],
+  pss_cost: Millis,
+  fd_cost: Millis,
+) {
+  Processes.costs[:smaps_rollup] = pss_cost * 1ms
+  Processes.costs[:fd] = fd_cost * 1ms
+  check_deadlines_are_met(1, services_that_fit(groups, spare: 9.6ms))
 }
 
 // The read of `file` blocks for a while, in a round that starts late by `skipped`.
