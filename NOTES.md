@@ -29,7 +29,9 @@
   look and file, and two more rounds would take.
 - Optional reads leave enough in hand for one round of all the required work and one look, so under
   a tight allowance they start some rounds after the debt is gone.
-- Optional reads start only in the first half of an interval.
+- A required file's first read is taken before it's due only if it leaves what the other deadlines
+  will need. One of `fd` or `smaps_rollup` leaves half of the overdraft too.
+- Optional reads, and first reads that aren't due, start only in the first half of an interval.
 - A required measurement with no trigger is also read early, as an optional one, if there's
   allowance to spare.
 - After triggered reads have gone ahead of other optional ones, they can't again until the others

@@ -85,13 +85,14 @@ Each line is one JSON object. This one is spread out for reading:
 ## How it chooses
 
 Required reads go first, earliest deadline first, and may borrow up to ten rounds of allowance.
-Optional reads wait until that's repaid and their own expected cost is saved up. First reads and
-triggered ones go ahead, and the rest are ranked by speed × age² / cost.
+Each is taken when it's due, and a process's first ones as soon as the other deadlines leave room.
+Optional reads wait until the debt is repaid and their own expected cost is saved up. First reads
+and triggered ones go ahead, and the rest are ranked by speed × age² / cost.
 
 A missing service that has a required measurement is looked for at least once in its shortest
-deadline, and read when it's found. Those looks give way to the deadlines of running services, and
-go before optional reads. Any other looks keep to a tenth of the allowance. Each pid file is looked
-at by itself, and one scan of /proc serves all the services that have none.
+deadline, and being found doesn't put off its deadlines. Those looks give way to the deadlines of
+running services, and go before optional reads. Any other looks keep to a tenth of the allowance.
+Each pid file is looked at by itself, and one scan of /proc serves all the services that have none.
 
 A read can't be interrupted. So one that's unexpectedly expensive can overshoot the overdraft, and
 the sampler then pauses to repay it. One that blocks in the kernel holds up the whole round.
@@ -108,8 +109,8 @@ at its two clocks.
 **Spending (1, 2, 9)**
 - The balance is never more than what the share has earned, less what was spent. Only time repays a
   debt.
-- Only a read that's due starts in debt, and none starts once the overspending has reached ten
-  rounds of allowance.
+- A read starts in debt only if it's due, or is a required file's first. None starts once the
+  overspending has reached ten rounds of allowance.
 - No look begins unless its learned cost fits within the overdraft. Its limit leaves a round's
   allowance of that to spare, and a scan checks the limit before each process.
 - The next round waits for a later interval, and until the overspending is within the overdraft
@@ -120,8 +121,9 @@ are only tested.
 
 **Required work goes first (3)**
 - Reads that are due are queued earliest deadline first, and only the overdraft keeps one waiting.
-- An optional read never starts while a due read is waiting, or before the round's looks are over.
-  The looks come after the reads that were due when the round began.
+- An optional read never starts while a due read or a required file's first read is waiting, or
+  before the round's looks are over. The looks come after the reads that were due when the round
+  began.
 
 Which looks are taken and in what order is only tested. So is that deadlines which fit are met: the
 proofs say that a miss is reported, and not that there's none.

@@ -21,6 +21,8 @@ pub fn Cost.observe(edit self, used: Span) {
 // Work that has never been timed counts as free, so that it gets tried.
 pub fn Cost.estimate(self) -> NonNegative { (@scaled else 0s) / cost_window }
 
+pub fn Cost.is_timed(self) -> Bool { @scaled is not none }
+
 // How fast a value moves, in its metric's steps per second.
 pub type Speed { learned: F64? = none }
 

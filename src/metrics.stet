@@ -2,6 +2,9 @@
 
 pub type ProcFile = stat | status | io | fd | smaps_rollup
 
+// Whether reading this takes longer the more files or memory the process has.
+pub fn ProcFile.grows_with_process(self) -> Bool { self is :fd | :smaps_rollup }
+
 // `step` is the size of a change that's worth knowing of. It puts all metrics on one scale.
 pub table Metric   | file: ProcFile | step: Int {
   cpu_ms           | :stat          | 10

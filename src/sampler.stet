@@ -7,6 +7,7 @@ import ./history { Demand, Row, Schedule }
 import ./looks { Look, Method, Progress, search_divisor }
 import ./measurement
 import ./meter { Meter }
+import ./metrics { ProcFile }
 import ./processes { Processes }
 import ./service { Reading, Round, Service, Source, on_time_is_within_deadlines }
 
@@ -32,8 +33,9 @@ pub type Sampler {
   was_late: Bool = false,      // whether this round, or any of its work, began after a deadline
   max_savings: Duration = 0s,  // worked out at the start of each round
   looks_repaid_at: Span = 0s,
-  overhead: Cost = Cost(),          // what a round costs apart from its reads and looks
+  overhead: Cost = Cost(),  // what a round costs apart from its reads and looks
   accounted_for: Duration? = none,  // the processor time that has been put down to some Cost
+  highest_costs: Map<ProcFile, Span> = Map(),  // the most that a read has cost, in any process
 
   // What triggered reads have spent by jumping the queue. They can't jump again until other reads
   // have spent as much, so a trigger that always fires doesn't starve them.
@@ -80,8 +82,8 @@ pub fn Sampler.run_round(edit self) -> Row {
   // The budget's times are what the clocks said.
   claim never uses Budget.settle except [Sampler.settle]
 
-  // Required work goes first. A read that isn't due starts only when none that's due is waiting,
-  // and after the looks. The looks come after the reads that were due when the round began.
+  // Required work goes first. An optional read starts only when no required one is waiting, and
+  // after the looks. The looks come after the reads that were due when the round began.
   claim before Sampler.take_reading(sampler, id) {
     sampler.awaits_read(id) or not sampler.awaits_any_read() and Sampler.find_missing returned _
   }
@@ -224,7 +226,7 @@ fn Sampler.next_read_due(self) -> Round? {
 // would all go on waking up to say that nothing was read.
 fn Sampler.smallest_round(self) -> Duration { @overhead.estimate() * 2 }
 
-// A service that's found is read at once, before a scan can use up what that takes.
+// A service that's found gets its turn to be read before a scan can use up what that takes.
 fn Sampler.find_missing(edit self) {
   proved require @has_done_required_reads()
   claim @has_done_required_reads()
@@ -397,10 +399,15 @@ fn Sampler.read_required(edit self) {
   claim @remembers_lateness(old self)
 
   queue = @required_queue()
+  var room_kept: Duration? = none  // It goes through every source, so it's worked out just once.
   for position, id in queue {
     invariant @remembers_lateness(old self)
     invariant every i in position..queue.size {
       queue[i].service < @services.size and (@has_exited(queue[i]) or @awaits_read(queue[i]))
+    }
+
+    invariant every other: SourceId {
+      if @awaits_read(other) { @due(other) == (old self).due(other) }
     }
 
     invariant every other: SourceId {
@@ -411,9 +418,36 @@ fn Sampler.read_required(edit self) {
 
     if @has_exited(id) { continue }
     if not @budget.can_borrow() { return }
+
+    // If a first read can wait, so can the rest of the queue, whose deadlines are no earlier.
+    if not @source(id).is_due_in(@round) {
+      kept = room_kept else @room_to_keep_from_first_reads()
+      room_kept = kept
+      if not @has_time_to_spare() or @room_for_first_read(id) > @budget.room() - kept { return }
+    }
+
     @take_reading(id)
   }
 }
+
+// Until it's due, a first read leaves what the other deadlines will need.
+fn Sampler.room_to_keep_from_first_reads(self) -> Duration {
+  kept = @room_to_keep(:pid_file, is_required: true, reads: @accrued_read_cost())
+
+  // It doesn't wait for looks that can't be on time anyway.
+  if @demand().units > @budget.share { return kept }
+  coming = @looks.filter(look => look.due(@services) is not none)
+  margin = if coming.all(look => look.cost.is_timed()) { 0s } else { @room_for_surprises() }
+  kept + coming.sum(look => look.expected_cost()) + margin
+}
+
+fn Sampler.room_for_first_read(self, id: SourceId) -> Duration {
+  margin = if @source(id).file.grows_with_process() { @room_for_surprises() } else { 0s }
+  @cost_to_allow(id) + margin
+}
+
+// What's left in hand for work whose cost can't be told beforehand.
+fn Sampler.room_for_surprises(self) -> Duration { @budget.overdraft / 2 }
 
 // The earliest deadline goes first, so when they don't all fit, each still gets its turn.
 fn Sampler.required_queue(self) -> List<SourceId> {
@@ -423,8 +457,8 @@ fn Sampler.required_queue(self) -> List<SourceId> {
     if @awaits_read(id) { result.has(id) }
   }
 
-  claim every i in 1..result.size {
-    (@source(result[i - 1]).due else 0) <= (@source(result[i]).due else 0)
+  claim every i in 0..result.size {
+    every j in 0..i { @due(result[j]) <= @due(result[i]) }
   }
 
   var queue = @sources_where((_, source) => source.is_required_in(@round))
@@ -435,6 +469,8 @@ fn Sampler.required_queue(self) -> List<SourceId> {
 spec fn Sampler.awaits_read(self, id: SourceId) -> Bool {
   id.service < @services.size and @services[id.service].awaits_read_in(id.source, @round)
 }
+
+spec fn Sampler.due(self, id: SourceId) -> Int { @source(id).due else 0 }
 
 spec fn Sampler.has_read_this_round(self, id: SourceId) -> Bool {
   id.service < @services.size
@@ -447,31 +483,33 @@ spec fn Sampler.awaits_any_read(self) -> Bool {
   any id: SourceId { @awaits_read(id) }
 }
 
-// Only the overdraft may keep a required read waiting.
+// Only the overdraft may keep a read waiting once it's due.
 spec fn Sampler.has_done_required_reads(self) -> Bool {
-  not @awaits_any_read() or @budget.balance <= -@budget.overdraft
+  @budget.balance <= -@budget.overdraft or every id: SourceId {
+    if @awaits_read(id) { @due(id) > @round }
+  }
 }
 
 // This stops at the first read that it can't afford. If cheaper ones went ahead, nothing would ever
 // be saved up for an expensive one.
 fn Sampler.read_optional(edit self) {
-  proved require @has_done_required_reads()
   claim @remembers_lateness(old self)
   claim before Sampler.take_reading(sampler, _) {
     sampler.budget.is_out_of_debt() and not sampler.awaits_any_read()
   }
 
+  if not @required_queue().is_empty() { return }
   reserve = @reserve()
 
   // The reads in one queue may fire triggers, which make up the next.
   loop {
-    invariant @remembers_lateness(old self) and @has_done_required_reads()
+    invariant @remembers_lateness(old self) and not @awaits_any_read()
 
     queue = @optional_queue()
     if queue.is_empty() { break }
     for position, choice in queue {
       invariant every i in position..queue.size { not @has_read_this_round(queue[i].id) }
-      invariant @remembers_lateness(old self) and @has_done_required_reads()
+      invariant @remembers_lateness(old self) and not @awaits_any_read()
 
       if @has_exited(choice.id) { continue }
       cost = @cost(choice.id)
@@ -488,7 +526,7 @@ fn Sampler.read_optional(edit self) {
   @trigger_lead = 0s
 }
 
-// Optional reads keep to the first half of the interval, so that they don't delay the next round.
+// Reads that can wait keep to the first half of the interval, so as not to delay the next round.
 fn Sampler.has_time_to_spare(self) -> Bool { @budget.now < @interval * @round + @interval / 2 }
 
 data Choice { id: SourceId, is_first_read: Bool, jumps_queue: Bool, urgency: F64 }
@@ -530,13 +568,17 @@ fn Sampler.take_reading(edit self, id: SourceId) {
     @has_read_this_round(other) == (other == id or (old self).has_read_this_round(other))
   }
 
-  // Every read goes through here. Only one that's due is taken in debt, and only while the
+  // Every read goes through here. Only a required one is taken in debt, and only while the
   // overspending is within the overdraft.
   proved require @budget.is_out_of_debt()
     or @awaits_read(id) and @budget.overspending() < @budget.overdraft.micros()
   claim every other: SourceId {
     @awaits_read(other)
       == (other != id and (old self).awaits_read(other) and not @has_exited(other))
+  }
+
+  claim every other: SourceId {
+    if @awaits_read(other) { @due(other) == (old self).due(other) }
   }
 
   claim @was_late
@@ -560,6 +602,8 @@ fn Sampler.take_reading(edit self, id: SourceId) {
   before = Meter.cpu_used()
   outcome = processes.read_file(@services[id.service].config.name, @source(id).file)
   cost = @charge_since(before)
+  edit highest = @highest_costs.get_or_insert(@source(id).file, 0s)
+  highest = max(highest, cost)
   @services[id.service].record(id.source, Reading { outcome, at, round: @round, cost })
 }
 
@@ -604,7 +648,7 @@ fn Sampler.reserve(self) -> Duration {
 
 // There has to be room to save up for the most expensive file.
 fn Sampler.savings_needed(self) -> Duration {
-  highest_cost = @sources_where((_, _) => true).map(id => @cost(id)).max() else 0s
+  highest_cost = @sources_where((_, _) => true).map(id => @cost_to_allow(id)).max() else 0s
   @reserve() + highest_cost + allowance(@budget.share, @interval * savings_rounds)
 }
 
@@ -669,6 +713,16 @@ fn Sampler.source(self, id: SourceId) -> Source { @services[id.service].sources[
 fn Sampler.has_exited(self, id: SourceId) -> Bool { @services[id.service].pid is none }
 
 fn Sampler.cost(self, id: SourceId) -> Duration { @source(id).cost.estimate() }
+
+// A file that has never been timed may cost as much as it has in any other process.
+fn Sampler.cost_to_allow(self, id: SourceId) -> Duration {
+  source = @source(id)
+  if source.cost.is_timed() {
+    source.cost.estimate()
+  } else {
+    @highest_costs.get(source.file) else 0s
+  }
+}
 
 fn Sampler.speed(self, id: SourceId) -> F64 { @services[id.service].speed_of(@source(id).file) }
 

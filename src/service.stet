@@ -27,16 +27,18 @@ pub data Source {
   read_in: Round = 0,
 } where period is not none or due is none
 
-// Whether this has to be read now. A first read is taken as soon as possible, and later ones as
-// late as possible.
+pub fn Source.is_due_in(self, round: Round) -> Bool { @due is some(due) and due <= round }
+
+// Whether this goes before any optional read. A first read is taken as soon as there's room for it,
+// and later ones as late as possible.
 pub fn Source.is_required_in(self, round: Round) -> Bool {
-  @due is some(due) and (due <= round or @reads == 0)
+  @is_due_in(round) or @due is not none and @reads == 0
 }
 
 // How much of the next read's cost should have been saved up by this round.
 pub fn Source.accrued_cost(self, round: Round) -> Span {
   (some(period), some(due)) = (@period, @due) else return 0s
-  rounds_left = if @is_required_in(round) { 0 } else { due - round }
+  rounds_left = max(due - round, 0)
   @cost.estimate() - @cost.estimate() / period * rounds_left
 }
 
@@ -251,6 +253,7 @@ pub fn Service.record(edit self, source_index: Size, reading: Reading) {
     } else {
       source.reads == (old @sources)[index].reads
         and source.read_in == (old @sources)[index].read_in
+        and (@pid is none or source.due == (old @sources)[index].due)
     }
   }
 
