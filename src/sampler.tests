@@ -140,6 +140,17 @@ test "an overspend is repaid before optional reads resume, while required ones g
   expect read_times("radio", :status).size == 20
 }
 
+test "a file that has grown expensive overshoots once, and is saved up for after that" {
+  pss = each(optional(:pss_kb), Wanted { ..triggered_pss, deadline_seconds: 100s })
+  var sampler = sampler_for([watch("radio", [required(:rss_kb, 1s), pss])])
+  _ = sampler.run_until(10s)
+  Processes.costs[:smaps_rollup] = 300ms
+  rows = sampler.run_until(600s)
+  expect rows.count(row => row.balance_us < -100_000) == 1
+  expect rows.count(row => row.schedule == :late) == 1
+  expect read_times("radio", :smaps_rollup).count(at => at >= 10) >= 5
+}
+
 test "optional reads leave enough in hand for a round of the required ones" {
   Processes.costs = Map.of_pairs([(ProcFile.status, 30ms), (ProcFile.fd, 10ms)])
   Processes.running["busy"] = FakeProcess { growth: 1000 }
