@@ -14,6 +14,7 @@ pub data LoggedRead {
   file: ProcFile,
   at: Duration,
   cpu_used: Duration,
+  cost: Duration,
   value: Int,
   succeeded: Bool,
 }
@@ -80,8 +81,9 @@ pub FakeRelay is Processes {
     value = process.level + process.growth * @time.seconds()
     is_alive = process.is_running and @found.get(service) == process.pid
     succeeded = is_alive and not @denied.has(file)
-    @log.push(LoggedRead { service, file, at: @time, cpu_used: @used, value, succeeded })
-    @work(@costs.get(file) else 100us)
+    cost = @costs.get(file) else 100us
+    @log.push(LoggedRead { service, file, at: @time, cpu_used: @used, cost, value, succeeded })
+    @work(cost)
     @time += @stalls.swap_remove(file) else 0s
     if not is_alive { return :done(:failed(:not_running)) }
     :done(if @denied.has(file) { :failed(:denied) } else { :ok(contents(file, value)) })

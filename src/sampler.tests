@@ -498,6 +498,38 @@ test "deadlines that fit are met from the start, however many first reads there 
   check_deadlines_are_met(1, services_that_fit(groups, spare: 9.6ms))
 }
 
+type Copies = Int where 1 <= it <= 3
+type HighCost = Int where 0 <= it <= 40  // in units of 10ms, so up to four overdrafts
+
+// The cost is no surprise if the service's last read of that file cost as much. For its first, any
+// other service's will do.
+fn was_foreseeable(entry: LoggedRead, earlier: [LoggedRead]) -> Bool {
+  match earlier.last_where(other => other.service == entry.service) {
+    some(previous) => entry.cost <= previous.cost
+    none => earlier.any(other => entry.cost <= other.cost)
+  }
+}
+
+test "only a surprise takes an optional read past the share" (
+  copies: Copies,
+  costs: [HighCost; 4],
+) {
+  services = List.filled_by(copies, i => watch("s{i}", [optional(:pss_kb)]))
+  var sampler = sampler_for(services + [watch("radio", [required(:rss_kb, 1s)])])
+  for step, cost in costs {
+    Processes.costs[:smaps_rollup] = cost * 10ms + 100us
+    _ = sampler.run_until((step + 1) * 100s)
+  }
+
+  log = Processes.log.filter(entry => entry.file == :smaps_rollup)
+  expect log.any(entry => entry.at >= 300s)
+  for position, entry in log {
+    if entry.cpu_used + entry.cost > entry.at / 100 {
+      expect not was_foreseeable(entry, log[..position])
+    }
+  }
+}
+
 // The read of `file` blocks for a while, in a round that starts late by `skipped`.
 data Stall { skipped: Tenths, file: ProcFile, length: Tenths }
 
