@@ -27,6 +27,9 @@
 ## Other rules
 - Unused allowance is saved only up to what a round of all the required work, the most expensive
   look and file, and two more rounds would take.
+- A read is saved up for at its recent peak cost, which rises at once and falls slowly. Before a file
+  is timed, that's the most it has cost in any process. `cost_us`, `required_percent` and the
+  ranking use the average.
 - Optional reads leave enough in hand for one round of all the required work and one look, so under
   a tight allowance they start some rounds after the debt is gone.
 - A required file's first read is taken before it's due only if it leaves what the other deadlines

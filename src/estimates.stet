@@ -5,7 +5,12 @@ const cost_window = 8
 
 // A moving average of the processor time that some work takes. It's kept as a multiple, because a
 // read may take only a few microseconds.
-pub type Cost { scaled: NonNegative? = none }
+pub type Cost {
+  scaled: NonNegative? = none,
+
+  // What to have in hand for the next time. It rises at once, where the average takes many timings.
+  pub readonly peak: NonNegative? = none,
+}
 
 type NonNegative = Duration where it >= 0s
 
@@ -16,12 +21,13 @@ pub fn Cost.observe(edit self, used: Span) {
     none => used * cost_window
     some(scaled) => scaled - @estimate() + used
   }
+
+  peak = @peak else used
+  @peak = max(used, peak - (peak - used) / cost_window)
 }
 
 // Work that has never been timed counts as free, so that it gets tried.
 pub fn Cost.estimate(self) -> NonNegative { (@scaled else 0s) / cost_window }
-
-pub fn Cost.is_timed(self) -> Bool { @scaled is not none }
 
 // How fast a value moves, in its metric's steps per second.
 pub type Speed { learned: F64? = none }

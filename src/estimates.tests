@@ -15,6 +15,16 @@ test "one slow read moves the cost only part of the way" {
   expect cost.estimate() == 200us
 }
 
+test "a cost's peak rises at once and falls slowly" {
+  var cost = Cost()
+  cost.observe(100us)
+  cost.observe(900us)
+  expect cost.peak == 900us
+
+  cost.observe(100us)
+  expect cost.peak == 800us
+}
+
 test "a speed rises at once and falls slowly" {
   var speed = Speed()
   speed.observe(0.0, 1s)

@@ -303,7 +303,7 @@ fn Sampler.required_read_cost(self) -> Duration {
   var total = 0s
   for service in @services {
     for source in service.sources {
-      if source.period is not none { total += source.cost.estimate() }
+      if source.period is not none { total += source.cost.peak else 0s }
     }
   }
 
@@ -437,7 +437,7 @@ fn Sampler.room_to_keep_from_first_reads(self) -> Duration {
   // It doesn't wait for looks that can't be on time anyway.
   if @demand().units > @budget.share { return kept }
   coming = @looks.filter(look => look.due(@services) is not none)
-  margin = if coming.all(look => look.cost.is_timed()) { 0s } else { @room_for_surprises() }
+  margin = if coming.all(look => look.cost.peak is not none) { 0s } else { @room_for_surprises() }
   kept + coming.sum(look => look.expected_cost()) + margin
 }
 
@@ -512,8 +512,9 @@ fn Sampler.read_optional(edit self) {
       invariant @remembers_lateness(old self) and not @awaits_any_read()
 
       if @has_exited(choice.id) { continue }
+      is_saved_up = @budget.can_afford(@cost_to_allow(choice.id), reserve)
+      if not @has_time_to_spare() or not is_saved_up { return }
       cost = @cost(choice.id)
-      if not @has_time_to_spare() or not @budget.can_afford(cost, reserve) { return }
       @take_reading(choice.id)
       @trigger_lead = if choice.jumps_queue {
         @trigger_lead + cost
@@ -714,14 +715,11 @@ fn Sampler.has_exited(self, id: SourceId) -> Bool { @services[id.service].pid is
 
 fn Sampler.cost(self, id: SourceId) -> Duration { @source(id).cost.estimate() }
 
-// A file that has never been timed may cost as much as it has in any other process.
+// What to have in hand for a read. A file that has never been timed may cost as much as it has in
+// any other process.
 fn Sampler.cost_to_allow(self, id: SourceId) -> Duration {
   source = @source(id)
-  if source.cost.is_timed() {
-    source.cost.estimate()
-  } else {
-    @highest_costs.get(source.file) else 0s
-  }
+  source.cost.peak else @highest_costs.get(source.file) else 0s
 }
 
 fn Sampler.speed(self, id: SourceId) -> F64 { @services[id.service].speed_of(@source(id).file) }

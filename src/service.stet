@@ -39,7 +39,8 @@ pub fn Source.is_required_in(self, round: Round) -> Bool {
 pub fn Source.accrued_cost(self, round: Round) -> Span {
   (some(period), some(due)) = (@period, @due) else return 0s
   rounds_left = max(due - round, 0)
-  @cost.estimate() - @cost.estimate() / period * rounds_left
+  cost = @cost.peak else 0s
+  cost - cost / period * rounds_left
 }
 
 pub fn Source.was_read_in(self, round: Round) -> Bool { @reads > 0 and @read_in == round }
