@@ -209,6 +209,21 @@ test "optional reads leave time for the next round, even with a whole processor"
   expect rows.all(row => row.services.all(shown => shown.values[0].fresh))
 }
 
+test "reads that come due together are spread out, if they'd hold up the next round" {
+  pss = Wanted { ..triggered_pss, deadline_seconds: 30s }
+  crowd = List.filled_by(40, i => watch("s{i}", [optional(:rss_kb), pss]))
+  var sampler = Sampler(Config {
+    cpu_percent: 20,
+    services: crowd + [watch("radio", [required(:threads, 1s)])],
+  })
+
+  _ = sampler.run_until(5s)
+  Processes.costs[:smaps_rollup] = 60ms
+  _ = sampler.run_until(40s)  // It learns the new cost when they first come due.
+  rows = sampler.run_until(200s)
+  expect rows.size == 160 and rows.all(row => row.schedule == :on_time)
+}
+
 test "an expensive file is read in the round when its trigger has moved enough, up or down" {
   cheap = each(required(:rss_kb, 1s), optional(:rss_kb))
   var sampler = sampler_for([watch("radio", [cheap, triggered_pss])])
