@@ -513,6 +513,21 @@ test "deadlines that fit are met from the start, however many first reads there 
   check_deadlines_are_met(1, services_that_fit(groups, spare: 9.6ms))
 }
 
+type ShortDeadline = Int where 2 <= it <= 20
+type LongRead = Int where 10 <= it <= 40  // in units of 10ms
+
+// Here it's time that runs short, since the reads add up to several intervals. Moving a read costs
+// extra, so they need at most half of the allowance.
+test "deadlines that fit are met, however they fall together" (
+  crowds: [(GroupSize, ShortDeadline); 4],
+  cost: LongRead,
+) {
+  Processes.costs[:smaps_rollup] = cost * 10ms
+  groups =
+    crowds.map(((size, deadline)) => Group { size, deadline, has_pss: true, has_pid_file: false })
+  check_deadlines_are_met(40, services_that_fit(groups, spare: 200ms))
+}
+
 type Copies = Int where 1 <= it <= 3
 type HighCost = Int where 0 <= it <= 40  // in units of 10ms, so up to four overdrafts
 
