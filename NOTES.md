@@ -10,6 +10,9 @@
 - **Does a deadline have to hold between rows too?** Deadlines are kept in whole intervals, so a
   read is on time anywhere in the last interval that its deadline allows. Two reads can then be
   further apart than the deadline, by less than an interval, with every row fresh and `on_time`.
+- **Do slow reads have to be packed perfectly?** A crowded round is spread out by a rule of thumb.
+  In trials with reads of up to 0.4 of an interval, no deadline was missed at half of a 40%
+  allowance, but a fifth of the loads that nearly filled it had some `late` rows.
 
 ## Rules that must always hold
 1. Monitoring doesn't take more of the processor than I spared, apart from a bounded overdraft.
@@ -34,6 +37,8 @@
   a tight allowance they start some rounds after the debt is gone.
 - A required file's first read is taken before it's due only if it leaves what the other deadlines
   will need. One of `fd` or `smaps_rollup` leaves half of the overdraft too.
+- If the reads that are due in a round would take over nine tenths of the interval, some are taken in
+  an earlier round. They may borrow, but not what the other deadlines will need.
 - Optional reads, and first reads that aren't due, start only in the first half of an interval.
 - A required measurement with no trigger is also read early, as an optional one, if there's
   allowance to spare.

@@ -85,7 +85,7 @@ Each line is one JSON object. This one is spread out for reading:
 ## How it chooses
 
 Required reads go first, earliest deadline first, and may borrow up to ten rounds of allowance.
-Each is taken when it's due, and a process's first ones as soon as the other deadlines leave room.
+Each is taken when it's due, or sooner if it's the process's first or its round would be crowded.
 Optional reads wait until the debt is repaid and their own expected cost is saved up. First reads
 and triggered ones go ahead, and the rest are ranked by speed × age² / cost.
 
@@ -109,8 +109,8 @@ at its two clocks.
 **Spending (1, 2, 9)**
 - The balance is never more than what the share has earned, less what was spent. Only time repays a
   debt.
-- A read starts in debt only if it's due, or is a required file's first. None starts once the
-  overspending has reached ten rounds of allowance.
+- No optional read starts in debt. No read at all starts once the overspending has reached ten
+  rounds of allowance.
 - No look begins unless its learned cost fits within the overdraft. Its limit leaves a round's
   allowance of that to spare, and a scan checks the limit before each process.
 - The next round waits for a later interval, and until the overspending is within the overdraft

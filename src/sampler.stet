@@ -132,7 +132,11 @@ pub fn Sampler.run_round(edit self) -> Row {
   @was_late = @has_deadline_before(@round)
   @read_required()
   @find_missing()
-  @read_optional()
+  if @required_queue().is_empty() {
+    @spread_required()
+    @read_optional()
+  }
+
   @measure_overhead()
 
   time = Clock.now()
@@ -421,7 +425,7 @@ fn Sampler.read_required(edit self) {
 
     // If a first read can wait, so can the rest of the queue, whose deadlines are no earlier.
     if not @source(id).is_due_in(@round) {
-      kept = room_kept else @room_to_keep_from_first_reads()
+      kept = room_kept else @room_to_keep_from_early_reads()
       room_kept = kept
       if not @has_time_to_spare() or @room_for_first_read(id) > @budget.room() - kept { return }
     }
@@ -430,8 +434,8 @@ fn Sampler.read_required(edit self) {
   }
 }
 
-// Until it's due, a first read leaves what the other deadlines will need.
-fn Sampler.room_to_keep_from_first_reads(self) -> Duration {
+// A read that's taken before it's due leaves what the other deadlines will need.
+fn Sampler.room_to_keep_from_early_reads(self) -> Duration {
   kept = @room_to_keep(:pid_file, is_required: true, reads: @accrued_read_cost())
 
   // It doesn't wait for looks that can't be on time anyway.
@@ -462,7 +466,7 @@ fn Sampler.required_queue(self) -> List<SourceId> {
   }
 
   var queue = @sources_where((_, source) => source.is_required_in(@round))
-  queue.sort_by(id => @source(id).due else panic("a required source has a deadline"))
+  queue.sort_by(id => @source(id).deadline_round())
   queue
 }
 
@@ -490,15 +494,65 @@ spec fn Sampler.has_done_required_reads(self) -> Bool {
   }
 }
 
+// Taking a read early moves it to another round, so that the crowded one doesn't run into the next.
+fn Sampler.spread_required(edit self) {
+  proved require not @awaits_any_read()
+  claim not @awaits_any_read() and @remembers_lateness(old self)
+  claim before Sampler.take_reading(sampler, _) { not sampler.awaits_any_read() }
+
+  queue = @crowded_out()
+  if queue.is_empty() { return }
+  kept = @room_to_keep_from_early_reads()
+  for id in queue {
+    invariant not @awaits_any_read() and @remembers_lateness(old self)
+    invariant every other in queue { @has_deadline(other) }
+
+    if @has_exited(id) or @source(id).was_read_in(@round) { continue }
+    cost = @cost_to_allow(id)
+    has_time = @budget.now + cost <= @interval * @round + @longest_round()
+    has_room = @budget.can_borrow() and cost <= @budget.room() - kept
+    if not has_time or not has_room { return }
+    @take_reading(id)
+  }
+}
+
+// The required reads that there won't be time for in the round when they're due, earliest first.
+// Those with the longest periods are the ones to move.
+fn Sampler.crowded_out(self) -> List<SourceId> {
+  claim every id in result { @has_deadline(id) }
+
+  if @required_read_cost() <= @longest_round() { return [] }
+  var required = @sources_where((_, source) => source.period is not none)
+  required.sort_by(
+    id => (@source(id).deadline_round(), @source(id).period else panic("it's required"))
+  )
+  var crowded = List<SourceId>(), loads = Map<Round, Duration>()
+  for id in required {
+    edit load = loads.get_or_insert(@source(id).deadline_round(), 0s)
+    cost = @cost_to_allow(id)
+    if load > 0s and load + cost > @longest_round() { crowded.push(id) } else { load += cost }
+  }
+
+  crowded
+}
+
+fn Sampler.longest_round(self) -> Duration { @interval / 10 * 9 }
+
+spec fn Sampler.has_deadline(self, id: SourceId) -> Bool {
+  id.service < @services.size
+    and @services[id.service].sources.get(id.source) is some(source)
+    and source.period is not none
+}
+
 // This stops at the first read that it can't afford. If cheaper ones went ahead, nothing would ever
 // be saved up for an expensive one.
 fn Sampler.read_optional(edit self) {
+  proved require not @awaits_any_read()
   claim @remembers_lateness(old self)
   claim before Sampler.take_reading(sampler, _) {
     sampler.budget.is_out_of_debt() and not sampler.awaits_any_read()
   }
 
-  if not @required_queue().is_empty() { return }
   reserve = @reserve()
 
   // The reads in one queue may fire triggers, which make up the next.
@@ -569,10 +623,11 @@ fn Sampler.take_reading(edit self, id: SourceId) {
     @has_read_this_round(other) == (other == id or (old self).has_read_this_round(other))
   }
 
-  // Every read goes through here. Only a required one is taken in debt, and only while the
+  // Every read goes through here. Only a required file is read in debt, and only while the
   // overspending is within the overdraft.
   proved require @budget.is_out_of_debt()
-    or @awaits_read(id) and @budget.overspending() < @budget.overdraft.micros()
+    or @has_deadline(id) and @budget.overspending() < @budget.overdraft.micros()
+  claim every other: SourceId { @has_deadline(other) == (old self).has_deadline(other) }
   claim every other: SourceId {
     @awaits_read(other)
       == (other != id and (old self).awaits_read(other) and not @has_exited(other))

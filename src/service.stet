@@ -27,6 +27,8 @@ pub data Source {
   read_in: Round = 0,
 } where period is not none or due is none
 
+pub fn Source.deadline_round(self) -> Round { @due else panic("a required source has a deadline") }
+
 pub fn Source.is_due_in(self, round: Round) -> Bool { @due is some(due) and due <= round }
 
 // Whether this goes before any optional read. A first read is taken as soon as there's room for it,
