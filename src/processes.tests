@@ -149,6 +149,17 @@ test "a pid that's reused while a scan is paused isn't taken for the service" {
   }
 }
 
+test "if the oldest process exits while a scan is paused, the next oldest is found" {
+  for pid in 10..18 { add_process(pid, "stranger") }
+  add_process(18, "radio", started_at: 2)
+  add_process(19, "radio")
+  with Processes = ProcFs() {
+    expect find([service("radio")], Meter.cpu_used() + 4us) is none
+    end_process(19)
+    expect find_all([service("radio")]) == [:found(18)]
+  }
+}
+
 test "a scan passes over processes that go away or can't be read" {
   add_process(10, "radio")
   Fs.files["/proc/11/statm"] = []

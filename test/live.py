@@ -5,6 +5,7 @@ import contextlib
 import datetime
 import json
 import os
+import pathlib
 import queue
 import signal
 import subprocess
@@ -119,6 +120,36 @@ def test_a_zombie_is_not_running_and_a_restart_is_followed():
                     wait_for(frugal, lambda pid, values: pid == second.pid and values[0]["fresh"])
             wait_for(frugal, lambda pid, _: pid is None)
         os.remove("service.pid")
+
+
+def test_a_service_whose_main_thread_has_ended_is_still_measured():
+    script = """
+import ctypes, sys, threading, time
+with open("/proc/self/comm", "w") as comm:
+    comm.write(sys.argv[1])
+while time.process_time() < 0.1:
+    pass
+threading.Thread(target=time.sleep, args=[60]).start()
+print(flush=True)
+sys.stdin.readline()
+ctypes.CDLL(None).pthread_exit(None)
+"""
+    with running(sys.executable, "-c", script, NAME) as radio:
+        radio.stdout.readline()
+        with sampler(EVERYTHING, seconds=10) as frugal:
+            wait_for(frugal, lambda pid, _: pid == radio.pid)
+            print(file=radio.stdin, flush=True)
+            while ") Z " not in pathlib.Path(f"/proc/{radio.pid}/stat").read_text():
+                time.sleep(0.01)
+            ended = time.time()
+            next(line for line in frugal.stdout if time_of(json.loads(line)) > ended + 0.2)
+            values = wait_for(
+                frugal, lambda pid, values: pid == radio.pid and all(v["fresh"] for v in values)
+            )
+            open_files, _, cpu_ms, *_ = [entry["value"] for entry in values]
+            assert open_files >= 3 and cpu_ms >= 80, values  # These are the whole process's.
+            radio.kill()
+            wait_for(frugal, lambda pid, _: pid is None)
 
 
 def use_up_pids_before(pid, pid_max):
