@@ -19,8 +19,15 @@ fn find_all(services: [ServiceConfig]) -> List<Search> {
   find(services, forever) else panic("it has no limit")
 }
 
-fn add_process(pid: Int, name: Str, started_at: Int = 1, flags: Int = 0, size: Int = 765) {
-  stat = "{pid} ({name}) S 1 7 7 0 -1 {flags} 0 0 0 0 0 0 0 0 20 0 1 0 {started_at} 0 0\n"
+fn add_process(
+  pid: Int,
+  name: Str,
+  started_at: Int = 1,
+  flags: Int = 0,
+  size: Int = 765,
+  threads: Int = 1,
+) {
+  stat = "{pid} ({name}) S 1 7 7 0 -1 {flags} 0 0 0 0 0 0 0 0 20 0 {threads} 0 {started_at} 0 0\n"
   Fs.files["/proc/{pid}/stat"] = stat.bytes
   Fs.files["/proc/{pid}/statm"] = "{size} 0 0 0 0 0 0\n".bytes
 }
@@ -157,6 +164,60 @@ test "if the oldest process exits while a scan is paused, the next oldest is fou
     expect find([service("radio")], Meter.cpu_used() + 4us) is none
     end_process(19)
     expect find_all([service("radio")]) == [:found(18)]
+  }
+}
+
+// A process can outlive its main thread, which is then a zombie. One that's `dying` has other
+// threads left too, but they've let go of its memory.
+type State = running | without_main_thread | dying | zombie
+
+type Tick = Int where 1 <= it <= 3
+type ScanLimit = Int where 1 <= it <= 7
+
+data Drawn { is_radio: Bool, state: State, started_at: Tick, exits_in_pause: Bool }
+
+fn Drawn.add(self, pid: Int) {
+  name = if @is_radio { "radio" } else { "stranger" }
+  Fs.files["/proc/{pid}/io"] = (if @state is :running { "{pid}'s" } else { "" }).bytes
+  match @state {
+    :running => add_process(pid, name, @started_at)
+    :zombie => add_process(pid, name, @started_at, flags: 4, size: 0)
+    :without_main_thread | :dying => {
+      add_process(pid, name, @started_at, flags: 4, size: 0, threads: 2)
+
+      // Linux doesn't list a thread's own folder in /proc, but this disk has to.
+      thread = pid + 100
+      Fs.files["/proc/{pid}/task/{pid}/statm"] = "0 0".bytes
+      Fs.files["/proc/{pid}/task/{thread}/statm"] =
+        (if @state is :dying { "0 0" } else { "765 0" }).bytes
+      Fs.files["/proc/{thread}/io"] = "{pid}'s".bytes
+    }
+  }
+}
+
+test "a scan finds the oldest process that ran throughout, and it's the one that's read" (
+  drawn: [Drawn; 6],
+  limit: ScanLimit,
+) {
+  for index, process in drawn { process.add(10 + index) }
+  with Processes = ProcFs() {
+    expect find([service("radio")], Meter.cpu_used() + limit * 1us) is none
+    var alive = List<(Int, Int)>()
+    for index, process in drawn {
+      if process.exits_in_pause {
+        end_process(10 + index)
+      } else if process.is_radio and process.state is :running | :without_main_thread {
+        alive.push((process.started_at, 10 + index))
+      }
+    }
+
+    searches = find_all([service("radio")])
+    if alive.min() is some((_, pid)) {
+      expect searches == [:found(pid)]
+      expect read_file("radio", :io) == :ok(:bytes("{pid}'s".into_bytes()))
+    } else {
+      expect searches == [:failed(:not_running)]
+    }
   }
 }
 
