@@ -63,6 +63,8 @@
 - Only the one process is measured, without its children. Only the first 15 bytes of its name are
   compared, and a pid file is believed only if that name matches.
 - A process that has been found is followed until it exits, even if it changes its name.
+- A process whose main thread has ended is followed through another thread. When the followed thread
+  ends, the process counts as having exited until the next look finds it again.
 - Two services that name the same process are read separately.
 - Trouble with deadlines is logged when it starts or gets worse, and recovery after ten rounds on
   time. It doesn't change the exit code.

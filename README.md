@@ -155,7 +155,7 @@ there, and printing the warnings are only tested.
   most once for each process that it finds. That leaves out a look's own reads of `stat`.
 
 **Only your service's numbers (7)**
-- A read is of the pid that was found for the service, and goes to that service alone. It's kept
+- A read is of the process that was found for the service, and goes to that service alone. It's kept
   only if a file that has been held open for the process can still be read afterwards.
 - When a process is found, the earlier one's values are dropped.
 

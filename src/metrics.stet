@@ -64,11 +64,12 @@ const exiting_flag = 0x4              // PF_EXITING, which a zombie still has
 const kernel_thread_flag = 0x20_0000  // PF_KTHREAD
 
 pub fn identity(stat: [u8]) -> Identity? {
-  flags = try stat_number(stat, 9)
+  flags = try stat_number(stat, 9)  // These are the main thread's, and others may outlive it.
+  threads = try stat_number(stat, 20)
   Identity {
     name: try stat.cut_last(')').0.cut('(').1,
     started_at_tick: try stat_number(stat, 22),
-    has_exited: (flags & exiting_flag) != 0,
+    has_exited: (flags & exiting_flag) != 0 and threads <= 1,
     is_kernel_thread: (flags & kernel_thread_flag) != 0,
   }
 }

@@ -14,7 +14,9 @@ test "stat is read whatever the process calls itself" {
 }
 
 test "zombies and kernel threads are recognized" {
-  expect identity("7 (a) {after_name}".replace("4194304", "4227084"))?.has_exited == true
+  without_main_thread = "7 (a) {after_name}".replace("4194304", "4227084")
+  expect identity(without_main_thread)?.has_exited == false
+  expect identity(without_main_thread.replace(" 20 0 4 ", " 20 0 1 "))?.has_exited == true
   expect identity("7 (a) {after_name}".replace("4194304", "69238848"))?.is_kernel_thread == true
 }
 

@@ -41,23 +41,23 @@ pub fn ProcFs.new() -> ProcFs { ProcFs { handles: Map() } }
 
 pub ProcFs is Processes {
   fn find(edit self, services: [ServiceConfig], until: Duration) -> Processes.find {
-    claim before ProcFs.oldest_processes(_, _, limit) { limit == until }
+    claim before ProcFs.matching_processes(_, _, limit) { limit == until }
 
-    scanned = @oldest_processes(services, until) catch e {
+    scanned = @matching_processes(services, until) catch e {
       return :ok(services.map(_ => failed_search(e)))
     }
 
-    oldest = scanned else return :ok(none)
-    :ok(services.map(service => @attach(service, oldest) catch e { failed_search(e) }))
+    matches = scanned else return :ok(none)
+    :ok(services.map(service => @attach(service, matches) catch e { failed_search(e) }))
   }
 
   fn read_file(edit self, service: Str, file: ProcFile) -> Processes.read_file {
-    // Only the service's own pid is read. If its process is alive afterwards, the pid was still its
+    // Only the service's own thread is read. If that's alive afterwards, the number was still its
     // own during the read.
     claim never uses files except [read_contents, Handle.is_alive]
     claim read_contents.calls.size <= 1
-    claim before read_contents(pid, asked) {
-      (old @handles).get(service)?.pid == pid and asked == file and not Handle.is_alive called
+    claim before read_contents(thread, asked) {
+      (old @handles).get(service)?.thread == thread and asked == file and not Handle.is_alive called
     }
 
     claim before Handle.is_alive(handle) {
@@ -69,41 +69,61 @@ pub ProcFs is Processes {
     }
 
     handle = @handles.get(service) else panic("a service is found before it's read")
-    outcome = Outcome.ok(read_contents(handle.pid, file)) catch e { :failed(read_problem(e)) }
+    outcome = Outcome.ok(read_contents(handle.thread, file)) catch e { :failed(read_problem(e)) }
     if handle.is_alive() { return :done(outcome) }
     _ = @handles.swap_remove(service)
     :done(:failed(:not_running))
   }
 }
 
-fn ProcFs.attach(edit self, service: ServiceConfig, oldest: Map<List<u8>, Candidate>) -> Search {
-  listed = match service.pid_file {
-    some(path) => pid_in(io.read(path))
-    none => oldest.get(kernel_name(service.process))?.pid
+fn ProcFs.attach(edit self, service: ServiceConfig, matches: Matches) -> Search {
+  pids: List<Int> = match service.pid_file {
+    some(path) => if pid_in(io.read(path)) is some(pid) { [pid] } else { [] }
+    none => oldest_first(matches, service.process)
   }
 
-  pid = listed else return :failed(:not_running)
-  @handles[service.name] = Handle.open(pid, service.process) else return :failed(:not_running)
-  :found(pid)
+  // A process may have exited since the scan saw it.
+  for pid in pids {
+    opened = Handle.open(pid, service.process) catch io.Error { reason: :missing, .. } { none }
+    @handles[service.name] = opened else continue
+    return :found(pid)
+  }
+
+  :failed(:not_running)
 }
 
 // A pid is reused after its process exits, but an open file in /proc stays tied to the process that
 // it was opened for. statm is the one to hold, because reading it costs almost nothing.
-type Handle { pid: Int, statm: io.File, is_kernel_thread: Bool }
+//
+// `thread` is the pid itself, unless the main thread has ended. That leaves /proc/PID without its
+// memory and open files, but /proc/THREAD shows the whole process.
+type Handle { thread: Int, statm: io.File, is_kernel_thread: Bool }
 
 // Returns none unless the pid belongs to a live process with this name.
 fn Handle.open(pid: Int, name: Str) -> Handle? {
+  main = try Handle.open_thread(pid, pid, name)
+  if main.is_alive() { return main }
+  for thread in io.list_names("/proc/{pid}/task").filter_map(entry => entry.to_int()).sorted() {
+    other = Handle.open_thread(pid, thread, name) catch io.Error { reason: :missing, .. } { none }
+    if other is some(handle) and handle.is_alive() { return other }
+  }
+
+  none
+}
+
+fn Handle.open_thread(pid: Int, thread: Int, name: Str) -> Handle? {
   // statm is opened first, so that it can't belong to a later process than the one that's checked.
   claim before io.open(_) { not io.read called }
   claim if succeeds and result is some(handle) {
-    handle.pid == pid and any io.open(_) returned opened { identical(handle.statm, opened) }
+    handle.thread == thread and any io.open(_) returned opened { identical(handle.statm, opened) }
   }
 
-  statm = io.open("/proc/{pid}/statm")
+  path: Path = if thread == pid { "/proc/{pid}/statm" } else { "/proc/{pid}/task/{thread}/statm" }
+  statm = io.open(path)
   stat = io.read("/proc/{pid}/stat")
   identity = try metrics.identity(stat)
   if identity.has_exited or kernel_name(identity.name) != kernel_name(name) { return none }
-  Handle { pid, statm, is_kernel_thread: identity.is_kernel_thread }
+  Handle { thread, statm, is_kernel_thread: identity.is_kernel_thread }
 }
 
 // The read fails once the process has been reaped. Until then it's a zombie, whose size is 0.
@@ -117,22 +137,19 @@ fn Handle.is_alive(self) -> Bool {
   size == 1 and (first_digit[0] != '0' or @is_kernel_thread)
 }
 
-fn read_contents(pid: Int, file: ProcFile) -> Contents {
-  path: Path = "/proc/{pid}/{file.name}"
+fn read_contents(thread: Int, file: ProcFile) -> Contents {
+  path: Path = "/proc/{thread}/{file.name}"
   if file is :fd { :entries(io.list_names(path).size) } else { :bytes(io.read(path)) }
 }
 
 data Candidate { started_at_tick: Int, pid: Int }
 
-data Scan { unread: List<Int>, oldest: Map<List<u8>, Candidate> = Map() }
+type Matches = Map<List<u8>, List<Candidate>>  // by name
 
-// Looks for all the services that have no pid file, in one pass over /proc. Of several processes
-// with one name, the oldest is usually the parent of the rest.
-fn ProcFs.oldest_processes(
-  edit self,
-  services: [ServiceConfig],
-  until: Duration,
-) -> Map<List<u8>, Candidate>? {
+data Scan { unread: List<Int>, matches: Matches = Map() }
+
+// Looks for all the services that have no pid file, in one pass over /proc.
+fn ProcFs.matching_processes(edit self, services: [ServiceConfig], until: Duration) -> Matches? {
   // It checks its limit before each process.
   claim before Scan.consider(_, _, _) {
     last Meter.cpu_used returned used
@@ -145,11 +162,11 @@ fn ProcFs.oldest_processes(
     if service.pid_file is none { names.add(kernel_name(service.process)) }
   }
 
-  if names.is_empty() { return Map<List<u8>, Candidate>() }
+  if names.is_empty() { return Matches() }
   var scan = @paused.take()
     else Scan { unread: io.list_names("/proc").filter_map(entry => entry.to_int()) }
   while Meter.cpu_used() < until {
-    pid = scan.unread.pop() else return scan.oldest
+    pid = scan.unread.pop() else return scan.matches
     scan.consider(pid, names)
   }
 
@@ -163,12 +180,14 @@ fn Scan.consider(edit self, pid: Int, names: Set<List<u8>>) {
   identity = metrics.identity(stat) else return
   name = kernel_name(identity.name)
   if identity.has_exited or not names.has(name) { return }
-  if @oldest.get(name) is some(best)
-      and (best.started_at_tick, best.pid) < (identity.started_at_tick, pid) {
-    return
-  }
+  @matches.get_or_insert(name, [])
+    .push(Candidate { started_at_tick: identity.started_at_tick, pid })
+}
 
-  @oldest[name] = Candidate { started_at_tick: identity.started_at_tick, pid }
+// Of several processes with one name, the oldest is usually the parent of the rest.
+fn oldest_first(matches: Matches, name: Str) -> List<Int> {
+  candidates = matches.get(kernel_name(name)) else return []
+  candidates.sorted_by(each => (each.started_at_tick, each.pid)).map(each => each.pid)
 }
 
 // Linux keeps only the first 15 bytes of a process's name.
