@@ -152,6 +152,19 @@ ctypes.CDLL(None).pthread_exit(None)
             wait_for(frugal, lambda pid, _: pid is None)
 
 
+def test_a_pid_file_that_is_a_pipe_or_huge_holds_nothing_up():
+    os.mkfifo("pipe.pid")
+    with open("huge.pid", "w") as file:
+        file.truncate(200 << 20)
+    for path in ["pipe.pid", "huge.pid"]:
+        with sampler([RSS], seconds=0.5, pid_file=path) as frugal:
+            assert frugal.wait(10) == 0
+            rows = [json.loads(line) for line in frugal.stdout]
+        os.remove(path)
+        assert rows[-1]["cpu_used_us"] <= 50_000, rows[-1]  # the allowance and the overdraft
+        assert all(row["services"][0]["values"][0]["problem"] == "unreadable" for row in rows)
+
+
 def use_up_pids_before(pid, pid_max):
     """Starts and ends threads, which share their numbers with processes, until pid is near."""
     ids = queue.SimpleQueue()
