@@ -62,6 +62,7 @@
   the value's `problem`, and leaves the schedule on time.
 - Only the one process is measured, without its children. Only the first 15 bytes of its name are
   compared, and a pid file is believed only if that name matches.
+- A pid file is `unreadable` unless it's an ordinary file of at most 4,096 bytes.
 - A process that has been found is followed until it exits, even if it changes its name.
 - A process whose main thread has ended is followed through another thread. When the followed thread
   ends, the process counts as having exited until the next look finds it again.

@@ -4,6 +4,9 @@ import ./config { ServiceConfig }
 import ./meter { Meter }
 import ./metrics { Contents, ProcFile }
 
+// Some services put a few lines of their own after the pid.
+const max_pid_file_bytes = 4096
+
 // Why there's no current value.
 pub type Problem = not_read_yet | not_running | denied | unreadable | not_reported
 
@@ -78,7 +81,7 @@ pub ProcFs is Processes {
 
 fn ProcFs.attach(edit self, service: ServiceConfig, matches: Matches) -> Search {
   pids: List<Int> = match service.pid_file {
-    some(path) => if pid_in(io.read(path)) is some(pid) { [pid] } else { [] }
+    some(path) => if pid_in(path) is some(pid) { [pid] } else { [] }
     none => oldest_first(matches, service.process)
   }
 
@@ -193,7 +196,13 @@ fn oldest_first(matches: Matches, name: Str) -> List<Int> {
 // Linux keeps only the first 15 bytes of a process's name.
 fn kernel_name(name: [u8]) -> [u8] { name.first_items(15) }
 
-fn pid_in(pid_file: [u8]) -> Int? { (try pid_file.words().first()).to_int() }
+// A look can't be interrupted, so it mustn't wait on a pipe or read a large file.
+fn pid_in(pid_file: Path) -> Int? {
+  file = io.open(pid_file)
+  if file.stat().kind is not :file { fail file.error(:not_file) }
+  contents = file.read_all(max_bytes: max_pid_file_bytes)
+  (try contents.words().first()).to_int()
+}
 
 fn failed_search(error: io.Error) -> Search {
   :failed(if error.reason is :missing { :not_running } else { read_problem(error) })
