@@ -69,6 +69,16 @@ test "first reads that could wait don't cost another service its deadline" {
   for service in distant { expect read_times(service.name, :smaps_rollup)[0] < 120 }
 }
 
+test "services that all restart together don't cost another its deadline" {
+  Processes.costs[:smaps_rollup] = 30ms
+  distant = List.filled_by(10, i => watch("s{i}", [required(:pss_kb, 2m), required(:rss_kb, 5s)]))
+  var sampler = sampler_for([watch("radio", [required(:rss_kb, 1s)])] + distant)
+  for pid in 8..12 {
+    expect sampler.run_until(Meter.time + each(7s, 100s)).all(row => row.schedule == :on_time)
+    for service in distant { Processes.running[service.name] = FakeProcess { pid } }
+  }
+}
+
 test "required readings that don't fit take turns, and stay within the allowance" {
   Processes.costs[:status] = 20ms
   names = ["a", "b", "c"]
