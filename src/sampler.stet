@@ -117,7 +117,11 @@ pub fn Sampler.run_round(edit self) -> Row {
       and @is_on_time_in(@current_round() + 1)
   }
 
-  // So in an on_time row, no required value is stale without a problem to say why, and no required
+  // It's late only if one had, or will have. A share that doesn't fit is always reported.
+  claim if result.schedule is :late { @was_late or not @is_on_time_in(@current_round() + 1) }
+  claim if result.required_percent.units > @budget.share { result.schedule is :over_budget }
+
+  // In an on_time row, no required value is stale without a problem to say why, and no required
   // service has gone unchecked for a deadline.
   claim if result.schedule is :on_time {
     every i, service in @services {
