@@ -13,6 +13,18 @@
 - **Do slow reads have to be packed perfectly?** A crowded round is spread out by a rule of thumb.
   In trials with reads of up to 0.4 of an interval, no deadline was missed at half of a 40%
   allowance, but a fifth of the loads that nearly filled it had some `late` rows.
+- **Should an optional read that's too long for an interval be taken at all?** One that takes over
+  half an interval can run into the next round, and make a required reading `late` each time. It's
+  taken anyway, since otherwise it would never be read, or timed again.
+- **Should a service stay with a process that's still alive?** It does, even once its pid file names
+  another. Without a pid file, a worker that outlives its parent is taken for the service, and is
+  kept after the real one is back. Only the row's `pid` shows it. Looking again would cost allowance.
+- **Should an old pid file be believed?** It is, if the process that now has the pid has the right
+  name, which may be another `python3`. Comparing dates would trust the relay's clock.
+- **Should a required value that can't be read be logged?** While it's `denied` or `unreadable`, only
+  its `problem` says so. The schedule stays `on_time`, and there's no warning.
+- **If the rounds alone cost more than the allowance, should they give way to optional reads?** They
+  don't. A service with no deadline is then never read, and the schedule says `over_budget`.
 
 ## Rules that must always hold
 1. Monitoring doesn't take more of the processor than I spared, apart from a bounded overdraft.

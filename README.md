@@ -125,8 +125,9 @@ are only tested.
   before the round's looks are over. The looks come after the reads that were due when the round
   began.
 
-Which looks are taken and in what order is only tested. So is that deadlines which fit are met: the
-proofs say that a miss is reported, and not that there's none.
+Which looks and early reads are taken, and in what order, is only tested. So is that deadlines which
+fit are met: the proofs say that a miss is reported, and not that there's none. A read that's slow
+or unexpectedly expensive can still cause one.
 
 **`on_time` can be believed (4, 8)**
 - A row is `on_time` only if no deadline had passed when its round began, or when any of its reads
@@ -160,7 +161,7 @@ there, and printing the warnings are only tested.
 - When a process is found, the earlier one's values are dropped.
 
 That Linux ties that open file to the one process is assumed, and tested. Opening the right paths,
-matching names, choosing the oldest process and noticing a zombie are only tested.
+matching names, choosing the process and its thread, and noticing a zombie are only tested.
 
 **Checked at run time.** Some facts that the proofs use are checked on every call, and would end the
 program if they were false: the clocks never go back, costs aren't negative, a look's result goes
