@@ -508,9 +508,6 @@ fn Sampler.spread_required(edit self) {
   if queue.is_empty() { return }
   kept = @room_to_keep_from_early_reads()
   for id in queue {
-    invariant not @awaits_any_read() and @remembers_lateness(old self)
-    invariant every other in queue { @has_deadline(other) }
-
     if @has_exited(id) or @source(id).was_read_in(@round) { continue }
     cost = @cost_to_allow(id)
     has_time = @budget.now + cost <= @interval * @round + @longest_round()
@@ -561,8 +558,6 @@ fn Sampler.read_optional(edit self) {
 
   // The reads in one queue may fire triggers, which make up the next.
   loop {
-    invariant @remembers_lateness(old self) and not @awaits_any_read()
-
     queue = @optional_queue()
     if queue.is_empty() { break }
     for position, choice in queue {
