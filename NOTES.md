@@ -18,11 +18,12 @@
   taken anyway, since otherwise it would never be read, or timed again.
 - **Should a service stay with a process that's still alive?** It does, even once its pid file names
   another. Without a pid file, a worker that outlives its parent is taken for the service, and is
-  kept after the real one is back. Only the row's `pid` shows it. Looking again would cost allowance.
+  kept after the real one is back. Only the row's `pid` shows it. Looking again would cost
+  allowance.
 - **Should an old pid file be believed?** It is, if the process that now has the pid has the right
   name, which may be another `python3`. Comparing dates would trust the relay's clock.
-- **Should a required value that can't be read be logged?** While it's `denied` or `unreadable`, only
-  its `problem` says so. The schedule stays `on_time`, and there's no warning.
+- **Should a required value that can't be read be logged?** While it's `denied` or `unreadable`,
+  only its `problem` says so. The schedule stays `on_time`, and there's no warning.
 - **If the rounds alone cost more than the allowance, should they give way to optional reads?** They
   don't. A service with no deadline is then never read, and the schedule says `over_budget`.
 
@@ -42,15 +43,15 @@
 ## Other rules
 - Unused allowance is saved only up to what a round of all the required work, the most expensive
   look and file, and two more rounds would take.
-- A read is saved up for at its recent peak cost, which rises at once and falls slowly. Before a file
-  is timed, that's the most it has cost in any process. `cost_us`, `required_percent` and the
+- A read is saved up for at its recent peak cost, which rises at once and falls slowly. Before a
+  file is timed, that's the most it has cost in any process. `cost_us`, `required_percent` and the
   ranking use the average.
 - Optional reads leave enough in hand for one round of all the required work and one look, so under
   a tight allowance they start some rounds after the debt is gone.
 - A required file's first read is taken before it's due only if it leaves what the other deadlines
   will need. One of `fd` or `smaps_rollup` leaves half of the overdraft too.
-- If the reads that are due in a round would take over nine tenths of the interval, some are taken in
-  an earlier round. They may borrow, but not what the other deadlines will need.
+- If the reads that are due in a round would take over nine tenths of the interval, some are taken
+  in an earlier round. They may borrow, but not what the other deadlines will need.
 - Optional reads, and first reads that aren't due, start only in the first half of an interval.
 - A required measurement with no trigger is also read early, as an optional one, if there's
   allowance to spare.
