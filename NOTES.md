@@ -49,7 +49,8 @@
 - Optional reads leave enough in hand for one round of all the required work and one look, so under
   a tight allowance they start some rounds after the debt is gone.
 - A required file's first read is taken before it's due only if it leaves what the other deadlines
-  will need. One of `fd` or `smaps_rollup` leaves half of the overdraft too.
+  will need. One of `fd` or `smaps_rollup` leaves half of the overdraft too. Until that read,
+  `required_percent` leaves the file out.
 - If the reads that are due in a round would take over nine tenths of the interval, some are taken
   in an earlier round. They may borrow, but not what the other deadlines will need.
 - Optional reads, and first reads that aren't due, start only in the first half of an interval.

@@ -459,12 +459,25 @@ test "required readings that fit meet every deadline, whatever else is wanted" (
     for row in rows {
       expect row.schedule == :on_time
       for index, wanted in measurements {
-        expect wanted.deadline_seconds is none
-          or row.services.all(shown => shown.values[index].fresh)
+        deadline = wanted.deadline_seconds else continue
+        can_wait = row.elapsed_ms / 1000 + 1 < deadline.seconds()
+        for shown in row.services {
+          entry = shown.values[index]
+          expect entry.fresh or can_wait and entry.problem == :not_read_yet
+        }
       }
     }
   } else if each_second > 10ms + 5us {  // Each of the five files was rounded up.
-    expect rows[1..].all(row => row.schedule == :over_budget)
+    timed = rows.find_where(row => has_read_all_required(row, measurements)) else rows.size
+    longest = measurements.filter_map(wanted => wanted.deadline_seconds).max() else 1s
+    expect rows[timed.clamp(1, longest.seconds())..].all(row => row.schedule == :over_budget)
+  }
+}
+
+fn has_read_all_required(row: Row, measurements: [Wanted]) -> Bool {
+  every index, wanted in measurements {
+    wanted.deadline_seconds is none
+      or row.services.all(shown => shown.values[index].value is not none)
   }
 }
 
