@@ -1,59 +1,13 @@
 // These run the sampler while services stop and start. The interval is a second. Unless a test says
 // otherwise, a scan costs 4ms, a read or a look by pid file 100us, and the rest of a round 200us.
-import ./config { Config, Percent, ServiceConfig, Wanted }
+import ./config { Percent, ServiceConfig, Wanted }
 import ./fake_relay { FakeProcess, FakeRelay }
-import ./history { Row, ServiceRow }
+import ./history { ServiceRow }
 import ./meter { Meter }
 import ./processes { Processes }
-import ./sampler { Sampler }
-import ./warnings { Warnings }
+import ./runs { Run, by_name, by_pid_file, look_times, start, stop }
 
 with Meter, Processes = FakeRelay { scan_cost: 4ms }
-
-fn by_name(name: Str, deadline: Duration?) -> ServiceConfig {
-  ServiceConfig {
-    name,
-    process: name,
-    measurements: [Wanted { metric: :rss_kb, deadline_seconds: deadline }],
-  }
-}
-
-fn by_pid_file(name: Str, deadline: Duration?) -> ServiceConfig {
-  ServiceConfig { ..by_name(name, deadline), pid_file: "/run/{name}.pid" }
-}
-
-fn stop(name: Str) { Processes.running[name] = FakeProcess { is_running: false } }
-
-fn start(name: Str, pid: Int) { Processes.running[name] = FakeProcess { pid } }
-
-type Run {
-  sampler: Sampler,
-  warnings: Warnings,
-  overhead: Duration = 200us,
-  rows: List<Row> = [],
-  log: List<Text> = [],
-}
-
-fn Run.new(cpu_percent: Percent, take services: List<ServiceConfig>) -> Run {
-  Run { sampler: Sampler(Config { cpu_percent, services }), warnings: Warnings(cpu_percent) }
-}
-
-// Runs the rounds that start before `end`.
-fn Run.until(edit self, end: Duration) {
-  while Meter.time < end {
-    row = @sampler.run_round()
-    if @warnings.after(row) is some(warning) { @log.push("{warning}") }
-    @rows.push(row)
-    Meter.work(@overhead)
-    Meter.time = max(Meter.time, @sampler.next_start())
-  }
-}
-
-fn Run.rows_from(self, time: Duration) -> List<Row> {
-  rows = @rows.filter(row => row.elapsed_ms >= time.ms())
-  expect not rows.is_empty()
-  rows
-}
 
 // Radio stops at 10s, and is back at 17s with pid 8.
 fn Run.restart_radio(edit self) {
@@ -66,10 +20,6 @@ fn Run.restart_radio(edit self) {
 
 fn is_back(shown: ServiceRow) -> Bool {
   shown.pid == 8 and shown.values[0].fresh and shown.checked_age_ms is none
-}
-
-fn look_times(name: Str) -> List<Duration> {
-  Processes.looks.filter(look => look.services.has(name)).map(look => look.at)
 }
 
 test "a required service is read within a deadline of coming back" {

@@ -1,0 +1,59 @@
+// Runs the sampler on the simulated relay as main would, and keeps its rows and its warnings.
+import ./config { Config, Percent, ServiceConfig, Wanted }
+import ./fake_relay { FakeProcess, FakeRelay }
+import ./history { Row }
+import ./meter { Meter }
+import ./processes { Processes }
+import ./sampler { Sampler }
+import ./warnings { Warnings }
+
+with Meter, Processes = FakeRelay {}
+
+pub fn by_name(name: Str, deadline: Duration?) -> ServiceConfig {
+  ServiceConfig {
+    name,
+    process: name,
+    measurements: [Wanted { metric: :rss_kb, deadline_seconds: deadline }],
+  }
+}
+
+pub fn by_pid_file(name: Str, deadline: Duration?) -> ServiceConfig {
+  ServiceConfig { ..by_name(name, deadline), pid_file: "/run/{name}.pid" }
+}
+
+pub fn stop(name: Str) { Processes.running[name] = FakeProcess { is_running: false } }
+
+pub fn start(name: Str, pid: Int) { Processes.running[name] = FakeProcess { pid } }
+
+pub data Run {
+  sampler: Sampler,
+  warnings: Warnings,
+  overhead: Duration = 200us,
+  rows: List<Row> = [],
+  log: List<Text> = [],
+}
+
+pub fn Run.new(cpu_percent: Percent, take services: List<ServiceConfig>) -> Run {
+  Run { sampler: Sampler(Config { cpu_percent, services }), warnings: Warnings(cpu_percent) }
+}
+
+// Runs the rounds that start before `end`.
+pub fn Run.until(edit self, end: Duration) {
+  while Meter.time < end {
+    row = @sampler.run_round()
+    if @warnings.after(row) is some(warning) { @log.push("{warning}") }
+    @rows.push(row)
+    Meter.work(@overhead)
+    Meter.time = max(Meter.time, @sampler.next_start())
+  }
+}
+
+pub fn Run.rows_from(self, time: Duration) -> List<Row> {
+  rows = @rows.filter(row => row.elapsed_ms >= time.ms())
+  expect not rows.is_empty()
+  rows
+}
+
+pub fn look_times(name: Str) -> List<Duration> {
+  Processes.looks.filter(look => look.services.has(name)).map(look => look.at)
+}
