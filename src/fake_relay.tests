@@ -3,7 +3,7 @@ import ./budget { Span }
 import ./config { ServiceConfig }
 import ./meter { Meter }
 import ./metrics { Contents, ProcFile }
-import ./processes { Processes, Search }
+import ./processes { Problem, Processes, Search }
 
 // All of a process's values are `level`, plus `growth` for each second.
 pub data FakeProcess { pid: Int = 7, is_running: Bool = true, level: Int = 0, growth: Int = 0 }
@@ -34,6 +34,8 @@ pub shared type FakeRelay {
   pub paused: PausedScan? = none,
   pub denied: List<ProcFile> = [],
   pub running: Map<Text, FakeProcess> = Map(),
+  pub lingering: Map<(Text, Int), FakeProcess> = Map(),  // replaced but alive, by service and pid
+  pub bad_pid_files: Map<Text, Problem> = Map(),
   pub looks: List<LoggedLook> = [],
   pub log: List<LoggedRead> = [],
   pub found: Map<Text, Int> = Map(),  // the pid that each service had when it was last found
@@ -42,6 +44,13 @@ pub shared type FakeRelay {
 pub fn FakeRelay.work(edit self, cost: Duration) {
   @time += cost
   @used += cost
+}
+
+// The service's pid file names a new process from now on, while the old one lives on.
+pub fn FakeRelay.reload(edit self, service: Str, take successor: FakeProcess) {
+  current = @running.get(service) else FakeProcess {}
+  @lingering[("{service}", current.pid)] = current
+  @running[service] = successor
 }
 
 pub FakeRelay is Meter {
@@ -65,6 +74,7 @@ pub FakeRelay is Processes {
     }
 
     :ok(names.map(name => {
+      if @bad_pid_files.get(name) is some(problem) { return Search.failed(problem) }
       process = @running.get(name) else FakeProcess {}
       was = listed.get(name) else FakeProcess {}
       if not process.is_running or not was.is_running or was.pid != process.pid {
@@ -77,9 +87,10 @@ pub FakeRelay is Processes {
   }
 
   fn read_file(edit self, service: Str, file: ProcFile) -> Processes.read_file {
-    process = @running.get(service) else FakeProcess {}
+    pid = @found.get(service) else panic("a service is found before it's read")
+    process = @lingering.get(("{service}", pid)) else @running.get(service) else FakeProcess {}
     value = process.level + process.growth * @time.seconds()
-    is_alive = process.is_running and @found.get(service) == process.pid
+    is_alive = process.is_running and process.pid == pid
     succeeded = is_alive and not @denied.has(file)
     cost = @costs.get(file) else 100us
     @log.push(LoggedRead { service, file, at: @time, cpu_used: @used, cost, value, succeeded })

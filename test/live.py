@@ -122,6 +122,16 @@ def test_a_zombie_is_not_running_and_a_restart_is_followed():
         os.remove("service.pid")
 
 
+def test_a_reload_is_followed_while_the_old_process_lives():
+    for wanted in [RSS, {"metric": "rss_kb"}]:
+        with service() as old, sampler([wanted], seconds=10, pid_file="service.pid") as frugal:
+            grow(old)
+            wait_for(frugal, lambda _, values: values[0].get("value", 0) > 32_000)
+            with service() as new:
+                [entry] = wait_for(frugal, lambda pid, values: pid == new.pid and values[0]["fresh"])
+                assert entry["value"] < 32_000, entry
+
+
 def test_a_service_whose_main_thread_has_ended_is_still_measured():
     script = """
 import ctypes, sys, threading, time
