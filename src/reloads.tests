@@ -1,6 +1,6 @@
 // These run the sampler while a service's pid file changes. The interval is a second. A read or a
 // look by pid file costs 100us, and the rest of a round 200us.
-import ./config { ServiceConfig, Wanted }
+import ./config { Percent, ServiceConfig, Wanted }
 import ./fake_relay { FakeProcess, FakeRelay }
 import ./history { Row }
 import ./meter { Meter }
@@ -76,4 +76,92 @@ test "a service with no deadline follows its pid file too" {
   var run = Run(0.5, [by_pid_file("proxy", none)])
   run.reload_proxy()
   expect run.rows_from(20s).all(row => shows_fresh(row, 8)) and run.has_had_no_trouble()
+}
+
+// The tests below generate the services and what happens to them, and judge the sampler by what the
+// relay knows.
+
+type Hundredths = Int where 3 <= it <= 30  // of a percent
+type Tenths = Int where 10 <= it <= 120    // of a second
+type Which = Int where 0 <= it <= 2
+
+// They're for different files.
+type Deadlines = [Tenths?; 2]
+
+type Event = reload | end_old_processes | stop | spoil_pid_file | stall(Tenths)
+
+data Step { after: Tenths, service: Which, event: Event }
+
+fn service_with(index: Which, deadlines: Deadlines) -> ServiceConfig {
+  [first, second] =
+    deadlines.map(deadline => deadline.map(tenths => tenths * 100ms)) else panic("there are two")
+  var config = by_pid_file("s{index}", first)
+  config.measurements.push(Wanted { metric: :threads, deadline_seconds: second })
+  config
+}
+
+// Each process's values are its pid, which is the time at which it was first named.
+fn Step.apply(self, time: Duration) {
+  name = "s{@service}"
+  match @event {
+    :reload => {
+      Processes.reload(name, FakeProcess { pid: time.ms(), level: time.ms() })
+      _ = Processes.bad_pid_files.swap_remove(name)
+    }
+    :end_old_processes => Processes.lingering.retain((key, _) => key.0 != name)
+    :stop => stop(name)
+    :spoil_pid_file => Processes.bad_pid_files[name] = :unreadable
+    :stall(tenths) => Processes.stalls[:status] = tenths * 20ms
+  }
+}
+
+fn check_named_process_is_shown(row: Row, index: Which, deadlines: Deadlines) {
+  shown = row.services[index]
+  if shown.pid is some(pid) {
+    expect shown.values.all(entry => entry.value is none or entry.value == pid)
+  }
+
+  named = Processes.running.get(shown.name) else panic("the test starts it")
+  is_named = named.is_running and not Processes.bad_pid_files.has(shown.name)
+  if not is_named or row.schedule != :on_time { return }
+  for position, deadline in deadlines {
+    if deadline is some(tenths) and row.elapsed_ms - named.pid > tenths * 100 {
+      expect shown.pid == named.pid and shown.values[position].fresh
+    }
+  }
+}
+
+fn run_through(steps: [Step], share: Hundredths, services: [Deadlines; 3]) -> Run {
+  for index in 0..3 { Processes.running["s{index}"] = FakeProcess { pid: 0 } }
+  var run = Run(Percent.units(share * 100), List.filled_by(3, i => service_with(i, services[i])))
+  var time = 0s
+  for step in steps {
+    checked = run.rows.size
+    time += step.after * 100ms
+    run.until(time)
+    for row in run.rows[checked..] {
+      for index in 0..3 { check_named_process_is_shown(row, index, services[index]) }
+    }
+
+    step.apply(time)
+  }
+
+  run
+}
+
+test "a process that has been named for a deadline is shown, or the schedule says otherwise" (
+  share: Hundredths,
+  services: [Deadlines; 3],
+  steps: [Step; 12],
+) {
+  _ = run_through(steps, share, services)
+}
+
+// Each second, the round, six reads and three looks need at most 0.11%.
+test "reloads that fit the allowance leave the schedule on time" (
+  services: [Deadlines; 3],
+  steps: [Step; 12],
+) {
+  run = run_through(steps.filter(step => step.event is not :stall(_)), 15, services)
+  expect run.rows.all(row => row.schedule == :on_time)
 }
