@@ -16,16 +16,16 @@
 - **Should an optional read that's too long for an interval be taken at all?** One that takes over
   half an interval can run into the next round, and make a required reading `late` each time. It's
   taken anyway, since otherwise it would never be read, or timed again.
-- **Should a service stay with a process that's still alive?** It does, even once its pid file names
-  another. Without a pid file, a worker that outlives its parent is taken for the service, and is
-  kept after the real one is back. Only the row's `pid` shows it. Looking again would cost
-  allowance.
 - **Should an old pid file be believed?** It is, if the process that now has the pid has the right
   name, which may be another `python3`. Comparing dates would trust the relay's clock.
 - **Should a required value that can't be read be logged?** While it's `denied` or `unreadable`,
   only its `problem` says so. The schedule stays `on_time`, and there's no warning.
 - **If the rounds alone cost more than the allowance, should they give way to optional reads?** They
   don't. A service with no deadline is then never read, and the schedule says `over_budget`.
+- **Should a pid file be looked at on time while a nearly full load starts up?** Its look gives way
+  to the reads, whose costs aren't known yet. In trials, 1 in 50 of the loads that needed up to 99%
+  of the allowance had `late` rows for some minutes, and none of those up to 83% did. No reading was
+  missed.
 
 ## Rules that must always hold
 1. Monitoring doesn't take more of the processor than I spared, apart from a bounded overdraft.
@@ -39,6 +39,8 @@
 8. Once my service has been running for longer than a deadline, I have that reading or its read's
    problem, or I'm told that the schedule isn't being kept.
 9. Looking for a service never takes monitoring past its allowance and overdraft.
+10. Once my pid file has named my service's new process for longer than its shortest deadline, I'm
+    not shown the old one, or I'm told that the schedule isn't being kept.
 
 ## Other rules
 - Unused allowance is saved only up to what a round of all the required work, the most expensive
@@ -49,8 +51,8 @@
 - Optional reads leave enough in hand for one round of all the required work and one look, so under
   a tight allowance they start some rounds after the debt is gone.
 - A required file's first read is taken before it's due only if it leaves what the other deadlines
-  will need. One of `fd` or `smaps_rollup` leaves half of the overdraft too. Until that read,
-  `required_percent` leaves the file out.
+  will need, and the looks at running services' pid files. One of `fd` or `smaps_rollup` leaves half
+  of the overdraft too. Until that read, `required_percent` leaves the file out.
 - If the reads that are due in a round would take over nine tenths of the interval, some are taken
   in an earlier round. They may borrow, but not what the other deadlines will need.
 - Optional reads, and first reads that aren't due, start only in the first half of an interval.
@@ -62,13 +64,17 @@
   leave under a tenth of the allowance, rounds with nothing due are also skipped to pay for a
   required look.
 - The tenth for looks is shared equally between the scan and each pid file. It also pays to look
-  for a required service ahead of its deadline. These looks may borrow, but not what required work
-  will need.
+  for a missing required service ahead of its deadline. These looks may borrow, but not what required
+  work will need. A running required service's pid file is looked at when it's due, and takes from
+  the tenth only if it's late.
 - A service's exit is noticed at its next read. The first look is then due a deadline after it was
-  last seen alive, which may be at once. When it's found again, its old values are dropped.
+  last seen alive, or its pid file was last looked at if that's earlier, which may be at once. When
+  it's found again, its old values are dropped.
+- When a service moves to another process, each read is due at most a deadline after the previous
+  look at its pid file, which may be at once.
 - `checked_age_ms` also starts again at the read that notices an exit, and at a look that's denied.
-- A scan also pauses before a round in which a running service is due. One that has paused counts
-  from when it began, both for its deadline and for `checked_age_ms`.
+- A scan also pauses before a round in which a running service's read or look is due. One that has
+  paused counts from when it began, both for its deadline and for `checked_age_ms`.
 - For a service that was running already, the first deadline counts from the sampler's start.
 - A read or a look that begins after its deadline's interval is `late`, even if its round began in
   time.
@@ -77,7 +83,8 @@
 - Only the one process is measured, without its children. Only the first 15 bytes of its name are
   compared, and a pid file is believed only if that name matches.
 - A pid file is `unreadable` unless it's an ordinary file of at most 4,096 bytes.
-- A process that has been found is followed until it exits, even if it changes its name.
+- A process that has been found is followed until it exits or its pid file names another, even if it
+  changes its name.
 - A process whose main thread has ended is followed through another thread. When the followed thread
   ends, the process counts as having exited until the next look finds it again.
 - Two services that name the same process are read separately.

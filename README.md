@@ -36,7 +36,8 @@ This is [relay.json](relay.json):
 - `interval_seconds` (1 if left out) is the time between rounds. Each round reads a process's
   file at most once, and writes one line.
 - `process` is the name in /proc/PID/comm, and the oldest process with that name is used. Add
-  `"pid_file": "/run/hostapd.pid"` to choose one, which also saves scanning /proc.
+  `"pid_file": "/run/hostapd.pid"` to choose one, which also saves scanning /proc and follows
+  reloads.
 - A measurement with `deadline_seconds` is **required**: no row should show it older than that. The
   deadline has to be at least one interval. Any other measurement is **optional**.
 - A measurement with a `trigger` is read once, and again whenever that cheaper metric has moved by
@@ -76,7 +77,7 @@ Each line is one JSON object. This one is spread out for reading:
   seen to be missing, rounded up. That's left out before the first look.
 - `balance_us` is the processor time in hand, and is negative while there's a debt.
 - `required_percent` is the share that the rounds and deadlines need, including the looks for
-  required services that are missing. If that's above `cpu_percent`, spare more, lengthen the
+  required services that are missing and at required services' pid files. If that's above `cpu_percent`, spare more, lengthen the
   deadlines or the interval, or give a pid file.
 - `schedule` is `on_time`, `late` (a required read or look was missed) or `over_budget` (the
   deadlines don't fit the allowance). A service that's down, and is looked for on time, leaves it
@@ -93,6 +94,11 @@ A missing service that has a required measurement is looked for at least once in
 deadline, and being found doesn't put off its deadlines. Those looks give way to the deadlines of
 running services, and go before optional reads. Any other looks keep to a tenth of the allowance.
 Each pid file is looked at by itself, and one scan of /proc serves all the services that have none.
+
+A running service's pid file is looked at in the same way: at least once in its shortest deadline,
+or from the tenth if it has none. If the file names another live process with the right name, the
+service moves to it and its old values are dropped. If it's missing, can't be read or names anything
+else, the service keeps its process and its values, with no `problem`.
 
 A read can't be interrupted. So one that's unexpectedly expensive can overshoot the overdraft, and
 the sampler then pauses to repay it. One that blocks in the kernel holds up the whole round.
@@ -165,7 +171,7 @@ matching names, choosing the process and its thread, and noticing a zombie are o
 
 **Checked at run time.** Some facts that the proofs use are checked on every call, and would end the
 program if they were false: the clocks never go back, costs aren't negative, a look's result goes
-only to a service that's missing, and a deadline is at least one interval (a config with a shorter
+only to a service that's missing or has a pid file, and a deadline is at least one interval (a config with a shorter
 one is refused first). It isn't proved that the program never panics.
 
 **Also only tested** are parsing /proc and the config, triggers, the ranking, and writing rows as

@@ -38,7 +38,7 @@ pub shared type FakeRelay {
   pub bad_pid_files: Map<Text, Problem> = Map(),
   pub looks: List<LoggedLook> = [],
   pub log: List<LoggedRead> = [],
-  pub found: Map<Text, Int> = Map(),  // the pid that each service had when it was last found
+  pub found: Map<Text, Int> = Map(),  // each service's pid, until it's seen to have exited
 }
 
 pub fn FakeRelay.work(edit self, cost: Duration) {
@@ -81,6 +81,7 @@ pub FakeRelay is Processes {
         return Search.failed(:not_running)
       }
 
+      if @found.get(name) == process.pid { return Search.unchanged }
       @found[name] = process.pid
       Search.found(process.pid)
     }))
@@ -96,7 +97,11 @@ pub FakeRelay is Processes {
     @log.push(LoggedRead { service, file, at: @time, cpu_used: @used, cost, value, succeeded })
     @work(cost)
     @time += @stalls.swap_remove(file) else 0s
-    if not is_alive { return :done(:failed(:not_running)) }
+    if not is_alive {
+      _ = @found.swap_remove(service)
+      return :done(:failed(:not_running))
+    }
+
     :done(if @denied.has(file) { :failed(:denied) } else { :ok(contents(file, value)) })
   }
 }

@@ -16,8 +16,8 @@ pub data Row is Json {
   services: List<ServiceRow>,
 }
 
-// The percentage of a processor that it takes to run each round and meet every deadline, which for
-// a missing service means looking for it.
+// The percentage of a processor that it takes to run each round and meet every deadline, which
+// includes looking for a missing service, and at a running one's pid file.
 pub type Demand = Decimal(4)
 
 // Whether required readings and looks are being taken when they're due, from best to worst.

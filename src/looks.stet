@@ -1,5 +1,5 @@
-// The ways to look for services that are missing. Each pid file is a look of its own, and one scan
-// of all the processes serves the other services.
+// The ways to look for services' processes. Each pid file is a look of its own, which goes on while
+// its service runs. One scan of all the processes serves the other services that are missing.
 import ./budget { Span }
 import ./estimates { Cost }
 import ./service { Round, Service }
@@ -22,8 +22,8 @@ pub data Look {
   unpaid: Duration = 0s,
 }
 
-// A look that has begun. It can only show that a service was missing when it began.
-pub data Progress { missing: List<Size>, at: Span, round: Round, cost: Span = 0s }
+// A look that has begun. It can only show how things stood when it began.
+pub data Progress { sought: List<Size>, at: Span, round: Round, cost: Span = 0s }
 
 pub fn looks_for(services: [Service]) -> List<Look> {
   var looks = List<Look>(), scan = Look { method: :scan, services: [], is_required: false }
@@ -49,30 +49,44 @@ pub fn Look.room_to_start(self) -> Duration {
   if @paused is none { @cost.estimate() } else { 0s }
 }
 
-pub fn Look.is_needed(self, services: [Service]) -> Bool {
+pub fn Look.has_missing(self, services: [Service]) -> Bool {
   @services.any(index => services[index].pid is none)
 }
 
-pub fn Look.missing(self, services: [Service]) -> List<Size> {
-  @services.filter(index => services[index].pid is none)
+// Whether this is for the pid file of a service that's running.
+pub fn Look.is_recheck(self, services: [Service]) -> Bool {
+  @method is :pid_file and not @has_missing(services)
+}
+
+pub fn Look.sought(self, services: [Service]) -> List<Size> {
+  @services.filter(index => services[index].is_looked_for())
 }
 
 // The last round in which this look is on time.
 pub fn Look.due(self, services: [Service]) -> Round? {
-  @missing(services).filter_map(index => services[index].due()).min()
+  @services.filter_map(index => services[index].look_due()).min()
 }
 
-// The most rounds from one look to the next, for the services that are missing now.
+// The most rounds from one look to the next, for the services that are sought now.
 pub fn Look.period(self, services: [Service]) -> Int? {
-  @missing(services).filter_map(index => services[index].period()).min()
+  @sought(services).filter_map(index => services[index].period()).min()
 }
 
 pub fn Look.is_required_in(self, round: Round, services: [Service]) -> Bool {
   @services.any(index => services[index].needs_look_in(round))
 }
 
-// Whether this may be taken from the tenth, without waiting for a deadline.
-pub fn Look.has_turn(self, services: [Service]) -> Bool { @unpaid == 0s and @is_needed(services) }
+// Whether this may be taken from the tenth, without waiting for a deadline. A required recheck
+// keeps to its deadline, which leaves the tenth for finding the services that are missing.
+pub fn Look.has_turn(self, services: [Service]) -> Bool {
+  @unpaid == 0s and if @is_recheck(services) { not @is_required } else { @has_missing(services) }
+}
+
+// Whether the tenth is charged for taking this now. A recheck that's late is, so that it gets no
+// more than its part when the deadlines don't fit.
+pub fn Look.is_charged_in(self, round: Round, services: [Service]) -> Bool {
+  not (@is_recheck(services) and @due(services) is some(due) and round <= due)
+}
 
 // Shares out the tenth equally, so a cheap look doesn't wait while an expensive one is paid for.
 // What a look doesn't need goes to the rest.

@@ -91,8 +91,8 @@ test "a round takes due reads, then looks, reading what they find, and then opti
   start("radio", 8)
   start("vpn", 9)
   run.until(4s)
-  expect work_in(3)
-    == ["read dns", "find radio", "read radio", "find ntp", "find vpn", "read vpn", "read web"]
+  expect work_in(3).join(", ")
+    == "read dns, find radio, find dns, read radio, find web, find ntp, find vpn, read vpn, read web"
 }
 
 test "a slow optional read doesn't make a required look late" {
@@ -101,7 +101,7 @@ test "a slow optional read doesn't make a required look late" {
   run.until(5s)
   Processes.stalls[:status] = 2s
   run.until(9s)
-  expect look_times("vpn") == [100us, 5s] and run.rows.all(row => row.schedule == :on_time)
+  expect look_times("vpn") == [100us, 5s + 100us] and run.rows.all(row => row.schedule == :on_time)
 }
 
 test "looks for a service with only optional measurements keep to a tenth of the allowance" {
@@ -129,7 +129,8 @@ test "a file is read again in a round only if it's another process's" {
   run.until(3s)
   start("radio", 8)
   run.until(5s)
-  expect work_in(3) == ["read radio", "find radio", "read radio"] and work_in(4) == ["read radio"]
+  expect work_in(3) == ["read radio", "find radio", "read radio"]
+  expect work_in(4) == ["read radio", "find radio"]
   expect run.rows_from(3s).all(row => is_back(row.services[0]) and row.schedule == :on_time)
 }
 
@@ -327,6 +328,8 @@ fn Watched.period(self) -> Int? {
   [@deadline, @other_deadline].filter_map(tenths => tenths.map(each => each / 10)).min()
 }
 
+fn Watched.is_looked_for(self) -> Bool { @has_pid_file or not @is_up }
+
 fn Relay.earned(self, time: Duration) -> Duration { time * @share / 10_000 }
 
 // `scale` multiplies both the share and the scan's cost.
@@ -409,25 +412,24 @@ fn Relay.read_need(self) -> F64 {
   })
 }
 
-fn Relay.periods_of_missing(self, has_pid_file: Bool) -> List<Int> {
+fn Relay.periods_of_looks(self, has_pid_file: Bool) -> List<Int> {
   @watched
-    .filter(watched => not watched.is_up and watched.has_pid_file == has_pid_file)
+    .filter(watched => watched.is_looked_for() and watched.has_pid_file == has_pid_file)
     .filter_map(watched => watched.period())
 }
 
 fn Relay.pid_file_need(self) -> F64 {
-  @periods_of_missing(has_pid_file: true).sum(period => 100.0 / F64(period))
+  @periods_of_looks(has_pid_file: true).sum(period => 100.0 / F64(period))
 }
 
 // One scan serves every service that has no pid file.
 fn Relay.scan_need(self) -> F64 {
-  period = @periods_of_missing(has_pid_file: false).min() else return 0.0
+  period = @periods_of_looks(has_pid_file: false).min() else return 0.0
   F64(@scan_cost * 100) / F64(period)
 }
 
 fn check_looked_for_on_time(name: Str, watched: Watched) {
   period = watched.period() else return
-  if watched.is_up { return }
   var previous = 60
   for second in look_times(name).map(at => at.seconds()).filter(at => at > 60) + [360] {
     expect second - previous <= period
@@ -454,7 +456,7 @@ test "looks that fit are on time, and those that don't give way and are reported
       for row in rows { check_readings(row.services[index], watched, 7, forever) }
     }
 
-    if not has_started or watched.is_up or watched.period() is none { continue }
+    if not has_started or not watched.is_looked_for() or watched.period() is none { continue }
     expect look_times(name).any(at => at >= 300s)
     if watched.has_pid_file or after_scans > 1.0 { check_looked_for_on_time(name, watched) }
   }

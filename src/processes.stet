@@ -10,13 +10,17 @@ const max_pid_file_bytes = 4096
 // Why there's no current value.
 pub type Problem = not_read_yet | not_running | denied | unreadable | not_reported
 
-pub type Search = found(pid: Int) | failed(Problem)
+pub type Search =
+  | found(pid: Int)  // a process that the service didn't have, though the number may be the same
+  | unchanged        // the process that it has
+  | failed(Problem)
+
 pub type Outcome = ok(Contents) | failed(Problem)
 
 pub port Processes {
   // Returns one result for each service, in order. A scan pauses, and returns none, once
   // `Meter.cpu_used` reaches `until`. The next scan carries it on, and has to be for the same
-  // services.
+  // services. A service that has a process keeps it, unless another is `found`.
   find(services: [ServiceConfig], until: Duration) within forever -> List<Search>?
 
   // Reads a file of the process that was found for a service. After `not_running`, the service has
@@ -87,6 +91,10 @@ fn ProcFs.attach(edit self, service: ServiceConfig, matches: Matches) -> Search 
 
   // A process may have exited since the scan saw it.
   for pid in pids {
+    if @handles.get(service.name) is some(held) and held.pid == pid and held.is_alive() {
+      return :unchanged
+    }
+
     opened = Handle.open(pid, service.process) catch io.Error { reason: :missing, .. } { none }
     @handles[service.name] = opened else continue
     return :found(pid)
@@ -100,7 +108,7 @@ fn ProcFs.attach(edit self, service: ServiceConfig, matches: Matches) -> Search 
 //
 // `thread` is the pid itself, unless the main thread has ended. That leaves /proc/PID without its
 // memory and open files, but /proc/THREAD shows the whole process.
-type Handle { thread: Int, statm: io.File, is_kernel_thread: Bool }
+type Handle { pid: Int, thread: Int, statm: io.File, is_kernel_thread: Bool }
 
 // Returns none unless the pid belongs to a live process with this name.
 fn Handle.open(pid: Int, name: Str) -> Handle? {
@@ -126,7 +134,7 @@ fn Handle.open_thread(pid: Int, thread: Int, name: Str) -> Handle? {
   stat = io.read("/proc/{pid}/stat")
   identity = try metrics.identity(stat)
   if identity.has_exited or kernel_name(identity.name) != kernel_name(name) { return none }
-  Handle { thread, statm, is_kernel_thread: identity.is_kernel_thread }
+  Handle { pid, thread, statm, is_kernel_thread: identity.is_kernel_thread }
 }
 
 // The read fails once the process has been reaped. Until then it's a zombie, whose size is 0.

@@ -56,10 +56,10 @@ test "a scan pauses at its limit, and carries on past a look by pid file" {
 
   Fs.files["/run/radio.pid"] = "11\n".bytes
   with Processes = ProcFs() {
-    for _ in 0..3 {
+    for expected in [Search.found(11), :unchanged, :unchanged] {
       until = Meter.cpu_used() + 4us  // This is enough for three processes.
       expect find([service("radio")], until) is none and Meter.used == until
-      expect find_all([service("radio", "/run/radio.pid")]) == [:found(11)]
+      expect find_all([service("radio", "/run/radio.pid")]) == [expected]
     }
 
     expect find([service("radio")], Meter.cpu_used() + 4us) == [Search.found(oldest)]
@@ -135,6 +135,43 @@ test "a process that takes over the pid isn't read in the service's place" {
     } else {
       expect find_all([radio]) == [:failed(:not_running)]
     }
+  }
+}
+
+test "a running service moves only to a live process of its name that its pid file names" {
+  for pid, name in ["stranger", "radio", "radio"] {
+    add_process(pid, name)
+    Fs.files["/proc/{pid}/io"] = "{pid}'s".bytes
+  }
+
+  add_process(3, "radio", flags: 4)  // a zombie
+  radio = service("radio", "/run/radio.pid")
+  Fs.files["/run/radio.pid"] = "1\n".bytes
+  with Processes = ProcFs() {
+    expect find_all([radio]) == [:found(1)] and find_all([radio]) == [:unchanged]
+    match each(none, some("0"), some("3"), some("99"), some(""), some("2".repeat(5000))) {
+      none => io.remove("/run/radio.pid")
+      some(text) => Fs.files["/run/radio.pid"] = text.bytes
+    }
+
+    expect find_all([radio]) is [:failed(_)]
+    expect read_file("radio", :io) == :ok(:bytes(copy "1's".bytes))
+
+    Fs.files["/run/radio.pid"] = "2\n".bytes
+    expect find_all([radio]) == [:found(2)]
+    expect read_file("radio", :io) == :ok(:bytes(copy "2's".bytes))
+  }
+}
+
+test "a successor that has the same pid is found, so that it inherits no values" {
+  add_process(10, "radio")
+  Fs.files["/run/radio.pid"] = "10\n".bytes
+  radio = service("radio", "/run/radio.pid")
+  with Processes = ProcFs() {
+    expect find_all([radio]) == [:found(10)]
+    end_process(10)
+    add_process(10, "radio", started_at: 2)
+    expect find_all([radio]) == [:found(10)]
   }
 }
 

@@ -78,6 +78,42 @@ test "a service with no deadline follows its pid file too" {
   expect run.rows_from(20s).all(row => shows_fresh(row, 8)) and run.has_had_no_trouble()
 }
 
+test "the old process's exit doesn't put off the look at a pid file that has moved on" {
+  for i in 0..50 { stop("{i}") }  // These use up the tenth, which would pay for an early look.
+  var run =
+    Run(0.1, [by_pid_file("proxy", 10s)] + List.filled_by(50, i => by_pid_file("{i}", none)))
+  run.until(100.5s)
+  Processes.reload("proxy", FakeProcess { pid: 8 })
+  run.until(100s + each(2..10) * 1s)
+  Processes.lingering.clear()
+  run.until(130s)
+  expect run.rows_from(110s).all(row => shows_fresh(row, 8)) and run.has_had_no_trouble()
+}
+
+test "a look at a running service's pid file that's missed is late" {
+  var run = Run(0.5, [proxy()])
+  run.until(5s)  // Its file was read at 4s, so only the look is due.
+  Meter.time = 6s
+  run.until(8s)
+  expect run.rows_from(6s).map(row => row.schedule) == [:late, :on_time]
+}
+
+test "required pid files of running services leave the tenth to a service that's missing" {
+  Processes.scan_cost = 4ms
+  stop("vpn")
+  var run = Run(0.5, List.filled_by(20, i => by_pid_file("{i}", 2s)) + [by_name("vpn", none)])
+  run.until(200s)
+  expect look_times("vpn").count(at => at >= 100s) >= 11 and run.has_had_no_trouble()
+}
+
+test "a long scan pauses for a running service's pid file" {
+  Processes.scan_cost = 7.3s
+  stop("vpn")
+  var run = Run(100, [proxy(), by_name("vpn", none)])
+  run.until(600s)
+  expect run.has_had_no_trouble()
+}
+
 // The tests below generate the services and what happens to them, and judge the sampler by what the
 // relay knows.
 
@@ -164,4 +200,13 @@ test "reloads that fit the allowance leave the schedule on time" (
 ) {
   run = run_through(steps.filter(step => step.event is not :stall(_)), 15, services)
   expect run.rows.all(row => row.schedule == :on_time)
+}
+
+test "pid files of running services with no deadline keep to a tenth of the allowance" (
+  share: Hundredths,
+) {
+  var run = Run(Percent.units(share * 100), List.filled_by(5, i => by_pid_file("{i}", none)))
+  run.until(200s)
+  tenth = 200s * share / 100_000
+  expect tenth / 2 <= Processes.looks.sum(look => look.cost) <= tenth + 500us
 }

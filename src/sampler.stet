@@ -85,11 +85,11 @@ pub fn Sampler.run_round(edit self) -> Row {
   // Required work goes first. An optional read starts only when no required one is waiting, and
   // after the looks. The looks come after the reads that were due when the round began.
   claim before Sampler.take_reading(sampler, id) {
-    sampler.awaits_read(id) or not sampler.awaits_any_read() and Sampler.find_missing returned _
+    sampler.awaits_read(id) or not sampler.awaits_any_read() and Sampler.take_looks returned _
   }
 
   claim before Sampler.take_look(_, _, _) {
-    Sampler.read_required returned _ and not Sampler.find_missing returned _
+    Sampler.read_required returned _ and not Sampler.take_looks returned _
   }
 
   // Ages are as of the last look at the clock.
@@ -135,7 +135,7 @@ pub fn Sampler.run_round(edit self) -> Row {
   @round = @budget.now / @interval
   @was_late = @has_deadline_before(@round)
   @read_required()
-  @find_missing()
+  @take_looks()
   if @required_queue().is_empty() {
     @spread_required()
     @read_optional()
@@ -191,23 +191,25 @@ fn Sampler.next_round(self) -> Int {
 
   // There's no giving way to deadlines that will be missed anyway, so the look keeps its tenth.
   is_overloaded = spare < 0 and @next_read_due() is some(due) and due < ready
-  if is_overloaded and waiting.first_where(look => look.has_turn(@services)) is some(look) {
+  paid_for = waiting.filter(look => look.unpaid == 0s)
+  if is_overloaded and paid_for.min_by(look => look.taken_at) is some(look) {
     return @round_to_take(look)
   }
 
   var next = @round_to_take(waiting[0])
   for service in @services {
-    due = service.due() else continue
-    if service.pid is not none or due > @round { next = min(next, due) }
+    if service.pid is not none and service.due() is some(due) { next = min(next, due) }
+    if service.look_due() is some(due) and due > @round { next = min(next, due) }
   }
 
   max(ready, next)
 }
 
-// Any of the required reads may have come due by then, and they go first.
+// Any of the required reads and rechecks may have come due by then, and go first.
 fn Sampler.round_to_take(self, look: Look) -> Int {
   kept = @room_to_keep(look.method, is_required: true, reads: @required_read_cost())
-  @round_with_room_for(@smallest_round() + look.expected_cost() + kept)
+  ahead = if look.method is :scan { @required_recheck_cost() } else { 0s }
+  @round_with_room_for(@smallest_round() + ahead + look.expected_cost() + kept)
 }
 
 // Whether this is a later round, by whose start the overspending is within the overdraft.
@@ -235,7 +237,7 @@ fn Sampler.next_read_due(self) -> Round? {
 fn Sampler.smallest_round(self) -> Duration { @overhead.estimate() * 2 }
 
 // A service that's found gets its turn to be read before a scan can use up what that takes.
-fn Sampler.find_missing(edit self) {
+fn Sampler.take_looks(edit self) {
   proved require @has_done_required_reads()
   claim @has_done_required_reads()
   claim before Sampler.take_reading(sampler, id) { sampler.awaits_read(id) }
@@ -301,7 +303,7 @@ fn Sampler.accrued_read_cost(self) -> Duration {
 
   var total = 0s
   for service in @services {
-    for source in service.sources { total += source.accrued_cost(@round) }
+    for source in service.sources { total += source.accrued(source.cost.peak else 0s, @round) }
   }
 
   total
@@ -318,11 +320,20 @@ fn Sampler.required_read_cost(self) -> Duration {
   total
 }
 
-// This includes services that are running, since one that exits may have to be looked for at once.
+// This includes a scan for services that are running, since one that exits may need it at once.
 fn Sampler.required_look_cost(self, method: Method) -> Duration {
   var total = 0s
   for look in @looks {
     if look.method == method and look.is_required { total += look.cost.estimate() }
+  }
+
+  total
+}
+
+fn Sampler.required_recheck_cost(self) -> Duration {
+  var total = 0s
+  for look in @looks {
+    if look.is_required and look.is_recheck(@services) { total += look.cost.estimate() }
   }
 
   total
@@ -337,7 +348,7 @@ fn Sampler.take_look(edit self, index: Size, limit: Duration) {
     <= @budget.overdraft.micros()
   claim before processes.find(_, until) { until <= (old self).budget.spent + limit }
   claim @was_late
-    == (old @was_late or any service in (old self).progress_of(index).missing {
+    == (old @was_late or any service in (old self).progress_of(index).sought {
       not (old @services)[service].is_on_time_in((old self).current_round())
     })
 
@@ -346,7 +357,7 @@ fn Sampler.take_look(edit self, index: Size, limit: Duration) {
   spec begun = (old self).progress_of(index)
   claim if processes.find returned none {
     @looks[index].paused is some(paused)
-      and (paused.missing, paused.at, paused.round) == (begun.missing, begun.at, begun.round)
+      and (paused.sought, paused.at, paused.round) == (begun.sought, begun.at, begun.round)
   } else {
     @looks[index].paused is none
   }
@@ -361,11 +372,11 @@ fn Sampler.take_look(edit self, index: Size, limit: Duration) {
 
   var progress = @progress_of(index)
   @looks[index].paused = none
-  for service in progress.missing { @note_if_late(service) }
+  for service in progress.sought { @note_if_late(service) }
   is_scan = @looks[index].method is :scan
   until = @budget.spent + if is_scan { min(limit, @time_to_scan()) } else { limit }
   before = Meter.cpu_used()
-  outcome = processes.find(progress.missing.map(service => @services[service].config), until)
+  outcome = processes.find(progress.sought.map(service => @services[service].config), until)
   progress.cost += @charge_since(before)
 
   edit look = @looks[index]
@@ -376,8 +387,11 @@ fn Sampler.take_look(edit self, index: Size, limit: Duration) {
 
   look.cost.observe(progress.cost)
   look.taken_at = progress.at
-  look.unpaid = @budget.time_to_earn(progress.cost * search_divisor)
-  for position, service in progress.missing {
+  if look.is_charged_in(@round, @services) {
+    look.unpaid = @budget.time_to_earn(progress.cost * search_divisor)
+  }
+
+  for position, service in progress.sought {
     @services[service].record_search(searches[position], progress.at, progress.round)
   }
 }
@@ -392,12 +406,16 @@ fn Sampler.progress_of(self, index: Size) -> Progress {
   }
 
   look = @looks[index]
-  look.paused else Progress { missing: look.missing(@services), at: @budget.now, round: @round }
+  look.paused else Progress { sought: look.sought(@services), at: @budget.now, round: @round }
 }
 
-// A scan pauses a little before the next round in which a running service has to be read.
+// A scan pauses a little before the next round in which a running service has to be read, or its
+// pid file looked at.
 fn Sampler.time_to_scan(self) -> Duration {
-  due = @next_read_due() else return forever
+  due = @services
+      .filter_map(service => if service.pid is none { none } else { service.next_deadline() })
+      .min()
+    else return forever
   (@interval * due - @budget.now) / 10 * 9
 }
 
@@ -446,7 +464,23 @@ fn Sampler.room_to_keep_from_early_reads(self) -> Duration {
   if @demand().units > @budget.share { return kept }
   coming = @looks.filter(look => look.due(@services) is not none)
   margin = if coming.all(look => look.cost.peak is not none) { 0s } else { @room_for_surprises() }
-  kept + coming.sum(look => look.expected_cost()) + margin
+  kept + coming.sum(look => look.expected_cost()) + margin + @accrued_untimed_cost()
+}
+
+// A required recheck gives way to what the reads have accrued. To be on time once every file has
+// been timed, it needs as much to have been put by for those that haven't been yet.
+fn Sampler.accrued_untimed_cost(self) -> Duration {
+  untimed = @sources_where((_, source) => source.period is not none and source.cost.peak is none)
+  if untimed.is_empty() or @required_recheck_cost() == 0s { return 0s }
+  var total = 0s, each_round = @read_need() + @look_need()
+  for id in untimed {
+    period = @source(id).period else panic("it's required")
+    total += @source(id).accrued(@cost_to_allow(id), @round)
+    each_round += F64(@cost_to_allow(id).micros()) / F64(period)
+  }
+
+  // If they cost that much, the rechecks can't be on time anyway.
+  if @as_demand(each_round).units > @budget.share { 0s } else { total }
 }
 
 fn Sampler.room_for_first_read(self, id: SourceId) -> Duration {
@@ -694,7 +728,7 @@ fn Sampler.measure_overhead(edit self) {
 fn Sampler.reserve(self) -> Duration {
   var highest_look = 0s
   for look in @looks {
-    if look.is_needed(@services) { highest_look = max(highest_look, look.expected_cost()) }
+    if look.has_missing(@services) { highest_look = max(highest_look, look.expected_cost()) }
   }
 
   required_looks = @required_look_cost(:pid_file) + @required_look_cost(:scan)
@@ -704,7 +738,8 @@ fn Sampler.reserve(self) -> Duration {
 // There has to be room to save up for the most expensive file.
 fn Sampler.savings_needed(self) -> Duration {
   highest_cost = @sources_where((_, _) => true).map(id => @cost_to_allow(id)).max() else 0s
-  @reserve() + highest_cost + allowance(@budget.share, @interval * savings_rounds)
+  spare = allowance(@budget.share, @interval * savings_rounds)
+  @reserve() + @accrued_untimed_cost() + highest_cost + spare
 }
 
 // Only the sources of services that are running.

@@ -494,7 +494,9 @@ fn services_that_fit(groups: [Group], spare: Duration) -> List<ServiceConfig> {
   for group in groups {
     deadline = group.deadline * 1s
     file: ProcFile = if group.has_pss { :smaps_rollup } else { :fd }
-    need = (Processes.costs.get(file) else panic("the test sets it")) / group.deadline + 1us
+    look = if group.has_pid_file { 100us } else { 0s }
+    need =
+      ((Processes.costs.get(file) else panic("the test sets it")) + look) / group.deadline + 1us
     for _ in 0..min(group.size, left / need) {
       var service = watch("s{services.size}", [required(:open_files, deadline)])
       if group.has_pss {
@@ -513,13 +515,34 @@ fn services_that_fit(groups: [Group], spare: Duration) -> List<ServiceConfig> {
   services
 }
 
+// Whether this second lies between a missed look at the pid file and the look that made up for it.
+fn is_recheck_overdue(service: ServiceConfig, second: Int) -> Bool {
+  if service.pid_file is none { return false }
+  deadline = service.measurements[0].deadline_seconds else panic("it's required")
+  looks = Processes.looks.filter(look => look.services.has(service.name))
+  seconds = looks.map(look => look.at.seconds()) + [Int.max_value()]
+  any i in 1..seconds.size {
+    due = seconds[i - 1] + deadline.seconds()
+    due < seconds[i] and due <= second <= seconds[i]
+  }
+}
+
 // Runs beside a service that has to be read each second. Every round has to take place, and show
 // each required value fresh once it has had a deadline's time.
-fn check_deadlines_are_met(cpu_percent: Percent, services: [ServiceConfig]) {
+fn check_deadlines_are_met(
+  cpu_percent: Percent,
+  services: [ServiceConfig],
+  may_miss_rechecks: Bool = false,
+) {
   all = services + [watch("radio", [required(:threads, 1s)])]
   var sampler = Sampler(Config { cpu_percent, services: all })
   rows = sampler.run_until(130s)
-  expect rows.size == 130 and rows.all(row => row.schedule == :on_time)
+  expect rows.size == 130
+  for second, row in rows {
+    expect row.schedule == :on_time
+      or may_miss_rechecks and services.any(service => is_recheck_overdue(service, second))
+  }
+
   for index, service in all {
     deadline = service.measurements[0].deadline_seconds else panic("it's required")
     expect rows[deadline.seconds() - 1..].all(row => row.services[index].values[0].fresh)
@@ -533,6 +556,28 @@ test "deadlines that fit are met from the start, however many first reads there 
 ) {
   Processes.costs[:smaps_rollup] = pss_cost * 1ms
   Processes.costs[:fd] = fd_cost * 1ms
+
+  // While a nearly full load starts up, rechecks may have to give way to the reads.
+  (spare, may_miss_rechecks) = each((9.6ms, true), (7ms, false))
+  check_deadlines_are_met(1, services_that_fit(groups, spare), may_miss_rechecks)
+}
+
+test "rechecks give way to first reads that turn out to need the whole overdraft" {
+  Processes.costs = Map.of_pairs([(ProcFile.fd, 22ms), (ProcFile.smaps_rollup, 12ms)])
+  groups = [
+    Group { size: 8, has_pss: false, deadline: 28, has_pid_file: true },
+    Group { size: 7, has_pss: true, deadline: 30, has_pid_file: false },
+    Group { size: 1, has_pss: true, deadline: 28, has_pid_file: false },
+  ]
+  check_deadlines_are_met(1, services_that_fit(groups, spare: 9.6ms), may_miss_rechecks: true)
+}
+
+test "early first reads leave room for rechecks, under a load that only just fits" {
+  Processes.costs[:fd] = 25ms
+  groups = [
+    Group { size: 8, has_pss: false, deadline: 27, has_pid_file: true },
+    Group { size: 1, has_pss: false, deadline: 12, has_pid_file: false },
+  ]
   check_deadlines_are_met(1, services_that_fit(groups, spare: 9.6ms))
 }
 

@@ -37,12 +37,11 @@ pub fn Source.is_required_in(self, round: Round) -> Bool {
   @is_due_in(round) or @due is not none and @reads == 0
 }
 
-// How much of the next read's cost should have been saved up by this round.
-pub fn Source.accrued_cost(self, round: Round) -> Span {
+// How much of `cost` should have been saved up for the next read by this round.
+pub fn Source.accrued(self, cost: Duration, round: Round) -> Span {
   (some(period), some(due)) = (@period, @due) else return 0s
   rounds_left = max(due - round, 0)
-  cost = @cost.peak else 0s
-  cost - cost / period * rounds_left
+  cost - cost * rounds_left / period
 }
 
 pub fn Source.was_read_in(self, round: Round) -> Bool { @reads > 0 and @read_in == round }
@@ -54,10 +53,14 @@ pub type Service {
   pub readonly config: ServiceConfig,
   pub readonly interval: ProofOnly<Interval>,
   pub readonly pid: Int? = none,
-  pub readonly missing_at: Span? = none,  // when it was last seen to be missing
+
+  // When it was last seen to be missing, or its pid file not to name the process that it has now.
+  pub readonly missing_at: Span? = none,
   pub readonly measurements: List<Measurement>,
   pub readonly sources: List<Source>,
-  pub readonly alive_in: Round = 0,  // when its process was last seen to be alive
+  pub readonly alive_in: Round = 0,   // when its process was last seen to be alive
+  pub readonly looked_at: Span = 0s,  // when the latest look for it began
+  pub readonly looked_in: Round = 0,
 
   // For each metric that has a trigger, the trigger's value when that metric's file was last read.
   baselines: Map<Metric, Value> = Map(),
@@ -83,6 +86,8 @@ pub type Service {
           and (due - period) * @interval.micros() <= @tried_at(source).micros()
       }
   }
+
+  claim @looked_in * @interval.micros() <= @looked_at.micros()
 
   // A file that has been read isn't due again in the same round.
   claim every source in @sources {
@@ -135,17 +140,41 @@ pub fn Service.period(self) -> Int? { @sources.filter_map(source => source.perio
 
 pub fn Service.due(self) -> Round? { @sources.filter_map(source => source.due).min() }
 
-// Whether a read that began in this round would be in time for each of its deadlines.
+// A pid file is looked at even while the service runs, since a reload leaves the old process alive.
+pub fn Service.is_looked_for(self) -> Bool { @pid is none or @config.pid_file is not none }
+
+// The last round in which the next look for it is on time.
+pub fn Service.look_due(self) -> Round? {
+  if @pid is none { return @due() }
+  if @config.pid_file is none { return none }
+  @looked_in + try @period()
+}
+
+// The earliest round in which a read or a look is due.
+pub fn Service.next_deadline(self) -> Round? {
+  due = try @due()
+  min(due, @look_due() else due)
+}
+
+// Whether a read or a look that began in this round would be in time for each of its deadlines.
 pub spec fn Service.is_on_time_in(self, round: Int) -> Bool {
   every source in @sources {
-    if source.due is some(due) { round <= due }
+    (if source.due is some(due) { round <= due })
+      and if @config.pid_file is not none and source.period is some(period) {
+        round <= @looked_in + period
+      }
   }
 }
 
 pub fn Service.has_deadline_before(self, round: Int) -> Bool {
   claim result == not @is_on_time_in(round)
 
-  @sources.any(source => source.due is some(due) and due < round)
+  @sources.any(source => {
+    source.due is some(due) and due < round
+      or @config.pid_file is not none
+        and source.period is some(period)
+        and @looked_in + period < round
+  })
 }
 
 // Each required file was tried within its deadline: it was read, or the service was seen to be
@@ -171,24 +200,26 @@ pub proof fn on_time_is_within_deadlines(service: Service, now: Span) {
 
 // As with reads, the first look is taken as soon as possible, and later ones as late as possible.
 pub fn Service.needs_look_in(self, round: Round) -> Bool {
-  @pid is none and @due() is some(due) and (due <= round or @missing_at is none)
+  @look_due() is some(due) and (due <= round or @pid is none and @missing_at is none)
 }
 
 // A process that's found starts with no values, since the earlier ones may be another's. It may
 // have been running since the last look, so being found doesn't put off its deadlines.
 pub fn Service.record_search(edit self, search: Search, at: Span, round: Round) {
-  require @pid is none
+  require @is_looked_for(), @pid is not none or search is not :unchanged
   proved require round * @interval.micros() <= at.micros()
   claim @has_same_periods(old self)
   claim @alive_in == round or @alive_in == old @alive_in
   claim @has_searched(search, at, round, old self)
 
   match search {
-    :failed(problem) => {
+    :failed(problem) if @pid is none => {
       for edit measurement in @measurements { measurement.record(:failed(problem), at) }
       @mark_missing(at, round)
     }
+    :failed(_) | :unchanged => {}
     :found(pid) => {
+      if @pid is not none { @count_deadlines_from_last_look() }
       @pid = pid
       @alive_in = round
       @baselines.clear()
@@ -196,10 +227,23 @@ pub fn Service.record_search(edit self, search: Search, at: Span, round: Round) 
       for edit source in @sources { source.reads = 0 }
     }
   }
+
+  @looked_at = at
+  @looked_in = round
+}
+
+// Reads of the old process since then don't count for one that the pid file may have named already.
+fn Service.count_deadlines_from_last_look(edit self) {
+  @missing_at = @looked_at
+  for edit source in @sources {
+    if source.period is some(period) {
+      source.due = min(source.deadline_round(), @looked_in + period)
+    }
+  }
 }
 
 // A look that fails counts as a check, and the deadlines run from its round. One that finds a
-// process drops the old values, and puts off no deadline.
+// process drops the old values, and puts off no deadline. Any other leaves a running service alone.
 pub spec fn Service.has_searched(
   self,
   search: Search,
@@ -207,18 +251,25 @@ pub spec fn Service.has_searched(
   round: Round,
   earlier: Service,
 ) -> Bool {
-  match search {
-    :failed(problem) => @pid is none
+  @looked_at == at and match search {
+    :failed(problem) if earlier.pid is none => @pid is none
       and @missing_at == at
       and @has_deadlines_from(round)
       and @measurements.size == earlier.measurements.size
       and every i, measurement in @measurements {
         measurement.has_taken(:failed(problem), at, earlier.measurements[i])
       }
+    :failed(_) | :unchanged =>
+      identical(self, Service { ..earlier, looked_at: at, looked_in: round })
     :found(pid) => @pid == pid
       and @alive_in == round
       and (every measurement in @measurements { measurement.last is none })
-      and every i, source in @sources { source.reads == 0 and source.due == earlier.sources[i].due }
+      and every i, source in @sources {
+        source.reads == 0 and match (earlier.pid, source.period, earlier.sources[i].due) {
+          (some(_), some(period), some(due)) => source.due == min(due, earlier.looked_in + period)
+          else => source.due == earlier.sources[i].due
+        }
+      }
   }
 }
 
@@ -245,7 +296,7 @@ pub fn Service.record(edit self, source_index: Size, reading: Reading) {
   claim @has_same_periods(old self)
   claim @has_read(@sources[source_index].file, reading.outcome, reading.at, old self)
   claim if reading.outcome is :failed(:not_running) {
-    @alive_in == old @alive_in and @has_deadlines_from(@alive_in)
+    @alive_in == old @alive_in and @has_deadlines_from(@replaceable_since())
   } else {
     @alive_in == reading.round
   }
@@ -286,7 +337,17 @@ pub fn Service.record(edit self, source_index: Size, reading: Reading) {
   @reset_triggers(file)
 
   // An exit doesn't show that the service is still down, since it may have been replaced already.
-  if has_exited { @mark_missing(reading.at, since: @alive_in) } else { @alive_in = reading.round }
+  if has_exited {
+    @mark_missing(reading.at, since: @replaceable_since())
+  } else {
+    @alive_in = reading.round
+  }
+}
+
+// A successor may have started once this process was last seen alive, or been named in the pid file
+// once that was last looked at.
+fn Service.replaceable_since(self) -> Round {
+  if @config.pid_file is none { @alive_in } else { min(@alive_in, @looked_in) }
 }
 
 // One read gives its outcome and its time to all of that file's measurements, and leaves the others
