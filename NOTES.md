@@ -55,7 +55,11 @@
   of the overdraft too. Until that read, `required_percent` leaves the file out.
 - If the reads that are due in a round would take over nine tenths of the interval, some are taken
   in an earlier round. They may borrow, but not what the other deadlines will need.
-- Optional reads, and first reads that aren't due, start only in the first half of an interval.
+  Looks at running services' pid files are taken early too, if they'd take a round past that.
+- Optional reads, and first reads and running services' looks that aren't due, start only in the
+  first half of an interval.
+- While the deadlines leave under a fifth of the allowance, a running service with no deadline has
+  to be read between two looks at its pid file, so that the looks don't take all that's left.
 - A required measurement with no trigger is also read early, as an optional one, if there's
   allowance to spare.
 - After triggered reads have gone ahead of other optional ones, they can't again until the others

@@ -114,6 +114,28 @@ test "a long scan pauses for a running service's pid file" {
   expect run.has_had_no_trouble()
 }
 
+test "pid files that come due together don't hold up the next round" {
+  deadline: Duration? = each(none, some(2s))
+  crowd = List.filled_by(300, i => by_pid_file("{i}", deadline))
+  var run = Run(50, [by_name("radio", 20ms)] + crowd, interval: 20ms)
+  run.until(10s)
+  expect run.rows_from(3s).size == 350 and run.rows_from(3s).all(row => row.schedule == :on_time)
+  expect look_times("299").any(at => at >= 8s)
+}
+
+test "pid files of services with no deadline don't take all that the deadlines leave" {
+  Processes.costs[:stat] = 4.5ms
+  radio = ServiceConfig {
+    ..by_name("radio", none),
+    measurements: [Wanted { metric: :threads, deadline_seconds: 1s }],
+  }
+
+  var run = Run(0.5, [radio] + List.filled_by(10, i => by_pid_file("{i}", none)))
+  run.until(600s)
+  expect Processes.log.count(entry => entry.service == "9" and entry.at >= 300s) >= 10
+  expect look_times("9").count(at => at >= 300s) >= 10
+}
+
 // The tests below generate the services and what happens to them, and judge the sampler by what the
 // relay knows.
 

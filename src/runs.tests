@@ -1,5 +1,5 @@
 // Runs the sampler on the simulated relay as main would, and keeps its rows and its warnings.
-import ./config { Config, Percent, ServiceConfig, Wanted }
+import ./config { Config, Interval, Percent, ServiceConfig, Wanted }
 import ./fake_relay { FakeProcess, FakeRelay }
 import ./history { Row }
 import ./meter { Meter }
@@ -33,8 +33,15 @@ pub data Run {
   log: List<Text> = [],
 }
 
-pub fn Run.new(cpu_percent: Percent, take services: List<ServiceConfig>) -> Run {
-  Run { sampler: Sampler(Config { cpu_percent, services }), warnings: Warnings(cpu_percent) }
+pub fn Run.new(
+  cpu_percent: Percent,
+  take services: List<ServiceConfig>,
+  interval: Interval = 1s,
+) -> Run {
+  Run {
+    sampler: Sampler(Config { cpu_percent, interval_seconds: interval, services }),
+    warnings: Warnings(cpu_percent),
+  }
 }
 
 // Runs the rounds that start before `end`.

@@ -255,6 +255,8 @@ fn Sampler.take_looks(edit self) {
       for index in queue {
         invariant @remembers_lateness(old self)
 
+        can_wait = not is_required and @looks[index].is_recheck(@services)
+        if can_wait and not @has_time_to_spare() { continue }
         limit = @budget.room() - kept
         if limit > 0s and @looks[index].room_to_start() <= limit { @take_look(index, limit) }
       }
@@ -272,6 +274,10 @@ fn Sampler.look_queue(self, method: Method, is_required: Bool) -> List<Size> {
     if is_required or look.has_turn(@services) { queue.push(index) }
   }
 
+  if method is :pid_file and not is_required {
+    queue = @leaving_room_for_reads(queue) + @crowded_rechecks()
+  }
+
   queue.sort_by(index => {
     look = @looks[index]
     due = if is_required { look.due(@services) else panic("it has a deadline") } else { 0 }
@@ -279,6 +285,39 @@ fn Sampler.look_queue(self, method: Method, is_required: Bool) -> List<Size> {
   })
 
   queue
+}
+
+// If the deadlines leave little more than the tenth, rechecks could take it all, and their services
+// would never be read. Each then waits until its service has been.
+fn Sampler.leaving_room_for_reads(self, take queue: List<Size>) -> List<Size> {
+  if queue.is_empty() { return queue }
+  spare = @budget.share - @demand().units
+  if spare * search_divisor >= @budget.share * 2 { return queue }
+  queue.filter(index => {
+    @looks[index].services.all(position => {
+      service = @services[position]
+      service.pid is none or service.alive_in >= service.looked_in
+    })
+  })
+}
+
+// The rechecks that there won't be time for in the later round when they're due, after its reads.
+fn Sampler.crowded_rechecks(self) -> List<Size> {
+  if @required_read_cost() + @required_recheck_cost() <= @longest_round() { return [] }
+  var crowded = List<Size>(), loads = Map<Round, Duration>()
+  for id in @sources_where((_, source) => source.period is not none) {
+    loads.get_or_insert(@source(id).deadline_round(), 0s) += @cost_to_allow(id)
+  }
+
+  for index, look in @looks {
+    if not look.is_recheck(@services) or look.taken_at >= @interval * @round { continue }
+    due = look.due(@services) else continue
+    edit load = loads.get_or_insert(due, 0s)
+    load += look.expected_cost()
+    if due > @round and load > @longest_round() { crowded.push(index) }
+  }
+
+  crowded
 }
 
 // What a look has to leave of the overdraft, so that the work which outranks it is still on time.
