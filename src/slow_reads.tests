@@ -1,13 +1,13 @@
 // These run the sampler with optional reads that take a good part of an interval, or several.
 // Unless a test says otherwise, the interval is a second, any other read or look costs 100us, and
 // the rest of a round 200us.
-import ./config { ServiceConfig, Trigger, Wanted }
-import ./fake_relay { FakeProcess, FakeRelay }
+import ./config { Percent, ServiceConfig, Trigger, Wanted }
+import ./fake_relay { FakeProcess, FakeRelay, LoggedRead }
 import ./history { Row }
 import ./meter { Meter }
 import ./metrics { ProcFile }
 import ./processes { Processes }
-import ./runs { Run, by_name }
+import ./runs { Run, by_name, by_pid_file, start, stop }
 
 with Meter, Processes = FakeRelay { costs: Map.of_pairs([(ProcFile.smaps_rollup, 1.5s)]) }
 
@@ -63,4 +63,89 @@ test "a read as long as a short interval is tried only now and then" {
   run.until(20s)
   expect pss_seconds() == [0, 12] and run.rows.size == 998
   expect run.rows.count(row => row.schedule != :on_time) == 4
+}
+
+// The test below generates the load, and judges the sampler by the relay's own log of reads.
+
+type Percentage = Int where 10 <= it <= 100
+type Seconds = Int where 1 <= it <= 6
+type ReadCost = Int where 1 <= it <= 70  // in units of 50ms
+
+// One with a trigger that never fires isn't read before it's due.
+type Work = read_early | read_when_due | pid_file | missing
+
+data Required { work: Work, deadline: Seconds, restarts_at: Seconds }
+data Load { share: Percentage, pss_cost: ReadCost, io_cost: ReadCost, is_triggered: Bool }
+
+fn Required.config(self, name: Str) -> ServiceConfig {
+  deadline = @deadline * 1s
+  match @work {
+    :read_early | :missing => by_name(name, deadline)
+    :pid_file => by_pid_file(name, deadline)
+    :read_when_due => {
+      trigger = Trigger { metric: :rss_kb, change: 1 }
+      threads = Wanted { metric: :threads, deadline_seconds: deadline, trigger }
+      watch(name, [threads, Wanted { metric: :rss_kb }])
+    }
+  }
+}
+
+// Its values keep growing, so its trigger always fires.
+fn Load.config(self) -> ServiceConfig {
+  Processes.costs[:smaps_rollup] = @pss_cost * 50ms
+  Processes.costs[:io] = @io_cost * 50ms
+  Processes.running["cache"] = FakeProcess { growth: 1000 }
+  var config = cache()
+  if @is_triggered {
+    config.measurements[1].trigger = Trigger { metric: :open_files, change: 1 }
+  }
+
+  config.measurements.push(Wanted { metric: :read_bytes })
+  config
+}
+
+// The reads of a file that are its first, or 600 intervals after the one before.
+fn rare_tries(file: ProcFile) -> List<LoggedRead> {
+  var tries = List<LoggedRead>(), previous = -600
+  for entry in Processes.log.filter(entry => entry.file == file) {
+    if entry.at.seconds() - previous >= 600 { tries.push(entry) }
+    previous = entry.at.seconds()
+  }
+
+  tries
+}
+
+test "only a first read or a rare try makes required work late, and no read waits for good" (
+  load: Load,
+  required: [Required; 2],
+) {
+  var run =
+    Run(Percent(load.share), [required[0].config("0"), required[1].config("1"), load.config()])
+
+  // Restarts put the two services' deadlines out of step.
+  for second in 0..=6 {
+    for index, service in required {
+      if service.work is :missing {
+        stop("{index}")
+      } else if service.restarts_at == second {
+        start("{index}", 8)
+      }
+    }
+
+    run.until((second + 1) * 1s)
+  }
+
+  run.until(800s)
+  tries = rare_tries(:smaps_rollup) + rare_tries(:io)
+  for row in run.rows.filter(row => row.schedule != :on_time) {
+    // The first reads aren't paid for beforehand, so they can cause a pause.
+    expect tries.any(entry => {
+      pause = if entry.at < 600s { entry.cost * 100 / load.share } else { 0s }
+      entry.at <= row.elapsed_ms * 1ms <= entry.at + entry.cost + pause + 1.1s
+    })
+  }
+
+  for file in [ProcFile.smaps_rollup, :io, :fd] {
+    expect Processes.log.any(entry => entry.file == file and entry.at >= 150s)
+  }
 }
