@@ -13,9 +13,6 @@
 - **Do slow reads have to be packed perfectly?** A crowded round is spread out by a rule of thumb.
   In trials with reads of up to 0.4 of an interval, no deadline was missed at half of a 40%
   allowance, but a fifth of the loads that nearly filled it had some `late` rows.
-- **Should an optional read that's too long for an interval be taken at all?** One that takes over
-  half an interval can run into the next round, and make a required reading `late` each time. It's
-  taken anyway, since otherwise it would never be read, or timed again.
 - **Should an old pid file be believed?** It is, if the process that now has the pid has the right
   name, which may be another `python3`. Comparing dates would trust the relay's clock.
 - **Should a required value that can't be read be logged?** While it's `denied` or `unreadable`,
@@ -41,10 +38,12 @@
 9. Looking for a service never takes monitoring past its allowance and overdraft.
 10. Once my pid file has named my service's new process for longer than its shortest deadline, I'm
     not shown the old one, or I'm told that the schedule isn't being kept.
+11. An optional read that costs what it's known to cost never makes a required one late, apart from
+    the rare try of one that no round has time for.
 
 ## Other rules
 - Unused allowance is saved only up to what a round of all the required work, the most expensive
-  look and file, and two more rounds would take.
+  look and file, a read that's waiting for time, and two more rounds would take.
 - A read is saved up for at its recent peak cost, which rises at once and falls slowly. Before a
   file is timed, that's the most it has cost in any process. `cost_us`, `required_percent` and the
   ranking use the average.
@@ -60,6 +59,14 @@
   first half of an interval.
 - While the deadlines leave under a fifth of the allowance, a running service with no deadline has
   to be read between two looks at its pid file, so that the looks don't take all that's left.
+- An optional read has time if its peak cost, and a round's overhead, would end before the next
+  round in which a read or a look is due. While some have to be taken early, that's the very next
+  round.
+- No round has time for a read if none has had in the last 300 to 600 intervals. Its rare try goes
+  ahead of other optional reads, and is saved up for like any of them. If that try, or a new
+  process's first read, turns out to fit, the file's earlier timings are forgotten.
+- While a read waits for a round that has time for it, other optional reads don't spend what was
+  saved up for it.
 - A required measurement with no trigger is also read early, as an optional one, if there's
   allowance to spare.
 - After triggered reads have gone ahead of other optional ones, they can't again until the others

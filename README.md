@@ -90,6 +90,12 @@ Each is taken when it's due, or sooner if it's the process's first or its round 
 Optional reads wait until the debt is repaid and their own expected cost is saved up. First reads
 and triggered ones go ahead, and the rest are ranked by speed × age² / cost.
 
+An optional read, triggered or not, doesn't start if its known cost would make required work late.
+It waits for a round that has time for it, while its value ages and other optional reads go ahead.
+There are two exceptions, which can make a row `late`. A file's first read in each process is always
+taken. And **a read that no round has time for is tried 600 intervals after its last,** or as soon
+after as the allowance permits. If it has become cheap, it's read as usual from then on.
+
 A missing service that has a required measurement is looked for at least once in its shortest
 deadline, and being found doesn't put off its deadlines. Those looks give way to the deadlines of
 running services, and go before optional reads. Any other looks keep to a tenth of the allowance.
@@ -101,7 +107,8 @@ service moves to it and its old values are dropped. If it's missing, can't be re
 else, the service keeps its process and its values, with no `problem`.
 
 A read can't be interrupted. So one that's unexpectedly expensive can overshoot the overdraft, and
-the sampler then pauses to repay it. One that blocks in the kernel holds up the whole round.
+the sampler then pauses to repay it. One that blocks in the kernel, or waits for a busy processor,
+holds up the whole round, and that time isn't part of its known cost.
 
 A look starts once its learned cost fits the overdraft. A scan that turns out to cost more pauses
 between two processes, and carries on in a later round. Listing /proc, or looking at one process or

@@ -29,6 +29,22 @@ pub fn Cost.observe(edit self, used: Span) {
 // Work that has never been timed counts as free, so that it gets tried.
 pub fn Cost.estimate(self) -> NonNegative { (@scaled else 0s) / cost_window }
 
+// The highest value of the last `rounds` rounds, or at least of the later half of them.
+pub type RecentHigh { rounds: Int, since: Int = 0, latest: Duration = 0s, earlier: Duration = 0s }
+
+pub fn RecentHigh.new(rounds: Int) -> RecentHigh { RecentHigh { rounds } }
+
+pub fn RecentHigh.observe(edit self, value: Duration, round: Int) {
+  if round - @since >= @rounds / 2 {
+    @earlier = replace(edit @latest, 0s)
+    @since = round
+  }
+
+  @latest = max(@latest, value)
+}
+
+pub fn RecentHigh.value(self) -> Duration { max(@latest, @earlier) }
+
 // How fast a value moves, in its metric's steps per second.
 pub type Speed { learned: F64? = none }
 

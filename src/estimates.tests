@@ -25,6 +25,16 @@ test "a cost's peak rises at once and falls slowly" {
   expect cost.peak == 800us
 }
 
+test "a recent high lasts for at least half of its rounds, and at most all of them" {
+  var high = RecentHigh(10)
+  peak_round = each(0..10)
+  for round in 0..30 {
+    high.observe(if round == peak_round { 2s } else { 1s }, round)
+    if peak_round <= round <= peak_round + 5 { expect high.value() == 2s }
+    if round >= peak_round + 10 { expect high.value() == 1s }
+  }
+}
+
 test "a speed rises at once and falls slowly" {
   var speed = Speed()
   speed.observe(0.0, 1s)

@@ -2,7 +2,7 @@
 // work is done in rounds, with at most one in each interval.
 import ./budget { Budget, Span, allowance }
 import ./config { Config, Interval }
-import ./estimates { Cost }
+import ./estimates { Cost, RecentHigh }
 import ./history { Demand, Row, Schedule }
 import ./looks { Look, Method, Progress, search_divisor }
 import ./measurement
@@ -16,6 +16,9 @@ const overdraft_rounds = 10
 
 // How many rounds of allowance may be saved, beyond what's being saved up for a purpose.
 const savings_rounds = 2
+
+// A read that no round has time for is tried this many rounds after its last.
+const retry_rounds = 600
 
 // Every file is ranked as if it moved at least this fraction of the average speed. A quiet value is
 // then still read now and then, which is the only way to learn that it has started to move.
@@ -40,6 +43,12 @@ pub type Sampler {
   // What triggered reads have spent by jumping the queue. They can't jump again until other reads
   // have spent as much, so a trigger that always fires doesn't starve them.
   trigger_lead: Duration = 0s,
+
+  // The most time that a round has had for an optional read.
+  most_time: RecentHigh = RecentHigh(retry_rounds),
+
+  // The cost of the best optional read that's waiting for such a round. Others don't spend that.
+  set_aside: Span = 0s,
 }
   claim @budget.overdraft.micros() == 10 * @interval.micros() * @budget.share / 1_000_000
 
@@ -618,8 +627,6 @@ spec fn Sampler.has_deadline(self, id: SourceId) -> Bool {
     and source.period is not none
 }
 
-// This stops at the first read that it can't afford. If cheaper ones went ahead, nothing would ever
-// be saved up for an expensive one.
 fn Sampler.read_optional(edit self) {
   proved require not @awaits_any_read()
   claim @remembers_lateness(old self)
@@ -629,37 +636,94 @@ fn Sampler.read_optional(edit self) {
 
   reserve = @reserve()
 
-  // The reads in one queue may fire triggers, which make up the next.
+  // The reads in one queue may fire triggers, which make up the next. They may also put off a
+  // deadline, and so make time for a read that was passed over.
   loop {
-    queue = @optional_queue()
-    if queue.is_empty() { break }
+    queue = @optional_queue(@note_time_left())
+    var has_read = false, is_finished = true
+    @set_aside = 0s
     for position, choice in queue {
       invariant every i in position..queue.size { not @has_read_this_round(queue[i].id) }
       invariant @remembers_lateness(old self) and not @awaits_any_read()
 
       if @has_exited(choice.id) { continue }
-      is_saved_up = @budget.can_afford(@cost_to_allow(choice.id), reserve)
-      if not @has_time_to_spare() or not is_saved_up { return }
+      if not @is_taken_regardless(choice.id) and not @has_time_for(choice.id) {
+        if @set_aside == 0s { @set_aside = @cost_to_allow(choice.id) }
+        continue
+      }
+
+      // If cheaper reads went ahead, nothing would ever be saved up for an expensive one.
+      is_saved_up = @budget.can_afford(@cost_to_allow(choice.id), reserve + @set_aside)
+      is_finished = is_saved_up and @has_time_to_spare()
+      if not is_finished { break }
       cost = @cost(choice.id)
       @take_reading(choice.id)
+      has_read = true
       @trigger_lead = if choice.jumps_queue {
         @trigger_lead + cost
       } else {
         max(@trigger_lead - cost, 0s)
       }
     }
+
+    if queue.is_empty() { @trigger_lead = 0s }
+    if not has_read { return }
+    if not is_finished and @set_aside == 0s { break }
   }
 
-  @trigger_lead = 0s
+  _ = @note_time_left()
+}
+
+// How long an optional read may take from now, and leave all the required work on time.
+fn Sampler.time_left(self) -> Duration {
+  var due = @services.filter_map(service => service.next_deadline()).min() else return forever
+
+  // Work that has to be taken early needs the rounds before its own.
+  if not @crowded_out().is_empty() or not @crowded_rechecks().is_empty() {
+    due = min(due, @round + 1)
+  }
+
+  @time_until(due)
+}
+
+// It leaves time to finish this round.
+fn Sampler.time_until(self, round: Int) -> Duration {
+  @interval * round - @budget.now - @overhead.estimate()
+}
+
+fn Sampler.note_time_left(edit self) -> Duration {
+  time_left = @time_left()
+  if @has_time_to_spare() { @most_time.observe(time_left, @round) }
+  time_left
+}
+
+// Most reads end within their own interval, which saves going through every deadline.
+fn Sampler.has_time_for(self, id: SourceId) -> Bool {
+  cost = @cost_to_allow(id)
+  cost < @time_until(@round + 1) or cost < @time_left()
+}
+
+fn Sampler.is_too_long_for_any_round(self, id: SourceId) -> Bool {
+  @cost_to_allow(id) >= @most_time.value()
+}
+
+fn Sampler.has_waited_long(self, id: SourceId) -> Bool {
+  @round - @source(id).read_in >= retry_rounds
+}
+
+// Without these reads, a file's cost would never be learned, or learned again.
+fn Sampler.is_taken_regardless(self, id: SourceId) -> Bool {
+  @source(id).reads == 0 or @has_waited_long(id) and @is_too_long_for_any_round(id)
 }
 
 // Reads that can wait keep to the first half of the interval, so as not to delay the next round.
 fn Sampler.has_time_to_spare(self) -> Bool { @budget.now < @interval * @round + @interval / 2 }
 
-data Choice { id: SourceId, is_first_read: Bool, jumps_queue: Bool, urgency: F64 }
+data Choice { id: SourceId, is_first_read: Bool, is_overdue: Bool, jumps_queue: Bool, urgency: F64 }
 
-// Files that have never been read come first, then triggered ones, and then the rest by urgency.
-fn Sampler.optional_queue(self) -> List<Choice> {
+// Files that have never been read come first. Then come slow ones that have waited long, and might
+// not have time behind others, then triggered ones, and then the rest by urgency.
+fn Sampler.optional_queue(self, time_left: Duration) -> List<Choice> {
   claim every i in 0..result.size {
     every j in 0..i { result[i].id != result[j].id }
   }
@@ -668,7 +732,7 @@ fn Sampler.optional_queue(self) -> List<Choice> {
 
   candidates = @sources_where((service, source) => {
     not source.was_read_in(@round) and service.is_worth_reading(source)
-  })
+  }).filter(id => @is_taken_regardless(id) or not @is_too_long_for_any_round(id))
 
   if candidates.is_empty() { return [] }
   average_speed = candidates.sum(id => @speed(id)) / F64(candidates.size)
@@ -679,12 +743,20 @@ fn Sampler.optional_queue(self) -> List<Choice> {
     Choice {
       id,
       is_first_read: source.reads == 0,
+      is_overdue: @has_waited_long(id) and @cost_to_allow(id) + @interval / 2 > time_left,
       jumps_queue: @trigger_lead == 0s and @services[id.service].is_triggered(source.file),
       urgency: estimates.urgency(speed, @budget.now - source.read_at, @cost(id)),
     }
   })
 
-  queue.sort_by(choice => (not choice.is_first_read, not choice.jumps_queue, -choice.urgency))
+  queue.sort_by(
+    choice => (
+      not choice.is_first_read,
+      not choice.is_overdue,
+      not choice.jumps_queue,
+      -choice.urgency,
+    )
+  )
   queue
 }
 
@@ -732,7 +804,14 @@ fn Sampler.take_reading(edit self, id: SourceId) {
   cost = @charge_since(before)
   edit highest = @highest_costs.get_or_insert(@source(id).file, 0s)
   highest = max(highest, cost)
-  @services[id.service].record(id.source, Reading { outcome, at, round: @round, cost })
+
+  // A peak falls only as its file is read, so it would go on ruling out one that has become cheap.
+  replaces_cost = @is_taken_regardless(id)
+    and @is_too_long_for_any_round(id)
+    and cost < @most_time.value()
+    and outcome is not :failed(:not_running)
+  reading = Reading { outcome, at, round: @round, cost, replaces_cost }
+  @services[id.service].record(id.source, reading)
 }
 
 // A round can be held up past a deadline. That has to be noted before a read or a look puts it off.
@@ -778,7 +857,7 @@ fn Sampler.reserve(self) -> Duration {
 fn Sampler.savings_needed(self) -> Duration {
   highest_cost = @sources_where((_, _) => true).map(id => @cost_to_allow(id)).max() else 0s
   spare = allowance(@budget.share, @interval * savings_rounds)
-  @reserve() + @accrued_untimed_cost() + highest_cost + spare
+  @reserve() + @accrued_untimed_cost() + @set_aside + highest_cost + spare
 }
 
 // Only the sources of services that are running.
@@ -845,7 +924,7 @@ fn Sampler.cost(self, id: SourceId) -> Duration { @source(id).cost.estimate() }
 
 // What to have in hand for a read. A file that has never been timed may cost as much as it has in
 // any other process.
-fn Sampler.cost_to_allow(self, id: SourceId) -> Duration {
+fn Sampler.cost_to_allow(self, id: SourceId) -> Span {
   source = @source(id)
   source.cost.peak else @highest_costs.get(source.file) else 0s
 }

@@ -47,7 +47,13 @@ pub fn Source.accrued(self, cost: Duration, round: Round) -> Span {
 pub fn Source.was_read_in(self, round: Round) -> Bool { @reads > 0 and @read_in == round }
 
 // One read of one file.
-pub data Reading { outcome: Outcome, at: Span, round: Round, cost: Span }
+pub data Reading {
+  outcome: Outcome,
+  at: Span,
+  round: Round,
+  cost: Span,
+  replaces_cost: Bool = false,  // whether the file's earlier timings are to be forgotten
+}
 
 pub type Service {
   pub readonly config: ServiceConfig,
@@ -324,6 +330,7 @@ pub fn Service.record(edit self, source_index: Size, reading: Reading) {
   source.read_at = reading.at
   source.read_in = reading.round
   source.due = source.period.map(period => reading.round + period)
+  if reading.replaces_cost { source.cost = Cost() }
   source.cost.observe(reading.cost)
 
   file = source.file

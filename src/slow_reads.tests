@@ -65,6 +65,81 @@ test "a read as long as a short interval is tried only now and then" {
   expect run.rows.count(row => row.schedule != :on_time) == 4
 }
 
+test "a rare try that's still slow waits as long again, even if others want the whole allowance" {
+  Processes.costs[:fd] = 100ms
+  Processes.running["cache"] = FakeProcess { growth: 1000 }
+  var run = Run(10, [radio(1s), cache()])
+  run.until(1300s)
+  [first, second, third] = pss_seconds() else panic("it's read three times")
+
+  // Saving up for it takes 15s.
+  expect 600 <= second - first <= 617 and 600 <= third - second <= 617
+  expect Processes.log.count(entry => entry.file == :fd and 100s <= entry.at < 600s) >= 495
+}
+
+test "a rare try goes ahead of reads that are more urgent" {
+  Processes.costs[:fd] = 200us
+  busy = List.filled_by(30, i => watch("{i}", [Wanted { metric: :open_files }]))
+  for service in busy {
+    Processes.running[service.name] = FakeProcess { growth: 1000 }
+  }
+
+  var run = Run(0.5, [radio(1s), cache()] + busy)
+  run.until(1000s)
+
+  // Saving up for it takes 320s.
+  expect pss_seconds() is [first, second] and 600 <= second - first <= 925
+}
+
+test "a new process's first read is taken, and its cost isn't judged by the old one's" {
+  var run = Run(50, [radio(1s), cache()])
+  run.until(50s)
+  start("cache", 8)
+  is_cheap = each(true, false)
+  if is_cheap { Processes.costs[:smaps_rollup] = 1ms }
+  run.until(100s)
+
+  // It's found at 51s, and the read is then saved up for at the old cost.
+  expect pss_seconds() == [1] + List.filled_by(if is_cheap { 47 } else { 1 }, i => 53 + i)
+}
+
+// Its threads are read only when they're due.
+fn quiet(name: Str, deadline: Duration) -> ServiceConfig {
+  trigger = Trigger { metric: :rss_kb, change: 1 }
+  threads = Wanted { metric: :threads, deadline_seconds: deadline, trigger }
+  watch(name, [threads, Wanted { metric: :rss_kb }])
+}
+
+test "a trigger that fires after a long quiet still waits for a round that has time" {
+  var config = cache()
+  config.measurements[1].trigger = Trigger { metric: :open_files, change: 1 }
+  var run = Run(50, [quiet("radio", 5s), config])
+  fires_at = each(700..705)
+  run.until(fires_at * 1s)
+  Processes.running["cache"] = FakeProcess { level: 1 }
+  run.until(710s)
+  expect is_on_time(run.rows_from(10s))
+  expect pss_seconds() is [_, second] and second <= fires_at + 1
+}
+
+test "what's saved up for a slow read isn't spent by others while it waits for a round" {
+  Processes.costs[:fd] = 400ms
+  Processes.running["cache"] = FakeProcess { growth: 1000 }
+  var run = Run(20, [quiet("radio", 2s), cache()])
+  run.until(500s)
+  expect is_on_time(run.rows_from(20s)) and pss_seconds().size >= 5
+  expect Processes.log.count(entry => entry.file == :fd) >= 100
+}
+
+test "a slow read doesn't take the rounds that a crowded one's reads are moved to" {
+  Processes.costs = Map.of_pairs([(ProcFile.stat, 480ms), (ProcFile.smaps_rollup, 1.2s)])
+  var run = Run(100, List.filled_by(6, i => quiet("{i}", 5s + i / 2 * 1s)) + [cache()])
+  run.until(500s)
+  expect is_on_time(run.rows_from(60s))
+  run.until(650s)
+  expect pss_seconds().size >= 2
+}
+
 // The test below generates the load, and judges the sampler by the relay's own log of reads.
 
 type Percentage = Int where 10 <= it <= 100
@@ -82,11 +157,7 @@ fn Required.config(self, name: Str) -> ServiceConfig {
   match @work {
     :read_early | :missing => by_name(name, deadline)
     :pid_file => by_pid_file(name, deadline)
-    :read_when_due => {
-      trigger = Trigger { metric: :rss_kb, change: 1 }
-      threads = Wanted { metric: :threads, deadline_seconds: deadline, trigger }
-      watch(name, [threads, Wanted { metric: :rss_kb }])
-    }
+    :read_when_due => quiet(name, deadline)
   }
 }
 
@@ -137,11 +208,15 @@ test "only a first read or a rare try makes required work late, and no read wait
 
   run.until(800s)
   tries = rare_tries(:smaps_rollup) + rare_tries(:io)
-  for row in run.rows.filter(row => row.schedule != :on_time) {
-    // The first reads aren't paid for beforehand, so they can cause a pause.
+  for position, row in run.rows {
+    if row.schedule == :on_time { continue }
+    previous = if position == 0 { 0s } else { run.rows[position - 1].elapsed_ms * 1ms }
+
+    // It's the row of the try or the next one. A first read isn't paid for beforehand, so it can
+    // cause a pause too.
     expect tries.any(entry => {
       pause = if entry.at < 600s { entry.cost * 100 / load.share } else { 0s }
-      entry.at <= row.elapsed_ms * 1ms <= entry.at + entry.cost + pause + 1.1s
+      entry.at <= row.elapsed_ms * 1ms and previous <= entry.at + entry.cost + pause
     })
   }
 
