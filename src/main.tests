@@ -40,6 +40,26 @@ test "only a service that's missing has checked_age_ms" with scenarios {
   })
 }
 
+test "each required reading that can't be taken is logged, and the exit code stays 0"
+    with scenarios {
+  sim.set_max_delay(0ms)
+  with_tool(() => {
+    more =
+      `{"metric": "rss_kb", "deadline_seconds": 2}, {"metric": "swap_kb"}, {"metric": "threads"`
+    write_file("config.json", valid.replace(`{"metric": "threads"`, more))
+    write_file("/proc/7/status", "Name: hostapd\n")
+    result = run_command("config.json --for 5s")
+    expect result.exit_code == 0
+    expect result.stderr == "frugal: service radio: required reading rss_kb is not_reported\n"
+
+    write_file("/run/radio.pid", "a line of a log\n".repeat(1000))
+    expect run_command("config.json --for 5s").stderr.lines() == [
+      "frugal: service radio: required reading rss_kb is unreadable",
+      "frugal: service radio: required reading threads is unreadable",
+    ]
+  })
+}
+
 table Mistake         | right: Str              | wrong: Str              | message: Str {
   no_share            | "0.5"                   | "0"                     | "cpu_percent"
   huge_share          | "0.5"                   | "101"                   | "cpu_percent"
