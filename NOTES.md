@@ -15,8 +15,6 @@
   allowance, but a fifth of the loads that nearly filled it had some `late` rows.
 - **Should an old pid file be believed?** It is, if the process that now has the pid has the right
   name, which may be another `python3`. Comparing dates would trust the relay's clock.
-- **Should a required value that can't be read be logged?** While it's `denied` or `unreadable`,
-  only its `problem` says so. The schedule stays `on_time`, and there's no warning.
 - **If the rounds alone cost more than the allowance, should they give way to optional reads?** They
   don't. A service with no deadline is then never read, and the schedule says `over_budget`.
 - **Should a pid file be looked at on time while a nearly full load starts up?** Its look gives way
@@ -40,6 +38,7 @@
     not shown the old one, or I'm told that the schedule isn't being kept.
 11. An optional read that costs what it's known to cost never makes a required one late, apart from
     the rare try of one that no round has time for.
+12. A required reading that's denied, unreadable or not reported is never left out of the warnings.
 
 ## Other rules
 - Unused allowance is saved only up to what a round of all the required work, the most expensive

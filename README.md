@@ -83,6 +83,18 @@ Each line is one JSON object. This one is spread out for reading:
   deadlines don't fit the allowance). A service that's down, and is looked for on time, leaves it
   `on_time`.
 
+## The warnings
+
+Trouble with the schedule is logged. So is each required measurement, in the first row where it's
+`denied`, `unreadable` or `not_reported`:
+
+    frugal: service radio: required reading open_files is denied
+    frugal: service radio: required reading open_files has recovered
+
+It has recovered after ten rows in a row with no `problem`, and until then it gets no second
+warning. These problems don't change `schedule` or the exit code. Optional measurements, and a
+service that's just not running, give no such warning.
+
 ## How it chooses
 
 Required reads go first, earliest deadline first, and may borrow up to ten rounds of allowance.

@@ -36,10 +36,10 @@ fn monitor(config: Config, duration: Duration) {
       or last Sampler.next_start returned start and last Meter.now returned now and now >= start
   }
 
-  var sampler = Sampler(config), warnings = Warnings(config.cpu_percent)
+  var sampler = Sampler(config), warnings = Warnings(config)
   loop {
     row = sampler.run_round()
-    if warnings.after(row) is some(warning) { Log.line("frugal: {warning}") }
+    for warning in warnings.after(row) { Log.line("frugal: {warning}") }
     io.write_stdout(json.encode(row) + "\n")
 
     start = sampler.next_start()

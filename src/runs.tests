@@ -38,17 +38,15 @@ pub fn Run.new(
   take services: List<ServiceConfig>,
   interval: Interval = 1s,
 ) -> Run {
-  Run {
-    sampler: Sampler(Config { cpu_percent, interval_seconds: interval, services }),
-    warnings: Warnings(cpu_percent),
-  }
+  config = Config { cpu_percent, interval_seconds: interval, services }
+  Run { sampler: Sampler(config), warnings: Warnings(config) }
 }
 
 // Runs the rounds that start before `end`.
 pub fn Run.until(edit self, end: Duration) {
   while Meter.time < end {
     row = @sampler.run_round()
-    if @warnings.after(row) is some(warning) { @log.push("{warning}") }
+    for warning in @warnings.after(row) { @log.push("{warning}") }
     @rows.push(row)
     Meter.work(@overhead)
     Meter.time = max(Meter.time, @sampler.next_start())

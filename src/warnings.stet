@@ -1,16 +1,65 @@
-// Tells the operator when deadlines are in trouble. Each row of the history says so too, but the
-// log only gets the changes.
-import ./config { Percent }
+// Tells the operator when deadlines are in trouble, or a required reading can't be taken. Each row
+// of the history says so too, but the log only gets the changes.
+import ./config { Config, Percent }
 import ./history { Row, Schedule }
+import ./metrics { Metric }
+import ./processes { Problem }
 
-// A load that hovers around the allowance would otherwise fill the log.
+// Trouble that comes and goes would otherwise fill the log.
 const rounds_to_recover = 10
 
-pub type Warnings { allowed: Percent, announced: Schedule = :on_time, good_rounds: Int = 0 }
+pub type Warnings {
+  allowed: Percent,
+  announced: Schedule = :on_time,
+  good_rounds: Int = 0,
+  alarms: List<Alarm>,
+}
 
-pub fn Warnings.new(allowed: Percent) -> Warnings { Warnings { allowed } }
+// There's one for each required measurement. `service` and `value` are its positions in a row.
+data Alarm { service: Size, value: Size, is_raised: Bool = false, good_rounds: Int = 0 }
 
-pub fn Warnings.after(edit self, row: Row) -> LogLine? {
+pub fn Warnings.new(config: Config) -> Warnings {
+  var alarms = List<Alarm>()
+  for service, each_service in config.services {
+    for value, wanted in each_service.measurements {
+      if wanted.deadline_seconds is not none { alarms.push(Alarm { service, value }) }
+    }
+  }
+
+  Warnings { allowed: config.cpu_percent, alarms }
+}
+
+pub fn Warnings.after(edit self, row: Row) -> List<LogLine> {
+  var lines = List<LogLine>()
+  if @about_schedule(row) is some(line) { lines.push(line) }
+  for edit alarm in @alarms {
+    service = row.services[alarm.service]
+    entry = service.values[alarm.value]
+    if alarm.changes_with(entry.problem) {
+      lines.push(about_reading(service.name, entry.metric, entry.problem))
+    }
+  }
+
+  lines
+}
+
+// Returns whether it has been raised, or cleared.
+fn Alarm.changes_with(edit self, problem: Problem?) -> Bool {
+  was_raised = @is_raised
+  @good_rounds = if problem is none { @good_rounds + 1 } else { 0 }
+  if problem is some(:denied | :unreadable | :not_reported) { @is_raised = true }
+  if @good_rounds >= rounds_to_recover { @is_raised = false }
+  @is_raised != was_raised
+}
+
+fn about_reading(service: Str, metric: Metric, problem: Problem?) -> LogLine {
+  match problem {
+    some(reason) => "service {service}: required reading {metric.name} is {reason.name}"
+    none => "service {service}: required reading {metric.name} has recovered"
+  }
+}
+
+fn Warnings.about_schedule(edit self, row: Row) -> LogLine? {
   // Trouble is logged unless trouble at least as bad is the last thing that was.
   claim if Int(row.schedule) > Int(old @announced) { result is not none }
   claim @announced == if result is none { old @announced } else { row.schedule }

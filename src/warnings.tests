@@ -1,5 +1,5 @@
 fn Warnings.lines_for(edit self, schedules: [Schedule]) -> List<Text> {
-  schedules.filter_map(schedule => {
+  schedules.flat_map(schedule => {
     row = Row {
       time: Moment.epoch(),
       elapsed_ms: 0,
@@ -10,12 +10,12 @@ fn Warnings.lines_for(edit self, schedules: [Schedule]) -> List<Text> {
       services: [],
     }
 
-    "{try @after(row)}"
+    @after(row).map(line => "{line}")
   })
 }
 
 test "trouble is announced at once and only once, and recovery when it has lasted" {
-  var warnings = Warnings(1)
+  var warnings = Warnings(Config { cpu_percent: 1, services: [] })
   expect warnings.lines_for([:on_time]).is_empty()
   expect warnings.lines_for([:late]) == ["required readings missed their deadlines"]
   expect warnings.lines_for([:over_budget])
@@ -27,7 +27,7 @@ test "trouble is announced at once and only once, and recovery when it has laste
 }
 
 test "if the deadlines would fit, the warning names the debt that holds them up" {
-  var warnings = Warnings(2.5)
+  var warnings = Warnings(Config { cpu_percent: 2.5, services: [] })
   expect warnings.lines_for([:over_budget])
     == ["deadlines don't fit the allowance: readings are held up by a debt of 700us"]
 }
