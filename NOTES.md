@@ -1,22 +1,6 @@
 # Notes
 
 ## Open questions
-- **Do looks still give way when the running services' deadlines don't fit by themselves?** Then a
-  service would never be found, and those deadlines would be missed anyway. So a required look keeps
-  its tenth of the allowance, and rounds are skipped to save up for it.
-- **May pid files keep a scan waiting for good?** A pid file never waits for another service's turn.
-  So while the required looks by pid file take all that's left, there's no scan. The schedule says
-  `over_budget` if one is required.
-- **Does a deadline have to hold between rows too?** Deadlines are kept in whole intervals, so a
-  read is on time anywhere in the last interval that its deadline allows. Two reads can then be
-  further apart than the deadline, by less than an interval, with every row fresh and `on_time`.
-- **Do slow reads have to be packed perfectly?** A crowded round is spread out by a rule of thumb.
-  In trials with reads of up to 0.4 of an interval, no deadline was missed at half of a 40%
-  allowance, but a fifth of the loads that nearly filled it had some `late` rows.
-- **Should an old pid file be believed?** It is, if the process that now has the pid has the right
-  name, which may be another `python3`. Comparing dates would trust the relay's clock.
-- **If the rounds alone cost more than the allowance, should they give way to optional reads?** They
-  don't. A service with no deadline is then never read, and the schedule says `over_budget`.
 - **Should a pid file be looked at on time while a nearly full load starts up?** Its look gives way
   to the reads, whose costs aren't known yet. In trials, 1 in 50 of the loads that needed up to 99%
   of the allowance had `late` rows for some minutes, and none of those up to 83% did. No reading was
@@ -53,7 +37,8 @@
   of the overdraft too. Until that read, `required_percent` leaves the file out.
 - If the reads that are due in a round would take over nine tenths of the interval, some are taken
   in an earlier round. They may borrow, but not what the other deadlines will need.
-  Looks at running services' pid files are taken early too, if they'd take a round past that.
+  Looks at running services' pid files are taken early too, if they'd take a round past that. It's
+  a rule of thumb, so slow reads that nearly fill the allowance can still give some `late` rows.
 - Optional reads, and first reads and running services' looks that aren't due, start only in the
   first half of an interval.
 - While the deadlines leave under a fifth of the allowance, a running service with no deadline has
@@ -77,6 +62,12 @@
   for a missing required service ahead of its deadline. These looks may borrow, but not what required
   work will need. A running required service's pid file is looked at when it's due, and takes from
   the tenth only if it's late.
+- If the running services' deadlines don't fit by themselves, a required look keeps its tenth of the
+  allowance, and rounds are skipped to save up for it. The one that has waited longest goes first.
+- While the required looks by pid file take all that's left, there's no scan. The schedule says
+  `over_budget` if one is required.
+- If the rounds alone cost more than the allowance, a service with no deadline is never read, and
+  the schedule says `over_budget`.
 - A service's exit is noticed at its next read. The first look is then due a deadline after it was
   last seen alive, or its pid file was last looked at if that's earlier, which may be at once. When
   it's found again, its old values are dropped.

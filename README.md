@@ -126,6 +126,15 @@ A look starts once its learned cost fits the overdraft. A scan that turns out to
 between two processes, and carries on in a later round. Listing /proc, or looking at one process or
 pid file, can't be interrupted, so looks leave at least a round's allowance to spare for that.
 
+## Limits
+
+- **Without a pid file, a worker that outlives its parent can be taken for the service.** It's kept
+  even after the real one is back, and only the row's `pid` shows it.
+- **An old pid file is believed if the name matches.** The process that now has that pid may be some
+  other `python3`.
+- **Two reads can be further apart than their deadline, by less than an interval,** with every row
+  fresh and `on_time`. A read is on time anywhere in the last interval that its deadline allows.
+
 ## What's proved
 
 The numbers are those of the rules in [NOTES.md](NOTES.md). Times are by the sampler's latest look
