@@ -36,9 +36,9 @@
   will need, and the looks at running services' pid files. One of `fd` or `smaps_rollup` leaves half
   of the overdraft too. Until that read, `required_percent` leaves the file out.
 - If the reads that are due in a round would take over nine tenths of the interval, some are taken
-  in an earlier round. They may borrow, but not what the other deadlines will need.
-  Looks at running services' pid files are taken early too, if they'd take a round past that. It's
-  a rule of thumb, so slow reads that nearly fill the allowance can still give some `late` rows.
+  in an earlier round. They may borrow, but not what the other deadlines will need. Looks at running
+  services' pid files are taken early too, if they'd take a round past that. It's a rule of thumb,
+  so slow reads that nearly fill the allowance can still give some `late` rows.
 - Optional reads, and first reads and running services' looks that aren't due, start only in the
   first half of an interval.
 - While the deadlines leave under a fifth of the allowance, a running service with no deadline has
@@ -58,8 +58,8 @@
 - A round that the overdraft can't pay for is skipped, and writes no line. If rounds and reads
   leave under a tenth of the allowance, rounds with nothing due are also skipped to pay for a
   required look.
-- The tenth for looks is shared equally between the scan and each pid file. It also pays to look
-  for a missing required service ahead of its deadline. These looks may borrow, but not what required
+- The tenth for looks is shared equally between the scan and each pid file. It also pays to look for
+  a missing required service ahead of its deadline. These looks may borrow, but not what required
   work will need. A running required service's pid file is looked at when it's due, and takes from
   the tenth only if it's late.
 - If the running services' deadlines don't fit by themselves, a required look keeps its tenth of the
@@ -79,8 +79,8 @@
 - For a service that was running already, the first deadline counts from the sampler's start.
 - A read or a look that begins after its deadline's interval is `late`, even if its round began in
   time.
-- `schedule` is about when reads and looks are tried. A file or a pid file that's denied shows in
-  the value's `problem`, and leaves the schedule on time.
+- `schedule` is about when reads and looks are tried. A file that's denied, or a missing service's
+  pid file, shows in the value's `problem`, and leaves the schedule on time.
 - Only the one process is measured, without its children. Only the first 15 bytes of its name are
   compared, and a pid file is believed only if that name matches.
 - A pid file is `unreadable` unless it's an ordinary file of at most 4,096 bytes.

@@ -77,8 +77,8 @@ Each line is one JSON object. This one is spread out for reading:
   seen to be missing, rounded up. That's left out before the first look.
 - `balance_us` is the processor time in hand, and is negative while there's a debt.
 - `required_percent` is the share that the rounds and deadlines need, including the looks for
-  required services that are missing and at required services' pid files. If that's above `cpu_percent`, spare more, lengthen the
-  deadlines or the interval, or give a pid file.
+  required services that are missing and at required services' pid files. If that's above
+  `cpu_percent`, spare more, lengthen the deadlines or the interval, or give a pid file.
 - `schedule` is `on_time`, `late` (a required read or look was missed) or `over_budget` (the
   deadlines don't fit the allowance). A service that's down, and is looked for on time, leaves it
   `on_time`.
@@ -153,29 +153,43 @@ at its two clocks.
 Reading the clocks from the kernel, the learned costs, the limit on savings and the tenth for looks
 are only tested.
 
-**Required work goes first (3)**
+**Required work goes first (3, 11)**
 - Reads that are due are queued earliest deadline first, and only the overdraft keeps one waiting.
 - An optional read never starts while a due read or a required file's first read is waiting, or
   before the round's looks are over. The looks come after the reads that were due when the round
   began.
+- An optional read starts only if, at its peak cost, it would end within its own interval, or before
+  the next in which a read or a look is due. The exceptions are a process's first read of a file,
+  and a read that's judged too long for any round, at least 600 intervals after its last.
 
-Which looks and early reads are taken, and in what order, is only tested. So is that deadlines which
-fit are met: the proofs say that a miss is reported, and not that there's none. A read that's slow
-or unexpectedly expensive can still cause one.
+That judgment, that a waiting read is taken in the end and doesn't hold up the others, which looks
+and early reads are taken, and in what order, are only tested. So is that deadlines which fit are
+met: the proofs say that a miss is reported, and not that there's none. A read that's slow or
+unexpectedly expensive can still cause one.
 
-**`on_time` can be believed (4, 8)**
+**`on_time` can be believed (4, 8, 10)**
 - A row is `on_time` only if no deadline had passed when its round began, or when any of its reads
   and looks did, and none will have passed by the next interval. It's `late` only if that isn't so.
 - In an `on_time` row, each required file was read, or its service was seen to be missing, within
   the deadline in the config. (Until the first of those, the time counts from the start.) So each
-  required value is fresh, or has a `problem`.
+  required value is fresh, or has a `problem`. A required service's pid file was looked at within
+  its shortest deadline too, counting in the same way.
 - A look counts from when it began, however often it pauses. Finding a process puts off no deadline,
-  and after an exit the deadlines run from the round in which it was last seen alive.
+  and after an exit the deadlines run from the round in which it was last seen alive, or from an
+  earlier look at its pid file.
+- A look that finds another process moves the service to it. Any other look leaves a running
+  service's process and values alone.
 - A row is `over_budget` if the share that's needed is above `cpu_percent`. A warning is made for
   any row that's worse than the last one warned of.
 
 Working out the share that's needed, `over_budget` for a debt, that a look finds a process that's
-there, and printing the warnings are only tested.
+there or that a pid file names, and printing the warnings are only tested.
+
+**Readings that can't be taken (12)**
+- In any row where a required measurement is `denied`, `unreadable` or `not_reported`, a warning is
+  made for it, unless an earlier one still stands. One stops standing only with a line of its own.
+
+The wording, when a reading counts as recovered, and that nothing else is warned of are only tested.
 
 **Ages (5)**
 - A value changes only by a read of its own file, and its time is from just before that read. A
@@ -199,8 +213,8 @@ matching names, choosing the process and its thread, and noticing a zombie are o
 
 **Checked at run time.** Some facts that the proofs use are checked on every call, and would end the
 program if they were false: the clocks never go back, costs aren't negative, a look's result goes
-only to a service that's missing or has a pid file, and a deadline is at least one interval (a config with a shorter
-one is refused first). It isn't proved that the program never panics.
+only to a service that's missing or has a pid file, and a deadline is at least one interval (a
+config with a shorter one is refused first). It isn't proved that the program never panics.
 
 **Also only tested** are parsing /proc and the config, triggers, the ranking, and writing rows as
 JSON. The tests use a simulated relay with generated loads, outages and blocked reads. test/live.py

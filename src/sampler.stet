@@ -131,7 +131,7 @@ pub fn Sampler.run_round(edit self) -> Row {
   claim if result.required_percent.units > @budget.share { result.schedule is :over_budget }
 
   // In an on_time row, no required value is stale without a problem to say why, and no required
-  // service has gone unchecked for a deadline.
+  // service or its pid file has gone unchecked for a deadline.
   claim if result.schedule is :on_time {
     every i, service in @services {
       service.is_within_deadlines(@budget.now)
@@ -216,6 +216,8 @@ fn Sampler.next_round(self) -> Int {
 
 // Any of the required reads and rechecks may have come due by then, and go first.
 fn Sampler.round_to_take(self, look: Look) -> Int {
+  claim @is_paid_for(result)
+
   kept = @room_to_keep(look.method, is_required: true, reads: @required_read_cost())
   ahead = if look.method is :scan { @required_recheck_cost() } else { 0s }
   @round_with_room_for(@smallest_round() + ahead + look.expected_cost() + kept)
@@ -379,6 +381,8 @@ fn Sampler.required_look_cost(self, method: Method) -> Duration {
 }
 
 fn Sampler.required_recheck_cost(self) -> Duration {
+  claim result >= 0s
+
   var total = 0s
   for look in @looks {
     if look.is_required and look.is_recheck(@services) { total += look.cost.estimate() }
@@ -634,6 +638,14 @@ fn Sampler.read_optional(edit self) {
     sampler.budget.is_out_of_debt() and not sampler.awaits_any_read()
   }
 
+  // Apart from a first read and the rare try, one that costs its peak makes nothing late.
+  claim before Sampler.take_reading(sampler, id) {
+    source = sampler.source(id)
+    source.reads == 0
+      or sampler.round - source.read_in >= 600 and sampler.is_too_long_for_any_round(id)
+      or if source.cost.peak is some(peak) { sampler.stays_on_time_through(peak) }
+  }
+
   reserve = @reserve()
 
   // The reads in one queue may fire triggers, which make up the next. They may also put off a
@@ -674,6 +686,13 @@ fn Sampler.read_optional(edit self) {
   _ = @note_time_left()
 }
 
+// Whether work of this length ends within this round's interval, or before any in which a read or a
+// look is due.
+spec fn Sampler.stays_on_time_through(self, length: Duration) -> Bool {
+  last = (@budget.now.micros() + length.micros()) / @interval.micros()
+  last <= @round or @is_on_time_in(last + 1)
+}
+
 // How long an optional read may take from now, and leave all the required work on time.
 fn Sampler.time_left(self) -> Duration {
   var due = @services.filter_map(service => service.next_deadline()).min() else return forever
@@ -699,6 +718,8 @@ fn Sampler.note_time_left(edit self) -> Duration {
 
 // Most reads end within their own interval, which saves going through every deadline.
 fn Sampler.has_time_for(self, id: SourceId) -> Bool {
+  claim if result { @stays_on_time_through(@cost_to_allow(id)) }
+
   cost = @cost_to_allow(id)
   cost < @time_until(@round + 1) or cost < @time_left()
 }

@@ -29,6 +29,9 @@ pub data Source {
 
 pub fn Source.deadline_round(self) -> Round { @due else panic("a required source has a deadline") }
 
+// Its deadline, or a period after that round if that's earlier.
+fn Source.due_by(self, since: Round) -> Round? { min(try @due, since + try @period) }
+
 pub fn Source.is_due_in(self, round: Round) -> Bool { @due is some(due) and due <= round }
 
 // Whether this goes before any optional read. A first read is taken as soon as there's room for it,
@@ -158,8 +161,12 @@ pub fn Service.look_due(self) -> Round? {
 
 // The earliest round in which a read or a look is due.
 pub fn Service.next_deadline(self) -> Round? {
+  claim every round: Int {
+    if result is none or result is some(due) and round <= due { @is_on_time_in(round) }
+  }
+
   due = try @due()
-  min(due, @look_due() else due)
+  if @config.pid_file is none { due } else { min(due, @looked_in + try @period()) }
 }
 
 // Whether a read or a look that began in this round would be in time for each of its deadlines.
@@ -184,7 +191,8 @@ pub fn Service.has_deadline_before(self, round: Int) -> Bool {
 }
 
 // Each required file was tried within its deadline: it was read, or the service was seen to be
-// missing. So a required value that has no problem is within its deadline.
+// missing. So a required value that has no problem is within its deadline. Any pid file was looked
+// at within each deadline too.
 pub spec fn Service.is_within_deadlines(self, now: Span) -> Bool {
   every measurement in @measurements {
     if measurement.wanted.deadline_seconds is some(deadline) {
@@ -194,6 +202,9 @@ pub spec fn Service.is_within_deadlines(self, now: Span) -> Bool {
       })
         and if measurement.problem is none {
           measurement.last is some(sample) and now.micros() - sample.at.micros() < deadline.micros()
+        }
+        and if @config.pid_file is not none {
+          now.micros() - @looked_at.micros() < deadline.micros()
         }
     }
   }
@@ -225,7 +236,13 @@ pub fn Service.record_search(edit self, search: Search, at: Span, round: Round) 
     }
     :failed(_) | :unchanged => {}
     :found(pid) => {
-      if @pid is not none { @count_deadlines_from_last_look() }
+      // The pid file may have named this process ever since the last look, so the old one's reads
+      // don't count for it.
+      if @pid is not none {
+        @missing_at = @looked_at
+        for edit source in @sources { source.due = source.due_by(since: @looked_in) }
+      }
+
       @pid = pid
       @alive_in = round
       @baselines.clear()
@@ -236,16 +253,6 @@ pub fn Service.record_search(edit self, search: Search, at: Span, round: Round) 
 
   @looked_at = at
   @looked_in = round
-}
-
-// Reads of the old process since then don't count for one that the pid file may have named already.
-fn Service.count_deadlines_from_last_look(edit self) {
-  @missing_at = @looked_at
-  for edit source in @sources {
-    if source.period is some(period) {
-      source.due = min(source.deadline_round(), @looked_in + period)
-    }
-  }
 }
 
 // A look that fails counts as a check, and the deadlines run from its round. One that finds a
@@ -354,6 +361,8 @@ pub fn Service.record(edit self, source_index: Size, reading: Reading) {
 // A successor may have started once this process was last seen alive, or been named in the pid file
 // once that was last looked at.
 fn Service.replaceable_since(self) -> Round {
+  claim result == @alive_in or result == @looked_in < @alive_in and @config.pid_file is not none
+
   if @config.pid_file is none { @alive_in } else { min(@alive_in, @looked_in) }
 }
 

@@ -19,6 +19,12 @@ pub type Warnings {
 data Alarm { service: Size, value: Size, is_raised: Bool = false, good_rounds: Int = 0 }
 
 pub fn Warnings.new(config: Config) -> Warnings {
+  claim every service, each_service in config.services {
+    every value, wanted in each_service.measurements {
+      if wanted.deadline_seconds is not none { result.alarms.has(Alarm { service, value }) }
+    }
+  }
+
   var alarms = List<Alarm>()
   for service, each_service in config.services {
     for value, wanted in each_service.measurements {
@@ -30,6 +36,21 @@ pub fn Warnings.new(config: Config) -> Warnings {
 }
 
 pub fn Warnings.after(edit self, row: Row) -> List<LogLine> {
+  claim if Int(row.schedule) > Int(old @announced) { not result.is_empty() }
+
+  // An alarm stays with its measurement. It's raised in every row that shows that to be in trouble,
+  // and changes only with a line that names it.
+  claim @alarms.size == (old @alarms).size and every i, alarm in @alarms {
+    earlier = (old @alarms)[i]
+    service = row.services[alarm.service]
+    entry = service.values[alarm.value]
+    (alarm.service, alarm.value) == (earlier.service, earlier.value)
+      and (if entry.problem is some(:denied | :unreadable | :not_reported) { alarm.is_raised })
+      and if alarm.is_raised != earlier.is_raised {
+        result.has(about_reading(service.name, entry.metric, entry.problem))
+      }
+  }
+
   var lines = List<LogLine>()
   if @about_schedule(row) is some(line) { lines.push(line) }
   for edit alarm in @alarms {
