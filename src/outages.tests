@@ -92,7 +92,8 @@ test "a round takes due reads, then looks, reading what they find, and then opti
   start("vpn", 9)
   run.until(4s)
   expect work_in(3).join(", ")
-    == "read dns, find radio, find dns, read radio, find web, find ntp, find vpn, read vpn, read web"
+    == "read dns, find radio, find dns, read radio, "
+      + "find web, find ntp, find vpn, read vpn, read web"
 }
 
 test "a slow optional read doesn't make a required look late" {

@@ -128,8 +128,25 @@ def test_a_reload_is_followed_while_the_old_process_lives():
             grow(old)
             wait_for(frugal, lambda _, values: values[0].get("value", 0) > 32_000)
             with service() as new:
-                [entry] = wait_for(frugal, lambda pid, values: pid == new.pid and values[0]["fresh"])
+                [entry] = wait_for(frugal, lambda pid, shown: pid == new.pid and shown[0]["fresh"])
                 assert entry["value"] < 32_000, entry
+
+
+def test_a_pid_file_that_goes_bad_leaves_the_service_its_process():
+    with service() as radio, sampler([RSS], seconds=10, pid_file="service.pid") as frugal:
+        wait_for(frugal, lambda pid, values: pid == radio.pid and values[0]["fresh"])
+        for spoil in [
+            lambda path: None,
+            lambda path: path.touch(),
+            os.mkfifo,
+            lambda path: path.write_text(str(os.getpid())),
+        ]:
+            path = pathlib.Path("service.pid")
+            path.unlink(missing_ok=True)
+            spoil(path)
+            for _ in range(5):
+                [shown] = json.loads(frugal.stdout.readline())["services"]
+                assert shown["pid"] == radio.pid and "problem" not in shown["values"][0], shown
 
 
 def test_a_service_whose_main_thread_has_ended_is_still_measured():
