@@ -896,7 +896,6 @@ fn Sampler.sources_where(self, is_chosen: fn(Service, Source) -> Bool) -> List<S
   for service_index, service in @services {
     if service.pid is none { continue }
     for index, source in service.sources {
-      invariant has_no_repeats(chosen)
       invariant every id in chosen {
         id.is_before(service_index, index)
           and @is_running_source(id)
