@@ -1,10 +1,10 @@
 # Notes
 
 ## Open questions
-- **Should a pid file be looked at on time while a nearly full load starts up?** Its look gives way
-  to the reads, whose costs aren't known yet. In trials, 1 in 50 of the loads that needed up to 99%
-  of the allowance had `late` rows for some minutes, and none of those up to 83% did. No reading was
-  missed.
+- **Is it enough that rows removed from the newest end go unreported?** If someone cuts or deletes
+  the newest file while no sampler is running, what's left is just what a kill would have left, and
+  a kill has to be passed over silently. The next run carries on from there, so rule 14 can't cover
+  those rows.
 
 ## Rules that must always hold
 1. Monitoring doesn't take more of the processor than I spared, apart from a bounded overdraft.
@@ -23,6 +23,10 @@
 11. An optional read that costs what it's known to cost never makes a required one late, apart from
     the rare try of one that no round has time for.
 12. A required reading that's denied, unreadable or not reported is never left out of the warnings.
+13. The history never takes more space than I gave it.
+14. Every row that I get back is one that was written. Between the oldest and the newest that are
+    kept, none is missing without a warning.
+15. Looking back never calls an old value fresh.
 
 ## Other rules
 - Unused allowance is saved only up to what a round of all the required work, the most expensive
@@ -39,6 +43,8 @@
   in an earlier round. They may borrow, but not what the other deadlines will need. Looks at running
   services' pid files are taken early too, if they'd take a round past that. It's a rule of thumb,
   so slow reads that nearly fill the allowance can still give some `late` rows.
+- While a nearly full load starts up, a running service's pid file may not be looked at on time for
+  some minutes. Those rows say `late`, and no reading is missed.
 - Optional reads, and first reads and running services' looks that aren't due, start only in the
   first half of an interval.
 - While the deadlines leave under a fifth of the allowance, a running service with no deadline has
@@ -92,3 +98,14 @@
 - Trouble with deadlines is logged when it starts or gets worse, and recovery after ten rounds on
   time. It doesn't change the exit code.
 - `--for` ends after the last round that's due to start within that time.
+- Rows are dropped a file at a time. A file takes at most a 64th of `max_kb`, or 8 KB, or one row at
+  its largest, whichever is most. Damage loses the rest of its file.
+- `max_kb` has to hold ten rows and one file, with every number in those rows at its longest.
+- A new run adds to the newest file if that's whole, has room, is at most 512 KB and was begun under
+  the same `max_kb`. Otherwise it starts another.
+- A run drops what's over its limit before its first round. If that takes over half of the
+  overdraft, it pauses between two files to repay it, and its first row may be `late`.
+- Rows that are dropped before `show` or `at` reaches them get a warning, but aren't damage, so they
+  don't change the exit code. A file that's missing from the middle, or has been cut, is damage.
+- `show` and `at` read every file, so they report damage outside the times that were asked for.
+- A TIME is in UTC and ends in `Z`. Its fraction may have any number of digits.
