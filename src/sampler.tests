@@ -540,7 +540,9 @@ fn check_deadlines_are_met(
   expect rows.size == 130
   for second, row in rows {
     expect row.schedule == :on_time
-      or may_miss_rechecks and services.any(service => is_recheck_overdue(service, second))
+      or may_miss_rechecks
+        and row.schedule == :late
+        and services.any(service => is_recheck_overdue(service, second))
   }
 
   for index, service in all {
