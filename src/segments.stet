@@ -1,0 +1,73 @@
+// The files of a history. Each is named for the number of bytes that were written before it, so the
+// names give their order, and show if one has been cut or removed.
+import io
+import ./frames { Chain }
+
+const chunk_size = 32 * 1024
+
+pub data Segment { start: Size, size: Size }
+
+fn name_of(start: Size) -> Text { "frugal-{start.zero_pad(14)}.rows" }
+
+fn start_in(name: Str) -> Size? {
+  digits = try (try name.strip_prefix("frugal-")).strip_suffix(".rows")
+  start = try Size.of(try digits.to_int())
+  if name_of(start) == name { start } else { none }
+}
+
+pub fn path(folder: Path, start: Size) -> Path { "{folder}/{name_of(start)}" }
+
+// Oldest first. Anything else in the folder is someone else's.
+pub fn list(folder: Path) -> List<Segment> {
+  var found = List<Segment>()
+  for name in io.list_names(folder) {
+    start = start_in(name) else continue
+    stat = io.stat_no_follow(path(folder, start)) else continue
+    if stat.kind is :file { found.push(Segment { start, size: stat.size }) }
+  }
+
+  found.sort_by(segment => segment.start)
+  found
+}
+
+pub type Ending =
+  | complete(size: Size, chain: Chain)
+  | unfinished(size: Size)  // its last row was cut short, or is being written now
+  | damaged
+  | unreadable(io.Error)
+
+// Passes on a file's packed rows, up to any damage. `handle` returns false for one that's damaged.
+pub fn read<E>(folder: Path, start: Size, handle: fn([u8]) -> Bool fails E) -> Ending {
+  var chain = Chain(start), size = 0, unread = List<u8>()
+  loop {
+    added = read_chunk(path(folder, start), size, edit unread) catch e { return :unreadable(e) }
+    if added == 0 {
+      return if unread.is_empty() { :complete(size, chain) } else { :unfinished(size) }
+    }
+
+    size += added
+
+    var used = 0
+    loop {
+      match chain.unframe(unread[used..]) {
+        :unfinished => break
+        :damaged => return :damaged
+        :whole(row) => {
+          if not handle(row) { return :damaged }
+          used += row.size + frames.overhead
+        }
+      }
+    }
+
+    unread.remove_range(0, used)
+  }
+}
+
+// The file isn't kept open, or a stalled reader would keep its space in use after it's dropped.
+fn read_chunk(file: Path, at: Size, edit into: List<u8>) -> Size {
+  had = into.size
+  into.grow_by(chunk_size, 0)
+  added = io.open(file).read_at(at, edit into[had..])
+  into.truncate(had + added)
+  added
+}
