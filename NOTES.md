@@ -109,3 +109,5 @@
   don't change the exit code. A file that's missing from the middle, or has been cut, is damage.
 - `show` and `at` read every file, so they report damage outside the times that were asked for.
 - A TIME is in UTC and ends in `Z`. Its fraction may have any number of digits.
+- The config can't be inside the history's folder, or be what a `pid_file` names or holds. The
+  program could then edit its own config, so that's refused with exit code 2.

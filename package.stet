@@ -3,3 +3,7 @@ stet 55 sha384:26ddffcae810c9e652173bd82c143449b901fbec22662ef3d37be99e9c436ea6b
 // All that this program may access. If its code needs more, stet check says what to add.
 limits src/main.stet
   may read $1, config, /proc
+
+  // The history's folder is named in the config. This can't leave out the pid files that it names.
+  may edit config
+  only src/keeper may use files except files.read

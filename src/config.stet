@@ -3,12 +3,17 @@ import json { Json }
 import time
 import ./budget { Share }
 import ./metrics { Metric }
+import ./packing { Heading }
+import ./space { Space }
 
 pub data Config is Json {
   cpu_percent: Percent,
   interval_seconds: Interval = 1s,  // from one round of readings to the next
   services: List<ServiceConfig>,
+  history: HistoryConfig? = none,  // where rows go, in place of standard output
 }
+
+pub data HistoryConfig { folder: Path, max_kb: MaxKb }
 
 pub data ServiceConfig {
   name: Name,
@@ -27,6 +32,7 @@ pub type Percent = Decimal(4) where 0 < it <= 100
 pub type Interval = time.Seconds where 1ms <= it <= 8760h, "must be from a millisecond to a year"
 pub type Name = Text where not it.is_empty(), "can't be blank"
 pub type Change = Int where it >= 1
+pub type MaxKb = Int where it >= 64, "must be at least 64"
 
 pub fn Config.share(self) -> Share { @cpu_percent.units }
 
@@ -42,6 +48,10 @@ pub fn Config.mistake(self) -> Text? {
         return "{service.name}: {wanted.metric.name}: {mistake}"
       }
     }
+  }
+
+  if @history is some(kept) and not Space(Heading(self, kept.max_kb)).holds_ten_rows() {
+    return "history: max_kb is too small to be sure of holding ten rows"
   }
 
   none

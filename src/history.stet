@@ -16,6 +16,8 @@ pub data Row is Json {
   services: List<ServiceRow>,
 }
 
+pub fn Row.line(self) -> Text { json.encode(self) + "\n" }
+
 // The percentage of a processor that it takes to run each round and meet every deadline, which
 // includes looking for a missing service, and at a running one's pid file.
 pub type Demand = Decimal(4)

@@ -1,13 +1,13 @@
 // frugal CONFIG [--for DURATION]
 //
-// Samples the services that CONFIG lists, and writes their history to standard output.
+// Samples the services that CONFIG lists, and writes their history to standard output or a folder.
 import cli
 import clock { Timer }
 import io
-import json
 import settings
 import system
 import ./config { Config }
+import ./keeper { Keeper }
 import ./meter { Meter, SystemMeter }
 import ./processes { ProcFs, Processes }
 import ./sampler { Sampler }
@@ -37,15 +37,23 @@ fn monitor(config: Config, duration: Duration) {
   }
 
   var sampler = Sampler(config), warnings = Warnings(config)
+  var kept = config.history.map(wanted => {
+    Keeper.open(config, wanted, pause: () => wait_until(sampler.time_to_carry_on()))
+  })
+
   loop {
     row = sampler.run_round()
     for warning in warnings.after(row) { Log.line("frugal: {warning}") }
-    io.write_stdout(json.encode(row) + "\n")
+    if edit kept is some(folder) { folder.add(row) } else { io.write_stdout(row.line()) }
 
     start = sampler.next_start()
     if start >= duration { return }
-    while Meter.now() < start { _ = Timer.sleep(start - Meter.now()) }
+    wait_until(start)
   }
+}
+
+fn wait_until(time: Duration) {
+  while Meter.now() < time { _ = Timer.sleep(time - Meter.now()) }
 }
 
 fn load_config() -> Config {
@@ -62,10 +70,10 @@ fn main() -> u8 {
 
   with Meter = meter, Processes = ProcFs() {
     monitor(config, options.duration else forever) catch e {
-      return if e.reason is :closed {
-        141
-      } else {
-        io.report(3, "frugal: the history can't be written: {e}")
+      return match e.reason {
+        :closed => 141
+        :busy if config.history is not none => io.report(3, "frugal: the history is in use: {e}")
+        else => io.report(3, "frugal: the history can't be written: {e}")
       }
     }
   }

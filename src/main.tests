@@ -1,6 +1,10 @@
 // These tests run the real main on a simulated machine, where reading costs nothing.
+import file_details
+import json
 import sim
-import server/scenarios { CommandResult, run_command, start_command, write_file }
+import server/scenarios {
+  CommandResult, main_host, read_file_bytes, run_command, start_command, write_file,
+}
 import ./history { Row }
 
 const valid = `{"cpu_percent": 0.5, "interval_seconds": 2, "services": [{"name": "radio", `
@@ -84,5 +88,68 @@ test "a reader that goes away ends the tool with 141" with scenarios {
     process = start_command("config.json")
     process.close_output()
     expect process.wait_for_exit(1m) == 141
+  })
+}
+
+fn keeping(config: Str, max_kb: Int, folder: Str = "var/h") -> Text {
+  config.replace(
+    `"services"`,
+    `"history": {"folder": "` + folder + `", "max_kb": ` + "{max_kb}}, " + `"services"`,
+  )
+}
+
+const first_file = "var/h/frugal-00000000000000.rows"
+
+test "with a history, rows go to its folder and not to standard output" with scenarios {
+  with_tool(() => {
+    write_file("config.json", keeping(valid, each(64, Int.max_value())))
+    expect run_command("config.json --for 5s") == CommandResult {}
+    expect read_file_bytes(first_file) is some(bytes) and not bytes.is_empty()
+  })
+}
+
+fn many_services(count: Size) -> Text {
+  measurements = `[{"metric": "rss_kb", "deadline_seconds": 5}, {"metric": "cpu_ms"}, `
+    + `{"metric": "open_files"}, {"metric": "pss_kb"}]`
+  services = List.filled_by(count, i => {
+    `{"process": "hostapd", "name": "s` + "{i}" + `", "measurements": ` + measurements + "}"
+  })
+
+  `{"cpu_percent": 0.5, "services": [` + services.join(", ") + "]}"
+}
+
+test "a max_kb under 64, or too small for ten rows, is a mistake" with scenarios {
+  (count, max_kb, message) = each((8, 63, "at least 64"), (5000, 64, "ten rows"))
+  with_tool(() => {
+    write_file("config.json", keeping(many_services(count), max_kb))
+    result = run_command("config.json --for 1s")
+    expect result.exit_code == 2 and result.stdout == "" and result.stderr.contains(message)
+    expect not main_host().edit_disk(disk => disk.is_folder("var"))
+  })
+}
+
+test "a folder that can't be made or written ends the tool with 3" with scenarios {
+  with_tool(() => {
+    write_file("config.json", keeping(valid, 64, folder: "/run/radio.pid/h"))
+    expect run_command("config.json --for 1s").exit_code == 3
+
+    write_file("config.json", keeping(valid, 64))
+    expect run_command("config.json --for 1s").exit_code == 0
+    main_host().run_function(() => file_details.chmod("var/h", 0o555))
+    result = run_command("config.json --for 1s")
+    expect result.exit_code == 3 and result.stderr.contains("can't be written")
+  })
+}
+
+test "a second sampler on a folder ends with 3, and changes nothing" with scenarios {
+  with_tool(() => {
+    write_file("config.json", keeping(valid, 64))
+    first = start_command("config.json --for 5s")
+    expect first.wait_for_exit(1s) is none
+    before = main_host().edit_disk(disk => copy disk.files)
+    second = run_command("config.json --for 1s")
+    expect second.exit_code == 3 and second.stderr.contains("in use")
+    expect main_host().edit_disk(disk => copy disk.files) == before
+    expect first.wait_for_exit(1m) == 0
   })
 }

@@ -187,6 +187,12 @@ pub fn Sampler.next_start(self) -> Duration {
   @interval * @next_round()
 }
 
+// When work that comes before the first round may take its next step, whose cost isn't known.
+pub fn Sampler.time_to_carry_on(edit self) -> Duration {
+  @settle()
+  @budget.now + @budget.time_until_room_for(@room_for_surprises())
+}
+
 // If rounds and reads leave under a tenth of the allowance, a required look might never find room.
 // More rounds are then skipped, to save up for it.
 fn Sampler.next_round(self) -> Int {

@@ -663,3 +663,15 @@ test "a row is on time only if no read has been missed since the last one" (
     Meter.time = sampler.next_start()
   }
 }
+
+test "work before the first round goes on only while half of the overdraft is left" {
+  var sampler =
+    Sampler(Config { cpu_percent: 0.5, services: [watch("radio", [optional(:rss_kb)])] })
+  Meter.work(20ms)
+  expect sampler.time_to_carry_on() == Meter.time
+  for _ in 0..100 {
+    Meter.work(10ms)
+    Meter.time = sampler.time_to_carry_on()
+    expect Meter.used - Meter.time / 200 == 25ms
+  }
+}

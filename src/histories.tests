@@ -1,0 +1,71 @@
+// Makes up rows, and keeps them in the folder "h" of a fake disk.
+import system { FakeDisk }
+import ./config { Config, HistoryConfig, MaxKb, ServiceConfig, Wanted }
+import ./history { FileRow, Row, ServiceRow }
+import ./keeper { Keeper }
+import ./measurement { Entry }
+import ./packing { Heading }
+
+with Fs, Disk, FileInfo, FileControl = FakeDisk.new()
+
+pub fn relay(names: [Text], max_kb: MaxKb) -> Config {
+  services = names.map(name => ServiceConfig {
+    name,
+    process: name,
+    measurements: [
+      Wanted { metric: :rss_kb, deadline_seconds: 5s },
+      Wanted { metric: :cpu_ms },
+      Wanted { metric: :open_files },
+      Wanted { metric: :pss_kb },
+    ],
+  })
+
+  Config { cpu_percent: 0.5, services, history: HistoryConfig { folder: "h", max_kb } }
+}
+
+pub fn numbered(count: Size, max_kb: MaxKb) -> Config {
+  relay(List.filled_by(count, i => "s{i}"), max_kb)
+}
+
+pub fn open_keeper(config: Config) -> Keeper {
+  Keeper.open(config, config.history else panic("it has one"), () => {})
+}
+
+// A row's `elapsed_ms` is its number. Its values move as far as they can, so it packs badly.
+pub fn made_up_rows(config: Config, first: Size, count: Size) -> List<Row> {
+  heading = Heading(config, max_kb: 64)
+  List.filled_by(count, i => {
+    number = first + i
+    wild = (number % 2) << 55
+    Row {
+      time: Moment.from_seconds(1_800_000_000 + number),
+      elapsed_ms: number,
+      cpu_used_us: wild,
+      balance_us: -wild,
+      required_percent: 0.1,
+      schedule: :on_time,
+      services: heading.services.map(service => ServiceRow {
+        name: service.name,
+        pid: wild,
+        checked_age_ms: none,
+        values: service.values.map(value => {
+          Entry { metric: value.metric, value: wild, age_ms: wild, fresh: true, problem: none }
+        }),
+        files: service.files.map(file => FileRow { file, reads: wild, cost_us: wild }),
+      }),
+    }
+  })
+}
+
+// One run of the sampler.
+pub fn keep(config: Config, rows: [Row]) {
+  var keeper = open_keeper(config)
+  for row in rows { keeper.add(row) }
+}
+
+// Oldest first.
+pub fn history_files() -> List<Text> {
+  Fs.files.keys().filter(name => name.starts_with("h/frugal-")).sorted()
+}
+
+pub fn used_bytes() -> Int { history_files().sum(name => Fs.files[name].size) }
