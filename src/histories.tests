@@ -65,7 +65,7 @@ pub fn keep(config: Config, rows: [Row]) {
 
 // Oldest first.
 pub fn history_files() -> List<Text> {
-  Fs.files.keys().filter(name => name.starts_with("h/frugal-")).sorted()
+  Fs.files.keys().filter(name => name.ends_with(".rows")).sorted()
 }
 
 pub fn used_bytes() -> Int { history_files().sum(name => Fs.files[name].size) }

@@ -7,7 +7,7 @@ const chunk_size = 32 * 1024
 
 pub data Segment { start: Size, size: Size }
 
-fn name_of(start: Size) -> Text { "frugal-{start.zero_pad(14)}.rows" }
+pub fn name_of(start: Size) -> Text { "frugal-{start.zero_pad(14)}.rows" }
 
 fn start_in(name: Str) -> Size? {
   digits = try (try name.strip_prefix("frugal-")).strip_suffix(".rows")
@@ -17,17 +17,19 @@ fn start_in(name: Str) -> Size? {
 
 pub fn path(folder: Path, start: Size) -> Path { "{folder}/{name_of(start)}" }
 
-// Oldest first. Anything else in the folder is someone else's.
-pub fn list(folder: Path) -> List<Segment> {
-  var found = List<Segment>()
-  for name in io.list_names(folder) {
-    start = start_in(name) else continue
-    stat = io.stat_no_follow(path(folder, start)) else continue
-    if stat.kind is :file { found.push(Segment { start, size: stat.size }) }
-  }
+pub fn find(folder: Path, start: Size) -> Segment? {
+  stat = try io.stat_no_follow(path(folder, start))
+  if stat.kind is :file { Segment { start, size: stat.size } } else { none }
+}
 
-  found.sort_by(segment => segment.start)
-  found
+// The starts that the folder has names for, oldest first.
+pub fn named_in(folder: Path) -> List<Size> {
+  io.list_names(folder).filter_map(name => start_in(name)).sorted()
+}
+
+// Anything else in the folder is someone else's.
+pub fn list(folder: Path) -> List<Segment> {
+  named_in(folder).filter_map(start => find(folder, start))
 }
 
 pub type Ending =

@@ -1,0 +1,137 @@
+import system { FakeDisk }
+import ./histories { history_files, keep, made_up_rows, numbered, open_keeper }
+import ./history { Row }
+
+with Fs, Disk, FileInfo, FileControl = FakeDisk.new()
+
+data Reading { rows: List<Row> = [], losses: List<Loss> = [] }
+
+fn read_all(meanwhile: fn(Int)) -> Reading {
+  var rows = List<Row>(), losses = List<Loss>()
+  each_row(
+    "h",
+    loss => losses.push(loss),
+    packed => {
+      rows.push(packed.row())
+      meanwhile(rows.size)
+    },
+  )
+
+  Reading { rows, losses }
+}
+
+fn read_now() -> Reading {
+  read_all(_ => {})
+}
+
+fn Reading.numbers(self) -> List<Int> { @rows.map(row => row.elapsed_ms) }
+
+fn Reading.is_unbroken(self) -> Bool {
+  numbers = @numbers()
+  every i in 1..numbers.size { numbers[i] == numbers[i - 1] + 1 }
+}
+
+// These rows take about 1 KB each.
+fn rows(first: Size, count: Size) -> List<Row> {
+  made_up_rows(numbered(8, max_kb: 64), first, count)
+}
+
+fn run(first: Size, count: Size) { keep(numbered(8, max_kb: 64), rows(first, count)) }
+
+fn cut(name: Str, size: Size) { Fs.files[name].truncate(size) }
+
+type Kept = Int where 0 <= it <= 2000
+type Few = Int where 0 <= it <= 6
+
+// Each run writes some rows, and then only the first bytes of one more.
+test "kills lose just the rows being written, with no warning" (runs: [(Few, Kept); 4]) {
+  config = numbered(8, max_kb: 256)
+  var written = 0
+  for (count, kept) in runs {
+    var keeper = open_keeper(config)
+    for row in rows(written, count) { keeper.add(row) }
+    written += count
+    sizes = Map.of(history_files(), name => (name, Fs.files[name].size))
+    keeper.add(rows(1000, 1)[0])
+    newest = history_files().last() else panic("it has been written")
+    cut(newest, min((sizes.get(newest) else 0) + kept, Fs.files[newest].size - 1))
+  }
+
+  expect read_now() == Reading { rows: rows(0, written) }
+}
+
+type Damage = change(u8) | zero_block | cut_off | remove_byte | add_bytes | delete | make_folder
+
+fn Damage.apply(self, name: Str, at: Size) {
+  var bytes = copy Fs.files[name]
+  match self {
+    :change(bits) => bytes[at] ^= max(bits, 1)
+    :zero_block => for i in at / 512 * 512..min(at / 512 * 512 + 512, bytes.size) { bytes[i] = 0 }
+    :cut_off => bytes.truncate(at)
+    :remove_byte => _ = bytes.remove(at)
+    :add_bytes => bytes.grow_by(1 + at % 20, 7)
+    :delete | :make_folder => {
+      _ = Fs.files.swap_remove(name)
+      if self is :make_folder { Fs.files["{name}/inside"] = [] }
+      return
+    }
+  }
+
+  Fs.files[name] = bytes
+}
+
+test "damage is warned of, loses only its own file's rows, and doesn't stop a new run" (
+  damage: Damage,
+  file: u8,
+  spot: u16,
+) {
+  run(0, 60)
+  before = read_now()
+  names = history_files()
+
+  // Without the oldest file or the end of the newest, what's left is still a whole history.
+  (first, end) = match damage {
+    :change(_) | :zero_block => (0, names.size)
+    :delete | :make_folder => (1, names.size - 1)
+    :cut_off | :remove_byte | :add_bytes => (0, names.size - 1)
+  }
+
+  index = first + Int(file) % (end - first)
+  name = names[index]
+  var in_file = 0
+  _ = read_file("h", segments.named_in("h")[index], _ => {}, _ => in_file += 1)
+  size = Fs.files[name].size
+  damage.apply(name, size - 1 - Int(spot) % size)
+  after = read_now()
+  expect after.losses.size == 1 and after.losses[0].is_damage()
+  expect after.rows == before.rows.filter(row => after.numbers().has(row.elapsed_ms))
+  expect after.rows.size >= before.rows.size - in_file and size <= 64 * 1024 / 4
+
+  run(60, 3)
+  expect read_now().rows.last_items(3) == rows(60, 3)
+}
+
+test "a file that can't be read is damage, and the others are read" {
+  run(0, 20)
+  Fs.denied = [history_files()[1]]
+  found = read_now()
+  expect found.losses is [:unreadable(_)] and found.losses[0].is_damage()
+  expect found.numbers().first() == 0 and found.numbers().last() == 19
+}
+
+test "a file that the listing missed is still read" {
+  run(0, 20)
+  name = history_files()[1]
+  hidden = Fs.files.swap_remove(name) else panic("it's there")
+  expect read_all(_ => Fs.files[name] = hidden) == Reading { rows: rows(0, 20) }
+}
+
+test "rows that are dropped before they're reached get a warning, and aren't damage" {
+  run(0, 60)
+  (stalls_at, added) = (each(1, 12), each(1, 25, 100))
+  found = read_all(count => if count == stalls_at { run(60, added) })
+  expect found.losses.all(loss => not loss.is_damage())
+  expect found.losses.is_empty() == (added == 1)
+  if added == 1 { expect found.is_unbroken() and found.numbers().has(59) }
+  expect found.rows.all(row => row == rows(row.elapsed_ms, 1)[0])
+}
