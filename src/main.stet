@@ -1,6 +1,8 @@
 // frugal CONFIG [--for DURATION]
+// frugal show FOLDER [--from TIME] [--to TIME] [--service NAME]
 //
 // Samples the services that CONFIG lists, and writes their history to standard output or a folder.
+// The commands look back through such a folder.
 import cli
 import clock { Timer }
 import io
@@ -8,18 +10,29 @@ import settings
 import system
 import ./config { Config }
 import ./keeper { Keeper }
+import ./lookback { Selection }
 import ./meter { Meter, SystemMeter }
+import ./packing { Packed, UnknownRow }
 import ./processes { ProcFs, Processes }
+import ./reader
 import ./sampler { Sampler }
 import ./warnings { Warnings }
 
-// Monitors services within a fixed share of a processor, and prints a line of JSON each round.
+// Monitors services within a fixed share of a processor, and writes a row each round.
 data Options {
-  config: cli.File,
+  config: cli.File?,
   duration: RunTime?,  // stop after this long, such as 90s or 2h
+  command: Command?,
+}
+  where config is not none or command is not none, "a CONFIG or a command is needed",
+    duration is none or command is none, "--for only goes with a CONFIG"
+
+Options is cli.Cli {
+  config as "CONFIG", duration as "--for DURATION", command as "COMMAND"
 }
 
-Options is cli.Cli { config as "CONFIG", duration as "--for DURATION" }
+type Command =
+  | show(folder: cli.File, Selection)  // print the rows that a history's folder has kept
 
 type RunTime = Duration where it > 0s, "must be more than 0s"
 
@@ -57,19 +70,20 @@ fn wait_until(time: Duration) {
 }
 
 fn load_config() -> Config {
-  settings.load(() => settings.read_json<Config>(cli.given<Options>().config.path()))
+  settings.load(() => {
+    file = cli.given<Options>().config else panic("there's no command, so there's a config")
+    settings.read_json<Config>(file.path())
+  })
 }
 
-fn main() -> u8 {
-  meter = SystemMeter()  // This comes first, so that reading the config is paid for too.
-  options = cli.read<Options>("frugal") catch e { return cli.report(e) }
+fn sample(meter: SystemMeter, duration: Duration) -> u8 {
   config = load_config() catch e { return io.report(2, "frugal: {e}") }
   if config.mistake() is some(mistake) {
     return io.report(2, "frugal: {system.unquoted_line(mistake)}")
   }
 
   with Meter = meter, Processes = ProcFs() {
-    monitor(config, options.duration else forever) catch e {
+    monitor(config, duration) catch e {
       return match e.reason {
         :closed => 141
         :busy if config.history is not none => io.report(3, "frugal: the history is in use: {e}")
@@ -79,4 +93,49 @@ fn main() -> u8 {
   }
 
   0
+}
+
+// Returns whether it met damage.
+fn read_history(folder: Path, handle: fn(Packed) fails io.Error | UnknownRow) -> Bool {
+  var is_damaged = false
+  reader.each_row(
+    folder,
+    warn: loss => {
+      Log.line("frugal: {loss.warning()}")
+      if loss.is_damage() { is_damaged = true }
+    },
+    handle,
+  )
+
+  is_damaged
+}
+
+fn exit_code(is_damaged: Bool, has_row: Bool) -> u8 {
+  if is_damaged { 3 } else if has_row { 0 } else { 1 }
+}
+
+fn show(folder: Path, selection: Selection) -> u8 {
+  var has_row = false
+  is_damaged = read_history(folder, packed => {
+    row = selection.apply(packed) else return
+    io.write_stdout(row.line())
+    has_row = true
+  })
+
+  exit_code(is_damaged, has_row)
+}
+
+fn main() -> u8 {
+  meter = SystemMeter()  // This comes first, so that reading the config is paid for too.
+  options = cli.read<Options>("frugal") catch e { return cli.report(e) }
+  command = options.command else return sample(meter, options.duration else forever)
+  match command {
+    :show(folder, selection) => show(folder.path(), selection)
+  } catch e {
+    match e {
+      io.Error { reason: :closed, .. } => 141
+      io.Error(error) => io.report(3, "frugal: {error}")
+      UnknownRow(_) => io.report(3, "frugal: the history has a row that this version can't read")
+    }
+  }
 }

@@ -2,9 +2,11 @@
 import file_details
 import json
 import sim
+import time
 import server/scenarios {
   CommandResult, main_host, read_file_bytes, run_command, start_command, write_file,
 }
+import ./histories { keep, made_up_rows, numbered, relay }
 import ./history { Row }
 
 const valid = `{"cpu_percent": 0.5, "interval_seconds": 2, "services": [{"name": "radio", `
@@ -151,5 +153,146 @@ test "a second sampler on a folder ends with 3, and changes nothing" with scenar
     expect second.exit_code == 3 and second.stderr.contains("in use")
     expect main_host().edit_disk(disk => copy disk.files) == before
     expect first.wait_for_exit(1m) == 0
+  })
+}
+
+fn keep_rows(config: Config, rows: [Row]) { main_host().run_function(() => keep(config, rows)) }
+
+fn files_kept() -> List<(Text, List<u8>)> {
+  main_host().edit_disk(disk => {
+    names = disk.files.keys().filter(name => name.ends_with(".rows")).sorted()
+    names.map(name => (name, copy disk.files[name]))
+  })
+}
+
+fn printed(rows: [Row]) -> Text { rows.map(row => json.encode(row) + "\n").join("") }
+
+fn prints(rows: [Row]) -> CommandResult { CommandResult { stdout: printed(rows) } }
+
+const no_row = CommandResult { exit_code: 1 }
+
+test "show prints what the sampler would have" with scenarios {
+  sim.set_max_delay(0ms)
+  with_tool(() => {
+    direct = run_command("config.json --for 5s").stdout.lines().map(line => json.decode<Row>(line))
+    write_file("config.json", keeping(valid, 64))
+    expect run_command("config.json --for 5s") == CommandResult {}
+    shown = run_command("show var/h")
+    rows = shown.stdout.lines().map(line => json.decode<Row>(line))
+    expect shown == prints(rows)
+    expect rows.map(row => (row.elapsed_ms, row.services))
+      == direct.map(row => (row.elapsed_ms, row.services))
+  })
+}
+
+fn only(service: Size, rows: [Row]) -> List<Row> {
+  rows.map(row => Row { ..row, services: [row.services[service]] })
+}
+
+test "a run that's killed mid-row is carried on by one with other services" with scenarios {
+  with_tool(() => {
+    (first, second) = (relay(["radio", "dns"], 8192), relay(["dns", "vpn"], 8192))
+    (early, late) = (made_up_rows(first, 0, 6), made_up_rows(second, 6, 5))
+    keep_rows(first, early)
+    [(name, bytes)] = files_kept() else panic("six rows fit in a file")
+    write_file(name, bytes[..bytes.size - each(1, 100)])
+    keep_rows(second, late)
+
+    expect run_command("show h") == prints(early[..5] + late)
+    expect run_command("show h --service radio") == prints(only(0, early[..5]))
+    expect run_command("show h --service dns") == prints(only(1, early[..5]) + only(0, late))
+    expect run_command("show h --service ntp") == no_row
+  })
+}
+
+fn day(clock: Str) -> Text { "2027-01-08T{clock}Z" }
+
+fn dated(clock: Str) -> Moment { time.parse(day(clock)) else panic("it's a time") }
+
+// The clock is set back after the third.
+fn keep_rows_out_of_order() -> List<Row> {
+  config = relay(["radio"], 64)
+  var rows = made_up_rows(config, 0, 5)
+  for i, clock in ["10:00:00", "10:00:01", "10:00:02", "09:00:00", "09:00:01"] {
+    rows[i].time = dated(clock)
+  }
+
+  keep_rows(config, rows)
+  rows
+}
+
+test "show goes by the dates as written, and includes both ends" with scenarios {
+  with_tool(() => {
+    rows = keep_rows_out_of_order()
+    expect run_command("show h") == prints(rows)
+    expect run_command("show h --from {day("10:00:01")}") == prints(rows[1..3])
+    expect run_command("show h --from {day("09:00:01")} --to {day("10:00:00")}")
+      == prints([rows[0], rows[4]])
+    expect run_command("show h --from {day("10:00:01.0000001")}") == prints([rows[2]])
+    expect run_command("show h --to {day("09:00:00.9999999")}") == prints([rows[3]])
+    expect run_command("show h --from {day("10:00:01")} --to {day("10:00:00")}") == no_row
+  })
+}
+
+test "a changed byte loses a few rows, with a warning, and a new run carries on" with scenarios {
+  with_tool(() => {
+    config = numbered(8, max_kb: 256)
+    keep_rows(config, made_up_rows(config, 0, 300))
+    before = run_command("show h").stdout.lines().map(line => "{line}")
+    (name, bytes) = files_kept().max_by(((_, bytes)) => bytes.size) else panic("it's full")
+    expect bytes.size <= 65_536
+    var changed = copy bytes
+    changed[bytes.size / 2] ^= 1
+    write_file(name, changed)
+
+    files = files_kept()
+    result = run_command("show h")
+    expect files_kept() == files
+    expect result.exit_code == 3 and result.stderr.lines().size == 1
+    expect result.stderr.contains("\"{name.trim_prefix("h/")}\" is damaged")
+    after = result.stdout.lines().map(line => "{line}")
+    expect after == before.filter(line => after.has(line))
+    expect 1 <= before.size - after.size <= 5
+
+    keep_rows(config, made_up_rows(config, 300, 5))
+    expect run_command("show h").stdout.ends_with(printed(made_up_rows(config, 300, 5)))
+    expect run_command("show h --service ntp").exit_code == 3
+  })
+}
+
+table Refusal       | arguments: Str                     | exit_code: Int {
+  nothing           | ""                                 | 2
+  no_folder         | "show"                             | 2
+  bad_from          | "show missing --from yesterday"    | 2
+  bad_to            | "show h --to 2027-02-30T10:00:00Z" | 2
+  run_time          | "show h --for 1s"                  | 2
+  early_run_time    | "--for 1s show h"                  | 2
+  config_too        | "config.json show h"               | 2
+  filter_of_a_run   | "config.json --service radio"      | 2
+  missing_folder    | "show missing"                     | 3
+  file_for_a_folder | "show config.json"                 | 3
+}
+
+test "a bad argument gives 2, and a bad folder 3" with scenarios {
+  refusal = each(Refusal.all)
+  with_tool(() => {
+    result = run_command(refusal.arguments)
+    expect result.exit_code == refusal.exit_code and result.stdout == "" and result.stderr != ""
+  })
+}
+
+test "a folder with no history has no row to print" with scenarios {
+  with_tool(() => {
+    write_file("h/notes.txt", "notes")
+    expect run_command("show h") == no_row
+  })
+}
+
+test "a reader of show that goes away ends it with 141" with scenarios {
+  with_tool(() => {
+    _ = keep_rows_out_of_order()
+    process = start_command("show h")
+    process.close_output()
+    expect process.wait_for_exit(1m) == 141
   })
 }
