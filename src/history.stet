@@ -8,6 +8,8 @@ import ./service { Service }
 
 pub data Row is Json {
   time: Moment,
+  // only when looking back: the time from this row to the moment asked about
+  row_age_ms: Int? = none,
   elapsed_ms: Int,
   cpu_used_us: Int,
   balance_us: Int,

@@ -1,5 +1,6 @@
 // frugal CONFIG [--for DURATION]
 // frugal show FOLDER [--from TIME] [--to TIME] [--service NAME]
+// frugal at FOLDER TIME
 //
 // Samples the services that CONFIG lists, and writes their history to standard output or a folder.
 // The commands look back through such a folder.
@@ -10,7 +11,7 @@ import settings
 import system
 import ./config { Config }
 import ./keeper { Keeper }
-import ./lookback { Selection }
+import ./lookback { Latest, Selection, Time }
 import ./meter { Meter, SystemMeter }
 import ./packing { Packed, UnknownRow }
 import ./processes { ProcFs, Processes }
@@ -33,6 +34,7 @@ Options is cli.Cli {
 
 type Command =
   | show(folder: cli.File, Selection)  // print the rows that a history's folder has kept
+  | at(folder: cli.File, time: Time)   // print what was known at that moment
 
 type RunTime = Duration where it > 0s, "must be more than 0s"
 
@@ -125,12 +127,21 @@ fn show(folder: Path, selection: Selection) -> u8 {
   exit_code(is_damaged, has_row)
 }
 
+fn at(folder: Path, moment: Time) -> u8 {
+  var latest = Latest(moment)
+  is_damaged = read_history(folder, packed => latest.consider(packed))
+  known = latest.known()
+  if known is some(row) { io.write_stdout(row.line()) }
+  exit_code(is_damaged, has_row: known is not none)
+}
+
 fn main() -> u8 {
   meter = SystemMeter()  // This comes first, so that reading the config is paid for too.
   options = cli.read<Options>("frugal") catch e { return cli.report(e) }
   command = options.command else return sample(meter, options.duration else forever)
   match command {
     :show(folder, selection) => show(folder.path(), selection)
+    :at(folder, moment) => at(folder.path(), moment)
   } catch e {
     match e {
       io.Error { reason: :closed, .. } => 141
