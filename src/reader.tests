@@ -1,8 +1,9 @@
-import system { FakeDisk }
-import ./histories { history_files, keep, made_up_rows, numbered, open_keeper }
+import sim
+import system { FakeDisk, FakeLog }
+import ./histories { history_files, keep, made_up_rows, numbered, open_keeper, used_bytes }
 import ./history { Row }
 
-with Fs, Disk, FileInfo, FileControl = FakeDisk.new()
+with Fs, Disk, FileInfo, FileControl = FakeDisk.new(), Log = FakeLog {}
 
 data Reading { rows: List<Row> = [], losses: List<Loss> = [] }
 
@@ -134,4 +135,35 @@ test "rows that are dropped before they're reached get a warning, and aren't dam
   expect found.losses.is_empty() == (added == 1)
   if added == 1 { expect found.is_unbroken() and found.numbers().has(59) }
   expect found.rows.all(row => row == rows(row.elapsed_ms, 1)[0])
+}
+
+// The log has a line for each row that the keeper has said is written.
+fn next_number() -> Size { 61 + Log.lines.size }
+
+fn carry_on_until(end: Size) {
+  var keeper = open_keeper(numbered(8, max_kb: 64))
+  while next_number() < end {
+    keeper.add(rows(next_number(), 1)[0])
+    Log.line("written")
+  }
+}
+
+test "through crashes and disk errors, the limit holds and no row that was written is lost" {
+  set_time_limit(120s)
+  run(0, 61)
+  always(
+    () => used_bytes() <= 65_536,
+    () => {
+      simulate(() => sim.with_crashes(() => carry_on_until(68) catch _ {}))
+    },
+  )
+
+  carry_on_until(70)
+  found = read_now()
+  expect found.losses.is_empty() and found.rows.size >= 30
+
+  // A row whose run ended just after writing it is written again by the next.
+  var distinct = copy found.rows
+  distinct.dedup()
+  expect distinct == rows(70 - distinct.size, distinct.size)
 }
