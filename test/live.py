@@ -8,9 +8,11 @@ import os
 import pathlib
 import queue
 import signal
+import struct
 import subprocess
 import sys
 import time
+import zlib
 
 NAME = f"fr) {os.getpid()}"
 
@@ -51,13 +53,18 @@ def grow(process):
     process.stdout.readline()
 
 
-def sampler(measurements, percent=5, interval=0.05, seconds=60, copies=1, launcher=(), **where):
+def sampler(
+    measurements, percent=5, interval=0.05, seconds=60, copies=1, launcher=(), history=None, **where
+):
     services = [
         {"name": f"s{i}", "process": NAME, "measurements": measurements, **where}
         for i in range(copies)
     ]
+    config = {"cpu_percent": percent, "interval_seconds": interval, "services": services}
+    if history:
+        config["history"] = {"folder": history[0], "max_kb": history[1]}
     with open("config.json", "w") as file:
-        json.dump({"cpu_percent": percent, "interval_seconds": interval, "services": services}, file)
+        json.dump(config, file)
     return running(*launcher, os.environ["PROGRAM"], "config.json", "--for", f"{seconds}s")
 
 
@@ -304,6 +311,139 @@ def test_five_hundred_services():
         rows, _, used = finish(frugal)
     assert used <= 0.8, used
     assert all("value" in entry for shown in rows[-1]["services"] for entry in shown["values"])
+
+
+FOUR = [
+    {"metric": "rss_kb", "deadline_seconds": 5},
+    *({"metric": metric} for metric in ["cpu_ms", "open_files", "pss_kb"]),
+]
+
+
+def look_back(*arguments):
+    """Returns the exit code, the rows and the log."""
+    done = subprocess.run([os.environ["PROGRAM"], *arguments], capture_output=True, text=True)
+    return done.returncode, [json.loads(line) for line in done.stdout.splitlines()], done.stderr
+
+
+def files_in(folder):
+    return sorted(pathlib.Path(folder).glob("frugal-*.rows"))
+
+
+def size_of(folder):
+    return sum(path.stat().st_size for path in files_in(folder))
+
+
+def pause(process):
+    process.send_signal(signal.SIGSTOP)
+    os.waitpid(process.pid, os.WUNTRACED)
+
+
+def test_a_history_can_be_read_while_its_rows_are_dropped():
+    # No read comes due, since the pauses below could make it late.
+    wanted = [{"metric": "rss_kb", "deadline_seconds": 600}, *FOUR[1:]]
+    settings = dict(percent=50, interval=0.005, copies=8, history=("busy", 64))
+    with service(), sampler(wanted, **settings) as frugal:
+        while not files_in("busy") or files_in("busy")[0].name == f"frugal-{0:014}.rows":
+            assert frugal.poll() is None
+            time.sleep(0.1)
+
+        # This one's output isn't read until the whole history has been replaced.
+        command = [os.environ["PROGRAM"], "show", "busy"]
+        stalled = subprocess.Popen(command, stdout=subprocess.PIPE, stderr=subprocess.PIPE)
+        stalled.stdout.readline()
+        newest = files_in("busy")[-1]
+        while newest.exists():
+            assert frugal.poll() is None
+            code, rows, log = look_back("show", "busy")
+            assert code == 0 and all("were dropped" in line for line in log.splitlines()), log
+            assert all(row["schedule"] == "on_time" for row in rows)
+
+            # A file is read at most once in a round, so a gap would show in the counts.
+            counts = [[file["reads"] for file in row["services"][0]["files"]] for row in rows]
+            steps = {b - a for one, two in zip(counts, counts[1:]) for a, b in zip(one, two)}
+            assert steps in ({1}, {0, 1}) or log, steps
+
+            pause(frugal)
+            assert 32_768 <= size_of("busy") <= 65_536
+            frugal.send_signal(signal.SIGCONT)
+        assert b"were dropped" in stalled.communicate()[1] and stalled.returncode == 0
+
+        pause(frugal)
+        before = {path: path.read_bytes() for path in files_in("busy")}
+        with sampler(wanted, **settings) as second:
+            assert second.wait(10) == 3
+        assert before == {path: path.read_bytes() for path in files_in("busy")}
+        code, rows, log = look_back("show", "busy")
+        assert size_of("busy") * 10 <= len(json.dumps(rows, separators=",:"))
+
+    # The first sampler has been killed, which frees the folder.
+    with sampler(wanted, seconds=0.001, **settings) as third:
+        assert finish(third)[:2] == ([], "")
+    code, later, log = look_back("show", "busy")
+    assert (code, log) == (0, "") and later[-2] == rows[-1]
+
+
+def fill(folder, source, total, file_size):
+    """Makes a long history, by framing the rows of the source file again and again."""
+    data, rows = source.read_bytes(), []
+    while data:
+        [size] = struct.unpack_from("<I", data)
+        rows.append(data[8 : 8 + size])
+        data = data[12 + size :]
+    copies = file_size // source.stat().st_size
+    size = copies * source.stat().st_size
+    os.mkdir(folder)
+    for start in range(0, total, size):
+        crc = zlib.crc32(struct.pack("<Q", start))
+        with open(f"{folder}/frugal-{start:014}.rows", "wb") as file:
+            for row in rows * copies:
+                head = struct.pack("<I", len(row))
+                head_crc = zlib.crc32(head, crc)
+                crc = zlib.crc32(row, head_crc)
+                file.write(head + struct.pack("<I", head_crc) + row + struct.pack("<I", crc))
+                if start + file.tell() >= total:
+                    return
+
+
+def peak_kb_of_show(folder):
+    peak = 0
+    with running(os.environ["PROGRAM"], "show", folder, "--service", "s0") as show:
+        while show.stdout.buffer.read(1 << 15):
+            for line in pathlib.Path(f"/proc/{show.pid}/status").read_text().splitlines():
+                if line.startswith("VmHWM:"):
+                    peak = int(line.split()[1])
+        assert show.wait() == 0
+    return peak
+
+
+def test_a_long_history_costs_no_more_to_carry_on_or_to_show():
+    with service():
+        eight = dict(copies=8, pid_file="service.pid")
+        with sampler(FOUR, 50, 0.005, seconds=0.5, history=("seed", 32768), **eight) as frugal:
+            finish(frugal)
+        [seed] = files_in("seed")
+        fill("hour", seed, 512 << 10, 128 << 10)
+        fill("full", seed, 32 << 20, 512 << 10)
+        assert peak_kb_of_show("full") <= peak_kb_of_show("hour") + 300
+
+        oldest, started = files_in("full")[0], time.time()
+        with sampler(FOUR, 0.5, 1, seconds=2.5, history=("full", 32768), **eight) as frugal:
+            printed, log, used = finish(frugal)
+        assert not printed and not log and used <= 0.06, used  # the allowance and the overdraft
+        assert not oldest.exists() and 16 << 20 <= size_of("full") <= 32 << 20
+
+        since = datetime.datetime.fromtimestamp(started, datetime.UTC).strftime("%FT%T.%fZ")
+        code, rows, log = look_back("show", "full", "--from", since)
+        assert code == 0 and time_of(rows[0]) < started + 1
+        assert [row["schedule"] for row in rows] == ["on_time"] * 3
+        code, [known], log = look_back("at", "full", rows[1]["time"])
+        assert code == 0 and known["row_age_ms"] == 0 and known["services"] == rows[1]["services"]
+
+        # Dropping all of that costs more than this overdraft of 5ms, so it has to be spread out.
+        with sampler(FOUR, 0.5, 0.1, seconds=0.001, history=("full", 64), **eight) as frugal:
+            finish(frugal)
+        code, rows, log = look_back("show", "full")
+        assert size_of("full") <= 65_536 and rows[-1]["balance_us"] >= -10_000, rows[-1]
 
 
 for name, test in list(globals().items()):
