@@ -21,12 +21,21 @@ pub type Keeper {
   newest: Newest,
   previous: Packed? = none,  // the last row that this run wrote
 }
+  claim @space.total <= @heading.max_kb * 1024
 
 type Newest { file: io.File, start: Size, size: Size, chain: Chain }
 
 // Leaves room for the first row. A lowered limit can leave a lot to drop, so `pause` is called
 // between any two files that are.
 pub fn Keeper.open(config: Config, wanted: HistoryConfig, pause: fn()) -> Keeper {
+  claim if succeeds {
+    result.heading.max_kb == wanted.max_kb and result.total_size() <= wanted.max_kb * 1024
+  }
+
+  // It writes no rows, and drops nothing unless it has the lock.
+  claim io.File.write_at never called
+  claim before io.remove(_, _) { io.Folder.lock returned _ }
+
   heading = Heading(config, wanted.max_kb)
   room = Space(heading)
   lock = claim_folder(wanted.folder)
@@ -91,6 +100,10 @@ fn begin_file(folder: Path, earliest: Size) -> Newest {
 
 // After a failure, part of the row may have been written, and no more can be added.
 pub fn Keeper.add(edit self, row: Row) {
+  claim @heading.max_kb == (old @heading).max_kb
+  claim if succeeds { @total_size() <= @heading.max_kb * 1024 }
+  claim never uses files except [begin_file, io.File.close, Keeper.make_room, Keeper.write]
+
   packed = Packed(@heading, row)
   var bytes = packed.pack(@previous)
   if @newest.size + bytes.size + frames.overhead > @space.file {
@@ -105,25 +118,64 @@ pub fn Keeper.add(edit self, row: Row) {
 }
 
 fn Keeper.next_file(edit self) {
+  claim @total_size() == (old self).total_size()
+
   next = begin_file(@folder, @newest.start + @newest.size)
   full = replace(edit @newest, next)
   @older.push(Segment { start: full.start, size: full.size })
   full.file.close()
 }
 
-fn Keeper.used(self) -> Int { @older.sum(segment => segment.size) + @newest.size }
+// The sizes that were listed at the start, and all that has been written and dropped since.
+spec fn Keeper.total_size(self) -> Int { @older.sum(segment => segment.size) + @newest.size }
 
-fn Keeper.has_room_for(self, size: Size) -> Bool { size <= @space.total - @used() }
+fn Keeper.has_room_for(self, size: Size) -> Bool {
+  claim result == (@total_size() + size <= @space.total)
+
+  @older.sum(segment => segment.size) + @newest.size + size <= @space.total
+}
 
 fn Keeper.make_room(edit self, size: Size, pause: fn()) {
+  claim if succeeds { @total_size() + size <= @space.total }
+
+  // The earliest files go, and only while there's no room.
+  claim @older.size <= (old @older).size
+    and @older == (old @older)[(old @older).size - @older.size..]
+  claim before Keeper.drop_oldest(keeper) { keeper.total_size() + size > keeper.space.total }
+
+  // Files that were written under this limit are small enough to leave it at least half full.
+  claim if @older.size < (old @older).size
+      and size * 4 <= @space.total
+      and every segment in old @older { segment.size * 4 <= @space.total } {
+    @total_size() * 2 >= @space.total
+  }
+
   while not @has_room_for(size) {
-    io.remove(segments.path(@folder, @older[0].start), durable: false)
-    _ = @older.remove(0)
+    @drop_oldest()
     if not @has_room_for(size) { pause() }
   }
 }
 
+fn Keeper.drop_oldest(edit self) {
+  // A file is counted until it's gone.
+  claim if succeeds {
+    io.remove returned _
+      and @older == (old @older)[1..]
+      and @total_size() == (old self).total_size() - (old @older)[0].size
+  } else {
+    @older == old @older
+  }
+
+  io.remove(segments.path(@folder, @older[0].start), durable: false)
+  _ = @older.remove(0)
+}
+
 fn Keeper.write(edit self, frame: [u8]) {
+  // Every byte goes through here. The room for it has been made first, and it's counted.
+  proved require @total_size() + frame.size <= @heading.max_kb * 1024
+  claim before io.File.write_at(_, at, data) { at == (old @newest).size and data == frame }
+  claim if succeeds { @total_size() == (old self).total_size() + frame.size }
+
   @newest.file.write_at(@newest.size, frame)
   @newest.size += frame.size
 }

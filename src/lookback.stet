@@ -1,9 +1,9 @@
 // What `show` and `at` make of the rows that were kept. Both go by the dates as written.
 import cli
 import time
-import ./history { Row }
+import ./history { Row, ServiceRow }
 import ./measurement { Entry }
-import ./packing { Heading, Packed }
+import ./packing { Heading, Packed, ServiceHeading }
 
 // A TIME may be finer than a row's microseconds, so it's rounded both ways.
 pub data Time { floor: Moment, ceiling: Moment }
@@ -32,9 +32,8 @@ pub data Selection {
 }
 
 pub fn Selection.apply(self, packed: Packed) -> Row? {
-  date = packed.time()
-  if @from is some(from) and date < from.ceiling { return none }
-  if @to is some(to) and date > to.floor { return none }
+  if @from is some(from) and packed.time < from.ceiling { return none }
+  if @to is some(to) and packed.time > to.floor { return none }
   var row = packed.row()
   name = @service else return row
   row.services.retain(service => service.name == name)
@@ -47,38 +46,108 @@ pub Selection is cli.Cli {
 
 // Of the rows so far, the one with the latest date that isn't after `moment`.
 pub type Latest { pub readonly moment: Time, pub readonly best: Packed? = none }
+  claim if @best is some(best) { best.time <= @moment.floor }
 
 pub fn Latest.new(moment: Time) -> Latest { Latest { moment } }
 
 // Of rows with the same date, the last one wins.
 pub fn Latest.consider(edit self, packed: Packed) {
-  date = packed.time()
-  if date > @moment.floor or @best is some(best) and date < best.time() { return }
+  claim @moment == old @moment and (identical(@best, old @best) or identical(@best, some(packed)))
+  claim if packed.time <= @moment.floor { @best is some(best) and best.time >= packed.time }
+  claim if old @best is some(earlier) { @best is some(best) and best.time >= earlier.time }
+  claim if @best?.time == packed.time { identical(@best, some(packed)) }
+
+  if packed.time > @moment.floor or @best is some(best) and packed.time < best.time { return }
   @best = packed
 }
 
 pub fn Latest.known(self) -> Row? {
+  // It's aged by its own run's deadlines, to a moment that's no earlier than the one asked for.
+  claim if succeeds and result is some(row) {
+    @best is some(best) and any aged(written, heading, moment) returned shown {
+      Packed.row(best) returned written
+        and heading == best.heading.value
+        and moment == @moment.ceiling
+        and row == shown
+    }
+  }
+
   best = try @best
   aged(best.row(), best.heading, @moment.ceiling)
 }
 
 // The row as it stands at a later moment.
-fn aged(take row: Row, heading: Heading, moment: Moment) -> Row {
-  row_age_ms = (moment - row.time).micros().ceil_div(1000)
-  row.row_age_ms = row_age_ms
-  for i in 0..row.services.size {
-    edit service = row.services[i]
-    service.checked_age_ms = service.checked_age_ms.map(age_ms => age_ms + row_age_ms)
-    for j in 0..service.values.size {
-      service.values[j] =
-        aged_entry(service.values[j], row_age_ms, heading.services[i].values[j].max_age)
+fn aged(row: Row, heading: Heading, moment: Moment) -> Row {
+  spec passed = moment.micros() - row.time.micros()
+  claim result.row_age_ms is some(by_ms)
+    and passed <= by_ms * 1000 < passed + 1000
+    and result == Row { ..row, row_age_ms: by_ms, services: result.services }
+    and result.services.size == row.services.size
+    and every i, service in result.services {
+      has_aged(service, row.services[i], by_ms, heading.services[i])
+    }
+
+  // Whatever the rounding, a value that's called fresh is no older than it may be at that moment.
+  claim every i, service in result.services {
+    every j, entry in service.values {
+      if entry.fresh {
+        row.services[i].values[j].age_ms is some(age_ms)
+          and age_ms * 1000 + passed <= heading.services[i].values[j].max_age.micros()
+      }
     }
   }
 
-  row
+  row_age_ms = (moment - row.time).micros().ceil_div(1000)
+  services = List.filled_by(
+    row.services.size,
+    i => aged_service(row.services[i], row_age_ms, heading.services[i]),
+  )
+  Row { ..row, row_age_ms, services }
+}
+
+fn aged_service(service: ServiceRow, by_ms: Int, heading: ServiceHeading) -> ServiceRow {
+  claim has_aged(result, service, by_ms, heading)
+
+  values = List.filled_by(
+    service.values.size,
+    i => aged_entry(service.values[i], by_ms, heading.values[i].max_age),
+  )
+  ServiceRow {
+    ..service,
+    checked_age_ms: service.checked_age_ms.map(age_ms => age_ms + by_ms),
+    values,
+  }
 }
 
 fn aged_entry(entry: Entry, by_ms: Int, max_age: Duration) -> Entry {
   age_ms = entry.age_ms.map(written => written + by_ms)
   Entry { ..entry, age_ms, fresh: entry.fresh and age_ms is some(grown) and grown <= max_age.ms() }
+}
+
+// Each age has grown, a value stays fresh just if it's still young enough, and that's all.
+spec fn has_aged(
+  now: ServiceRow,
+  written: ServiceRow,
+  by_ms: Int,
+  heading: ServiceHeading,
+) -> Bool {
+  (now.name, now.pid, now.files) == (written.name, written.pid, written.files)
+    and has_grown(now.checked_age_ms, written.checked_age_ms, by_ms)
+    and now.values.size == written.values.size
+    and every i, entry in now.values {
+      was = written.values[i]
+      (entry.metric, entry.value, entry.problem) == (was.metric, was.value, was.problem)
+        and has_grown(entry.age_ms, was.age_ms, by_ms)
+        and entry.fresh
+          == (was.fresh
+            and entry.age_ms is some(age_ms)
+            and age_ms * 1000 <= heading.values[i].max_age.micros())
+    }
+}
+
+spec fn has_grown(now: Int?, written: Int?, by_ms: Int) -> Bool {
+  match written {
+    none => now is none
+    some(age_ms) => now is some(grown) and grown == age_ms + by_ms
+  }
 }

@@ -117,6 +117,8 @@ fn exit_code(is_damaged: Bool, has_row: Bool) -> u8 {
 }
 
 fn show(folder: Path, selection: Selection) -> u8 {
+  claim never uses files except [files.read]
+
   var has_row = false
   is_damaged = read_history(folder, packed => {
     row = selection.apply(packed) else return
@@ -128,6 +130,8 @@ fn show(folder: Path, selection: Selection) -> u8 {
 }
 
 fn at(folder: Path, moment: Time) -> u8 {
+  claim never uses files except [files.read]
+
   var latest = Latest(moment)
   is_damaged = read_history(folder, packed => latest.consider(packed))
   known = latest.known()

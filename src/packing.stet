@@ -21,6 +21,14 @@ pub data ValueHeading { metric: Metric, max_age: Duration }
 Heading is Bytes { is_saved = true }
 
 pub fn Heading.new(config: Config, max_kb: Int) -> Heading {
+  claim result.max_kb == max_kb and result.services.size == config.services.size
+  claim every i, service in config.services {
+    values = result.services[i].values
+    values.size == service.measurements.size and every j, wanted in service.measurements {
+      values[j].max_age == (wanted.deadline_seconds else config.interval_seconds)
+    }
+  }
+
   interval = config.interval_seconds
   services = config.services.map(service => ServiceHeading {
     name: service.name,
@@ -44,7 +52,11 @@ pub fn Heading.largest_row(self) -> Size {
   heading + @count().ceil_div(8) + @count() * leb128.max_size
 }
 
-pub type Packed { pub readonly heading: Frozen<Heading>, numbers: List<Int> }
+pub type Packed {
+  pub readonly heading: Frozen<Heading>,
+  pub readonly time: Moment,
+  numbers: List<Int>,
+}
 
 // None of the numbers that a row can leave out is ever negative.
 const absent = -1
@@ -80,19 +92,17 @@ pub fn Packed.new(heading: Frozen<Heading>, row: Row) -> Packed {
   }
 
   if numbers.size != heading.count() { panic("a run's rows all follow its config") }
-  Packed { heading, numbers }
+  Packed { heading, time: row.time, numbers }
 }
 
 // Numbers that no row of this version could have had.
 pub type UnknownRow {}
 
-pub fn Packed.time(self) -> Moment {
-  Moment.checked_from_micros(@numbers[0]) else fail UnknownRow {}
-}
-
 pub fn Packed.row(self) -> Row {
+  claim if succeeds { result.time == @time }
+
   var row = Row {
-    time: @time(),
+    time: @time,
     elapsed_ms: @numbers[1],
     cpu_used_us: @numbers[2],
     balance_us: @numbers[3],
@@ -169,10 +179,15 @@ pub fn unpack(packed: [u8], take previous: Packed?) -> Packed? {
     row.numbers[i] = row.numbers[i] +% change
   }
 
+  row.time = try Moment.checked_from_micros(row.numbers[0])
   if input.is_at_end() { row } else { none }
 }
 
 fn zeros(encoded_heading: [u8]) -> Packed? {
   heading = try bytes.try_decode<Heading>(encoded_heading)
-  Packed { numbers: List.filled(heading.count(), 0), heading: Frozen.of(heading) }
+  Packed {
+    numbers: List.filled(heading.count(), 0),
+    time: Moment.epoch(),
+    heading: Frozen.of(heading),
+  }
 }

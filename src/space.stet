@@ -12,6 +12,13 @@ const smallest_file = 8 * 1024
 pub data Space { total: Int, file: Int, row: Size }
 
 pub fn Space.new(heading: Heading) -> Space {
+  claim if heading.max_kb >= 0 { result.total <= heading.max_kb * 1024 }
+
+  // In any config that's accepted, a file and a row are each a small part of the whole.
+  claim if heading.max_kb >= 64 and 10 * result.row <= result.total - result.file {
+    result.file * 8 <= result.total and result.row <= result.file
+  }
+
   total = heading.max_kb.checked_mul(1024) else Int.max_value()  // No disk is that large.
   row = heading.largest_row() + frames.overhead
   Space { total, file: max(max(total / file_count, smallest_file), row), row }
