@@ -103,11 +103,12 @@
 - `max_kb` has to hold ten rows and one file, with every number in those rows at its longest.
 - A new run adds to the newest file if that's whole, has room, is at most 512 KB and was begun under
   the same `max_kb`. Otherwise it starts another.
-- A run drops what's over its limit before its first round. If that takes over half of the
-  overdraft, it pauses between two files to repay it, and its first row may be `late`.
+- Before its first round, a run makes room for a row at its largest. If that takes over half of the
+  overdraft, it pauses between two files to repay it, and its first row may be `late`. Dropping one
+  file can't be interrupted.
 - Rows that are dropped before `show` or `at` reaches them get a warning, but aren't damage, so they
   don't change the exit code. A file that's missing from the middle, or has been cut, is damage.
 - `show` and `at` read every file, so they report damage outside the times that were asked for.
 - A TIME is in UTC and ends in `Z`. Its fraction may have any number of digits.
-- The config can't be inside the history's folder, or be what a `pid_file` names or holds. The
-  program could then edit its own config, so that's refused with exit code 2.
+- The config can't be inside the history's folder, and a `pid_file` can't name the config or a
+  folder above it. The program could then edit its own config, so that's refused with exit code 2.

@@ -8,7 +8,7 @@ going stale fastest. Every value in its history carries its age.
     out/frugal relay.json --for 10s >> history.jsonl
 
 Without `--for` it runs until it's stopped. Warnings go to standard error. It exits with 2 for a
-mistake in the config, and with 3 if the history can't be written.
+mistake in the config, and with 3 if the history can't be written or another sampler is using it.
 
 ## The config
 
@@ -42,6 +42,7 @@ This is [relay.json](relay.json):
   deadline has to be at least one interval. Any other measurement is **optional**.
 - A measurement with a `trigger` is read once, and again whenever that cheaper metric has moved by
   `change` since then. It may have a deadline too.
+- `history` sends the rows to a folder in place of standard output. See "Keeping the history".
 
 | File in /proc/PID | Metrics |
 |-|-|
@@ -82,6 +83,50 @@ Each line is one JSON object. This one is spread out for reading:
 - `schedule` is `on_time`, `late` (a required read or look was missed) or `over_budget` (the
   deadlines don't fit the allowance). A service that's down, and is looked for on time, leaves it
   `on_time`.
+
+## Keeping the history
+
+Add this to the config, and rows go to that folder, which is made if need be:
+
+```json
+"history": {"folder": "/var/frugal", "max_kb": 8192}
+```
+
+- The history's files, such as `frugal-00000000008099.rows`, never total more than `max_kb` × 1,024
+  bytes. The earliest rows are dropped to make room, and once it's full it stays at least half full.
+  Other files there aren't counted or touched, but keep the config itself somewhere else.
+- `max_kb` has to be at least 64, and enough to be sure of holding ten rows. With four measurements
+  each, that's about 3 KB for each service.
+- Rows are kept exactly. Eight services with four measurements each take 100 to 200 bytes a row,
+  where they'd print about 3,700. Each run's first row takes about 700, so a run has to have three
+  rows or so before it's down to a tenth.
+- A new run carries on the same history, even with another config. A lowered limit holds from its
+  first row, and may leave the history under half full.
+- It's all paid for from the allowance. Killing the sampler loses at most the row being written.
+
+## Looking back
+
+    out/frugal show /var/frugal --from 2027-01-08T02:00:00Z --to 2027-01-08T03:00:00Z --service dns
+    out/frugal at /var/frugal 2027-01-08T02:17:30.5Z
+
+Both need no config, change nothing, and work while the sampler runs. A time is written as a row's
+is, with the fraction optional. (To run with a config that's named `show` or `at`, write `./show`.)
+
+`show` prints the kept rows in the order written, just as they'd have been printed. Each option can
+be left out, and both ends are inclusive. `--service` keeps only that service in each row, and
+leaves out rows that lack it.
+
+`at` prints the row with the latest `time` that isn't after yours, and of ties the last written. It
+adds `row_age_ms`, the time from that row to yours, rounded up, and each `age_ms` and
+`checked_age_ms` grows by as much. A value stays `fresh` only if it's still within the deadline that
+it had when written, or that run's interval if it was optional.
+
+A row that a kill cut short is passed over silently. Other damage is skipped with a warning, and one
+damaged spot loses at most a quarter of the `max_kb` that it was written under. Rows that the
+sampler drops before they're reached get a warning too, but aren't damage.
+
+Both exit with 2 for a bad argument, else 3 if the folder is missing or unreadable or they met
+damage, else 1 if there's no row to print, else 0.
 
 ## The warnings
 
@@ -134,6 +179,15 @@ pid file, can't be interrupted, so looks leave at least a round's allowance to s
   other `python3`.
 - **Two reads can be further apart than their deadline, by less than an interval,** with every row
   fresh and `on_time`. A read is on time anywhere in the last interval that its deadline allows.
+- **`show` and `at` go by the dates as written.** If the relay's clock was set back, dates repeat or
+  are out of order. `at` may then give a row from either side of the change, and its `row_age_ms`
+  and `fresh` are only as right as that clock was.
+- **A power cut can lose the rows that Linux hadn't yet saved,** usually up to half a minute's,
+  since they aren't synced. It may leave damage, which is skipped like any other.
+- **Rows that are removed from either end of the history aren't noticed.** Cutting or deleting the
+  newest file while no sampler is running looks like a kill, even after later runs have added to it.
+- **The limit is on the files' sizes.** The disk rounds each one up to whole blocks, and there are
+  usually at most about 64.
 
 ## What's proved
 
@@ -210,6 +264,28 @@ The wording, when a reading counts as recovered, and that nothing else is warned
 
 That Linux ties that open file to the one process is assumed, and tested. Opening the right paths,
 matching names, choosing the process and its thread, and noticing a zombie are only tested.
+
+**The history's space (13)**
+- A row is written only if, by the sampler's count of its files' sizes, it fits within `max_kb`.
+  Each write is added to that count, and a file leaves it only after a removal has succeeded.
+- Files are dropped from the front of its list, and only while there's no room for the next row.
+  That leaves the count at least half of the limit, if no file or row takes over a quarter.
+
+That the count matches the disk (listing, ordering and removing the right files), that files and
+rows keep to their sizes, that ten rows are kept, and that a second sampler is kept out are only
+tested.
+
+**Looking back (15)**
+- `show` and `at` change no file.
+- Of the rows that it's given, `at` takes the latest that isn't after your time, and of ties the
+  last.
+- `row_age_ms` is rounded up, each age grows by that much, and nothing else changes but `fresh`. A
+  value stays fresh exactly if its grown age is within the limit that was read back with its row. A
+  run records those limits as its config's deadlines, or else its interval.
+
+Rule 14 is only tested: that rows and their limits come back as written, and that damage and gaps
+are warned of. So are reading a time, `show`'s options and the exit codes. The tests include
+generated rows, runs, kills and damage, and simulated crashes and disk errors.
 
 **Checked at run time.** Some facts that the proofs use are checked on every call, and would end the
 program if they were false: the clocks never go back, costs aren't negative, a look's result goes
