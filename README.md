@@ -98,7 +98,7 @@ Add this to the config, and rows go to that folder, which is made if need be:
 - `max_kb` has to be at least 64, and enough to be sure of holding ten rows. With four measurements
   each, that's about 3 KB for each service.
 - Rows are kept exactly. Eight services with four measurements each take 100 to 200 bytes a row,
-  where they'd print about 3,700. Each run's first row takes about 700, so a run has to have three
+  where they'd print about 3,700. Each run's first row takes about 600, so a run has to have three
   rows or so before it's down to a tenth.
 - A new run carries on the same history, even with another config. A lowered limit holds from its
   first row, and may leave the history under half full.
