@@ -1,3 +1,4 @@
+import file_details
 import sim
 import system { FakeDisk, FakeLog }
 import ./histories { history_files, keep, made_up_rows, numbered, open_keeper, used_bytes }
@@ -166,4 +167,19 @@ test "through crashes and disk errors, the limit holds and no row that was writt
   var distinct = copy found.rows
   distinct.dedup()
   expect distinct == rows(70 - distinct.size, distinct.size)
+}
+
+test "a newest file that can't be written, or has become a folder, doesn't stop a new run" {
+  run(0, 10)
+  [_, newest] = segments.list("h") else panic("ten rows take two files")
+  file_details.chmod(segments.path("h", newest.start), 0o444)
+  run(10, 1)
+  expect read_now() == Reading { rows: rows(0, 11) }
+
+  Damage.make_folder.apply(history_files()[2], at: 0)
+  run(11, 1)
+  expect read_now() == Reading {
+    rows: rows(0, 10) + rows(11, 1),
+    losses: [:missing_after(segments.name_of(newest.start))],
+  }
 }
