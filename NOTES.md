@@ -1,10 +1,9 @@
 # Notes
 
 ## Open questions
-- **Is it enough that rows removed from the newest end go unreported?** If someone cuts or deletes
-  the newest file while no sampler is running, what's left is just what a kill would have left, and
-  a kill has to be passed over silently. The next run carries on from there, so rule 14 can't cover
-  those rows.
+- **Should a rate ever reach across a restart of the service?** The ticket doesn't say. A new
+  process counts from zero, and what the old one did after its last read isn't known, so by rule 7
+  its first reading has no rate.
 
 ## Rules that must always hold
 1. Monitoring doesn't take more of the processor than I spared, apart from a bounded overdraft.
@@ -25,8 +24,11 @@
 12. A required reading that's denied, unreadable or not reported is never left out of the warnings.
 13. The history never takes more space than I gave it.
 14. Every row that I get back is one that was written. Between the oldest and the newest that are
-    kept, none is missing without a warning.
+    kept, none is missing without a warning, apart from any that someone removed from the newest end
+    while no sampler was running.
 15. Looking back never calls an old value fresh.
+16. Every rate comes from two readings that are in the history.
+17. Without `--rates`, no answer has a rate. With it, nothing else in an answer changes.
 
 ## Other rules
 - Unused allowance is saved only up to what a round of all the required work, the most expensive
@@ -112,3 +114,11 @@
 - A TIME is in UTC and ends in `Z`. Its fraction may have any number of digits.
 - The config can't be inside the history's folder, and a `pid_file` can't name the config or a
   folder above it. The program could then edit its own config, so that's refused with exit code 2.
+- A process's first reading has no rate, even if it has the pid of the one before. Nor has a reading
+  that's lower than the one before. The next is compared with it as usual.
+- A read that worked just before an exit was noticed is a reading, though its row says
+  `not_running`. If it gave the same number within a millisecond or two of the reading before, it
+  can't be told from a read that failed, and counts as one.
+- Rows that were damaged or dropped may have held other readings, processes or runs. So a reading
+  that's first shown after them has no rate. One that was shown before them keeps its rate, unless
+  the dates say that a run may have begun in between. That's the only use that rates make of dates.
