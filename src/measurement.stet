@@ -61,6 +61,9 @@ pub fn Measurement.speed(self) -> F64 {
 pub data Entry is Json {
   metric: Metric,
   value: Value?,
+  // These two are only for looking back with rates. The largest rates wouldn't fit a Decimal.
+  per_second: json.Number? = none,
+  over_ms: Int? = none,
   age_ms: Int?,
   fresh: Bool,
   problem: Problem?,
