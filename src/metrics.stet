@@ -21,6 +21,11 @@ pub table Metric   | file: ProcFile | step: Int {
   private_dirty_kb | :smaps_rollup  | 256
 }
 
+// Whether this is a total for the life of the process.
+pub fn Metric.is_counter(self) -> Bool {
+  self is :cpu_ms | :minor_faults | :major_faults | :read_bytes | :written_bytes
+}
+
 pub type Value = Int where it >= 0
 
 // What one read returns. /proc/PID/fd is a folder, and only its entries are counted.

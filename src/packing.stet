@@ -55,6 +55,9 @@ pub fn Heading.largest_row(self) -> Size {
 pub type Packed {
   pub readonly heading: Frozen<Heading>,
   pub readonly time: Moment,
+
+  // Whether it was read back as a run's first row, in a file that an earlier run began.
+  pub readonly resumes_file: Bool = false,
   numbers: List<Int>,
 }
 
@@ -167,7 +170,9 @@ pub fn Packed.pack(self, previous: read Packed?) -> List<u8> {
 pub fn unpack(packed: [u8], take previous: Packed?) -> Packed? {
   var input = cursor.new(packed)
   heading = input.length_prefixed() catch _ { return none }
+  resumes_file = not heading.is_empty() and previous is not none
   var row = if heading.is_empty() { try previous } else { try zeros(heading) }
+  row.resumes_file = resumes_file
   var mask = u8(0)
   for i in 0..row.numbers.size {
     if i % 8 == 0 {

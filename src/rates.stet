@@ -1,0 +1,81 @@
+// Follows every counter through a history's rows, remembering only what the latest row needs.
+import ./history { Row, ServiceRow }
+import ./measurement { Entry }
+import ./packing { Heading, Packed }
+import ./readings { Counter, Sighting }
+
+pub type Rates {
+  latest: Followed? = none,
+  has_lost_rows: Bool = false,  // since that one
+}
+
+data Followed {
+  heading: Frozen<Heading>,
+  row: Row,
+  counters: List<List<Counter?>>,  // for each of the row's services, and each of its values
+}
+
+pub fn Rates.new() -> Rates { Rates {} }
+
+pub fn Rates.note_loss(edit self) { @has_lost_rows = true }
+
+// It has to be given every row, in the order written.
+pub fn Rates.follow(edit self, packed: Packed) {
+  // A row that this version can't read is only an error if it's to be printed.
+  row = packed.row() catch _ { return @note_loss() }
+  earlier = if @latest is some(latest) and latest.is_same_run(packed, row, @has_lost_rows) {
+    @latest.take()
+  } else {
+    none
+  }
+
+  counters = List.filled_by(row.services.size, i => {
+    service = row.services[i]
+    List.filled_by(service.values.size, j => {
+      seen = sighting(row.elapsed_ms, service, service.values[j]) else return none
+      if earlier is some(followed) and followed.counters[i][j] is some(counter) {
+        counter.after(seen, @has_lost_rows)
+      } else {
+        Counter(seen)
+      }
+    })
+  })
+
+  @latest = Followed { heading: packed.heading, row, counters }
+  @has_lost_rows = false
+}
+
+// A run that begins a file isn't marked, and may follow one that was too short for its clocks to
+// give it away. Its first row has had one read of each file at most, so that gets no rate anyway.
+fn Followed.is_same_run(self, packed: Packed, row: Row, has_lost_rows: Bool) -> Bool {
+  // If that first row may have been lost, only the date can show that the run had begun already.
+  may_have_begun_unseen = has_lost_rows and (row.time - @row.time).ms() >= row.elapsed_ms
+  not packed.resumes_file
+    and not may_have_begun_unseen
+    and row.elapsed_ms >= @row.elapsed_ms
+    and row.cpu_used_us >= @row.cpu_used_us
+    and packed.heading == @heading
+}
+
+fn sighting(elapsed_ms: Int, service: ServiceRow, entry: Entry) -> Sighting? {
+  if not entry.metric.is_counter() { return none }
+  Sighting {
+    value: try entry.value,
+    at_ms: try elapsed_ms.checked_sub(try entry.age_ms),
+    pid: service.pid,
+    file: try service.files.first_where(each => each.file == entry.metric.file),
+    has_problem: entry.problem is not none,
+  }
+}
+
+// `row` is the one that was followed last, though its ages may have grown.
+pub fn Rates.add_to(self, edit row: Row) {
+  latest = @latest else panic("a row is followed before it's printed")
+  for i, counters in latest.counters {
+    for j, counter in counters {
+      rate = (counter else continue).rate() else continue
+      edit entry = row.services[i].values[j]
+      (entry.per_second, entry.over_ms) = (rate.per_second(), rate.over_ms)
+    }
+  }
+}
