@@ -37,7 +37,7 @@ fn sample(config: Config, length: Duration) -> List<Row> {
 
 fn kept_rows() -> List<Row> {
   var rows = List<Row>()
-  reader.each_row("h", loss => panic("{loss.warning()}"), packed => rows.push(packed.row()))
+  reader.each_row("h", loss => panic("{loss.warning()}"), (packed, _) => rows.push(packed.row()))
   rows
 }
 
@@ -93,7 +93,7 @@ test "looking back never calls a value fresh that was read too long before" {
   var fresh_count = 0
   for asked in List.filled_by(100, i => 100ms + 700ms * i) {
     var latest = Latest(Time { floor: start + asked, ceiling: start + asked })
-    reader.each_row("h", _ => {}, packed => latest.consider(packed))
+    reader.each_row("h", _ => {}, (packed, _) => latest.consider(packed, none))
     row = latest.known() else panic("there's an earlier row")
     for service in row.services {
       for entry in service.values.filter(entry => entry.fresh) {

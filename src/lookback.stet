@@ -4,6 +4,7 @@ import time
 import ./history { Row, ServiceRow }
 import ./measurement { Entry }
 import ./packing { Heading, Packed, ServiceHeading }
+import ./rates { Rates }
 
 // A TIME may be finer than a row's microseconds, so it's rounded both ways.
 pub data Time { floor: Moment, ceiling: Moment }
@@ -31,10 +32,17 @@ pub data Selection {
   service: Text?,  // keep only this service in each row, and only rows that have it
 }
 
-pub fn Selection.apply(self, packed: Packed) -> Row? {
+// `rates` is none unless they were asked for.
+fn row_of(packed: Packed, rates: Rates?) -> Row {
+  var row = packed.row()
+  if rates is some(followed) { followed.add_to(edit row) }
+  row
+}
+
+pub fn Selection.apply(self, packed: Packed, rates: Rates?) -> Row? {
   if @from is some(from) and packed.time < from.ceiling { return none }
   if @to is some(to) and packed.time > to.floor { return none }
-  var row = packed.row()
+  var row = row_of(packed, rates)
   name = @service else return row
   row.services.retain(service => service.name == name)
   if row.services.is_empty() { none } else { row }
@@ -45,13 +53,17 @@ pub Selection is cli.Cli {
 }
 
 // Of the rows so far, the one with the latest date that isn't after `moment`.
-pub type Latest { pub readonly moment: Time, pub readonly best: Packed? = none }
+pub type Latest {
+  pub readonly moment: Time,
+  pub readonly best: Packed? = none,
+  rates: Rates? = none,  // as they were at that row
+}
   claim if @best is some(best) { best.time <= @moment.floor }
 
 pub fn Latest.new(moment: Time) -> Latest { Latest { moment } }
 
 // Of rows with the same date, the last one wins.
-pub fn Latest.consider(edit self, packed: Packed) {
+pub fn Latest.consider(edit self, packed: Packed, rates: Rates?) {
   claim @moment == old @moment and (identical(@best, old @best) or identical(@best, some(packed)))
   claim if packed.time <= @moment.floor { @best is some(best) and best.time >= packed.time }
   claim if old @best is some(earlier) { @best is some(best) and best.time >= earlier.time }
@@ -59,13 +71,14 @@ pub fn Latest.consider(edit self, packed: Packed) {
 
   if packed.time > @moment.floor or @best is some(best) and packed.time < best.time { return }
   @best = packed
+  @rates = rates
 }
 
 pub fn Latest.known(self) -> Row? {
   // It's aged by its own run's deadlines, to a moment that's no earlier than the one asked for.
   claim if succeeds and result is some(row) {
     @best is some(best) and any aged(written, heading, moment) returned shown {
-      Packed.row(best) returned written
+      row_of(best, @rates) returned written
         and heading == best.heading.value
         and moment == @moment.ceiling
         and row == shown
@@ -73,7 +86,7 @@ pub fn Latest.known(self) -> Row? {
   }
 
   best = try @best
-  aged(best.row(), best.heading, @moment.ceiling)
+  aged(row_of(best, @rates), best.heading, @moment.ceiling)
 }
 
 // The row as it stands at a later moment.

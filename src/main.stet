@@ -1,6 +1,6 @@
 // frugal CONFIG [--for DURATION]
-// frugal show FOLDER [--from TIME] [--to TIME] [--service NAME]
-// frugal at FOLDER TIME
+// frugal show FOLDER [--from TIME] [--to TIME] [--service NAME] [--rates]
+// frugal at FOLDER TIME [--rates]
 //
 // Samples the services that CONFIG lists, and writes their history to standard output or a folder.
 // The commands look back through such a folder.
@@ -15,6 +15,7 @@ import ./lookback { Latest, Selection, Time }
 import ./meter { Meter, SystemMeter }
 import ./packing { Packed, UnknownRow }
 import ./processes { ProcFs, Processes }
+import ./rates { Rates }
 import ./reader
 import ./sampler { Sampler }
 import ./warnings { Warnings }
@@ -33,8 +34,12 @@ Options is cli.Cli {
 }
 
 type Command =
-  | show(folder: cli.File, Selection)  // print the rows that a history's folder has kept
-  | at(folder: cli.File, time: Time)   // print what was known at that moment
+  | show(folder: cli.File, Selection, Extras)  // print the rows that a history's folder has kept
+  | at(folder: cli.File, time: Time, Extras)   // print what was known at that moment
+
+data Extras {
+  rates: Bool,  // give each counter's rise per second
+}
 
 type RunTime = Duration where it > 0s, "must be more than 0s"
 
@@ -97,16 +102,23 @@ fn sample(meter: SystemMeter, duration: Duration) -> u8 {
   0
 }
 
-// Returns whether it met damage.
-fn read_history(folder: Path, handle: fn(Packed) fails io.Error | UnknownRow) -> Bool {
-  var is_damaged = false
+// Returns whether it met damage. Any rates have followed every row so far, printed or not.
+fn read_history(
+  folder: Path,
+  extras: Extras,
+  handle: fn(Packed, Rates?) fails io.Error | UnknownRow,
+) -> Bool {
+  var is_damaged = false, rates = if extras.rates { Rates() } else { none }
   reader.each_row(
     folder,
     warn: loss => {
       Log.line("frugal: {loss.warning()}")
       if loss.is_damage() { is_damaged = true }
     },
-    handle,
+    handle: (packed, follows_loss) => {
+      if edit rates is some(followed) { followed.follow(packed, follows_loss) }
+      handle(packed, rates)
+    },
   )
 
   is_damaged
@@ -116,12 +128,12 @@ fn exit_code(is_damaged: Bool, has_row: Bool) -> u8 {
   if is_damaged { 3 } else if has_row { 0 } else { 1 }
 }
 
-fn show(folder: Path, selection: Selection) -> u8 {
+fn show(folder: Path, selection: Selection, extras: Extras) -> u8 {
   claim never uses files except [files.read]
 
   var has_row = false
-  is_damaged = read_history(folder, packed => {
-    row = selection.apply(packed) else return
+  is_damaged = read_history(folder, extras, (packed, rates) => {
+    row = selection.apply(packed, rates) else return
     io.write_stdout(row.line())
     has_row = true
   })
@@ -129,11 +141,11 @@ fn show(folder: Path, selection: Selection) -> u8 {
   exit_code(is_damaged, has_row)
 }
 
-fn at(folder: Path, moment: Time) -> u8 {
+fn at(folder: Path, moment: Time, extras: Extras) -> u8 {
   claim never uses files except [files.read]
 
   var latest = Latest(moment)
-  is_damaged = read_history(folder, packed => latest.consider(packed))
+  is_damaged = read_history(folder, extras, (packed, rates) => latest.consider(packed, rates))
   known = latest.known()
   if known is some(row) { io.write_stdout(row.line()) }
   exit_code(is_damaged, has_row: known is not none)
@@ -144,8 +156,8 @@ fn main() -> u8 {
   options = cli.read<Options>("frugal") catch e { return cli.report(e) }
   command = options.command else return sample(meter, options.duration else forever)
   match command {
-    :show(folder, selection) => show(folder.path(), selection)
-    :at(folder, moment) => at(folder.path(), moment)
+    :show(folder, selection, extras) => show(folder.path(), selection, extras)
+    :at(folder, moment, extras) => at(folder.path(), moment, extras)
   } catch e {
     match e {
       io.Error { reason: :closed, .. } => 141

@@ -17,12 +17,16 @@ data Followed {
 
 pub fn Rates.new() -> Rates { Rates {} }
 
-pub fn Rates.note_loss(edit self) { @has_lost_rows = true }
-
 // It has to be given every row, in the order written.
-pub fn Rates.follow(edit self, packed: Packed) {
+pub fn Rates.follow(edit self, packed: Packed, follows_loss: Bool) {
+  if follows_loss { @has_lost_rows = true }
+
   // A row that this version can't read is only an error if it's to be printed.
-  row = packed.row() catch _ { return @note_loss() }
+  row = packed.row() catch _ {
+    @has_lost_rows = true
+    return
+  }
+
   earlier = if @latest is some(latest) and latest.is_same_run(packed, row, @has_lost_rows) {
     @latest.take()
   } else {
@@ -68,7 +72,7 @@ fn sighting(elapsed_ms: Int, service: ServiceRow, entry: Entry) -> Sighting? {
   }
 }
 
-// `row` is the one that was followed last, though its ages may have grown.
+// `row` is the one that was followed last.
 pub fn Rates.add_to(self, edit row: Row) {
   latest = @latest else panic("a row is followed before it's printed")
   for i, counters in latest.counters {

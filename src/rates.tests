@@ -2,11 +2,11 @@ import ./counters { Script, rate_in, rates_in }
 import ./metrics { Metric }
 
 // The run's rows from `first` on, as if they began a file.
-fn Rates.of(edit self, script: Script, first: Size = 0) -> List<Row> {
+fn Rates.of(edit self, script: Script, first: Size = 0, follows_loss: Bool = false) -> List<Row> {
   heading = Frozen.of(Heading(script.config, 64))
   var rows = copy script.rows[first..]
-  for edit row in rows {
-    @follow(Packed(heading, row))
+  for i, edit row in rows {
+    @follow(Packed(heading, row), follows_loss and i == 0)
     @add_to(edit row)
   }
 
@@ -43,7 +43,7 @@ test "a run that adds to a file starts afresh, even if it seems to show the same
   var rates = Rates(), read_back: Packed? = none
   for row in [first.rows[0], second.rows[0]] {
     read_back = packing.unpack(Packed(heading, row).pack(none), read_back)
-    rates.follow(read_back else panic("it was just packed"))
+    rates.follow(read_back else panic("it was just packed"), follows_loss: false)
   }
 
   expect rates_in(rates.of(second, first: 1)) == ["50.000 over 1000"]
@@ -58,10 +58,9 @@ test "a run with another config starts afresh" {
 test "after lost rows a value keeps its rate, unless it may be another run's" {
   var script = run_of([(1000, 400), (2000, 650)]), rates = Rates()
   _ = rates.of(script)
-  rates.note_loss()
   (later, rate) = each((0s, "250.000 over 1000"), (-1h, "250.000 over 1000"), (2001ms, "none"))
   script.started += later
   script.wait(9000)
   script.read(10_000, 730)
-  expect rates_in(rates.of(script, first: 2)) == [rate, "10.000 over 8000"]
+  expect rates_in(rates.of(script, first: 2, follows_loss: true)) == [rate, "10.000 over 8000"]
 }

@@ -22,12 +22,20 @@ pub fn Loss.warning(self) -> LogLine {
 }
 
 // It ends with the file that was the newest when it began. It fails if the folder can't be listed.
-pub fn each_row<E>(folder: Path, warn: fn(Loss), handle: fn(Packed) fails E | io.Error) {
+// `handle` is also told whether a loss has been warned of since the row before.
+pub fn each_row<E>(folder: Path, warn: fn(Loss), handle: fn(Packed, Bool) fails E | io.Error) {
   listed = segments.named_in(folder).filter(start => is_file(folder, start))
+  var follows_loss = false
   for i, first in listed {
     var start = first
     loop {
-      size = read_file(folder, start, warn, handle) else break
+      size = read_file(folder, start, warn, packed => {
+        handle(packed, replace(edit follows_loss, false))
+      }) else {
+        follows_loss = true
+        break
+      }
+
       next = listed.get(i + 1) else break
       end = start + size
       if end == next { break }
@@ -42,6 +50,7 @@ pub fn each_row<E>(folder: Path, warn: fn(Loss), handle: fn(Packed) fails E | io
             :dropped(segments.name_of(end))
           }
         )
+        follows_loss = true
         break
       }
 

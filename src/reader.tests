@@ -9,16 +9,23 @@ with Fs, Disk, FileInfo, FileControl = FakeDisk.new(), Log = FakeLog {}
 data Reading { rows: List<Row> = [], losses: List<Loss> = [] }
 
 fn read_all(meanwhile: fn(Int)) -> Reading {
-  var rows = List<Row>(), losses = List<Loss>()
+  var rows = List<Row>(), losses = List<Loss>(), after_losses = List<Int>()
   each_row(
     "h",
     loss => losses.push(loss),
-    packed => {
+    (packed, follows_loss) => {
+      if follows_loss { after_losses.push(rows.size) }
       rows.push(packed.row())
       meanwhile(rows.size)
     },
   )
 
+  // Every gap is marked on the row after it, and each mark has a warning.
+  for i in 1..rows.size {
+    if rows[i].elapsed_ms > rows[i - 1].elapsed_ms + 1 { expect after_losses.has(i) }
+  }
+
+  expect after_losses.size <= losses.size
   Reading { rows, losses }
 }
 
