@@ -11,6 +11,7 @@ pub data FakeProcess { pid: Int = 7, is_running: Bool = true, level: Int = 0, gr
 // `cpu_used` is from just before the read.
 pub data LoggedRead {
   service: Text,
+  pid: Int,
   file: ProcFile,
   at: Duration,
   cpu_used: Duration,
@@ -35,6 +36,7 @@ pub shared type FakeRelay {
   pub denied: List<ProcFile> = [],
   pub running: Map<Text, FakeProcess> = Map(),
   pub lingering: Map<(Text, Int), FakeProcess> = Map(),  // replaced but alive, by service and pid
+  pub upcoming: Map<Text, FakeProcess> = Map(),  // what's running just after a service's next read
   pub bad_pid_files: Map<Text, Problem> = Map(),
   pub looks: List<LoggedLook> = [],
   pub log: List<LoggedRead> = [],
@@ -94,9 +96,10 @@ pub FakeRelay is Processes {
     is_alive = process.is_running and process.pid == pid
     succeeded = is_alive and not @denied.has(file)
     cost = @costs.get(file) else 100us
-    @log.push(LoggedRead { service, file, at: @time, cpu_used: @used, cost, value, succeeded })
+    @log.push(LoggedRead { service, pid, file, at: @time, cpu_used: @used, cost, value, succeeded })
     @work(cost)
     @time += @stalls.swap_remove(file) else 0s
+    if @upcoming.swap_remove(service) is some(next) { @running[service] = next }
     if not is_alive {
       _ = @found.swap_remove(service)
       return :done(:failed(:not_running))
