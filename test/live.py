@@ -383,6 +383,40 @@ def test_a_history_can_be_read_while_its_rows_are_dropped():
     assert (code, log) == (0, "") and later[-2] == rows[-1]
 
 
+def wait_for_kept_value(frugal, folder, pid, at_least):
+    while True:
+        assert frugal.poll() is None
+        _, rows, _ = look_back("at", folder, "2999-01-01T00:00:00Z")
+        for shown in (row["services"][0] for row in rows):
+            if shown.get("pid") == pid and shown["values"][0].get("value", -1) >= at_least:
+                return shown["values"][0]["value"]
+        time.sleep(0.02)
+
+
+def test_rates_add_up_to_what_each_real_process_did():
+    wanted = [{"metric": "written_bytes"}]
+    with sampler(wanted, 20, history=("rated", 8192), pid_file="service.pid") as frugal:
+        for _ in range(2):
+            with service() as radio:
+                count = wait_for_kept_value(frugal, "rated", radio.pid, 0)
+                for _ in range(3):
+                    grow(radio)  # It answers with one byte.
+                    count = wait_for_kept_value(frugal, "rated", radio.pid, count + 1)
+
+    code, rows, log = look_back("show", "rated", "--rates")
+    assert (code, log) == (0, "")
+    processes = {}
+    for shown in (row["services"][0] for row in rows):
+        [entry], [file] = shown["values"], shown["files"]
+        if "problem" not in entry:
+            processes.setdefault(shown["pid"], {}).setdefault(file["reads"], entry)
+    assert len(processes) == 2
+    for first, *later in (readings.values() for readings in processes.values()):
+        assert "per_second" not in first and "over_ms" not in first, first
+        rise = sum(entry["per_second"] * entry["over_ms"] / 1000 for entry in later)
+        assert round(rise) == later[-1]["value"] - first["value"] >= 3, later
+
+
 def fill(folder, source, total, file_size):
     """Makes a long history, by framing the rows of the source file again and again."""
     data, rows = source.read_bytes(), []
@@ -405,9 +439,9 @@ def fill(folder, source, total, file_size):
                     return
 
 
-def peak_kb_of_show(folder):
+def peak_kb_of_show(folder, *options):
     peak = 0
-    with running(os.environ["PROGRAM"], "show", folder, "--service", "s0") as show:
+    with running(os.environ["PROGRAM"], "show", folder, "--service", "s0", *options) as show:
         while show.stdout.buffer.read(1 << 15):
             for line in pathlib.Path(f"/proc/{show.pid}/status").read_text().splitlines():
                 if line.startswith("VmHWM:"):
@@ -425,6 +459,7 @@ def test_a_long_history_costs_no_more_to_carry_on_or_to_show():
         fill("hour", seed, 512 << 10, 128 << 10)
         fill("full", seed, 32 << 20, 512 << 10)
         assert peak_kb_of_show("full") <= peak_kb_of_show("hour") + 300
+        assert peak_kb_of_show("full", "--rates") <= peak_kb_of_show("hour", "--rates") + 300
 
         oldest, started = files_in("full")[0], time.time()
         with sampler(FOUR, 0.5, 1, seconds=2.5, history=("full", 32768), **eight) as frugal:
