@@ -4,7 +4,7 @@ import time
 import ./history { Row, ServiceRow }
 import ./measurement { Entry }
 import ./packing { Heading, Packed, ServiceHeading }
-import ./rates { Rates }
+import ./rates { Rates, differs_only_in_rates }
 
 // A TIME may be finer than a row's microseconds, so it's rounded both ways.
 pub data Time { floor: Moment, ceiling: Moment }
@@ -34,6 +34,13 @@ pub data Selection {
 
 // `rates` is none unless they were asked for.
 fn row_of(packed: Packed, rates: Rates?) -> Row {
+  claim if succeeds {
+    any Packed.row(kept) returned written {
+      identical(kept, packed)
+        and if rates is none { result == written } else { differs_only_in_rates(result, written) }
+    }
+  }
+
   var row = packed.row()
   if rates is some(followed) { followed.add_to(edit row) }
   row
@@ -68,6 +75,9 @@ pub fn Latest.consider(edit self, packed: Packed, rates: Rates?) {
   claim if packed.time <= @moment.floor { @best is some(best) and best.time >= packed.time }
   claim if old @best is some(earlier) { @best is some(best) and best.time >= earlier.time }
   claim if @best?.time == packed.time { identical(@best, some(packed)) }
+
+  // A row and its rates are kept together.
+  claim identical(self, old self) or identical(@best, some(packed)) and identical(@rates, rates)
 
   if packed.time > @moment.floor or @best is some(best) and packed.time < best.time { return }
   @best = packed
@@ -150,6 +160,7 @@ spec fn has_aged(
     and every i, entry in now.values {
       was = written.values[i]
       (entry.metric, entry.value, entry.problem) == (was.metric, was.value, was.problem)
+        and (entry.per_second, entry.over_ms) == (was.per_second, was.over_ms)
         and has_grown(entry.age_ms, was.age_ms, by_ms)
         and entry.fresh
           == (was.fresh

@@ -103,6 +103,11 @@ pub type UnknownRow {}
 
 pub fn Packed.row(self) -> Row {
   claim if succeeds { result.time == @time }
+  claim if succeeds {
+    every service in result.services {
+      every entry in service.values { entry.per_second is none and entry.over_ms is none }
+    }
+  }
 
   var row = Row {
     time: @time,

@@ -40,6 +40,34 @@ pub fn Counter.new(seen: Sighting) -> Counter { Counter { latest: seen, reading:
 
 // `seen` is from the next row that was kept of the same run.
 pub fn Counter.after(self, seen: Sighting, has_lost_rows: Bool) -> Counter {
+  // No reading is made up. It has the two that it had, or this one and perhaps the one before.
+  spec is_kept = result.reading == @reading and result.before == @before
+  claim result.latest == seen
+  claim is_kept and seen.value == @latest.value
+    or result.reading == seen and (result.before is none or result.before == @reading)
+
+  // Nothing is carried over to another pid, or to a process whose count of reads has begun again.
+  claim if seen.pid is some(pid) and @latest.pid != pid or seen.file.reads < @latest.file.reads {
+    result.reading == seen and result.before is none
+  }
+
+  // No two readings are compared across lost rows.
+  claim if has_lost_rows { is_kept or result.before is none }
+
+  // A read that worked is compared with the one before, even if it gave the same number.
+  spec was_read = seen.file.reads > @latest.file.reads
+  claim if seen.pid == @latest.pid and was_read and not seen.has_problem and not has_lost_rows {
+    result.reading == seen and result.before == @reading
+  }
+
+  // With no read, or one that failed, a value keeps its rate however its age was rounded.
+  claim if (seen.pid == @latest.pid or seen.pid is none)
+      and seen.value == @latest.value
+      and -1 <= seen.at_ms - @latest.at_ms <= 1
+      and (seen.file == @latest.file or was_read and seen.has_problem) {
+    is_kept
+  }
+
   if seen.is_same_reading(@latest) { return Counter { ..self, latest: seen } }
   is_next =
     not has_lost_rows and seen.can_be_same_process(@latest) and seen.file.reads > @latest.file.reads
@@ -49,6 +77,20 @@ pub fn Counter.after(self, seen: Sighting, has_lost_rows: Bool) -> Counter {
 pub data Rate { thousandths: i128, over_ms: Int }
 
 pub fn Counter.rate(self) -> Rate? {
+  // It's the nearest thousandth, and of two that are as near, the higher.
+  claim match (result, @before) {
+    (some(rate), some(before)) => {
+      error = rate.thousandths * rate.over_ms - (@reading.value - before.value) * 1_000_000
+      rate.over_ms == @reading.at_ms - before.at_ms
+        and rate.over_ms >= 1
+        and rate.thousandths >= 0
+        and -rate.over_ms < 2 * error <= rate.over_ms
+    }
+    (none, some(before)) =>
+      @reading.value < before.value or not (1 <= @reading.at_ms - before.at_ms <= Int.max_value())
+    (_, none) => result is none
+  }
+
   before = try @before
   over_ms = try @reading.at_ms.checked_sub(before.at_ms)
   rise = @reading.value - before.value
