@@ -128,6 +128,28 @@ sampler drops before they're reached get a warning too, but aren't damage.
 Both exit with 2 for a bad argument, else 3 if the folder is missing or unreadable or they met
 damage, else 1 if there's no row to print, else 0.
 
+### Rates
+
+With `--rates`, `show` and `at` give two more fields for each counter: `cpu_ms`, `minor_faults`,
+`major_faults`, `read_bytes` and `written_bytes`. It works on histories that were kept before, too.
+
+```json
+{"metric":"cpu_ms","value":650,"per_second":250.000,"over_ms":1000,"age_ms":1,"fresh":true}
+```
+
+- `per_second` is how much the counter rose from the reading before to this one, divided by the
+  seconds between them. Halves of a thousandth round up. Here it's a quarter of a processor.
+- `over_ms` is the time between those readings. A reading's time is `elapsed_ms` less `age_ms` in
+  the first kept row that shows it, so it doesn't depend on the date.
+- A value keeps its rate in every row that shows it. A read that gives the same number has a rate of
+  0.000, and one that fails isn't a reading.
+- Both are left out for the first kept reading of each run and of each of the service's processes,
+  and for one that's first shown after rows that were lost. So they are if the counter fell, or if
+  `over_ms` would be under 1.
+
+`--from`, `--to` and `--service` never change a rate, and `at` gives the rates that `show` gives for
+its row. Nothing else in the answer changes, and a longer history needs no more memory.
+
 ## The warnings
 
 Trouble with the schedule is logged. So is each required measurement, in the first row where it's
@@ -186,6 +208,10 @@ pid file, can't be interrupted, so looks leave at least a round's allowance to s
   since they aren't synced. It may leave damage, which is skipped like any other.
 - **Rows that are removed from either end of the history aren't noticed.** Cutting or deleting the
   newest file while no sampler is running looks like a kill, even after later runs have added to it.
+- **A history doesn't mark every run's start.** If rows were lost, and the clock was set forward
+  during them, a value may lose its rate until it's next read. If it was set back, and a run began
+  unseen, a value whose pid, number, time and reads all match the old run's keeps the old run's rate.
+  And after a run of a row or so, such a match can put one `over_ms` out by a millisecond.
 - **The limit is on the files' sizes.** The disk rounds each one up to whole blocks, and there are
   usually at most about 64.
 
@@ -286,6 +312,21 @@ tested.
 Rule 14 is only tested: that rows and their limits come back as written, and that damage and gaps
 are warned of. So are reading a time, `show`'s options and the exit codes. The tests include
 generated rows, runs, kills and damage, and simulated crashes and disk errors.
+
+**Rates (16, 17)**
+- A rate is the rise from one reading to another over the time between them, to the nearest
+  thousandth, with halves rounded up. It's never negative, and its `over_ms` is at least 1.
+- As each row is followed, a counter keeps the two readings that it had, or takes a new one from
+  that row's value, `elapsed_ms` and `age_ms`. A new one is compared with the one before or with
+  nothing, and with nothing if the row has another pid or fewer reads, or is said to follow a loss.
+- Within a run and a process, with no rows lost, a value with no `problem` whose file has been read
+  again is a new reading, and is compared with the one before.
+- A kept row has no rates of its own. Adding them changes no other field, and `at` leaves them alone
+  when it grows the ages.
+
+Noticing a new run or a loss, that only `--rates` adds rates, putting each on the right value and
+printing it are only tested. So is that these rules find the reads that really happened: one test
+compares them with the simulated relay's own log, through exits, restarts and denied reads.
 
 **Checked at run time.** Some facts that the proofs use are checked on every call, and would end the
 program if they were false: the clocks never go back, costs aren't negative, a look's result goes
