@@ -120,5 +120,5 @@
   `not_running`. If it gave the same number within a millisecond or two of the reading before, it
   can't be told from a read that failed, and counts as one.
 - Rows that were damaged or dropped may have held other readings, processes or runs. So a reading
-  that's first shown after them has no rate. One that was shown before them keeps its rate, unless
-  the dates say that a run may have begun in between. That's the only use that rates make of dates.
+  that first appears straight after them has no rate. One that was shown before them keeps its rate,
+  unless the dates say that a run may have begun in between. Rates make no other use of dates.

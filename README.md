@@ -144,8 +144,8 @@ With `--rates`, `show` and `at` give two more fields for each counter: `cpu_ms`,
 - A value keeps its rate in every row that shows it. A read that gives the same number has a rate of
   0.000, and one that fails isn't a reading.
 - Both are left out for the first kept reading of each run and of each of the service's processes,
-  and for one that's first shown after rows that were lost. So they are if the counter fell, or if
-  `over_ms` would be under 1.
+  and for one that first appears straight after rows that were lost. They're also left out if the
+  counter fell, or if `over_ms` would be under 1.
 
 `--from`, `--to` and `--service` never change a rate, and `at` gives the rates that `show` gives for
 its row. Nothing else in the answer changes, and a longer history needs no more memory.
@@ -208,10 +208,10 @@ pid file, can't be interrupted, so looks leave at least a round's allowance to s
   since they aren't synced. It may leave damage, which is skipped like any other.
 - **Rows that are removed from either end of the history aren't noticed.** Cutting or deleting the
   newest file while no sampler is running looks like a kill, even after later runs have added to it.
-- **A history doesn't mark every run's start.** If rows were lost, and the clock was set forward
-  during them, a value may lose its rate until it's next read. If it was set back, and a run began
-  unseen, a value whose pid, number, time and reads all match the old run's keeps the old run's rate.
-  And after a run of a row or so, such a match can put one `over_ms` out by a millisecond.
+- **Rates have to infer where some runs begin.** If the clock was set forward during rows that were
+  lost, a value may have no rate until it's next read. If it was set back and a run began among
+  them, a value whose pid, number, time and reads all match the old run's keeps the old run's rate.
+  After a run of only a row or so, such a match can put one `over_ms` out by a millisecond.
 - **The limit is on the files' sizes.** The disk rounds each one up to whole blocks, and there are
   usually at most about 64.
 
