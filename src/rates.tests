@@ -64,3 +64,17 @@ test "after lost rows a value keeps its rate, unless it may be another run's" {
   script.read(10_000, 730)
   expect rates_in(rates.of(script, first: 2, follows_loss: true)) == [rate, "10.000 over 8000"]
 }
+
+test "a row that this version can't read counts as lost, and isn't an error" {
+  var script = run_of([(1000, 400), (2000, 650), (3000, 700)]), rates = Rates()
+  heading = Frozen.of(Heading(script.config, 64))
+  on_time = Packed(heading, script.rows[0])
+  over_budget = Packed(heading, Row { ..script.rows[0], schedule: :over_budget })
+
+  // Making that change twice goes past the last kind of schedule.
+  unknown = packing.unpack(over_budget.pack(on_time), over_budget) else panic("it's well formed")
+  expect unknown.row() fails packing.UnknownRow {}
+  rates.follow(on_time, follows_loss: false)
+  rates.follow(unknown, follows_loss: false)
+  expect rates_in(rates.of(script, first: 1)) == ["none", "50.000 over 1000"]
+}
