@@ -249,7 +249,7 @@ unexpectedly expensive can still cause one.
 
 **`on_time` can be believed (4, 8, 10)**
 - A row is `on_time` only if no deadline had passed when its round began, or when any of its reads
-  and looks did, and none will have passed by the next interval. It's `late` only if that isn't so.
+  and looks did, and none will have passed by the next interval.
 - In an `on_time` row, each required file was read, or its service was seen to be missing, within
   the deadline in the config. (Until the first of those, the time counts from the start.) So each
   required value is fresh, or has a `problem`. A required service's pid file was looked at within
@@ -262,8 +262,9 @@ unexpectedly expensive can still cause one.
 - A row is `over_budget` if the share that's needed is above `cpu_percent`. A warning is made for
   any row that's worse than the last one warned of.
 
-Working out the share that's needed, `over_budget` for a debt, that a look finds a process that's
-there or that a pid file names, and printing the warnings are only tested.
+That `late` and `over_budget` aren't false alarms is only tested. So are working out the share
+that's needed, `over_budget` for a debt, that a look finds a process that's there or that a pid file
+names, and printing the warnings.
 
 **Readings that can't be taken (12)**
 - In any row where a required measurement is `denied`, `unreadable` or `not_reported`, a warning is
@@ -283,13 +284,15 @@ The wording, when a reading counts as recovered, and that nothing else is warned
 - One read serves all of a service's measurements from that file, and a round reads each file at
   most once for each process that it finds. That leaves out a look's own reads of `stat`.
 
-**Only your service's numbers (7)**
+**Only your service's process is read (7)**
 - A read is of the process that was found for the service, and goes to that service alone. It's kept
   only if a file that has been held open for the process can still be read afterwards.
 - When a process is found, the earlier one's values are dropped.
 
 That Linux ties that open file to the one process is assumed, and tested. Opening the right paths,
-matching names, choosing the process and its thread, and noticing a zombie are only tested.
+matching names, choosing the process and its thread, and noticing a zombie are only tested. The
+proofs don't cover what Linux counts as that process's: `read_bytes` and `written_bytes` also take
+in the totals of its children as they end ([REVIEWS.md](REVIEWS.md), bug 2).
 
 **The history's space (13)**
 - A row is written only if, by the sampler's count of its files' sizes, it fits within `max_kb`.
@@ -299,7 +302,8 @@ matching names, choosing the process and its thread, and noticing a zombie are o
 
 That the count matches the disk (listing, ordering and removing the right files), that files and
 rows keep to their sizes, that ten rows are kept, and that a second sampler is kept out are only
-tested.
+tested. Moving the folder while a sampler runs can let a second one in, and together they pass the
+limit (REVIEWS.md, bug 3).
 
 **Looking back (15)**
 - `show` and `at` change no file.
@@ -311,22 +315,23 @@ tested.
 
 Rule 14 is only tested: that rows and their limits come back as written, and that damage and gaps
 are warned of. So are reading a time, `show`'s options and the exit codes. The tests include
-generated rows, runs, kills and damage, and simulated crashes and disk errors.
+generated rows, runs, kills and damage, and simulated crashes and disk errors. If the newest file is
+removed or replaced while a sampler runs, rows can be lost with no warning (REVIEWS.md, bug 1).
 
 **Rates (16, 17)**
 - A rate is the rise from one reading to another over the time between them, to the nearest
   thousandth, with halves rounded up. It's never negative, and its `over_ms` is at least 1.
-- As each row is followed, a counter keeps the two readings that it had, or takes a new one from
-  that row's value, `elapsed_ms` and `age_ms`. A new one is compared with the one before or with
-  nothing, and with nothing if the row has another pid or fewer reads, or is said to follow a loss.
-- Within a run and a process, with no rows lost, a value with no `problem` whose file has been read
-  again is a new reading, and is compared with the one before.
+- No reading is made up. Each is a value that a row showed, timed by that row's `elapsed_ms` less
+  its `age_ms`, and it's only ever compared with that counter's reading before.
+- Two readings aren't compared across a change of pid, or across rows that are known to be lost.
 - A kept row has no rates of its own. Adding them changes no other field, and `at` leaves them alone
   when it grows the ages.
 
-Noticing a new run or a loss, that only `--rates` adds rates, putting each on the right value and
-printing it are only tested. So is that these rules find the reads that really happened: one test
-compares them with the simulated relay's own log, through exits, restarts and denied reads.
+That a value gets a rate whenever it should, and keeps it, is only tested. So is telling from the
+rows when a counter was read again, when a run began, when a service restarted with the same pid,
+and when rows were lost. One test checks the readings against the simulated relay's own log, through
+exits, restarts and denied reads. Putting each rate on the right value, printing it, and adding none
+without `--rates` are only tested too.
 
 **Checked at run time.** Some facts that the proofs use are checked on every call, and would end the
 program if they were false: the clocks never go back, costs aren't negative, a look's result goes
