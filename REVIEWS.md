@@ -25,9 +25,9 @@ warning.**
 **2. `read_bytes` and `written_bytes` include the service's children.**
 - Input: a service that sleeps, runs `dd if=/dev/zero of=/dev/null bs=1M count=1000`, waits for it,
   and sleeps again. Read both metrics every 0.25 s into a history, and run `show --rates`.
-- Right answer: `written_bytes` stays at 5, with a rate of 0.000. NOTES.md says "Only the one process
-  is measured, without its children", and rule 7 that another process's numbers are never shown.
-  `cpu_ms` in the same rows does leave the child out.
+- Right answer: `written_bytes` stays at 5, with a rate of 0.000. NOTES.md says "Only the one
+  process is measured, without its children", and rule 7 that another process's numbers are never
+  shown. `cpu_ms` in the same rows does leave the child out.
 - It did: in the row after the child ended, `written_bytes` went from 5 to 1048576005, fresh, with
   `"per_second":4194304000.000,"over_ms":250`. `read_bytes` rose by as much. So a service that runs
   hooks or forks workers shows all that each one ever moved as its own burst, at the moment it ends.
