@@ -74,3 +74,86 @@ warning.**
 
 Not tried: denied reads, since the review ran as root, a real power cut or change of the clock, and
 the rarer cases that README.md's Limits gives for rates.
+
+## 2027-01-08, a second review, of 949f3da
+
+The code is the same as above, so this looked where that review didn't. It found three more bugs,
+all seen with the built program on real processes. Each needs rarer conditions than bugs 1 to 3,
+and none loses rows. They're numbered on from those, since README.md refers to them by number.
+
+### Bugs, worst first
+
+**4. If pids wrap around as a service starts, its worker is measured in its place, with no
+warning.**
+- Input: `pid_max` is 32768. Fork and reap children until one gets pid 32766. Then start a service
+  that forks one worker at once, so that the parent is 32767 and the worker is 300. Both stay alive.
+  Monitor it by `process`, with no pid file, and with `rss_kb` due every 0.2 s.
+- Right answer: pid 32767. README.md says that "the oldest process with that name is used", and rule
+  7 that another process's numbers are never shown. This isn't the limit about a worker that
+  outlives its parent.
+- It did: every row had the worker's pid and values, in four tries out of four, and nothing was
+  logged. By chance, that's about one start in 32,000 of such a service.
+
+**5. While a required service is down, a scan that's longer than the interval makes rows `late` at
+every deadline, though the deadlines fit.**
+- Input: 2,000 idle processes, so that a scan takes about 25 ms. `cpu_percent` is 10 and
+  `interval_seconds` 0.01. Radio is running, has a pid file, and has `rss_kb` due every 0.01 s.
+  Another service is down, has no pid file, and has `rss_kb` due every second. Run it for 12 s.
+- Right answer: `on_time`, with no warnings. `required_percent` stayed under 6.4 once it had
+  started, and over 27 ms was always in hand. README.md says that a missing service "is looked for
+  at least once in its shortest deadline", and that one which is "looked for on time, leaves it
+  `on_time`". With either service alone, every row is `on_time`.
+- It did: two or three rows were `late` each second, and it logged "required readings missed their
+  deadlines" and then "on time again" 11 times. Radio's value was fresh in those that I looked at,
+  and `checked_age_ms` reached 1020. With `cpu_percent` 20 it still warned 8 times. At an interval
+  of 0.05 s, which is longer than the scan, it didn't happen.
+
+**6. A service that exits just as it's being found is reported as `unreadable`.**
+- Input: a service in a crash loop, `while :; do ./flap 0.002; done`, where `flap` is a link to
+  `sleep`. It has no pid file, and `cpu_ms` due every 0.001 s, which is the interval. `cpu_percent`
+  is 100. Run it as root for 60 s.
+- Right answer: `not_running`, with no warning about the reading. README.md says that "a service
+  that's just not running" gives none.
+- It did: a row with no `pid` had `"problem":"unreadable"`, and it logged "service flap: required
+  reading cpu_ms is unreadable". It's a narrow race: one row in that run of about 18,000 restarts,
+  two in another of 24 s, and nine in 24 s with a pid file. With a restart every 50 ms and an
+  interval of 0.01 s, two minutes gave none.
+
+### Gaps for the owner to decide
+
+- **A trigger that keeps firing holds up every other optional reading, in all services.** I gave
+  relay.json's measurements 0.1%, with a 1.5 GB radio that kept growing, and added a second service
+  with a busy `minor_faults`. In 180 s that was read 41 times, and was often 12 to 21 s old. With
+  the trigger taken out it was read 151 times, and was at most 6 s old. `pss_kb` was read 8 times
+  and 7. NOTES.md allows it, but the trigger made the history staler for almost no gain.
+- **Two names with the same first 15 bytes are one process.** `relay-monitor-eth0` and
+  `relay-monitor-eth1` both showed eth0's values as fresh, even after eth1 had been killed. NOTES.md
+  has the rule, but README.md doesn't, and the config is accepted with no warning.
+- **After `max_kb` is lowered, a small allowance can leave minutes with no rows, and `--for` doesn't
+  end that.** I lowered a full history from 8192 to 64, with `cpu_percent` 0.02 and a deadline of
+  2 s. `--for 2s` took 140 s. Its one row came at the end, as did its warning. NOTES.md says only
+  that the first row may be `late`.
+- **A running service whose main thread has ended can be shown as `not_running`,** as NOTES.md says.
+  With a worker thread that was replaced every 0.7 s, 14 rows in 100 said so, all `on_time`.
+- **A history's file that's a symbolic link is passed over silently.** `show` on a folder of links
+  to such files printed nothing and exited with 1, as if there were no history.
+
+### Tried, with nothing wrong
+
+- Denied reads, by dropping the sampler's capabilities: of /proc files, pid files, and a history's
+  files and folder, before and during a run. The problems, warnings and exit codes were right. A
+  counter that was denied on and off had the rates of the ticket's case 4, in all 140 rows.
+- Whether work gets done, in 96 random loads of 30 s with restarts, triggers and 250 other
+  processes. Where the deadlines took under four fifths of the allowance, no load had more than one
+  row behind schedule in its second half. Two were slow to find a service that had no deadline,
+  which fits the tenth for looks.
+- Closed standard streams, a full standard error, a stalled pipe that doesn't block, a limit on a
+  file's size, and running out of open files while keeping a history. A name that isn't UTF-8 in the
+  history's folder. Links to pid files that were pointed elsewhere during a run.
+- Options in other orders, misspelled and repeated keys, a kernel thread, and the sampler as its own
+  service.
+- Two minutes at 1 ms a round: the sampler stayed at 2.9 MB, and its history within `max_kb`. On
+  those 109,000 rows, `show --rates` took 1.7 s and `at --rates` 0.3 s.
+
+Not tried: a real power cut, change of the clock or full disk, a read that blocks in the kernel, and
+a /proc that hides other users' processes.
