@@ -4,13 +4,14 @@ import json
 import sim
 import time
 import server/scenarios {
-  CommandResult, main_host, read_file_bytes, run_command, start_command, write_file,
+  CommandResult, HostProcess, main_host, read_file_bytes, run_command, start_command, write_file,
 }
 import ./config { Wanted }
 import ./counters { Script, rates_in }
 import ./histories { keep, made_up_rows, numbered, relay }
 import ./history { Row }
 import ./measurement { Entry }
+import ./upsets { Upset }
 
 const valid = `{"cpu_percent": 0.5, "interval_seconds": 2, "services": [{"name": "radio", `
   + `"process": "hostapd", "pid_file": "/run/radio.pid", `
@@ -529,5 +530,119 @@ test "there's no rate in the first kept row, or the first after damage" with sce
       is_first = i == 0 or rows[i].elapsed_ms > rows[i - 1].elapsed_ms + 1000
       expect rate == if is_first { "none" } else { "200.000 over 1000" }
     }
+  })
+}
+
+// In the tests below, the history is upset while a sampler runs. A row's number is its second.
+
+fn with_history(max_kb: Int = 8192, interval: Str = "1", scene: fn()) {
+  sim.set_max_delay(0ms)
+  with_tool(() => {
+    config = valid
+      .replace("threads", "cpu_ms")
+      .replace(`_seconds": 2`, `_seconds": ` + interval)
+      .replace("0.5", "50")
+    write_file("config.json", keeping(config, max_kb, folder: "h"))
+    scene()
+  })
+}
+
+fn upset(what: Upset) { main_host().run_function(() => what.apply()) }
+
+// Returns 2.5s into a run of 10s.
+fn start_sampler() -> HostProcess {
+  sampler = start_command("config.json --for 10s")
+  expect sampler.wait_for_exit(2.5s) is none
+  sampler
+}
+
+fn expect_one_warning(sampler: HostProcess) {
+  expect sampler.wait_for_exit(1m) == 0
+  expect sampler.stderr().lines().size == 1 and sampler.stderr().contains("carries on")
+}
+
+data Shown { rows: List<Int>, without_rate: List<Int>, is_damaged: Bool = false }
+
+fn shown_in(folder: Str) -> Shown {
+  result = run_command("show {folder} --rates")
+  is_damaged = result.stderr.contains("damaged")
+  expect (result.exit_code, result.stderr == "") == if is_damaged { (3, false) } else { (0, true) }
+  expect run_command("at {folder} 2999-01-01T00:00:00Z").exit_code == result.exit_code
+  rows = result.stdout.lines().map(line => json.decode<Row>(line))
+  Shown {
+    rows: rows.map(row => row.elapsed_ms / 1000),
+    without_rate: rows.filter(row => rates_in([row]) == ["none"]).map(row => row.elapsed_ms / 1000),
+    is_damaged,
+  }
+}
+
+fn rows_between(first: Int, last: Int) -> List<Int> {
+  List.filled_by(last - first + 1, i => first + i)
+}
+
+test "after the history is cleared, the sampler warns once and keeps its later rows"
+    with scenarios {
+  clearing = each(Upset.delete_files, :remove_folder, :move_folder)
+  with_history(() => {
+    sampler = start_sampler()
+    upset(clearing)
+    expect_one_warning(sampler)
+    expect shown_in("h") == Shown { rows: rows_between(3, 9), without_rate: [3] }
+    if clearing is :move_folder {
+      expect shown_in("old") == Shown { rows: [0, 1, 2], without_rate: [0] }
+    }
+  })
+}
+
+test "a file in the folder's place ends the sampler with 3 at its next row" with scenarios {
+  with_history(() => {
+    sampler = start_sampler()
+    upset(each(Upset.remove_folder, :move_folder))
+    write_file("h", "notes")
+    expect sampler.wait_for_exit(600ms) == 3
+    expect sampler.stderr().lines().size == 1 and sampler.stderr().contains("can't be written")
+  })
+}
+
+test "a whole copy in the newest file's place loses no row and no rate" with scenarios {
+  with_history(() => {
+    sampler = start_sampler()
+    upset(:back_up)
+    upset(:restore_newest)
+    expect_one_warning(sampler)
+    expect run_command("config.json --for 2s") == CommandResult {}
+    expect shown_in("h") == Shown { rows: rows_between(0, 9) + [0, 1], without_rate: [0, 0] }
+  })
+}
+
+test "an old copy in the newest file's place leaves a gap that's reported" with scenarios {
+  with_history(() => {
+    sampler = start_sampler()
+    upset(:back_up)
+    expect sampler.wait_for_exit(2s) is none
+    upset(:restore_newest)
+    expect_one_warning(sampler)
+    expect shown_in("h")
+      == Shown { rows: [0, 1, 2] + rows_between(5, 9), without_rate: [0, 5], is_damaged: true }
+  })
+}
+
+test "cutting the newest file loses only what was cut" with scenarios {
+  with_history(() => {
+    sampler = start_sampler()
+    upset(:cut_newest)
+    expect_one_warning(sampler)
+    expect shown_in("h")
+      == Shown { rows: [0, 1] + rows_between(3, 9), without_rate: [0, 3], is_damaged: true }
+  })
+}
+
+test "a backup that touches the files and adds notes changes nothing" with scenarios {
+  with_history(() => {
+    sampler = start_sampler()
+    upset(:back_up)
+    expect sampler.wait_for_exit(1m) == 0 and sampler.stderr() == ""
+    expect shown_in("h") == Shown { rows: rows_between(0, 9), without_rate: [0] }
+    expect files_kept().count(((name, _)) => name.starts_with("h/")) == 1
   })
 }
