@@ -646,3 +646,37 @@ test "a backup that touches the files and adds notes changes nothing" with scena
     expect files_kept().count(((name, _)) => name.starts_with("h/")) == 1
   })
 }
+
+// Runs a sampler for 10s, and interrupts it just before one of its file operations, from its second
+// round on. Every operation of two whole rounds is tried. Returns the second of the interruption.
+fn interrupt_sampler(meanwhile: fn()) -> (HostProcess, Int) {
+  began = Clock.now()
+  sampler = start_command("config.json --for 10s")
+  expect sampler.wait_for_exit(0.5s) is none
+  operation = each(1..=20)
+  (_, paused_at) = sim.pause_at_file_operation(
+    operation,
+    1m,
+    () => sampler.wait_for_exit(1m),
+    _ => {
+      meanwhile()
+      Clock.now()
+    },
+  )
+
+  second = ((paused_at else panic("it has that many")) - began).seconds()
+  if operation == 20 { expect second >= 3 }
+  (sampler, second)
+}
+
+test "an upset in the middle of a round loses that round's row at most" with scenarios {
+  set_time_limit(120s)
+  what = each(Upset.delete_files, :remove_folder, :move_folder, :cut_newest, :empty_newest)
+  with_history(() => {
+    (sampler, second) = interrupt_sampler(() => upset(what))
+    expect_one_warning(sampler)
+    shown = shown_in("h")
+    expect shown.rows.filter(row => row > second) == rows_between(second + 1, 9)
+    expect shown.is_damaged == (what is :cut_newest | :empty_newest)
+  })
+}

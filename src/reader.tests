@@ -3,6 +3,7 @@ import sim
 import system { FakeDisk, FakeLog }
 import ./histories { history_files, keep, made_up_rows, numbered, open_keeper, used_bytes }
 import ./history { Row }
+import ./upsets { Upset }
 
 with Fs, Disk, FileInfo, FileControl = FakeDisk.new(), Log = FakeLog {}
 
@@ -188,5 +189,28 @@ test "a newest file that can't be written, or has become a folder, doesn't stop 
   expect read_now() == Reading {
     rows: rows(0, 10) + rows(11, 1),
     losses: [:missing_after(segments.name_of(newest.start))],
+  }
+}
+
+type Several = Int where 1 <= it <= 12
+
+// `read_now` checks that each gap is warned of.
+test "whatever is done to a history between two rows, the next can be read back and it fits" (
+  steps: [(Upset, Upset?, Several); 6],
+) {
+  var written = each(0, 55)  // That's nearly full.
+  var keeper = open_keeper(numbered(8, max_kb: 64))
+  for row in rows(0, written) { keeper.add(row) }
+  for (first, second, count) in steps {
+    first.apply()
+    if second is some(another) { another.apply() }
+    for row in rows(written, count) {
+      keeper.add(row)
+      expect segments.list("h").sum(segment => segment.size) <= 65_536
+    }
+
+    found = read_now()
+    expect found.rows.last_items(count) == rows(written, count) and found.numbers().is_sorted()
+    written += count
   }
 }

@@ -12,9 +12,17 @@ pub type Upset =
   | move_folder     // to "old"
   | back_up         // It touches the files too, and adds some notes.
   | restore_newest  // A file or folder that's restored is a new one, copied from the backup.
+  | restore_folder
+  | refile  // The same files are moved to a new folder, which takes the old one's place.
+  | delete_newest
   | cut_newest
+  | empty_newest
+  | pad_newest
+  | spoil_newest  // in place, as a shell would, and with a new date
 
 pub fn Upset.apply(self) {
+  io.make_folders("h")
+  io.make_folders("backup")
   match self {
     :delete_files => for name in io.list_names("h") { io.remove("h/{name}") }
     :remove_folder => io.remove_tree("h")
@@ -33,11 +41,28 @@ pub fn Upset.apply(self) {
       io.copy_file("backup/{name}", "copy")
       io.rename("copy", "h/{name}")
     }
-    :cut_newest => {
-      file = io.open_to_write(newest_file() else return)
-      file.resize(max(file.size() - 3, 0))
+    :restore_folder => copy_folder("backup", "h")
+    :refile => {
+      Upset.move_folder.apply()
+      io.make_folders("h")
+      for name in io.list_names("old") { io.rename("old/{name}", "h/{name}") }
+    }
+    :delete_newest => io.remove(newest_file() else return)
+    :cut_newest => resize_newest(size => max(size - 3, 0))
+    :empty_newest => resize_newest(_ => 0)
+    :pad_newest => resize_newest(size => size + 20)
+    :spoil_newest => {
+      path = newest_file() else return
+      file = io.open_to_write(path)
+      file.write_at(file.size() / 2, "spoiled")
+      file_details.set_times(path, FileTime.from_seconds(1), FileTime.from_seconds(1))
     }
   }
+}
+
+fn resize_newest(new_size: fn(Size) -> Size) {
+  file = io.open_to_write(newest_file() else return)
+  file.resize(new_size(file.size()))
 }
 
 fn newest_file() -> Path? { segments.path("h", try segments.named_in("h").last()) }
