@@ -680,3 +680,31 @@ test "an upset in the middle of a round loses that round's row at most" with sce
     expect shown.is_damaged == (what is :cut_newest | :empty_newest)
   })
 }
+
+fn history_size() -> Int {
+  files_kept().sum(((name, bytes)) => if name.starts_with("h/") { bytes.size } else { 0 })
+}
+
+// Of the two, one has to end at once, and the history has to be the other's alone.
+fn expect_one_carries_on(first: HostProcess, second: HostProcess) {
+  expect second.wait_for_exit(1.1s) is none | some(3)
+  (loser, winner) = if second.exit_code() is none { (first, second) } else { (second, first) }
+  expect loser.exit_code() == 3
+  expect loser.stderr().lines().size == 1 and loser.stderr().contains("in use")
+  while winner.wait_for_exit(250ms) is none { expect history_size() <= 65_536 }
+  expect winner.exit_code() == 0
+  shown = shown_in("h")
+  expect shown.rows.is_sorted() and not shown.is_damaged
+}
+
+test "of two samplers, one carries on in a folder that has been moved or removed" with scenarios {
+  set_time_limit(120s)
+  (interval, delay) = each(("0.005", 0ms), ("0.005", 10ms), ("1", 0ms))
+  with_history(max_kb: 64, interval: interval, scene: () => {
+    first = start_command("config.json --for 15s")
+    expect first.wait_for_exit(1202ms) is none
+    upset(each(Upset.move_folder, :remove_folder))
+    expect first.wait_for_exit(delay) is none
+    expect_one_carries_on(first, start_command("config.json --for 15s"))
+  })
+}
