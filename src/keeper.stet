@@ -36,6 +36,11 @@ pub fn Keeper.open(config: Config, wanted: HistoryConfig, pause: fn()) -> Keeper
   claim io.File.write_at never called
   claim before io.remove(_, _) { io.Folder.lock returned _ }
 
+  // No file is changed by its path, which may lead to another sampler's folder by now.
+  claim never uses files except [
+    files.read, claim_folder, io.Folder.create_new, io.Folder.open_to_write, io.Folder.remove,
+  ]
+
   heading = Heading(config, wanted.max_kb)
   room = Space(heading)
   lock = claim_folder(wanted.folder)
@@ -103,6 +108,12 @@ pub fn Keeper.add(edit self, row: Row) {
   claim @heading.max_kb == (old @heading).max_kb
   claim if succeeds { @total_size() <= @heading.max_kb * 1024 }
   claim never uses files except [begin_file, io.File.close, Keeper.make_room, Keeper.write]
+
+  // As in `open`, no file is changed by its path.
+  claim never uses files except [
+    files.read, claim_folder, io.Folder.create_new, io.Folder.open_to_write, io.Folder.remove,
+    io.File.write_at, io.File.close,
+  ]
 
   packed = Packed(@heading, row)
   var bytes = packed.pack(@previous)

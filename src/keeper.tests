@@ -1,6 +1,7 @@
 import system { FakeDisk }
 import ./config { MaxKb }
 import ./histories { history_files, keep, made_up_rows, numbered, open_keeper, used_bytes }
+import ./upsets { Upset }
 
 with Fs, Disk, FileInfo, FileControl = FakeDisk.new()
 
@@ -114,4 +115,49 @@ test "a file that can't be removed stops the run before the limit is passed" {
   Fs.denied = [history_files()[0]]
   expect keep(config, made_up_rows(config, 100, 100)) fails io.Error { reason: :denied, .. }
   expect used_bytes() <= 64 * 1024
+}
+
+fn files_in_folder() -> List<(Text, List<u8>)> {
+  history_files().filter(name => name.starts_with("h/")).map(name => (name, copy Fs.files[name]))
+}
+
+test "a run that loses its folder at any point leaves the new one to the run that has it" {
+  (roomy, tight) = (numbered(8, max_kb: 256), numbered(8, max_kb: 64))
+  keep(roomy, made_up_rows(roomy, 0, 100))
+  Upset.back_up.apply()
+  (loss, moment) = (each(Upset.move_folder, :remove_folder), each(1..16))
+  var steps = 0, rival: Keeper? = none, theirs = List<(Text, List<u8>)>()
+  ended_by: io.Error? = {
+    // Its steps are the pauses between the files that it drops at first, and then its rows.
+    var first = Keeper.open(tight, tight.history else panic("it has one"), () => {
+      steps += 1
+      if steps == moment { take_over(loss, edit rival, edit theirs) }
+    })
+
+    for row in made_up_rows(tight, 100, 20) {
+      steps += 1
+      if steps == moment { take_over(loss, edit rival, edit theirs) }
+      first.add(row)
+    }
+
+    none
+  } catch e {
+    some(e)
+  }
+
+  expect files_in_folder() == theirs
+  expect ended_by?.reason == :busy and steps <= max(moment, 6)
+}
+
+// The new folder has files of the same names.
+fn take_over(loss: Upset, edit rival: Keeper?, edit theirs: List<(Text, List<u8>)>) {
+  {
+    loss.apply()
+    Upset.restore_folder.apply()
+    rival = open_keeper(numbered(8, max_kb: 256))
+  } catch e {
+    panic("{e}")
+  }
+
+  theirs = files_in_folder()
 }
