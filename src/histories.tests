@@ -1,10 +1,12 @@
 // Makes up rows, and keeps them in the folder "h" of a fake disk.
+import io
 import system { FakeDisk }
 import ./config { Config, HistoryConfig, MaxKb, ServiceConfig, Wanted }
 import ./history { FileRow, Row, ServiceRow }
 import ./keeper { Keeper }
 import ./measurement { Entry }
 import ./packing { Heading }
+import ./segments { Segment }
 
 with Fs, Disk, FileInfo, FileControl = FakeDisk.new()
 
@@ -69,3 +71,5 @@ pub fn history_files() -> List<Text> {
 }
 
 pub fn used_bytes() -> Int { history_files().sum(name => Fs.files[name].size) }
+
+pub fn listed() -> List<Segment> { segments.list(io.Folder.open_to_read("h")) }

@@ -13,8 +13,7 @@ import ./space { Space }
 const largest_file_to_resume = 512 * 1024
 
 pub type Keeper {
-  folder: Path,
-  lock: io.Lock,
+  folder: Claimed,
   heading: Frozen<Heading>,
   space: Space,
   older: List<Segment>,  // oldest first
@@ -22,6 +21,9 @@ pub type Keeper {
   previous: Packed? = none,  // the last row that this run wrote
 }
   claim @space.total <= @heading.max_kb * 1024
+
+// The lock is on this folder, wherever it's moved to.
+type Claimed { handle: io.Folder, lock: io.Lock }
 
 type Newest { file: io.File, start: Size, size: Size, chain: Chain }
 
@@ -34,32 +36,29 @@ pub fn Keeper.open(config: Config, wanted: HistoryConfig, pause: fn()) -> Keeper
 
   // It writes no rows, and drops nothing unless it has the lock.
   claim io.File.write_at never called
-  claim before io.remove(_, _) { io.Folder.lock returned _ }
+  claim before io.Folder.remove(_, _, _) { io.Folder.lock returned _ }
 
   // No file is changed by its path, which may lead to another sampler's folder by now.
   claim never uses files except [
-    files.read, claim_folder, io.Folder.create_new, io.Folder.open_to_write, io.Folder.remove,
+    files.read,
+    claim_folder,
+    io.Folder.create_new,
+    io.Folder.open_to_write,
+    io.Folder.remove,
   ]
 
   heading = Heading(config, wanted.max_kb)
   room = Space(heading)
-  lock = claim_folder(wanted.folder)
-  var older = segments.list(wanted.folder)
+  folder = claim_folder(wanted.folder)
+  var older = segments.list(folder.handle)
   newest = match older.last() {
-    none => begin_file(wanted.folder, 0)
-    some(last) => resume_file(wanted.folder, last, wanted.max_kb, room)
-      else begin_file(wanted.folder, last.start + last.size)
+    none => begin_file(folder, 0)
+    some(last) =>
+      resume_file(folder, last, wanted.max_kb, room) else begin_file(folder, last.start + last.size)
   }
 
   older.retain(segment => segment.start != newest.start)
-  var keeper = Keeper {
-    folder: wanted.folder,
-    lock,
-    heading: Frozen.of(heading),
-    space: room,
-    older,
-    newest,
-  }
+  var keeper = Keeper { folder, heading: Frozen.of(heading), space: room, older, newest }
 
   keeper.make_room(room.row, pause)
   keeper
@@ -67,7 +66,7 @@ pub fn Keeper.open(config: Config, wanted: HistoryConfig, pause: fn()) -> Keeper
 
 // If the newest file could be added to, a folder that can't be written would otherwise go unnoticed
 // until that was full.
-fn claim_folder(path: Path) -> io.Lock {
+fn claim_folder(path: Path) -> Claimed {
   io.make_folders(path, durable: false)
   folder = io.Folder.open_to_edit(path)
   lock = folder.lock(wait: 0s)
@@ -75,31 +74,34 @@ fn claim_folder(path: Path) -> io.Lock {
     fail io.error(path, reason)
   }
 
-  lock
+  Claimed { handle: folder, lock }
 }
 
 // Runs share a file, so that many short ones don't leave as many files. They have to have the same
 // limit, since that bounds what damage to the file may lose.
-fn resume_file(folder: Path, last: Segment, max_kb: Int, room: Space) -> Newest? {
+fn resume_file(folder: Claimed, last: Segment, max_kb: Int, room: Space) -> Newest? {
   if last.size > min(room.file - room.row, largest_file_to_resume) { return none }
   var is_first = true
-  ending = segments.read(folder, last.start, row => {
+  ending = segments.read_in(folder.handle, last.start, row => {
     not replace(edit is_first, false) or packing.unpack(row, none)?.heading.max_kb == max_kb
   })
 
   :complete(size, chain) = ending else return none
   if size != last.size { return none }
-  file = io.open_to_write(segments.path(folder, last.start), create: false) catch _ { return none }
+  file = folder.handle.open_to_write(segments.name_of(last.start), create: false) catch _ {
+    return none
+  }
+
   Newest { file, start: last.start, size, chain }
 }
 
-fn begin_file(folder: Path, earliest: Size) -> Newest {
+fn begin_file(folder: Claimed, earliest: Size) -> Newest {
   claim if succeeds { result.size == 0 }
 
   // Damage may have left something else with that name.
   var start = earliest
-  while io.exists(segments.path(folder, start)) { start += 1 }
-  file = io.create_new(segments.path(folder, start), replacing: none)
+  while folder.handle.exists(segments.name_of(start)) { start += 1 }
+  file = folder.handle.create_new(segments.name_of(start), replacing: none)
   Newest { file, start, size: 0, chain: Chain(start) }
 }
 
@@ -111,8 +113,13 @@ pub fn Keeper.add(edit self, row: Row) {
 
   // As in `open`, no file is changed by its path.
   claim never uses files except [
-    files.read, claim_folder, io.Folder.create_new, io.Folder.open_to_write, io.Folder.remove,
-    io.File.write_at, io.File.close,
+    files.read,
+    claim_folder,
+    io.Folder.create_new,
+    io.Folder.open_to_write,
+    io.Folder.remove,
+    io.File.write_at,
+    io.File.close,
   ]
 
   packed = Packed(@heading, row)
@@ -170,14 +177,14 @@ fn Keeper.make_room(edit self, size: Size, pause: fn()) {
 fn Keeper.drop_oldest(edit self) {
   // A file is counted until it's gone.
   claim if succeeds {
-    io.remove returned _
+    io.Folder.remove returned _
       and @older == (old @older)[1..]
       and @total_size() == (old self).total_size() - (old @older)[0].size
   } else {
     @older == old @older
   }
 
-  io.remove(segments.path(@folder, @older[0].start), durable: false)
+  @folder.handle.remove(segments.name_of(@older[0].start), durable: false)
   _ = @older.remove(0)
 }
 

@@ -1,6 +1,6 @@
 import system { FakeDisk }
 import ./config { MaxKb }
-import ./histories { history_files, keep, made_up_rows, numbered, open_keeper, used_bytes }
+import ./histories { history_files, keep, listed, made_up_rows, numbered, open_keeper, used_bytes }
 import ./upsets { Upset }
 
 with Fs, Disk, FileInfo, FileControl = FakeDisk.new()
@@ -8,7 +8,7 @@ with Fs, Disk, FileInfo, FileControl = FakeDisk.new()
 // Each file has to be whole, and to start where the one before it ends.
 fn kept_numbers() -> List<Int> {
   var numbers = List<Int>(), end: Int? = none
-  for segment in segments.list("h") {
+  for segment in listed() {
     expect end is none or end == segment.start
     end = segment.start + segment.size
     var previous: Packed? = none

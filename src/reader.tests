@@ -1,7 +1,7 @@
 import file_details
 import sim
 import system { FakeDisk, FakeLog }
-import ./histories { history_files, keep, made_up_rows, numbered, open_keeper, used_bytes }
+import ./histories { history_files, keep, listed, made_up_rows, numbered, open_keeper, used_bytes }
 import ./history { Row }
 import ./upsets { Upset }
 
@@ -179,7 +179,7 @@ test "through crashes and disk errors, the limit holds and no row that was writt
 
 test "a newest file that can't be written, or has become a folder, doesn't stop a new run" {
   run(0, 10)
-  [_, newest] = segments.list("h") else panic("ten rows take two files")
+  [_, newest] = listed() else panic("ten rows take two files")
   file_details.chmod(segments.path("h", newest.start), 0o444)
   run(10, 1)
   expect read_now() == Reading { rows: rows(0, 11) }
@@ -206,7 +206,7 @@ test "whatever is done to a history between two rows, the next can be read back 
     if second is some(another) { another.apply() }
     for row in rows(written, count) {
       keeper.add(row)
-      expect segments.list("h").sum(segment => segment.size) <= 65_536
+      expect listed().sum(segment => segment.size) <= 65_536
     }
 
     found = read_now()

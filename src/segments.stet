@@ -18,18 +18,22 @@ fn start_in(name: Str) -> Size? {
 pub fn path(folder: Path, start: Size) -> Path { "{folder}/{name_of(start)}" }
 
 pub fn find(folder: Path, start: Size) -> Segment? {
-  stat = try io.stat_no_follow(path(folder, start))
+  described(start, try io.stat_no_follow(path(folder, start)))
+}
+
+fn described(start: Size, stat: io.Stat) -> Segment? {
   if stat.kind is :file { Segment { start, size: stat.size } } else { none }
 }
 
 // The starts that the folder has names for, oldest first.
-pub fn named_in(folder: Path) -> List<Size> {
-  io.list_names(folder).filter_map(name => start_in(name)).sorted()
-}
+pub fn named_in(folder: Path) -> List<Size> { starts_in(io.list_names(folder)) }
+
+fn starts_in(names: [Text]) -> List<Size> { names.filter_map(name => start_in(name)).sorted() }
 
 // Anything else in the folder is someone else's.
-pub fn list(folder: Path) -> List<Segment> {
-  named_in(folder).filter_map(start => find(folder, start))
+pub fn list(folder: io.Folder) -> List<Segment> {
+  starts_in(folder.list_names())
+    .filter_map(start => described(start, try folder.stat(name_of(start))))
 }
 
 pub type Ending =
@@ -39,10 +43,23 @@ pub type Ending =
   | unreadable(io.Error)
 
 // Passes on a file's packed rows, up to any damage. `handle` returns false for one that's damaged.
+// The file isn't kept open, or a stalled reader would keep its space in use after it's dropped.
 pub fn read<E>(folder: Path, start: Size, handle: fn([u8]) -> Bool fails E) -> Ending {
+  read_from(start, () => io.open(path(folder, start)), handle)
+}
+
+pub fn read_in(folder: io.Folder, start: Size, handle: fn([u8]) -> Bool) -> Ending {
+  read_from(start, () => folder.open(name_of(start)), handle)
+}
+
+fn read_from<E>(
+  start: Size,
+  open: fn() -> io.File fails io.Error,
+  handle: fn([u8]) -> Bool fails E,
+) -> Ending {
   var chain = Chain(start), size = 0, unread = List<u8>()
   loop {
-    added = read_chunk(path(folder, start), size, edit unread) catch e { return :unreadable(e) }
+    added = read_chunk(open(), size, edit unread) catch e { return :unreadable(e) }
     if added == 0 {
       return if unread.is_empty() { :complete(size, chain) } else { :unfinished(size) }
     }
@@ -65,11 +82,10 @@ pub fn read<E>(folder: Path, start: Size, handle: fn([u8]) -> Bool fails E) -> E
   }
 }
 
-// The file isn't kept open, or a stalled reader would keep its space in use after it's dropped.
-fn read_chunk(file: Path, at: Size, edit into: List<u8>) -> Size {
+fn read_chunk(file: io.File, at: Size, edit into: List<u8>) -> Size {
   had = into.size
   into.grow_by(chunk_size, 0)
-  added = io.open(file).read_at(at, edit into[had..])
+  added = file.read_at(at, edit into[had..])
   into.truncate(had + added)
   added
 }
