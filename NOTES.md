@@ -22,13 +22,14 @@
 11. An optional read that costs what it's known to cost never makes a required one late, apart from
     the rare try of one that no round has time for.
 12. A required reading that's denied, unreadable or not reported is never left out of the warnings.
-13. The history never takes more space than I gave it.
+13. The history never takes more space than I gave it, however many samplers I start.
 14. Every row that I get back is one that was written. Between the oldest and the newest that are
     kept, none is missing without a warning, apart from any that someone removed from the newest end
     while no sampler was running.
 15. Looking back never calls an old value fresh.
 16. Every rate comes from two readings that are in the history.
 17. Without `--rates`, no answer has a rate. With it, nothing else in an answer changes.
+18. A running sampler never goes on writing rows that I can't get back from its folder.
 
 ## Other rules
 - Unused allowance is saved only up to what a round of all the required work, the most expensive
@@ -105,9 +106,16 @@
 - `max_kb` has to hold ten rows and one file, with every number in those rows at its longest.
 - A new run adds to the newest file if that's whole, has room, is at most 512 KB and was begun under
   the same `max_kb`. Otherwise it starts another.
-- Before its first round, a run makes room for a row at its largest. If that takes over half of the
-  overdraft, it pauses between two files to repay it, and its first row may be `late`. Dropping one
-  file can't be interrupted.
+- Before its first round, a run makes room for a row at its largest. If making room ever takes over
+  half of the overdraft, it pauses between two files to repay it, and the next row may be `late`.
+  Dropping one file can't be interrupted.
+- A newest file whose date has changed is read through, and damage to it gets the same warning as a
+  cut. One that's over 512 KB is left for a new file instead, with no warning.
+- Removing or changing only earlier files gets no warning from the sampler. It counts the files
+  again whenever someone else adds, removes or renames anything in the folder.
+- If a running sampler finds another history in its folder's place, it leaves a gap after it, which
+  is damage. It leaves none if that history's newest file can be added to, and by its dates was
+  begun since the sampler's last row.
 - Rows that are dropped before `show` or `at` reaches them get a warning, but aren't damage, so they
   don't change the exit code. A file that's missing from the middle, or has been cut, is damage.
 - `show` and `at` read every file, so they report damage outside the times that were asked for.

@@ -103,6 +103,13 @@ Add this to the config, and rows go to that folder, which is made if need be:
 - A new run carries on the same history, even with another config. A lowered limit holds from its
   first row, and may leave the history under half full.
 - It's all paid for from the allowance. Killing the sampler loses at most the row being written.
+- You can clear the history while the sampler runs. If its files are deleted, the folder is removed
+  or moved away, or the newest file is cut or replaced, it logs one warning at its next row, and
+  carries on at the config's path. It makes the folder if need be, and exits with 3 if it can't.
+  Only a row that's being written just then may be lost. Rows that this leaves missing between kept
+  ones are damage. Copying the folder or touching its files changes nothing.
+- One sampler uses a folder at a time. If you move or remove it and start another, whichever gets to
+  the new folder first carries on. The other says that the history is in use, and exits with 3.
 
 ## Looking back
 
@@ -208,6 +215,10 @@ pid file, can't be interrupted, so looks leave at least a round's allowance to s
   since they aren't synced. It may leave damage, which is skipped like any other.
 - **Rows that are removed from either end of the history aren't noticed.** Cutting or deleting the
   newest file while no sampler is running looks like a kill, even after later runs have added to it.
+  So does doing that to a sampler which is stopped before its next row.
+- **A running sampler tells what has changed by the files' identities, sizes and dates.** Damage to
+  the newest file that leaves all three as they were loses the rest of that file, later rows
+  included. If you make an earlier file larger in place, that may not be counted until the next run.
 - **Rates have to infer where some runs begin.** If the clock was set forward during rows that were
   lost, a value may have no rate until it's next read. If it was set back and a run began among
   them, a value whose pid, number, time and reads all match the old run's keeps the old run's rate.
@@ -296,14 +307,15 @@ in the totals of its children as they end ([REVIEWS.md](REVIEWS.md), bug 2).
 
 **The history's space (13)**
 - A row is written only if, by the sampler's count of its files' sizes, it fits within `max_kb`.
-  Each write is added to that count, and a file leaves it only after a removal has succeeded.
+  Each write is added to that count. A file leaves it only after a removal has succeeded, or when
+  the folder is listed again.
 - Files are dropped from the front of its list, and only while there's no room for the next row.
   That leaves the count at least half of the limit, if no file or row takes over a quarter.
+- Files are made, written and dropped only through a folder that's held open, and never by a path.
 
 That the count matches the disk (listing, ordering and removing the right files), that files and
-rows keep to their sizes, that ten rows are kept, and that a second sampler is kept out are only
-tested. Moving the folder while a sampler runs can let a second one in, and together they pass the
-limit (REVIEWS.md, bug 3).
+rows keep to their sizes, that ten rows are kept, and that the folder that's held is locked against
+a second sampler, even after a move, are only tested.
 
 **Looking back (15)**
 - `show` and `at` change no file.
@@ -313,10 +325,10 @@ limit (REVIEWS.md, bug 3).
   value stays fresh exactly if its grown age is within the limit that was read back with its row. A
   run records those limits as its config's deadlines, or else its interval.
 
-Rule 14 is only tested: that rows and their limits come back as written, and that damage and gaps
-are warned of. So are reading a time, `show`'s options and the exit codes. The tests include
-generated rows, runs, kills and damage, and simulated crashes and disk errors. If the newest file is
-removed or replaced while a sampler runs, rows can be lost with no warning (REVIEWS.md, bug 1).
+Rules 14 and 18 are only tested: that rows and their limits come back as written, that damage and
+gaps are warned of, and that a sampler carries on when its history is upset. So are reading a time,
+`show`'s options and the exit codes. The tests include generated rows, runs, kills and damage,
+simulated crashes and disk errors, and upsets between rows and at each file operation of a round.
 
 **Rates (16, 17)**
 - A rate is the rise from one reading to another over the time between them, to the nearest

@@ -27,6 +27,9 @@ pub fn Chain.frame(edit self, row: [u8]) -> List<u8> {
   frame
 }
 
+// The bytes that the latest frame ends with.
+pub fn Chain.last_bytes(self) -> [u8; 4] { @sum.le_bytes() }
+
 pub type Found = whole(row: [u8]) | unfinished | damaged
 
 // Reads the frame that these bytes start with. The chain moves on only if it's whole.

@@ -59,10 +59,16 @@ pub fn made_up_rows(config: Config, first: Size, count: Size) -> List<Row> {
   })
 }
 
+// Nobody has interfered, so it mustn't say that anyone has.
+pub fn add_row(edit keeper: Keeper, row: Row) {
+  was_upset = keeper.add(row, () => {})
+  expect not was_upset
+}
+
 // One run of the sampler.
 pub fn keep(config: Config, rows: [Row]) {
   var keeper = open_keeper(config)
-  for row in rows { keeper.add(row) }
+  for row in rows { add_row(edit keeper, row) }
 }
 
 // Oldest first.

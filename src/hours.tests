@@ -2,7 +2,7 @@
 import system { FakeDisk }
 import ./config { Config, Wanted }
 import ./fake_relay { FakeProcess, FakeRelay }
-import ./histories { history_files, keep, numbered, open_keeper, used_bytes }
+import ./histories { add_row, history_files, keep, numbered, open_keeper, used_bytes }
 import ./history { Row }
 import ./lookback { Latest, Time }
 import ./meter { Meter }
@@ -61,7 +61,7 @@ test "an hour in 64 KB keeps the latest rows, and leaves other files alone" {
   var keeper = open_keeper(config)
   first_file = history_files()[0]
   for row in rows {
-    keeper.add(row)
+    add_row(edit keeper, row)
     expect used_bytes() <= 65_536
     expect used_bytes() >= 32_768 or Fs.files.has(first_file)
   }

@@ -1,5 +1,7 @@
 // Adds rows to a history's folder, and drops the oldest to make room. Bytes that have been written
 // are never changed, so readers need no lock, and a kill can only cut the last row short.
+//
+// Others may clear, move or replace the folder and its files, so it looks at them before each row.
 import io
 import unix { FileControl }
 import ./config { Config, HistoryConfig }
@@ -13,19 +15,24 @@ import ./space { Space }
 const largest_file_to_resume = 512 * 1024
 
 pub type Keeper {
+  path: Path,
   folder: Claimed,
   heading: Frozen<Heading>,
   space: Space,
   older: List<Segment>,  // oldest first
   newest: Newest,
-  previous: Packed? = none,  // the last row that this run wrote
+  previous: Packed? = none,  // the last row that this run wrote, if the newest file ends with it
 }
   claim @space.total <= @heading.max_kb * 1024
 
-// The lock is on this folder, wherever it's moved to.
-type Claimed { handle: io.Folder, lock: io.Lock }
+// The lock is on this folder, wherever it's moved to. `seen` is from when it was last listed, or
+// changed by this run.
+type Claimed { handle: io.Folder, lock: io.Lock, seen: io.Stat }
 
-type Newest { file: io.File, start: Size, size: Size, chain: Chain }
+// `seen` is from after the last write, and is none unless the file was whole then.
+type Newest { file: io.File, start: Size, size: Size, chain: Chain, seen: io.Stat? }
+
+type Resumed { newest: Newest, first_date: Moment? }
 
 // Leaves room for the first row. A lowered limit can leave a lot to drop, so `pause` is called
 // between any two files that are.
@@ -41,6 +48,7 @@ pub fn Keeper.open(config: Config, wanted: HistoryConfig, pause: fn()) -> Keeper
   // No file is changed by its path, which may lead to another sampler's folder by now.
   claim never uses files except [
     files.read,
+    open_folder,
     claim_folder,
     io.Folder.create_new,
     io.Folder.open_to_write,
@@ -49,41 +57,58 @@ pub fn Keeper.open(config: Config, wanted: HistoryConfig, pause: fn()) -> Keeper
 
   heading = Heading(config, wanted.max_kb)
   room = Space(heading)
-  folder = claim_folder(wanted.folder)
+  var folder = claim_folder(open_folder(wanted.folder))
   var older = segments.list(folder.handle)
   newest = match older.last() {
-    none => begin_file(folder, 0)
-    some(last) =>
-      resume_file(folder, last, wanted.max_kb, room) else begin_file(folder, last.start + last.size)
+    none => begin_file(edit folder, 0)
+    some(last) => match take resume_file(folder, last, wanted.max_kb, room.file - room.row) {
+      some(resumed) => resumed.newest
+      none => begin_file(edit folder, last.end())
+    }
   }
 
   older.retain(segment => segment.start != newest.start)
-  var keeper = Keeper { folder, heading: Frozen.of(heading), space: room, older, newest }
+  var keeper = Keeper {
+    path: wanted.folder,
+    folder,
+    heading: Frozen.of(heading),
+    space: room,
+    older,
+    newest,
+  }
 
   keeper.make_room(room.row, pause)
   keeper
 }
 
+fn open_folder(path: Path) -> io.Folder {
+  io.make_folders(path, durable: false)
+  io.Folder.open_to_edit(path)
+}
+
 // If the newest file could be added to, a folder that can't be written would otherwise go unnoticed
 // until that was full.
-fn claim_folder(path: Path) -> Claimed {
-  io.make_folders(path, durable: false)
-  folder = io.Folder.open_to_edit(path)
-  lock = folder.lock(wait: 0s)
-  if FileControl.check_write_access_in(folder.handle, "", false) is :failed(reason) {
-    fail io.error(path, reason)
+fn claim_folder(take handle: io.Folder) -> Claimed {
+  lock = handle.lock(wait: 0s)
+  if FileControl.check_write_access_in(handle.handle, "", false) is :failed(reason) {
+    fail handle.error("", reason)
   }
 
-  Claimed { handle: folder, lock }
+  Claimed { seen: stat_of(handle), handle, lock }
 }
+
+fn stat_of(folder: io.Folder) -> io.Stat { folder.stat() else fail folder.error("", :missing) }
 
 // Runs share a file, so that many short ones don't leave as many files. They have to have the same
 // limit, since that bounds what damage to the file may lose.
-fn resume_file(folder: Claimed, last: Segment, max_kb: Int, room: Space) -> Newest? {
-  if last.size > min(room.file - room.row, largest_file_to_resume) { return none }
-  var is_first = true
+fn resume_file(folder: Claimed, last: Segment, max_kb: Int, max_size: Int) -> Resumed? {
+  if last.size > min(max_size, largest_file_to_resume) { return none }
+  var first_date: Moment? = none
   ending = segments.read_in(folder.handle, last.start, row => {
-    not replace(edit is_first, false) or packing.unpack(row, none)?.heading.max_kb == max_kb
+    if first_date is not none { return true }
+    first = packing.unpack(row, none) else return false
+    first_date = first.time
+    first.heading.max_kb == max_kb
   })
 
   :complete(size, chain) = ending else return none
@@ -92,36 +117,47 @@ fn resume_file(folder: Claimed, last: Segment, max_kb: Int, room: Space) -> Newe
     return none
   }
 
-  Newest { file, start: last.start, size, chain }
+  Resumed { newest: Newest { seen: file.stat(), file, start: last.start, size, chain }, first_date }
 }
 
-fn begin_file(folder: Claimed, earliest: Size) -> Newest {
+fn begin_file(edit folder: Claimed, earliest: Size) -> Newest {
   claim if succeeds { result.size == 0 }
 
   // Damage may have left something else with that name.
   var start = earliest
   while folder.handle.exists(segments.name_of(start)) { start += 1 }
   file = folder.handle.create_new(segments.name_of(start), replacing: none)
-  Newest { file, start, size: 0, chain: Chain(start) }
+  folder.seen = stat_of(folder.handle)
+  Newest { seen: file.stat(), file, start, size: 0, chain: Chain(start) }
 }
 
-// After a failure, part of the row may have been written, and no more can be added.
-pub fn Keeper.add(edit self, row: Row) {
+// Returns whether the folder or the newest file had been upset since the last row. This one is kept
+// at the config's path all the same. After a failure, part of it may have been written, and no more
+// can be added. `pause` is as for `open`.
+pub fn Keeper.add(edit self, row: Row, pause: fn()) -> Bool {
   claim @heading.max_kb == (old @heading).max_kb
   claim if succeeds { @total_size() <= @heading.max_kb * 1024 }
-  claim never uses files except [begin_file, io.File.close, Keeper.make_room, Keeper.write]
 
   // As in `open`, no file is changed by its path.
   claim never uses files except [
     files.read,
+    open_folder,
     claim_folder,
     io.Folder.create_new,
     io.Folder.open_to_write,
-    io.Folder.remove,
-    io.File.write_at,
     io.File.close,
+    Keeper.make_room,
+    Keeper.write,
   ]
 
+  // The folder may be removed just as a file is being made in it.
+  @try_to_add(row, pause) catch io.Error { reason: :missing, .. } { @try_to_add(row, pause) }
+}
+
+fn Keeper.try_to_add(edit self, row: Row, pause: fn()) -> Bool {
+  claim if succeeds { @total_size() <= @heading.max_kb * 1024 }
+
+  was_upset = not @is_as_left() and @take_stock(row.time)
   packed = Packed(@heading, row)
   var bytes = packed.pack(@previous)
   if @newest.size + bytes.size + frames.overhead > @space.file {
@@ -129,22 +165,103 @@ pub fn Keeper.add(edit self, row: Row) {
     bytes = packed.pack(none)
   }
 
+  (joint, earlier) = (@newest.size, @newest.chain)
+  @newest.seen = none  // The chain is about to run ahead of the file.
   frame = @newest.chain.frame(bytes)
-  @make_room(frame.size, () => {})
+  @make_room(frame.size, pause)
   @write(frame)
+  @newest.seen = @newest.stat_if_whole(joint, earlier)
   @previous = packed
+  was_upset
+}
+
+// If the file was cut just before a row was written at `joint`, Linux has filled the gap with
+// zeros, and its size doesn't show that.
+fn Newest.stat_if_whole(self, joint: Size, earlier: Chain) -> io.Stat? {
+  stat = @file.stat()
+  expected = earlier.last_bytes()
+  is_joined =
+    joint == 0 or @file.read_exact(joint - expected.size, expected.size) == copy expected[..]
+  if is_joined and stat.size == @size { stat } else { none }
+}
+
+fn Newest.segment(self) -> Segment { Segment { start: @start, size: @size } }
+
+// Whether the config's path still leads to this folder, and nobody has changed that or the newest
+// file. Their Stats have their dates too.
+fn Keeper.is_as_left(self) -> Bool {
+  io.stat(@path) == @folder.seen and @newest.seen is some(seen) and @stat_of_newest() == seen
+}
+
+// Of whatever has its name now.
+fn Keeper.stat_of_newest(self) -> io.Stat? { @folder.handle.stat(segments.name_of(@newest.start)) }
+
+// Takes on the history that's now at the config's path, and returns whether it has been upset. A
+// file's new date doesn't count, and nor does a change to earlier files or to other people's.
+fn Keeper.take_stock(edit self, now: Moment) -> Bool {
+  there = open_folder(@path)
+  stat = stat_of(there)
+  is_same_folder = stat.is_same_file(@folder.seen)
+  if is_same_folder { @folder.seen = stat } else { @folder = claim_folder(there) }
+
+  listed = segments.list(@folder.handle)
+  found = @stat_of_newest()
+  is_in_place = is_same_folder
+    and listed.last() == @newest.segment()
+    and (found, @newest.seen) is (some(named), some(written))
+    and named.is_same_file(written)
+
+  // A file that's too large to be read through is just left for a new one.
+  var is_damaged = false
+  if not is_in_place or found != @newest.seen {
+    can_be_checked = @newest.size <= largest_file_to_resume
+    is_damaged = not @carry_on_after(listed.last(), now) and can_be_checked
+  }
+
+  @older = listed.filter(segment => segment.start != @newest.start)
+  is_damaged or not is_in_place
+}
+
+// Chooses the file for the next row, and returns whether that has just what this run had written.
+fn Keeper.carry_on_after(edit self, last: Segment?, now: Moment) -> Bool {
+  written = @newest.segment()
+  var start = written.end()
+  if last is some(kept) {
+    var is_same_end = kept.end() == written.end()
+    if take resume_file(@folder, kept, @heading.max_kb, @space.file) is some(resumed) {
+      is_ours = kept == written and resumed.newest.chain == @newest.chain
+
+      // Another sampler may have begun this history and ended since the last row.
+      is_later = (@previous, resumed.first_date) is (some(previous), some(date))
+        and previous.time < date <= now
+      if is_ours or is_later {
+        @newest = resumed.newest
+        if not is_ours { @previous = none }
+        return is_ours
+      }
+
+      if kept == written { is_same_end = false }
+    }
+
+    // Readers tell that rows are missing from a file that doesn't start where the one before ends.
+    if not is_same_end { start = max(start, kept.end() + 1) }
+  }
+
+  @newest = begin_file(edit @folder, start)
+  @previous = none
+  false
 }
 
 fn Keeper.next_file(edit self) {
   claim @total_size() == (old self).total_size()
 
-  next = begin_file(@folder, @newest.start + @newest.size)
+  next = begin_file(edit @folder, @newest.segment().end())
   full = replace(edit @newest, next)
-  @older.push(Segment { start: full.start, size: full.size })
+  @older.push(full.segment())
   full.file.close()
 }
 
-// The sizes that were listed at the start, and all that has been written and dropped since.
+// The sizes that were last listed, and all that has been written and dropped since.
 spec fn Keeper.total_size(self) -> Int { @older.sum(segment => segment.size) + @newest.size }
 
 fn Keeper.has_room_for(self, size: Size) -> Bool {
@@ -185,12 +302,14 @@ fn Keeper.drop_oldest(edit self) {
   }
 
   @folder.handle.remove(segments.name_of(@older[0].start), durable: false)
+  @folder.seen = stat_of(@folder.handle)
   _ = @older.remove(0)
 }
 
 fn Keeper.write(edit self, frame: [u8]) {
   // Every byte goes through here. The room for it has been made first, and it's counted.
   proved require @total_size() + frame.size <= @heading.max_kb * 1024
+  claim never uses files except [io.File.write_at]
   claim before io.File.write_at(_, at, data) { at == (old @newest).size and data == frame }
   claim if succeeds { @total_size() == (old self).total_size() + frame.size }
 

@@ -1,6 +1,8 @@
 import system { FakeDisk }
 import ./config { MaxKb }
-import ./histories { history_files, keep, listed, made_up_rows, numbered, open_keeper, used_bytes }
+import ./histories {
+  add_row, history_files, keep, listed, made_up_rows, numbered, open_keeper, used_bytes,
+}
 import ./upsets { Upset }
 
 with Fs, Disk, FileInfo, FileControl = FakeDisk.new()
@@ -53,7 +55,7 @@ test "whatever runs there are, the history fits, stays half full and has the lat
     var keeper = open_keeper(config)
     for row in made_up_rows(config, written, run.rows) {
       oldest = history_files()[0]
-      keeper.add(row)
+      add_row(edit keeper, row)
       if history_files()[0] != oldest { is_full = true }
       expect used_bytes() <= max_kb * 1024
       if is_full { expect used_bytes() >= max_kb * 512 }
@@ -102,11 +104,11 @@ test "a lowered limit is reached before the first row, with a pause between two 
 test "a folder that's in use is refused, and left as it is" {
   config = numbered(8, max_kb: 256)
   var first = open_keeper(config)
-  for row in made_up_rows(config, 0, 100) { first.add(row) }
+  for row in made_up_rows(config, 0, 100) { add_row(edit first, row) }
   before = copy Fs.files
   expect open_keeper(numbered(8, max_kb: 64)) fails io.Error { reason: :busy, .. }
   expect Fs.files == before
-  first.add(made_up_rows(config, 100, 1)[0])
+  add_row(edit first, made_up_rows(config, 100, 1)[0])
 }
 
 test "a file that can't be removed stops the run before the limit is passed" {
@@ -137,7 +139,7 @@ test "a run that loses its folder at any point leaves the new one to the run tha
     for row in made_up_rows(tight, 100, 20) {
       steps += 1
       if steps == moment { take_over(loss, edit rival, edit theirs) }
-      first.add(row)
+      add_row(edit first, row)
     }
 
     none

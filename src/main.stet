@@ -64,7 +64,15 @@ fn monitor(config: Config, duration: Duration) {
   loop {
     row = sampler.run_round()
     for warning in warnings.after(row) { Log.line("frugal: {warning}") }
-    if edit kept is some(folder) { folder.add(row) } else { io.write_stdout(row.line()) }
+    if edit kept is some(folder) {
+      if folder.add(row, pause: () => wait_until(sampler.time_to_carry_on())) {
+        Log.line(
+          "frugal: the history was cleared, moved, cut or replaced, but the sampler carries on"
+        )
+      }
+    } else {
+      io.write_stdout(row.line())
+    }
 
     start = sampler.next_start()
     if start >= duration { return }

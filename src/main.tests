@@ -653,7 +653,7 @@ fn interrupt_sampler(meanwhile: fn()) -> (HostProcess, Int) {
   began = Clock.now()
   sampler = start_command("config.json --for 10s")
   expect sampler.wait_for_exit(0.5s) is none
-  operation = each(1..=20)
+  operation = each(1..=30)
   (_, paused_at) = sim.pause_at_file_operation(
     operation,
     1m,
@@ -665,7 +665,7 @@ fn interrupt_sampler(meanwhile: fn()) -> (HostProcess, Int) {
   )
 
   second = ((paused_at else panic("it has that many")) - began).seconds()
-  if operation == 20 { expect second >= 3 }
+  if operation == 30 { expect second >= 3 }
   (sampler, second)
 }
 
@@ -678,6 +678,71 @@ test "an upset in the middle of a round loses that round's row at most" with sce
     shown = shown_in("h")
     expect shown.rows.filter(row => row > second) == rows_between(second + 1, 9)
     expect shown.is_damaged == (what is :cut_newest | :empty_newest)
+  })
+}
+
+test "a folder that's removed while the sampler is recovering is made again" with scenarios {
+  with_history(() => {
+    sampler = start_sampler()
+    upset(:delete_files)
+    _ = sim.pause_at_file_operation(
+      each(1..=30),
+      1m,
+      () => sampler.wait_for_exit(1m),
+      _ => upset(:remove_folder),
+    )
+
+    expect sampler.exit_code() == 0
+    shown = shown_in("h")
+    expect shown.rows.last_items(5) == rows_between(5, 9) and not shown.is_damaged
+  })
+}
+
+table Outcome | what: Upset     | is_damaged: Bool {
+  restored    | :restore_folder | false
+  refiled     | :refile         | false
+  emptied     | :empty_newest   | true
+  padded      | :pad_newest     | true
+  spoiled     | :spoil_newest   | true
+}
+
+test "other upsets get one warning too, and only those that harm a file are damage" with scenarios {
+  outcome = each(Outcome.all)
+  with_history(() => {
+    sampler = start_sampler()
+    upset(:back_up)
+    upset(outcome.what)
+    expect_one_warning(sampler)
+    shown = shown_in("h")
+    expect shown.rows.last_items(7) == rows_between(3, 9) and shown.is_damaged == outcome.is_damaged
+    if not shown.is_damaged {
+      expect shown == Shown { rows: rows_between(0, 9), without_rate: [0] }
+    }
+  })
+}
+
+test "an older history in the folder's place leaves a gap, however long it is" with scenarios {
+  seconds = each(2, 3, 20)
+  with_history(() => {
+    expect run_command("config.json --for {seconds}s") == CommandResult {}
+    upset(:back_up)
+    upset(:remove_folder)
+    sampler = start_sampler()
+    upset(:restore_folder)
+    expect_one_warning(sampler)
+    rows = rows_between(0, seconds - 1) + rows_between(3, 9)
+    expect shown_in("h") == Shown { rows, without_rate: [0, 3], is_damaged: true }
+  })
+}
+
+test "a sampler that comes and goes between two rows leaves no gap, and shares no rate"
+    with scenarios {
+  with_history(() => {
+    first = start_sampler()
+    upset(:move_folder)
+    expect run_command("config.json --for 1s") == CommandResult {}
+    expect_one_warning(first)
+    expect shown_in("h") == Shown { rows: [0] + rows_between(3, 9), without_rate: [0, 3] }
   })
 }
 

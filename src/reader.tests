@@ -1,7 +1,10 @@
 import file_details
+import io
 import sim
 import system { FakeDisk, FakeLog }
-import ./histories { history_files, keep, listed, made_up_rows, numbered, open_keeper, used_bytes }
+import ./histories {
+  add_row, history_files, keep, listed, made_up_rows, numbered, open_keeper, used_bytes,
+}
 import ./history { Row }
 import ./upsets { Upset }
 
@@ -59,10 +62,10 @@ test "kills lose just the rows being written, with no warning" (runs: [(Few, Kep
   var written = 0
   for (count, kept) in runs {
     var keeper = open_keeper(config)
-    for row in rows(written, count) { keeper.add(row) }
+    for row in rows(written, count) { add_row(edit keeper, row) }
     written += count
     sizes = Map.of(history_files(), name => (name, Fs.files[name].size))
-    keeper.add(rows(1000, 1)[0])
+    add_row(edit keeper, rows(1000, 1)[0])
     newest = history_files().last() else panic("it has been written")
     cut(newest, min((sizes.get(newest) else 0) + kept, Fs.files[newest].size - 1))
   }
@@ -152,7 +155,7 @@ fn next_number() -> Size { 61 + Log.lines.size }
 fn carry_on_until(end: Size) {
   var keeper = open_keeper(numbered(8, max_kb: 64))
   while next_number() < end {
-    keeper.add(rows(next_number(), 1)[0])
+    add_row(edit keeper, rows(next_number(), 1)[0])
     Log.line("written")
   }
 }
@@ -200,12 +203,12 @@ test "whatever is done to a history between two rows, the next can be read back 
 ) {
   var written = each(0, 55)  // That's nearly full.
   var keeper = open_keeper(numbered(8, max_kb: 64))
-  for row in rows(0, written) { keeper.add(row) }
+  for row in rows(0, written) { add_row(edit keeper, row) }
   for (first, second, count) in steps {
     first.apply()
     if second is some(another) { another.apply() }
     for row in rows(written, count) {
-      keeper.add(row)
+      _ = keeper.add(row, () => {})
       expect listed().sum(segment => segment.size) <= 65_536
     }
 
@@ -213,4 +216,38 @@ test "whatever is done to a history between two rows, the next can be read back 
     expect found.rows.last_items(count) == rows(written, count) and found.numbers().is_sorted()
     written += count
   }
+}
+
+test "a full history that's touched before each row is kept whole, in as few files" {
+  var keeper = open_keeper(numbered(8, max_kb: 64))
+  for row in rows(0, 80) {
+    Upset.back_up.apply()
+    add_row(edit keeper, row)
+  }
+
+  found = read_now()
+  expect found.losses.is_empty() and found.rows == rows(80 - found.rows.size, found.rows.size)
+  expect found.rows.size >= 50 and listed().size <= 10
+}
+
+test "dropped files that are put back are counted, and dropped again" {
+  var keeper = open_keeper(numbered(8, max_kb: 64))
+  for row in rows(0, 150) {
+    if row.elapsed_ms == 50 { Upset.back_up.apply() }
+    add_row(edit keeper, row)
+  }
+
+  for name in io.list_names("backup") { io.rename("backup/{name}", "h/{name}") }
+  add_row(edit keeper, rows(150, 1)[0])
+  expect listed().sum(segment => segment.size) <= 65_536
+  expect read_now().rows.last_items(50) == rows(101, 50)
+}
+
+test "a file that's too large to check is left for a new one if it's touched, with no warning" {
+  var keeper = open_keeper(numbered(8, max_kb: 65_536))
+  for row in rows(0, 700) { add_row(edit keeper, row) }
+  expect listed() is [only] and only.size > 512 * 1024
+  Upset.back_up.apply()
+  add_row(edit keeper, rows(700, 1)[0])
+  expect listed().size == 2 and read_now() == Reading { rows: rows(0, 701) }
 }

@@ -7,6 +7,8 @@ const chunk_size = 32 * 1024
 
 pub data Segment { start: Size, size: Size }
 
+pub fn Segment.end(self) -> Size { @start + @size }
+
 pub fn name_of(start: Size) -> Text { "frugal-{start.zero_pad(14)}.rows" }
 
 fn start_in(name: Str) -> Size? {

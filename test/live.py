@@ -7,6 +7,7 @@ import json
 import os
 import pathlib
 import queue
+import shutil
 import signal
 import struct
 import subprocess
@@ -381,6 +382,59 @@ def test_a_history_can_be_read_while_its_rows_are_dropped():
         assert finish(third)[:2] == ([], "")
     code, later, log = look_back("show", "busy")
     assert (code, log) == (0, "") and later[-2] == rows[-1]
+
+
+def wait_for_row_after(frugal, folder, moment):
+    while True:
+        assert frugal.poll() is None, frugal.stderr.read()
+        code, rows, _ = look_back("at", folder, "2999-01-01T00:00:00Z")
+        if rows and time_of(rows[0]) > moment:
+            return code
+        time.sleep(0.02)
+
+
+def replace_with_copy(path):
+    shutil.copy(path, "copy")
+    os.rename("copy", path)
+
+
+def test_rows_are_kept_after_the_history_is_upset():
+    for number, (upset, warnings, code) in enumerate([
+        (lambda folder, newest: newest.unlink(), 1, 0),
+        (lambda folder, newest: shutil.rmtree(folder.parent), 1, 0),
+        (lambda folder, newest: folder.rename(folder.parent / "old"), 1, 0),
+        (lambda folder, newest: replace_with_copy(newest), 1, 0),
+        (lambda folder, newest: os.truncate(newest, newest.stat().st_size - 3), 1, 3),
+        (lambda folder, newest: os.utime(newest, (1, 1)), 0, 0),
+        (lambda folder, newest: (folder / "notes").touch(), 0, 0),
+    ]):
+        folder = pathlib.Path(f"upset{number}/h")
+        with sampler(FOUR[1:], history=(str(folder), 8192)) as frugal:
+            wait_for_row_after(frugal, folder, time.time())
+            pause(frugal)
+            upset(folder, files_in(folder)[-1])
+            frugal.send_signal(signal.SIGCONT)
+            assert wait_for_row_after(frugal, folder, time.time()) == code, number
+            frugal.kill()
+            assert frugal.stderr.read().count("carries on") == warnings, number
+
+
+def test_one_of_two_samplers_carries_on_after_the_folder_is_moved():
+    for interval in [0.005, 1]:
+        folder = f"shared{interval}"
+        settings = dict(percent=50, interval=interval, copies=8, history=(folder, 64))
+        with service(), sampler(FOUR[1:], **settings) as first:
+            wait_for_row_after(first, folder, 0)
+            os.rename(folder, f"{folder}.old")
+            with sampler(FOUR[1:], **settings) as second:
+                give_up = time.time() + 30
+                while first.poll() is None and second.poll() is None:
+                    assert time.time() < give_up
+                    time.sleep(0.02)
+                loser, winner = (first, second) if second.poll() is None else (second, first)
+                assert loser.returncode == 3 and "in use" in loser.stderr.read()
+                assert wait_for_row_after(winner, folder, time.time() + 1) == 0
+        assert size_of(folder) <= 65_536
 
 
 def wait_for_kept_value(frugal, folder, pid, at_least):
