@@ -1,9 +1,7 @@
 # Notes
 
 ## Open questions
-- **Should a rate ever reach across a restart of the service?** The ticket doesn't say. A new
-  process counts from zero, and what the old one did after its last read isn't known, so by rule 7
-  its first reading has no rate.
+None.
 
 ## Rules that must always hold
 1. Monitoring doesn't take more of the processor than I spared, apart from a bounded overdraft.
@@ -13,7 +11,8 @@
 4. If the deadlines don't fit, I'm told.
 5. Every value carries its age, and an old value is never called fresh.
 6. Measurements from the same file cost one read.
-7. Another process's numbers are never shown as my service's.
+7. Another process's numbers are never shown as my service's. The one exception is that `read_bytes`
+   and `written_bytes` are Linux's counts, which take in those of the children it has waited for.
 8. Once my service has been running for longer than a deadline, I have that reading or its read's
    problem, or I'm told that the schedule isn't being kept.
 9. Looking for a service never takes monitoring past its allowance and overdraft.
@@ -90,8 +89,9 @@
   time.
 - `schedule` is about when reads and looks are tried. A file that's denied, or a missing service's
   pid file, shows in the value's `problem`, and leaves the schedule on time.
-- Only the one process is measured, without its children. Only the first 15 bytes of its name are
-  compared, and a pid file is believed only if that name matches.
+- Only the one process is measured, without its children, except in `read_bytes` and `written_bytes`
+  (rule 7). Only the first 15 bytes of its name are compared, and a pid file is believed only if
+  that name matches.
 - A pid file is `unreadable` unless it's an ordinary file of at most 4,096 bytes.
 - A process that has been found is followed until it exits or its pid file names another, even if it
   changes its name.
@@ -122,8 +122,9 @@
 - A TIME is in UTC and ends in `Z`. Its fraction may have any number of digits.
 - The config can't be inside the history's folder, and a `pid_file` can't name the config or a
   folder above it. The program could then edit its own config, so that's refused with exit code 2.
-- A process's first reading has no rate, even if it has the pid of the one before. Nor has a reading
-  that's lower than the one before. The next is compared with it as usual.
+- A rate never reaches across a restart or a reload. A process's first reading has none, even if it
+  has the pid of the one before. Nor has a reading that's lower than the one before. The next is
+  compared with it as usual.
 - A read that worked just before an exit was noticed is a reading, though its row says
   `not_running`. If it gave the same number within a millisecond or two of the reading before, it
   can't be told from a read that failed, and counts as one.

@@ -206,6 +206,11 @@ pid file, can't be interrupted, so looks leave at least a round's allowance to s
   even after the real one is back, and only the row's `pid` shows it.
 - **An old pid file is believed if the name matches.** The process that now has that pid may be some
   other `python3`.
+- **`read_bytes` and `written_bytes` include children that have ended.** When the service waits for
+  a child, Linux adds all that the child ever read and wrote to the service's counts, and doesn't
+  say which bytes those were. So a burst in one reading, and its rate, may be a child's whole life
+  and not what the service did just then. A child that's still running isn't counted, and no other
+  metric includes children.
 - **Two reads can be further apart than their deadline, by less than an interval,** with every row
   fresh and `on_time`. A read is on time anywhere in the last interval that its deadline allows.
 - **`show` and `at` go by the dates as written.** If the relay's clock was set back, dates repeat or
@@ -303,7 +308,7 @@ The wording, when a reading counts as recovered, and that nothing else is warned
 That Linux ties that open file to the one process is assumed, and tested. Opening the right paths,
 matching names, choosing the process and its thread, and noticing a zombie are only tested. The
 proofs don't cover what Linux counts as that process's: `read_bytes` and `written_bytes` also take
-in the totals of its children as they end ([REVIEWS.md](REVIEWS.md), bug 2).
+in the totals of its children as they end (see "Limits").
 
 **The history's space (13)**
 - A row is written only if, by the sampler's count of its files' sizes, it fits within `max_kb`.

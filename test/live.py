@@ -187,6 +187,39 @@ ctypes.CDLL(None).pthread_exit(None)
             wait_for(frugal, lambda pid, _: pid is None)
 
 
+def test_a_childs_bytes_count_once_it_has_been_waited_for_but_its_time_and_faults_dont():
+    script = """
+import mmap, os, sys, time
+with open("/proc/self/comm", "w") as comm:
+    comm.write(sys.argv[1])
+print(flush=True)
+sys.stdin.readline()
+if os.fork() == 0:
+    with open("/dev/null", "wb", buffering=0) as sink:
+        for _ in range(1000):
+            sink.write(bytes(1 << 20))
+    while time.process_time() < 0.3:
+        pass
+    pages = mmap.mmap(-1, 20_000 * 4096)
+    pages[::4096] = bytes(20_000)
+    os._exit(0)
+os.wait()
+time.sleep(60)
+"""
+    metrics = ["written_bytes", "cpu_ms", "minor_faults"]
+    wanted = [{"metric": metric, "deadline_seconds": 0.05} for metric in metrics]
+    with running(sys.executable, "-c", script, NAME) as radio:
+        radio.stdout.readline()
+        with sampler(wanted, percent=20) as frugal:
+            before = wait_for(frugal, lambda _, values: all(entry["fresh"] for entry in values))
+            print(file=radio.stdin, flush=True)
+            first = wait_for(frugal, lambda _, values: values[0]["value"] != before[0]["value"])
+            after = wait_for(frugal, lambda _, values: all(entry["fresh"] for entry in values))
+    written, cpu_ms, faults = [new["value"] - old["value"] for old, new in zip(before, after)]
+    assert first[0]["value"] == after[0]["value"] and written == 1_048_576_000, (before, first)
+    assert cpu_ms < 150 and faults < 10_000, (before, after)
+
+
 def test_a_pid_file_that_is_a_pipe_or_huge_holds_nothing_up():
     os.mkfifo("pipe.pid")
     with open("huge.pid", "w") as file:
