@@ -773,3 +773,57 @@ test "of two samplers, one carries on in a folder that has been moved or removed
     expect_one_carries_on(first, start_command("config.json --for 15s"))
   })
 }
+
+// Each service is named for the end of its process's name. Those in `with_pid_files` have one.
+fn monitors(processes: [Text], with_pid_files: Size) -> Text {
+  services = List.filled_by(processes.size, i => {
+    name = processes[i].cut_last('-').1 else panic("it has a dash")
+    pid_file = if i < with_pid_files { `"pid_file": "/run/` + name + `.pid", ` } else { "" }
+    unique_name = if processes[..i].has(processes[i]) { "{name}-again" } else { "{name}" }
+    `{"name": "`
+      + unique_name
+      + `", "process": "`
+      + processes[i]
+      + `", `
+      + pid_file
+      + `"measurements": [{"metric": "threads", "deadline_seconds": 1}]}`
+  })
+
+  `{"cpu_percent": 0.5, "services": [` + services.join(", ") + "]}"
+}
+
+test "processes that Linux names alike are refused, unless pid files tell them apart"
+    with scenarios {
+  sim.set_max_delay(0ms)
+  with_tool(() => {
+    for i, name in ["eth0", "eth1"] {
+      pid = 10 + i
+      write_file("/run/{name}.pid", "{pid}\n")
+      write_file(
+        "/proc/{pid}/stat",
+        "{pid} (relay-monitor-e) S 1 7 7 0 -1 0 0 0 0 0 0 0 0 0 20 0 3 0 1\n",
+      )
+      write_file("/proc/{pid}/statm", "765 0 0 0 0 0 0\n")
+    }
+
+    both: List<Text> = ["relay-monitor-eth0", "relay-monitor-eth1"]
+    write_file("config.json", monitors(both, with_pid_files: each(0, 1)))
+    refused = run_command("config.json --for 1s")
+    expect refused.exit_code == 2 and refused.stdout == ""
+    expect ["eth0", "eth1", "pid files"].all(words => refused.stderr.contains(words))
+
+    write_file("config.json", monitors(both, with_pid_files: 2))
+    row = json.decode<Row>(run_command("config.json --for 1s").stdout)
+    expect row.services.filter_map(service => service.pid) == [10, 11]
+
+    allowed: List<List<Text>> = [
+      [both[1]],
+      [both[0], both[0]],
+      ["relay-monitor-a0", "relay-monitor-b0"],
+    ]
+    for processes in allowed {
+      write_file("config.json", monitors(processes, with_pid_files: 0))
+      expect run_command("config.json --for 1s").exit_code == 0
+    }
+  })
+}
