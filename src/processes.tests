@@ -1,5 +1,6 @@
 import system { FakeDisk }
 import ./budget { Span }
+import ./config { Config, Wanted }
 
 with Fs, Disk, FileInfo, FileControl = FakeDisk.new(), Meter = Ticking {}
 
@@ -289,4 +290,47 @@ test "a kernel thread is alive though it has no memory" {
     _ = find_all([service("ksoftirqd/0")])
     expect read_file("ksoftirqd/0", :stat) is :ok(_)
   }
+}
+
+// They part before, at and after the 15th byte, and within a character that spans it.
+const similar_names: List<Text> = [
+  "relay-monitor-", "relay-monitor-a", "relay-monitor-a0", "relay-monitor-a1", "relay-monitor-b0",
+  "relay-monitor-é", "relay-monitor-è",
+]
+
+type Similar = Int where 0 <= it <= 6
+
+// Each name has one process, whose pid is 10 more than the name's position.
+test "a config is refused just if one of its services could be given another's process" (
+  listed: [(Similar, Bool); 3],
+) {
+  services = List.filled_by(listed.size, i => {
+    (which, has_pid_file) = listed[i]
+    Fs.files["/run/{i}.pid"] = "{10 + which}".bytes
+    pid_file: Path? = if has_pid_file { some("/run/{i}.pid") } else { none }
+    ServiceConfig {
+      name: "s{i}",
+      process: similar_names[which],
+      pid_file,
+      measurements: [Wanted { metric: :threads }],
+    }
+  })
+
+  var is_mistaken = false
+  for (oldest, _) in listed {
+    for (which, _) in listed {
+      name = similar_names[which].bytes.first_items(15)
+      rest = ") S 1 7 7 0 -1 0 0 0 0 0 0 0 0 0 20 0 1 0 {if which == oldest { 1 } else { 2 }}"
+      Fs.files["/proc/{10 + which}/stat"] = concat(["{10 + which} (", name, rest])
+      Fs.files["/proc/{10 + which}/statm"] = "765".bytes
+    }
+
+    with Processes = ProcFs() {
+      if find_all(services) != listed.map(((which, _)) => Search.found(10 + which)) {
+        is_mistaken = true
+      }
+    }
+  }
+
+  expect (Config { cpu_percent: 1, services }.mistake() is not none) == is_mistaken
 }
