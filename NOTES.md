@@ -90,8 +90,7 @@ None.
 - `schedule` is about when reads and looks are tried. A file that's denied, or a missing service's
   pid file, shows in the value's `problem`, and leaves the schedule on time.
 - Only the one process is measured, without its children, except in `read_bytes` and `written_bytes`
-  (rule 7). Only the first 15 bytes of its name are compared, and a pid file is believed only if
-  that name matches.
+  (rule 7). A pid file is believed only if the first 15 bytes of the process's name match.
 - A pid file is `unreadable` unless it's an ordinary file of at most 4,096 bytes.
 - A process that has been found is followed until it exits or its pid file names another, even if it
   changes its name.

@@ -37,7 +37,8 @@ This is [relay.json](relay.json):
   file at most once, and writes one line.
 - `process` is the name in /proc/PID/comm, and the oldest process with that name is used. Add
   `"pid_file": "/run/hostapd.pid"` to choose one, which also saves scanning /proc and follows
-  reloads.
+  reloads. Linux keeps only 15 bytes of a name, so two services whose `process` differs only
+  after those are refused, unless both have a `pid_file`.
 - A measurement with `deadline_seconds` is **required**: no row should show it older than that. The
   deadline has to be at least one interval. Any other measurement is **optional**.
 - A measurement with a `trigger` is read once, and again whenever that cheaper metric has moved by
@@ -204,6 +205,8 @@ pid file, can't be interrupted, so looks leave at least a round's allowance to s
 
 - **Without a pid file, a worker that outlives its parent can be taken for the service.** It's kept
   even after the real one is back, and only the row's `pid` shows it.
+- **A process that you haven't listed can be taken for yours** if its name starts with the same 15
+  bytes.
 - **An old pid file is believed if the name matches.** The process that now has that pid may be some
   other `python3`.
 - **`read_bytes` and `written_bytes` include children that have ended.** When the service waits for

@@ -4,6 +4,7 @@ import time
 import ./budget { Share }
 import ./metrics { Metric }
 import ./packing { Heading }
+import ./processes
 import ./space { Space }
 
 pub data Config is Json {
@@ -50,8 +51,24 @@ pub fn Config.mistake(self) -> Text? {
     }
   }
 
+  if @lookalikes() is some((first, second)) {
+    return "{first} and {second}: their processes' names have the same first 15 bytes, which is all "
+      + "that Linux keeps, but pid files for both would tell them apart"
+  }
+
   if @history is some(kept) and not Space(Heading(self, kept.max_kb)).holds_ten_rows() {
     return "history: max_kb is too small to be sure of holding ten rows"
+  }
+
+  none
+}
+
+// A service that's found by its name alone, and another whose process could be taken for its own.
+fn Config.lookalikes(self) -> (Text, Text)? {
+  for _, alike in @services.group_by(service => copy processes.kernel_name(service.process)) {
+    by_name = alike.first_where(service => service.pid_file is none) else continue
+    other = alike.first_where(service => service.process != by_name.process) else continue
+    return (by_name.name, other.name)
   }
 
   none

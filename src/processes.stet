@@ -202,7 +202,7 @@ fn oldest_first(matches: Matches, name: Str) -> List<Int> {
 }
 
 // Linux keeps only the first 15 bytes of a process's name.
-fn kernel_name(name: [u8]) -> [u8] { name.first_items(15) }
+pub fn kernel_name(name: [u8]) -> [u8] { name.first_items(15) }
 
 // A look can't be interrupted, so it mustn't wait on a pipe or read a large file.
 fn pid_in(pid_file: Path) -> Int? {
