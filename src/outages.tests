@@ -292,6 +292,29 @@ test "a paused scan's deadline counts from when it began, since it misses what s
   expect run.rows_from(7s).all(row => is_back(row.services[1]))
 }
 
+test "a scan that takes several intervals ends by its deadline, if that fits" {
+  Processes.scan_cost = 25ms
+  stop("dns")
+  (percent, interval, deadline) = each((10, 10ms, 1s), (5, 20ms, 5s))
+  var run =
+    Run(Percent(percent), [by_pid_file("radio", interval), by_name("dns", deadline)], interval)
+  run.until(2s)
+  run.log.clear()
+  run.until(30s)
+  rows = run.rows_from(2s)
+  expect rows.size == 28s / interval and run.log.is_empty()
+  expect rows.all(row => row.schedule == :on_time and row.services[0].values[0].fresh)
+}
+
+test "a scan that takes several intervals is over budget if it doesn't fit" {
+  Processes.scan_cost = 25ms
+  stop("dns")
+  var run = Run(2, [by_pid_file("radio", 10ms), by_name("dns", 1s)], interval: 10ms)
+  run.overhead = each(0us, 200us)
+  run.until(30s)
+  expect run.rows_from(5s).all(row => row.schedule == :over_budget)
+}
+
 test "reads that don't fit can't keep a required service from being found" {
   Processes.costs[:status] = each(1ms, 8ms)
   Processes.scan_cost = each(4ms, 12ms)
