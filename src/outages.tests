@@ -1,6 +1,6 @@
 // These run the sampler while services stop and start. The interval is a second. Unless a test says
 // otherwise, a scan costs 4ms, a read or a look by pid file 100us, and the rest of a round 200us.
-import ./config { Percent, ServiceConfig, Wanted }
+import ./config { Percent, ServiceConfig, Trigger, Wanted }
 import ./fake_relay { FakeProcess, FakeRelay }
 import ./history { ServiceRow }
 import ./meter { Meter }
@@ -504,4 +504,63 @@ test "optional services are all looked for, within a tenth of the allowance" (re
     longest_wait = cost * 30 * 10_000 / relay.share + 1s
     expect look_times("s{index}").count(at => at >= 200s) >= 1000s / longest_wait
   }
+}
+
+type LongScan = Int where 1 <= it <= 60  // in units of 100ms
+type LongRead = Int where 0 <= it <= 30  // in units of 10ms, or of 100ms if it's optional
+type Seconds = Int where 1 <= it <= 12
+type LongDeadline = Int where 50 <= it <= 70
+
+// What else has a deadline while vpn is scanned for.
+type Neighbor = read_early | read_when_due | running_with_pid_file | down_with_pid_file
+
+fn Neighbor.config(self, name: Str, deadline: Duration) -> ServiceConfig {
+  match self {
+    :read_early => by_name(name, deadline)
+    :read_when_due => {
+      trigger = Trigger { metric: :threads, change: 1 }
+      rss = Wanted { metric: :rss_kb, deadline_seconds: deadline, trigger }
+      ServiceConfig { ..by_name(name, none), measurements: [rss, Wanted { metric: :threads }] }
+    }
+    :running_with_pid_file => by_pid_file(name, deadline)
+    :down_with_pid_file => {
+      stop(name)
+      by_pid_file(name, deadline)
+    }
+  }
+}
+
+data Crowd {
+  scan: LongScan,
+  deadline: LongDeadline,
+  neighbors: [(Neighbor, Seconds); 2],
+  required_read: LongRead,
+  optional_read: LongRead,
+  is_tight: Bool,
+}
+
+// A tight share has a fifth more than the reads need, and half as much again as one scan in each
+// deadline does. The first 150s are for timing everything, and repaying that.
+test "however long a scan is, and whatever it pauses for, deadlines that fit are met" (
+  crowd: Crowd,
+) {
+  Processes.scan_cost = crowd.scan * 100ms
+  Processes.costs[:status] = crowd.required_read * 10ms + 100us
+  Processes.costs[:smaps_rollup] = crowd.optional_read * 100ms + 100us
+  stop("vpn")
+  cache = ServiceConfig { ..by_name("cache", none), measurements: [Wanted { metric: :pss_kb }] }
+  var services: List<ServiceConfig> = [by_name("vpn", crowd.deadline * 1s), cache]
+  var each_second = 1ms + Processes.scan_cost * 3 / 2 / crowd.deadline
+  for i, (neighbor, seconds) in crowd.neighbors {
+    services.push(neighbor.config("{i}", seconds * 1s))
+    each_second += (crowd.required_read * 12ms + 300us) / seconds
+  }
+
+  share = if crowd.is_tight { max(each_second.micros(), 50_000) } else { 1_000_000 }
+  var run = Run(Percent.units(share), services)
+  run.until(400s)
+  start("vpn", 8)
+  run.until(500s)
+  expect run.rows_from(150s).all(row => row.schedule == :on_time)
+  expect run.rows_from(400s + crowd.deadline * 1s).all(row => is_back(row.services[0]))
 }
