@@ -82,8 +82,15 @@ None.
 - When a service moves to another process, each read is due at most a deadline after the previous
   look at its pid file, which may be at once.
 - `checked_age_ms` also starts again at the read that notices an exit, and at a look that's denied.
-- A scan also pauses before a round in which a running service's read or look is due. One that has
-  paused counts from when it began, both for its deadline and for `checked_age_ms`.
+- A scan also pauses before a round in which a read, a look at a pid file or the scan itself is due,
+  and leaves up to nine tenths of its time to reads that have to be taken early. One that has paused
+  counts from when it began, both for its deadline and for `checked_age_ms`.
+- A required scan begins early enough to end in the round when it's due, at its peak cost and in the
+  time that other required work leaves. It allows for twice that cost, if that's at most an eighth
+  of its deadline sooner. It's never half a deadline early, so one that takes longer than that gives
+  `late` rows if it has to pause.
+- If anything else has a deadline, `required_percent` counts the scan as often as that early start
+  makes it, by its average cost and with no margin.
 - For a service that was running already, the first deadline counts from the sampler's start.
 - A read or a look that begins after its deadline's interval is `late`, even if its round began in
   time.

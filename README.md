@@ -187,6 +187,8 @@ A missing service that has a required measurement is looked for at least once in
 deadline, and being found doesn't put off its deadlines. Those looks give way to the deadlines of
 running services, and go before optional reads. Any other looks keep to a tenth of the allowance.
 Each pid file is looked at by itself, and one scan of /proc serves all the services that have none.
+A scan that takes several intervals pauses for other required work, so once it has been timed it
+begins early enough to end on time. That works if it takes less than half of its deadline.
 
 A running service's pid file is looked at in the same way: at least once in its shortest deadline,
 or from the tenth if it has none. If the file names another live process with the right name, the
@@ -262,9 +264,10 @@ are only tested.
   and a read that's judged too long for any round, at least 600 intervals after its last.
 
 That judgment, that a waiting read is taken in the end and doesn't hold up the others, which looks
-and early reads are taken, and in what order, are only tested. So is that deadlines which fit are
-met: the proofs say that a miss is reported, and not that there's none. A read that's slow or
-unexpectedly expensive can still cause one.
+and early reads are taken, and in what order, are only tested. So is that a long scan begins soon
+enough, that optional reads leave it those rounds, and that deadlines which fit are met: the proofs
+say that a miss is reported, and not that there's none. A read that's slow or unexpectedly expensive
+can still cause one.
 
 **`on_time` can be believed (4, 8, 10)**
 - A row is `on_time` only if no deadline had passed when its round began, or when any of its reads

@@ -282,14 +282,18 @@ test "a scan that's longer than an interval pauses for the reads that are due" {
 test "a paused scan's deadline counts from when it began, since it misses what starts later" {
   Processes.scan_cost = 2.5s
   stop("radio")
-  var run = Run(100, [by_pid_file("dns", 1s), by_name("radio", 5s)])
+  deadline = each(5s, 4s)  // Two scans fit in the first, but not in the second.
+  var run = Run(100, [by_pid_file("dns", 1s), by_name("radio", deadline)])
   run.until(1s)
   start("radio", 8)
   run.until(20s)
-  expect look_times("radio").map(at => at.seconds()) == [0, 1, 2, 5, 6, 7]
-  expect run.rows[4].services[1].checked_age_ms == 4000
-  expect run.rows[4..9].map(row => row.schedule) == [:on_time, :late, :late, :late, :on_time]
-  expect run.rows_from(7s).all(row => is_back(row.services[1]))
+  expect look_times("radio").map(at => at.seconds()) == [0, 1, 2, 3, 4, 5]
+  expect run.rows[4].services[1].checked_age_ms == 4900
+  late = run.rows
+    .filter(row => row.schedule != :on_time)
+    .map(row => (row.elapsed_ms / 1000, row.schedule))
+  expect late == if deadline == 5s { [] } else { [(4, :late), (5, :late)] }
+  expect run.rows_from(5s).all(row => is_back(row.services[1]))
 }
 
 test "a scan that takes several intervals ends by its deadline, if that fits" {
@@ -540,7 +544,8 @@ data Crowd {
 }
 
 // A tight share has a fifth more than the reads need, and half as much again as one scan in each
-// deadline does. The first 150s are for timing everything, and repaying that.
+// deadline does. Starting up runs up a debt, and so may the optional file's first read, which is
+// taken whatever it costs. Each gets 150s to be repaid.
 test "however long a scan is, and whatever it pauses for, deadlines that fit are met" (
   crowd: Crowd,
 ) {
@@ -561,6 +566,22 @@ test "however long a scan is, and whatever it pauses for, deadlines that fit are
   run.until(400s)
   start("vpn", 8)
   run.until(500s)
+  first_read = Processes.log.first_where(entry => entry.service == "cache")?.at else forever
+  for row in run.rows_from(150s) {
+    time = row.elapsed_ms * 1ms
+    if first_read <= time < first_read + 150s { continue }
+    expect row.schedule == :on_time
+    if time >= 400s + crowd.deadline * 1s { expect is_back(row.services[0]) }
+  }
+}
+
+test "a long scan leaves time for the reads that have to be moved out of a crowded round" {
+  Processes.scan_cost = 4s
+  Processes.costs[:status] = 350ms
+  stop("vpn")
+  crowd = [3s, 3s, 4s, 4s, 5s]
+  neighbors = List.filled_by(crowd.size, i => Neighbor.read_when_due.config("{i}", crowd[i]))
+  var run = Run(70, neighbors + [by_name("vpn", 60s)])
+  run.until(1000s)
   expect run.rows_from(150s).all(row => row.schedule == :on_time)
-  expect run.rows_from(400s + crowd.deadline * 1s).all(row => is_back(row.services[0]))
 }

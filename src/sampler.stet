@@ -199,7 +199,7 @@ fn Sampler.next_round(self) -> Int {
   claim @is_paid_for(result)
 
   ready = @round_with_room_for(@smallest_round())
-  waiting = @looks.filter(look => look.is_required_in(@round, @services))
+  waiting = @looks.filter(look => @is_required(look))
   if waiting.is_empty() { return ready }
   spare = @budget.share - @as_demand(@read_need()).units
   if spare * search_divisor >= @budget.share { return ready }
@@ -217,6 +217,7 @@ fn Sampler.next_round(self) -> Int {
     if service.look_due() is some(due) and due > @round { next = min(next, due) }
   }
 
+  if @scan_start() is some(start) and start > @round { next = min(next, start) }
   max(ready, next)
 }
 
@@ -287,7 +288,7 @@ fn Sampler.take_looks(edit self) {
 fn Sampler.look_queue(self, method: Method, is_required: Bool) -> List<Size> {
   var queue = List<Size>()
   for index, look in @looks {
-    if look.method != method or look.is_required_in(@round, @services) != is_required { continue }
+    if look.method != method or @is_required(look) != is_required { continue }
     if is_required or look.has_turn(@services) { queue.push(index) }
   }
 
@@ -302,6 +303,37 @@ fn Sampler.look_queue(self, method: Method, is_required: Bool) -> List<Size> {
   })
 
   queue
+}
+
+fn Sampler.is_required(self, look: Look) -> Bool {
+  look.is_required_in(@round, @services)
+    or look.method is :scan and @scan_start() is some(start) and start <= @round
+}
+
+fn Sampler.scan(self) -> read Look { @looks.last() else panic("there's always a scan") }
+
+// The round in which a required scan begins, so as to end by the one in which it's due. Its cost
+// varies, so it allows for twice its peak, if that's no more than an eighth of its period sooner.
+fn Sampler.scan_start(self) -> Int? {
+  scan = @scan()
+  (due, period) = (try scan.due(@services), try scan.period(@services))
+  peak = scan.cost.peak else 0s
+  needed = @head_start(peak, period)
+  due - @head_start(peak * 2, period).clamp(needed, needed + period / 8)
+}
+
+// How many rounds a scan of this cost may run on for after its first, in the time that other
+// required work leaves. Its period counts from when it began, so one that takes over half of that
+// isn't helped by starting sooner.
+fn Sampler.head_start(self, cost: Duration, period: Int) -> Int {
+  usual = @read_need() + @pid_file_need()
+  most = @overhead.estimate() + @required_read_cost() + @required_look_cost(:pid_file)
+  spare = F64(@interval.micros()) - usual
+  if spare <= 0.0 { return 0 }
+
+  // It gets nine tenths of the time to each pause, and all the other work may come due at once.
+  length = F64(cost.micros()) / 0.9 + max(F64(most.micros()) - usual, 0.0)
+  (length / spare).floor().to_int_clamped(0, (period - 1) / 2)
 }
 
 // If the deadlines leave little more than the tenth, rechecks could take it all, and their services
@@ -467,14 +499,32 @@ fn Sampler.progress_of(self, index: Size) -> Progress {
   look.paused else Progress { sought: look.sought(@services), at: @budget.now, round: @round }
 }
 
-// A scan pauses a little before the next round in which a running service has to be read, or its
-// pid file looked at.
+// A scan pauses a little before the next round in which other required work is due. It pauses
+// before its own deadline's round too, since that's when a process that it finds has to be read.
 fn Sampler.time_to_scan(self) -> Duration {
-  due = @services
-      .filter_map(service => if service.pid is none { none } else { service.next_deadline() })
-      .min()
-    else return forever
-  (@interval * due - @budget.now) / 10 * 9
+  // Work that has to be taken early needs each round, but a scan always gets a little of it.
+  if @has_crowded_round() {
+    left = @interval * @round + @longest_round() - @budget.now
+    moved = @crowded_out().filter(id => not @source(id).was_read_in(@round))
+    return max(left - moved.sum(id => @cost_to_allow(id)), left / 10)
+  }
+
+  var due = @next_due_beside_scan()
+  if @scan().due(@services) is some(own) and own > @round { due = min(due else own, own) }
+  (@interval * (due else return forever) - @budget.now) / 10 * 9
+}
+
+// The earliest round in which a read or a look at a pid file is due.
+fn Sampler.next_due_beside_scan(self) -> Round? {
+  @services
+    .filter_map(service => {
+      if service.pid is none and service.config.pid_file is none {
+        none
+      } else {
+        service.next_deadline()
+      }
+    })
+    .min()
 }
 
 fn Sampler.read_required(edit self) {
@@ -530,7 +580,7 @@ fn Sampler.room_to_keep_from_early_reads(self) -> Duration {
 fn Sampler.accrued_untimed_cost(self) -> Duration {
   untimed = @sources_where((_, source) => source.period is not none and source.cost.peak is none)
   if untimed.is_empty() or @required_recheck_cost() == 0s { return 0s }
-  var total = 0s, each_round = @read_need() + @look_need()
+  var total = 0s, each_round = @each_round_need()
   for id in untimed {
     period = @source(id).period else panic("it's required")
     total += @source(id).accrued(@cost_to_allow(id), @round)
@@ -629,6 +679,10 @@ fn Sampler.crowded_out(self) -> List<SourceId> {
   crowded
 }
 
+fn Sampler.has_crowded_round(self) -> Bool {
+  not @crowded_out().is_empty() or not @crowded_rechecks().is_empty()
+}
+
 fn Sampler.longest_round(self) -> Duration { @interval / 10 * 9 }
 
 spec fn Sampler.has_deadline(self, id: SourceId) -> Bool {
@@ -704,9 +758,8 @@ fn Sampler.time_left(self) -> Duration {
   var due = @services.filter_map(service => service.next_deadline()).min() else return forever
 
   // Work that has to be taken early needs the rounds before its own.
-  if not @crowded_out().is_empty() or not @crowded_rechecks().is_empty() {
-    due = min(due, @round + 1)
-  }
+  if @scan_start() is some(start) { due = min(due, max(start, @round + 1)) }
+  if @has_crowded_round() { due = min(due, @round + 1) }
 
   @time_until(due)
 }
@@ -957,7 +1010,9 @@ fn Sampler.cost_to_allow(self, id: SourceId) -> Span {
 
 fn Sampler.speed(self, id: SourceId) -> F64 { @services[id.service].speed_of(@source(id).file) }
 
-fn Sampler.demand(self) -> Demand { @as_demand(@read_need() + @look_need()) }
+fn Sampler.demand(self) -> Demand { @as_demand(@each_round_need()) }
+
+fn Sampler.each_round_need(self) -> F64 { @read_need() + @pid_file_need() + @scan_need() }
 
 // The microseconds of each round that go on its overhead and on the running services' deadlines.
 fn Sampler.read_need(self) -> F64 {
@@ -969,11 +1024,19 @@ fn Sampler.read_need(self) -> F64 {
   each_round
 }
 
-fn Sampler.look_need(self) -> F64 {
+fn Sampler.pid_file_need(self) -> F64 {
   @looks.sum(look => {
+    if look.method is not :pid_file { return 0.0 }
     period = look.period(@services) else return 0.0
     F64(look.expected_cost().micros()) / F64(period)
   })
+}
+
+// A scan that other deadlines make pause is late without its head start, so it's needed more often.
+fn Sampler.scan_need(self) -> F64 {
+  (cost, some(period)) = (@scan().expected_cost(), @scan().period(@services)) else return 0.0
+  head_start = if @next_due_beside_scan() is none { 0 } else { @head_start(cost, period) }
+  F64(cost.micros()) / F64(period - head_start)
 }
 
 fn Sampler.as_demand(self, each_round: F64) -> Demand {

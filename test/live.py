@@ -300,6 +300,27 @@ def test_a_restart_among_many_processes_is_read_in_time_or_reported():
                         raise AssertionError("it was never read")
 
 
+def test_a_scan_of_several_intervals_begins_before_it_is_due():
+    def watch(name, process, deadline, **where):
+        wanted = [{"metric": "rss_kb", "deadline_seconds": deadline}]
+        return {"name": name, "process": process, "measurements": wanted, **where}
+
+    services = [watch("radio", NAME, 0.005, pid_file="service.pid"), watch("dns", "no such", 0.5)]
+    config = {"cpu_percent": 15, "interval_seconds": 0.005, "services": services}
+    pathlib.Path("config.json").write_text(json.dumps(config))
+    with contextlib.ExitStack() as others, service():
+        for _ in range(1000):
+            idle = others.enter_context(subprocess.Popen(["sleep", "60"]))
+            others.callback(idle.kill)
+        with running(os.environ["PROGRAM"], "config.json", "--for", "5s") as frugal:
+            rows, _, _ = finish(frugal)
+
+    # A busy machine can hold up any one scan, so this goes by the middle one.
+    ages = [row["services"][1].get("checked_age_ms", 0) for row in rows if row["elapsed_ms"] > 1000]
+    oldest = sorted(age for age, following in zip(ages, ages[1:]) if following < age)
+    assert len(oldest) >= 3 and oldest[len(oldest) // 2] <= 500, oldest
+
+
 def test_a_pause_is_reported():
     with service(), sampler([RSS]) as frugal:
         wait_for(frugal, lambda _, values: values[0]["fresh"])
