@@ -89,6 +89,9 @@ None.
   time that other required work leaves. It allows for twice that cost, if that's at most an eighth
   of its deadline sooner. It's never half a deadline early, so one that takes longer than that gives
   `late` rows if it has to pause.
+- If a scan needs such an early start, a running required service with no pid file is read a round
+  before that, unless that's over half a deadline early, so that its exit is noticed in time. That
+  read has to leave a scan's cost in hand. Without it, the first scan after an exit may be `late`.
 - If anything else has a deadline, `required_percent` counts the scan as often as that early start
   makes it, by its average cost and with no margin.
 - For a service that was running already, the first deadline counts from the sampler's start.

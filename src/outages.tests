@@ -554,8 +554,12 @@ test "however long a scan is, and whatever it pauses for, deadlines that fit are
   Processes.costs[:smaps_rollup] = crowd.optional_read * 100ms + 100us
   stop("vpn")
   cache = ServiceConfig { ..by_name("cache", none), measurements: [Wanted { metric: :pss_kb }] }
-  var services: List<ServiceConfig> = [by_name("vpn", crowd.deadline * 1s), cache]
-  var each_second = 1ms + Processes.scan_cost * 3 / 2 / crowd.deadline
+  var services: List<ServiceConfig> = [
+    Neighbor.read_when_due.config("vpn", crowd.deadline * 1s),
+    cache,
+  ]
+  var each_second =
+    1ms + (Processes.scan_cost + crowd.required_read * 10ms) * 3 / 2 / crowd.deadline
   for i, (neighbor, seconds) in crowd.neighbors {
     services.push(neighbor.config("{i}", seconds * 1s))
     each_second += (crowd.required_read * 12ms + 300us) / seconds
@@ -563,15 +567,19 @@ test "however long a scan is, and whatever it pauses for, deadlines that fit are
 
   share = if crowd.is_tight { max(each_second.micros(), 50_000) } else { 1_000_000 }
   var run = Run(Percent.units(share), services)
-  run.until(400s)
+  run.until(300s)
   start("vpn", 8)
-  run.until(500s)
+  run.until(450s)
+
+  // An early read has to end within nine tenths of a round, after both neighbors' reads.
+  if Processes.costs[:status] * 3 < 900ms { stop("vpn") }
+  run.until(550s)
   first_read = Processes.log.first_where(entry => entry.service == "cache")?.at else forever
   for row in run.rows_from(150s) {
     time = row.elapsed_ms * 1ms
     if first_read <= time < first_read + 150s { continue }
     expect row.schedule == :on_time
-    if time >= 400s + crowd.deadline * 1s { expect is_back(row.services[0]) }
+    if 300s + crowd.deadline * 1s <= time < 450s { expect is_back(row.services[0]) }
   }
 }
 

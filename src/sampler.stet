@@ -4,7 +4,7 @@ import ./budget { Budget, Span, allowance }
 import ./config { Config, Interval }
 import ./estimates { Cost, RecentHigh }
 import ./history { Demand, Row, Schedule }
-import ./looks { Look, Method, Progress, search_divisor }
+import ./looks { Look, Method, Overrun, Progress, search_divisor }
 import ./measurement
 import ./meter { Meter }
 import ./metrics { ProcFile }
@@ -62,6 +62,7 @@ pub type Sampler {
   }
 
 data SourceId { service: Size, source: Size }
+data ExitCheck { id: SourceId, round: Int }
 
 pub fn Sampler.new(config: Config) -> Sampler {
   claim result.budget.share == config.cpu_percent.units
@@ -312,20 +313,20 @@ fn Sampler.is_required(self, look: Look) -> Bool {
 
 fn Sampler.scan(self) -> read Look { @looks.last() else panic("there's always a scan") }
 
-// The round in which a required scan begins, so as to end by the one in which it's due. Its cost
-// varies, so it allows for twice its peak, if that's no more than an eighth of its period sooner.
+// The round in which a required scan begins, so as to end by the one in which it's due.
 fn Sampler.scan_start(self) -> Int? {
-  scan = @scan()
-  (due, period) = (try scan.due(@services), try scan.period(@services))
-  peak = scan.cost.peak else 0s
-  needed = @head_start(peak, period)
-  due - @head_start(peak * 2, period).clamp(needed, needed + period / 8)
+  (due, period) = (try @scan().due(@services), try @scan().period(@services))
+  due - @scan_overrun().head_start(period)
+}
+
+fn Sampler.scan_overrun(self) -> Overrun {
+  peak = @scan().cost.peak else 0s
+  Overrun { at_peak: @extra_rounds(peak), at_twice_peak: @extra_rounds(peak * 2) }
 }
 
 // How many rounds a scan of this cost may run on for after its first, in the time that other
-// required work leaves. Its period counts from when it began, so one that takes over half of that
-// isn't helped by starting sooner.
-fn Sampler.head_start(self, cost: Duration, period: Int) -> Int {
+// required work leaves.
+fn Sampler.extra_rounds(self, cost: Duration) -> Size {
   usual = @read_need() + @pid_file_need()
   most = @overhead.estimate() + @required_read_cost() + @required_look_cost(:pid_file)
   spare = F64(@interval.micros()) - usual
@@ -333,7 +334,29 @@ fn Sampler.head_start(self, cost: Duration, period: Int) -> Int {
 
   // It gets nine tenths of the time to each pause, and all the other work may come due at once.
   length = F64(cost.micros()) / 0.9 + max(F64(most.micros()) - usual, 0.0)
-  (length / spare).floor().to_int_clamped(0, (period - 1) / 2)
+  (length / spare).floor().to_int_clamped(0, Size.largest())
+}
+
+// An exit is noticed by a read, and the first scan is then due a period after the read before. So
+// if a scan needs a head start, such a service is read a round before that would begin.
+fn Sampler.exit_checks(self) -> List<ExitCheck> {
+  claim every check in result { @has_deadline(check.id) }
+
+  peak = @scan().cost.peak else return []
+  if @extra_rounds(peak) == @extra_rounds(0s) { return [] }
+  overrun = @scan_overrun()
+  shortest = @sources_where((service, source) => {
+    service.config.pid_file is none
+      and source.period is not none
+      and source.period == service.period()
+  })
+
+  shortest.filter_map(id => {
+    period = @source(id).period else panic("it's required")
+    sooner = overrun.head_start(period) + 1
+    if sooner == 1 or sooner * 2 > period { return none }
+    ExitCheck { id, round: @services[id.service].alive_in + period - sooner }
+  })
 }
 
 // If the deadlines leave little more than the tenth, rechecks could take it all, and their services
@@ -640,13 +663,14 @@ spec fn Sampler.has_done_required_reads(self) -> Bool {
   }
 }
 
-// Taking a read early moves it to another round, so that the crowded one doesn't run into the next.
+// Taking a read early moves it to another round, so that the crowded one doesn't run into the next,
+// or an exit is noticed in time to scan.
 fn Sampler.spread_required(edit self) {
   proved require not @awaits_any_read()
   claim not @awaits_any_read() and @remembers_lateness(old self)
   claim before Sampler.take_reading(sampler, _) { not sampler.awaits_any_read() }
 
-  queue = @crowded_out()
+  queue = @early_reads()
   if queue.is_empty() { return }
   kept = @room_to_keep_from_early_reads()
   for id in queue {
@@ -657,6 +681,17 @@ fn Sampler.spread_required(edit self) {
     if not has_time or not has_room { return }
     @take_reading(id)
   }
+}
+
+// An exit check would be no use without enough left in hand for the scan.
+fn Sampler.early_reads(self) -> List<SourceId> {
+  claim every id in result { @has_deadline(id) }
+
+  checks = @exit_checks().filter(check => {
+    check.round <= @round and @budget.can_afford(@cost_to_allow(check.id), @scan().cost.estimate())
+  })
+
+  @crowded_out() + checks.map(check => check.id)
 }
 
 // The required reads that there won't be time for in the round when they're due, earliest first.
@@ -759,6 +794,7 @@ fn Sampler.time_left(self) -> Duration {
 
   // Work that has to be taken early needs the rounds before its own.
   if @scan_start() is some(start) { due = min(due, max(start, @round + 1)) }
+  for check in @exit_checks() { due = min(due, max(check.round, @round + 1)) }
   if @has_crowded_round() { due = min(due, @round + 1) }
 
   @time_until(due)
@@ -1035,8 +1071,8 @@ fn Sampler.pid_file_need(self) -> F64 {
 // A scan that other deadlines make pause is late without its head start, so it's needed more often.
 fn Sampler.scan_need(self) -> F64 {
   (cost, some(period)) = (@scan().expected_cost(), @scan().period(@services)) else return 0.0
-  head_start = if @next_due_beside_scan() is none { 0 } else { @head_start(cost, period) }
-  F64(cost.micros()) / F64(period - head_start)
+  rounds = if @next_due_beside_scan() is none { 0 } else { @extra_rounds(cost) }
+  F64(cost.micros()) / F64(period - looks.useful_head_start(rounds, period))
 }
 
 fn Sampler.as_demand(self, each_round: F64) -> Demand {
