@@ -186,6 +186,18 @@ test "an optional pid file doesn't wait for scans that don't fit" {
   expect look_times("radio").size >= 20 and look_times("vpn").any(at => at >= 80s)
 }
 
+// The rounds, dns and radio's deadline leave the scan under a tenth of the allowance.
+test "pid files that could wait don't take all that's left for a scan that doesn't fit" {
+  Processes.scan_cost = 100us
+  stop("vpn")
+  stop("radio")
+  var dns = by_pid_file("dns", 2s)
+  dns.measurements.push(Wanted { metric: :threads, deadline_seconds: 1s })
+  var run = Run(0.05, [by_pid_file("radio", each(some(3s), none)), by_name("vpn", 1s), dns])
+  run.until(360s)
+  for name in ["vpn", "radio"] { expect look_times(name).count(at => at >= 300s) >= 5 }
+}
+
 // Each is named by its number, and is down.
 fn stopped_with_pid_files(count: Size, deadline: Duration?) -> List<ServiceConfig> {
   for i in 0..count { stop("{i}") }
