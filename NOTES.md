@@ -51,6 +51,8 @@ None.
   first half of an interval.
 - While the deadlines leave under a fifth of the allowance, a running service with no deadline has
   to be read between two looks at its pid file, so that the looks don't take all that's left.
+- While reads and pid files leave a required scan under a fifth of the allowance, a pid file that
+  isn't due is looked at only once between two such scans.
 - An optional read has time if its peak cost, and a round's overhead, would end before the next
   round in which a read or a look is due. While some have to be taken early, that's the very next
   round.

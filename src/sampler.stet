@@ -294,7 +294,7 @@ fn Sampler.look_queue(self, method: Method, is_required: Bool) -> List<Size> {
   }
 
   if method is :pid_file and not is_required {
-    queue = @leaving_room_for_reads(queue) + @crowded_rechecks()
+    queue = @leaving_room_for_scan(@leaving_room_for_reads(queue)) + @crowded_rechecks()
   }
 
   queue.sort_by(index => {
@@ -371,6 +371,15 @@ fn Sampler.leaving_room_for_reads(self, take queue: List<Size>) -> List<Size> {
       service.pid is none or service.alive_in >= service.looked_in
     })
   })
+}
+
+// They could take all that's left for a required scan too, so each then waits until there's been
+// one.
+fn Sampler.leaving_room_for_scan(self, take queue: List<Size>) -> List<Size> {
+  if queue.is_empty() or not @is_required(@scan()) { return queue }
+  spare = @budget.share - @as_demand(@read_need() + @pid_file_need()).units
+  if spare <= 0 or spare * search_divisor >= @budget.share * 2 { return queue }
+  queue.filter(index => @looks[index].taken_at <= @scan().taken_at)
 }
 
 // The rechecks that there won't be time for in the later round when they're due, after its reads.
