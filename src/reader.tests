@@ -251,3 +251,12 @@ test "a file that's too large to check is left for a new one if it's touched, wi
   add_row(edit keeper, rows(700, 1)[0])
   expect listed().size == 2 and read_now() == Reading { rows: rows(0, 701) }
 }
+
+test "an empty newest file that can't be added to leaves no gap" {
+  run(0, 3)
+  keep(numbered(8, max_kb: 65), [])
+  [_, empty] = listed() else panic("the new limit began a file")
+  file_details.chmod(segments.path("h", empty.start), 0o444)
+  run(3, 1)
+  expect read_now() == Reading { rows: rows(0, 4) }
+}
