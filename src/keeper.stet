@@ -63,7 +63,14 @@ pub fn Keeper.open(config: Config, wanted: HistoryConfig, pause: fn()) -> Keeper
     none => begin_file(edit folder, 0)
     some(last) => match take resume_file(folder, last, wanted.max_kb, room.file - room.row) {
       some(resumed) => resumed.newest
-      none => begin_file(edit folder, last.end())
+      none => {
+        // The next file needs an empty one's name, or readers would see a gap.
+        if last.size == 0 {
+          folder.handle.remove(segments.name_of(last.start), durable: false)
+        }
+
+        begin_file(edit folder, last.end())
+      }
     }
   }
 
