@@ -108,7 +108,7 @@ Add this to the config, and rows go to that folder, which is made if need be:
   or moved away, or the newest file is cut or replaced, it logs one warning at its next row, and
   carries on at the config's path. It makes the folder if need be, and exits with 3 if it can't.
   Only a row that's being written just then may be lost. Rows that this leaves missing between kept
-  ones are damage. Copying the folder or touching its files changes nothing.
+  ones are damage. Copying the folder or touching its files loses nothing, and gets no warning.
 - One sampler uses a folder at a time. If you move or remove it and start another, whichever gets to
   the new folder first carries on. The other says that the history is in use, and exits with 3.
 
@@ -173,7 +173,8 @@ service that's just not running, give no such warning.
 ## How it chooses
 
 Required reads go first, earliest deadline first, and may borrow up to ten rounds of allowance.
-Each is taken when it's due, or sooner if it's the process's first or its round would be crowded.
+Each is taken when it's due, or sooner if it's the process's first, its round would be crowded,
+or an exit has to be noticed in time for a long scan.
 Optional reads wait until the debt is repaid and their own expected cost is saved up. First reads
 and triggered ones go ahead, and the rest are ranked by speed × age² / cost.
 
@@ -188,7 +189,7 @@ deadline, and being found doesn't put off its deadlines. Those looks give way to
 running services, and go before optional reads. Any other looks keep to a tenth of the allowance.
 Each pid file is looked at by itself, and one scan of /proc serves all the services that have none.
 A scan that takes several intervals pauses for other required work, so once it has been timed it
-begins early enough to end on time. That works if it takes less than half of its deadline.
+begins early enough to end on time. With its pauses, it has to take under half of its deadline.
 
 A running service's pid file is looked at in the same way: at least once in its shortest deadline,
 or from the tenth if it has none. If the file names another live process with the right name, the
@@ -320,8 +321,8 @@ in the totals of its children as they end (see "Limits").
 - A row is written only if, by the sampler's count of its files' sizes, it fits within `max_kb`.
   Each write is added to that count. A file leaves it only after a removal has succeeded, or when
   the folder is listed again.
-- Files are dropped from the front of its list, and only while there's no room for the next row.
-  That leaves the count at least half of the limit, if no file or row takes over a quarter.
+- Making room drops files from the front of its list, and only while the next row doesn't fit. That
+  leaves the count at least half of the limit, if no file or row takes over a quarter.
 - Files are made, written and dropped only through a folder that's held open, and never by a path.
 
 That the count matches the disk (listing, ordering and removing the right files), that files and

@@ -1,5 +1,8 @@
 # Reviews
 
+Bugs 1, 3 and 5 below have since been fixed, and a config with two names that have the same first 15
+bytes is refused. Bug 2 is now one of README.md's limits. Bugs 4 and 6, and the other gaps, stand.
+
 ## 2027-01-08, of c950626
 
 Three bugs, all seen with the built program on real processes. None is in the working out of rates.
@@ -79,7 +82,7 @@ the rarer cases that README.md's Limits gives for rates.
 
 The code is the same as above, so this looked where that review didn't. It found three more bugs,
 all seen with the built program on real processes. Each needs rarer conditions than bugs 1 to 3,
-and none loses rows. They're numbered on from those, since README.md refers to them by number.
+and none loses rows. They're numbered on from those.
 
 ### Bugs, worst first
 

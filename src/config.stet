@@ -52,8 +52,8 @@ pub fn Config.mistake(self) -> Text? {
   }
 
   if @lookalikes() is some((first, second)) {
-    return "{first} and {second}: their processes' names have the same first 15 bytes, which is all "
-      + "that Linux keeps, but pid files for both would tell them apart"
+    return "{first} and {second}: their processes' names have the same first 15 bytes, which is "
+      + "all that Linux keeps, but pid files for both would tell them apart"
   }
 
   if @history is some(kept) and not Space(Heading(self, kept.max_kb)).holds_ten_rows() {
