@@ -340,9 +340,15 @@ def test_the_allowance_holds_however_much_is_wanted():
             with sampler(wanted, percent=2, seconds=4, copies=50, pid_file="service.pid") as frugal:
                 rows, log, used = finish(frugal)
         assert 0.06 <= used <= 0.1, used
-        assert any(not shown["values"][0]["fresh"] for shown in rows[-1]["services"])
+        entries = [[shown["values"][0] for shown in row["services"]] for row in rows]
+        for entry in (entry for row in entries for entry in row):
+            assert entry["fresh"] == ("age_ms" in entry and entry["age_ms"] <= 50), entry
         if deadline:
+            # A round that follows skipped ones may pay for every read, and may be the last.
+            assert any(not entry["fresh"] for row in entries for entry in row)
             assert rows[-1]["schedule"] == "over_budget" and "don't fit the allowance" in log, log
+        else:
+            assert any(not entry["fresh"] for entry in entries[-1])
 
 
 def test_a_launchers_processor_time_is_not_a_debt():
