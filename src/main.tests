@@ -1,5 +1,6 @@
 // These tests run the real main on a simulated machine, where reading costs nothing.
 import file_details
+import io
 import json
 import sim
 import time
@@ -70,6 +71,23 @@ test "each required reading that can't be taken is logged, and the exit code sta
   })
 }
 
+test "a pid file may have 4,096 bytes, and a longer one is unreadable" with scenarios {
+  sim.set_max_delay(0ms)
+  with_tool(() => {
+    write_file("config.json", valid.replace(`_seconds": 2`, `_seconds": 1`))
+    write_file("/run/radio.pid", "7\n".pad_end(4096, 'x'))
+    largest = run_command("config.json --for 1s")
+    expect largest.exit_code == 0 and largest.stderr == ""
+    expect json.decode<Row>(largest.stdout).services[0].values[0].value == 3
+
+    write_file("/run/radio.pid", "7\n".pad_end(4097, 'x'))
+    too_large = run_command("config.json --for 1s")
+    expect too_large.exit_code == 0
+    expect too_large.stderr == "frugal: service radio: required reading threads is unreadable\n"
+    expect json.decode<Row>(too_large.stdout).services[0].values[0].problem == :unreadable
+  })
+}
+
 table Mistake         | right: Str              | wrong: Str              | message: Str {
   no_share            | "0.5"                   | "0"                     | "cpu_percent"
   huge_share          | "0.5"                   | "101"                   | "cpu_percent"
@@ -86,6 +104,28 @@ test "a mistake in the config is refused, and named" with scenarios {
     result = run_command("config.json --for 1s")
     expect result.exit_code == 2 and result.stdout == ""
     expect result.stderr.contains(mistake.message)
+  })
+}
+
+test "a config that's named like a command is given by its path" with scenarios {
+  with_tool(() => {
+    write_file("show", valid.replace(`_seconds": 2`, `_seconds": 1`))
+    result = run_command("./show --for 1s")
+    expect result.exit_code == 0 and result.stdout.lines().size == 1
+    for arguments in ["show --for 1s", "./show --for 0s"] {
+      refused = run_command(arguments)
+      expect refused.exit_code == 2 and refused.stdout == ""
+    }
+  })
+}
+
+test "a config that the program could edit is refused" with scenarios {
+  config = each(keeping(valid, 64, folder: "in"), valid.replace("/run/radio.pid", "in/c.json"))
+  with_tool(() => {
+    write_file("in/c.json", config)
+    result = run_command("in/c.json --for 1s")
+    expect result.exit_code == 2 and result.stdout == ""
+    expect main_host().run_function(() => io.list_names("in")) == ["c.json"]
   })
 }
 
@@ -296,6 +336,20 @@ test "a folder with no history has no row to print" with scenarios {
     write_file("h/notes.txt", "notes")
     expect run_command("show h") == no_row
     expect run_command("at h {day("10:00:00")}") == no_row
+  })
+}
+
+test "a history's files that are symbolic links are passed over silently" with scenarios {
+  with_history(() => {
+    expect run_command("config.json --for 2s") == CommandResult {}
+    main_host().run_function(() => {
+      io.make_folders("l")
+      expect io.list_names("h") == ["frugal-00000000000000.rows"]
+      file_details.make_symlink("../h/frugal-00000000000000.rows", "l/frugal-00000000000000.rows")
+    })
+
+    expect shown_in("h").rows == [0, 1]
+    expect run_command("show l") == no_row
   })
 }
 
@@ -601,6 +655,48 @@ test "a file in the folder's place ends the sampler with 3 at its next row" with
     write_file("h", "notes")
     expect sampler.wait_for_exit(600ms) == 3
     expect sampler.stderr().lines().size == 1 and sampler.stderr().contains("can't be written")
+  })
+}
+
+test "the folder may be a symbolic link, but removing its target ends the sampler with 3"
+    with scenarios {
+  with_history(() => {
+    main_host().run_function(() => {
+      io.make_folders("real")
+      file_details.make_symlink("real", "h")
+    })
+
+    expect run_command("config.json --for 2s") == CommandResult {}
+    expect shown_in("real") == Shown { rows: [0, 1], without_rate: [0] }
+
+    sampler = start_command("config.json --for 4s")
+    expect sampler.wait_for_exit(1.5s) is none
+    main_host().run_function(() => io.remove_tree("real"))
+    expect sampler.wait_for_exit(1m) == 3 and sampler.stderr().contains("can't be written")
+  })
+}
+
+test "deleting an earlier file gets no warning from the sampler, and only a gap is damage"
+    with scenarios {
+  deleted = each(0, 1)
+  with_history(max_kb: 64, scene: () => {
+    earlier = numbered(8, max_kb: 64)
+    keep_rows(earlier, made_up_rows(earlier, 0, 25))
+    names = files_kept().map(((name, _)) => name)
+    expect names.size >= 3
+
+    sampler = start_command("config.json --for 4s")
+    expect sampler.wait_for_exit(1.5s) is none
+    main_host().run_function(() => io.remove("h/{names[deleted].trim_prefix("h/")}"))
+    expect sampler.wait_for_exit(1m) == 0 and sampler.stderr() == ""
+
+    shown = run_command("show h")
+    if deleted == 0 {
+      expect shown.exit_code == 0 and shown.stderr == ""
+    } else {
+      expect shown.exit_code == 3 and shown.stderr.lines().size == 1
+      expect shown.stderr.contains("rows may be missing after {names[0].trim_prefix("h/")}")
+    }
   })
 }
 
