@@ -3,7 +3,7 @@ import ./budget { Span }
 import ./config { ServiceConfig }
 import ./meter { Meter }
 import ./metrics { Contents, ProcFile }
-import ./processes { Problem, Processes, Search }
+import ./processes { Problem, Processes, LookOutcome }
 
 // All of a process's values are `level`, plus `growth` for each second.
 pub data FakeProcess { pid: Int = 7, is_running: Bool = true, level: Int = 0, growth: Int = 0 }
@@ -61,7 +61,7 @@ pub FakeRelay is Meter {
 }
 
 pub FakeRelay is Processes {
-  fn find(edit self, services: [ServiceConfig], until: Duration) -> Processes.find {
+  fn look_for(edit self, services: [ServiceConfig], until: Duration) -> Processes.look_for {
     is_scan = services[0].pid_file is none
     paused = if is_scan { @paused.take() } else { none }
     whole_cost = paused?.left else if is_scan { @scan_cost } else { 100us }
@@ -76,16 +76,16 @@ pub FakeRelay is Processes {
     }
 
     :ok(names.map(name => {
-      if @bad_pid_files.get(name) is some(problem) { return Search.failed(problem) }
+      if @bad_pid_files.get(name) is some(problem) { return LookOutcome.failed(problem) }
       process = @running.get(name) else FakeProcess {}
       was = listed.get(name) else FakeProcess {}
       if not process.is_running or not was.is_running or was.pid != process.pid {
-        return Search.failed(:not_running)
+        return LookOutcome.failed(:not_running)
       }
 
-      if @found.get(name) == process.pid { return Search.unchanged }
+      if @found.get(name) == process.pid { return LookOutcome.unchanged }
       @found[name] = process.pid
-      Search.found(process.pid)
+      LookOutcome.found(process.pid)
     }))
   }
 

@@ -5,7 +5,7 @@ import ./estimates { Cost }
 import ./service { Round, Service }
 
 // Looks that no deadline calls for may use one part in this many of the allowance.
-pub const search_divisor = 10
+pub const look_share_divisor = 10
 
 // In the order that they're tried.
 pub type Method = pid_file | scan

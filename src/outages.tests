@@ -74,7 +74,7 @@ test "looks give way to the deadlines of a service that's running" {
 // The services that were read or looked for in one second, in order.
 fn work_in(second: Int) -> List<Text> {
   reads = Processes.log.map(entry => (entry.at, "read {entry.service}"))
-  looks = Processes.looks.map(look => (look.at, "find {look.services[0]}"))
+  looks = Processes.looks.map(look => (look.at, "look for {look.services[0]}"))
   (reads + looks).filter(work => work.0.seconds() == second).sorted().map(work => work.1)
 }
 
@@ -92,8 +92,8 @@ test "a round takes due reads, then looks, reading what they find, and then opti
   start("vpn", 9)
   run.until(4s)
   expect work_in(3).join(", ")
-    == "read dns, find radio, find dns, read radio, "
-      + "find web, find ntp, find vpn, read vpn, read web"
+    == "read dns, look for radio, look for dns, read radio, "
+      + "look for web, look for ntp, look for vpn, read vpn, read web"
 }
 
 test "a slow optional read doesn't make a required look late" {
@@ -130,8 +130,8 @@ test "a file is read again in a round only if it's another process's" {
   run.until(3s)
   start("radio", 8)
   run.until(5s)
-  expect work_in(3) == ["read radio", "find radio", "read radio"]
-  expect work_in(4) == ["read radio", "find radio"]
+  expect work_in(3) == ["read radio", "look for radio", "read radio"]
+  expect work_in(4) == ["read radio", "look for radio"]
   expect run.rows_from(3s).all(row => is_back(row.services[0]) and row.schedule == :on_time)
 }
 

@@ -10,7 +10,7 @@ const max_pid_file_bytes = 4096
 // Why there's no current value.
 pub type Problem = not_read_yet | not_running | denied | unreadable | not_reported
 
-pub type Search =
+pub type LookOutcome =
   | found(pid: Int)  // a process that the service didn't have, though the number may be the same
   | unchanged        // the process that it has
   | failed(Problem)
@@ -21,18 +21,18 @@ pub port Processes {
   // Returns one result for each service, in order. A scan pauses, and returns none, once
   // `Meter.cpu_used` reaches `until`. The next scan carries it on, and has to be for the same
   // services. A service that has a process keeps it, unless another is `found`.
-  find(services: [ServiceConfig], until: Duration) within forever -> List<Search>?
+  look_for(services: [ServiceConfig], until: Duration) within forever -> List<LookOutcome>?
 
   // Reads a file of the process that was found for a service. After `not_running`, the service has
   // to be found again.
   read_file(service: Str, file: ProcFile) within forever -> done(Outcome)
 }
 
-pub fn find(services: [ServiceConfig], until: Duration) -> List<Search>? {
-  claim Processes.find(services, until) returned :ok(result)
+pub fn look_for(services: [ServiceConfig], until: Duration) -> List<LookOutcome>? {
+  claim Processes.look_for(services, until) returned :ok(result)
 
-  :ok(searches) = Processes.find(services, until) else panic("nothing cancels a search")
-  searches
+  :ok(outcomes) = Processes.look_for(services, until) else panic("nothing cancels a look")
+  outcomes
 }
 
 pub fn read_file(service: Str, file: ProcFile) -> Outcome {
@@ -47,15 +47,15 @@ pub type ProcFs { handles: Map<Text, Handle>, paused: Scan? = none }
 pub fn ProcFs.new() -> ProcFs { ProcFs { handles: Map() } }
 
 pub ProcFs is Processes {
-  fn find(edit self, services: [ServiceConfig], until: Duration) -> Processes.find {
+  fn look_for(edit self, services: [ServiceConfig], until: Duration) -> Processes.look_for {
     claim before ProcFs.matching_processes(_, _, limit) { limit == until }
 
     scanned = @matching_processes(services, until) catch e {
-      return :ok(services.map(_ => failed_search(e)))
+      return :ok(services.map(_ => failed_look(e)))
     }
 
     matches = scanned else return :ok(none)
-    :ok(services.map(service => @attach(service, matches) catch e { failed_search(e) }))
+    :ok(services.map(service => @attach(service, matches) catch e { failed_look(e) }))
   }
 
   fn read_file(edit self, service: Str, file: ProcFile) -> Processes.read_file {
@@ -83,7 +83,7 @@ pub ProcFs is Processes {
   }
 }
 
-fn ProcFs.attach(edit self, service: ServiceConfig, matches: Matches) -> Search {
+fn ProcFs.attach(edit self, service: ServiceConfig, matches: Matches) -> LookOutcome {
   pids: List<Int> = match service.pid_file {
     some(path) => if pid_in(path) is some(pid) { [pid] } else { [] }
     none => oldest_first(matches, service.process)
@@ -212,7 +212,7 @@ fn pid_in(pid_file: Path) -> Int? {
   (try contents.words().first()).to_int()
 }
 
-fn failed_search(error: io.Error) -> Search {
+fn failed_look(error: io.Error) -> LookOutcome {
   :failed(if error.reason is :missing { :not_running } else { read_problem(error) })
 }
 

@@ -16,8 +16,8 @@ Ticking is Meter {
   }
 }
 
-fn find_all(services: [ServiceConfig]) -> List<Search> {
-  find(services, forever) else panic("it has no limit")
+fn look_for_all(services: [ServiceConfig]) -> List<LookOutcome> {
+  look_for(services, forever) else panic("it has no limit")
 }
 
 fn add_process(
@@ -44,7 +44,7 @@ test "one pass finds the oldest live process of each name" {
   add_process(30, "radio", started_at: 1, flags: 4)
   add_process(40, "a-very-long-pro")
   with Processes = ProcFs() {
-    expect find_all([service("radio"), service("dns"), service("a-very-long-process-name")])
+    expect look_for_all([service("radio"), service("dns"), service("a-very-long-process-name")])
       == [:found(20), :failed(:not_running), :found(40)]
   }
 }
@@ -57,16 +57,16 @@ test "a scan pauses at its limit, and carries on past a look by pid file" {
 
   Fs.files["/run/radio.pid"] = "11\n".bytes
   with Processes = ProcFs() {
-    for expected in [Search.found(11), :unchanged, :unchanged] {
+    for expected in [LookOutcome.found(11), :unchanged, :unchanged] {
       until = Meter.cpu_used() + 4us  // This is enough for three processes.
-      expect find([service("radio")], until) is none and Meter.used == until
-      expect find_all([service("radio", "/run/radio.pid")]) == [expected]
+      expect look_for([service("radio")], until) is none and Meter.used == until
+      expect look_for_all([service("radio", "/run/radio.pid")]) == [expected]
     }
 
-    expect find([service("radio")], Meter.cpu_used() + 4us) == [Search.found(oldest)]
+    expect look_for([service("radio")], Meter.cpu_used() + 4us) == [LookOutcome.found(oldest)]
 
     add_process(30, "radio", started_at: 0)
-    expect find_all([service("radio")]) == [:found(30)]
+    expect look_for_all([service("radio")]) == [:found(30)]
   }
 }
 
@@ -79,11 +79,11 @@ test "a pid file is believed only if the process has the right name" {
   add_process(60, "radio", flags: 4)  // a zombie
   radio = service("radio", "/run/radio.pid")
   with Processes = ProcFs() {
-    expect find_all([radio]) == [:failed(:not_running)]
+    expect look_for_all([radio]) == [:failed(:not_running)]
     Fs.files["/run/radio.pid"] = each("30\n", "40", "50", "60", "99\n", "-1", "", "self").bytes
-    expect find_all([radio]) == [:failed(:not_running)]
+    expect look_for_all([radio]) == [:failed(:not_running)]
     Fs.files["/run/radio.pid"] = "20\n".bytes
-    expect find_all([radio]) == [:found(20)]
+    expect look_for_all([radio]) == [:found(20)]
   }
 }
 
@@ -93,7 +93,7 @@ test "each service is read from its own process" {
   Fs.files["/proc/10/io"] = "radio's".bytes
   Fs.files["/proc/20/io"] = "dns's".bytes
   with Processes = ProcFs() {
-    _ = find_all([service("radio"), service("dns")])
+    _ = look_for_all([service("radio"), service("dns")])
     for name in ["radio", "dns"] {
       expect read_file(name, :io) == :ok(:bytes("{name}'s".into_bytes()))
     }
@@ -104,7 +104,7 @@ test "what's read after the process has died is thrown away" {
   add_process(10, "radio")
   Fs.files["/proc/10/fd/0"] = []
   with Processes = ProcFs() {
-    _ = find_all([service("radio")])
+    _ = look_for_all([service("radio")])
     expect read_file("radio", :fd) == :ok(:entries(1))
     expect read_file("radio", :smaps_rollup) == :failed(:unreadable)
 
@@ -124,7 +124,7 @@ test "a process that takes over the pid isn't read in the service's place" {
   Fs.files["/run/radio.pid"] = "10\n".bytes
   radio = each(service("radio"), service("radio", "/run/radio.pid"))
   with Processes = ProcFs() {
-    expect find_all([radio]) == [:found(10)]
+    expect look_for_all([radio]) == [:found(10)]
     end_process(10)
     name = each("stranger", "radio")
     add_process(10, name, started_at: 2)
@@ -132,9 +132,9 @@ test "a process that takes over the pid isn't read in the service's place" {
 
     // A new radio is read only once it has been found, which drops the old one's values.
     if name == "radio" {
-      expect find_all([radio]) == [:found(10)] and read_file("radio", :stat) is :ok(_)
+      expect look_for_all([radio]) == [:found(10)] and read_file("radio", :stat) is :ok(_)
     } else {
-      expect find_all([radio]) == [:failed(:not_running)]
+      expect look_for_all([radio]) == [:failed(:not_running)]
     }
   }
 }
@@ -149,17 +149,17 @@ test "a running service moves only to a live process of its name that its pid fi
   radio = service("radio", "/run/radio.pid")
   Fs.files["/run/radio.pid"] = "1\n".bytes
   with Processes = ProcFs() {
-    expect find_all([radio]) == [:found(1)] and find_all([radio]) == [:unchanged]
+    expect look_for_all([radio]) == [:found(1)] and look_for_all([radio]) == [:unchanged]
     match each(none, some("0"), some("3"), some("99"), some(""), some("2".repeat(5000))) {
       none => io.remove("/run/radio.pid")
       some(text) => Fs.files["/run/radio.pid"] = text.bytes
     }
 
-    expect find_all([radio]) is [:failed(_)]
+    expect look_for_all([radio]) is [:failed(_)]
     expect read_file("radio", :io) == :ok(:bytes(copy "1's".bytes))
 
     Fs.files["/run/radio.pid"] = "2\n".bytes
-    expect find_all([radio]) == [:found(2)]
+    expect look_for_all([radio]) == [:found(2)]
     expect read_file("radio", :io) == :ok(:bytes(copy "2's".bytes))
   }
 }
@@ -169,10 +169,10 @@ test "a successor that has the same pid is found, so that it inherits no values"
   Fs.files["/run/radio.pid"] = "10\n".bytes
   radio = service("radio", "/run/radio.pid")
   with Processes = ProcFs() {
-    expect find_all([radio]) == [:found(10)]
+    expect look_for_all([radio]) == [:found(10)]
     end_process(10)
     add_process(10, "radio", started_at: 2)
-    expect find_all([radio]) == [:found(10)]
+    expect look_for_all([radio]) == [:found(10)]
   }
 }
 
@@ -182,15 +182,15 @@ test "a pid that's reused while a scan is paused isn't taken for the service" {
   }
 
   with Processes = ProcFs() {
-    expect find([service("radio")], Meter.cpu_used() + 4us) is none
+    expect look_for([service("radio")], Meter.cpu_used() + 4us) is none
     is_reused = each(false, true)
     if is_reused {
       end_process(19)
       add_process(19, "stranger", started_at: 2)
     }
 
-    expect find_all([service("radio")])
-      == [if is_reused { Search.failed(:not_running) } else { :found(19) }]
+    expect look_for_all([service("radio")])
+      == [if is_reused { LookOutcome.failed(:not_running) } else { :found(19) }]
   }
 }
 
@@ -199,9 +199,9 @@ test "if the oldest process exits while a scan is paused, the next oldest is fou
   add_process(18, "radio", started_at: 2)
   add_process(19, "radio")
   with Processes = ProcFs() {
-    expect find([service("radio")], Meter.cpu_used() + 4us) is none
+    expect look_for([service("radio")], Meter.cpu_used() + 4us) is none
     end_process(19)
-    expect find_all([service("radio")]) == [:found(18)]
+    expect look_for_all([service("radio")]) == [:found(18)]
   }
 }
 
@@ -239,7 +239,7 @@ test "a scan finds the oldest process that ran throughout, and it's the one that
 ) {
   for index, process in drawn { process.add(10 + index) }
   with Processes = ProcFs() {
-    expect find([service("radio")], Meter.cpu_used() + limit * 1us) is none
+    expect look_for([service("radio")], Meter.cpu_used() + limit * 1us) is none
     var alive = List<(Int, Int)>()
     for index, process in drawn {
       if process.exits_in_pause {
@@ -249,12 +249,12 @@ test "a scan finds the oldest process that ran throughout, and it's the one that
       }
     }
 
-    searches = find_all([service("radio")])
+    outcomes = look_for_all([service("radio")])
     if alive.min() is some((_, pid)) {
-      expect searches == [:found(pid)]
+      expect outcomes == [:found(pid)]
       expect read_file("radio", :io) == :ok(:bytes("{pid}'s".into_bytes()))
     } else {
-      expect searches == [:failed(:not_running)]
+      expect outcomes == [:failed(:not_running)]
     }
   }
 }
@@ -263,7 +263,7 @@ test "a scan passes over processes that go away or can't be read" {
   add_process(10, "radio")
   Fs.files["/proc/11/statm"] = []
   Fs.files["/proc/12/stat"] = []
-  with Processes = ProcFs() { expect find_all([service("radio")]) == [:found(10)] }
+  with Processes = ProcFs() { expect look_for_all([service("radio")]) == [:found(10)] }
 }
 
 test "a file or a pid file that's denied isn't taken for an exit" {
@@ -272,8 +272,8 @@ test "a file or a pid file that's denied isn't taken for an exit" {
   Fs.files["/run/radio.pid"] = "10\n".bytes
   Fs.denied = ["/proc/10/io", "/run/radio.pid"]
   with Processes = ProcFs() {
-    expect find_all([service("radio", "/run/radio.pid")]) == [:failed(:denied)]
-    expect find_all([service("radio")]) == [:found(10)]
+    expect look_for_all([service("radio", "/run/radio.pid")]) == [:failed(:denied)]
+    expect look_for_all([service("radio")]) == [:found(10)]
     expect read_file("radio", :io) == :failed(:denied) and read_file("radio", :stat) is :ok(_)
   }
 }
@@ -281,13 +281,15 @@ test "a file or a pid file that's denied isn't taken for an exit" {
 test "a scan that's denied doesn't say that the service is down" {
   add_process(10, "radio")
   Fs.denied = ["/proc"]
-  with Processes = ProcFs() { expect find_all([service("radio")]) == [:failed(:denied)] }
+  with Processes = ProcFs() {
+    expect look_for_all([service("radio")]) == [:failed(:denied)]
+  }
 }
 
 test "a kernel thread is alive though it has no memory" {
   add_process(10, "ksoftirqd/0", flags: 0x20_0000, size: 0)
   with Processes = ProcFs() {
-    _ = find_all([service("ksoftirqd/0")])
+    _ = look_for_all([service("ksoftirqd/0")])
     expect read_file("ksoftirqd/0", :stat) is :ok(_)
   }
 }
@@ -326,7 +328,7 @@ test "a config is refused just if one of its services could be given another's p
     }
 
     with Processes = ProcFs() {
-      if find_all(services) != listed.map(((which, _)) => Search.found(10 + which)) {
+      if look_for_all(services) != listed.map(((which, _)) => LookOutcome.found(10 + which)) {
         is_mistaken = true
       }
     }

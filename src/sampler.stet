@@ -4,7 +4,7 @@ import ./budget { Budget, Span, allowance }
 import ./config { Config, Interval }
 import ./estimates { Cost, RecentHigh }
 import ./history { Demand, Row, Schedule }
-import ./looks { Look, Method, Overrun, Progress, search_divisor }
+import ./looks { Look, Method, Overrun, Progress, look_share_divisor }
 import ./measurement
 import ./meter { Meter }
 import ./metrics { ProcFile }
@@ -82,12 +82,12 @@ pub fn Sampler.new(config: Config) -> Sampler {
 
 pub fn Sampler.run_round(edit self) -> Row {
   claim never uses Processes.read_file except [Sampler.take_reading]
-  claim never uses Processes.find except [Sampler.take_look]
+  claim never uses Processes.look_for except [Sampler.take_look]
 
   // Values, and the times that they were checked, change only by those reads and looks.
   claim never uses Service.record except [Sampler.take_reading]
-  claim never uses Service.record_search except [Sampler.take_look]
-  claim never uses measurement.Measurement.record except [Service.record, Service.record_search]
+  claim never uses Service.record_look except [Sampler.take_look]
+  claim never uses measurement.Measurement.record except [Service.record, Service.record_look]
 
   // The budget's times are what the clocks said.
   claim never uses Budget.settle except [Sampler.settle]
@@ -203,7 +203,7 @@ fn Sampler.next_round(self) -> Int {
   waiting = @looks.filter(look => @is_required(look))
   if waiting.is_empty() { return ready }
   spare = @budget.share - @as_demand(@read_need()).units
-  if spare * search_divisor >= @budget.share { return ready }
+  if spare * look_share_divisor >= @budget.share { return ready }
 
   // There's no giving way to deadlines that will be missed anyway, so the look keeps its tenth.
   is_overloaded = spare < 0 and @next_read_due() is some(due) and due < ready
@@ -364,7 +364,7 @@ fn Sampler.exit_checks(self) -> List<ExitCheck> {
 fn Sampler.leaving_room_for_reads(self, take queue: List<Size>) -> List<Size> {
   if queue.is_empty() { return queue }
   spare = @budget.share - @demand().units
-  if spare * search_divisor >= @budget.share * 2 { return queue }
+  if spare * look_share_divisor >= @budget.share * 2 { return queue }
   queue.filter(index => {
     @looks[index].services.all(position => {
       service = @services[position]
@@ -378,7 +378,7 @@ fn Sampler.leaving_room_for_reads(self, take queue: List<Size>) -> List<Size> {
 fn Sampler.leaving_room_for_scan(self, take queue: List<Size>) -> List<Size> {
   if queue.is_empty() or not @is_required(@scan()) { return queue }
   spare = @budget.share - @as_demand(@read_need() + @pid_file_need()).units
-  if spare <= 0 or spare * search_divisor >= @budget.share * 2 { return queue }
+  if spare <= 0 or spare * look_share_divisor >= @budget.share * 2 { return queue }
   queue.filter(index => @looks[index].taken_at <= @scan().taken_at)
 }
 
@@ -468,7 +468,7 @@ fn Sampler.take_look(edit self, index: Size, limit: Duration) {
   proved require @looks[index].paused is not none or @looks[index].cost.estimate() <= limit
   proved require @budget.overspending() + limit.micros() + @round_allowance()
     <= @budget.overdraft.micros()
-  claim before processes.find(_, until) { until <= (old self).budget.spent + limit }
+  claim before processes.look_for(_, until) { until <= (old self).budget.spent + limit }
   claim @was_late
     == (old @was_late or any service in (old self).progress_of(index).sought {
       not (old @services)[service].is_on_time_in((old self).current_round())
@@ -477,17 +477,17 @@ fn Sampler.take_look(edit self, index: Size, limit: Duration) {
   // What it finds counts from when it began, however often it has paused, and goes to the service
   // that it was for.
   spec begun = (old self).progress_of(index)
-  claim if processes.find returned none {
+  claim if processes.look_for returned none {
     @looks[index].paused is some(paused)
       and (paused.sought, paused.at, paused.round) == (begun.sought, begun.at, begun.round)
   } else {
     @looks[index].paused is none
   }
 
-  claim before Service.record_search(service, search, at, round) {
-    at == begun.at and round == begun.round and any processes.find(asked, _) returned found {
-      found is some(searches) and any position, config in asked {
-        identical(config, service.config) and searches.get(position) == search
+  claim before Service.record_look(service, outcome, at, round) {
+    at == begun.at and round == begun.round and any processes.look_for(asked, _) returned found {
+      found is some(outcomes) and any position, config in asked {
+        identical(config, service.config) and outcomes.get(position) == outcome
       }
     }
   }
@@ -498,11 +498,11 @@ fn Sampler.take_look(edit self, index: Size, limit: Duration) {
   is_scan = @looks[index].method is :scan
   until = @budget.spent + if is_scan { min(limit, @time_to_scan()) } else { limit }
   before = Meter.cpu_used()
-  outcome = processes.find(progress.sought.map(service => @services[service].config), until)
+  finished = processes.look_for(progress.sought.map(service => @services[service].config), until)
   progress.cost += @charge_since(before)
 
   edit look = @looks[index]
-  searches = outcome else {
+  outcomes = finished else {
     look.paused = progress
     return
   }
@@ -510,11 +510,11 @@ fn Sampler.take_look(edit self, index: Size, limit: Duration) {
   look.cost.observe(progress.cost)
   look.taken_at = progress.at
   if look.is_charged_in(@round, @services) {
-    look.unpaid = @budget.time_to_earn(progress.cost * search_divisor)
+    look.unpaid = @budget.time_to_earn(progress.cost * look_share_divisor)
   }
 
   for position, service in progress.sought {
-    @services[service].record_search(searches[position], progress.at, progress.round)
+    @services[service].record_look(outcomes[position], progress.at, progress.round)
   }
 }
 

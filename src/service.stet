@@ -5,7 +5,7 @@ import ./config { Interval, ServiceConfig, Wanted }
 import ./estimates { Cost }
 import ./measurement { Measurement }
 import ./metrics { Metric, ProcFile, Value }
-import ./processes { Outcome, Search }
+import ./processes { Outcome, LookOutcome }
 
 // Time is divided into intervals, which are numbered from 0. Each has at most one round of
 // readings.
@@ -222,14 +222,14 @@ pub fn Service.needs_look_in(self, round: Round) -> Bool {
 
 // A process that's found starts with no values, since the earlier ones may be another's. It may
 // have been running since the last look, so being found doesn't put off its deadlines.
-pub fn Service.record_search(edit self, search: Search, at: Span, round: Round) {
-  require @is_looked_for(), @pid is not none or search is not :unchanged
+pub fn Service.record_look(edit self, outcome: LookOutcome, at: Span, round: Round) {
+  require @is_looked_for(), @pid is not none or outcome is not :unchanged
   proved require round * @interval.micros() <= at.micros()
   claim @has_same_periods(old self)
   claim @alive_in == round or @alive_in == old @alive_in
-  claim @has_searched(search, at, round, old self)
+  claim @has_looked(outcome, at, round, old self)
 
-  match search {
+  match outcome {
     :failed(problem) if @pid is none => {
       for edit measurement in @measurements { measurement.record(:failed(problem), at) }
       @mark_missing(at, round)
@@ -257,14 +257,14 @@ pub fn Service.record_search(edit self, search: Search, at: Span, round: Round) 
 
 // A look that fails counts as a check, and the deadlines run from its round. One that finds a
 // process drops the old values, and puts off no deadline. Any other leaves a running service alone.
-pub spec fn Service.has_searched(
+pub spec fn Service.has_looked(
   self,
-  search: Search,
+  outcome: LookOutcome,
   at: Span,
   round: Round,
   earlier: Service,
 ) -> Bool {
-  @looked_at == at and match search {
+  @looked_at == at and match outcome {
     :failed(problem) if earlier.pid is none => @pid is none
       and @missing_at == at
       and @has_deadlines_from(round)

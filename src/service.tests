@@ -2,7 +2,7 @@ import ./config
 
 fn running(take measurements: List<Wanted>) -> Service {
   var service = Service(ServiceConfig { name: "radio", process: "radio", measurements }, 1s)
-  service.record_search(:found(7), 0s, 0)
+  service.record_look(:found(7), 0s, 0)
   service
 }
 
@@ -31,7 +31,7 @@ test "a trigger isn't compared with the last process's value" {
   expect not service.is_triggered(:smaps_rollup)
 
   service.record(0, Reading { ..reading_of("", 1), outcome: :failed(:not_running) })
-  service.record_search(:found(8), 2s, 2)
+  service.record_look(:found(8), 2s, 2)
   service.record(1, reading_of("Pss: 1\n", 2))
   service.record(0, reading_of("VmRSS: 1\n", 3))
   expect service.is_triggered(:smaps_rollup)
@@ -46,7 +46,7 @@ test "an exit marks every value, and the next process inherits none" {
   expect service.measurements.all(each => each.problem == :not_running)
   expect service.measurements[0].last?.value == 1
 
-  service.record_search(:found(8), 2s, 2)
+  service.record_look(:found(8), 2s, 2)
   expect service.measurements.all(each => each.last is none)
   expect service.sources[0].is_required_in(2)
 }
