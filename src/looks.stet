@@ -13,7 +13,7 @@ pub type Method = pid_file | scan
 pub data Look {
   method: Method,
   services: List<Size>,  // positions in the config
-  is_required: Bool,     // whether any of them has a deadline
+  has_deadline: Bool,    // whether any of them has a deadline
   cost: Cost = Cost(),
   taken_at: Span = 0s,
   paused: Progress? = none,
@@ -26,14 +26,14 @@ pub data Look {
 pub data Progress { sought: List<Size>, at: Span, round: Round, cost: Span = 0s }
 
 pub fn looks_for(services: [Service]) -> List<Look> {
-  var looks = List<Look>(), scan = Look { method: :scan, services: [], is_required: false }
+  var looks = List<Look>(), scan = Look { method: :scan, services: [], has_deadline: false }
   for index, service in services {
-    is_required = service.period() is not none
+    has_deadline = service.period() is not none
     if service.config.pid_file is not none {
-      looks.push(Look { method: :pid_file, services: [index], is_required })
+      looks.push(Look { method: :pid_file, services: [index], has_deadline })
     } else {
       scan.services.push(index)
-      scan.is_required = scan.is_required or is_required
+      scan.has_deadline = scan.has_deadline or has_deadline
     }
   }
 
@@ -72,14 +72,14 @@ pub fn Look.period(self, services: [Service]) -> Int? {
   @sought(services).filter_map(index => services[index].period()).min()
 }
 
-pub fn Look.is_required_in(self, round: Round, services: [Service]) -> Bool {
+pub fn Look.is_needed_in(self, round: Round, services: [Service]) -> Bool {
   @services.any(index => services[index].needs_look_in(round))
 }
 
 // Whether this may be taken from the tenth, without waiting for a deadline. A required recheck
 // keeps to its deadline, which leaves the tenth for finding the services that are missing.
 pub fn Look.has_turn(self, services: [Service]) -> Bool {
-  @unpaid == 0s and if @is_recheck(services) { not @is_required } else { @has_missing(services) }
+  @unpaid == 0s and if @is_recheck(services) { not @has_deadline } else { @has_missing(services) }
 }
 
 // Whether the tenth is charged for taking this now. A recheck that's late is, so that it gets no

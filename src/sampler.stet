@@ -147,7 +147,7 @@ pub fn Sampler.run_round(edit self) -> Row {
   @read_required()
   @take_looks()
   if @required_queue().is_empty() {
-    @spread_required()
+    @take_early_reads()
     @read_optional()
   }
 
@@ -200,7 +200,7 @@ fn Sampler.next_round(self) -> Int {
   claim @is_paid_for(result)
 
   ready = @round_with_room_for(@smallest_round())
-  waiting = @looks.filter(look => @is_required(look))
+  waiting = @looks.filter(look => @is_needed_now(look))
   if waiting.is_empty() { return ready }
   spare = @budget.share - @as_demand(@read_need()).units
   if spare * look_share_divisor >= @budget.share { return ready }
@@ -226,7 +226,7 @@ fn Sampler.next_round(self) -> Int {
 fn Sampler.round_to_take(self, look: Look) -> Int {
   claim @is_paid_for(result)
 
-  kept = @room_to_keep(look.method, is_required: true, reads: @required_read_cost())
+  kept = @room_to_keep(look.method, is_needed_now: true, reads: @required_read_cost())
   ahead = if look.method is :scan { @required_recheck_cost() } else { 0s }
   @round_with_room_for(@smallest_round() + ahead + look.expected_cost() + kept)
 }
@@ -267,14 +267,14 @@ fn Sampler.take_looks(edit self) {
   for method in Method.all {
     invariant @remembers_lateness(old self) and @has_done_required_reads()
 
-    for is_required in [true, false] {
-      queue = @look_queue(method, is_required)
+    for is_needed_now in [true, false] {
+      queue = @look_queue(method, is_needed_now)
       if queue.is_empty() { continue }
-      kept = @room_to_keep(method, is_required, reads: @accrued_read_cost())
+      kept = @room_to_keep(method, is_needed_now, reads: @accrued_read_cost())
       for index in queue {
         invariant @remembers_lateness(old self)
 
-        can_wait = not is_required and @looks[index].is_recheck(@services)
+        can_wait = not is_needed_now and @looks[index].is_recheck(@services)
         if can_wait and not @has_time_to_spare() { continue }
         limit = @budget.room() - kept
         if limit > 0s and @looks[index].room_to_start() <= limit { @take_look(index, limit) }
@@ -285,29 +285,30 @@ fn Sampler.take_looks(edit self) {
   }
 }
 
-// Required looks go by their deadlines, and the rest by how long they've waited.
-fn Sampler.look_queue(self, method: Method, is_required: Bool) -> List<Size> {
+// Looks that are needed now go by their deadlines, and the rest by how long they've waited.
+fn Sampler.look_queue(self, method: Method, is_needed_now: Bool) -> List<Size> {
   var queue = List<Size>()
   for index, look in @looks {
-    if look.method != method or @is_required(look) != is_required { continue }
-    if is_required or look.has_turn(@services) { queue.push(index) }
+    if look.method != method or @is_needed_now(look) != is_needed_now { continue }
+    if is_needed_now or look.has_turn(@services) { queue.push(index) }
   }
 
-  if method is :pid_file and not is_required {
+  if method is :pid_file and not is_needed_now {
     queue = @leaving_room_for_scan(@leaving_room_for_reads(queue)) + @crowded_rechecks()
   }
 
   queue.sort_by(index => {
     look = @looks[index]
-    due = if is_required { look.due(@services) else panic("it has a deadline") } else { 0 }
+    due = if is_needed_now { look.due(@services) else panic("it has a deadline") } else { 0 }
     (due, look.taken_at)
   })
 
   queue
 }
 
-fn Sampler.is_required(self, look: Look) -> Bool {
-  look.is_required_in(@round, @services)
+// Whether a deadline calls for this look in the current round.
+fn Sampler.is_needed_now(self, look: Look) -> Bool {
+  look.is_needed_in(@round, @services)
     or look.method is :scan and @scan_start() is some(start) and start <= @round
 }
 
@@ -376,7 +377,7 @@ fn Sampler.leaving_room_for_reads(self, take queue: List<Size>) -> List<Size> {
 // They could take all that's left for a required scan too, so each then waits until there's been
 // one.
 fn Sampler.leaving_room_for_scan(self, take queue: List<Size>) -> List<Size> {
-  if queue.is_empty() or not @is_required(@scan()) { return queue }
+  if queue.is_empty() or not @is_needed_now(@scan()) { return queue }
   spare = @budget.share - @as_demand(@read_need() + @pid_file_need()).units
   if spare <= 0 or spare * look_share_divisor >= @budget.share * 2 { return queue }
   queue.filter(index => @looks[index].taken_at <= @scan().taken_at)
@@ -402,15 +403,15 @@ fn Sampler.crowded_rechecks(self) -> List<Size> {
 }
 
 // What a look has to leave of the overdraft, so that the work which outranks it is still on time.
-fn Sampler.room_to_keep(self, method: Method, is_required: Bool, reads: Duration) -> Span {
+fn Sampler.room_to_keep(self, method: Method, is_needed_now: Bool, reads: Duration) -> Span {
   claim if reads >= 0s { result.micros() >= @round_allowance() + reads.micros() }
 
   // A round's allowance stands in for costs that haven't been timed yet.
   var kept = max(@smallest_round(), allowance(@budget.share, @interval)) + reads
-  if method is :scan or not is_required { kept += @required_look_cost(:pid_file) }
+  if method is :scan or not is_needed_now { kept += @required_look_cost(:pid_file) }
 
   // A pid file doesn't wait for a scan that can't be on time anyway.
-  if not is_required and (method is :scan or @demand().units <= @budget.share) {
+  if not is_needed_now and (method is :scan or @demand().units <= @budget.share) {
     kept += @required_look_cost(:scan)
   }
 
@@ -444,7 +445,7 @@ fn Sampler.required_read_cost(self) -> Duration {
 fn Sampler.required_look_cost(self, method: Method) -> Duration {
   var total = 0s
   for look in @looks {
-    if look.method == method and look.is_required { total += look.cost.estimate() }
+    if look.method == method and look.has_deadline { total += look.cost.estimate() }
   }
 
   total
@@ -455,7 +456,7 @@ fn Sampler.required_recheck_cost(self) -> Duration {
 
   var total = 0s
   for look in @looks {
-    if look.is_required and look.is_recheck(@services) { total += look.cost.estimate() }
+    if look.has_deadline and look.is_recheck(@services) { total += look.cost.estimate() }
   }
 
   total
@@ -598,7 +599,7 @@ fn Sampler.read_required(edit self) {
 
 // A read that's taken before it's due leaves what the other deadlines will need.
 fn Sampler.room_to_keep_from_early_reads(self) -> Duration {
-  kept = @room_to_keep(:pid_file, is_required: true, reads: @accrued_read_cost())
+  kept = @room_to_keep(:pid_file, is_needed_now: true, reads: @accrued_read_cost())
 
   // It doesn't wait for looks that can't be on time anyway.
   if @demand().units > @budget.share { return kept }
@@ -643,7 +644,7 @@ fn Sampler.required_queue(self) -> List<SourceId> {
     every j in 0..i { @due(result[j]) <= @due(result[i]) }
   }
 
-  var queue = @sources_where((_, source) => source.is_required_in(@round))
+  var queue = @sources_where((_, source) => source.needs_read_in(@round))
   queue.sort_by(id => @source(id).deadline_round())
   queue
 }
@@ -674,7 +675,7 @@ spec fn Sampler.has_done_required_reads(self) -> Bool {
 
 // Taking a read early moves it to another round, so that the crowded one doesn't run into the next,
 // or an exit is noticed in time to scan.
-fn Sampler.spread_required(edit self) {
+fn Sampler.take_early_reads(edit self) {
   proved require not @awaits_any_read()
   claim not @awaits_any_read() and @remembers_lateness(old self)
   claim before Sampler.take_reading(sampler, _) { not sampler.awaits_any_read() }

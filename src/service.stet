@@ -36,7 +36,7 @@ pub fn Source.is_due_in(self, round: Round) -> Bool { @due is some(due) and due 
 
 // Whether this goes before any optional read. A first read is taken as soon as there's room for it,
 // and later ones as late as possible.
-pub fn Source.is_required_in(self, round: Round) -> Bool {
+pub fn Source.needs_read_in(self, round: Round) -> Bool {
   @is_due_in(round) or @due is not none and @reads == 0
 }
 

@@ -16,11 +16,11 @@ test "measurements from one file share a source, which has their shortest deadli
     Wanted { metric: :swap_kb, deadline_seconds: 3.9s },
     Wanted { metric: :virtual_kb },
   ])
-  expect service.sources.size == 1 and service.sources[0].is_required_in(0)
+  expect service.sources.size == 1 and service.sources[0].needs_read_in(0)
 
   service.record(0, reading_of("VmSize: 3\nVmRSS: 1\nVmSwap: 2\n", 1))
   expect service.measurements.filter_map(each => each.last?.value) == [1, 2, 3]
-  expect not service.sources[0].is_required_in(3) and service.sources[0].is_required_in(4)
+  expect not service.sources[0].needs_read_in(3) and service.sources[0].needs_read_in(4)
 }
 
 test "a trigger isn't compared with the last process's value" {
@@ -48,5 +48,5 @@ test "an exit marks every value, and the next process inherits none" {
 
   service.record_look(:found(8), 2s, 2)
   expect service.measurements.all(each => each.last is none)
-  expect service.sources[0].is_required_in(2)
+  expect service.sources[0].needs_read_in(2)
 }
