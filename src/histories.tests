@@ -2,10 +2,10 @@
 import io
 import system { FakeDisk }
 import ./config { Config, HistoryConfig, MaxKb, ServiceConfig, Wanted }
-import ./history { FileRow, Row, ServiceRow }
 import ./keeper { Keeper }
 import ./measurement { Entry }
 import ./packing { Heading }
+import ./rows { FileRow, Row, ServiceRow }
 import ./segments { Segment }
 
 with Fs, Disk, FileInfo, FileControl = FakeDisk.new()

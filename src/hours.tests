@@ -3,12 +3,12 @@ import system { FakeDisk }
 import ./config { Config, Wanted }
 import ./fake_relay { FakeProcess, FakeRelay }
 import ./histories { add_row, history_files, keep, numbered, open_keeper, used_bytes }
-import ./history { Row }
 import ./lookback { Latest, Time }
 import ./meter { Meter }
 import ./metrics { Metric }
 import ./processes { Processes }
 import ./reader
+import ./rows { Row }
 import ./runs { Run }
 
 with Meter, Processes = FakeRelay {}, Fs, Disk, FileInfo, FileControl = FakeDisk.new()

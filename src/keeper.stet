@@ -6,8 +6,8 @@ import io
 import unix { FileControl }
 import ./config { Config, HistoryConfig }
 import ./frames { Chain }
-import ./history { Row }
 import ./packing { Heading, Packed }
+import ./rows { Row }
 import ./segments { Segment }
 import ./space { Space }
 

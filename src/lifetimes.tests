@@ -2,16 +2,16 @@
 // relay's own log of which reads worked, and in which process.
 import system { FakeDisk }
 import ./config { Config, HistoryConfig, Interval, ServiceConfig, Wanted }
-import ./counters { rate_in }
 import ./fake_relay { FakeProcess, FakeRelay, LoggedRead }
 import ./histories { keep }
-import ./history { Row }
 import ./lookback { Selection }
 import ./meter { Meter }
 import ./processes { Processes }
 import ./rates { Rates }
 import ./reader
+import ./rows { Row }
 import ./runs { Run }
+import ./scripted_rows { rate_in }
 
 with Meter, Processes = FakeRelay {}, Fs, Disk, FileInfo, FileControl = FakeDisk.new()
 

@@ -1,10 +1,10 @@
 // What `show` and `at` make of the rows that were kept. Both go by the dates as written.
 import cli
 import time
-import ./history { Row, ServiceRow }
 import ./measurement { Entry }
 import ./packing { Heading, Packed, ServiceHeading }
 import ./rates { Rates, differs_only_in_rates }
+import ./rows { Row, ServiceRow }
 
 // A TIME may be finer than a row's microseconds, so it's rounded both ways.
 pub data Time { floor: Moment, ceiling: Moment }

@@ -8,10 +8,10 @@ import server/scenarios {
   CommandResult, HostProcess, main_host, read_file_bytes, run_command, start_command, write_file,
 }
 import ./config { Wanted }
-import ./counters { Script, rates_in }
 import ./histories { keep, made_up_rows, numbered, relay }
-import ./history { Row }
 import ./measurement { Entry }
+import ./rows { Row }
+import ./scripted_rows { Script, rates_in }
 import ./upsets { Upset }
 
 const valid = `{"cpu_percent": 0.5, "interval_seconds": 2, "services": [{"name": "radio", `

@@ -2,9 +2,9 @@
 // otherwise, a scan costs 4ms, a read or a look by pid file 100us, and the rest of a round 200us.
 import ./config { Percent, ServiceConfig, Trigger, Wanted }
 import ./fake_relay { FakeProcess, FakeRelay }
-import ./history { ServiceRow }
 import ./meter { Meter }
 import ./processes { Processes }
+import ./rows { ServiceRow }
 import ./runs { Run, by_name, by_pid_file, look_times, start, stop }
 
 with Meter, Processes = FakeRelay { scan_cost: 4ms }

@@ -6,10 +6,10 @@ import bytes { Bytes }
 import cursor
 import leb128
 import ./config { Config, Name }
-import ./history { Demand, FileRow, Row, Schedule, ServiceRow }
 import ./measurement { Entry }
 import ./metrics { Metric, ProcFile, Value }
 import ./processes { Problem }
+import ./rows { Demand, FileRow, Row, Schedule, ServiceRow }
 import ./service { Service }
 
 pub data Heading { max_kb: Int, services: List<ServiceHeading> }

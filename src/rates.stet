@@ -1,8 +1,8 @@
 // Follows every counter through a history's rows, remembering only what the latest row needs.
-import ./history { Row, ServiceRow }
+import ./counters { Counter, Sighting }
 import ./measurement { Entry }
 import ./packing { Heading, Packed }
-import ./readings { Counter, Sighting }
+import ./rows { Row, ServiceRow }
 
 pub type Rates {
   latest: Followed? = none,

@@ -1,5 +1,5 @@
-import ./counters { Script, rate_in, rates_in }
 import ./metrics { Metric }
+import ./scripted_rows { Script, rate_in, rates_in }
 
 // The run's rows from `first` on, as if they began a file.
 fn Rates.of(edit self, script: Script, first: Size = 0, follows_loss: Bool = false) -> List<Row> {

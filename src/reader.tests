@@ -5,14 +5,14 @@ import system { FakeDisk, FakeLog }
 import ./histories {
   add_row, history_files, keep, listed, made_up_rows, numbered, open_keeper, used_bytes,
 }
-import ./history { Row }
+import ./rows { Row }
 import ./upsets { Upset }
 
 with Fs, Disk, FileInfo, FileControl = FakeDisk.new(), Log = FakeLog {}
 
-data Reading { rows: List<Row> = [], losses: List<Loss> = [] }
+data ReadBack { rows: List<Row> = [], losses: List<Loss> = [] }
 
-fn read_all(meanwhile: fn(Int)) -> Reading {
+fn read_all(meanwhile: fn(Int)) -> ReadBack {
   var rows = List<Row>(), losses = List<Loss>(), after_losses = List<Int>()
   each_row(
     "h",
@@ -30,16 +30,16 @@ fn read_all(meanwhile: fn(Int)) -> Reading {
   }
 
   expect after_losses.size <= losses.size
-  Reading { rows, losses }
+  ReadBack { rows, losses }
 }
 
-fn read_now() -> Reading {
+fn read_now() -> ReadBack {
   read_all(_ => {})
 }
 
-fn Reading.numbers(self) -> List<Int> { @rows.map(row => row.elapsed_ms) }
+fn ReadBack.numbers(self) -> List<Int> { @rows.map(row => row.elapsed_ms) }
 
-fn Reading.is_unbroken(self) -> Bool {
+fn ReadBack.is_unbroken(self) -> Bool {
   numbers = @numbers()
   every i in 1..numbers.size { numbers[i] == numbers[i - 1] + 1 }
 }
@@ -70,7 +70,7 @@ test "kills lose just the rows being written, with no warning" (runs: [(Few, Kep
     cut(newest, min((sizes.get(newest) else 0) + kept, Fs.files[newest].size - 1))
   }
 
-  expect read_now() == Reading { rows: rows(0, written) }
+  expect read_now() == ReadBack { rows: rows(0, written) }
 }
 
 type Damage = change(u8) | zero_block | cut_off | remove_byte | add_bytes | delete | make_folder
@@ -136,7 +136,7 @@ test "a file that the listing missed is still read" {
   run(0, 20)
   name = history_files()[1]
   hidden = Fs.files.swap_remove(name) else panic("it's there")
-  expect read_all(_ => Fs.files[name] = hidden) == Reading { rows: rows(0, 20) }
+  expect read_all(_ => Fs.files[name] = hidden) == ReadBack { rows: rows(0, 20) }
 }
 
 test "rows that are dropped before they're reached get a warning, and aren't damage" {
@@ -185,11 +185,11 @@ test "a newest file that can't be written, or has become a folder, doesn't stop 
   [_, newest] = listed() else panic("ten rows take two files")
   file_details.chmod(segments.path("h", newest.start), 0o444)
   run(10, 1)
-  expect read_now() == Reading { rows: rows(0, 11) }
+  expect read_now() == ReadBack { rows: rows(0, 11) }
 
   Damage.make_folder.apply(history_files()[2], at: 0)
   run(11, 1)
-  expect read_now() == Reading {
+  expect read_now() == ReadBack {
     rows: rows(0, 10) + rows(11, 1),
     losses: [:missing_after(segments.name_of(newest.start))],
   }
@@ -249,7 +249,7 @@ test "a file that's too large to check is left for a new one if it's touched, wi
   expect listed() is [only] and only.size > 512 * 1024
   Upset.back_up.apply()
   add_row(edit keeper, rows(700, 1)[0])
-  expect listed().size == 2 and read_now() == Reading { rows: rows(0, 701) }
+  expect listed().size == 2 and read_now() == ReadBack { rows: rows(0, 701) }
 }
 
 test "an empty newest file that can't be added to leaves no gap" {
@@ -258,5 +258,5 @@ test "an empty newest file that can't be added to leaves no gap" {
   [_, empty] = listed() else panic("the new limit began a file")
   file_details.chmod(segments.path("h", empty.start), 0o444)
   run(3, 1)
-  expect read_now() == Reading { rows: rows(0, 4) }
+  expect read_now() == ReadBack { rows: rows(0, 4) }
 }

@@ -2,9 +2,9 @@
 // look by pid file costs 100us, and the rest of a round 200us.
 import ./config { Percent, ServiceConfig, Wanted }
 import ./fake_relay { FakeProcess, FakeRelay }
-import ./history { Row }
 import ./meter { Meter }
 import ./processes { Problem, Processes }
+import ./rows { Row }
 import ./runs { Run, by_name, by_pid_file, look_times, stop }
 
 with Meter, Processes = FakeRelay {}

@@ -1,9 +1,9 @@
 // Runs the sampler on the simulated relay as main would, and keeps its rows and its warnings.
 import ./config { Config, Interval, Percent, ServiceConfig, Wanted }
 import ./fake_relay { FakeProcess, FakeRelay }
-import ./history { Row }
 import ./meter { Meter }
 import ./processes { Processes }
+import ./rows { Row }
 import ./sampler { Sampler }
 import ./warnings { Warnings }
 

@@ -3,12 +3,12 @@
 import ./budget { Budget, Span, allowance }
 import ./config { Config, Interval }
 import ./estimates { Cost, RecentHigh }
-import ./history { Demand, Row, Schedule }
 import ./looks { Look, Method, Overrun, Progress, look_share_divisor }
 import ./measurement
 import ./meter { Meter }
 import ./metrics { ProcFile }
 import ./processes { Processes }
+import ./rows { Demand, Row, Schedule }
 import ./service { Reading, Round, Service, Source, on_time_is_within_deadlines }
 
 // How many rounds of allowance required work may borrow.
@@ -106,7 +106,7 @@ pub fn Sampler.run_round(edit self) -> Row {
   claim last Meter.now returned now and now == @budget.now
   claim result.services.size == @services.size
   claim every i, service in @services {
-    history.is_honest(result.services[i], service, @budget.now, @interval)
+    rows.is_honest(result.services[i], service, @budget.now, @interval)
   }
 
   // The date is read first, so that no value is older at that date than its age says.
@@ -136,7 +136,7 @@ pub fn Sampler.run_round(edit self) -> Row {
   claim if result.schedule is :on_time {
     every i, service in @services {
       service.is_within_deadlines(@budget.now)
-        and history.keeps_deadlines(result.services[i], service.config, @budget.now)
+        and rows.keeps_deadlines(result.services[i], service.config, @budget.now)
     }
   }
 
@@ -1113,7 +1113,7 @@ fn Sampler.row(self, time: Moment) -> Row {
   claim if result.schedule is :on_time {
     every i, service in @services {
       service.is_within_deadlines(@budget.now)
-        and history.keeps_deadlines(result.services[i], service.config, @budget.now)
+        and rows.keeps_deadlines(result.services[i], service.config, @budget.now)
     }
   } by {
     prove every i, service in @services {
@@ -1131,6 +1131,6 @@ fn Sampler.row(self, time: Moment) -> Row {
     balance_us: @budget.balance.micros(),
     required_percent: demand,
     schedule: @schedule(demand),
-    services: @services.map(service => history.service_row(service, @budget.now, @interval)),
+    services: @services.map(service => rows.service_row(service, @budget.now, @interval)),
   }
 }

@@ -3,6 +3,7 @@
 import ./config { Percent, ServiceConfig, Trigger, Wanted }
 import ./fake_relay { FakeProcess, FakeRelay, LoggedRead }
 import ./metrics { Metric, ProcFile }
+import ./rows { FileRow }
 
 with Meter, Processes = FakeRelay {}
 
@@ -48,7 +49,7 @@ test "measurements from one file share one read" {
   rows = sampler.run_until(3s)
   expect Processes.log.size == 3
   expect rows.all(row => row.services[0].values.count(entry => entry.fresh) == 3)
-  expect rows[2].services[0].files == [history.FileRow { file: :status, reads: 3, cost_us: 100 }]
+  expect rows[2].services[0].files == [FileRow { file: :status, reads: 3, cost_us: 100 }]
 }
 
 test "required readings that nearly fill the allowance borrow, and meet every deadline" {

@@ -3,10 +3,10 @@
 // the rest of a round 200us.
 import ./config { Percent, ServiceConfig, Trigger, Wanted }
 import ./fake_relay { FakeProcess, FakeRelay, LoggedRead }
-import ./history { Row }
 import ./meter { Meter }
 import ./metrics { ProcFile }
 import ./processes { Processes }
+import ./rows { Row }
 import ./runs { Run, by_name, by_pid_file, start, stop }
 
 with Meter, Processes = FakeRelay { costs: Map.of_pairs([(ProcFile.smaps_rollup, 1.5s)]) }

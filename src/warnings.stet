@@ -1,9 +1,9 @@
 // Tells the operator when deadlines are in trouble, or a required reading can't be taken. Each row
 // of the history says so too, but the log only gets the changes.
 import ./config { Config, Percent }
-import ./history { Row, Schedule }
 import ./metrics { Metric }
 import ./processes { Problem }
+import ./rows { Row, Schedule }
 
 // Trouble that comes and goes would otherwise fill the log.
 const rounds_to_recover = 10

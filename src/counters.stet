@@ -1,8 +1,8 @@
 // Works out a counter's readings, and so its rate, from the rows that show it. A row doesn't say
 // whether its value is a new reading, so that's told from what has changed since the row before.
 import json
-import ./history { FileRow }
 import ./metrics { Value }
+import ./rows { FileRow }
 
 // What one row shows of one counter.
 pub data Sighting {

@@ -1,4 +1,4 @@
-// One line of the history.
+// One row, as a round makes it and as it's printed. keeper.stet keeps rows in a history.
 import json { Json }
 import ./budget { Span }
 import ./config { ServiceConfig }
