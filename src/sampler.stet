@@ -1,5 +1,7 @@
 // Decides which readings to take, and takes them. Waking up costs more than most reads, so all the
 // work is done in rounds, with at most one in each interval.
+part sampler/reads, sampler/required_reads, sampler/optional_reads
+
 import ./budget { Budget, Span, allowance }
 import ./config { Config, Interval }
 import ./estimates { Cost, RecentHigh }
@@ -16,16 +18,6 @@ const overdraft_rounds = 10
 
 // How many rounds of allowance may be saved, beyond what's being saved up for a purpose.
 const savings_rounds = 2
-
-// A read that no round has time for is tried this many rounds after its last.
-const retry_rounds = 600
-
-// Every file is ranked as if it moved at least this fraction of the average speed. A quiet value is
-// then still read now and then, which is the only way to learn that it has started to move.
-const quiet_fraction = 0.01
-
-// If nothing at all is moving, files still take turns by their age and cost.
-const min_speed = 1e-6
 
 pub type Sampler {
   interval: Interval,
@@ -61,7 +53,6 @@ pub type Sampler {
     }
   }
 
-data SourceId { service: Size, source: Size }
 data ExitCheck { id: SourceId, round: Int }
 
 pub fn Sampler.new(config: Config) -> Sampler {
@@ -560,43 +551,6 @@ fn Sampler.next_due_beside_scan(self) -> Round? {
     .min()
 }
 
-fn Sampler.read_required(edit self) {
-  claim @has_done_required_reads()
-  claim before Sampler.take_reading(sampler, id) { sampler.awaits_read(id) }
-  claim @remembers_lateness(old self)
-
-  queue = @required_queue()
-  var room_kept: Duration? = none  // It goes through every source, so it's worked out just once.
-  for position, id in queue {
-    invariant @remembers_lateness(old self)
-    invariant every i in position..queue.size {
-      queue[i].service < @services.size and (@has_exited(queue[i]) or @awaits_read(queue[i]))
-    }
-
-    invariant every other: SourceId {
-      if @awaits_read(other) { @due(other) == (old self).due(other) }
-    }
-
-    invariant every other: SourceId {
-      if @awaits_read(other) {
-        any i in position..queue.size { queue[i] == other }
-      }
-    }
-
-    if @has_exited(id) { continue }
-    if not @budget.can_borrow() { return }
-
-    // If a first read can wait, so can the rest of the queue, whose deadlines are no earlier.
-    if not @source(id).is_due_in(@round) {
-      kept = room_kept else @room_to_keep_from_early_reads()
-      room_kept = kept
-      if not @has_time_to_spare() or @room_for_first_read(id) > @budget.room() - kept { return }
-    }
-
-    @take_reading(id)
-  }
-}
-
 // A read that's taken before it's due leaves what the other deadlines will need.
 fn Sampler.room_to_keep_from_early_reads(self) -> Duration {
   kept = @room_to_keep(:pid_file, is_needed_now: true, reads: @accrued_read_cost())
@@ -632,78 +586,6 @@ fn Sampler.room_for_first_read(self, id: SourceId) -> Duration {
 // What's left in hand for work whose cost can't be told beforehand.
 fn Sampler.room_for_surprises(self) -> Duration { @budget.overdraft / 2 }
 
-// The earliest deadline goes first, so when they don't all fit, each still gets its turn.
-fn Sampler.required_queue(self) -> List<SourceId> {
-  claim has_no_repeats(result)
-  claim every id in result { @awaits_read(id) }
-  claim every id: SourceId {
-    if @awaits_read(id) { result.has(id) }
-  }
-
-  claim every i in 0..result.size {
-    every j in 0..i { @due(result[j]) <= @due(result[i]) }
-  }
-
-  var queue = @sources_where((_, source) => source.needs_read_in(@round))
-  queue.sort_by(id => @source(id).deadline_round())
-  queue
-}
-
-spec fn Sampler.awaits_read(self, id: SourceId) -> Bool {
-  id.service < @services.size and @services[id.service].awaits_read_in(id.source, @round)
-}
-
-spec fn Sampler.due(self, id: SourceId) -> Int { @source(id).due else 0 }
-
-spec fn Sampler.has_read_this_round(self, id: SourceId) -> Bool {
-  id.service < @services.size
-    and @services[id.service].sources.get(id.source) is some(source)
-    and source.reads > 0
-    and source.read_in == @round
-}
-
-spec fn Sampler.awaits_any_read(self) -> Bool {
-  any id: SourceId { @awaits_read(id) }
-}
-
-// Only the overdraft may keep a read waiting once it's due.
-spec fn Sampler.has_done_required_reads(self) -> Bool {
-  @budget.balance <= -@budget.overdraft or every id: SourceId {
-    if @awaits_read(id) { @due(id) > @round }
-  }
-}
-
-// Taking a read early moves it to another round, so that the crowded one doesn't run into the next,
-// or an exit is noticed in time to scan.
-fn Sampler.take_early_reads(edit self) {
-  proved require not @awaits_any_read()
-  claim not @awaits_any_read() and @remembers_lateness(old self)
-  claim before Sampler.take_reading(sampler, _) { not sampler.awaits_any_read() }
-
-  queue = @early_reads()
-  if queue.is_empty() { return }
-  kept = @room_to_keep_from_early_reads()
-  for id in queue {
-    if @has_exited(id) or @source(id).was_read_in(@round) { continue }
-    cost = @cost_to_allow(id)
-    has_time = @budget.now + cost <= @interval * @round + @longest_round()
-    has_room = @budget.can_borrow() and cost <= @budget.room() - kept
-    if not has_time or not has_room { return }
-    @take_reading(id)
-  }
-}
-
-// An exit check would be no use without enough left in hand for the scan.
-fn Sampler.early_reads(self) -> List<SourceId> {
-  claim every id in result { @has_deadline(id) }
-
-  checks = @exit_checks().filter(check => {
-    check.round <= @round and @budget.can_afford(@cost_to_allow(check.id), @scan().cost.estimate())
-  })
-
-  @crowded_out() + checks.map(check => check.id)
-}
-
 // The required reads that there won't be time for in the round when they're due, earliest first.
 // Those with the longest periods are the ones to move.
 fn Sampler.crowded_out(self) -> List<SourceId> {
@@ -730,215 +612,8 @@ fn Sampler.has_crowded_round(self) -> Bool {
 
 fn Sampler.longest_round(self) -> Duration { @interval / 10 * 9 }
 
-spec fn Sampler.has_deadline(self, id: SourceId) -> Bool {
-  id.service < @services.size
-    and @services[id.service].sources.get(id.source) is some(source)
-    and source.period is not none
-}
-
-fn Sampler.read_optional(edit self) {
-  proved require not @awaits_any_read()
-  claim @remembers_lateness(old self)
-  claim before Sampler.take_reading(sampler, _) {
-    sampler.budget.is_out_of_debt() and not sampler.awaits_any_read()
-  }
-
-  // Apart from a first read and the rare try, one that costs its peak makes nothing late.
-  claim before Sampler.take_reading(sampler, id) {
-    source = sampler.source(id)
-    source.reads == 0
-      or sampler.round - source.read_in >= 600 and sampler.is_too_long_for_any_round(id)
-      or if source.cost.peak is some(peak) { sampler.stays_on_time_through(peak) }
-  }
-
-  reserve = @reserve()
-
-  // The reads in one queue may fire triggers, which make up the next. They may also put off a
-  // deadline, and so make time for a read that was passed over.
-  loop {
-    queue = @optional_queue(@note_time_left())
-    var has_read = false, is_finished = true
-    @set_aside = 0s
-    for position, choice in queue {
-      invariant every i in position..queue.size { not @has_read_this_round(queue[i].id) }
-      invariant @remembers_lateness(old self) and not @awaits_any_read()
-
-      if @has_exited(choice.id) { continue }
-      if not @is_taken_regardless(choice.id) and not @has_time_for(choice.id) {
-        if @set_aside == 0s { @set_aside = @cost_to_allow(choice.id) }
-        continue
-      }
-
-      // If cheaper reads went ahead, nothing would ever be saved up for an expensive one.
-      is_saved_up = @budget.can_afford(@cost_to_allow(choice.id), reserve + @set_aside)
-      is_finished = is_saved_up and @has_time_to_spare()
-      if not is_finished { break }
-      cost = @cost(choice.id)
-      @take_reading(choice.id)
-      has_read = true
-      @trigger_lead = if choice.jumps_queue {
-        @trigger_lead + cost
-      } else {
-        max(@trigger_lead - cost, 0s)
-      }
-    }
-
-    if queue.is_empty() { @trigger_lead = 0s }
-    if not has_read { return }
-    if not is_finished and @set_aside == 0s { break }
-  }
-
-  _ = @note_time_left()
-}
-
-// Whether work of this length ends within this round's interval, or before any in which a read or a
-// look is due.
-spec fn Sampler.stays_on_time_through(self, length: Duration) -> Bool {
-  last = (@budget.now.micros() + length.micros()) / @interval.micros()
-  last <= @round or @is_on_time_in(last + 1)
-}
-
-// How long an optional read may take from now, and leave all the required work on time.
-fn Sampler.time_left(self) -> Duration {
-  var due = @services.filter_map(service => service.next_deadline()).min() else return forever
-
-  // Work that has to be taken early needs the rounds before its own.
-  if @scan_start() is some(start) { due = min(due, max(start, @round + 1)) }
-  for check in @exit_checks() { due = min(due, max(check.round, @round + 1)) }
-  if @has_crowded_round() { due = min(due, @round + 1) }
-
-  @time_until(due)
-}
-
-// It leaves time to finish this round.
-fn Sampler.time_until(self, round: Int) -> Duration {
-  @interval * round - @budget.now - @overhead.estimate()
-}
-
-fn Sampler.note_time_left(edit self) -> Duration {
-  time_left = @time_left()
-  if @has_time_to_spare() { @most_time.observe(time_left, @round) }
-  time_left
-}
-
-// Most reads end within their own interval, which saves going through every deadline.
-fn Sampler.has_time_for(self, id: SourceId) -> Bool {
-  claim if result { @stays_on_time_through(@cost_to_allow(id)) }
-
-  cost = @cost_to_allow(id)
-  cost < @time_until(@round + 1) or cost < @time_left()
-}
-
-fn Sampler.is_too_long_for_any_round(self, id: SourceId) -> Bool {
-  @cost_to_allow(id) >= @most_time.value()
-}
-
-fn Sampler.has_waited_long(self, id: SourceId) -> Bool {
-  @round - @source(id).read_in >= retry_rounds
-}
-
-// Without these reads, a file's cost would never be learned, or learned again.
-fn Sampler.is_taken_regardless(self, id: SourceId) -> Bool {
-  @source(id).reads == 0 or @has_waited_long(id) and @is_too_long_for_any_round(id)
-}
-
 // Reads that can wait keep to the first half of the interval, so as not to delay the next round.
 fn Sampler.has_time_to_spare(self) -> Bool { @budget.now < @interval * @round + @interval / 2 }
-
-data Choice { id: SourceId, is_first_read: Bool, is_overdue: Bool, jumps_queue: Bool, urgency: F64 }
-
-// Files that have never been read come first. Then come slow ones that have waited long, and might
-// not have time behind others, then triggered ones, and then the rest by urgency.
-fn Sampler.optional_queue(self, time_left: Duration) -> List<Choice> {
-  claim every i in 0..result.size {
-    every j in 0..i { result[i].id != result[j].id }
-  }
-
-  claim every choice in result { not @has_read_this_round(choice.id) }
-
-  candidates = @sources_where((service, source) => {
-    not source.was_read_in(@round) and service.is_worth_reading(source)
-  }).filter(id => @is_taken_regardless(id) or not @is_too_long_for_any_round(id))
-
-  if candidates.is_empty() { return [] }
-  average_speed = candidates.sum(id => @speed(id)) / F64(candidates.size)
-  quiet_speed = max(average_speed * quiet_fraction, min_speed)
-  var queue = candidates.map(id => {
-    source = @source(id)
-    speed = max(@speed(id), quiet_speed)
-    Choice {
-      id,
-      is_first_read: source.reads == 0,
-      is_overdue: @has_waited_long(id) and @cost_to_allow(id) + @interval / 2 > time_left,
-      jumps_queue: @trigger_lead == 0s and @services[id.service].is_triggered(source.file),
-      urgency: estimates.urgency(speed, @budget.now - source.read_at, @cost(id)),
-    }
-  })
-
-  queue.sort_by(
-    choice => (
-      not choice.is_first_read,
-      not choice.is_overdue,
-      not choice.jumps_queue,
-      -choice.urgency,
-    )
-  )
-  queue
-}
-
-fn Sampler.take_reading(edit self, id: SourceId) {
-  // A process's file is read at most once in a round.
-  proved require not @has_exited(id) and not @has_read_this_round(id)
-  claim every other: SourceId {
-    @has_read_this_round(other) == (other == id or (old self).has_read_this_round(other))
-  }
-
-  // Every read goes through here. Only a required file is read in debt, and only while the
-  // overspending is within the overdraft.
-  proved require @budget.is_out_of_debt()
-    or @has_deadline(id) and @budget.overspending() < @budget.overdraft.micros()
-  claim every other: SourceId { @has_deadline(other) == (old self).has_deadline(other) }
-  claim every other: SourceId {
-    @awaits_read(other)
-      == (other != id and (old self).awaits_read(other) and not @has_exited(other))
-  }
-
-  claim every other: SourceId {
-    if @awaits_read(other) { @due(other) == (old self).due(other) }
-  }
-
-  claim @was_late
-    == (old @was_late or not (old @services)[id.service].is_on_time_in((old self).current_round()))
-
-  // It reads one file, once. That service alone gets the outcome, with a time from before the read.
-  claim Processes.read_file.calls.size <= 1
-  claim any processes.read_file(name, file) returned outcome {
-    earlier = (old @services)[id.service]
-    name == earlier.config.name
-      and file == earlier.sources[id.source].file
-      and @services[id.service].has_read(file, outcome, at: old @budget.now, earlier)
-  }
-
-  claim @services.size == (old @services).size and every other, service in @services {
-    other == id.service or identical(service, (old @services)[other])
-  }
-
-  @note_if_late(id.service)
-  at = @budget.now
-  before = Meter.cpu_used()
-  outcome = processes.read_file(@services[id.service].config.name, @source(id).file)
-  cost = @charge_since(before)
-  edit highest = @highest_costs.get_or_insert(@source(id).file, 0s)
-  highest = max(highest, cost)
-
-  // A peak falls only as its file is read, so it would go on ruling out one that has become cheap.
-  replaces_cost = @is_taken_regardless(id)
-    and @is_too_long_for_any_round(id)
-    and cost < @most_time.value()
-    and outcome is not :failed(:not_running)
-  reading = Reading { outcome, at, round: @round, cost, replaces_cost }
-  @services[id.service].record(id.source, reading)
-}
 
 // A round can be held up past a deadline. That has to be noted before a read or a look puts it off.
 fn Sampler.note_if_late(edit self, service: Size) {
@@ -985,76 +660,6 @@ fn Sampler.savings_needed(self) -> Duration {
   spare = allowance(@budget.share, @interval * savings_rounds)
   @reserve() + @accrued_untimed_cost() + @set_aside + highest_cost + spare
 }
-
-// Only the sources of services that are running.
-fn Sampler.sources_where(self, is_chosen: fn(Service, Source) -> Bool) -> List<SourceId> {
-  claim has_no_repeats(result)
-  claim every id in result {
-    @is_running_source(id) and is_chosen(@services[id.service], @source(id))
-  }
-
-  claim every id: SourceId {
-    if @is_running_source(id) and is_chosen(@services[id.service], @source(id)) { result.has(id) }
-  }
-
-  var chosen = List<SourceId>()
-  for service_index, service in @services {
-    if service.pid is none { continue }
-    for index, source in service.sources {
-      invariant every id in chosen {
-        id.is_before(service_index, index)
-          and @is_running_source(id)
-          and is_chosen(@services[id.service], @source(id))
-      }
-
-      invariant every id: SourceId {
-        if id.is_before(service_index, index)
-            and @is_running_source(id)
-            and is_chosen(@services[id.service], @source(id)) {
-          chosen.has(id)
-        }
-      }
-
-      if is_chosen(service, source) {
-        chosen.push(SourceId { service: service_index, source: index })
-      }
-    }
-  }
-
-  chosen
-}
-
-spec fn SourceId.is_before(self, service: Int, source: Int) -> Bool {
-  @service < service or @service == service and @source < source
-}
-
-spec fn Sampler.is_running_source(self, id: SourceId) -> Bool {
-  id.service < @services.size
-    and @services[id.service].pid is not none
-    and id.source < @services[id.service].sources.size
-}
-
-spec fn has_no_repeats(ids: [SourceId]) -> Bool {
-  every i in 0..ids.size {
-    every j in 0..i { ids[i] != ids[j] }
-  }
-}
-
-fn Sampler.source(self, id: SourceId) -> Source { @services[id.service].sources[id.source] }
-
-// An earlier read in the same queue may have found that out.
-fn Sampler.has_exited(self, id: SourceId) -> Bool { @services[id.service].pid is none }
-
-fn Sampler.cost(self, id: SourceId) -> Duration { @source(id).cost.estimate() }
-
-// What to have in hand for a read. A file that has never been timed may cost as much as it has in
-// any other process.
-fn Sampler.cost_to_allow(self, id: SourceId) -> Span {
-  source = @source(id)
-  source.cost.peak else @highest_costs.get(source.file) else 0s
-}
-
-fn Sampler.speed(self, id: SourceId) -> F64 { @services[id.service].speed_of(@source(id).file) }
 
 fn Sampler.demand(self) -> Demand { @as_demand(@each_round_need()) }
 
