@@ -1,6 +1,7 @@
 // Decides which readings to take, and takes them. Waking up costs more than most reads, so all the
 // work is done in rounds, with at most one in each interval.
 part sampler/reads, sampler/required_reads, sampler/optional_reads
+part sampler/looking, sampler/long_scans, sampler/crowding
 
 import ./budget { Budget, Span, allowance }
 import ./config { Config, Interval }
@@ -52,8 +53,6 @@ pub type Sampler {
       paused.round <= @round and paused.round * @interval.micros() <= paused.at.micros()
     }
   }
-
-data ExitCheck { id: SourceId, round: Int }
 
 pub fn Sampler.new(config: Config) -> Sampler {
   claim result.budget.share == config.cpu_percent.units
@@ -246,153 +245,6 @@ fn Sampler.next_read_due(self) -> Round? {
 // would all go on waking up to say that nothing was read.
 fn Sampler.smallest_round(self) -> Duration { @overhead.estimate() * 2 }
 
-// A service that's found gets its turn to be read before a scan can use up what that takes.
-fn Sampler.take_looks(edit self) {
-  proved require @has_done_required_reads()
-  claim @has_done_required_reads()
-  claim before Sampler.take_reading(sampler, id) { sampler.awaits_read(id) }
-  claim @remembers_lateness(old self)
-
-  looks.repay(edit @looks, @budget.now - @looks_repaid_at)
-  @looks_repaid_at = @budget.now
-  for method in Method.all {
-    invariant @remembers_lateness(old self) and @has_done_required_reads()
-
-    for is_needed_now in [true, false] {
-      queue = @look_queue(method, is_needed_now)
-      if queue.is_empty() { continue }
-      kept = @room_to_keep(method, is_needed_now, reads: @accrued_read_cost())
-      for index in queue {
-        invariant @remembers_lateness(old self)
-
-        can_wait = not is_needed_now and @looks[index].is_recheck(@services)
-        if can_wait and not @has_time_to_spare() { continue }
-        limit = @budget.room() - kept
-        if limit > 0s and @looks[index].room_to_start() <= limit { @take_look(index, limit) }
-      }
-
-      @read_required()
-    }
-  }
-}
-
-// Looks that are needed now go by their deadlines, and the rest by how long they've waited.
-fn Sampler.look_queue(self, method: Method, is_needed_now: Bool) -> List<Size> {
-  var queue = List<Size>()
-  for index, look in @looks {
-    if look.method != method or @is_needed_now(look) != is_needed_now { continue }
-    if is_needed_now or look.has_turn(@services) { queue.push(index) }
-  }
-
-  if method is :pid_file and not is_needed_now {
-    queue = @leaving_room_for_scan(@leaving_room_for_reads(queue)) + @crowded_rechecks()
-  }
-
-  queue.sort_by(index => {
-    look = @looks[index]
-    due = if is_needed_now { look.due(@services) else panic("it has a deadline") } else { 0 }
-    (due, look.taken_at)
-  })
-
-  queue
-}
-
-// Whether a deadline calls for this look in the current round.
-fn Sampler.is_needed_now(self, look: Look) -> Bool {
-  look.is_needed_in(@round, @services)
-    or look.method is :scan and @scan_start() is some(start) and start <= @round
-}
-
-fn Sampler.scan(self) -> read Look { @looks.last() else panic("there's always a scan") }
-
-// The round in which a required scan begins, so as to end by the one in which it's due.
-fn Sampler.scan_start(self) -> Int? {
-  (due, period) = (try @scan().due(@services), try @scan().period(@services))
-  due - @scan_overrun().head_start(period)
-}
-
-fn Sampler.scan_overrun(self) -> Overrun {
-  peak = @scan().cost.peak else 0s
-  Overrun { at_peak: @extra_rounds(peak), at_twice_peak: @extra_rounds(peak * 2) }
-}
-
-// How many rounds a scan of this cost may run on for after its first, in the time that other
-// required work leaves.
-fn Sampler.extra_rounds(self, cost: Duration) -> Size {
-  usual = @read_need() + @pid_file_need()
-  most = @overhead.estimate() + @required_read_cost() + @required_look_cost(:pid_file)
-  spare = F64(@interval.micros()) - usual
-  if spare <= 0.0 { return 0 }
-
-  // It gets nine tenths of the time to each pause, and all the other work may come due at once.
-  length = F64(cost.micros()) / 0.9 + max(F64(most.micros()) - usual, 0.0)
-  (length / spare).floor().to_int_clamped(0, Size.largest())
-}
-
-// An exit is noticed by a read, and the first scan is then due a period after the read before. So
-// if a scan needs a head start, such a service is read a round before that would begin.
-fn Sampler.exit_checks(self) -> List<ExitCheck> {
-  claim every check in result { @has_deadline(check.id) }
-
-  peak = @scan().cost.peak else return []
-  if @extra_rounds(peak) == @extra_rounds(0s) { return [] }
-  overrun = @scan_overrun()
-  shortest = @sources_where((service, source) => {
-    service.config.pid_file is none
-      and source.period is not none
-      and source.period == service.period()
-  })
-
-  shortest.filter_map(id => {
-    period = @source(id).period else panic("it's required")
-    sooner = overrun.head_start(period) + 1
-    if sooner == 1 or sooner * 2 > period { return none }
-    ExitCheck { id, round: @services[id.service].alive_in + period - sooner }
-  })
-}
-
-// If the deadlines leave little more than the tenth, rechecks could take it all, and their services
-// would never be read. Each then waits until its service has been.
-fn Sampler.leaving_room_for_reads(self, take queue: List<Size>) -> List<Size> {
-  if queue.is_empty() { return queue }
-  spare = @budget.share - @demand().units
-  if spare * look_share_divisor >= @budget.share * 2 { return queue }
-  queue.filter(index => {
-    @looks[index].services.all(position => {
-      service = @services[position]
-      service.pid is none or service.alive_in >= service.looked_in
-    })
-  })
-}
-
-// They could take all that's left for a required scan too, so each then waits until there's been
-// one.
-fn Sampler.leaving_room_for_scan(self, take queue: List<Size>) -> List<Size> {
-  if queue.is_empty() or not @is_needed_now(@scan()) { return queue }
-  spare = @budget.share - @as_demand(@read_need() + @pid_file_need()).units
-  if spare <= 0 or spare * look_share_divisor >= @budget.share * 2 { return queue }
-  queue.filter(index => @looks[index].taken_at <= @scan().taken_at)
-}
-
-// The rechecks that there won't be time for in the later round when they're due, after its reads.
-fn Sampler.crowded_rechecks(self) -> List<Size> {
-  if @required_read_cost() + @required_recheck_cost() <= @longest_round() { return [] }
-  var crowded = List<Size>(), loads = Map<Round, Duration>()
-  for id in @sources_where((_, source) => source.period is not none) {
-    loads.get_or_insert(@source(id).deadline_round(), 0s) += @cost_to_allow(id)
-  }
-
-  for index, look in @looks {
-    if not look.is_recheck(@services) or look.taken_at >= @interval * @round { continue }
-    due = look.due(@services) else continue
-    edit load = loads.get_or_insert(due, 0s)
-    load += look.expected_cost()
-    if due > @round and load > @longest_round() { crowded.push(index) }
-  }
-
-  crowded
-}
-
 // What a look has to leave of the overdraft, so that the work which outranks it is still on time.
 fn Sampler.room_to_keep(self, method: Method, is_needed_now: Bool, reads: Duration) -> Span {
   claim if reads >= 0s { result.micros() >= @round_allowance() + reads.micros() }
@@ -453,103 +305,7 @@ fn Sampler.required_recheck_cost(self) -> Duration {
   total
 }
 
-fn Sampler.take_look(edit self, index: Size, limit: Duration) {
-  // Every look goes through here. It starts only if it's expected to fit within the overdraft, and
-  // is told to pause while there's still a round's allowance of that to spare.
-  proved require limit > 0s
-  proved require @looks[index].paused is not none or @looks[index].cost.estimate() <= limit
-  proved require @budget.overspending() + limit.micros() + @round_allowance()
-    <= @budget.overdraft.micros()
-  claim before processes.look_for(_, until) { until <= (old self).budget.spent + limit }
-  claim @was_late
-    == (old @was_late or any service in (old self).progress_of(index).sought {
-      not (old @services)[service].is_on_time_in((old self).current_round())
-    })
-
-  // What it finds counts from when it began, however often it has paused, and goes to the service
-  // that it was for.
-  spec begun = (old self).progress_of(index)
-  claim if processes.look_for returned none {
-    @looks[index].paused is some(paused)
-      and (paused.sought, paused.at, paused.round) == (begun.sought, begun.at, begun.round)
-  } else {
-    @looks[index].paused is none
-  }
-
-  claim before Service.record_look(service, outcome, at, round) {
-    at == begun.at and round == begun.round and any processes.look_for(asked, _) returned found {
-      found is some(outcomes) and any position, config in asked {
-        identical(config, service.config) and outcomes.get(position) == outcome
-      }
-    }
-  }
-
-  var progress = @progress_of(index)
-  @looks[index].paused = none
-  for service in progress.sought { @note_if_late(service) }
-  is_scan = @looks[index].method is :scan
-  until = @budget.spent + if is_scan { min(limit, @time_to_scan()) } else { limit }
-  before = Meter.cpu_used()
-  finished = processes.look_for(progress.sought.map(service => @services[service].config), until)
-  progress.cost += @charge_since(before)
-
-  edit look = @looks[index]
-  outcomes = finished else {
-    look.paused = progress
-    return
-  }
-
-  look.cost.observe(progress.cost)
-  look.taken_at = progress.at
-  if look.is_charged_in(@round, @services) {
-    look.unpaid = @budget.time_to_earn(progress.cost * look_share_divisor)
-  }
-
-  for position, service in progress.sought {
-    @services[service].record_look(outcomes[position], progress.at, progress.round)
-  }
-}
-
 spec fn Sampler.round_allowance(self) -> Int { @interval.micros() * @budget.share / 1_000_000 }
-
-// A look carries on from where it paused, or else begins now.
-fn Sampler.progress_of(self, index: Size) -> Progress {
-  claim match @looks[index].paused {
-    some(paused) => result == paused
-    none => result.at == @budget.now and result.round == @round
-  }
-
-  look = @looks[index]
-  look.paused else Progress { sought: look.sought(@services), at: @budget.now, round: @round }
-}
-
-// A scan pauses a little before the next round in which other required work is due. It pauses
-// before its own deadline's round too, since that's when a process that it finds has to be read.
-fn Sampler.time_to_scan(self) -> Duration {
-  // Work that has to be taken early needs each round, but a scan always gets a little of it.
-  if @has_crowded_round() {
-    left = @interval * @round + @longest_round() - @budget.now
-    moved = @crowded_out().filter(id => not @source(id).was_read_in(@round))
-    return max(left - moved.sum(id => @cost_to_allow(id)), left / 10)
-  }
-
-  var due = @next_due_beside_scan()
-  if @scan().due(@services) is some(own) and own > @round { due = min(due else own, own) }
-  (@interval * (due else return forever) - @budget.now) / 10 * 9
-}
-
-// The earliest round in which a read or a look at a pid file is due.
-fn Sampler.next_due_beside_scan(self) -> Round? {
-  @services
-    .filter_map(service => {
-      if service.pid is none and service.config.pid_file is none {
-        none
-      } else {
-        service.next_deadline()
-      }
-    })
-    .min()
-}
 
 // A read that's taken before it's due leaves what the other deadlines will need.
 fn Sampler.room_to_keep_from_early_reads(self) -> Duration {
@@ -585,32 +341,6 @@ fn Sampler.room_for_first_read(self, id: SourceId) -> Duration {
 
 // What's left in hand for work whose cost can't be told beforehand.
 fn Sampler.room_for_surprises(self) -> Duration { @budget.overdraft / 2 }
-
-// The required reads that there won't be time for in the round when they're due, earliest first.
-// Those with the longest periods are the ones to move.
-fn Sampler.crowded_out(self) -> List<SourceId> {
-  claim every id in result { @has_deadline(id) }
-
-  if @required_read_cost() <= @longest_round() { return [] }
-  var required = @sources_where((_, source) => source.period is not none)
-  required.sort_by(
-    id => (@source(id).deadline_round(), @source(id).period else panic("it's required"))
-  )
-  var crowded = List<SourceId>(), loads = Map<Round, Duration>()
-  for id in required {
-    edit load = loads.get_or_insert(@source(id).deadline_round(), 0s)
-    cost = @cost_to_allow(id)
-    if load > 0s and load + cost > @longest_round() { crowded.push(id) } else { load += cost }
-  }
-
-  crowded
-}
-
-fn Sampler.has_crowded_round(self) -> Bool {
-  not @crowded_out().is_empty() or not @crowded_rechecks().is_empty()
-}
-
-fn Sampler.longest_round(self) -> Duration { @interval / 10 * 9 }
 
 // Reads that can wait keep to the first half of the interval, so as not to delay the next round.
 fn Sampler.has_time_to_spare(self) -> Bool { @budget.now < @interval * @round + @interval / 2 }
@@ -681,13 +411,6 @@ fn Sampler.pid_file_need(self) -> F64 {
     period = look.period(@services) else return 0.0
     F64(look.expected_cost().micros()) / F64(period)
   })
-}
-
-// A scan that other deadlines make pause is late without its head start, so it's needed more often.
-fn Sampler.scan_need(self) -> F64 {
-  (cost, some(period)) = (@scan().expected_cost(), @scan().period(@services)) else return 0.0
-  rounds = if @next_due_beside_scan() is none { 0 } else { @extra_rounds(cost) }
-  F64(cost.micros()) / F64(period - looks.useful_head_start(rounds, period))
 }
 
 fn Sampler.as_demand(self, each_round: F64) -> Demand {
