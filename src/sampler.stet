@@ -1,7 +1,11 @@
 // Decides which readings to take, and takes them. Waking up costs more than most reads, so all the
 // work is done in rounds, with at most one in each interval.
+//
+// This file has the sampler's state, the order of a round, and its row. Each step of a round, and
+// each thing that they have to work out, has a part in sampler/.
 part sampler/reads, sampler/required_reads, sampler/optional_reads
 part sampler/looking, sampler/long_scans, sampler/crowding
+part sampler/demand, sampler/reserves, sampler/pacing
 
 import ./budget { Budget, Span, allowance }
 import ./config { Config, Interval }
@@ -16,9 +20,6 @@ import ./service { Reading, Round, Service, Source, on_time_is_within_deadlines 
 
 // How many rounds of allowance required work may borrow.
 const overdraft_rounds = 10
-
-// How many rounds of allowance may be saved, beyond what's being saved up for a purpose.
-const savings_rounds = 2
 
 pub type Sampler {
   interval: Interval,
@@ -165,183 +166,6 @@ spec fn Sampler.remembers_lateness(self, earlier: Sampler) -> Bool {
   @round == earlier.round and if earlier.was_late or has_begun_work_late() { @was_late }
 }
 
-// When the next round should start. Rounds that the overdraft can't pay for are skipped.
-pub fn Sampler.next_start(self) -> Duration {
-  claim result.micros() >= (@current_round() + 1) * @interval.micros()
-
-  // By then, the overspending is within the overdraft again.
-  claim if @budget.balance >= -budget.longest_debt {
-    @budget.spent.micros() - result.micros() * @budget.share / 1_000_000
-      <= @budget.overdraft.micros()
-  }
-
-  @interval * @next_round()
-}
-
-// When work that comes before the first round may take its next step, whose cost isn't known.
-pub fn Sampler.time_to_carry_on(edit self) -> Duration {
-  @settle()
-  @budget.now + @budget.time_until_room_for(@room_for_surprises())
-}
-
-// If rounds and reads leave under a tenth of the allowance, a required look might never find room.
-// More rounds are then skipped, to save up for it.
-fn Sampler.next_round(self) -> Int {
-  claim @is_paid_for(result)
-
-  ready = @round_with_room_for(@smallest_round())
-  waiting = @looks.filter(look => @is_needed_now(look))
-  if waiting.is_empty() { return ready }
-  spare = @budget.share - @as_demand(@read_need()).units
-  if spare * look_share_divisor >= @budget.share { return ready }
-
-  // There's no giving way to deadlines that will be missed anyway, so the look keeps its tenth.
-  is_overloaded = spare < 0 and @next_read_due() is some(due) and due < ready
-  paid_for = waiting.filter(look => look.unpaid == 0s)
-  if is_overloaded and paid_for.min_by(look => look.taken_at) is some(look) {
-    return @round_to_take(look)
-  }
-
-  var next = @round_to_take(waiting[0])
-  for service in @services {
-    if service.pid is not none and service.due() is some(due) { next = min(next, due) }
-    if service.look_due() is some(due) and due > @round { next = min(next, due) }
-  }
-
-  if @scan_start() is some(start) and start > @round { next = min(next, start) }
-  max(ready, next)
-}
-
-// Any of the required reads and rechecks may have come due by then, and go first.
-fn Sampler.round_to_take(self, look: Look) -> Int {
-  claim @is_paid_for(result)
-
-  kept = @room_to_keep(look.method, is_needed_now: true, reads: @required_read_cost())
-  ahead = if look.method is :scan { @required_recheck_cost() } else { 0s }
-  @round_with_room_for(@smallest_round() + ahead + look.expected_cost() + kept)
-}
-
-// Whether this is a later round, by whose start the overspending is within the overdraft.
-spec fn Sampler.is_paid_for(self, round: Int) -> Bool {
-  round > @current_round()
-    and if @budget.balance >= -budget.longest_debt {
-      @budget.spent.micros() - round * @interval.micros() * @budget.share / 1_000_000
-        <= @budget.overdraft.micros()
-    }
-}
-
-fn Sampler.round_with_room_for(self, cost: Duration) -> Int {
-  claim if cost >= 0s { @is_paid_for(result) }
-
-  (@budget.now + @budget.time_until_room_for(cost)) / @interval + 1
-}
-
-// The earliest deadline of the services that are running.
-fn Sampler.next_read_due(self) -> Round? {
-  @services.filter_map(service => if service.pid is none { none } else { service.due() }).min()
-}
-
-// A round waits until it can spend as much on reading as on overhead. Otherwise a small allowance
-// would all go on waking up to say that nothing was read.
-fn Sampler.smallest_round(self) -> Duration { @overhead.estimate() * 2 }
-
-// What a look has to leave of the overdraft, so that the work which outranks it is still on time.
-fn Sampler.room_to_keep(self, method: Method, is_needed_now: Bool, reads: Duration) -> Span {
-  claim if reads >= 0s { result.micros() >= @round_allowance() + reads.micros() }
-
-  // A round's allowance stands in for costs that haven't been timed yet.
-  var kept = max(@smallest_round(), allowance(@budget.share, @interval)) + reads
-  if method is :scan or not is_needed_now { kept += @required_look_cost(:pid_file) }
-
-  // A pid file doesn't wait for a scan that can't be on time anyway.
-  if not is_needed_now and (method is :scan or @demand().units <= @budget.share) {
-    kept += @required_look_cost(:scan)
-  }
-
-  kept
-}
-
-// With this much in hand, the allowance pays for the rest of each read by the time that it's due.
-fn Sampler.accrued_read_cost(self) -> Duration {
-  claim result >= 0s
-
-  var total = 0s
-  for service in @services {
-    for source in service.sources { total += source.accrued(source.cost.peak else 0s, @round) }
-  }
-
-  total
-}
-
-fn Sampler.required_read_cost(self) -> Duration {
-  var total = 0s
-  for service in @services {
-    for source in service.sources {
-      if source.period is not none { total += source.cost.peak else 0s }
-    }
-  }
-
-  total
-}
-
-// This includes a scan for services that are running, since one that exits may need it at once.
-fn Sampler.required_look_cost(self, method: Method) -> Duration {
-  var total = 0s
-  for look in @looks {
-    if look.method == method and look.has_deadline { total += look.cost.estimate() }
-  }
-
-  total
-}
-
-fn Sampler.required_recheck_cost(self) -> Duration {
-  claim result >= 0s
-
-  var total = 0s
-  for look in @looks {
-    if look.has_deadline and look.is_recheck(@services) { total += look.cost.estimate() }
-  }
-
-  total
-}
-
-spec fn Sampler.round_allowance(self) -> Int { @interval.micros() * @budget.share / 1_000_000 }
-
-// A read that's taken before it's due leaves what the other deadlines will need.
-fn Sampler.room_to_keep_from_early_reads(self) -> Duration {
-  kept = @room_to_keep(:pid_file, is_needed_now: true, reads: @accrued_read_cost())
-
-  // It doesn't wait for looks that can't be on time anyway.
-  if @demand().units > @budget.share { return kept }
-  coming = @looks.filter(look => look.due(@services) is not none)
-  margin = if coming.all(look => look.cost.peak is not none) { 0s } else { @room_for_surprises() }
-  kept + coming.sum(look => look.expected_cost()) + margin + @accrued_untimed_cost()
-}
-
-// A required recheck gives way to what the reads have accrued. To be on time once every file has
-// been timed, it needs as much to have been put by for those that haven't been yet.
-fn Sampler.accrued_untimed_cost(self) -> Duration {
-  untimed = @sources_where((_, source) => source.period is not none and source.cost.peak is none)
-  if untimed.is_empty() or @required_recheck_cost() == 0s { return 0s }
-  var total = 0s, each_round = @each_round_need()
-  for id in untimed {
-    period = @source(id).period else panic("it's required")
-    total += @source(id).accrued(@cost_to_allow(id), @round)
-    each_round += F64(@cost_to_allow(id).micros()) / F64(period)
-  }
-
-  // If they cost that much, the rechecks can't be on time anyway.
-  if @as_demand(each_round).units > @budget.share { 0s } else { total }
-}
-
-fn Sampler.room_for_first_read(self, id: SourceId) -> Duration {
-  margin = if @source(id).file.grows_with_process() { @room_for_surprises() } else { 0s }
-  @cost_to_allow(id) + margin
-}
-
-// What's left in hand for work whose cost can't be told beforehand.
-fn Sampler.room_for_surprises(self) -> Duration { @budget.overdraft / 2 }
-
 // Reads that can wait keep to the first half of the interval, so as not to delay the next round.
 fn Sampler.has_time_to_spare(self) -> Bool { @budget.now < @interval * @round + @interval / 2 }
 
@@ -370,52 +194,6 @@ fn Sampler.measure_overhead(edit self) {
   used = Meter.cpu_used()
   if @accounted_for is some(total) { @overhead.observe(used - total) }
   @accounted_for = used
-}
-
-// What a round would cost if all the required work came due at once, along with the most expensive
-// look for a service that's missing.
-fn Sampler.reserve(self) -> Duration {
-  var highest_look = 0s
-  for look in @looks {
-    if look.has_missing(@services) { highest_look = max(highest_look, look.expected_cost()) }
-  }
-
-  required_looks = @required_look_cost(:pid_file) + @required_look_cost(:scan)
-  @smallest_round() + @required_read_cost() + required_looks + highest_look
-}
-
-// There has to be room to save up for the most expensive file.
-fn Sampler.savings_needed(self) -> Duration {
-  highest_cost = @sources_where((_, _) => true).map(id => @cost_to_allow(id)).max() else 0s
-  spare = allowance(@budget.share, @interval * savings_rounds)
-  @reserve() + @accrued_untimed_cost() + @set_aside + highest_cost + spare
-}
-
-fn Sampler.demand(self) -> Demand { @as_demand(@each_round_need()) }
-
-fn Sampler.each_round_need(self) -> F64 { @read_need() + @pid_file_need() + @scan_need() }
-
-// The microseconds of each round that go on its overhead and on the running services' deadlines.
-fn Sampler.read_need(self) -> F64 {
-  var each_round = F64(@overhead.estimate().micros())
-  for id in @sources_where((_, _) => true) {
-    if @source(id).period is some(period) { each_round += F64(@cost(id).micros()) / F64(period) }
-  }
-
-  each_round
-}
-
-fn Sampler.pid_file_need(self) -> F64 {
-  @looks.sum(look => {
-    if look.method is not :pid_file { return 0.0 }
-    period = look.period(@services) else return 0.0
-    F64(look.expected_cost().micros()) / F64(period)
-  })
-}
-
-fn Sampler.as_demand(self, each_round: F64) -> Demand {
-  millionths = each_round * 1e6 / F64(@interval.micros())
-  Demand.units(millionths.ceil().to_int() else panic("a round doesn't take centuries"))
 }
 
 fn Sampler.has_deadline_before(self, round: Int) -> Bool {
