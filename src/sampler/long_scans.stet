@@ -18,7 +18,7 @@ fn Sampler.scan_overrun(self) -> Overrun {
 // How many rounds a scan of this cost may run on for after its first, in the time that other
 // required work leaves.
 fn Sampler.extra_rounds(self, cost: Duration) -> Size {
-  usual = @read_need() + @pid_file_need()
+  usual = @need_beside_scan()
   most = @overhead.estimate() + @required_read_cost() + @required_look_cost(:pid_file)
   spare = F64(@interval.micros()) - usual
   if spare <= 0.0 { return 0 }

@@ -61,9 +61,7 @@ fn Sampler.is_needed_now(self, look: Look) -> Bool {
 // If the deadlines leave little more than the tenth, rechecks could take it all, and their services
 // would never be read. Each then waits until its service has been.
 fn Sampler.leaving_room_for_reads(self, take queue: List<Size>) -> List<Size> {
-  if queue.is_empty() { return queue }
-  spare = @budget.share - @demand().units
-  if spare * look_share_divisor >= @budget.share * 2 { return queue }
+  if queue.is_empty() or @spare_after(@each_round_need()) is :plenty { return queue }
   queue.filter(index => {
     @looks[index].services.all(position => {
       service = @services[position]
@@ -73,11 +71,10 @@ fn Sampler.leaving_room_for_reads(self, take queue: List<Size>) -> List<Size> {
 }
 
 // They could take all that's left for a required scan too, so each then waits until there's been
-// one.
+// one. If nothing is left, there's no scan to wait for.
 fn Sampler.leaving_room_for_scan(self, take queue: List<Size>) -> List<Size> {
   if queue.is_empty() or not @is_needed_now(@scan()) { return queue }
-  spare = @budget.share - @as_demand(@read_need() + @pid_file_need()).units
-  if spare <= 0 or spare * look_share_divisor >= @budget.share * 2 { return queue }
+  if @spare_after(@need_beside_scan()) is :overloaded | :nothing | :plenty { return queue }
   queue.filter(index => @looks[index].taken_at <= @scan().taken_at)
 }
 

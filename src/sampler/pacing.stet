@@ -28,13 +28,13 @@ fn Sampler.next_round(self) -> Int {
   ready = @round_with_room_for(@smallest_round())
   waiting = @looks.filter(look => @is_needed_now(look))
   if waiting.is_empty() { return ready }
-  spare = @budget.share - @as_demand(@read_need()).units
-  if spare * look_share_divisor >= @budget.share { return ready }
+  spare = @spare_after(@read_need())
+  if spare is :under_a_fifth | :plenty { return ready }
 
   // There's no giving way to deadlines that will be missed anyway, so the look keeps its tenth.
-  is_overloaded = spare < 0 and @next_read_due() is some(due) and due < ready
+  will_miss_reads = spare is :overloaded and @next_read_due() is some(due) and due < ready
   paid_for = waiting.filter(look => look.unpaid == 0s)
-  if is_overloaded and paid_for.min_by(look => look.taken_at) is some(look) {
+  if will_miss_reads and paid_for.min_by(look => look.taken_at) is some(look) {
     return @round_to_take(look)
   }
 

@@ -13,7 +13,7 @@ fn Sampler.room_to_keep(self, method: Method, is_needed_now: Bool, reads: Durati
   if method is :scan or not is_needed_now { kept += @required_look_cost(:pid_file) }
 
   // A pid file doesn't wait for a scan that can't be on time anyway.
-  if not is_needed_now and (method is :scan or @demand().units <= @budget.share) {
+  if not is_needed_now and (method is :scan or @deadlines_fit()) {
     kept += @required_look_cost(:scan)
   }
 
@@ -27,7 +27,7 @@ fn Sampler.room_to_keep_from_early_reads(self) -> Duration {
   kept = @room_to_keep(:pid_file, is_needed_now: true, reads: @accrued_read_cost())
 
   // It doesn't wait for looks that can't be on time anyway.
-  if @demand().units > @budget.share { return kept }
+  if not @deadlines_fit() { return kept }
   coming = @looks.filter(look => look.due(@services) is not none)
   margin = if coming.all(look => look.cost.peak is not none) { 0s } else { @room_for_surprises() }
   kept + coming.sum(look => look.expected_cost()) + margin + @accrued_untimed_cost()
@@ -85,7 +85,7 @@ fn Sampler.accrued_untimed_cost(self) -> Duration {
   }
 
   // If they cost that much, the rechecks can't be on time anyway.
-  if @as_demand(each_round).units > @budget.share { 0s } else { total }
+  if @spare_after(each_round) is :overloaded { 0s } else { total }
 }
 
 fn Sampler.required_read_cost(self) -> Duration {
