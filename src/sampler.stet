@@ -10,6 +10,7 @@ part sampler/demand, sampler/reserves, sampler/pacing
 import ./budget { Budget, Span, allowance }
 import ./config { Config, Interval }
 import ./estimates { Cost, RecentHigh }
+import ./loads { Loads, usable_part, usable_tenths }
 import ./looks { Look, Method, Overrun, Progress, look_share_divisor }
 import ./measurement
 import ./meter { Meter }

@@ -24,7 +24,7 @@ fn Sampler.extra_rounds(self, cost: Duration) -> Size {
   if spare <= 0.0 { return 0 }
 
   // It gets nine tenths of the time to each pause, and all the other work may come due at once.
-  length = F64(cost.micros()) / 0.9 + max(F64(most.micros()) - usual, 0.0)
+  length = F64(cost.micros()) / (F64(usable_tenths) / 10.0) + max(F64(most.micros()) - usual, 0.0)
   (length / spare).floor().to_int_clamped(0, Size.largest())
 }
 
@@ -65,13 +65,13 @@ fn Sampler.time_to_scan(self) -> Duration {
   // Work that has to be taken early needs each round, but a scan always gets a little of it.
   if @has_crowded_round() {
     left = @interval * @round + @longest_round() - @budget.now
-    moved = @crowded_out().filter(id => not @source(id).was_read_in(@round))
+    moved = @crowded_reads().filter(id => not @source(id).was_read_in(@round))
     return max(left - moved.sum(id => @cost_to_allow(id)), left / 10)
   }
 
   var due = @next_due_beside_scan()
   if @scan().due(@services) is some(own) and own > @round { due = min(due else own, own) }
-  (@interval * (due else return forever) - @budget.now) / 10 * 9
+  usable_part(@interval * (due else return forever) - @budget.now)
 }
 
 // The earliest round in which a read or a look at a pid file is due.

@@ -100,5 +100,5 @@ fn Sampler.early_reads(self) -> List<SourceId> {
     check.round <= @round and @budget.can_afford(@cost_to_allow(check.id), @scan().cost.estimate())
   })
 
-  @crowded_out() + checks.map(check => check.id)
+  @crowded_reads() + checks.map(check => check.id)
 }
