@@ -88,19 +88,6 @@ pub fn Look.is_charged_in(self, round: Round, services: [Service]) -> Bool {
   not (@is_recheck(services) and @due(services) is some(due) and round <= due)
 }
 
-// How many rounds a scan may run on for after its first, by what it costs.
-pub data Overrun { at_peak: Size, at_twice_peak: Size }
-
-// How many rounds before it's due a scan begins. Its cost varies, so it allows for twice its peak,
-// if that's no more than an eighth of its period sooner.
-pub fn Overrun.head_start(self, period: Int) -> Int {
-  useful_head_start(min(@at_twice_peak, @at_peak + period / 8), period)
-}
-
-// A period counts from when the scan began, so one that takes over half of that isn't helped by
-// starting any sooner.
-pub fn useful_head_start(rounds: Int, period: Int) -> Int { min(rounds, (period - 1) / 2) }
-
 // Shares out the tenth equally, so a cheap look doesn't wait while an expensive one is paid for.
 // What a look doesn't need goes to the rest.
 pub fn repay(edit looks: [Look], elapsed: Duration) {

@@ -10,13 +10,14 @@ part sampler/demand, sampler/reserves, sampler/pacing
 import ./budget { Budget, Span, allowance }
 import ./config { Config, Interval }
 import ./estimates { Cost, RecentHigh }
-import ./loads { Loads, usable_part, usable_tenths }
-import ./looks { Look, Method, Overrun, Progress, look_share_divisor }
+import ./loads { Loads, usable_part }
+import ./looks { Look, Method, Progress, look_share_divisor }
 import ./measurement
 import ./meter { Meter }
 import ./metrics { ProcFile }
 import ./processes { Processes }
 import ./rows { Demand, Row, Schedule }
+import ./scan_pace { ScanPace }
 import ./service { Reading, Round, Service, Source, on_time_is_within_deadlines }
 
 // How many rounds of allowance required work may borrow.

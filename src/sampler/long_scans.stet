@@ -4,40 +4,27 @@ part of sampler
 
 fn Sampler.scan(self) -> read Look { @looks.last() else panic("there's always a scan") }
 
+fn Sampler.scan_pace(self) -> ScanPace {
+  most = @overhead.estimate() + @required_read_cost() + @required_look_cost(:pid_file)
+  ScanPace(@interval, usual: @need_beside_scan(), most)
+}
+
 // The round in which a required scan begins, so as to end by the one in which it's due.
 fn Sampler.scan_start(self) -> Int? {
   (due, period) = (try @scan().due(@services), try @scan().period(@services))
-  due - @scan_overrun().head_start(period)
+  due - @scan_pace().head_start(@scan().cost.peak else 0s, period)
 }
 
-fn Sampler.scan_overrun(self) -> Overrun {
-  peak = @scan().cost.peak else 0s
-  Overrun { at_peak: @extra_rounds(peak), at_twice_peak: @extra_rounds(peak * 2) }
-}
-
-// How many rounds a scan of this cost may run on for after its first, in the time that other
-// required work leaves.
-fn Sampler.extra_rounds(self, cost: Duration) -> Size {
-  usual = @need_beside_scan()
-  most = @overhead.estimate() + @required_read_cost() + @required_look_cost(:pid_file)
-  spare = F64(@interval.micros()) - usual
-  if spare <= 0.0 { return 0 }
-
-  // It gets nine tenths of the time to each pause, and all the other work may come due at once.
-  length = F64(cost.micros()) / (F64(usable_tenths) / 10.0) + max(F64(most.micros()) - usual, 0.0)
-  (length / spare).floor().to_int_clamped(0, Size.largest())
-}
-
+// A read that's taken by this round, before it's due, to notice an exit in time for a long scan.
 data ExitCheck { id: SourceId, round: Int }
 
-// An exit is noticed by a read, and the first scan is then due a period after the read before. So
-// if a scan needs a head start, such a service is read a round before that would begin.
+// Only a long scan gets these. A short one is held up just by the other work, which they'd add to.
 fn Sampler.exit_checks(self) -> List<ExitCheck> {
   claim every check in result { @has_deadline(check.id) }
 
   peak = @scan().cost.peak else return []
-  if @extra_rounds(peak) == @extra_rounds(0s) { return [] }
-  overrun = @scan_overrun()
+  pace = @scan_pace()
+  if not pace.is_long(peak) { return [] }
   shortest = @sources_where((service, source) => {
     service.config.pid_file is none
       and source.period is not none
@@ -46,17 +33,21 @@ fn Sampler.exit_checks(self) -> List<ExitCheck> {
 
   shortest.filter_map(id => {
     period = @source(id).period else panic("it's required")
-    sooner = overrun.head_start(period) + 1
-    if sooner == 1 or sooner * 2 > period { return none }
-    ExitCheck { id, round: @services[id.service].alive_in + period - sooner }
+    rounds = try pace.rounds_between_exit_checks(peak, period)
+    ExitCheck { id, round: @services[id.service].alive_in + rounds }
   })
 }
 
 // A scan that other deadlines make pause is late without its head start, so it's needed more often.
 fn Sampler.scan_need(self) -> F64 {
   (cost, some(period)) = (@scan().expected_cost(), @scan().period(@services)) else return 0.0
-  rounds = if @next_due_beside_scan() is none { 0 } else { @extra_rounds(cost) }
-  F64(cost.micros()) / F64(period - looks.useful_head_start(rounds, period))
+  rounds = if @next_due_beside_scan() is none {
+    period
+  } else {
+    @scan_pace().rounds_between_scans(cost, period)
+  }
+
+  F64(cost.micros()) / F64(rounds)
 }
 
 // A scan pauses a little before the next round in which other required work is due. It pauses
