@@ -29,8 +29,14 @@ pub type Keeper {
 // changed by this run.
 type Claimed { handle: io.Folder, lock: io.Lock, seen: io.Stat }
 
-// `seen` is from after the last write, and is none unless the file was whole then.
-type Newest { file: io.File, start: Size, size: Size, chain: Chain, seen: io.Stat? }
+type Newest {
+  file: io.File,
+  start: Size,
+  size: Size,
+  chain: Chain,
+  seen: io.Stat,          // from when this run opened it, or last wrote to it
+  is_whole: Bool = true,  // whether it then had just the rows that `size` and `chain` stand for
+}
 
 type Resumed { newest: Newest, first_date: Moment? }
 
@@ -173,23 +179,21 @@ fn Keeper.try_to_add(edit self, row: Row, pause: fn()) -> Bool {
   }
 
   (joint, earlier) = (@newest.size, @newest.chain)
-  @newest.seen = none  // The chain is about to run ahead of the file.
+  @newest.is_whole = false  // The chain is about to run ahead of the file.
   frame = @newest.chain.frame(bytes)
   @make_room(frame.size, pause)
   @write(frame)
-  @newest.seen = @newest.stat_if_whole(joint, earlier)
+  @newest.seen = @newest.file.stat()
+  @newest.is_whole = @newest.is_joined_at(joint, earlier) and @newest.seen.size == @newest.size
   @previous = packed
   was_upset
 }
 
 // If the file was cut just before a row was written at `joint`, Linux has filled the gap with
 // zeros, and its size doesn't show that.
-fn Newest.stat_if_whole(self, joint: Size, earlier: Chain) -> io.Stat? {
-  stat = @file.stat()
+fn Newest.is_joined_at(self, joint: Size, earlier: Chain) -> Bool {
   expected = earlier.last_bytes()
-  is_joined =
-    joint == 0 or @file.read_exact(joint - expected.size, expected.size) == copy expected[..]
-  if is_joined and stat.size == @size { stat } else { none }
+  joint == 0 or @file.read_exact(joint - expected.size, expected.size) == copy expected[..]
 }
 
 fn Newest.segment(self) -> Segment { Segment { start: @start, size: @size } }
@@ -197,7 +201,7 @@ fn Newest.segment(self) -> Segment { Segment { start: @start, size: @size } }
 // Whether the config's path still leads to this folder, and nobody has changed that or the newest
 // file. Their Stats have their dates too.
 fn Keeper.is_as_left(self) -> Bool {
-  io.stat(@path) == @folder.seen and @newest.seen is some(seen) and @stat_of_newest() == seen
+  io.stat(@path) == @folder.seen and @newest.is_whole and @stat_of_newest() == @newest.seen
 }
 
 // Of whatever has its name now.
@@ -215,8 +219,9 @@ fn Keeper.take_stock(edit self, now: Moment) -> Bool {
   found = @stat_of_newest()
   is_in_place = is_same_folder
     and listed.last() == @newest.segment()
-    and (found, @newest.seen) is (some(named), some(written))
-    and named.is_same_file(written)
+    and @newest.is_whole
+    and found is some(named)
+    and named.is_same_file(@newest.seen)
 
   // A file that's too large to be read through is just left for a new one.
   var is_damaged = false
