@@ -61,8 +61,8 @@ pub fn made_up_rows(config: Config, first: Size, count: Size) -> List<Row> {
 
 // Nobody has interfered, so it mustn't say that anyone has.
 pub fn add_row(edit keeper: Keeper, row: Row) {
-  was_upset = keeper.add(row, () => {})
-  expect not was_upset
+  condition = keeper.add(row, () => {})  // Inside the `expect`, a failure couldn't be caught.
+  expect condition == :intact
 }
 
 // One run of the sampler.

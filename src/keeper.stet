@@ -2,6 +2,8 @@
 // are never changed, so readers need no lock, and a kill can only cut the last row short.
 //
 // Others may clear, move or replace the folder and its files, so it looks at them before each row.
+part keeper/recovery
+
 import io
 import unix { FileControl }
 import ./config { Config, HistoryConfig }
@@ -10,9 +12,6 @@ import ./packing { Heading, Packed }
 import ./rows { Row }
 import ./segments { Segment }
 import ./space { Space }
-
-// A run has to read a file before it adds to it. A larger one would cost too much of the allowance.
-const largest_file_to_resume = 512 * 1024
 
 pub type Keeper {
   path: Path,
@@ -37,8 +36,6 @@ type Newest {
   seen: io.Stat,          // from when this run opened it, or last wrote to it
   is_whole: Bool = true,  // whether it then had just the rows that `size` and `chain` stand for
 }
-
-type Resumed { newest: Newest, first_date: Moment? }
 
 // Leaves room for the first row. A lowered limit can leave a lot to drop, so `pause` is called
 // between any two files that are.
@@ -65,21 +62,8 @@ pub fn Keeper.open(config: Config, wanted: HistoryConfig, pause: fn()) -> Keeper
   room = Space(heading)
   var folder = claim_folder(open_folder(wanted.folder))
   var older = segments.list(folder.handle)
-  newest = match older.last() {
-    none => begin_file(edit folder, 0)
-    some(last) => match take resume_file(folder, last, wanted.max_kb, room.file - room.row) {
-      some(resumed) => resumed.newest
-      none => {
-        // The next file needs an empty one's name, or readers would see a gap.
-        if last.size == 0 {
-          folder.handle.remove(segments.name_of(last.start), durable: false)
-        }
-
-        begin_file(edit folder, last.end())
-      }
-    }
-  }
-
+  next = file_for_new_run(folder, older.last(), wanted.max_kb, room)
+  newest = next.open(edit folder)
   older.retain(segment => segment.start != newest.start)
   var keeper = Keeper {
     path: wanted.folder,
@@ -112,27 +96,6 @@ fn claim_folder(take handle: io.Folder) -> Claimed {
 
 fn stat_of(folder: io.Folder) -> io.Stat { folder.stat() else fail folder.error("", :missing) }
 
-// Runs share a file, so that many short ones don't leave as many files. They have to have the same
-// limit, since that bounds what damage to the file may lose.
-fn resume_file(folder: Claimed, last: Segment, max_kb: Int, max_size: Int) -> Resumed? {
-  if last.size > min(max_size, largest_file_to_resume) { return none }
-  var first_date: Moment? = none
-  ending = segments.read_in(folder.handle, last.start, row => {
-    if first_date is not none { return true }
-    first = packing.unpack(row, none) else return false
-    first_date = first.time
-    first.heading.max_kb == max_kb
-  })
-
-  :complete(size, chain) = ending else return none
-  if size != last.size { return none }
-  file = folder.handle.open_to_write(segments.name_of(last.start), create: false) catch _ {
-    return none
-  }
-
-  Resumed { newest: Newest { seen: file.stat(), file, start: last.start, size, chain }, first_date }
-}
-
 fn begin_file(edit folder: Claimed, earliest: Size) -> Newest {
   claim if succeeds { result.size == 0 }
 
@@ -144,10 +107,14 @@ fn begin_file(edit folder: Claimed, earliest: Size) -> Newest {
   Newest { seen: file.stat(), file, start, size: 0, chain: Chain(start) }
 }
 
-// Returns whether the folder or the newest file had been upset since the last row. This one is kept
-// at the config's path all the same. After a failure, part of it may have been written, and no more
-// can be added. `pause` is as for `open`.
-pub fn Keeper.add(edit self, row: Row, pause: fn()) -> Bool {
+// A history is upset if its folder or newest file has been removed, replaced or damaged since the
+// last row. A file's new date doesn't count, and nor does a change to earlier files or to others'.
+pub type Condition = intact | upset
+
+// Returns the condition that it found the history in. The row is kept at the config's path either
+// way. After a failure, part of it may have been written, and no more can be added. `pause` is as
+// for `open`.
+pub fn Keeper.add(edit self, row: Row, pause: fn()) -> Condition {
   claim @heading.max_kb == (old @heading).max_kb
   claim if succeeds { @total_size() <= @heading.max_kb * 1024 }
 
@@ -167,10 +134,10 @@ pub fn Keeper.add(edit self, row: Row, pause: fn()) -> Bool {
   @try_to_add(row, pause) catch io.Error { reason: :missing, .. } { @try_to_add(row, pause) }
 }
 
-fn Keeper.try_to_add(edit self, row: Row, pause: fn()) -> Bool {
+fn Keeper.try_to_add(edit self, row: Row, pause: fn()) -> Condition {
   claim if succeeds { @total_size() <= @heading.max_kb * 1024 }
 
-  was_upset = not @is_as_left() and @take_stock(row.time)
+  condition: Condition = if @is_as_left() { :intact } else { @recover(row.time) }
   packed = Packed(@heading, row)
   var bytes = packed.pack(@previous)
   if @newest.size + bytes.size + frames.overhead > @space.file {
@@ -186,7 +153,7 @@ fn Keeper.try_to_add(edit self, row: Row, pause: fn()) -> Bool {
   @newest.seen = @newest.file.stat()
   @newest.is_whole = @newest.is_joined_at(joint, earlier) and @newest.seen.size == @newest.size
   @previous = packed
-  was_upset
+  condition
 }
 
 // If the file was cut just before a row was written at `joint`, Linux has filled the gap with
@@ -197,72 +164,6 @@ fn Newest.is_joined_at(self, joint: Size, earlier: Chain) -> Bool {
 }
 
 fn Newest.segment(self) -> Segment { Segment { start: @start, size: @size } }
-
-// Whether the config's path still leads to this folder, and nobody has changed that or the newest
-// file. Their Stats have their dates too.
-fn Keeper.is_as_left(self) -> Bool {
-  io.stat(@path) == @folder.seen and @newest.is_whole and @stat_of_newest() == @newest.seen
-}
-
-// Of whatever has its name now.
-fn Keeper.stat_of_newest(self) -> io.Stat? { @folder.handle.stat(segments.name_of(@newest.start)) }
-
-// Takes on the history that's now at the config's path, and returns whether it has been upset. A
-// file's new date doesn't count, and nor does a change to earlier files or to other people's.
-fn Keeper.take_stock(edit self, now: Moment) -> Bool {
-  there = open_folder(@path)
-  stat = stat_of(there)
-  is_same_folder = stat.is_same_file(@folder.seen)
-  if is_same_folder { @folder.seen = stat } else { @folder = claim_folder(there) }
-
-  listed = segments.list(@folder.handle)
-  found = @stat_of_newest()
-  is_in_place = is_same_folder
-    and listed.last() == @newest.segment()
-    and @newest.is_whole
-    and found is some(named)
-    and named.is_same_file(@newest.seen)
-
-  // A file that's too large to be read through is just left for a new one.
-  var is_damaged = false
-  if not is_in_place or found != @newest.seen {
-    can_be_checked = @newest.size <= largest_file_to_resume
-    is_damaged = not @carry_on_after(listed.last(), now) and can_be_checked
-  }
-
-  @older = listed.filter(segment => segment.start != @newest.start)
-  is_damaged or not is_in_place
-}
-
-// Chooses the file for the next row, and returns whether that has just what this run had written.
-fn Keeper.carry_on_after(edit self, last: Segment?, now: Moment) -> Bool {
-  written = @newest.segment()
-  var start = written.end()
-  if last is some(kept) {
-    var is_same_end = kept.end() == written.end()
-    if take resume_file(@folder, kept, @heading.max_kb, @space.file) is some(resumed) {
-      is_ours = kept == written and resumed.newest.chain == @newest.chain
-
-      // Another sampler may have begun this history and ended since the last row.
-      is_later = (@previous, resumed.first_date) is (some(previous), some(date))
-        and previous.time < date <= now
-      if is_ours or is_later {
-        @newest = resumed.newest
-        if not is_ours { @previous = none }
-        return is_ours
-      }
-
-      if kept == written { is_same_end = false }
-    }
-
-    // Readers tell that rows are missing from a file that doesn't start where the one before ends.
-    if not is_same_end { start = max(start, kept.end() + 1) }
-  }
-
-  @newest = begin_file(edit @folder, start)
-  @previous = none
-  false
-}
 
 fn Keeper.next_file(edit self) {
   claim @total_size() == (old self).total_size()

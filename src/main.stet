@@ -65,7 +65,7 @@ fn monitor(config: Config, duration: Duration) {
     row = sampler.run_round()
     for warning in warnings.after(row) { Log.line("frugal: {warning}") }
     if edit kept is some(folder) {
-      if folder.add(row, pause: () => wait_until(sampler.time_to_carry_on())) {
+      if folder.add(row, pause: () => wait_until(sampler.time_to_carry_on())) is :upset {
         Log.line(
           "frugal: the history was cleared, moved, cut or replaced, but the sampler carries on"
         )
