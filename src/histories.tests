@@ -78,4 +78,4 @@ pub fn history_files() -> List<Text> {
 
 pub fn used_bytes() -> Int { history_files().sum(name => Fs.files[name].size) }
 
-pub fn listed() -> List<Segment> { segments.list(io.Folder.open_to_read("h")) }
+pub fn listed() -> List<Segment> { segments.list_held(io.Folder.open_to_read("h")) }

@@ -61,7 +61,7 @@ pub fn Keeper.open(config: Config, wanted: HistoryConfig, pause: fn()) -> Keeper
   heading = Heading(config, wanted.max_kb)
   room = Space(heading)
   var folder = claim_folder(open_folder(wanted.folder))
-  var older = segments.list(folder.handle)
+  var older = segments.list_held(folder.handle)
   next = file_for_new_run(folder, older.last(), wanted.max_kb, room)
   newest = next.open(edit folder)
   older.retain(segment => segment.start != newest.start)

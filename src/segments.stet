@@ -1,5 +1,9 @@
 // The files of a history. Each is named for the number of bytes that were written before it, so the
 // names give their order, and show if one has been cut or removed.
+//
+// There are two ways to reach them. The keeper goes through the folder that it holds locked, since
+// the path may lead to another sampler's by now. A reader has no lock and keeps nothing open, so it
+// goes by the path.
 import io
 import ./frames { Chain }
 
@@ -32,8 +36,9 @@ pub fn named_in(folder: Path) -> List<Size> { starts_in(io.list_names(folder)) }
 
 fn starts_in(names: [Text]) -> List<Size> { names.filter_map(name => start_in(name)).sorted() }
 
-// Anything else in the folder is someone else's.
-pub fn list(folder: io.Folder) -> List<Segment> {
+// The keeper needs every file's size, so this fails if one can't be looked up. A reader has to go
+// on past that one, so it uses `named_in` and `find`. Anything else there is someone else's.
+pub fn list_held(folder: io.Folder) -> List<Segment> {
   starts_in(folder.list_names())
     .filter_map(start => described(start, try folder.stat(name_of(start))))
 }
@@ -50,7 +55,7 @@ pub fn read<E>(folder: Path, start: Size, handle: fn([u8]) -> Bool fails E) -> E
   read_from(start, () => io.open(path(folder, start)), handle)
 }
 
-pub fn read_in(folder: io.Folder, start: Size, handle: fn([u8]) -> Bool) -> Ending {
+pub fn read_held(folder: io.Folder, start: Size, handle: fn([u8]) -> Bool) -> Ending {
   read_from(start, () => folder.open(name_of(start)), handle)
 }
 

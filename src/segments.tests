@@ -17,7 +17,7 @@ test "only ordinary files with exactly the history's names are listed, in order"
     Fs.files["h/{name}"] = [1, 2]
   }
 
-  expect list(io.Folder.open_to_read("h"))
+  expect list_held(io.Folder.open_to_read("h"))
     == [20, 99_999_999_999_999, 100_000_000_000_000].map(start => Segment { start, size: 2 })
 }
 

@@ -17,7 +17,7 @@ fn Keeper.recover(edit self, now: Moment) -> Condition {
   is_same_folder = stat.is_same_file(@folder.seen)
   if is_same_folder { @folder.seen = stat } else { @folder = claim_folder(there) }
 
-  listed = segments.list(@folder.handle)
+  listed = segments.list_held(@folder.handle)
   named = @stat_of_newest()
   change: Change = if is_same_folder { @newest.change(listed.last(), named) } else { :displaced }
   var condition = Condition.intact
@@ -124,7 +124,7 @@ type Resumed { newest: Newest, first_date: Moment? }
 fn resume_file(folder: Claimed, last: Segment, max_kb: Int, max_size: Int) -> Resumed? {
   if last.size > min(max_size, largest_file_to_resume) { return none }
   var first_date: Moment? = none
-  ending = segments.read_in(folder.handle, last.start, row => {
+  ending = segments.read_held(folder.handle, last.start, row => {
     if first_date is not none { return true }
     first = packing.unpack(row, none) else return false
     first_date = first.time
