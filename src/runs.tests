@@ -9,12 +9,12 @@ import ./warnings { Warnings }
 
 with Meter, Processes = FakeRelay {}
 
+pub fn watch(name: Str, take measurements: List<Wanted>) -> ServiceConfig {
+  ServiceConfig { name, process: name, measurements }
+}
+
 pub fn by_name(name: Str, deadline: Duration?) -> ServiceConfig {
-  ServiceConfig {
-    name,
-    process: name,
-    measurements: [Wanted { metric: :rss_kb, deadline_seconds: deadline }],
-  }
+  watch(name, [Wanted { metric: :rss_kb, deadline_seconds: deadline }])
 }
 
 pub fn by_pid_file(name: Str, deadline: Duration?) -> ServiceConfig {
@@ -28,7 +28,7 @@ pub fn start(name: Str, pid: Int) { Processes.running[name] = FakeProcess { pid 
 pub data Run {
   sampler: Sampler,
   warnings: Warnings,
-  overhead: Duration = 200us,
+  overhead: Duration = 200us,  // what it costs to write a row and wake again
   rows: List<Row> = [],
   log: List<Text> = [],
 }
@@ -51,6 +51,13 @@ pub fn Run.until(edit self, end: Duration) {
     Meter.work(@overhead)
     Meter.time = max(Meter.time, @sampler.next_start())
   }
+}
+
+// Runs them too, and returns just their rows.
+pub fn Run.rows_until(edit self, end: Duration) -> List<Row> {
+  first = @rows.size
+  @until(end)
+  copy @rows[first..]
 }
 
 pub fn Run.rows_from(self, time: Duration) -> List<Row> {

@@ -4,6 +4,7 @@ import ./config { Percent, ServiceConfig, Trigger, Wanted }
 import ./fake_relay { FakeProcess, FakeRelay, LoggedRead }
 import ./metrics { Metric, ProcFile }
 import ./rows { FileRow }
+import ./runs { Run, start, stop, watch }
 
 with Meter, Processes = FakeRelay {}
 
@@ -15,26 +16,6 @@ fn optional(metric: Metric) -> Wanted { Wanted { metric } }
 
 const triggered_pss = Wanted { metric: :pss_kb, trigger: Trigger { metric: :rss_kb, change: 100 } }
 
-fn watch(name: Str, take measurements: List<Wanted>) -> ServiceConfig {
-  ServiceConfig { name, process: name, measurements }
-}
-
-fn sampler_for(take services: List<ServiceConfig>) -> Sampler {
-  Sampler(Config { cpu_percent: 1, services })
-}
-
-// `overhead` is what it costs to write a row and wake again.
-fn Sampler.run_until(edit self, end: Duration, overhead: Duration = 200us) -> List<Row> {
-  var rows = List<Row>()
-  while Meter.time < end {
-    rows.push(@run_round())
-    Meter.work(overhead)
-    Meter.time = max(Meter.time, @next_start())
-  }
-
-  rows
-}
-
 // The second in which each read of a file began.
 fn read_times(service: Str, file: ProcFile) -> List<Int> {
   Processes.log
@@ -43,10 +24,10 @@ fn read_times(service: Str, file: ProcFile) -> List<Int> {
 }
 
 test "measurements from one file share one read" {
-  var sampler = sampler_for([
+  var run = Run(1, [
     watch("radio", [required(:rss_kb, 1s), required(:swap_kb, 1s), required(:virtual_kb, 2s)]),
   ])
-  rows = sampler.run_until(3s)
+  rows = run.rows_until(3s)
   expect Processes.log.size == 3
   expect rows.all(row => row.services[0].values.count(entry => entry.fresh) == 3)
   expect rows[2].services[0].files == [FileRow { file: :status, reads: 3, cost_us: 100 }]
@@ -54,8 +35,8 @@ test "measurements from one file share one read" {
 
 test "required readings that nearly fill the allowance borrow, and meet every deadline" {
   Processes.costs = Map.of_pairs([(ProcFile.status, 3ms), (ProcFile.smaps_rollup, 33ms)])
-  var sampler = sampler_for([watch("radio", [required(:rss_kb, 1s), required(:pss_kb, 5s)])])
-  rows = sampler.run_until(100s)
+  var run = Run(1, [watch("radio", [required(:rss_kb, 1s), required(:pss_kb, 5s)])])
+  rows = run.rows_until(100s)
   expect rows.size == 100 and rows[0].balance_us < 0
   expect rows.all(row => row.services[0].values.all(entry => entry.fresh))
   expect read_times("radio", :smaps_rollup).size == 20
@@ -64,8 +45,8 @@ test "required readings that nearly fill the allowance borrow, and meet every de
 test "first reads that could wait don't cost another service its deadline" {
   Processes.costs[:smaps_rollup] = each(30ms, 80ms)
   distant = List.filled_by(10, i => watch("s{i}", [required(:pss_kb, 2m)]))
-  var sampler = sampler_for([watch("radio", [required(:rss_kb, 1s)])] + distant)
-  rows = sampler.run_until(300s)
+  var run = Run(1, [watch("radio", [required(:rss_kb, 1s)])] + distant)
+  rows = run.rows_until(300s)
   expect rows.size == 300 and rows.all(row => row.schedule == :on_time)
   for service in distant { expect read_times(service.name, :smaps_rollup)[0] < 120 }
 }
@@ -73,79 +54,79 @@ test "first reads that could wait don't cost another service its deadline" {
 test "services that all restart together don't cost another its deadline" {
   Processes.costs[:smaps_rollup] = 30ms
   distant = List.filled_by(10, i => watch("s{i}", [required(:pss_kb, 2m), required(:rss_kb, 5s)]))
-  var sampler = sampler_for([watch("radio", [required(:rss_kb, 1s)])] + distant)
+  var run = Run(1, [watch("radio", [required(:rss_kb, 1s)])] + distant)
   for pid in 8..12 {
-    expect sampler.run_until(Meter.time + each(7s, 100s)).all(row => row.schedule == :on_time)
-    for service in distant { Processes.running[service.name] = FakeProcess { pid } }
+    expect run.rows_until(Meter.time + each(7s, 100s)).all(row => row.schedule == :on_time)
+    for service in distant { start(service.name, pid) }
   }
 }
 
 test "required readings that don't fit take turns, and stay within the allowance" {
   Processes.costs[:status] = 20ms
   names = ["a", "b", "c"]
-  var sampler = sampler_for(names.map(name => watch(name, [required(:rss_kb, 1s)])))
-  rows = sampler.run_until(600s)
+  var run = Run(1, names.map(name => watch(name, [required(:rss_kb, 1s)])))
+  rows = run.rows_until(600s)
   expect Meter.used <= 6s + 100ms + 21ms
   for name in names { expect 100 <= read_times(name, :status).size <= 102 }
   expect rows.last_items(100).all(row => row.services.count(shown => shown.values[0].fresh) == 1)
 }
 
 test "if waking up costs more than a round earns, rounds are skipped and reading goes on" {
-  var sampler = sampler_for([watch("radio", [required(:rss_kb, 1s)])])
-  rows = sampler.run_until(600s, overhead: 50ms)
+  var run = Run(1, [watch("radio", [required(:rss_kb, 1s)])])
+  run.overhead = 50ms
+  rows = run.rows_until(600s)
   expect 115 <= rows.size <= 122 and Meter.used <= 6s + 100ms
   expect rows.all(row => row.services[0].values[0].fresh)
 }
 
 test "a service that restarts is found again" {
-  var sampler = sampler_for([watch("radio", [required(:rss_kb, 1s)])])
-  _ = sampler.run_until(2s)
-  Processes.running["radio"] = FakeProcess { is_running: false }
-  for row in sampler.run_until(5s) {
+  var run = Run(1, [watch("radio", [required(:rss_kb, 1s)])])
+  run.until(2s)
+  stop("radio")
+  for row in run.rows_until(5s) {
     entry = row.services[0].values[0]
     expect row.services[0].pid is none and entry.problem == :not_running and not entry.fresh
   }
 
   Processes.running["radio"] = FakeProcess { pid: 8, level: 5 }
-  radio = sampler.run_until(6s)[0].services[0]
+  radio = run.rows_until(6s)[0].services[0]
   expect radio.pid == 8 and radio.values[0].value == 5 and radio.values[0].fresh
 }
 
 test "once a service is seen to have exited, its other queued reads are dropped" {
   deadline: Duration? = each(none, some(1s))
-  var sampler = sampler_for([
+  var run = Run(1, [
     watch("radio", [
       Wanted { metric: :rss_kb, deadline_seconds: deadline },
       Wanted { metric: :threads, deadline_seconds: deadline },
     ]),
   ])
-  _ = sampler.run_until(2s)
+  run.until(2s)
   Processes.log.clear()
-  Processes.running["radio"] = FakeProcess { is_running: false }
-  _ = sampler.run_until(4s)
+  stop("radio")
+  run.until(4s)
   expect Processes.log.size == 1
 }
 
 test "looking for an optional service that's down takes a tenth of the allowance" {
   Processes.scan_cost = 30ms
   Processes.running["down"] = FakeProcess { is_running: false }
-  var sampler =
-    sampler_for([watch("down", [optional(:rss_kb)]), watch("up", [required(:rss_kb, 1s)])])
-  _ = sampler.run_until(300s)
+  var run = Run(1, [watch("down", [optional(:rss_kb)]), watch("up", [required(:rss_kb, 1s)])])
+  run.until(300s)
   expect Processes.looks.size == 10 and read_times("up", :status).size == 300
 }
 
 test "with allowance to spare, every file is read once each round" {
-  var sampler = sampler_for([watch("radio", [required(:rss_kb, 10s), optional(:pss_kb)])])
-  _ = sampler.run_until(5s)
+  var run = Run(1, [watch("radio", [required(:rss_kb, 10s), optional(:pss_kb)])])
+  run.until(5s)
   expect read_times("radio", :status) == [0, 1, 2, 3, 4]
   expect read_times("radio", :smaps_rollup) == [1, 2, 3, 4]  // Nothing has been earned at 0.
 }
 
 test "an overspend is repaid before optional reads resume, while required ones go on" {
-  var sampler = sampler_for([watch("radio", [required(:rss_kb, 1s), optional(:pss_kb)])])
+  var run = Run(1, [watch("radio", [required(:rss_kb, 1s), optional(:pss_kb)])])
   Processes.costs[:smaps_rollup] = 60ms
-  rows = sampler.run_until(20s)
+  rows = run.rows_until(20s)
   expect rows[6].balance_us < 0 and rows[7].balance_us > 0
   expect read_times("radio", :smaps_rollup) == [1, 13, 19]  // The second is saved up for first.
   expect read_times("radio", :status).size == 20
@@ -153,10 +134,10 @@ test "an overspend is repaid before optional reads resume, while required ones g
 
 test "a file that has grown expensive overshoots once, and is saved up for after that" {
   pss = each(optional(:pss_kb), Wanted { ..triggered_pss, deadline_seconds: 100s })
-  var sampler = sampler_for([watch("radio", [required(:rss_kb, 1s), pss])])
-  _ = sampler.run_until(10s)
+  var run = Run(1, [watch("radio", [required(:rss_kb, 1s), pss])])
+  run.until(10s)
   Processes.costs[:smaps_rollup] = 300ms
-  rows = sampler.run_until(600s)
+  rows = run.rows_until(600s)
   expect rows.count(row => row.balance_us < -100_000) == 1
   expect rows.count(row => row.schedule == :late) == 1
   expect read_times("radio", :smaps_rollup).count(at => at >= 10) >= 5
@@ -165,9 +146,9 @@ test "a file that has grown expensive overshoots once, and is saved up for after
 test "optional reads leave enough in hand for a round of the required ones" {
   Processes.costs = Map.of_pairs([(ProcFile.status, 30ms), (ProcFile.fd, 10ms)])
   Processes.running["busy"] = FakeProcess { growth: 1000 }
-  var sampler =
-    sampler_for([watch("radio", [required(:rss_kb, 10s)]), watch("busy", [optional(:open_files)])])
-  rows = sampler.run_until(100s)
+  var run =
+    Run(1, [watch("radio", [required(:rss_kb, 10s)]), watch("busy", [optional(:open_files)])])
+  rows = run.rows_until(100s)
   expect read_times("busy", :fd).size >= 50
   expect rows[10..].all(row => row.balance_us >= 0)
 }
@@ -176,8 +157,8 @@ test "a value that moves 16 times as fast is read about 4 times as often" {
   Processes.costs[:status] = 40ms
   Processes.running["fast"] = FakeProcess { growth: 1600 }
   Processes.running["slow"] = FakeProcess { growth: 100 }
-  var sampler = sampler_for(["slow", "fast"].map(name => watch(name, [optional(:rss_kb)])))
-  _ = sampler.run_until(1000s)
+  var run = Run(1, ["slow", "fast"].map(name => watch(name, [optional(:rss_kb)])))
+  run.until(1000s)
   slow_reads = read_times("slow", :status).size
   expect slow_reads * 3 <= read_times("fast", :status).size <= slow_reads * 5
   expect 9.9s <= Meter.used <= 10s
@@ -188,8 +169,8 @@ test "a value that moves 16 times as fast is read about 4 times as often" {
 test "a cheap file is read more often than an expensive one, which keeps ages low" {
   Processes.costs = Map.of_pairs([(ProcFile.status, 10ms), (ProcFile.smaps_rollup, 160ms)])
   Processes.running["radio"] = FakeProcess { growth: 1000 }
-  var sampler = sampler_for([watch("radio", [optional(:rss_kb), optional(:pss_kb)])])
-  rows = sampler.run_until(1000s)
+  var run = Run(1, [watch("radio", [optional(:rss_kb), optional(:pss_kb)])])
+  rows = run.rows_until(1000s)
   expect read_times("radio", :smaps_rollup).size * 3 <= read_times("radio", :status).size
   ages =
     rows.last_items(900).flat_map(row => row.services[0].values.filter_map(entry => entry.age_ms))
@@ -199,23 +180,23 @@ test "a cheap file is read more often than an expensive one, which keeps ages lo
 test "a quiet value that starts to move is noticed, and takes over the allowance" {
   Processes.costs[:status] = 10ms
   Processes.running["first"] = FakeProcess { growth: 1_000_000 }
-  var sampler = sampler_for(["first", "second"].map(name => watch(name, [optional(:rss_kb)])))
-  _ = sampler.run_until(300s)
+  var run = Run(1, ["first", "second"].map(name => watch(name, [optional(:rss_kb)])))
+  run.until(300s)
   expect read_times("second", :status).size <= 30
 
   Processes.running["first"] = FakeProcess { level: 300_000_000 }
   Processes.running["second"] = FakeProcess { growth: 1_000_000 }
-  _ = sampler.run_until(330s)
+  run.until(330s)
   Processes.log.clear()
-  _ = sampler.run_until(430s)
+  run.until(430s)
   expect read_times("second", :status).size >= 70
 }
 
 test "optional reads leave time for the next round, even with a whole processor" {
   Processes.costs[:smaps_rollup] = 100ms
   services = List.filled_by(30, i => watch("s{i}", [required(:rss_kb, 1s), optional(:pss_kb)]))
-  var sampler = Sampler(Config { cpu_percent: 100, services })
-  rows = sampler.run_until(20s)
+  var run = Run(100, services)
+  rows = run.rows_until(20s)
   expect rows.size == 20
   expect rows.all(row => row.services.all(shown => shown.values[0].fresh))
 }
@@ -223,24 +204,21 @@ test "optional reads leave time for the next round, even with a whole processor"
 test "reads that come due together are spread out, if they'd hold up the next round" {
   pss = Wanted { ..triggered_pss, deadline_seconds: 30s }
   crowd = List.filled_by(40, i => watch("s{i}", [optional(:rss_kb), pss]))
-  var sampler = Sampler(Config {
-    cpu_percent: 20,
-    services: crowd + [watch("radio", [required(:threads, 1s)])],
-  })
+  var run = Run(20, crowd + [watch("radio", [required(:threads, 1s)])])
 
-  _ = sampler.run_until(5s)
+  run.until(5s)
   Processes.costs[:smaps_rollup] = 60ms
-  _ = sampler.run_until(40s)  // It learns the new cost when they first come due.
-  rows = sampler.run_until(200s)
+  run.until(40s)  // It learns the new cost when they first come due.
+  rows = run.rows_until(200s)
   expect rows.size == 160 and rows.all(row => row.schedule == :on_time)
 }
 
 test "an expensive file is read in the round when its trigger has moved enough, up or down" {
   cheap = each(required(:rss_kb, 1s), optional(:rss_kb))
-  var sampler = sampler_for([watch("radio", [cheap, triggered_pss])])
+  var run = Run(1, [watch("radio", [cheap, triggered_pss])])
   for step, level in [1000, 1060, 1099, 1100, 1100, 1000] {
     Processes.running["radio"] = FakeProcess { level }
-    _ = sampler.run_until((step + 1) * 10s)
+    run.until((step + 1) * 10s)
   }
 
   expect read_times("radio", :smaps_rollup) == [1, 30, 50]
@@ -248,98 +226,98 @@ test "an expensive file is read in the round when its trigger has moved enough, 
 
 test "a deadline still holds when the trigger never fires" {
   pss = Wanted { ..triggered_pss, deadline_seconds: 10s }
-  var sampler = sampler_for([watch("radio", [required(:rss_kb, 1s), pss])])
-  _ = sampler.run_until(30s)
+  var run = Run(1, [watch("radio", [required(:rss_kb, 1s), pss])])
+  run.until(30s)
   expect read_times("radio", :smaps_rollup) == [0, 10, 20]
 }
 
 test "a triggered read that fails is tried again" {
-  var sampler = sampler_for([watch("radio", [required(:rss_kb, 1s), triggered_pss])])
+  var run = Run(1, [watch("radio", [required(:rss_kb, 1s), triggered_pss])])
   Processes.denied = [:smaps_rollup]
-  expect sampler.run_until(3s)[2].services[0].values[1].problem == :denied
+  expect run.rows_until(3s)[2].services[0].values[1].problem == :denied
   Processes.denied = []
-  _ = sampler.run_until(10s)
+  run.until(10s)
   expect read_times("radio", :smaps_rollup) == [1, 2, 3]
 }
 
 // The optional reads of "busy" could use the whole allowance by themselves.
-fn sampler_with_busy_neighbor() -> Sampler {
+fn run_with_busy_neighbor() -> Run {
   Processes.costs = Map.of_pairs([(ProcFile.fd, 10ms), (ProcFile.smaps_rollup, 30ms)])
   Processes.running["busy"] = FakeProcess { growth: 1000 }
-  sampler_for([
+  Run(1, [
     watch("radio", [required(:rss_kb, 1s), triggered_pss]),
     watch("busy", [optional(:open_files)]),
   ])
 }
 
 test "a triggered read goes ahead of other optional ones, once it's paid for" {
-  var sampler = sampler_with_busy_neighbor()
-  _ = sampler.run_until(10s)
+  var run = run_with_busy_neighbor()
+  run.until(10s)
   Processes.log.clear()
   Processes.running["radio"] = FakeProcess { level: 100 }
-  _ = sampler.run_until(14s)
+  run.until(14s)
   expect read_times("radio", :smaps_rollup).size == 1
   expect Processes.log.first_where(entry => entry.file != :status)?.file == :smaps_rollup
 }
 
 test "a trigger that always fires leaves half of what's spare to the others" {
-  var sampler = sampler_with_busy_neighbor()
+  var run = run_with_busy_neighbor()
   Processes.running["radio"] = FakeProcess { growth: 100 }
-  _ = sampler.run_until(600s)
+  run.until(600s)
   expect 90 <= read_times("radio", :smaps_rollup).size <= 100
   expect 280 <= read_times("busy", :fd).size <= 300
 }
 
 test "deadlines that don't fit are reported before the first is missed, until they fit again" {
   Processes.costs[:status] = 30ms
-  var sampler = sampler_for([watch("radio", [required(:rss_kb, 2s)])])
-  rows = sampler.run_until(60s)
+  var run = Run(1, [watch("radio", [required(:rss_kb, 2s)])])
+  rows = run.rows_until(60s)
   expect rows.all(row => row.schedule == :over_budget)
   expect rows[1].required_percent == 1.52 and rows[1].services[0].values[0].fresh
 
   Processes.costs[:status] = 1ms
-  expect sampler.run_until(120s).last()?.schedule == :on_time
+  expect run.rows_until(120s).last()?.schedule == :on_time
 }
 
 test "a debt that will break a deadline is reported before the pause" {
   Processes.costs[:smaps_rollup] = 300ms
-  var sampler = sampler_for([watch("radio", [required(:rss_kb, 5s), optional(:pss_kb)])])
-  rows = sampler.run_until(23s)
+  var run = Run(1, [watch("radio", [required(:rss_kb, 5s), optional(:pss_kb)])])
+  rows = run.rows_until(23s)
   expect rows.map(row => row.elapsed_ms / 1000) == [0, 1, 21, 22]
   expect rows.map(row => row.schedule) == [:on_time, :over_budget, :late, :on_time]
 }
 
 test "a start that uses up the overdraft is reported" {
   Meter.work(200ms)
-  var sampler = sampler_for([watch("radio", [required(:rss_kb, 5s)])])
-  row = sampler.run_round()
+  var run = Run(1, [watch("radio", [required(:rss_kb, 5s)])])
+  row = run.sampler.run_round()
   expect row.schedule == :over_budget and row.services[0].values[0].problem == :not_read_yet
 }
 
 test "after the machine is suspended, the missed deadlines are reported" {
-  var sampler = sampler_for([watch("radio", [required(:rss_kb, 1s), triggered_pss])])
-  _ = sampler.run_until(3s)
+  var run = Run(1, [watch("radio", [required(:rss_kb, 1s), triggered_pss])])
+  run.until(3s)
   Meter.time += 1h
-  row = sampler.run_round()
+  row = run.sampler.run_round()
   expect row.schedule == :late and row.balance_us < 30_000
   expect row.services[0].values[1].age_ms == 3_602_000 and not row.services[0].values[1].fresh
 }
 
 test "a read that's held up past its deadline, within a round, is reported" {
-  var sampler = sampler_for([watch("radio", [required(:threads, 10s), required(:pss_kb, 10s)])])
-  _ = sampler.run_until(1s)
+  var run = Run(1, [watch("radio", [required(:threads, 10s), required(:pss_kb, 10s)])])
+  run.until(1s)
   Meter.time = 10s
   Processes.stalls[:stat] = 3s
-  rows = sampler.run_until(15s)
+  rows = run.rows_until(15s)
   expect read_times("radio", :smaps_rollup)[..2] == [0, 13]
   expect rows.map(row => row.schedule) == [:late, :on_time]
 }
 
 test "a round that ends after the next one's deadline is late itself" {
-  var sampler = sampler_for([watch("radio", [required(:rss_kb, 1s)])])
-  _ = sampler.run_until(3s)
+  var run = Run(1, [watch("radio", [required(:rss_kb, 1s)])])
+  run.until(3s)
   Processes.stalls[:status] = 1s
-  row = sampler.run_round()
+  row = run.sampler.run_round()
   expect row.schedule == :late and not row.services[0].values[0].fresh
 }
 
@@ -355,7 +333,7 @@ type Event = pass | reprice(ProcFile, u8) | set_level(u8) | deny(ProcFile) | sus
 
 const both = ["a", "b"]
 
-fn sampler_under(loads: [Load]) -> Sampler {
+fn run_under(loads: [Load]) -> Run {
   var measurements: List<Wanted> = [optional(:rss_kb), triggered_pss]
   for load in loads {
     if measurements.any(wanted => wanted.metric == load.metric) { continue }
@@ -368,7 +346,7 @@ fn sampler_under(loads: [Load]) -> Sampler {
   }
 
   Processes.running["b"] = FakeProcess { growth: 40 }
-  sampler_for(both.map(name => watch(name, measurements)))
+  Run(1, both.map(name => watch(name, measurements)))
 }
 
 // Whether some value from this file would pass its deadline if the read waited another second.
@@ -422,8 +400,8 @@ fn check_row(row: Row, log: [LoggedRead], measurements: [Wanted]) {
 }
 
 test "the rules hold under any load, whatever happens" (loads: [Load; 6], events: [Event; 12]) {
-  var sampler = sampler_under(loads)
-  measurements = sampler.services[0].config.measurements
+  var run = run_under(loads)
+  measurements = run.sampler.services[0].config.measurements
   for event in events {
     match event {
       :pass => {}
@@ -435,19 +413,19 @@ test "the rules hold under any load, whatever happens" (loads: [Load; 6], events
 
     for _ in 0..3 {
       round_start = Processes.log.size
-      row = sampler.run_round()
+      row = run.sampler.run_round()
       log = Processes.log
       check_reads(log, round_start, measurements)
       check_row(row, log, measurements)
       Meter.work(200us)
-      Meter.time = sampler.next_start()
+      Meter.time = run.sampler.next_start()
     }
   }
 }
 
 test "required readings that fit meet every deadline, whatever else is wanted" (loads: [Load; 4]) {
-  var sampler = sampler_under(loads)
-  measurements = sampler.services[0].config.measurements
+  var run = run_under(loads)
+  measurements = run.sampler.services[0].config.measurements
   var each_second = 200us
   for file in ProcFile.all {
     sharing = measurements.filter(wanted => wanted.metric.file == file)
@@ -455,7 +433,7 @@ test "required readings that fit meet every deadline, whatever else is wanted" (
     each_second += (Processes.costs.get(file) else 100us) * both.size / deadline.seconds() + 1us
   }
 
-  rows = sampler.run_until(60s)
+  rows = run.rows_until(60s)
   if each_second <= 10ms {
     for row in rows {
       expect row.schedule == :on_time
@@ -536,8 +514,8 @@ fn check_deadlines_are_met(
   may_miss_rechecks: Bool = false,
 ) {
   all = services + [watch("radio", [required(:threads, 1s)])]
-  var sampler = Sampler(Config { cpu_percent, services: all })
-  rows = sampler.run_until(130s)
+  var run = Run(cpu_percent, all)
+  rows = run.rows_until(130s)
   expect rows.size == 130
   for second, row in rows {
     expect row.schedule == :on_time
@@ -616,10 +594,10 @@ test "only a surprise takes an optional read past the share" (
   costs: [HighCost; 4],
 ) {
   services = List.filled_by(copies, i => watch("s{i}", [optional(:pss_kb)]))
-  var sampler = sampler_for(services + [watch("radio", [required(:rss_kb, 1s)])])
+  var run = Run(1, services + [watch("radio", [required(:rss_kb, 1s)])])
   for step, cost in costs {
     Processes.costs[:smaps_rollup] = cost * 10ms + 100us
-    _ = sampler.run_until((step + 1) * 100s)
+    run.until((step + 1) * 100s)
   }
 
   log = Processes.log.filter(entry => entry.file == :smaps_rollup)
@@ -648,31 +626,30 @@ test "a row is on time only if no read has been missed since the last one" (
   loads: [Load; 4],
   stalls: [Stall; 8],
 ) {
-  var sampler = sampler_under(loads)
-  services = sampler.services.map(service => service.config)
-  _ = sampler.run_until(3s)
+  var run = run_under(loads)
+  services = run.sampler.services.map(service => service.config)
+  run.until(3s)
   for stall in stalls {
     Meter.time += (stall.skipped - 10) * 100ms
     Processes.stalls[stall.file] = (stall.length - 10) * 100ms
-    start = Meter.time
-    if sampler.run_round().schedule == :on_time {
+    began = Meter.time
+    if run.sampler.run_round().schedule == :on_time {
       for service in services {
-        for file in ProcFile.all { expect not has_gap(service, file, start) }
+        for file in ProcFile.all { expect not has_gap(service, file, began) }
       }
     }
 
-    Meter.time = sampler.next_start()
+    Meter.time = run.sampler.next_start()
   }
 }
 
 test "work before the first round goes on only while half of the overdraft is left" {
-  var sampler =
-    Sampler(Config { cpu_percent: 0.5, services: [watch("radio", [optional(:rss_kb)])] })
+  var run = Run(0.5, [watch("radio", [optional(:rss_kb)])])
   Meter.work(20ms)
-  expect sampler.time_to_carry_on() == Meter.time
+  expect run.sampler.time_to_carry_on() == Meter.time
   for _ in 0..100 {
     Meter.work(10ms)
-    Meter.time = sampler.time_to_carry_on()
+    Meter.time = run.sampler.time_to_carry_on()
     expect Meter.used - Meter.time / 200 == 25ms
   }
 }

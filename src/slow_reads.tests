@@ -7,13 +7,9 @@ import ./meter { Meter }
 import ./metrics { ProcFile }
 import ./processes { Processes }
 import ./rows { Row }
-import ./runs { Run, by_name, by_pid_file, start, stop }
+import ./runs { Run, by_name, by_pid_file, start, stop, watch }
 
 with Meter, Processes = FakeRelay { costs: Map.of_pairs([(ProcFile.smaps_rollup, 1.5s)]) }
-
-fn watch(name: Str, take measurements: List<Wanted>) -> ServiceConfig {
-  ServiceConfig { ..by_name(name, none), measurements }
-}
 
 fn radio(deadline: Duration) -> ServiceConfig {
   watch("radio", [Wanted { metric: :threads, deadline_seconds: deadline }])
