@@ -1,11 +1,11 @@
 // These run the sampler while services stop and start. The interval is a second. Unless a test says
 // otherwise, a scan costs 4ms, a read or a look by pid file 100us, and the rest of a round 200us.
-import ./config { Percent, ServiceConfig, Trigger, Wanted }
+import ./config { Percent, ServiceConfig, Wanted }
 import ./fake_relay { FakeProcess, FakeRelay }
 import ./meter { Meter }
 import ./processes { Processes }
 import ./rows { ServiceRow }
-import ./runs { Run, by_name, by_pid_file, look_times, start, stop }
+import ./runs { Neighbor, Run, by_name, by_pid_file, look_times, start, stop }
 
 with Meter, Processes = FakeRelay { scan_cost: 4ms }
 
@@ -527,29 +527,13 @@ type LongRead = Int where 0 <= it <= 30  // in units of 10ms, or of 100ms if it'
 type Seconds = Int where 1 <= it <= 12
 type LongDeadline = Int where 50 <= it <= 70
 
-// What else has a deadline while vpn is scanned for.
-type Neighbor = read_early | read_when_due | running_with_pid_file | down_with_pid_file
-
-fn Neighbor.config(self, name: Str, deadline: Duration) -> ServiceConfig {
-  match self {
-    :read_early => by_name(name, deadline)
-    :read_when_due => {
-      trigger = Trigger { metric: :threads, change: 1 }
-      rss = Wanted { metric: :rss_kb, deadline_seconds: deadline, trigger }
-      ServiceConfig { ..by_name(name, none), measurements: [rss, Wanted { metric: :threads }] }
-    }
-    :running_with_pid_file => by_pid_file(name, deadline)
-    :down_with_pid_file => {
-      stop(name)
-      by_pid_file(name, deadline)
-    }
-  }
-}
+// One that had to be scanned for too would shorten the scan's deadline.
+type NeighborOfScan = Neighbor where it is not :down_without_pid_file
 
 data Crowd {
   scan: LongScan,
   deadline: LongDeadline,
-  neighbors: [(Neighbor, Seconds); 2],
+  neighbors: [(NeighborOfScan, Seconds); 2],
   required_read: LongRead,
   optional_read: LongRead,
   is_tight: Bool,

@@ -1,5 +1,5 @@
 // Runs the sampler on the simulated relay as main would, and keeps its rows and its warnings.
-import ./config { Config, Interval, Percent, ServiceConfig, Wanted }
+import ./config { Config, Interval, Percent, ServiceConfig, Trigger, Wanted }
 import ./fake_relay { FakeProcess, FakeRelay }
 import ./meter { Meter }
 import ./processes { Processes }
@@ -24,6 +24,30 @@ pub fn by_pid_file(name: Str, deadline: Duration?) -> ServiceConfig {
 pub fn stop(name: Str) { Processes.running[name] = FakeProcess { is_running: false } }
 
 pub fn start(name: Str, pid: Int) { Processes.running[name] = FakeProcess { pid } }
+
+// The kinds of required work that may be going on beside what a test is about.
+pub type Neighbor =
+  | read_early
+  | read_when_due  // Its trigger never fires, so its status isn't read before it's due.
+  | running_with_pid_file
+  | down_with_pid_file
+  | down_without_pid_file
+
+pub fn Neighbor.is_down(self) -> Bool { self is :down_with_pid_file | :down_without_pid_file }
+
+// This stops the service too, if it's to be down.
+pub fn Neighbor.config(self, name: Str, deadline: Duration) -> ServiceConfig {
+  if @is_down() { stop(name) }
+  match self {
+    :read_early | :down_without_pid_file => by_name(name, deadline)
+    :running_with_pid_file | :down_with_pid_file => by_pid_file(name, deadline)
+    :read_when_due => {
+      trigger = Trigger { metric: :threads, change: 1 }
+      rss = Wanted { metric: :rss_kb, deadline_seconds: deadline, trigger }
+      watch(name, [rss, Wanted { metric: :threads }])
+    }
+  }
+}
 
 pub data Run {
   sampler: Sampler,

@@ -7,7 +7,7 @@ import ./meter { Meter }
 import ./metrics { ProcFile }
 import ./processes { Processes }
 import ./rows { Row }
-import ./runs { Run, by_name, by_pid_file, start, stop, watch }
+import ./runs { Neighbor, Run, start, watch }
 
 with Meter, Processes = FakeRelay { costs: Map.of_pairs([(ProcFile.smaps_rollup, 1.5s)]) }
 
@@ -99,17 +99,10 @@ test "a new process's first read is taken, and its cost isn't judged by the old 
   expect pss_seconds() == [1] + List.filled_by(if is_cheap { 47 } else { 1 }, i => 53 + i)
 }
 
-// Its threads are read only when they're due.
-fn quiet(name: Str, deadline: Duration) -> ServiceConfig {
-  trigger = Trigger { metric: :rss_kb, change: 1 }
-  threads = Wanted { metric: :threads, deadline_seconds: deadline, trigger }
-  watch(name, [threads, Wanted { metric: :rss_kb }])
-}
-
 test "a trigger that fires after a long quiet still waits for a round that has time" {
   var config = cache()
   config.measurements[1].trigger = Trigger { metric: :open_files, change: 1 }
-  var run = Run(50, [quiet("radio", 5s), config])
+  var run = Run(50, [Neighbor.read_when_due.config("radio", 5s), config])
   fires_at = each(700..705)
   run.until(fires_at * 1s)
   Processes.running["cache"] = FakeProcess { level: 1 }
@@ -121,15 +114,16 @@ test "a trigger that fires after a long quiet still waits for a round that has t
 test "what's saved up for a slow read isn't spent by others while it waits for a round" {
   Processes.costs[:fd] = 400ms
   Processes.running["cache"] = FakeProcess { growth: 1000 }
-  var run = Run(20, [quiet("radio", 2s), cache()])
+  var run = Run(20, [Neighbor.read_when_due.config("radio", 2s), cache()])
   run.until(500s)
   expect is_on_time(run.rows_from(20s)) and pss_seconds().size >= 5
   expect Processes.log.count(entry => entry.file == :fd) >= 100
 }
 
 test "a slow read doesn't take the rounds that a crowded one's reads are moved to" {
-  Processes.costs = Map.of_pairs([(ProcFile.stat, 480ms), (ProcFile.smaps_rollup, 1.2s)])
-  var run = Run(100, List.filled_by(6, i => quiet("{i}", 5s + i / 2 * 1s)) + [cache()])
+  Processes.costs = Map.of_pairs([(ProcFile.status, 480ms), (ProcFile.smaps_rollup, 1.2s)])
+  crowd = List.filled_by(6, i => Neighbor.read_when_due.config("{i}", 5s + i / 2 * 1s))
+  var run = Run(100, crowd + [cache()])
   run.until(500s)
   expect is_on_time(run.rows_from(60s))
   run.until(650s)
@@ -142,20 +136,10 @@ type Percentage = Int where 10 <= it <= 100
 type Seconds = Int where 1 <= it <= 6
 type ReadCost = Int where 1 <= it <= 70  // in units of 50ms
 
-// One with a trigger that never fires isn't read before it's due.
-type Work = read_early | read_when_due | pid_file | missing
-
-data Required { work: Work, deadline: Seconds, restarts_at: Seconds }
+data Required { kind: Neighbor, deadline: Seconds, restarts_at: Seconds }
 data Load { share: Percentage, pss_cost: ReadCost, io_cost: ReadCost, is_triggered: Bool }
 
-fn Required.config(self, name: Str) -> ServiceConfig {
-  deadline = @deadline * 1s
-  match @work {
-    :read_early | :missing => by_name(name, deadline)
-    :pid_file => by_pid_file(name, deadline)
-    :read_when_due => quiet(name, deadline)
-  }
-}
+fn Required.config(self, name: Str) -> ServiceConfig { @kind.config(name, @deadline * 1s) }
 
 // Its values keep growing, so its trigger always fires.
 fn Load.config(self) -> ServiceConfig {
@@ -192,11 +176,7 @@ test "only a first read or a rare try makes required work late, and no read wait
   // Restarts put the two services' deadlines out of step.
   for second in 0..=6 {
     for index, service in required {
-      if service.work is :missing {
-        stop("{index}")
-      } else if service.restarts_at == second {
-        start("{index}", 8)
-      }
+      if not service.kind.is_down() and service.restarts_at == second { start("{index}", 8) }
     }
 
     run.until((second + 1) * 1s)
