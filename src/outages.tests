@@ -353,16 +353,16 @@ test "reads that don't fit can't keep a required service from being found" {
 
 type Hundredths = Int where 3 <= it <= 60  // of a percent
 type Tenths = Int where 10 <= it <= 150    // of a second
-type ScanCost = Int where 1 <= it <= 150   // in units of 100us
+type ScanCostIn100us = Int where 1 <= it <= 150
 type Which = Int where 0 <= it <= 2
 
 // The two deadlines are for different files.
 data Watched { has_pid_file: Bool, deadline: Tenths?, other_deadline: Tenths?, is_up: Bool }
 
-data Relay { share: Hundredths, scan_cost: ScanCost, watched: [Watched; 3] }
+data Relay { share: Hundredths, scan_cost: ScanCostIn100us, watched: [Watched; 3] }
 
 // A service that's up afterwards has a new pid, even if it was up before.
-data Change { after: Tenths, service: Which, is_up: Bool, scan_cost: ScanCost? }
+data Change { after: Tenths, service: Which, is_up: Bool, scan_cost: ScanCostIn100us? }
 
 fn Watched.period(self) -> Int? {
   [@deadline, @other_deadline].filter_map(tenths => tenths.map(each => each / 10)).min()
@@ -522,8 +522,9 @@ test "optional services are all looked for, within a tenth of the allowance" (re
   }
 }
 
-type LongScan = Int where 1 <= it <= 60  // in units of 100ms
-type LongRead = Int where 0 <= it <= 30  // in units of 10ms, or of 100ms if it's optional
+type ScanCostIn100ms = Int where 1 <= it <= 60
+type CostIn10ms = Int where 0 <= it <= 30
+type CostIn100ms = Int where 0 <= it <= 30
 type Seconds = Int where 1 <= it <= 12
 type LongDeadline = Int where 50 <= it <= 70
 
@@ -531,11 +532,11 @@ type LongDeadline = Int where 50 <= it <= 70
 type NeighborOfScan = Neighbor where it is not :down_without_pid_file
 
 data Crowd {
-  scan: LongScan,
+  scan: ScanCostIn100ms,
   deadline: LongDeadline,
   neighbors: [(NeighborOfScan, Seconds); 2],
-  required_read: LongRead,
-  optional_read: LongRead,
+  required_read: CostIn10ms,
+  optional_read: CostIn100ms,
   is_tight: Bool,
 }
 

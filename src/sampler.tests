@@ -324,10 +324,10 @@ test "a round that ends after the next one's deadline is late itself" {
 // The tests below generate the load, and judge the sampler by the relay's own log of reads.
 
 type Tenths = Int where 10 <= it <= 80
-type ReadCost = Int where 1 <= it <= 80  // in units of 100us
+type CostIn100us = Int where 1 <= it <= 80
 
 // The two services of a generated run both have all of these.
-data Load { metric: Metric, deadline: Tenths?, cost: ReadCost }
+data Load { metric: Metric, deadline: Tenths?, cost: CostIn100us }
 
 type Event = pass | reprice(ProcFile, u8) | set_level(u8) | deny(ProcFile) | suspend(Tenths)
 
@@ -563,13 +563,13 @@ test "early first reads leave room for rechecks, under a load that only just fit
 }
 
 type ShortDeadline = Int where 2 <= it <= 20
-type LongRead = Int where 10 <= it <= 40  // in units of 10ms
+type CostIn10ms = Int where 10 <= it <= 40
 
 // Here it's time that runs short, since the reads add up to several intervals. Moving a read costs
 // extra, so they need at most half of the allowance.
 test "deadlines that fit are met, however they fall together" (
   crowds: [(GroupSize, ShortDeadline); 4],
-  cost: LongRead,
+  cost: CostIn10ms,
 ) {
   Processes.costs[:smaps_rollup] = cost * 10ms
   groups =
@@ -578,7 +578,7 @@ test "deadlines that fit are met, however they fall together" (
 }
 
 type Copies = Int where 1 <= it <= 3
-type HighCost = Int where 0 <= it <= 40  // in units of 10ms, so up to four overdrafts
+type HighCostIn10ms = Int where 0 <= it <= 40  // up to four overdrafts
 
 // The cost is no surprise if the service's last read of that file cost as much. For its first, any
 // other service's will do.
@@ -591,7 +591,7 @@ fn was_foreseeable(entry: LoggedRead, earlier: [LoggedRead]) -> Bool {
 
 test "only a surprise takes an optional read past the share" (
   copies: Copies,
-  costs: [HighCost; 4],
+  costs: [HighCostIn10ms; 4],
 ) {
   services = List.filled_by(copies, i => watch("s{i}", [optional(:pss_kb)]))
   var run = Run(1, services + [watch("radio", [required(:rss_kb, 1s)])])

@@ -134,10 +134,10 @@ test "a slow read doesn't take the rounds that a crowded one's reads are moved t
 
 type Percentage = Int where 10 <= it <= 100
 type Seconds = Int where 1 <= it <= 6
-type ReadCost = Int where 1 <= it <= 70  // in units of 50ms
+type CostIn50ms = Int where 1 <= it <= 70
 
 data Required { kind: Neighbor, deadline: Seconds, restarts_at: Seconds }
-data Load { share: Percentage, pss_cost: ReadCost, io_cost: ReadCost, is_triggered: Bool }
+data Load { share: Percentage, pss_cost: CostIn50ms, io_cost: CostIn50ms, is_triggered: Bool }
 
 fn Required.config(self, name: Str) -> ServiceConfig { @kind.config(name, @deadline * 1s) }
 
