@@ -1,12 +1,10 @@
 // Makes up rows, and keeps them in the folder "h" of a fake disk.
-import io
 import system { FakeDisk }
 import ./config { Config, HistoryConfig, MaxKb, ServiceConfig, Wanted }
 import ./keeper { Keeper }
 import ./measurement { Entry }
 import ./packing { Heading }
 import ./rows { FileRow, Row, ServiceRow }
-import ./segments { Segment }
 
 with Fs, Disk, FileInfo, FileControl = FakeDisk.new()
 
@@ -71,11 +69,18 @@ pub fn keep(config: Config, rows: [Row]) {
   for row in rows { add_row(edit keeper, row) }
 }
 
-// Oldest first.
-pub fn history_files() -> List<Text> {
-  Fs.files.keys().filter(name => name.ends_with(".rows")).sorted()
+// `path` is its key on the fake disk.
+pub data HistoryFile { path: Text, bytes: List<u8> }
+
+pub fn HistoryFile.name(self) -> Str { @path.trim_prefix("h/") }
+
+// The files of the history in "h", oldest first. This looks straight at a fake disk's contents, so
+// it shares no code with the program, and no simulated fault can reach it.
+pub fn history_in(disk_files: Map<Text, List<u8>>) -> List<HistoryFile> {
+  paths = disk_files.keys().filter(path => path.starts_with("h/") and path.ends_with(".rows"))
+  paths.sorted().map(path => HistoryFile { path, bytes: disk_files[path] })
 }
 
-pub fn used_bytes() -> Int { history_files().sum(name => Fs.files[name].size) }
+pub fn history_files() -> List<HistoryFile> { history_in(Fs.files) }
 
-pub fn listed() -> List<Segment> { segments.list_held(io.Folder.open_to_read("h")) }
+pub fn total_bytes(files: [HistoryFile]) -> Int { files.sum(file => file.bytes.size) }

@@ -2,7 +2,7 @@
 import system { FakeDisk }
 import ./config { Config, Wanted }
 import ./fake_relay { FakeProcess, FakeRelay }
-import ./histories { add_row, history_files, keep, numbered, open_keeper, used_bytes }
+import ./histories { add_row, history_files, keep, numbered, open_keeper, total_bytes }
 import ./lookback { Latest, Time }
 import ./meter { Meter }
 import ./metrics { Metric }
@@ -49,7 +49,7 @@ test "an hour of eight services is kept exactly, in a tenth of the bytes" {
   rows = sample(config, 1h)
   keep(config, rows)
   expect rows.size == 3600 and kept_rows() == rows
-  expect used_bytes() * 10 <= printed_bytes(rows)
+  expect total_bytes(history_files()) * 10 <= printed_bytes(rows)
 }
 
 test "an hour in 64 KB keeps the latest rows, and leaves other files alone" {
@@ -59,11 +59,11 @@ test "an hour in 64 KB keeps the latest rows, and leaves other files alone" {
   config = numbered(8, max_kb: 64)
   rows = sample(config, 1h)
   var keeper = open_keeper(config)
-  first_file = history_files()[0]
+  first_file = history_files()[0].path
   for row in rows {
     add_row(edit keeper, row)
-    expect used_bytes() <= 65_536
-    expect used_bytes() >= 32_768 or Fs.files.has(first_file)
+    expect total_bytes(history_files()) <= 65_536
+    expect total_bytes(history_files()) >= 32_768 or Fs.files.has(first_file)
   }
 
   kept = kept_rows()
@@ -80,7 +80,7 @@ test "a tenth is enough for four measurements of one file, in the smallest histo
   }
 
   keep(config, sample(config, 10m))
-  expect used_bytes() * 10 <= printed_bytes(kept_rows())
+  expect total_bytes(history_files()) * 10 <= printed_bytes(kept_rows())
 }
 
 // This goes by when the relay was really read, and not by the ages in the rows.

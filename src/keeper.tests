@@ -1,7 +1,7 @@
 import system { FakeDisk }
 import ./config { MaxKb }
 import ./histories {
-  add_row, history_files, keep, listed, made_up_rows, numbered, open_keeper, used_bytes,
+  HistoryFile, add_row, history_files, keep, made_up_rows, numbered, open_keeper, total_bytes,
 }
 import ./upsets { Upset }
 
@@ -10,7 +10,7 @@ with Fs, Disk, FileInfo, FileControl = FakeDisk.new()
 // Each file has to be whole, and to start where the one before it ends.
 fn kept_numbers() -> List<Int> {
   var numbers = List<Int>(), end: Int? = none
-  for segment in listed() {
+  for segment in segments.list_held(io.Folder.open_to_read("h")) {
     expect end is none or end == segment.start
     end = segment.start + segment.size
     var previous: Packed? = none
@@ -54,11 +54,11 @@ test "whatever runs there are, the history fits, stays half full and has the lat
     max_kb = run.limit.max_kb
     var keeper = open_keeper(config)
     for row in made_up_rows(config, written, run.rows) {
-      oldest = history_files()[0]
+      oldest = history_files()[0].path
       add_row(edit keeper, row)
-      if history_files()[0] != oldest { is_full = true }
-      expect used_bytes() <= max_kb * 1024
-      if is_full { expect used_bytes() >= max_kb * 512 }
+      if history_files()[0].path != oldest { is_full = true }
+      expect total_bytes(history_files()) <= max_kb * 1024
+      if is_full { expect total_bytes(history_files()) >= max_kb * 512 }
     }
 
     written += run.rows
@@ -88,16 +88,16 @@ test "short runs share a file, unless the limit has changed" {
 test "a lowered limit is reached before the first row, with a pause between two files" {
   roomy = numbered(8, max_kb: 256)
   keep(roomy, made_up_rows(roomy, 0, 250))
-  had = history_files()
+  had = history_files().map(file => file.path)
   tight = numbered(8, max_kb: 64)
   var left_at_pauses = List<Int>()
   _ = Keeper.open(tight, tight.history else panic("it has one"), () => {
-    left_at_pauses.push(history_files().count(name => had.has(name)))
+    left_at_pauses.push(history_files().count(file => had.has(file.path)))
   })
 
-  left = history_files().count(name => had.has(name))
+  left = history_files().count(file => had.has(file.path))
   expect left_at_pauses == List.filled_by(had.size - left - 1, i => had.size - 1 - i)
-  expect 32 * 1024 <= used_bytes() <= 64 * 1024
+  expect 32 * 1024 <= total_bytes(history_files()) <= 64 * 1024
   expect_unbroken(until: 250, at_least: 10)
 }
 
@@ -114,13 +114,9 @@ test "a folder that's in use is refused, and left as it is" {
 test "a file that can't be removed stops the run before the limit is passed" {
   config = numbered(8, max_kb: 64)
   keep(config, made_up_rows(config, 0, 100))
-  Fs.denied = [history_files()[0]]
+  Fs.denied = [history_files()[0].path]
   expect keep(config, made_up_rows(config, 100, 100)) fails io.Error { reason: :denied, .. }
-  expect used_bytes() <= 64 * 1024
-}
-
-fn files_in_folder() -> List<(Text, List<u8>)> {
-  history_files().filter(name => name.starts_with("h/")).map(name => (name, copy Fs.files[name]))
+  expect total_bytes(history_files()) <= 64 * 1024
 }
 
 test "a run that loses its folder at any point leaves the new one to the run that has it" {
@@ -128,7 +124,7 @@ test "a run that loses its folder at any point leaves the new one to the run tha
   keep(roomy, made_up_rows(roomy, 0, 100))
   Upset.back_up.apply()
   (loss, moment) = (each(Upset.move_folder, :remove_folder), each(1..16))
-  var steps = 0, rival: Keeper? = none, theirs = List<(Text, List<u8>)>()
+  var steps = 0, rival: Keeper? = none, theirs = List<HistoryFile>()
   ended_by: io.Error? = {
     // Its steps are the pauses between the files that it drops at first, and then its rows.
     var first = Keeper.open(tight, tight.history else panic("it has one"), () => {
@@ -147,12 +143,12 @@ test "a run that loses its folder at any point leaves the new one to the run tha
     some(e)
   }
 
-  expect files_in_folder() == theirs
+  expect history_files() == theirs
   expect ended_by?.reason == :busy and steps <= max(moment, 6)
 }
 
 // The new folder has files of the same names.
-fn take_over(loss: Upset, edit rival: Keeper?, edit theirs: List<(Text, List<u8>)>) {
+fn take_over(loss: Upset, edit rival: Keeper?, edit theirs: List<HistoryFile>) {
   {
     loss.apply()
     Upset.restore_folder.apply()
@@ -161,5 +157,5 @@ fn take_over(loss: Upset, edit rival: Keeper?, edit theirs: List<(Text, List<u8>
     panic("{e}")
   }
 
-  theirs = files_in_folder()
+  theirs = history_files()
 }

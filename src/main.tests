@@ -8,7 +8,7 @@ import server/scenarios {
   CommandResult, HostProcess, main_host, read_file_bytes, run_command, start_command, write_file,
 }
 import ./config { Wanted }
-import ./histories { keep, made_up_rows, numbered, relay }
+import ./histories { HistoryFile, history_in, keep, made_up_rows, numbered, relay, total_bytes }
 import ./measurement { Entry }
 import ./rows { Row }
 import ./scripted_rows { Script, rates_in }
@@ -202,11 +202,12 @@ test "a second sampler on a folder ends with 3, and changes nothing" with scenar
 
 fn keep_rows(config: Config, rows: [Row]) { main_host().run_function(() => keep(config, rows)) }
 
-fn files_kept() -> List<(Text, List<u8>)> {
-  main_host().edit_disk(disk => {
-    names = disk.files.keys().filter(name => name.ends_with(".rows")).sorted()
-    names.map(name => (name, copy disk.files[name]))
-  })
+fn host_history() -> List<HistoryFile> { main_host().edit_disk(disk => history_in(disk.files)) }
+
+fn change_middle_byte(file: HistoryFile) {
+  var changed = copy file.bytes
+  changed[changed.size / 2] ^= 1
+  write_file(file.path, changed)
 }
 
 fn printed(rows: [Row]) -> Text { rows.map(row => json.encode(row) + "\n").join("") }
@@ -238,8 +239,8 @@ test "a run that's killed mid-row is carried on by one with other services" with
     (first, second) = (relay(["radio", "dns"], 8192), relay(["dns", "vpn"], 8192))
     (early, late) = (made_up_rows(first, 0, 6), made_up_rows(second, 6, 5))
     keep_rows(first, early)
-    [(name, bytes)] = files_kept() else panic("six rows fit in a file")
-    write_file(name, bytes[..bytes.size - each(1, 100)])
+    [file] = host_history() else panic("six rows fit in a file")
+    write_file(file.path, file.bytes[..file.bytes.size - each(1, 100)])
     keep_rows(second, late)
 
     expect run_command("show h") == prints(early[..5] + late)
@@ -283,17 +284,15 @@ test "a changed byte loses a few rows, with a warning, and a new run carries on"
     config = numbered(8, max_kb: 256)
     keep_rows(config, made_up_rows(config, 0, 300))
     before = run_command("show h").stdout.lines().map(line => "{line}")
-    (name, bytes) = files_kept().max_by(((_, bytes)) => bytes.size) else panic("it's full")
-    expect bytes.size <= 65_536
-    var changed = copy bytes
-    changed[bytes.size / 2] ^= 1
-    write_file(name, changed)
+    largest = host_history().max_by(file => file.bytes.size) else panic("it's full")
+    expect largest.bytes.size <= 65_536
+    change_middle_byte(largest)
 
-    files = files_kept()
+    files = host_history()
     result = run_command("show h")
-    expect files_kept() == files
+    expect host_history() == files
     expect result.exit_code == 3 and result.stderr.lines().size == 1
-    expect result.stderr.contains("\"{name.trim_prefix("h/")}\" is damaged")
+    expect result.stderr.contains("\"{largest.name()}\" is damaged")
     after = result.stdout.lines().map(line => "{line}")
     expect after == before.filter(line => after.has(line))
     expect 1 <= before.size - after.size <= 5
@@ -572,10 +571,7 @@ test "there's no rate in the first kept row, or the first after damage" with sce
     expect whole[0].elapsed_ms > 1000 and rates_in(whole)[0] == "none"
     expect rates_in(whole[1..]).all(rate => rate == "200.000 over 1000")
 
-    (name, bytes) = files_kept()[3]
-    var changed = copy bytes
-    changed[bytes.size / 2] ^= 1
-    write_file(name, changed)
+    change_middle_byte(host_history()[3])
     result = run_command("show h --rates")
     expect result.exit_code == 3 and result.stderr.contains("is damaged")
     rows = with_rates("show h")
@@ -682,12 +678,12 @@ test "deleting an earlier file gets no warning from the sampler, and only a gap 
   with_history(max_kb: 64, scene: () => {
     earlier = numbered(8, max_kb: 64)
     keep_rows(earlier, made_up_rows(earlier, 0, 25))
-    names = files_kept().map(((name, _)) => name)
+    names = host_history().map(file => copy file.name())
     expect names.size >= 3
 
     sampler = start_command("config.json --for 4s")
     expect sampler.wait_for_exit(1.5s) is none
-    main_host().run_function(() => io.remove("h/{names[deleted].trim_prefix("h/")}"))
+    main_host().run_function(() => io.remove("h/{names[deleted]}"))
     expect sampler.wait_for_exit(1m) == 0 and sampler.stderr() == ""
 
     shown = run_command("show h")
@@ -695,7 +691,7 @@ test "deleting an earlier file gets no warning from the sampler, and only a gap 
       expect shown.exit_code == 0 and shown.stderr == ""
     } else {
       expect shown.exit_code == 3 and shown.stderr.lines().size == 1
-      expect shown.stderr.contains("rows may be missing after {names[0].trim_prefix("h/")}")
+      expect shown.stderr.contains("rows may be missing after {names[0]}")
     }
   })
 }
@@ -739,7 +735,7 @@ test "a backup that touches the files and adds notes changes nothing" with scena
     upset(:back_up)
     expect sampler.wait_for_exit(1m) == 0 and sampler.stderr() == ""
     expect shown_in("h") == Shown { rows: rows_between(0, 9), without_rate: [0] }
-    expect files_kept().count(((name, _)) => name.starts_with("h/")) == 1
+    expect host_history().size == 1
   })
 }
 
@@ -842,17 +838,13 @@ test "a sampler that comes and goes between two rows leaves no gap, and shares n
   })
 }
 
-fn history_size() -> Int {
-  files_kept().sum(((name, bytes)) => if name.starts_with("h/") { bytes.size } else { 0 })
-}
-
 // Of the two, one has to end at once, and the history has to be the other's alone.
 fn expect_one_carries_on(first: HostProcess, second: HostProcess) {
   expect second.wait_for_exit(1.1s) is none | some(3)
   (loser, winner) = if second.exit_code() is none { (first, second) } else { (second, first) }
   expect loser.exit_code() == 3
   expect loser.stderr().lines().size == 1 and loser.stderr().contains("in use")
-  while winner.wait_for_exit(250ms) is none { expect history_size() <= 65_536 }
+  while winner.wait_for_exit(250ms) is none { expect total_bytes(host_history()) <= 65_536 }
   expect winner.exit_code() == 0
   shown = shown_in("h")
   expect shown.rows.is_sorted() and not shown.is_damaged

@@ -3,7 +3,7 @@ import io
 import sim
 import system { FakeDisk, FakeLog }
 import ./histories {
-  add_row, history_files, keep, listed, made_up_rows, numbered, open_keeper, used_bytes,
+  add_row, history_files, keep, made_up_rows, numbered, open_keeper, total_bytes,
 }
 import ./rows { Row }
 import ./upsets { Upset }
@@ -64,10 +64,10 @@ test "kills lose just the rows being written, with no warning" (runs: [(Few, Kep
     var keeper = open_keeper(config)
     for row in rows(written, count) { add_row(edit keeper, row) }
     written += count
-    sizes = Map.of(history_files(), name => (name, Fs.files[name].size))
+    sizes = Map.of(history_files(), file => (file.path, file.bytes.size))
     add_row(edit keeper, rows(1000, 1)[0])
     newest = history_files().last() else panic("it has been written")
-    cut(newest, min((sizes.get(newest) else 0) + kept, Fs.files[newest].size - 1))
+    cut(newest.path, min((sizes.get(newest.path) else 0) + kept, newest.bytes.size - 1))
   }
 
   expect read_now() == ReadBack { rows: rows(0, written) }
@@ -100,7 +100,7 @@ test "damage is warned of, loses only its own file's rows, and doesn't stop a ne
 ) {
   run(0, 60)
   before = read_now()
-  names = history_files()
+  names = history_files().map(each => each.path)
 
   // Without the oldest file or the end of the newest, what's left is still a whole history.
   (first, end) = match damage {
@@ -126,7 +126,7 @@ test "damage is warned of, loses only its own file's rows, and doesn't stop a ne
 
 test "a file that can't be read is damage, and the others are read" {
   run(0, 20)
-  Fs.denied = [history_files()[1]]
+  Fs.denied = [history_files()[1].path]
   found = read_now()
   expect found.losses is [:unreadable(_)] and found.losses[0].is_damage()
   expect found.numbers().first() == 0 and found.numbers().last() == 19
@@ -134,7 +134,7 @@ test "a file that can't be read is damage, and the others are read" {
 
 test "a file that the listing missed is still read" {
   run(0, 20)
-  name = history_files()[1]
+  name = history_files()[1].path
   hidden = Fs.files.swap_remove(name) else panic("it's there")
   expect read_all(_ => Fs.files[name] = hidden) == ReadBack { rows: rows(0, 20) }
 }
@@ -164,7 +164,7 @@ test "through crashes and disk errors, the limit holds and no row that was writt
   set_time_limit(120s)
   run(0, 61)
   always(
-    () => used_bytes() <= 65_536,
+    () => total_bytes(history_files()) <= 65_536,
     () => {
       simulate(() => sim.with_crashes(() => carry_on_until(68) catch _ {}))
     },
@@ -182,17 +182,15 @@ test "through crashes and disk errors, the limit holds and no row that was writt
 
 test "a newest file that can't be written, or has become a folder, doesn't stop a new run" {
   run(0, 10)
-  [_, newest] = listed() else panic("ten rows take two files")
-  file_details.chmod(segments.path("h", newest.start), 0o444)
+  [_, newest] = history_files() else panic("ten rows take two files")
+  file_details.chmod("h/{newest.name()}", 0o444)
   run(10, 1)
   expect read_now() == ReadBack { rows: rows(0, 11) }
 
-  Damage.make_folder.apply(history_files()[2], at: 0)
+  Damage.make_folder.apply(history_files()[2].path, at: 0)
   run(11, 1)
-  expect read_now() == ReadBack {
-    rows: rows(0, 10) + rows(11, 1),
-    losses: [:missing_after(segments.name_of(newest.start))],
-  }
+  expect read_now()
+    == ReadBack { rows: rows(0, 10) + rows(11, 1), losses: [:missing_after(newest.name())] }
 }
 
 type Several = Int where 1 <= it <= 12
@@ -209,7 +207,7 @@ test "whatever is done to a history between two rows, the next can be read back 
     if second is some(another) { another.apply() }
     for row in rows(written, count) {
       _ = keeper.add(row, () => {})
-      expect listed().sum(segment => segment.size) <= 65_536
+      expect total_bytes(history_files()) <= 65_536
     }
 
     found = read_now()
@@ -227,7 +225,7 @@ test "a full history that's touched before each row is kept whole, in as few fil
 
   found = read_now()
   expect found.losses.is_empty() and found.rows == rows(80 - found.rows.size, found.rows.size)
-  expect found.rows.size >= 50 and listed().size <= 10
+  expect found.rows.size >= 50 and history_files().size <= 10
 }
 
 test "dropped files that are put back are counted, and dropped again" {
@@ -239,24 +237,24 @@ test "dropped files that are put back are counted, and dropped again" {
 
   for name in io.list_names("backup") { io.rename("backup/{name}", "h/{name}") }
   add_row(edit keeper, rows(150, 1)[0])
-  expect listed().sum(segment => segment.size) <= 65_536
+  expect total_bytes(history_files()) <= 65_536
   expect read_now().rows.last_items(50) == rows(101, 50)
 }
 
 test "a file that's too large to check is left for a new one if it's touched, with no warning" {
   var keeper = open_keeper(numbered(8, max_kb: 65_536))
   for row in rows(0, 700) { add_row(edit keeper, row) }
-  expect listed() is [only] and only.size > 512 * 1024
+  expect history_files() is [only] and only.bytes.size > 512 * 1024
   Upset.back_up.apply()
   add_row(edit keeper, rows(700, 1)[0])
-  expect listed().size == 2 and read_now() == ReadBack { rows: rows(0, 701) }
+  expect history_files().size == 2 and read_now() == ReadBack { rows: rows(0, 701) }
 }
 
 test "an empty newest file that can't be added to leaves no gap" {
   run(0, 3)
   keep(numbered(8, max_kb: 65), [])
-  [_, empty] = listed() else panic("the new limit began a file")
-  file_details.chmod(segments.path("h", empty.start), 0o444)
+  [_, empty] = history_files() else panic("the new limit began a file")
+  file_details.chmod("h/{empty.name()}", 0o444)
   run(3, 1)
   expect read_now() == ReadBack { rows: rows(0, 4) }
 }
