@@ -17,11 +17,15 @@ import zlib
 
 NAME = f"fr) {os.getpid()}"
 
-# A service that takes 32 MB more memory for each line of input, and exits when its input ends.
-SERVICE = """
+# Every service's script begins with this.
+TAKE_NAME = """
 import sys
 with open("/proc/self/comm", "w") as comm:
     comm.write(sys.argv[1])
+"""
+
+# A service that takes 32 MB more memory for each line of input, and exits when its input ends.
+GROWING = """
 held = []
 print(flush=True)
 for _ in sys.stdin:
@@ -41,12 +45,18 @@ def running(*command):
 
 
 @contextlib.contextmanager
-def service():
-    with running(sys.executable, "-c", SERVICE, NAME) as process:
+def service(script=GROWING):
+    """Runs the script under NAME, and names it in service.pid once it has printed a line."""
+    with running(sys.executable, "-c", TAKE_NAME + script, NAME) as process:
         process.stdout.readline()
         with open("service.pid", "w") as file:
             print(process.pid, file=file)
         yield process
+
+
+def pause(process):
+    process.send_signal(signal.SIGSTOP)
+    os.waitpid(process.pid, os.WUNTRACED)
 
 
 def grow(process):
@@ -159,9 +169,7 @@ def test_a_pid_file_that_goes_bad_leaves_the_service_its_process():
 
 def test_a_service_whose_main_thread_has_ended_is_still_measured():
     script = """
-import ctypes, sys, threading, time
-with open("/proc/self/comm", "w") as comm:
-    comm.write(sys.argv[1])
+import ctypes, threading, time
 while time.process_time() < 0.1:
     pass
 threading.Thread(target=time.sleep, args=[60]).start()
@@ -169,8 +177,7 @@ print(flush=True)
 sys.stdin.readline()
 ctypes.CDLL(None).pthread_exit(None)
 """
-    with running(sys.executable, "-c", script, NAME) as radio:
-        radio.stdout.readline()
+    with service(script) as radio:
         with sampler(EVERYTHING, seconds=10) as frugal:
             wait_for(frugal, lambda pid, _: pid == radio.pid)
             print(file=radio.stdin, flush=True)
@@ -189,9 +196,7 @@ ctypes.CDLL(None).pthread_exit(None)
 
 def test_a_childs_bytes_count_once_it_has_been_waited_for_but_its_time_and_faults_dont():
     script = """
-import mmap, os, sys, time
-with open("/proc/self/comm", "w") as comm:
-    comm.write(sys.argv[1])
+import mmap, os, time
 print(flush=True)
 sys.stdin.readline()
 if os.fork() == 0:
@@ -208,8 +213,7 @@ time.sleep(60)
 """
     metrics = ["written_bytes", "cpu_ms", "minor_faults"]
     wanted = [{"metric": metric, "deadline_seconds": 0.05} for metric in metrics]
-    with running(sys.executable, "-c", script, NAME) as radio:
-        radio.stdout.readline()
+    with service(script) as radio:
         with sampler(wanted, percent=20) as frugal:
             before = wait_for(frugal, lambda _, values: all(entry["fresh"] for entry in values))
             print(file=radio.stdin, flush=True)
@@ -246,8 +250,7 @@ def is_reused_pid_refused(pid_max):
     """Returns None if some other program got the pid first."""
     with service() as radio, sampler([RSS], pid_file="service.pid") as frugal:
         wait_for(frugal, lambda pid, values: pid == radio.pid and values[0]["fresh"])
-        frugal.send_signal(signal.SIGSTOP)
-        os.waitpid(frugal.pid, os.WUNTRACED)
+        pause(frugal)
         radio.kill()
         radio.wait()
         use_up_pids_before(radio.pid, pid_max)
@@ -324,7 +327,7 @@ def test_a_scan_of_several_intervals_begins_before_it_is_due():
 def test_a_pause_is_reported():
     with service(), sampler([RSS]) as frugal:
         wait_for(frugal, lambda _, values: values[0]["fresh"])
-        frugal.send_signal(signal.SIGSTOP)
+        pause(frugal)
         time.sleep(0.3)
         frugal.send_signal(signal.SIGCONT)
         assert any(json.loads(line)["schedule"] == "late" for line in frugal.stdout)
@@ -392,11 +395,6 @@ def files_in(folder):
 
 def size_of(folder):
     return sum(path.stat().st_size for path in files_in(folder))
-
-
-def pause(process):
-    process.send_signal(signal.SIGSTOP)
-    os.waitpid(process.pid, os.WUNTRACED)
 
 
 def test_a_history_can_be_read_while_its_rows_are_dropped():
