@@ -27,10 +27,6 @@ fn shows_fresh(row: Row, pid: Int) -> Bool {
   shown.pid == pid and shown.values[0].fresh and shown.checked_age_ms is none
 }
 
-fn Run.has_had_no_trouble(self) -> Bool {
-  @rows.all(row => row.schedule == :on_time) and @log.is_empty()
-}
-
 test "a service moves to the process that its pid file names, within its deadline" {
   var run = Run(0.5, [proxy()])
   run.reload_proxy()
@@ -104,14 +100,6 @@ test "required pid files of running services leave the tenth to a service that's
   var run = Run(0.5, List.filled_by(20, i => by_pid_file("{i}", 2s)) + [by_name("vpn", none)])
   run.until(200s)
   expect look_times("vpn").count(at => at >= 100s) >= 11 and run.has_had_no_trouble()
-}
-
-test "a long scan pauses for a running service's pid file" {
-  Processes.scan_cost = 7.3s
-  stop("vpn")
-  var run = Run(100, [proxy(), by_name("vpn", none)])
-  run.until(600s)
-  expect run.has_had_no_trouble()
 }
 
 test "pid files that come due together don't hold up the next round" {

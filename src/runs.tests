@@ -3,7 +3,7 @@ import ./config { Config, Interval, Percent, ServiceConfig, Trigger, Wanted }
 import ./fake_relay { FakeProcess, FakeRelay }
 import ./meter { Meter }
 import ./processes { Processes }
-import ./rows { Row }
+import ./rows { Row, ServiceRow }
 import ./sampler { Sampler }
 import ./warnings { Warnings }
 
@@ -90,6 +90,15 @@ pub fn Run.rows_from(self, time: Duration) -> List<Row> {
   rows
 }
 
+pub fn Run.has_had_no_trouble(self) -> Bool {
+  @rows.all(row => row.schedule == :on_time) and @log.is_empty()
+}
+
 pub fn look_times(name: Str) -> List<Duration> {
   Processes.looks.filter(look => look.services.has(name)).map(look => look.at)
+}
+
+// Whether a service that was started again, as pid 8, has been found and read.
+pub fn is_back(shown: ServiceRow) -> Bool {
+  shown.pid == 8 and shown.values[0].fresh and shown.checked_age_ms is none
 }

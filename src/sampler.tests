@@ -294,6 +294,17 @@ test "a start that uses up the overdraft is reported" {
   expect row.schedule == :over_budget and row.services[0].values[0].problem == :not_read_yet
 }
 
+test "work before the first round goes on only while half of the overdraft is left" {
+  var run = Run(0.5, [watch("radio", [optional(:rss_kb)])])
+  Meter.work(20ms)
+  expect run.sampler.time_to_carry_on() == Meter.time
+  for _ in 0..100 {
+    Meter.work(10ms)
+    Meter.time = run.sampler.time_to_carry_on()
+    expect Meter.used - Meter.time / 200 == 25ms
+  }
+}
+
 test "after the machine is suspended, the missed deadlines are reported" {
   var run = Run(1, [watch("radio", [required(:rss_kb, 1s), triggered_pss])])
   run.until(3s)
@@ -640,16 +651,5 @@ test "a row is on time only if no read has been missed since the last one" (
     }
 
     Meter.time = run.sampler.next_start()
-  }
-}
-
-test "work before the first round goes on only while half of the overdraft is left" {
-  var run = Run(0.5, [watch("radio", [optional(:rss_kb)])])
-  Meter.work(20ms)
-  expect run.sampler.time_to_carry_on() == Meter.time
-  for _ in 0..100 {
-    Meter.work(10ms)
-    Meter.time = run.sampler.time_to_carry_on()
-    expect Meter.used - Meter.time / 200 == 25ms
   }
 }
