@@ -69,6 +69,15 @@ pub fn keep(config: Config, rows: [Row]) {
   for row in rows { add_row(edit keeper, row) }
 }
 
+// These rows take about 1 KB each.
+pub fn large_rows(first: Size, count: Size) -> List<Row> {
+  made_up_rows(numbered(8, max_kb: 64), first, count)
+}
+
+pub fn keep_large_rows(first: Size, count: Size) {
+  keep(numbered(8, max_kb: 64), large_rows(first, count))
+}
+
 // `path` is its key on the fake disk.
 pub data HistoryFile { path: Text, bytes: List<u8> }
 

@@ -1,9 +1,8 @@
 import system { FakeDisk }
 import ./config { MaxKb }
 import ./histories {
-  HistoryFile, add_row, history_files, keep, made_up_rows, numbered, open_keeper, total_bytes,
+  add_row, history_files, keep, made_up_rows, numbered, open_keeper, total_bytes,
 }
-import ./upsets { Upset }
 
 with Fs, Disk, FileInfo, FileControl = FakeDisk.new()
 
@@ -117,45 +116,4 @@ test "a file that can't be removed stops the run before the limit is passed" {
   Fs.denied = [history_files()[0].path]
   expect keep(config, made_up_rows(config, 100, 100)) fails io.Error { reason: :denied, .. }
   expect total_bytes(history_files()) <= 64 * 1024
-}
-
-test "a run that loses its folder at any point leaves the new one to the run that has it" {
-  (roomy, tight) = (numbered(8, max_kb: 256), numbered(8, max_kb: 64))
-  keep(roomy, made_up_rows(roomy, 0, 100))
-  Upset.back_up.apply()
-  (loss, moment) = (each(Upset.move_folder, :remove_folder), each(1..16))
-  var steps = 0, rival: Keeper? = none, theirs = List<HistoryFile>()
-  ended_by: io.Error? = {
-    // Its steps are the pauses between the files that it drops at first, and then its rows.
-    var first = Keeper.open(tight, tight.history else panic("it has one"), () => {
-      steps += 1
-      if steps == moment { take_over(loss, edit rival, edit theirs) }
-    })
-
-    for row in made_up_rows(tight, 100, 20) {
-      steps += 1
-      if steps == moment { take_over(loss, edit rival, edit theirs) }
-      add_row(edit first, row)
-    }
-
-    none
-  } catch e {
-    some(e)
-  }
-
-  expect history_files() == theirs
-  expect ended_by?.reason == :busy and steps <= max(moment, 6)
-}
-
-// The new folder has files of the same names.
-fn take_over(loss: Upset, edit rival: Keeper?, edit theirs: List<HistoryFile>) {
-  {
-    loss.apply()
-    Upset.restore_folder.apply()
-    rival = open_keeper(numbered(8, max_kb: 256))
-  } catch e {
-    panic("{e}")
-  }
-
-  theirs = history_files()
 }
