@@ -5,7 +5,7 @@ import json
 import sim
 import time
 import server/scenarios {
-  CommandResult, HostProcess, main_host, read_file_bytes, run_command, start_command, write_file,
+  CommandResult, HostProcess, main_host, run_command, start_command, write_file,
 }
 import ./config { Wanted }
 import ./histories { HistoryFile, history_in, keep, made_up_rows, numbered, relay, total_bytes }
@@ -14,11 +14,11 @@ import ./rows { Row }
 import ./scripted_rows { Script, rates_in }
 import ./upsets { Upset }
 
-const valid = `{"cpu_percent": 0.5, "interval_seconds": 2, "services": [{"name": "radio", `
+pub const valid = `{"cpu_percent": 0.5, "interval_seconds": 2, "services": [{"name": "radio", `
   + `"process": "hostapd", "pid_file": "/run/radio.pid", `
   + `"measurements": [{"metric": "threads", "deadline_seconds": 2}]}]}`
 
-fn with_tool(scene: fn()) {
+pub fn with_tool(scene: fn()) {
   scenarios.run(main, autostart: false, () => {
     write_file("config.json", valid)
     write_file("/run/radio.pid", "7\n")
@@ -28,176 +28,11 @@ fn with_tool(scene: fn()) {
   })
 }
 
-test "each round adds a line to the history" with scenarios {
-  sim.set_max_delay(0ms)  // The ages below are exact, so the fake disk mustn't take time.
-  with_tool(() => {
-    result = run_command("config.json --for 5s")
-    expect result.exit_code == 0 and result.stderr == ""
-    rows = result.stdout.lines().map(line => json.decode<Row>(line))
-    expect rows.map(row => row.elapsed_ms / 1000) == [0, 2, 4]
-    for row in rows {
-      expect json.encode(row.services[0].values)
-        == `[{"metric":"threads","value":3,"age_ms":0,"fresh":true}]`
-    }
-  })
-}
-
-test "only a service that's missing has checked_age_ms" with scenarios {
-  sim.set_max_delay(0ms)
-  with_tool(() => {
-    expect not run_command("config.json --for 1s").stdout.contains("checked_age_ms")
-    write_file("/run/radio.pid", "8\n")
-    expect run_command("config.json --for 1s").stdout.contains(`"radio","checked_age_ms":0,`)
-  })
-}
-
-test "each required reading that can't be taken is logged, and the exit code stays 0"
-    with scenarios {
-  sim.set_max_delay(0ms)
-  with_tool(() => {
-    more =
-      `{"metric": "rss_kb", "deadline_seconds": 2}, {"metric": "swap_kb"}, {"metric": "threads"`
-    write_file("config.json", valid.replace(`{"metric": "threads"`, more))
-    write_file("/proc/7/status", "Name: hostapd\n")
-    result = run_command("config.json --for 5s")
-    expect result.exit_code == 0
-    expect result.stderr == "frugal: service radio: required reading rss_kb is not_reported\n"
-
-    write_file("/run/radio.pid", "a line of a log\n".repeat(1000))
-    expect run_command("config.json --for 5s").stderr.lines() == [
-      "frugal: service radio: required reading rss_kb is unreadable",
-      "frugal: service radio: required reading threads is unreadable",
-    ]
-  })
-}
-
-test "a pid file may have 4,096 bytes, and a longer one is unreadable" with scenarios {
-  sim.set_max_delay(0ms)
-  with_tool(() => {
-    write_file("config.json", valid.replace(`_seconds": 2`, `_seconds": 1`))
-    write_file("/run/radio.pid", "7\n".pad_end(4096, 'x'))
-    largest = run_command("config.json --for 1s")
-    expect largest.exit_code == 0 and largest.stderr == ""
-    expect json.decode<Row>(largest.stdout).services[0].values[0].value == 3
-
-    write_file("/run/radio.pid", "7\n".pad_end(4097, 'x'))
-    too_large = run_command("config.json --for 1s")
-    expect too_large.exit_code == 0
-    expect too_large.stderr == "frugal: service radio: required reading threads is unreadable\n"
-    expect json.decode<Row>(too_large.stdout).services[0].values[0].problem == :unreadable
-  })
-}
-
-table Mistake         | right: Str              | wrong: Str              | message: Str {
-  no_share            | "0.5"                   | "0"                     | "cpu_percent"
-  huge_share          | "0.5"                   | "101"                   | "cpu_percent"
-  no_interval         | `"interval_seconds": 2` | `"interval_seconds": 0` | "interval_seconds"
-  unknown_metric      | "threads"               | "thread"                | "metric"
-  misspelled_deadline | "deadline_seconds"      | "deadline"              | "deadline"
-  short_deadline      | `"deadline_seconds": 2` | `"deadline_seconds": 1` | "shorter than the interval"
-}
-
-test "a mistake in the config is refused, and named" with scenarios {
-  mistake = each(Mistake.all)
-  with_tool(() => {
-    write_file("config.json", valid.replace(mistake.right, mistake.wrong))
-    result = run_command("config.json --for 1s")
-    expect result.exit_code == 2 and result.stdout == ""
-    expect result.stderr.contains(mistake.message)
-  })
-}
-
-test "a config that's named like a command is given by its path" with scenarios {
-  with_tool(() => {
-    write_file("show", valid.replace(`_seconds": 2`, `_seconds": 1`))
-    result = run_command("./show --for 1s")
-    expect result.exit_code == 0 and result.stdout.lines().size == 1
-    for arguments in ["show --for 1s", "./show --for 0s"] {
-      refused = run_command(arguments)
-      expect refused.exit_code == 2 and refused.stdout == ""
-    }
-  })
-}
-
-test "a config that the program could edit is refused" with scenarios {
-  config = each(keeping(valid, 64, folder: "in"), valid.replace("/run/radio.pid", "in/c.json"))
-  with_tool(() => {
-    write_file("in/c.json", config)
-    result = run_command("in/c.json --for 1s")
-    expect result.exit_code == 2 and result.stdout == ""
-    expect main_host().run_function(() => io.list_names("in")) == ["c.json"]
-  })
-}
-
-test "a reader that goes away ends the tool with 141" with scenarios {
-  with_tool(() => {
-    process = start_command("config.json")
-    process.close_output()
-    expect process.wait_for_exit(1m) == 141
-  })
-}
-
-fn keeping(config: Str, max_kb: Int, folder: Str = "var/h") -> Text {
+pub fn keeping(config: Str, max_kb: Int, folder: Str = "var/h") -> Text {
   config.replace(
     `"services"`,
     `"history": {"folder": "` + folder + `", "max_kb": ` + "{max_kb}}, " + `"services"`,
   )
-}
-
-const first_file = "var/h/frugal-00000000000000.rows"
-
-test "with a history, rows go to its folder and not to standard output" with scenarios {
-  with_tool(() => {
-    write_file("config.json", keeping(valid, each(64, Int.max_value())))
-    expect run_command("config.json --for 5s") == CommandResult {}
-    expect read_file_bytes(first_file) is some(bytes) and not bytes.is_empty()
-  })
-}
-
-fn many_services(count: Size) -> Text {
-  measurements = `[{"metric": "rss_kb", "deadline_seconds": 5}, {"metric": "cpu_ms"}, `
-    + `{"metric": "open_files"}, {"metric": "pss_kb"}]`
-  services = List.filled_by(count, i => {
-    `{"process": "hostapd", "name": "s` + "{i}" + `", "measurements": ` + measurements + "}"
-  })
-
-  `{"cpu_percent": 0.5, "services": [` + services.join(", ") + "]}"
-}
-
-test "a max_kb under 64, or too small for ten rows, is a mistake" with scenarios {
-  (count, max_kb, message) = each((8, 63, "at least 64"), (5000, 64, "ten rows"))
-  with_tool(() => {
-    write_file("config.json", keeping(many_services(count), max_kb))
-    result = run_command("config.json --for 1s")
-    expect result.exit_code == 2 and result.stdout == "" and result.stderr.contains(message)
-    expect not main_host().edit_disk(disk => disk.is_folder("var"))
-  })
-}
-
-test "a folder that can't be made or written ends the tool with 3" with scenarios {
-  with_tool(() => {
-    write_file("config.json", keeping(valid, 64, folder: "/run/radio.pid/h"))
-    expect run_command("config.json --for 1s").exit_code == 3
-
-    write_file("config.json", keeping(valid, 64))
-    expect run_command("config.json --for 1s").exit_code == 0
-    main_host().run_function(() => file_details.chmod("var/h", 0o555))
-    result = run_command("config.json --for 1s")
-    expect result.exit_code == 3 and result.stderr.contains("can't be written")
-  })
-}
-
-test "a second sampler on a folder ends with 3, and changes nothing" with scenarios {
-  with_tool(() => {
-    write_file("config.json", keeping(valid, 64))
-    first = start_command("config.json --for 5s")
-    expect first.wait_for_exit(1s) is none
-    before = main_host().edit_disk(disk => copy disk.files)
-    second = run_command("config.json --for 1s")
-    expect second.exit_code == 3 and second.stderr.contains("in use")
-    expect main_host().edit_disk(disk => copy disk.files) == before
-    expect first.wait_for_exit(1m) == 0
-  })
 }
 
 fn keep_rows(config: Config, rows: [Row]) { main_host().run_function(() => keep(config, rows)) }
@@ -859,59 +694,5 @@ test "of two samplers, one carries on in a folder that has been moved or removed
     upset(each(Upset.move_folder, :remove_folder))
     expect first.wait_for_exit(delay) is none
     expect_one_carries_on(first, start_command("config.json --for 15s"))
-  })
-}
-
-// Each service is named for the end of its process's name. Those in `with_pid_files` have one.
-fn monitors(processes: [Text], with_pid_files: Size) -> Text {
-  services = List.filled_by(processes.size, i => {
-    name = processes[i].cut_last('-').1 else panic("it has a dash")
-    pid_file = if i < with_pid_files { `"pid_file": "/run/` + name + `.pid", ` } else { "" }
-    unique_name = if processes[..i].has(processes[i]) { "{name}-again" } else { "{name}" }
-    `{"name": "`
-      + unique_name
-      + `", "process": "`
-      + processes[i]
-      + `", `
-      + pid_file
-      + `"measurements": [{"metric": "threads", "deadline_seconds": 1}]}`
-  })
-
-  `{"cpu_percent": 0.5, "services": [` + services.join(", ") + "]}"
-}
-
-test "processes that Linux names alike are refused, unless pid files tell them apart"
-    with scenarios {
-  sim.set_max_delay(0ms)
-  with_tool(() => {
-    for i, name in ["eth0", "eth1"] {
-      pid = 10 + i
-      write_file("/run/{name}.pid", "{pid}\n")
-      write_file(
-        "/proc/{pid}/stat",
-        "{pid} (relay-monitor-e) S 1 7 7 0 -1 0 0 0 0 0 0 0 0 0 20 0 3 0 1\n",
-      )
-      write_file("/proc/{pid}/statm", "765 0 0 0 0 0 0\n")
-    }
-
-    both: List<Text> = ["relay-monitor-eth0", "relay-monitor-eth1"]
-    write_file("config.json", monitors(both, with_pid_files: each(0, 1)))
-    refused = run_command("config.json --for 1s")
-    expect refused.exit_code == 2 and refused.stdout == ""
-    expect ["eth0", "eth1", "pid files"].all(words => refused.stderr.contains(words))
-
-    write_file("config.json", monitors(both, with_pid_files: 2))
-    row = json.decode<Row>(run_command("config.json --for 1s").stdout)
-    expect row.services.filter_map(service => service.pid) == [10, 11]
-
-    allowed: List<List<Text>> = [
-      [both[1]],
-      [both[0], both[0]],
-      ["relay-monitor-a0", "relay-monitor-b0"],
-    ]
-    for processes in allowed {
-      write_file("config.json", monitors(processes, with_pid_files: 0))
-      expect run_command("config.json --for 1s").exit_code == 0
-    }
   })
 }
