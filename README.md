@@ -49,7 +49,7 @@ This is [relay.json](relay.json):
 |-|-|
 | stat | `cpu_ms`, `minor_faults`, `major_faults`, `threads` |
 | status | `rss_kb`, `virtual_kb`, `swap_kb` |
-| io | `read_bytes`, `written_bytes` (rchar and wchar, so not just the disk's) |
+| io | `read_bytes`, `written_bytes` (rchar and wchar, which leave out `send` and `recv`) |
 | fd | `open_files` |
 | smaps_rollup | `pss_kb`, `private_dirty_kb` |
 
@@ -206,19 +206,44 @@ pid file, can't be interrupted, so looks leave at least a round's allowance to s
 
 ## Limits
 
+### What's measured
+
 - **Without a pid file, a worker that outlives its parent can be taken for the service.** It's kept
   even after the real one is back, and only the row's `pid` shows it.
+- **Without a pid file, a worker can also be taken for its parent** if pids wrap around just as the
+  two start.
 - **A process that you haven't listed can be taken for yours** if its name starts with the same 15
   bytes.
 - **An old pid file is believed if the name matches.** The process that now has that pid may be some
   other `python3`.
+- **A service that exits just as it's found can be `unreadable`,** with a warning, where it should
+  be `not_running`.
+- **A service whose main thread has ended can briefly be `not_running`.** It's followed through
+  another thread, and has to be found again when that one ends.
+- **`read_bytes` and `written_bytes` leave out `send` and `recv`,** so a service that's busy on the
+  network can look idle.
 - **`read_bytes` and `written_bytes` include children that have ended.** When the service waits for
   a child, Linux adds all that the child ever read and wrote to the service's counts, and doesn't
   say which bytes those were. So a burst in one reading, and its rate, may be a child's whole life
   and not what the service did just then. A child that's still running isn't counted, and no other
   metric includes children.
+
+### The schedule
+
 - **Two reads can be further apart than their deadline, by less than an interval,** with every row
   fresh and `on_time`. A read is on time anywhere in the last interval that its deadline allows.
+- **A long scan can still make rows `late` if it has to wait for the processor,** since it pauses by
+  the processor time that it has used. On a virtual machine, 18 ms of scanning has overrun an
+  interval of 20 ms.
+- **A trigger that keeps firing makes other optional values staler,** in every service.
+
+### The history
+
+- **Lowering `max_kb` under a tiny allowance can delay the first row by minutes,** even past
+  `--for`, since dropping the old files has to be paid for first.
+- **A history's file that's a symbolic link is passed over silently.**
+- **One damaged file makes every `show` and `at` exit with 3 until it's dropped.** They read every
+  file, whatever times you ask for.
 - **`show` and `at` go by the dates as written.** If the relay's clock was set back, dates repeat or
   are out of order. `at` may then give a row from either side of the change, and its `row_age_ms`
   and `fresh` are only as right as that clock was.
