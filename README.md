@@ -1,18 +1,86 @@
 # frugal
 
-Monitors services on a weak Linux machine, within a fixed share of one processor. It times its own
-reads of /proc, learns how fast each value moves, and spends the allowance where information is
-going stale fastest. Every value in its history carries its age.
+frugal monitors services on a Linux machine so weak that ordinary monitoring would slow it down. You
+list the services, what to measure in each, and the share of one processor that you can spare. It
+stays within that share by timing its own reads of /proc, and reading first whatever is going stale
+fastest. Every value that it records carries its age, so you can't mistake an old one for a new one.
 
-    stet release -o out/frugal
-    out/frugal relay.json --for 10s >> history.jsonl
+Its main rules about spending, ages and reporting missed deadlines are proved. Its dealings with
+Linux, and that it meets the deadlines which fit, are only tested. [What's proved](#whats-proved)
+draws the line exactly.
 
-Without `--for` it runs until it's stopped. Warnings go to standard error. It exits with 2 for a
-mistake in the config, and with 3 if the history can't be written or another sampler is using it.
+## Try it
+
+Build it with the Stet toolchain, from the top of this project:
+
+```sh
+stet release -o out/frugal
+export PATH="$PWD/out:$PATH"
+```
+
+This starts `yes` as a stand-in for a busy service, measures it for five seconds with 1% of a
+processor, and keeps the results in the folder `history`. It doesn't need root.
+
+```sh
+cd "$(mktemp -d)"
+cat > demo.json <<'EOF'
+{
+  "cpu_percent": 1,
+  "history": {"folder": "history", "max_kb": 64},
+  "services": [{
+    "name": "demo", "process": "yes", "pid_file": "demo.pid",
+    "measurements": [{"metric": "cpu_ms", "deadline_seconds": 1}, {"metric": "rss_kb"}]
+  }]
+}
+EOF
+yes > /dev/null &
+echo $! > demo.pid
+sleep 1
+frugal demo.json --for 5s
+kill "$(cat demo.pid)"
+```
+
+Now look back. The first command prints five lines of JSON, one for each second. The second prints
+what's known at a given moment, which here is the present.
+
+```sh
+frugal show history --rates
+frugal at history "$(date -u +%Y-%m-%dT%H:%M:%SZ)"
+```
+
+The last line from `show` has values like these. They say that `yes` was using 1,000 ms of processor
+time a second, and 1,580 KB of memory, when it was read a millisecond earlier.
+
+```json
+{"metric":"cpu_ms","value":4960,"per_second":1000.000,"over_ms":1000,"age_ms":1,"fresh":true}
+{"metric":"rss_kb","value":1580,"age_ms":1,"fresh":true}
+```
+
+## Running the sampler
+
+`frugal CONFIG` is the **sampler**. It runs until it's stopped, or for as long as `--for` says, and
+writes its warnings to standard error. It exits with 2 for a mistake in the config, and with 3 if
+its rows can't be written or another sampler is using its history.
+
+The rest of this page uses these words for what it does:
+
+- It wakes once in each **interval**, which is a second unless you choose another. The work that it
+  does then is a **round**, and each round writes one **row** with the latest value of everything. A
+  **history** is a folder of kept rows.
+- A **read** takes one file of a service's process from /proc, and gives every measurement that
+  comes from that file.
+- A **look** finds out which process a service is. It reads the service's pid file, or else is a
+  **scan** through all the processes. A service is **missing** while no process is known for it.
+- A **deadline** is the oldest that you want a value to get. A measurement that has one is
+  **required**, and so are its service, and the reads and looks that it needs. Any other is
+  **optional**.
+- The **allowance** is the processor time that your share earns as time passes, and the **cost** of
+  some work is the processor time that it takes. Spending more than has been earned leaves a
+  **debt**. The **overdraft** is the debt that's permitted, which is ten intervals' allowance.
 
 ## The config
 
-This is [relay.json](relay.json):
+This is [relay.json](relay.json), which watches the radio of a wireless relay:
 
 ```json
 {
@@ -34,13 +102,13 @@ This is [relay.json](relay.json):
 
 - `cpu_percent` is the share of one processor to spend, on everything that the sampler does.
 - `interval_seconds` (1 if left out) is the time between rounds. Each round reads a process's
-  file at most once, and writes one line.
+  file at most once, and writes one row.
 - `process` is the name in /proc/PID/comm, and the oldest process with that name is used. Add
   `"pid_file": "/run/hostapd.pid"` to choose one, which also saves scanning /proc and follows
   reloads. Linux keeps only 15 bytes of a name, so two services whose `process` differs only
   after those are refused, unless both have a `pid_file`.
-- A measurement with `deadline_seconds` is **required**: no row should show it older than that. The
-  deadline has to be at least one interval. Any other measurement is **optional**.
+- A measurement with `deadline_seconds` is required: no row should show it older than that. The
+  deadline has to be at least one interval.
 - A measurement with a `trigger` is read once, and again whenever that cheaper metric has moved by
   `change` since then. It may have a deadline too.
 - `history` sends the rows to a folder in place of standard output. See "Keeping the history".
@@ -55,9 +123,9 @@ This is [relay.json](relay.json):
 
 For the last three files, run as the service's user or as root.
 
-## The history
+## The rows
 
-Each line is one JSON object. This one is spread out for reading:
+Each row is printed as one line of JSON. This one is spread out for reading:
 
 ```json
 {"time": "2027-01-08T04:40:09.120351Z", "elapsed_ms": 9000,
@@ -108,17 +176,19 @@ Add this to the config, and rows go to that folder, which is made if need be:
   or moved away, or the newest file is cut or replaced, it logs one warning at its next row, and
   carries on at the config's path. It makes the folder if need be, and exits with 3 if it can't.
   Only a row that's being written just then may be lost. Rows that this leaves missing between kept
-  ones are damage. Copying the folder or touching its files loses nothing, and gets no warning.
+  ones count as damage, which `show` and `at` warn of. Copying the folder or touching its files
+  loses nothing, and gets no warning.
 - One sampler uses a folder at a time. If you move or remove it and start another, whichever gets to
   the new folder first carries on. The other says that the history is in use, and exits with 3.
 
 ## Looking back
 
-    out/frugal show /var/frugal --from 2027-01-08T02:00:00Z --to 2027-01-08T03:00:00Z --service dns
-    out/frugal at /var/frugal 2027-01-08T02:17:30.5Z
+    frugal show /var/frugal --from 2027-01-08T02:00:00Z --to 2027-01-08T03:00:00Z --service dns
+    frugal at /var/frugal 2027-01-08T02:17:30.5Z
 
-Both need no config, change nothing, and work while the sampler runs. A time is written as a row's
-is, with the fraction optional. (To run with a config that's named `show` or `at`, write `./show`.)
+These two commands need no config, change nothing, and work while the sampler runs. A time is
+written as a row's is, with the fraction optional. (To run with a config that's named `show` or
+`at`, write `./show`.)
 
 `show` prints the kept rows in the order written, just as they'd have been printed. Each option can
 be left out, and both ends are inclusive. `--service` keeps only that service in each row, and
@@ -160,8 +230,8 @@ its row. Nothing else in the answer changes, and a longer history needs no more 
 
 ## The warnings
 
-Trouble with the schedule is logged. So is each required measurement, in the first row where it's
-`denied`, `unreadable` or `not_reported`:
+A `schedule` of `late` or `over_budget` is logged when it starts or gets worse. So is each required
+measurement, in the first row where it's `denied`, `unreadable` or `not_reported`:
 
     frugal: service radio: required reading open_files is denied
     frugal: service radio: required reading open_files has recovered
@@ -169,40 +239,6 @@ Trouble with the schedule is logged. So is each required measurement, in the fir
 It has recovered after ten rows in a row with no `problem`, and until then it gets no second
 warning. These problems don't change `schedule` or the exit code. Optional measurements, and a
 service that's just not running, give no such warning.
-
-## How it chooses
-
-Required reads go first, earliest deadline first, and may borrow up to ten rounds of allowance.
-Each is taken when it's due, or sooner if it's the process's first, its round would be crowded,
-or an exit has to be noticed in time for a long scan.
-Optional reads wait until the debt is repaid and their own expected cost is saved up. First reads
-and triggered ones go ahead, and the rest are ranked by speed × age² / cost.
-
-An optional read, triggered or not, doesn't start if its known cost would make required work late.
-It waits for a round that has time for it, while its value ages and other optional reads go ahead.
-There are two exceptions, which can make a row `late`. A file's first read in each process is always
-taken. And **a read that no round has time for is tried 600 intervals after its last,** or as soon
-after as the allowance permits. If it has become cheap, it's read as usual from then on.
-
-A missing service that has a required measurement is looked for at least once in its shortest
-deadline, and being found doesn't put off its deadlines. Those looks give way to the deadlines of
-running services, and go before optional reads. Any other looks keep to a tenth of the allowance.
-Each pid file is looked at by itself, and one scan of /proc serves all the services that have none.
-A scan that takes several intervals pauses for other required work, so once it has been timed it
-begins early enough to end on time. With its pauses, it has to take under half of its deadline.
-
-A running service's pid file is looked at in the same way: at least once in its shortest deadline,
-or from the tenth if it has none. If the file names another live process with the right name, the
-service moves to it and its old values are dropped. If it's missing, can't be read or names anything
-else, the service keeps its process and its values, with no `problem`.
-
-A read can't be interrupted. So one that's unexpectedly expensive can overshoot the overdraft, and
-the sampler then pauses to repay it. One that blocks in the kernel, or waits for a busy processor,
-holds up the whole round, and that time isn't part of its known cost.
-
-A look starts once its learned cost fits the overdraft. A scan that turns out to cost more pauses
-between two processes, and carries on in a later round. Listing /proc, or looking at one process or
-pid file, can't be interrupted, so looks leave at least a round's allowance to spare for that.
 
 ## Limits
 
@@ -262,10 +298,56 @@ pid file, can't be interrupted, so looks leave at least a round's allowance to s
 - **The limit is on the files' sizes.** The disk rounds each one up to whole blocks, and there are
   usually at most about 64.
 
+## How it chooses
+
+You don't need this section to run frugal, but it explains why a value is as old as it is.
+
+The sampler times every read and look. It ranks them by their average cost, and plans by their
+**peak** or known cost, which rises at once and falls slowly.
+
+Required reads go first, earliest deadline first, and may borrow up to the overdraft. Each is taken
+when it's **due**, which is in the last round that its deadline allows. It's taken **early** if it's
+the process's first, if that round would have too much to do, or if an exit has to be noticed in
+time for a long scan.
+
+Optional reads wait until the debt is repaid and their own cost is saved up. First reads and
+triggered ones go ahead. The rest are ranked by speed × age² / cost, where speed is how fast the
+file's values have been changing.
+
+An optional read, triggered or not, doesn't start if its known cost would make required work late.
+It waits for a round that has time for it, while its value ages and other optional reads go ahead.
+There are two exceptions, which can make a row `late`. A file's first read in each process is always
+taken. And **a read that no round has time for is tried 600 intervals after its last,** or as soon
+after as the allowance permits. If it has become cheap, it's read as usual from then on.
+
+A missing service that has a required measurement is looked for at least once in its shortest
+deadline, and being found doesn't put off its deadlines. Those looks give way to the deadlines of
+running services, and go before optional reads. All other looks share a tenth of the allowance,
+which is called **the tenth**.
+
+Each pid file is looked at by itself, and one scan of /proc serves all the services that have none.
+A **long scan** is one that takes several intervals. It pauses for other required work, so once it
+has been timed it begins early enough to end on time. With its pauses, it has to take under half of
+its deadline.
+
+A running service's pid file is looked at in the same way: at least once in its shortest deadline,
+or from the tenth if it has none. If the file names another live process with the right name, the
+service moves to it and its old values are dropped. If it's missing, can't be read or names anything
+else, the service keeps its process and its values, with no `problem`.
+
+A read can't be interrupted. So one that's unexpectedly expensive can overshoot the overdraft, and
+the sampler then pauses to repay it. One that blocks in the kernel, or waits for a busy processor,
+holds up the whole round, and that time isn't part of its known cost.
+
+A look starts once its learned cost fits the overdraft. A scan that turns out to cost more pauses
+between two processes, and carries on in a later round. Listing /proc, or looking at one process or
+pid file, can't be interrupted, so looks leave at least a round's allowance to spare for that.
+
 ## What's proved
 
-The numbers are those of the rules in [NOTES.md](NOTES.md). Times are by the sampler's latest look
-at its two clocks.
+`stet prove` proves the statements in the lists below for every input. The paragraph after each list
+says what's only tested. The numbers in parentheses are those of the rules in [NOTES.md](NOTES.md).
+Times are as of when the sampler last read its two clocks, for real time and for processor time.
 
 **Spending (1, 2, 9)**
 - The balance is never more than what the share has earned, less what was spent. Only time repays a
@@ -378,7 +460,7 @@ simulated crashes and disk errors, and upsets between rows and at each file oper
 
 That a value gets a rate whenever it should, and keeps it, is only tested. So is telling from the
 rows when a counter was read again, when a run began, when a service restarted with the same pid,
-and when rows were lost. One test checks the readings against the simulated relay's own log, through
+and when rows were lost. One test checks the readings against a simulated machine's own log, through
 exits, restarts and denied reads. Putting each rate on the right value, printing it, and adding none
 without `--rates` are only tested too.
 
@@ -388,6 +470,21 @@ only to a service that's missing or has a pid file, and a deadline is at least o
 config with a shorter one is refused first). It isn't proved that the program never panics.
 
 **Also only tested** are parsing /proc and the config, triggers, the ranking, and writing rows as
-JSON. The tests use a simulated relay with generated loads, outages and blocked reads. test/live.py
+JSON. The tests use a simulated machine with generated loads, outages and blocked reads. test/live.py
 uses real processes and the kernel's own count of processor time. It also makes the kernel reuse a
 pid, if `pid_max` is at most 65,536.
+
+## Working on it
+
+A change has to pass `stet prove --thorough`, and then `stet test --thorough --scripts`.
+
+| To change | Start in |
+|-|-|
+| The commands and exit codes | src/main.stet, which is tested in src/end_to_end/ |
+| What a round does, and when | src/sampler.stet, and its parts in src/sampler/ |
+| How processes are found and read | src/processes.stet and src/metrics.stet |
+| How a history is written | src/keeper.stet, and its part src/keeper/recovery.stet |
+| How it's read back | src/reader.stet, src/lookback.stet and src/rates.stet |
+
+A module's tests are beside it. A .tests file with no module either tests one subject across several
+modules or has shared helpers, and its first lines say which.
