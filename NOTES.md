@@ -47,9 +47,9 @@ These use README.md's words, and leave out what it says.
   - A required measurement with no trigger is also read as an optional one, from what's spare.
 - **Skipped rounds.** A round that the overdraft can't pay for is skipped, and writes no row. If
   rounds and reads leave under a tenth of the allowance, those with nothing due are also skipped to
-  pay for a required look. If they don't fit at all, such looks keep the tenth, longest waiting
-  first, and any round may be skipped for them. If the rounds alone don't fit, a service with no
-  deadline is never read.
+  pay for a required look. If rounds and reads don't fit at all, such looks keep the tenth, longest
+  waiting first, and any round may be skipped for them. If the rounds alone don't fit, a service
+  with no deadline is never read.
 - **Time for what can wait.** Optional reads, and first reads and running services' looks that
   aren't due, start only in the first half of an interval. An optional read has time if it and a
   round's overhead would end before the next round in which work is due, or has to be taken early.

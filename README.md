@@ -58,9 +58,10 @@ time a second, and 1,580 KB of memory, when it was read a millisecond earlier.
 
 ## Running the sampler
 
-`frugal CONFIG` is the **sampler**. It runs until it's stopped, or for as long as `--for` says, and
-writes its warnings to standard error. It exits with 2 for a mistake in the config, and with 3 if
-its rows can't be written or another sampler is using its history.
+`frugal CONFIG` is the **sampler**. It runs until it's stopped, or for as long as `--for` says. It
+prints its results unless the config names a folder for them, and writes its warnings to standard
+error. It exits with 2 for a mistake in the config, and with 3 if its results can't be written or
+another sampler is using their folder.
 
 The rest of this page uses these words for what it does:
 
@@ -302,8 +303,8 @@ service that's just not running, give no such warning.
 
 You don't need this section to run frugal, but it explains why a value is as old as it is.
 
-The sampler times every read and look. It ranks them by their average cost, and plans by their
-**peak** or known cost, which rises at once and falls slowly.
+The sampler times every read and look. For each, it keeps an average cost, and a **peak** or known
+cost, which rises at once and falls slowly.
 
 Required reads go first, earliest deadline first, and may borrow up to the overdraft. Each is taken
 when it's **due**, which is in the last round that its deadline allows. It's taken **early** if it's
@@ -470,9 +471,9 @@ only to a service that's missing or has a pid file, and a deadline is at least o
 config with a shorter one is refused first). It isn't proved that the program never panics.
 
 **Also only tested** are parsing /proc and the config, triggers, the ranking, and writing rows as
-JSON. The tests use a simulated machine with generated loads, outages and blocked reads. test/live.py
-uses real processes and the kernel's own count of processor time. It also makes the kernel reuse a
-pid, if `pid_max` is at most 65,536.
+JSON. The tests use a simulated machine with generated loads, outages and blocked reads.
+test/live.py uses real processes and the kernel's own count of processor time. It also makes the
+kernel reuse a pid, if `pid_max` is at most 65,536.
 
 ## Working on it
 
