@@ -79,7 +79,7 @@ pub fn keep_large_rows(first: Size, count: Size) {
 }
 
 // `path` is its key on the fake disk.
-pub data HistoryFile { path: Text, bytes: List<u8> }
+pub data HistoryFile { path: Text, size: Size }
 
 pub fn HistoryFile.name(self) -> Str { @path.trim_prefix("h/") }
 
@@ -87,9 +87,9 @@ pub fn HistoryFile.name(self) -> Str { @path.trim_prefix("h/") }
 // it shares no code with the program, and no simulated fault can reach it.
 pub fn history_in(disk_files: Map<Text, List<u8>>) -> List<HistoryFile> {
   paths = disk_files.keys().filter(path => path.starts_with("h/") and path.ends_with(".rows"))
-  paths.sorted().map(path => HistoryFile { path, bytes: disk_files[path] })
+  paths.sorted().map(path => HistoryFile { path, size: disk_files[path].size })
 }
 
 pub fn history_files() -> List<HistoryFile> { history_in(Fs.files) }
 
-pub fn total_bytes(files: [HistoryFile]) -> Int { files.sum(file => file.bytes.size) }
+pub fn total_bytes(files: [HistoryFile]) -> Int { files.sum(file => file.size) }

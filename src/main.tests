@@ -3,7 +3,7 @@
 import json
 import sim
 import time
-import server/scenarios { CommandResult, main_host, run_command, write_file }
+import server/scenarios { CommandResult, main_host, read_file_bytes, run_command, write_file }
 import ./histories { HistoryFile, history_in, keep }
 import ./rows { Row }
 import ./scripted_rows { rates_in }
@@ -33,8 +33,12 @@ pub fn keep_rows(config: Config, rows: [Row]) { main_host().run_function(() => k
 
 pub fn host_history() -> List<HistoryFile> { main_host().edit_disk(disk => history_in(disk.files)) }
 
+pub fn bytes_of(file: HistoryFile) -> List<u8> {
+  read_file_bytes(file.path) else panic("it was listed")
+}
+
 pub fn change_middle_byte(file: HistoryFile) {
-  var changed = copy file.bytes
+  var changed = bytes_of(file)
   changed[changed.size / 2] ^= 1
   write_file(file.path, changed)
 }

@@ -51,10 +51,10 @@ test "kills lose just the rows being written, with no warning" (runs: [(Few, Kep
     var keeper = open_keeper(config)
     for row in large_rows(written, count) { add_row(edit keeper, row) }
     written += count
-    sizes = Map.of(history_files(), file => (file.path, file.bytes.size))
+    sizes = Map.of(history_files(), file => (file.path, file.size))
     add_row(edit keeper, large_rows(1000, 1)[0])
     newest = history_files().last() else panic("it has been written")
-    cut(newest.path, min((sizes.get(newest.path) else 0) + kept, newest.bytes.size - 1))
+    cut(newest.path, min((sizes.get(newest.path) else 0) + kept, newest.size - 1))
   }
 
   expect read_now() == ReadBack { rows: large_rows(0, written) }

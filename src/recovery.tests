@@ -5,8 +5,8 @@ import io
 import sim
 import system { FakeDisk, FakeLog }
 import ./histories {
-  HistoryFile, add_row, history_files, keep, keep_large_rows, large_rows, made_up_rows, numbered,
-  open_keeper, total_bytes,
+  add_row, history_files, keep, keep_large_rows, large_rows, made_up_rows, numbered, open_keeper,
+  total_bytes,
 }
 import ./keeper { Keeper }
 import ./reader { Damage, ReadBack, read_now }
@@ -123,10 +123,14 @@ test "dropped files that are put back are counted, and dropped again" {
 test "a file that's too large to check is left for a new one if it's touched, with no warning" {
   var keeper = open_keeper(numbered(8, max_kb: 65_536))
   for row in large_rows(0, 700) { add_row(edit keeper, row) }
-  expect history_files() is [only] and only.bytes.size > 512 * 1024
+  expect history_files() is [only] and only.size > 512 * 1024
   Upset.back_up.apply()
   add_row(edit keeper, large_rows(700, 1)[0])
   expect history_files().size == 2 and read_now() == ReadBack { rows: large_rows(0, 701) }
+}
+
+fn history_contents() -> List<(Text, List<u8>)> {
+  history_files().map(file => (file.path, copy Fs.files[file.path]))
 }
 
 test "a run that loses its folder at any point leaves the new one to the run that has it" {
@@ -134,7 +138,7 @@ test "a run that loses its folder at any point leaves the new one to the run tha
   keep(roomy, made_up_rows(roomy, 0, 100))
   Upset.back_up.apply()
   (loss, moment) = (each(Upset.move_folder, :remove_folder), each(1..16))
-  var steps = 0, rival: Keeper? = none, theirs = List<HistoryFile>()
+  var steps = 0, rival: Keeper? = none, theirs = List<(Text, List<u8>)>()
   ended_by: io.Error? = {
     // Its steps are the pauses between the files that it drops at first, and then its rows.
     var first = Keeper.open(tight, tight.history else panic("it has one"), () => {
@@ -153,12 +157,12 @@ test "a run that loses its folder at any point leaves the new one to the run tha
     some(e)
   }
 
-  expect history_files() == theirs
+  expect history_contents() == theirs
   expect ended_by?.reason == :busy and steps <= max(moment, 6)
 }
 
 // The new folder has files of the same names.
-fn take_over(loss: Upset, edit rival: Keeper?, edit theirs: List<HistoryFile>) {
+fn take_over(loss: Upset, edit rival: Keeper?, edit theirs: List<(Text, List<u8>)>) {
   {
     loss.apply()
     Upset.restore_folder.apply()
@@ -167,5 +171,5 @@ fn take_over(loss: Upset, edit rival: Keeper?, edit theirs: List<HistoryFile>) {
     panic("{e}")
   }
 
-  theirs = history_files()
+  theirs = history_contents()
 }

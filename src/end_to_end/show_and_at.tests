@@ -7,8 +7,8 @@ import server/scenarios { CommandResult, main_host, run_command, start_command, 
 import ../config { Config, Wanted }
 import ../histories { made_up_rows, numbered, relay }
 import ../main {
-  change_middle_byte, dated, day, host_history, keep_rows, keeping, printed, prints, shown_in,
-  valid, with_history, with_tool,
+  bytes_of, change_middle_byte, dated, day, host_history, keep_rows, keeping, printed, prints,
+  shown_in, valid, with_history, with_tool,
 }
 import ../measurement { Entry }
 import ../rows { Row }
@@ -39,7 +39,7 @@ test "a run that's killed mid-row is carried on by one with other services" with
     (early, late) = (made_up_rows(first, 0, 6), made_up_rows(second, 6, 5))
     keep_rows(first, early)
     [file] = host_history() else panic("six rows fit in a file")
-    write_file(file.path, file.bytes[..file.bytes.size - each(1, 100)])
+    write_file(file.path, bytes_of(file)[..file.size - each(1, 100)])
     keep_rows(second, late)
 
     expect run_command("show h") == prints(early[..5] + late)
@@ -79,13 +79,13 @@ test "a changed byte loses a few rows, with a warning, and a new run carries on"
     config = numbered(8, max_kb: 256)
     keep_rows(config, made_up_rows(config, 0, 300))
     before = run_command("show h").stdout.lines().map(line => "{line}")
-    largest = host_history().max_by(file => file.bytes.size) else panic("it's full")
-    expect largest.bytes.size <= 65_536
+    largest = host_history().max_by(file => file.size) else panic("it's full")
+    expect largest.size <= 65_536
     change_middle_byte(largest)
 
-    files = host_history()
+    files = main_host().edit_disk(disk => copy disk.files)
     result = run_command("show h")
-    expect host_history() == files
+    expect main_host().edit_disk(disk => copy disk.files) == files
     expect result.exit_code == 3 and result.stderr.lines().size == 1
     expect result.stderr.contains("\"{largest.name()}\" is damaged")
     after = result.stdout.lines().map(line => "{line}")
